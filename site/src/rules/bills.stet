@@ -1,0 +1,48 @@
+// Turns a loaded weight and an empty weight into a charge.
+import ./tickets { Pounds, Rate, Ticket, Usd, max_pounds }
+
+const pounds_per_ton = 2000
+
+// A loaded weight minus an empty one, which is negative if either is badly wrong.
+pub type Load = Int where -max_pounds <= it <= max_pounds
+
+// Where an empty weight came from.
+pub table Source | label: Str         | is_measured: Bool {
+  own_exit       | "Measured exit"    | true
+  paired_exit    | "Paired exit"      | true
+  dated          | "New empty weight" | false
+  stored         | "Stored figure"    | false
+}
+
+pub data Empty { weight: Pounds, source: Source }
+
+pub type Bill {
+  pub readonly loaded: Pounds,
+  pub readonly empty: Empty,
+  pub readonly weight: Load,
+  pub readonly charge: Usd,
+}
+  // Billed weight always equals the loaded weight minus the empty weight used.
+  claim @weight == @loaded - @empty.weight
+  // The landfill never pays for a load, even one that weighs less than nothing.
+  claim @charge >= 0
+
+pub fn Bill.new(ticket: Ticket, empty: Empty) -> Bill {
+  claim result.loaded == ticket.loaded and result.empty == empty
+  claim result.charge == price(result.weight, ticket.rate)
+
+  weight = ticket.loaded - empty.weight
+  Bill { loaded: ticket.loaded, empty, weight, charge: price(weight, ticket.rate) }
+}
+
+// Rounds to the nearest cent, and half a cent goes up.
+pub fn price(weight: Load, rate: Rate) -> Usd {
+  claim if weight <= 0 { result == 0 }
+  claim if weight > 0 { -1000 < result.units * 2000 - weight * rate.units <= 1000 }
+
+  if weight <= 0 { return 0 }
+  Usd.units((weight * rate.units + pounds_per_ton / 2) / pounds_per_ton)
+}
+
+// A ticket that has no bill is charged nothing.
+pub fn charge_of(bill: Bill?) -> Usd { bill?.charge else 0 }

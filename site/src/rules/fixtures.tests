@@ -1,0 +1,35 @@
+// Short ways to write tickets for the tests. Every day is in March 2026.
+import time
+import ./tickets { Pounds, StrayExit, Ticket }
+
+pub fn march(day: Int) -> time.Date { time.Date.of(2026, 3, day) else panic("not a day in March") }
+
+pub fn at(hour: Int, minute: Int = 0) -> time.TimeOfDay {
+  time.TimeOfDay.of(hour, minute, 0) else panic("not a time")
+}
+
+// A visit by truck T-10 at 09:00, at $50 a ton. Its number is its day.
+pub fn visit(
+  day: Int,
+  loaded: Pounds = 40_000,
+  exit: Pounds? = none,
+  stored: Pounds? = 30_000,
+) -> Ticket {
+  Ticket {
+    number: "{day}",
+    date: march(day),
+    time: at(9),
+    vehicle: "T-10",
+    hauler: "Acme",
+    material: "Trash",
+    loaded,
+    exit,
+    stored,
+    rate: 50.00,
+  }
+}
+
+// An exit at 09:20. Its number is its day, after an X.
+pub fn stray(day: Int, weight: Pounds, vehicle: Str = "T-10") -> StrayExit {
+  StrayExit { number: "X{day}", date: march(day), time: at(9, minute: 20), vehicle, weight }
+}
