@@ -1,0 +1,119 @@
+// Chooses the empty weight that each ticket is billed with. Every bill on the page comes from here.
+import time
+import ./bills { Bill, Empty }
+import ./tickets { Pounds, StrayExit, Ticket }
+
+// No truck stays on the site for longer than this, so a later exit belongs to another visit.
+pub const longest_stay = 4h
+
+// An empty weight that the clerk has given a vehicle, from one day through another. With no last
+// day, it holds from then on.
+pub data DatedWeight { vehicle: Text, weight: Pounds, from: time.Date, through: time.Date? }
+
+pub fn DatedWeight.covers(self, ticket: Ticket) -> Bool {
+  @vehicle == ticket.vehicle and @from <= ticket.date <= (@through else ticket.date)
+}
+
+// Whether this could be the same truck leaving. The vehicles needn't match, since a mistyped
+// vehicle is the usual reason that an exit strays.
+pub fn could_close(exit: StrayExit, ticket: Ticket) -> Bool {
+  stay = exit.moment() - ticket.moment()
+  ticket.exit is none and exit.weight < ticket.loaded and 0s <= stay <= longest_stay
+}
+
+// The clerk's corrections. `pairs` is keyed by ticket number, and `weights` is oldest first. An
+// empty ledger bills each ticket as the scale house did.
+pub type Ledger {
+  pub readonly pairs: Map<Text, StrayExit> = Map(),
+  pub readonly weights: List<DatedWeight> = [],
+}
+  // A measured exit serves only one visit.
+  claim every ticket, exit in @pairs {
+    every other_ticket, other in @pairs { ticket == other_ticket or exit.number != other.number }
+  }
+
+pub fn Ledger.new() -> Ledger { Ledger {} }
+
+// The ticket's own exit, or else the stray one that it's paired with.
+pub fn Ledger.measured(self, ticket: Ticket) -> Empty? {
+  if ticket.exit is some(weight) { return Empty { weight, source: :own_exit } }
+  Empty { weight: (try @pairs.get(ticket.number)).weight, source: :paired_exit }
+}
+
+// The figure that the ticket is billed with unless it has an exit. Where dates overlap, the newest
+// decision wins.
+pub fn Ledger.on_file(self, ticket: Ticket) -> Empty? {
+  stored = try ticket.stored
+  match @weights.filter(dated => dated.covers(ticket)).last() {
+    some(dated) => Empty { weight: dated.weight, source: :dated }
+    none => Empty { weight: stored, source: :stored }
+  }
+}
+
+// Returns none for a ticket that has neither an exit nor a stored figure.
+pub fn Ledger.bill(self, ticket: Ticket) -> Bill? {
+  spec paired = @pairs.get(ticket.number)
+  claim (result is none) == (ticket.exit is none and paired is none and ticket.stored is none)
+  claim if result is some(bill) { bill.weight == ticket.loaded - bill.empty.weight }
+
+  // A measured exit beats a stored figure, whether that's the scale house's or the clerk's.
+  claim if ticket.exit is some(weight) { result?.weight == ticket.loaded - weight }
+  claim if ticket.exit is none and paired is some(exit) {
+    result?.weight == ticket.loaded - exit.weight
+  }
+
+  if @measured(ticket) is some(empty) { return Bill(ticket, empty) }
+  Bill(ticket, try @on_file(ticket))
+}
+
+pub fn Ledger.is_taken(self, exit: StrayExit) -> Bool {
+  @pairs.any((_, taken) => taken.number == exit.number)
+}
+
+pub fn Ledger.can_pair(self, ticket: Ticket, exit: StrayExit) -> Bool {
+  could_close(exit, ticket) and not @pairs.has(ticket.number) and not @is_taken(exit)
+}
+
+// Returns false, and changes nothing, if the two can't be paired.
+pub fn Ledger.pair(edit self, ticket: Ticket, exit: StrayExit) -> Bool {
+  claim result == old @can_pair(ticket, exit)
+  claim if result {
+    @bill(ticket)?.weight == ticket.loaded - exit.weight
+  } else {
+    identical(self, old self)
+  }
+
+  claim every other: Ticket {
+    other.number == ticket.number or @bill(other) == old @bill(other)
+  }
+
+  // No pairing has a truck leave before it came, or bills it for less than nothing.
+  claim if result {
+    ticket.moment() <= exit.moment() and (@bill(ticket)?.weight else 0) > 0
+  }
+
+  if not @can_pair(ticket, exit) { return false }
+  @pairs[ticket.number] = exit
+  true
+}
+
+pub fn Ledger.date_weight(edit self, dated: DatedWeight) {
+  // A new empty weight changes only tickets that relied on the stored figure during its dates, and
+  // it reaches every one of those.
+  claim every ticket: Ticket {
+    if ticket.vehicle == dated.vehicle
+        and ticket.exit is none
+        and not @pairs.has(ticket.number)
+        and ticket.stored is not none
+        and dated.from <= ticket.date
+        and (if dated.through is some(last) { ticket.date <= last }) {
+      @bill(ticket)?.weight == ticket.loaded - dated.weight
+    } else {
+      @bill(ticket) == old @bill(ticket)
+    }
+  }
+
+  claim identical(@pairs, old @pairs)
+
+  @weights.push(dated)
+}

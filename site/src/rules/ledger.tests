@@ -1,0 +1,52 @@
+import ./fixtures { at, march, stray, visit }
+
+fn weight_from(first: Int, last: Int?, weight: Pounds) -> DatedWeight {
+  DatedWeight { vehicle: "T-10", weight, from: march(first), through: last.map(march) }
+}
+
+test "a new empty weight reaches both of its end days, and no further" {
+  var ledger = Ledger()
+  ledger.date_weight(weight_from(2, 3, 32_000))
+  expect [1, 2, 3, 4].map(day => ledger.bill(visit(day))?.weight else 0)
+    == [10_000, 8000, 8000, 10_000]
+}
+
+test "a new empty weight leaves measured exits, other trucks and tickets with no figure alone" {
+  var ledger = Ledger()
+  expect ledger.pair(visit(3), stray(3, 31_000))
+  ledger.date_weight(weight_from(1, none, 32_000))
+  expect ledger.bill(visit(2, exit: 29_000))?.weight == 11_000
+  expect ledger.bill(visit(3))?.weight == 9000
+  expect ledger.bill(Ticket { ..visit(4), vehicle: "T-11" })?.weight == 10_000
+  expect ledger.bill(visit(5, stored: none)) is none
+  expect ledger.bill(visit(31))?.weight == 8000
+}
+
+test "where dates overlap, the newer decision wins" {
+  var ledger = Ledger()
+  ledger.date_weight(weight_from(5, none, 32_000))
+  ledger.date_weight(weight_from(1, 6, 33_000))
+  expect [1, 6, 7].map(day => ledger.bill(visit(day))?.weight else 0) == [7000, 7000, 8000]
+}
+
+test "an exit closes one visit, and a visit takes one exit" {
+  var ledger = Ledger()
+  expect ledger.pair(visit(1), stray(1, 31_000))
+  expect not ledger.pair(Ticket { ..visit(1), number: "1b" }, stray(1, 31_000))
+  expect not ledger.pair(visit(1), StrayExit { ..stray(1, 29_000), number: "Y" })
+  expect not ledger.pair(visit(2, exit: 30_000), stray(2, 31_000))
+}
+
+test "an exit has to be lighter than the entry, and within four hours after it" {
+  exit = stray(1, 39_999)
+  expect could_close(exit, visit(1))
+  expect not could_close(stray(1, 40_000), visit(1))
+  expect not could_close(StrayExit { ..exit, time: at(8, minute: 59) }, visit(1))
+  expect could_close(StrayExit { ..exit, time: at(13) }, visit(1))
+  expect not could_close(StrayExit { ..exit, time: at(13, minute: 1) }, visit(1))
+  expect not could_close(stray(2, 31_000), visit(1))
+  expect could_close(
+    StrayExit { ..stray(2, 31_000), time: at(0) },
+    Ticket { ..visit(1), time: at(23) },
+  )
+}
