@@ -1,0 +1,160 @@
+// Reads the scale house's CSV file. A line that can't be read is reported, and never guessed at.
+import csv
+import unicode
+import ./cells
+import ./month { Month }
+import ./tickets { Pounds, StrayExit, Ticket }
+
+// `other_names` are headings that mean the same, with only their letters and in lower case.
+pub table Column | is_required: Bool | other_names: Str          | holds: Str {
+  ticket         | true              | "ticketno ticketnumber"   | "a ticket number"
+  date           | true              | "datein"                  | "a date, such as 2026-12-01 or 12/1/2026"
+  time           | true              | "timein"                  | "a time, such as 14:05 or 2:05 PM"
+  vehicle        | true              | "vehicleid truck truckid" | "the truck's number or plate"
+  hauler         | true              | "customer account"        | "the name of who is billed"
+  material       | false             | "product"                 | "what was tipped"
+  loaded_lb      | true              | "loaded gross grosslb"    | "the weight in, in whole pounds"
+  exit_lb        | true              | "exit outlb"              | "the weight out, in whole pounds"
+  stored_lb      | true              | "stored storedtare"       | "the empty weight on file, in whole pounds"
+  rate           | true              | "rateperton price"        | "dollars a ton, such as 62.50"
+}
+
+pub data SkippedLine { key line: Int, reason: Text }
+pub data Reading { month: Month, skipped: List<SkippedLine> }
+pub data Unreadable { reason: Text }
+
+type Row { cells: [Text], positions: read Map<Column, Int> }
+
+pub fn read_tickets(text: Str) -> Reading fails Unreadable {
+  read_rows(text) catch csv.ParseError(error) {
+    fail Unreadable { reason: "It isn't valid CSV ({error})." }
+  }
+}
+
+fn read_rows(text: Str) -> Reading {
+  separator = csv.guess_separator(text)
+  repaired = csv.repair(text, separator, csv.Leniency { quotes: :allow_bare })
+  var reader = csv.reader(repaired, separator)
+  if not reader.next() { fail Unreadable { reason: "It's empty." } }
+  (positions, width) = (find_columns(reader.row), reader.row.size)
+
+  var tickets = Map<Text, Ticket>(), strays = Map<Text, StrayExit>(), skipped = List<SkippedLine>()
+  while reader.next() {
+    if reader.row.all(cell => cell.is_blank()) { continue }
+    add_row(Row { cells: reader.row, positions }, width, edit tickets, edit strays) catch problem {
+      skipped.push(SkippedLine { line: reader.line, reason: problem.reason })
+    }
+  }
+
+  Reading { month: Month(with_one_spelling(tickets.values()), strays.values()), skipped }
+}
+
+// "ACME" and "Acme" are one hauler, which keeps the spelling that comes first.
+fn with_one_spelling(take tickets: List<Ticket>) -> List<Ticket> {
+  var spellings = Map<Text, Text>()
+  for edit ticket in tickets {
+    ticket.hauler = spellings.get_or_insert(unicode.name_key(ticket.hauler), ticket.hauler)
+  }
+
+  tickets
+}
+
+fn Column.is_named(self, heading: Str) -> Bool {
+  letters = heading.lower_ascii().bytes.filter(byte => byte is 'a'..='z').utf8_lossy()
+  letters == @name.replace("_", "") or @other_names.split(' ').any(name => name == letters)
+}
+
+fn find_columns(headings: [Text]) -> Map<Column, Int> {
+  var positions = Map<Column, Int>(), missing = List<Text>()
+  for column in Column.all {
+    if headings.count(heading => column.is_named(heading)) > 1 {
+      fail Unreadable { reason: "It has more than one column for {column.name}." }
+    }
+
+    match headings.find_where(heading => column.is_named(heading)) {
+      some(position) => positions[column] = position
+      none => if column.is_required { missing.push(column.name) }
+    }
+  }
+
+  if missing.is_empty() { return positions }
+  fail Unreadable { reason: "Its first line has no column for {missing.join(", ")}." }
+}
+
+// A row with a weight out and none in is a stray exit.
+fn add_row(
+  row: Row,
+  width: Int,
+  edit tickets: Map<Text, Ticket>,
+  edit strays: Map<Text, StrayExit>,
+) {
+  // An unquoted "41,500" would otherwise shift every weight after it.
+  if row.cells.size != width {
+    fail Unreadable { reason: "It has {row.cells.size} cells, and the first line has {width}." }
+  }
+
+  number = row.required(:ticket)
+  if row.weight(:loaded_lb) is some(loaded) {
+    if tickets.has(number) {
+      fail Unreadable { reason: "Ticket {number} is already in the file." }
+    }
+
+    tickets[number] = row.ticket(loaded)
+  } else if row.weight(:exit_lb) is some(weight) {
+    if strays.has(number) {
+      fail Unreadable { reason: "Exit {number} is already in the file." }
+    }
+
+    strays[number] = row.stray_exit(weight)
+  } else {
+    fail Unreadable { reason: "It has no weight, in or out." }
+  }
+}
+
+fn Row.ticket(self, loaded: Pounds) -> Ticket {
+  Ticket {
+    number: @required(:ticket),
+    date: @value(:date, cells.date),
+    time: @value(:time, cells.time_of_day),
+    vehicle: @required(:vehicle).upper_ascii(),
+    hauler: @required(:hauler),
+    material: @cell(:material),
+    loaded,
+    exit: @weight(:exit_lb),
+    stored: @weight(:stored_lb),
+    rate: @value(:rate, cells.rate),
+  }
+}
+
+fn Row.stray_exit(self, weight: Pounds) -> StrayExit {
+  StrayExit {
+    number: @required(:ticket),
+    date: @value(:date, cells.date),
+    time: @value(:time, cells.time_of_day),
+    vehicle: @cell(:vehicle).upper_ascii(),
+    weight,
+  }
+}
+
+fn Row.cell(self, column: Column) -> Text {
+  unicode.trim(@cells[@positions.get(column) else return ""])
+}
+
+fn Row.required(self, column: Column) -> Text {
+  text = @cell(column)
+  if text.is_empty() { fail Unreadable { reason: "Its {column.name} is blank." } }
+  text
+}
+
+fn Row.value<T: Owned>(self, column: Column, parse: fn(Str) -> T?) -> T fails Unreadable {
+  text = @required(column)
+  parse(text)
+    else fail Unreadable { reason: "Its {column.name} is “{text}”, and should be {column.holds}." }
+}
+
+// Scale software writes either a blank or a zero for a weighing that never happened.
+fn Row.weight(self, column: Column) -> Pounds? {
+  text = @cell(column)
+  if text.is_empty() or cells.whole_number(text) == 0 { return none }
+  @value(column, cells.pounds)
+}

@@ -1,0 +1,84 @@
+import ./fixtures { stray, visit }
+
+const header = "ticket,date,time,vehicle,hauler,material,loaded_lb,exit_lb,stored_lb,rate"
+
+test "tickets and stray exits are read, and put in order of time" {
+  reading = read_tickets("""
+    {header}
+    2,2026-03-02,09:00,T-10,Acme,Trash,40000,31000,,50
+    X1,2026-03-01,09:20,t-10,,,,29000,,
+    ,,,,,,,,,
+    1,3/1/2026,9:00 AM, t-10 ,ACME,Trash,"40,000",0,30000,$50.00
+    """)
+  expect reading.month.tickets == [visit(1), visit(2, exit: 31_000, stored: none)]
+  expect reading.month.strays == [stray(1, 29_000)]
+  expect reading.skipped.is_empty()
+}
+
+test "columns are found by their usual names, in any order" {
+  reading = read_tickets(
+    "\u{feff}Gross;Stored Tare;Exit;Ticket #;Truck;Customer;Date;Time In;Price\r\n40000;30000;;1;T-10;Acme;2026-03-01;09:00;50\r\n"
+  )
+  expect reading.month.tickets == [Ticket { ..visit(1), material: "" }]
+}
+
+test "each line that's left out is reported with its number" {
+  reading = read_tickets("""
+    {header}
+    1,2026-03-01,09:00,T-10,Acme,Trash,40000,,30000,50
+    1,2026-03-02,09:00,T-10,Acme,Trash,41000,,30000,50
+    2,2026-03-02,09:00,T-10,Acme,Trash,41,000,,30000,50
+    3,2026-03-02,09:00,T-10,,Trash,41000,,30000,50
+
+    4,2026-03-02,09:00,T-10,Acme,Trash,41000,n/a,30000,50
+    5,2026-03-02,09:00,T-10,Acme,Trash,,,30000,50
+    X,2026-03-02,09:00,,,,,30000,,
+    X,2026-03-02,09:00,,,,,30000,,
+    """)
+  expect reading.month.tickets == [visit(1)]
+  expect reading.skipped.map(it => "{it.line}: {it.reason}") == [
+    "3: Ticket 1 is already in the file.",
+    "4: It has 11 cells, and the first line has 10.",
+    "5: Its hauler is blank.",
+    "7: Its exit_lb is “n/a”, and should be the weight out, in whole pounds.",
+    "8: It has no weight, in or out.",
+    "10: Exit X is already in the file.",
+  ]
+}
+
+expect read_tickets("") fails Unreadable { reason: "It's empty." }
+
+expect read_tickets("ticket,date,time,vehicle,hauler,gross,tare,rate") fails Unreadable {
+  reason: "Its first line has no column for exit_lb, stored_lb.",
+}
+
+expect read_tickets("{header},Gross") fails Unreadable {
+  reason: "It has more than one column for loaded_lb.",
+}
+
+expect read_tickets("{header}\n\"1,2") fails Unreadable { .. }
+
+test "no row is lost without a word" (changes: List<(u8, Text)>) {
+  var out = csv.Writer.for_programs(',')
+  out.write_row(Column.all.map(column => Text(column.name)))
+  for number, (position, text) in changes {
+    var row: List<Text> = [
+      "{number}",
+      "2026-03-01",
+      "09:00",
+      "T-10",
+      "Acme",
+      "",
+      "40000",
+      "30000",
+      "",
+      "50",
+    ]
+    row[position % 10] = text
+    out.write_row(row)
+  }
+
+  reading = read_tickets(out.take_text())
+  expect reading.month.tickets.size + reading.month.strays.size + reading.skipped.size
+    == changes.size
+}
