@@ -1,5 +1,8 @@
 // Short ways to write tickets for the tests. Every day is in March 2026.
 import time
+import ./book { Book, Decision }
+import ./ledger { DatedWeight }
+import ./month { Month }
 import ./tickets { Pounds, StrayExit, Ticket }
 
 pub fn march(day: Int) -> time.Date { time.Date.of(2026, 3, day) else panic("not a day in March") }
@@ -32,4 +35,12 @@ pub fn visit(
 // An exit at 09:20. Its number is its day, after an X.
 pub fn stray(day: Int, weight: Pounds, vehicle: Str = "T-10") -> StrayExit {
   StrayExit { number: "X{day}", date: march(day), time: at(9, minute: 20), vehicle, weight }
+}
+
+pub fn weight_from(first: Int, last: Int?, weight: Pounds) -> DatedWeight {
+  DatedWeight { vehicle: "T-10", weight, from: march(first), through: last.map(march) }
+}
+
+pub fn book_of(tickets: [Ticket], strays: [StrayExit] = [], decisions: [Decision] = []) -> Book {
+  Book(Frozen.of(Month(tickets, strays)), decisions)
 }

@@ -1,4 +1,5 @@
 // Chooses the empty weight that each ticket is billed with. Every bill on the page comes from here.
+import json { Json }
 import time
 import ./bills { Bill, Empty }
 import ./tickets { Pounds, StrayExit, Ticket }
@@ -8,7 +9,7 @@ pub const longest_stay = 4h
 
 // An empty weight that the clerk has given a vehicle, from one day through another. With no last
 // day, it holds from then on.
-pub data DatedWeight { vehicle: Text, weight: Pounds, from: time.Date, through: time.Date? }
+pub data DatedWeight is Json { vehicle: Text, weight: Pounds, from: time.Date, through: time.Date? }
 
 pub fn DatedWeight.covers(self, ticket: Ticket) -> Bool {
   @vehicle == ticket.vehicle and @from <= ticket.date <= (@through else ticket.date)

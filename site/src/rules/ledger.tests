@@ -1,8 +1,4 @@
-import ./fixtures { at, march, stray, visit }
-
-fn weight_from(first: Int, last: Int?, weight: Pounds) -> DatedWeight {
-  DatedWeight { vehicle: "T-10", weight, from: march(first), through: last.map(march) }
-}
+import ./fixtures { at, march, stray, visit, weight_from }
 
 test "a new empty weight reaches both of its end days, and no further" {
   var ledger = Ledger()

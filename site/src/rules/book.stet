@@ -1,0 +1,76 @@
+// A month together with the clerk's decisions about it. Only the decisions are saved, and the rest
+// is worked out again from them, so any one of them can be taken back.
+import json { Json }
+import ./ledger { DatedWeight, Ledger }
+import ./month { Month }
+import ./tickets { Ticket }
+
+// `weight` is the billed weight that the clerk saw, if the ticket had one.
+pub data Acceptance is Json { ticket: Text, weight: Int? }
+pub data Pairing is Json { ticket: Text, exit: Text }
+
+pub type Decision = accept(List<Acceptance>) | pair(Pairing) | date_weight(DatedWeight)
+pub Decision is Json
+
+pub type Book {
+  pub readonly month: Frozen<Month>,
+  pub readonly decisions: List<Decision> = [],
+  pub readonly ledger: Ledger = Ledger(),
+  accepted: Set<Acceptance> = Set(),
+}
+
+// Any decision that doesn't fit the month is left out.
+pub fn Book.new(take month: Frozen<Month>, decisions: [Decision]) -> Book {
+  var book = Book { month }
+  for decision in decisions { _ = book.decide(decision) }
+  book
+}
+
+// Returns false, and changes nothing, if the decision doesn't fit.
+pub fn Book.decide(edit self, decision: Decision) -> Bool {
+  claim result or identical(self, old self)
+  claim identical(@month, old @month)
+
+  // Accepting a ticket changes nobody's bill.
+  claim if decision is :accept(_) { identical(@ledger, old @ledger) }
+
+  match decision {
+    :accept(acceptances) => {
+      if acceptances.any(it => @month.ticket(it.ticket) is none) { return false }
+      if acceptances.all(it => @accepted.has(it)) { return false }
+      for acceptance in acceptances { @accepted.add(acceptance) }
+    }
+    :pair(pairing) => {
+      ticket = @month.ticket(pairing.ticket) else return false
+      exit = @month.stray(pairing.exit) else return false
+      if not @ledger.pair(ticket, exit) { return false }
+    }
+    :date_weight(dated) => {
+      if not @month.visits.has(dated.vehicle) { return false }
+      @ledger.date_weight(dated)
+    }
+  }
+
+  @decisions.push(decision)
+  true
+}
+
+pub fn Book.acceptance(self, ticket: Ticket) -> Acceptance {
+  Acceptance { ticket: ticket.number, weight: @ledger.bill(ticket)?.weight }
+}
+
+// A ticket is accepted at one weight. If it's repriced later, it's judged afresh.
+pub fn Book.is_accepted(self, ticket: Ticket) -> Bool { @accepted.has(@acceptance(ticket)) }
+
+// The decisions that still apply when another file is loaded, as when the same month is exported
+// again. Those are the ones whose records are in both files, unchanged.
+pub fn Book.decisions_for(self, next: Month) -> List<Decision> {
+  @decisions.filter(decision => match decision {
+    :accept(acceptances) =>
+      acceptances.all(it => next.ticket(it.ticket) == @month.ticket(it.ticket))
+    :pair(it) => next.ticket(it.ticket) == @month.ticket(it.ticket)
+      and next.stray(it.exit) == @month.stray(it.exit)
+    :date_weight(dated) =>
+      @month.tickets.any(it => dated.covers(it) and next.ticket(it.number) == it)
+  })
+}

@@ -1,0 +1,39 @@
+import ./fixtures { book_of, stray, visit, weight_from }
+
+const pair_first = Decision.pair(Pairing { ticket: "1", exit: "X1" })
+
+test "decisions that don't fit the month are left out" {
+  book = book_of(
+    [visit(1), Ticket { ..visit(1), number: "1b" }],
+    strays: [stray(1, 31_000)],
+    decisions: [
+      :pair(Pairing { ticket: "1", exit: "X9" }),
+      pair_first,
+      :pair(Pairing { ticket: "1b", exit: "X1" }),
+      :accept([Acceptance { ticket: "9", weight: 1 }]),
+      :date_weight(DatedWeight { ..weight_from(1, none, 1), vehicle: "T-99" }),
+    ],
+  )
+  expect book.decisions == [pair_first]
+}
+
+test "a ticket is accepted once, and only until it's repriced" {
+  var book = book_of([visit(1), visit(2)])
+  accept_both = Decision.accept([book.acceptance(visit(1)), book.acceptance(visit(2))])
+  expect book.decide(accept_both)
+  expect not book.decide(accept_both)
+  expect book.decide(:date_weight(weight_from(2, none, 31_000)))
+  expect book.is_accepted(visit(1)) and not book.is_accepted(visit(2))
+}
+
+test "a decision carries over to another file only if its records are unchanged" {
+  accept = Decision.accept([Acceptance { ticket: "2", weight: 10_000 }])
+  dated = Decision.date_weight(weight_from(3, none, 31_000))
+  tickets = [visit(1), visit(2), visit(3)]
+  book = book_of(tickets, strays: [stray(1, 31_000)], decisions: [pair_first, accept, dated])
+  expect book.decisions_for(Month(tickets + [visit(4)], [stray(1, 31_000)])) == book.decisions
+  expect book.decisions_for(Month(tickets, [stray(1, 32_000)])) == [accept, dated]
+  expect book.decisions_for(Month([1, 2, 3].map(day => visit(day, loaded: 45_000)), [
+    stray(1, 31_000),
+  ])).is_empty()
+}
