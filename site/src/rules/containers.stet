@@ -1,0 +1,104 @@
+// Looks for signs that a truck's empty weight has changed, as it does with a new container.
+import time
+import ./bills { Empty }
+import ./history { Visit, agree, median }
+import ./tickets { Pounds }
+
+const fewest_loads_each_side = 5
+const smallest_shift = 1500.0
+
+// A shift has to be this many standard errors. That's high since every split of every truck is
+// tried, and a few would pass a usual test by chance.
+const least_significance = 6.0
+
+// A truck scale reads in steps of this many pounds.
+pub const scale_step = 20
+
+// A stretch of a vehicle's visits, `start..end`, in which its exits agree on a weight. It lasts
+// until an exit disagrees, and the first one reaches back to the start of the month.
+pub data Spell {
+  start: Size,
+  end: Size,
+  weight: Pounds,
+  exits: Size,
+  first_weighed: time.Date,
+  // The day of the last exit before the spell. The change came after that one.
+  weighed_before: time.Date?,
+}
+
+pub fn spells(visits: [Visit]) -> List<Spell> {
+  var found = List<Spell>(), weights = List<Pounds>()
+  var last_weighed: time.Date? = none
+  for index, visit in visits {
+    weight = visit.measured else continue
+    if edit found.last() is some(spell) and agree(weight, spell.weight) {
+      weights.push(weight)
+      spell.weight = median(weights) else panic("a weight was just added")
+      spell.exits = weights.size
+    } else {
+      if edit found.last() is some(previous) { previous.end = index }
+      weights = [weight]
+      found.push(Spell {
+        start: if found.is_empty() { 0 } else { index },
+        end: visits.size,
+        weight,
+        exits: 1,
+        first_weighed: visit.ticket.date,
+        weighed_before: last_weighed,
+      })
+    }
+
+    last_weighed = visit.ticket.date
+  }
+
+  found
+}
+
+// Whether the spell's exits contradict the figure that one of its visits was billed with.
+pub fn Spell.contradicts(self, visits: [Visit], index: Size) -> Bool {
+  if not (@start <= index < @end) or visits[index].measured is not none { return false }
+  figure = visits[index].on_file else return false
+  not agree(@weight, figure.weight)
+    and visits[@start..@end].any(visit => tests_figure(visit, figure))
+}
+
+// An exit says nothing about a figure that was only on file at some other time.
+fn tests_figure(visit: Visit, figure: Empty) -> Bool {
+  if visit.measured is none { return false }
+  if figure.source == :dated { return visit.on_file == figure }
+  (visit.ticket.stored else figure.weight) == figure.weight
+}
+
+// From the load at `start` on, loads are heavier by `pounds`, or lighter if that's negative.
+pub data Shift { start: Size, pounds: Int }
+
+// A truck that never weighs out gives itself away only by its loads, which all step up or down
+// together. This finds the clearest such step, if there's one that chance wouldn't explain.
+pub fn find_shift(loads: [Int]) -> Shift? {
+  total = loads.sum(load => F64(load))
+  squares = loads.sum(load => F64(load) * F64(load))
+  var best: Shift? = none
+  var best_significance = least_significance, total_before = 0.0
+  for start in 1..loads.size {
+    total_before += F64(loads[start - 1])
+    if min(start, loads.size - start) < fewest_loads_each_side { continue }
+
+    (before, after) = (F64(start), F64(loads.size - start))
+    (mean_before, mean_after) = (total_before / before, (total - total_before) / after)
+    scatter = squares - before * mean_before * mean_before - after * mean_after * mean_after
+    variance = max(scatter / (before + after - 2.0), 1.0)
+    step = mean_after - mean_before
+    significance = step.abs() / (variance / before + variance / after).sqrt()
+    if step.abs() >= smallest_shift and significance > best_significance {
+      best = Shift { start, pounds: to_scale_step(step) }
+      best_significance = significance
+    }
+  }
+
+  best
+}
+
+pub fn to_scale_step(pounds: F64) -> Int {
+  steps = (pounds / F64(scale_step)).round().to_int() else panic("a weight is a finite number")
+  steps * scale_step
+}

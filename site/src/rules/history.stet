@@ -1,0 +1,30 @@
+// What's known about one vehicle, which is what its tickets are judged against.
+import ./bills { Bill, Empty }
+import ./ledger { Ledger }
+import ./tickets { Pounds, Ticket }
+
+// Fuel, mud and a passenger move an empty weight by this many pounds from one day to the next.
+pub const tolerance = 600
+
+pub data Visit { ticket: Ticket, bill: Bill?, measured: Pounds?, on_file: Empty? }
+
+pub fn history_of(tickets: [Ticket], ledger: Ledger) -> List<Visit> {
+  tickets.map(ticket => Visit {
+    ticket,
+    bill: ledger.bill(ticket),
+    measured: ledger.measured(ticket)?.weight,
+    on_file: ledger.on_file(ticket),
+  })
+}
+
+pub fn agree(weight: Int, other: Int) -> Bool { (weight - other).abs() <= tolerance }
+
+// Of two middle values this takes the lower, so that the answer is one that was really seen.
+pub fn median<T: Ordered + Copy + Owned>(values: [T]) -> T? {
+  if values.is_empty() { return none }
+  values.sorted()[(values.size - 1) / 2]
+}
+
+expect median([9, 1, 5]) == 5
+expect median([9, 1, 5, 7]) == 5
+expect agree(30_000, 30_600) and not agree(30_601, 30_000)
