@@ -1,6 +1,7 @@
 // A month together with the clerk's decisions about it. Only the decisions are saved, and the rest
 // is worked out again from them, so any one of them can be taken back.
 import json { Json }
+import ./history { Visit, history_of }
 import ./ledger { DatedWeight, Ledger }
 import ./month { Month }
 import ./tickets { Ticket }
@@ -53,6 +54,10 @@ pub fn Book.decide(edit self, decision: Decision) -> Bool {
 
   @decisions.push(decision)
   true
+}
+
+pub fn Book.history(self, vehicle: Str) -> List<Visit> {
+  history_of(@month.visits.get(vehicle) else return [], @ledger)
 }
 
 pub fn Book.acceptance(self, ticket: Ticket) -> Acceptance {

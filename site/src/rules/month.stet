@@ -25,8 +25,6 @@ pub fn Month.stray(self, number: Str) -> StrayExit? {
   @strays.first_where(exit => exit.number == number)
 }
 
-pub fn Month.visits_of(self, vehicle: Str) -> List<Ticket> { @visits.get(vehicle) else [] }
-
 // The days of the first ticket and the last.
 pub fn Month.days(self) -> (time.Date, time.Date)? {
   ((try @tickets.first()).date, (try @tickets.last()).date)

@@ -1,0 +1,79 @@
+// Ranks the stray exits that a ticket could be paired with.
+import ./book { Book }
+import ./history { Visit, agree }
+import ./ledger { longest_stay }
+import ./tickets { Pounds, StrayExit, Ticket }
+
+// An exit that doesn't name the truck has to come this soon to be a likely match.
+const usual_stay = 1h
+
+// How the vehicle on an exit compares with the one on a ticket, from the best to the worst.
+pub table Likeness | label: Str {
+  same             | "Same vehicle"
+  mistyped         | "One keystroke off"
+  blank            | "No vehicle entered"
+  other            | "Another vehicle"
+}
+
+// `known_weight` is the truck's empty weight that's closest to the exit's. `has_returned` says that
+// the truck had already come in again, so the exit can hardly be from this visit.
+pub data Match {
+  exit: StrayExit,
+  stay: Duration,
+  likeness: Likeness,
+  known_weight: Pounds?,
+  has_returned: Bool,
+}
+
+pub fn Match.weight_fits(self) -> Bool { agree(@exit.weight, @known_weight else return false) }
+
+pub fn Match.is_likely(self) -> Bool {
+  if @has_returned { return false }
+  match @likeness {
+    :same => true
+    :mistyped => @stay <= usual_stay and (@weight_fits() or @known_weight is none)
+    :blank => @stay <= usual_stay and @weight_fits()
+    :other => false
+  }
+}
+
+// Returns the best first. `visits` is the history of the ticket's vehicle.
+pub fn matches_for(book: Book, ticket: Ticket, visits: [Visit]) -> List<Match> {
+  var found = List<Match>()
+  entered = ticket.moment()
+  first = book.month.strays.partition_point(exit => exit.moment() < entered)
+  for exit in book.month.strays[first..] {
+    stay = exit.moment() - entered
+    if stay > longest_stay { break }
+    if not book.ledger.can_pair(ticket, exit) { continue }
+    found.push(Match {
+      exit,
+      stay,
+      likeness: likeness(exit.vehicle, ticket.vehicle, book.month.visits.has(exit.vehicle)),
+      known_weight: visits
+        .filter_map(it => it.bill?.empty.weight)
+        .min_by(it => (it - exit.weight).abs()),
+      has_returned: visits.any(it => entered < it.ticket.moment() <= exit.moment()),
+    })
+  }
+
+  found.sorted_by(it => (not it.is_likely(), Int(it.likeness), not it.weight_fits(), it.stay))
+}
+
+// Fleets number their trucks in a row, so a real truck's name isn't taken for a typing slip.
+fn likeness(typed: Str, vehicle: Str, is_real_vehicle: Bool) -> Likeness {
+  if typed == vehicle { return :same }
+  if typed.is_empty() { return :blank }
+  if not is_real_vehicle and is_one_slip(typed.bytes, vehicle.bytes) { :mistyped } else { :other }
+}
+
+// Whether two different names differ by one key that was wrong, extra, missed or out of turn.
+fn is_one_slip(a: [u8], b: [u8]) -> Bool {
+  var at = 0
+  while at < a.size and at < b.size and a[at] == b[at] { at += 1 }
+  if a.size > b.size { return a[at + 1..] == b[at..] }
+  if a.size < b.size { return a[at..] == b[at + 1..] }
+  if at == a.size { return false }
+  a[at + 1..] == b[at + 1..]
+    or (a[at] == b[at + 1] and a[at + 1] == b[at] and a[at + 2..] == b[at + 2..])
+}
