@@ -1,0 +1,71 @@
+// Gathers the doubts into the clerk's queue.
+import ./bills { charge_of, price }
+import ./book { Book }
+import ./doubts { Doubt, judge }
+import ./history { Visit, agree }
+import ./ledger { DatedWeight }
+import ./tickets { Pounds, Ticket, Usd }
+
+// One thing for the clerk to decide. A changed container is one case for all the tickets that it
+// touches, and any other case has a single ticket.
+pub data Case { doubt: Doubt, visits: List<Visit> } where visits.size > 0
+
+pub fn Case.ticket(self) -> read Ticket { @visits[0].ticket }
+pub fn Case.last_ticket(self) -> read Ticket { @visits[@visits.size - 1].ticket }
+pub fn Case.has(self, number: Str) -> Bool { @visits.any(visit => visit.ticket.number == number) }
+
+// The cases that are still open, by kind and then by time.
+pub fn open_cases(book: Book) -> List<Case> {
+  book.month.visits.keys()
+    .flat_map(vehicle => vehicle_cases(book, vehicle))
+    .sorted_by(case => (Int(case.doubt.kind), case.ticket().moment()))
+}
+
+fn vehicle_cases(book: Book, vehicle: Str) -> List<Case> {
+  visits = book.history(vehicle)
+  var found = List<Case>()
+  for index, verdict in judge(book, visits) {
+    doubt = verdict else continue
+    visit = visits[index]
+    if book.is_accepted(visit.ticket) { continue }
+    if doubt.kind == :container and found.find_where(case => case.doubt == doubt) is some(at) {
+      found[at].visits.push(visit)
+    } else {
+      found.push(Case { doubt, visits: [visit] })
+    }
+  }
+
+  found
+}
+
+// The empty weight that the evidence points to, if it points to one.
+pub fn Case.likely_weight(self) -> Pounds? {
+  match @doubt {
+    :weighs_differently(spell) => spell.weight
+    :loads_shifted(pounds) => Pounds.of((try @visits[0].on_file).weight + pounds)
+    :stray_fits(best) => best.exit.weight
+    :no_empty_weight | :skipped_exit(_, _) | :no_load | :overload(_) => none
+  }
+}
+
+// How much the charges would move if the likely weight were right.
+pub fn Case.at_stake(self) -> Usd? {
+  weight = try @likely_weight()
+  @visits.sum(
+    visit => price(visit.ticket.loaded - weight, visit.ticket.rate) - charge_of(visit.bill)
+  )
+}
+
+// A new empty weight that would settle a changed container. It has no last day unless a later visit
+// tells another story. `history` is the vehicle's.
+pub fn Case.proposal(self, history: [Visit]) -> DatedWeight? {
+  if @doubt.kind != :container { return none }
+  weight = try @likely_weight()
+  last = @last_ticket()
+  still_holds = history.all(
+    visit => visit.ticket.moment() <= last.moment()
+      or (visit.measured is some(exit) and agree(exit, weight))
+  )
+  through = if still_holds { none } else { some(last.date) }
+  DatedWeight { vehicle: last.vehicle, weight, from: @ticket().date, through }
+}

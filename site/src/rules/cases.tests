@@ -1,0 +1,81 @@
+import ./book { Pairing }
+import ./fixtures { book_of, stray, visit, weight_from }
+
+fn queue(book: Book) -> List<Text> {
+  open_cases(book)
+    .map(case => "{case.doubt.kind.name} {case.visits.map(it => it.ticket.number).join(",")}")
+}
+
+fn only_case(book: Book) -> Case {
+  cases = open_cases(book)
+  [case] = cases else panic("there are {cases.size} cases")
+  case
+}
+
+expect queue(book_of([])).is_empty()
+expect queue(book_of([visit(1), visit(2, exit: 30_600), visit(3), visit(4)])).is_empty()
+expect only_case(book_of([visit(1, stored: none)])).doubt == :no_empty_weight
+expect only_case(book_of([visit(1, loaded: each(30_000, 12_000))])).doubt == :no_load
+expect only_case(book_of([visit(1, loaded: 110_020)])).doubt == :overload(none)
+
+test "a load is too heavy at twice the vehicle's usual one" {
+  usual: List<Ticket> = [visit(1), visit(2), visit(3)]
+  expect only_case(book_of(usual + [visit(4, loaded: 50_000)])).doubt == :overload(10_000)
+  expect queue(book_of(usual + [visit(4, loaded: 49_980)])).is_empty()
+}
+
+test "an exit is missed only from a truck that usually weighs out" {
+  weighed = [1, 2, 3].map(day => visit(day, exit: 30_000))
+  expect only_case(book_of(weighed + [visit(4)])).doubt == :skipped_exit(3, 4)
+  expect queue(book_of(weighed + [visit(4), visit(5)])).is_empty()
+}
+
+test "tickets that follow a different exit are one case, which its proposal settles" {
+  var book = book_of([visit(1, exit: 30_000), visit(2), visit(3, exit: 33_000), visit(4), visit(5)])
+  expect queue(book) == ["container 4,5"]
+  expect only_case(book).at_stake() == -150.00
+  expect only_case(book).proposal(book.history("T-10")) == weight_from(4, none, 33_000)
+  expect book.decide(:date_weight(weight_from(4, none, 33_000)))
+  expect queue(book).is_empty()
+}
+
+test "a container that's changed back gets a last day" {
+  book = book_of([visit(1, exit: 33_000), visit(2), visit(3), visit(4, exit: 30_000), visit(5)])
+  expect only_case(book).proposal(book.history("T-10")) == weight_from(2, 3, 33_000)
+}
+
+test "a new weight that stops short, or that the exits contradict, stays in the queue" {
+  tickets = [visit(1, exit: 33_000), visit(2), visit(3)]
+  expect queue(book_of(tickets, decisions: [:date_weight(weight_from(1, 2, 33_000))]))
+    == ["container 3"]
+  expect queue(book_of(tickets, decisions: [:date_weight(weight_from(1, none, 38_000))]))
+    == ["container 2,3"]
+}
+
+test "an exit isn't held against a figure that the scale house stored at another time" {
+  expect queue(book_of([visit(1, exit: 30_000), visit(2), visit(3, stored: 33_000)])).is_empty()
+  expect queue(book_of([visit(1), visit(2), visit(3, exit: 33_000, stored: 33_000)])).is_empty()
+}
+
+test "loads that all step up are doubted, unless the truck has weighed out since" {
+  tickets = List.filled_by(10, i => visit(i + 1, loaded: if i < 5 { 40_000 } else { 43_000 }))
+  book = book_of(tickets)
+  expect queue(book) == ["container 6,7,8,9,10"]
+  expect only_case(book).proposal(book.history("T-10")) == weight_from(6, none, 33_000)
+  expect queue(book_of(tickets + [visit(11, loaded: 43_000, exit: 30_000)])).is_empty()
+}
+
+test "an impossible load stays apart from the container case around it" {
+  var book = book_of([visit(1, exit: 27_000), visit(2), visit(3, loaded: 29_000), visit(4)])
+  expect queue(book) == ["container 2,4", "impossible 3"]
+  expect book.decide(:accept([book.acceptance(visit(2)), book.acceptance(visit(4))]))
+  expect queue(book) == ["impossible 3"]
+}
+
+test "a paired exit becomes evidence about the tickets after it" {
+  var book = book_of([visit(1), visit(2), visit(3)], strays: [stray(1, 33_000)])
+  expect queue(book) == ["missing_exit 1"]
+  expect only_case(book).at_stake() == -75.00
+  expect book.decide(:pair(Pairing { ticket: "1", exit: "X1" }))
+  expect queue(book) == ["container 2,3"]
+}

@@ -1,0 +1,95 @@
+// Judges each ticket against its vehicle's history. This only raises doubts, and changes no bill.
+import ./book { Book }
+import ./containers { Spell, find_shift, spells }
+import ./history { Visit, median }
+import ./matches { Match, matches_for }
+
+// A vehicle has no habits until it has made this many visits.
+const fewest_visits = 4
+
+// No truck that drives on a road carries 40 tons, whatever its history.
+pub const greatest_load = 80_000
+
+pub table Kind | label: Str          | plural: Str {
+  container    | "Changed container" | "Changed containers"
+  missing_exit | "Missing exit"      | "Missing exits"
+  impossible   | "Impossible load"   | "Impossible loads"
+}
+
+pub table Doubt                         | kind: Kind {
+  weighs_differently(Spell)             | :container
+  loads_shifted(pounds: Int)            | :container
+  stray_fits(Match)                     | :missing_exit
+  no_empty_weight                       | :missing_exit
+  skipped_exit(exits: Int, visits: Int) | :missing_exit
+  no_load                               | :impossible
+  overload(usual: Int?)                 | :impossible
+}
+
+// Returns the doubt about each of a vehicle's visits, if there is one. A doubt about a single
+// ticket comes before one about a container, so that it can't be accepted unseen among many.
+pub fn judge(book: Book, visits: [Visit]) -> List<Doubt?> {
+  habits = Habits {
+    usual_load: usual_load(visits),
+    exits: visits.count(it => it.measured is not none),
+  }
+
+  var doubts = visits.map(visit => ticket_doubt(book, visit, visits, habits))
+  mark_contradicted(visits, edit doubts)
+  mark_shifted(visits, edit doubts)
+  doubts
+}
+
+type Habits { usual_load: Int?, exits: Size }
+
+pub fn usual_load(visits: [Visit]) -> Int? {
+  loads = visits.filter_map(visit => visit.bill?.weight).filter(load => load > 0)
+  if loads.size < fewest_visits { none } else { try median(loads) }
+}
+
+fn ticket_doubt(book: Book, visit: Visit, visits: [Visit], habits: Habits) -> Doubt? {
+  // A ticket that can't be billed, or is billed for nothing, never passes as sound.
+  claim if (visit.bill?.weight else 0) <= 0 { result is not none }
+
+  if matches_for(book, visit.ticket, visits).first() is some(best) and best.is_likely() {
+    return :stray_fits(best)
+  }
+
+  load = visit.bill?.weight else return :no_empty_weight
+  if load <= 0 { return :no_load }
+  if habits.usual_load is some(usual) and load >= 2 * usual { return :overload(usual) }
+  if load > greatest_load { return :overload(none) }
+
+  usually_weighs_out = visits.size >= fewest_visits and habits.exits * 4 >= visits.size * 3
+  if visit.measured is none and usually_weighs_out {
+    return :skipped_exit(habits.exits, visits.size)
+  }
+
+  none
+}
+
+fn mark_contradicted(visits: [Visit], edit doubts: [Doubt?]) {
+  for spell in spells(visits) {
+    for index in spell.start..spell.end {
+      if doubts[index] is none and spell.contradicts(visits, index) {
+        doubts[index] = :weighs_differently(spell)
+      }
+    }
+  }
+}
+
+fn mark_shifted(visits: [Visit], edit doubts: [Doubt?]) {
+  var indexes = List<Size>(), loads = List<Int>()
+  for index, visit in visits {
+    if doubts[index] is none and visit.bill is some(bill) {
+      indexes.push(index)
+      loads.push(bill.weight)
+    }
+  }
+
+  shift = find_shift(loads) else return
+
+  // An exit since the step is better evidence than the loads are, and has been heard already.
+  if visits[indexes[shift.start]..].any(visit => visit.measured is not none) { return }
+  for index in indexes[shift.start..] { doubts[index] = :loads_shifted(shift.pounds) }
+}
