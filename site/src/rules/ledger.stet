@@ -1,7 +1,7 @@
 // Chooses the empty weight that each ticket is billed with. Every bill on the page comes from here.
 import json { Json }
 import time
-import ./bills { Bill, Empty }
+import ./bills { Bill, Empty, price }
 import ./tickets { Pounds, StrayExit, Ticket }
 
 // No truck stays on the site for longer than this, so a later exit belongs to another visit.
@@ -56,6 +56,7 @@ pub fn Ledger.bill(self, ticket: Ticket) -> Bill? {
   spec paired = @pairs.get(ticket.number)
   claim (result is none) == (ticket.exit is none and paired is none and ticket.stored is none)
   claim if result is some(bill) { bill.weight == ticket.loaded - bill.empty.weight }
+  claim if result is some(bill) { bill.charge == price(bill.weight, ticket.rate) }
 
   // A measured exit beats a stored figure, whether that's the scale house's or the clerk's.
   claim if ticket.exit is some(weight) { result?.weight == ticket.loaded - weight }
@@ -72,6 +73,12 @@ pub fn Ledger.is_taken(self, exit: StrayExit) -> Bool {
 }
 
 pub fn Ledger.can_pair(self, ticket: Ticket, exit: StrayExit) -> Bool {
+  spec is_free = every number, taken in @pairs {
+    number != ticket.number and taken.number != exit.number
+  }
+
+  claim result == (is_free and could_close(exit, ticket))
+
   could_close(exit, ticket) and not @pairs.has(ticket.number) and not @is_taken(exit)
 }
 

@@ -1,0 +1,76 @@
+// Compares two ways of billing the same tickets, and adds up the differences by hauler.
+import ./bills { Bill, charge_of }
+import ./ledger { DatedWeight, Ledger }
+import ./tickets { Ticket, Usd }
+
+pub data Correction { ticket: Ticket, before: Bill?, after: Bill? }
+
+// What the hauler owes on top of the earlier bill. A credit is negative.
+pub fn Correction.amount(self) -> Usd { charge_of(@after) - charge_of(@before) }
+
+pub fn total(corrections: [Correction]) -> Usd { corrections.sum(it => it.amount()) }
+
+spec fn cents_charged(ledger: Ledger, tickets: [Ticket]) -> Int {
+  tickets.sum(ticket => charge_of(ledger.bill(ticket)).units)
+}
+
+// Has a line for each ticket whose billed weight differs, and for no other.
+pub fn between(before: Ledger, after: Ledger, tickets: [Ticket]) -> List<Correction> {
+  // The earlier charges and the corrections add up to the later charges, to the cent.
+  claim result.sum(it => it.amount().units)
+    == cents_charged(after, tickets) - cents_charged(before, tickets)
+
+  tickets.filter_map(ticket => correction_for(before, after, ticket))
+}
+
+fn correction_for(before: Ledger, after: Ledger, ticket: Ticket) -> Correction? {
+  claim (result is none) == (before.bill(ticket)?.weight == after.bill(ticket)?.weight)
+  claim charge_of(before.bill(ticket)) + (result?.amount() else 0) == charge_of(after.bill(ticket))
+
+  (earlier, later) = (before.bill(ticket), after.bill(ticket))
+  if earlier?.weight == later?.weight { return none }
+  Correction { ticket, before: earlier, after: later }
+}
+
+// What would change if the clerk dated this weight.
+pub fn preview(ledger: Ledger, dated: DatedWeight, tickets: [Ticket]) -> List<Correction> {
+  var proposed = copy ledger
+  proposed.date_weight(dated)
+  between(ledger, proposed, tickets)
+}
+
+pub data Statement { key hauler: Text, lines: List<Correction> }
+
+// Each correction goes to its own hauler and to nobody else. Haulers are in alphabetical order.
+pub fn by_hauler(corrections: [Correction]) -> List<Statement> {
+  claim every statement in result {
+    statement.lines == corrections.filter(line => line.ticket.hauler == statement.hauler)
+  }
+
+  claim every line in corrections {
+    any statement in result { statement.hauler == line.ticket.hauler }
+  }
+
+  claim every later in 0..result.size {
+    every earlier in 0..later { result[earlier].hauler != result[later].hauler }
+  }
+
+  haulers_of(corrections).map(hauler => Statement {
+    hauler,
+    lines: corrections.filter(line => line.ticket.hauler == hauler),
+  })
+}
+
+fn haulers_of(corrections: [Correction]) -> List<Text> {
+  claim every line in corrections { result.has(line.ticket.hauler) }
+  claim every later in 0..result.size {
+    every earlier in 0..later { result[earlier] != result[later] }
+  }
+
+  var haulers = List<Text>()
+  for line in corrections {
+    if not haulers.has(line.ticket.hauler) { haulers.push(line.ticket.hauler) }
+  }
+
+  haulers.sorted_by(hauler => hauler.lower_ascii())
+}
