@@ -1,0 +1,20 @@
+.top {
+  display: flex;
+  flex-wrap: wrap;
+  gap: 0.25rem 1.5rem;
+  align-items: center;
+  padding: 0.5rem 1.25rem;
+  background: var(--housing);
+  color: var(--foreground);
+}
+
+.name { display: flex; gap: 0.5rem; align-items: center; }
+.name img { width: 2.6rem; }
+.name strong { display: block; font-size: 1rem; line-height: 1.2; }
+.period { color: var(--muted-foreground); }
+
+/* On a wide screen the frame stays put, and the queue and the ticket scroll by themselves. */
+@media screen and (width >= 900px) {
+  .app { display: flex; flex-direction: column; height: 100dvh; }
+  main { position: relative; flex: 1; min-height: 0; overflow: auto; }
+}

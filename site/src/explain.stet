@@ -1,0 +1,68 @@
+// Puts a doubt into the clerk's words.
+import ./rules/cases { Case }
+import ./rules/containers { Spell }
+import ./rules/doubts { greatest_load }
+import ./rules/matches { Match }
+import ./words { count, day, pounds }
+
+pub fn headline(case: Case) -> Text {
+  match case.doubt {
+    :weighs_differently(spell) => "Weighs {difference(spell.weight - figure(case))} than on file"
+    :loads_shifted(shift) => "Loads suddenly {difference(shift)}"
+    :stray_fits(_) => "A stray exit seems to fit"
+    :no_empty_weight => "No exit, and nothing on file"
+    :skipped_exit(_, _) => "Usually weighs out, but didn't"
+    :no_load => "No heavier loaded than empty"
+    :overload(_) => "More than this truck carries"
+  }
+}
+
+pub fn reasons(case: Case) -> Text {
+  visit = case.visits[0]
+  load = visit.bill?.weight else 0
+  match case.doubt {
+    :weighs_differently(spell) => "{evidence(spell)}, but {count(case.visits.size, "ticket")} took it to weigh {pounds(figure(case))}. {onset(spell)}"
+    :loads_shifted(shift) => "From {day(visit.ticket.date)} on, its loads average {difference(shift)} than before, and it hasn't weighed out since. That may be a new container or a new route. Weighing it empty would tell."
+    :stray_fits(best) => "This ticket has no exit of its own. {sighting(best)}"
+    :no_empty_weight => "The truck never weighed out and has no stored empty weight, so nothing has been billed for this load."
+    :skipped_exit(exits, visits) => "It weighed out on {exits} of its {visits} visits. This time it didn't, and the figure on file was used."
+    :no_load => "It came in at {pounds(visit.ticket.loaded)}, which leaves a load of {pounds(load)}. It may have been partly off the scale, or be another truck. Nothing is charged for it."
+    :overload(some(usual)) =>
+      "This load is {pounds(load)}, where the truck's usual one is {pounds(usual)}."
+    :overload(none) =>
+      "This load is {pounds(load)}, and no road truck carries over {pounds(greatest_load)}."
+  }
+}
+
+fn figure(case: Case) -> Int {
+  case.visits[0].on_file?.weight else panic("only a figure on file can be contradicted")
+}
+
+fn difference(change: Int) -> Text {
+  "{pounds(change.abs())} {if change > 0 { "heavier" } else { "lighter" }}"
+}
+
+fn evidence(spell: Spell) -> Text {
+  if spell.exits == 1 {
+    return "It weighed out once at {pounds(spell.weight)}, on {day(spell.first_weighed)}"
+  }
+
+  "It weighed out {spell.exits} times at about {pounds(spell.weight)}, starting {day(spell.first_weighed)}"
+}
+
+fn onset(spell: Spell) -> Text {
+  match spell.weighed_before {
+    some(date) => "The change came some time after its exit on {day(date)}."
+    none => "No earlier exit shows when the change came."
+  }
+}
+
+fn sighting(best: Match) -> Text {
+  who = if best.exit.vehicle.is_empty() {
+    "an unnamed truck"
+  } else {
+    "a truck entered as {best.exit.vehicle}"
+  }
+
+  "But {count(best.stay.ms() / 60_000, "minute")} later, {who} left at {pounds(best.exit.weight)} without closing a ticket."
+}

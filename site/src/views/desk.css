@@ -1,0 +1,28 @@
+.desk { display: flex; height: 100%; }
+.desk > :global(.queue) { flex: 0 0 18.5rem; min-width: 0; }
+
+.review {
+  display: grid;
+  flex: 1;
+  grid-template: "finding side" auto "chart side" auto "visits side" 1fr / minmax(0, 1fr) 21.5rem;
+  gap: 1rem 1.75rem;
+  align-items: start;
+  padding: 1.25rem 1.75rem;
+  overflow: auto;
+}
+
+.finding { grid-area: finding; }
+.who { display: flex; gap: 0.6rem; align-items: center; color: var(--muted-foreground); }
+h1 { margin: 0.5rem 0 0.35rem; }
+.reasons { max-width: 46rem; color: var(--muted-foreground); font-size: 0.95rem; }
+aside { display: grid; grid-area: side; grid-template-columns: minmax(0, 1fr); gap: 0.75rem; }
+
+@media (width < 1200px) {
+  .review { grid-template: "finding" "chart" "side" "visits" 1fr / minmax(0, 1fr); }
+  aside { grid-template-columns: repeat(auto-fit, minmax(min(19rem, 100%), 1fr)); gap: 1.25rem; align-items: start; }
+}
+
+@media (width < 900px) {
+  .desk { display: block; height: auto; }
+  .review { padding: 1rem; overflow: visible; }
+}

@@ -1,0 +1,37 @@
+import test_tabs { css, open_tab }
+import ../pages { open_case, open_month, queued, slip }
+
+with test_tabs
+
+test "the first visit opens on the sample's first case" {
+  tab = open_tab("/")
+  expect queued(tab).size == 10
+  expect tab.texts(css("h1")) == ["Weighs 2,320 lb lighter than on file"]
+}
+
+test "the queue says what's wrong with each case, and what's at stake" {
+  tab = open_month()
+  expect tab.texts(css(".period")) == ["Mar 1–10, 2026 · 7 tickets"]
+  expect queued(tab) == ["T-10", "P-7", "Z-1"]
+  expect tab.texts(css(".case .headline")) == [
+    "Weighs 3,000 lb heavier than on file",
+    "A stray exit seems to fit",
+    "No heavier loaded than empty",
+  ]
+  expect tab.texts(css(".case small"))
+    == ["Mar 4–5 · 2 tickets · Acme", "Mar 2 · Birch", "Mar 10 · Acme"]
+  expect tab.texts(css(".stake")) == ["$165.00 at stake", "$240.00 at stake"]
+}
+
+test "a case opens with its reasons and its ticket's arithmetic" {
+  tab = open_month()
+  expect tab.texts(css(".reasons")) == [
+    "It weighed out once at 33,000 lb, on Mar 3, but 2 tickets took it to weigh 30,000 lb. The change came some time after its exit on Mar 1.",
+  ]
+  expect slip(tab) == ["43,000 lb", "30,000 lb", "13,000 lb", "$325.00"]
+  open_case(tab, "P-7")
+  expect tab.has_text(css(".reasons"), "20 minutes later, a truck entered as P7 left at 12,000 lb")
+  expect slip(tab) == ["18,000 lb", "unknown", "nothing"]
+  open_case(tab, "Z-1")
+  expect slip(tab) == ["19,000 lb", "20,000 lb", "−1,000 lb", "$0.00"]
+}

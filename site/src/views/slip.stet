@@ -1,0 +1,47 @@
+// A ticket as the scale house's printer would have it, with the bill as it stands now.
+import ../rules/bills { charge_of }
+import ../rules/ledger { Ledger }
+import ../rules/tickets { Ticket }
+import ../words
+import ../work
+
+pub view Slip(ticket: Ticket, is_doubtful: Bool) {
+  live bill = work.current.ledger.bill(ticket)
+  live first_bill = Ledger().bill(ticket)
+  live is_repriced = @bill?.weight != @first_bill?.weight
+
+  <section class="slip" aria-label="Scale ticket">
+    <header>
+      <div>
+        <h2>"Ticket {ticket.number}"</h2>
+        <p>"{words.day(ticket.date)}, {words.clock(ticket.time)}"</p>
+        <p>{ticket.material}</p>
+      </div>
+      if is_doubtful {
+        <span class="stamp doubtful">"Doubtful"</span>
+      } else if work.current.is_accepted(ticket) {
+        <span class="stamp">"Accepted"</span>
+      } else if @is_repriced {
+        <span class="stamp">"Repriced"</span>
+      }
+    </header>
+    <dl>
+      <div><dt>"Loaded"</dt><dd>{words.pounds(ticket.loaded)}</dd></div>
+      if @bill is some(bill) {
+        <div><dt>"− {bill.empty.source.label}"</dt><dd>{words.pounds(bill.empty.weight)}</dd></div>
+        <div class="sum"><dt>"= Billed"</dt><dd>{words.pounds(bill.weight)}</dd></div>
+        <div>
+          <dt>"At {words.dollars(ticket.rate)} a ton"</dt><dd>{words.dollars(bill.charge)}</dd>
+        </div>
+      } else {
+        <div><dt>"− Empty"</dt><dd>"unknown"</dd></div>
+        <div class="sum"><dt>"= Billed"</dt><dd>"nothing"</dd></div>
+      }
+      if @is_repriced {
+        <div>
+          <dt>"First billed"</dt><dd><del>{words.dollars(charge_of(@first_bill))}</del></dd>
+        </div>
+      }
+    </dl>
+  </section>
+}
