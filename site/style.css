@@ -7,6 +7,10 @@
   --housing: #17302a;
   --lamp: #ffc24b;
   --doubt: light-dark(#e8a013, #f0b03a);
+  --load: light-dark(#c2ccc7, #4a5752);
+  --load-edge: light-dark(#66756f, #9aaaa3);
+  --measured: light-dark(#0c7a5b, #4fd6a8);
+  --dated: light-dark(#2f5fd0, #85a9ff);
 }
 
 /* A vehicle's name, drawn as its number plate. */

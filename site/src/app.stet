@@ -1,4 +1,5 @@
 // The page's frame.
+import widgets/tooltips
 import ./views/desk { Desk }
 import ./words
 import ./work
@@ -19,5 +20,6 @@ view Page() {
       </div>
     </header>
     <main><Desk/></main>
+    <tooltips.Tooltips delay={100ms}/>
   </div>
 }

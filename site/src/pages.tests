@@ -25,3 +25,11 @@ pub fn open_month(text: Str = march) -> BrowserTab {
 pub fn open_case(tab: BrowserTab, vehicle: Str) { tab.click(css(".case strong", text: vehicle)) }
 pub fn queued(tab: BrowserTab) -> List<Text> { tab.texts(css(".case strong")) }
 pub fn slip(tab: BrowserTab) -> List<Text> { tab.texts(css(".slip dd")) }
+
+// Reads where a shape is on a chart, to the nearest percent.
+pub fn percents(tab: BrowserTab, selector: Str, attributes: [Str]) -> List<Int> {
+  attributes.map(name => {
+    text = tab.attribute(css(selector), name) else panic("{selector} has no {name}")
+    text.replace("%", "").to_float()?.round().to_int() else panic("{text} isn't a percentage")
+  })
+}

@@ -24,3 +24,6 @@ pub live file_name = @store.value.file_name
 pub live records = Frozen.of(@reading.month)
 pub live current = Book(@records, @store.value.decisions)
 pub live queue = open_cases(@current)
+
+// The numbers of the tickets that are in the queue.
+pub live doubtful = Set.of(@queue.flat_map(case => case.visits.map(visit => visit.ticket.number)))

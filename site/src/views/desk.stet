@@ -4,6 +4,7 @@ import ../place
 import ../rules/cases { Case }
 import ../rules/tickets { Ticket }
 import ../work
+import ./chart { Chart }
 import ./queue { Queue }
 import ./slip { Slip }
 
@@ -17,8 +18,11 @@ pub view Desk() {
 }
 
 view Review(ticket: Ticket, case: Case?) {
+  live visits = work.current.history(ticket.vehicle)
+
   <article class="review">
     <Finding ticket={ticket} case={case}/>
+    <Chart visits={@visits} ticket={ticket}/>
     <aside>
       <Slip ticket={ticket} is_doubtful={case is not none}/>
     </aside>
