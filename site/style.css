@@ -22,3 +22,6 @@
   font-weight: 700;
   letter-spacing: 0.04em;
 }
+
+/* In their usual corner, toasts would cover the button for the next decision. */
+.toasts { --toasts-inset: auto auto 1rem 1rem; }

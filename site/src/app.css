@@ -12,6 +12,7 @@
 .name img { width: 2.6rem; }
 .name strong { display: block; font-size: 1rem; line-height: 1.2; }
 .period { color: var(--muted-foreground); }
+.tools { display: flex; gap: 0.25rem; align-items: center; margin-left: auto; }
 
 /* On a wide screen the frame stays put, and the queue and the ticket scroll by themselves. */
 @media screen and (width >= 900px) {

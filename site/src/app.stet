@@ -1,5 +1,8 @@
 // The page's frame.
+import icons { Icon }
+import widgets/toasts
 import widgets/tooltips
+import ./place
 import ./views/desk { Desk }
 import ./words
 import ./work
@@ -18,8 +21,29 @@ view Page() {
           }
         </div>
       </div>
+      <div class="tools">
+        <button
+          class="ghost icon"
+          aria-label="Undo"
+          data-tip="Undo"
+          disabled={not work.can_undo}
+          on.click={place.undo()}
+        >
+          <Icon name={icons.undo_2}/>
+        </button>
+        <button
+          class="ghost icon"
+          aria-label="Redo"
+          data-tip="Redo"
+          disabled={not work.can_redo}
+          on.click={work.step_forward()}
+        >
+          <Icon name={icons.redo_2}/>
+        </button>
+      </div>
     </header>
     <main><Desk/></main>
+    <toasts.ToastList/>
     <tooltips.Tooltips delay={100ms}/>
   </div>
 }

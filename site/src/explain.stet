@@ -1,9 +1,10 @@
-// Puts a doubt into the clerk's words.
+// Puts doubts and decisions into the clerk's words.
+import ./rules/book { Decision }
 import ./rules/cases { Case }
 import ./rules/containers { Spell }
 import ./rules/doubts { greatest_load }
 import ./rules/matches { Match }
-import ./words { count, day, pounds }
+import ./words { count, dates_of, day, pounds }
 
 pub fn headline(case: Case) -> Text {
   match case.doubt {
@@ -31,6 +32,15 @@ pub fn reasons(case: Case) -> Text {
       "This load is {pounds(load)}, where the truck's usual one is {pounds(usual)}."
     :overload(none) =>
       "This load is {pounds(load)}, and no road truck carries over {pounds(greatest_load)}."
+  }
+}
+
+pub fn decision(made: Decision) -> Text {
+  match made {
+    :accept([only]) => "Accepted ticket {only.ticket}"
+    :accept(several) => "Accepted {count(several.size, "ticket")}"
+    :pair(pairing) => "Paired ticket {pairing.ticket} with exit {pairing.exit}"
+    :date_weight(dated) => "Set {dated.vehicle} to {pounds(dated.weight)} {dates_of(dated)}"
   }
 }
 

@@ -1,4 +1,7 @@
-// Where the clerk is on the page.
+// Where the clerk is on the page, and where each of her decisions takes her next.
+import widgets/toasts
+import ./explain
+import ./rules/book { Decision }
 import ./rules/cases { Case }
 import ./rules/tickets { Ticket }
 import ./work
@@ -16,3 +19,36 @@ pub live ticket: Ticket? = if @picked is some(number)
 pub live case: Case? = work.queue.first_where(it => it.has(@ticket?.number else return false))
 
 pub fn open(number: Str) { @picked = number }
+
+// Decides about the ticket on the desk. If that was in the queue, the next case takes its place.
+pub fn decide(decision: Decision) {
+  decided = copy (@ticket else return)
+  before = copy work.queue
+  if not work.decide(decision) {
+    toasts.show("That no longer fits this ticket, so nothing was changed.", kind: :error)
+    return
+  }
+
+  toasts.show(explain.decision(decision), kind: :success, duration: 3s)
+  @picked = match before.find_where(it => it.has(decided.number)) {
+    some(position) => next_case(decided, before, position)?.ticket().number
+    none => some(decided.number)
+  }
+}
+
+// What a decision left open, or brought to light, comes before the rest of the queue.
+fn next_case(decided: Ticket, before: [Case], position: Size) -> Case? {
+  unfinished = work.queue.find_where(
+    it => it.has(decided.number) or (it.ticket().vehicle == decided.vehicle and not before.has(it))
+  )
+  work.queue.get(unfinished else min(position, work.queue.size - 1))
+}
+
+// A case that this reopens goes back on the desk.
+pub fn undo() {
+  before = copy work.queue
+  work.step_back()
+  if work.queue.first_where(it => not before.has(it)) is some(reopened) {
+    @picked = reopened.ticket().number
+  }
+}

@@ -2,6 +2,7 @@
 // Everything else on the page is worked out from those two.
 import json { Json }
 import storage
+import extra/undo { History }
 import ./rules/book { Book, Decision }
 import ./rules/cases { open_cases }
 import ./rules/month { Month }
@@ -14,7 +15,13 @@ live store = storage.slot(
   "scale-tickets",
   Saved { file_name: sample.name, file_text: sample.text() },
   area: :unsent,
+  on.outside_change: hear_other_tab(),
 )
+
+var steps = History<Saved>.new(max_steps: 100)
+
+// This counts every change, so that a form can start over when what it was drawn from has gone.
+pub var revision = 0
 
 // This is a live value of its own so that a decision doesn't cause the file to be read again.
 live file_text = @store.value.file_text
@@ -24,6 +31,42 @@ pub live file_name = @store.value.file_name
 pub live records = Frozen.of(@reading.month)
 pub live current = Book(@records, @store.value.decisions)
 pub live queue = open_cases(@current)
+pub live can_undo = @steps.can_undo()
+pub live can_redo = @steps.can_redo()
 
 // The numbers of the tickets that are in the queue.
 pub live doubtful = Set.of(@queue.flat_map(case => case.visits.map(visit => visit.ticket.number)))
+
+// Returns false if the decision doesn't fit.
+pub fn decide(decision: Decision) -> Bool {
+  var next = copy @current
+  if not next.decide(decision) { return false }
+  save(Saved { ..@store.value, decisions: next.decisions })
+  true
+}
+
+pub fn step_back() {
+  var saved = copy @store.value
+  if @steps.undo(edit saved) { put(saved) }
+}
+
+pub fn step_forward() {
+  var saved = copy @store.value
+  if @steps.redo(edit saved) { put(saved) }
+}
+
+fn save(next: Saved) {
+  @steps.record(@store.value)
+  put(next)
+}
+
+fn put(saved: Saved) {
+  @store.set(saved)
+  @revision += 1
+}
+
+// Undo would otherwise erase what the other tab did.
+fn hear_other_tab() {
+  @steps.clear()
+  @revision += 1
+}

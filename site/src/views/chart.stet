@@ -3,7 +3,7 @@
 import ../place
 import ../plot { Area, Frame, Slot, levels }
 import ../rules/history { Visit }
-import ../rules/tickets { Ticket }
+import ../rules/tickets { StrayExit, Ticket }
 import ../words
 import ../work
 
@@ -20,8 +20,9 @@ pub fn frame_for(visits: [Visit], others: [Int]) -> Frame {
   Frame(first, last, weights)
 }
 
-pub view Chart(visits: List<Visit>, ticket: Ticket) {
-  live frame = frame_for(visits, [])
+// `stray` is the exit that the clerk is thinking of pairing with the ticket.
+pub view Chart(visits: List<Visit>, ticket: Ticket, stray: StrayExit?) {
+  live frame = frame_for(visits, [stray?.weight else ticket.loaded])
   live slots = @frame.slots(visits)
 
   <figure class="chart">
@@ -29,7 +30,9 @@ pub view Chart(visits: List<Visit>, ticket: Ticket) {
       <Axes frame={@frame}/>
       <Weights frame={@frame} slots={@slots}/>
       for slot in @slots key slot.visit.ticket.number {
-        if slot.visit.ticket.number == ticket.number { <Pin frame={@frame} slot={slot}/> }
+        if slot.visit.ticket.number == ticket.number {
+          <Pin frame={@frame} slot={slot} stray={stray}/>
+        }
         <rect
           class="target"
           x="{slot.left}%"
@@ -40,7 +43,9 @@ pub view Chart(visits: List<Visit>, ticket: Ticket) {
         />
       }
     </svg>
-    <Legend/>
+    <Legend>
+      if stray is not none { <li><i class="key-stray"></i>"Stray exit"</li> }
+    </Legend>
   </figure>
 }
 
@@ -96,7 +101,7 @@ pub view Bar(area: Area, ...rect) {
 }
 
 // Points out the ticket that's on the desk.
-view Pin(frame: Frame, slot: Slot) {
+view Pin(frame: Frame, slot: Slot, stray: StrayExit?) {
   <g class="pin">
     <line
       x1="{slot.center()}%"
@@ -106,14 +111,18 @@ view Pin(frame: Frame, slot: Slot) {
     />
     <text x="{slot.center()}%" y="-11">{slot.visit.ticket.number}</text>
   </g>
+  if stray is some(exit) {
+    <circle class="stray" cx="{slot.center()}%" cy="{frame.y(exit.weight)}%" r="7"/>
+  }
 }
 
-pub view Legend() {
+pub view Legend(children: view()) {
   <ul class="legend">
     <li><i class="key-load"></i>"Billed pounds"</li>
     <li><i class="key-doubtful"></i>"Doubtful"</li>
     <li><i class="key-exit"></i>"Measured exit"</li>
     <li><i class="key-stored"></i>"Stored figure"</li>
     <li><i class="key-dated"></i>"New empty weight"</li>
+    children()
   </ul>
 }

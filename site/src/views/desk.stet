@@ -1,30 +1,84 @@
 // The main screen, which has the queue and the ticket that's being judged.
+import widgets/tabs
 import ../explain
 import ../place
 import ../rules/cases { Case }
+import ../rules/matches { Match, matches_for }
 import ../rules/tickets { Ticket }
 import ../work
 import ./chart { Chart }
 import ./queue { Queue }
 import ./slip { Slip }
+import ./verdicts { AcceptForm, PairForm }
 
 pub view Desk() {
   <div class="desk">
     if not work.queue.is_empty() { <Queue/> }
     if place.ticket is some(ticket) {
-      <Review key={ticket.number} ticket={ticket} case={place.case}/>
+      // The key lets the clerk look through a case's tickets without losing what she has entered.
+      subject = place.case?.ticket().number else ticket.number
+      <Review key="{work.revision} {subject}" ticket={ticket} case={place.case}/>
     }
   </div>
 }
 
+table Verdict | label: Str {
+  accept      | "Accept"
+  pair        | "Pair an exit"
+}
+
+fn likely_verdict(case: Case?) -> Verdict {
+  if case?.doubt is some(:stray_fits(_)) { :pair } else { :accept }
+}
+
 view Review(ticket: Ticket, case: Case?) {
   live visits = work.current.history(ticket.vehicle)
+  live offered = matches_for(work.current, ticket, @visits)
+  var verdict = likely_verdict(case)
+  var exit_number: Text? = none
+
+  // Only a likely match is chosen for the clerk.
+  live chosen: Match? = @offered.first_where(it => if @exit_number is some(number) {
+    it.exit.number == number
+  } else {
+    it.is_likely()
+  })
 
   <article class="review">
     <Finding ticket={ticket} case={case}/>
-    <Chart visits={@visits} ticket={ticket}/>
+    <Chart
+      visits={@visits}
+      ticket={ticket}
+      stray={if @verdict == :pair { @chosen?.exit } else { none }}
+    />
     <aside>
       <Slip ticket={ticket} is_doubtful={case is not none}/>
+      <section>
+        <tabs.Tabs
+          id="verdict"
+          aria-label="Decision"
+          items={Verdict.all}
+          selected={@verdict}
+          on.select={@verdict = value}
+        >
+          view label(choice) { {choice.label} }
+        </tabs.Tabs>
+        <tabs.Panel id="verdict">
+          match @verdict {
+            :accept => if case is some(open) {
+              <AcceptForm ticket={ticket} case={open}/>
+            } else {
+              <p class="muted">"This ticket isn't in the queue, so it stands as it is."</p>
+            }
+            :pair => <PairForm
+              ticket={ticket}
+              offered={@offered}
+              chosen={@chosen}
+              on.choose={@exit_number = value}
+            />
+          }
+        </tabs.Panel>
+      </section>
     </aside>
   </article>
 }

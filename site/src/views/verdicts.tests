@@ -1,0 +1,65 @@
+import test_tabs { css, open_tab }
+import ../pages { march, open_case, open_month, percents, queued, slip }
+
+with test_tabs
+
+test "accepting a case moves on to the next, and Undo brings it back" {
+  tab = open_month()
+  tab.click("Accept")
+  expect tab.is_visible("The figure on file stands, and these 2 tickets stay at $775.00 in all.")
+  tab.click("Accept all 2 tickets")
+  expect queued(tab) == ["P-7", "Z-1"] and tab.texts(css(".plate")) == ["P-7"]
+  tab.click("Undo")
+  expect queued(tab) == ["T-10", "P-7", "Z-1"] and tab.texts(css(".plate")) == ["T-10"]
+  tab.click("Redo")
+  tab.reload()
+  expect queued(tab) == ["P-7", "Z-1"]
+}
+
+test "accepting one ticket of a case leaves the rest, even on a double click" {
+  tab = open_month()
+  tab.click("Accept")
+  tab.double_click("Accept only ticket 4")
+  expect tab.texts(css(".case small"))[0] == "Mar 5 · Acme"
+}
+
+test "a double click doesn't accept the next ticket too" {
+  tab = open_month(text: "{march}\n9,2026-03-10,13:00,Z-2,Acme,Trash,19000,,20000,50")
+  open_case(tab, "Z-1")
+  tab.double_click("Accept the ticket")
+  expect queued(tab) == ["T-10", "P-7", "Z-2"]
+}
+
+test "a paired exit bills its ticket, and is offered to no other" {
+  tab = open_month()
+  second_visit = css(`[data-tip^="Mar 2,"]`)
+  tab.click(second_visit)
+  tab.click("Pair an exit")
+  expect tab.texts(css(".clues .badge")) == ["Another vehicle", "18,000 lb off"]
+  expect not tab.is_visible("Pair with exit 7")
+  tab.click(css(".offer input"))
+  expect tab.texts(css(".outcome > *")) == ["Bills 29,000 lb", "Charge $450.00 more"]
+
+  open_case(tab, "P-7")
+  expect tab.texts(css(".outcome > *")) == ["Bills 6,000 lb", "Charge $240.00 more"]
+  expect percents(tab, ".stray", ["cx", "cy"]) == [15, 88]  // The chart runs from 11,000 to 19,000.
+  tab.click("Pair with exit 7")
+  expect queued(tab) == ["T-10", "Z-1"] and tab.texts(css(".plate")) == ["Z-1"]
+
+  open_case(tab, "T-10")
+  tab.click(second_visit)
+  tab.click("Pair an exit")
+  expect tab.count(css(".offer")) == 0
+  expect slip(tab) == ["41,000 lb", "30,000 lb", "11,000 lb", "$275.00"]
+}
+
+test "two tabs share their decisions, and neither can undo the other's" {
+  first = open_month()
+  second = open_tab("/")
+  open_case(second, "Z-1")
+  open_case(first, "P-7")
+  first.click("Pair with exit 7")
+  second.click("Accept the ticket")
+  expect queued(first) == ["T-10"] and queued(second) == ["T-10"]
+  expect first.is_disabled("Undo") and second.is_enabled("Undo")
+}
