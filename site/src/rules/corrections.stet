@@ -8,6 +8,9 @@ pub data Correction { ticket: Ticket, before: Bill?, after: Bill? }
 // What the hauler owes on top of the earlier bill. A credit is negative.
 pub fn Correction.amount(self) -> Usd { charge_of(@after) - charge_of(@before) }
 
+// How much more weight is billed.
+pub fn Correction.pounds(self) -> Int { (@after?.weight else 0) - (@before?.weight else 0) }
+
 pub fn total(corrections: [Correction]) -> Usd { corrections.sum(it => it.amount()) }
 
 spec fn cents_charged(ledger: Ledger, tickets: [Ticket]) -> Int {

@@ -3,6 +3,9 @@ import widgets/tabs
 import ../explain
 import ../place
 import ../rules/cases { Case }
+import ../rules/corrections { preview }
+import ../rules/drafts { Draft }
+import ../rules/ledger { DatedWeight }
 import ../rules/matches { Match, matches_for }
 import ../rules/tickets { Ticket }
 import ../work
@@ -10,6 +13,7 @@ import ./chart { Chart }
 import ./queue { Queue }
 import ./slip { Slip }
 import ./verdicts { AcceptForm, PairForm }
+import ./weight_form { WeightForm }
 
 pub view Desk() {
   <div class="desk">
@@ -25,10 +29,18 @@ pub view Desk() {
 table Verdict | label: Str {
   accept      | "Accept"
   pair        | "Pair an exit"
+  reweigh     | "New empty weight"
 }
 
 fn likely_verdict(case: Case?) -> Verdict {
-  if case?.doubt is some(:stray_fits(_)) { :pair } else { :accept }
+  doubt = case?.doubt else return :accept
+  if doubt is :stray_fits(_) {
+    :pair
+  } else if doubt.kind == :container {
+    :reweigh
+  } else {
+    :accept
+  }
 }
 
 view Review(ticket: Ticket, case: Case?) {
@@ -36,6 +48,10 @@ view Review(ticket: Ticket, case: Case?) {
   live offered = matches_for(work.current, ticket, @visits)
   var verdict = likely_verdict(case)
   var exit_number: Text? = none
+  var draft = Draft(ticket, case, @visits)
+  live dated: DatedWeight? = if @verdict == :reweigh { @draft.finished() } else { none }
+  live changes =
+    @dated.map(it => preview(work.current.ledger, it, @visits.map(visit => visit.ticket))) else []
 
   // Only a likely match is chosen for the clerk.
   live chosen: Match? = @offered.first_where(it => if @exit_number is some(number) {
@@ -76,6 +92,7 @@ view Review(ticket: Ticket, case: Case?) {
               chosen={@chosen}
               on.choose={@exit_number = value}
             />
+            :reweigh => <WeightForm draft={edit @draft} changes={@changes} visits={@visits}/>
           }
         </tabs.Panel>
       </section>

@@ -15,15 +15,15 @@ pub view AcceptForm(ticket: Ticket, case: Case) {
       <p>
         "The figure on file stands, and these {case.visits.size} tickets stay at {words.dollars(charged)} in all."
       </p>
-      <DecideButton class="primary" on.decide={accept(case.visits.map(visit => visit.ticket))}>
+      <button class="primary" on.click={accept(case.visits.map(visit => visit.ticket))}>
         "Accept all {case.visits.size} tickets"
-      </DecideButton>
-      <DecideButton on.decide={accept([ticket])}>"Accept only ticket {ticket.number}"</DecideButton>
+      </button>
+      <button on.click={accept([ticket])}>"Accept only ticket {ticket.number}"</button>
     } else {
       <p>
         "The ticket leaves the queue, and its charge stays at {words.dollars(charge_of(case.visits[0].bill))}."
       </p>
-      <DecideButton class="primary" on.decide={accept([ticket])}>"Accept the ticket"</DecideButton>
+      <button class="primary" on.click={accept([ticket])}>"Accept the ticket"</button>
     }
   </div>
 }
@@ -55,15 +55,12 @@ pub view PairForm(ticket: Ticket, offered: List<Match>, chosen: Match?, on.choos
         <Outcome amount={price(weight, ticket.rate) - charge_of(work.current.ledger.bill(ticket))}>
           "Bills {words.pounds(weight)}"
         </Outcome>
-        <DecideButton
+        <button
           class="primary"
-          on.decide={place.decide(:pair(Pairing {
-            ticket: ticket.number,
-            exit: offer.exit.number,
-          }))}
+          on.click={place.decide(:pair(Pairing { ticket: ticket.number, exit: offer.exit.number }))}
         >
           "Pair with exit {offer.exit.number}"
-        </DecideButton>
+        </button>
       } else {
         <p class="muted">
           "Nothing here looks like this truck. Choose an exit only if you know better."
@@ -117,12 +114,4 @@ pub view Outcome(amount: Usd, children: view()) {
       }
     </strong>
   </p>
-}
-
-// The next case's button appears where this one was, so the second half of a double click is
-// ignored. It would otherwise decide a case that the clerk hasn't seen.
-pub view DecideButton(children: view(), on.decide, ...button) {
-  <button on.click={if event.click_count > 1 { event.prevent_default() } else { on.decide() }} ...>
-    children()
-  </button>
 }

@@ -1,0 +1,40 @@
+// A new empty weight while the clerk is still entering it.
+import time
+import ./cases { Case }
+import ./history { Visit }
+import ./ledger { DatedWeight }
+import ./tickets { Pounds, Ticket }
+
+pub data Draft { vehicle: Text, weight: Pounds?, from: time.Date?, through: time.Date? }
+
+// Starts from the case's proposal. Without one, it's for the ticket's own day, at the weight of the
+// nearest measured exit.
+pub fn Draft.new(ticket: Ticket, case: Case?, visits: [Visit]) -> Draft {
+  if case?.proposal(visits) is some(DatedWeight { vehicle, weight, from, through }) {
+    return Draft { vehicle, weight, from, through }
+  }
+
+  weighed = visits.filter(visit => visit.measured is not none)
+  nearest = weighed.min_by(visit => (visit.ticket.moment() - ticket.moment()).ms().abs())
+  Draft {
+    vehicle: ticket.vehicle,
+    weight: nearest?.measured,
+    from: ticket.date,
+    through: ticket.date,
+  }
+}
+
+// Says what has to be mended before the draft can be used.
+pub fn Draft.problem(self) -> Text? {
+  if @weight is none { return "Enter the truck's empty weight in whole pounds." }
+  from = @from else return "Enter the first day that it weighed this."
+  if (@through else from) < from { return "The last day can't come before the first." }
+  none
+}
+
+pub fn Draft.finished(self) -> DatedWeight? {
+  claim (result is none) == (@problem() is not none)
+
+  if @problem() is not none { return none }
+  DatedWeight { vehicle: @vehicle, weight: try @weight, from: try @from, through: @through }
+}

@@ -1,0 +1,54 @@
+// The form for dating a new empty weight, which shows what that would do before it's done.
+import ../place
+import ../rules/corrections { Correction, total }
+import ../rules/drafts { Draft }
+import ../rules/history { Visit }
+import ../words
+import ./verdicts { Outcome }
+
+// `changes` are the ones that the draft would make.
+pub view WeightForm(edit draft: Draft, changes: List<Correction>, visits: List<Visit>) {
+  <form on.submit={if @draft.finished() is some(dated) { place.decide(:date_weight(dated)) }}>
+    <label>
+      "Empty weight in pounds"
+      <input inputmode="numeric" autocomplete="off" value={edit @draft.weight}/>
+    </label>
+    <div class="dates">
+      <label>"First day" <input type="date" value={edit @draft.from}/></label>
+      <label>"Last day, if any" <input type="date" value={edit @draft.through}/></label>
+    </div>
+    if @draft.problem() is some(problem) { <p class="note" role="status">{problem}</p> }
+    if @draft.finished() is some(dated) {
+      <Effects changes={changes} covered={visits.filter(visit => dated.covers(visit.ticket))}/>
+    }
+    <button class="primary" disabled={changes.is_empty()}>
+      if changes.is_empty() { "Reprice" } else { "Reprice {words.count(changes.size, "ticket")}" }
+    </button>
+  </form>
+}
+
+// `covered` are the vehicle's visits during the dates.
+view Effects(changes: List<Correction>, covered: List<Visit>) {
+  live measured = covered.count(visit => visit.measured is not none)
+  live unbilled = covered.count(visit => visit.bill is none)
+  live emptied = changes.count(change => (change.after?.weight else 0) <= 0)
+
+  if changes.is_empty() {
+    <p class="note" role="status">"This would change no ticket."</p>
+  } else {
+    <Outcome amount={total(changes)}>
+      "{words.signed_number(changes.sum(change => change.pounds()))} lb billed"
+    </Outcome>
+  }
+  if @emptied > 0 {
+    <p class="note danger">"That leaves no load on {words.count(@emptied, "ticket")}."</p>
+  }
+  if @measured > 0 {
+    <p class="note">"It leaves alone {words.count(@measured, "ticket")} with a measured exit."</p>
+  }
+  if @unbilled > 0 {
+    <p class="note">
+      "It can't reach {words.count(@unbilled, "ticket")} that had no stored figure."
+    </p>
+  }
+}

@@ -1,0 +1,80 @@
+import test_tabs { css }
+import ../pages { open_case, open_month, percents, queued, slip }
+
+with test_tabs
+
+const weight_field = "Empty weight in pounds"
+
+test "the proposed weight reprices the case's tickets, and settles it" {
+  tab = open_month()
+  expect tab.value(weight_field) == "33000"
+  expect tab.value("First day") == "2026-03-04" and tab.value("Last day, if any") == ""
+  expect tab.texts(css(".outcome > *")) == ["−6,000 lb billed", "Credit $165.00"]
+  tab.click("Reprice 2 tickets")
+  expect queued(tab) == ["P-7", "Z-1"]
+  expect tab.is_visible("Set T-10 to 33,000 lb from Mar 4 on")
+}
+
+test "other dates reprice other tickets, but never a measured one" {
+  tab = open_month()
+  tab.type(weight_field, "32,600")
+  tab.type("First day", "2026-03-01")
+  tab.type("Last day, if any", "2026-03-04")
+  expect tab.texts(css(".outcome > *")) == ["−5,200 lb billed", "Credit $130.00"]
+  expect tab.is_visible("It leaves alone 2 tickets with a measured exit.")
+  tab.click("Reprice 2 tickets")
+
+  // The exit on March 1 contradicts the new weight, and the dates stop short of March 5.
+  expect tab.texts(css(".case small"))[..2] == ["Mar 2 · Acme", "Mar 5 · Acme"]
+  expect slip(tab) == ["41,000 lb", "32,600 lb", "8,400 lb", "$210.00", "$275.00"]
+  tab.click(css(`[data-tip^="Mar 5,"]`))
+  expect slip(tab) == ["45,000 lb", "30,000 lb", "15,000 lb", "$450.00"]
+  expect percents(tab, ".level.dated", ["x1", "x2", "y1"]) == [0, 40, 70]
+  tab.click(css(`[data-tip^="Mar 4,"]`))
+  expect slip(tab) == ["43,000 lb", "32,600 lb", "10,400 lb", "$260.00", "$325.00"]
+  expect tab.texts(css(".stamp")) == ["Repriced"]
+}
+
+test "a draft that's unfinished or does nothing says so, and can't be used" {
+  tab = open_month()
+  (field, text, message) = each(
+    (weight_field, "", "Enter the truck's empty weight in whole pounds."),
+    (weight_field, "-5", "Enter the truck's empty weight in whole pounds."),
+    (weight_field, "30000", "This would change no ticket."),
+    ("First day", "", "Enter the first day that it weighed this."),
+    ("First day", "2062-03-04", "This would change no ticket."),
+    ("Last day, if any", "2026-03-03", "The last day can't come before the first."),
+  )
+  tab.type(field, text)
+  expect tab.is_visible(message) and tab.is_disabled("Reprice")
+  tab.press_in(weight_field, "enter")
+  expect tab.is_disabled("Undo")
+}
+
+test "a weight that leaves no load is warned of, and its ticket comes back as impossible" {
+  tab = open_month()
+  tab.type(weight_field, "43000")
+  expect tab.is_visible("That leaves no load on 1 ticket.")
+  tab.click("Reprice 2 tickets")
+  expect tab.texts(css("h1")) == ["No heavier loaded than empty"]
+    and tab.texts(css(".plate")) == ["T-10"]
+}
+
+test "a new weight doesn't reach a ticket that had no stored figure" {
+  tab = open_month()
+  open_case(tab, "P-7")
+  tab.click("New empty weight")
+  tab.type(weight_field, "12000")
+  expect tab.is_visible("It can't reach 1 ticket that had no stored figure.")
+    and tab.is_disabled("Reprice")
+}
+
+test "a draft stays with its case, and doesn't follow the clerk to another" {
+  tab = open_month()
+  tab.type(weight_field, "32000")
+  tab.click(css(`[data-tip^="Mar 5,"]`))
+  expect tab.value(weight_field) == "32000"
+  open_case(tab, "Z-1")
+  tab.click("New empty weight")
+  expect tab.value(weight_field) == "" and tab.value("First day") == "2026-03-10"
+}
