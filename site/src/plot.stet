@@ -34,6 +34,17 @@ pub fn Frame.x(self, day: time.Date) -> F64 {
   F64(time.days_between(@first_day, day)) * @day_width()
 }
 
+// The day at a position, or the nearest one if that's off the chart.
+pub fn Frame.day_at(self, x: F64) -> time.Date {
+  @day((x / @day_width()).floor().to_int_clamped(0, @days - 1))
+}
+
+// The left and right edges of some days, as far as they're on the chart.
+pub fn Frame.span(self, from: time.Date, through: time.Date?) -> (F64, F64) {
+  right = if through is some(last) { @x(last) + @day_width() } else { 100.0 }
+  (@x(from).clamp(0.0, 100.0), right.clamp(0.0, 100.0))
+}
+
 pub fn Frame.gridlines(self) -> List<Int> {
   List.filled_by((@high - @low) / @step + 1, index => @low + index * @step)
 }

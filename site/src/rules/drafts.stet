@@ -10,10 +10,7 @@ pub data Draft { vehicle: Text, weight: Pounds?, from: time.Date?, through: time
 // Starts from the case's proposal. Without one, it's for the ticket's own day, at the weight of the
 // nearest measured exit.
 pub fn Draft.new(ticket: Ticket, case: Case?, visits: [Visit]) -> Draft {
-  if case?.proposal(visits) is some(DatedWeight { vehicle, weight, from, through }) {
-    return Draft { vehicle, weight, from, through }
-  }
-
+  if case?.proposal(visits) is some(proposal) { return Draft.of(proposal) }
   weighed = visits.filter(visit => visit.measured is not none)
   nearest = weighed.min_by(visit => (visit.ticket.moment() - ticket.moment()).ms().abs())
   Draft {
@@ -22,6 +19,10 @@ pub fn Draft.new(ticket: Ticket, case: Case?, visits: [Visit]) -> Draft {
     from: ticket.date,
     through: ticket.date,
   }
+}
+
+pub fn Draft.of(dated: DatedWeight) -> Draft {
+  Draft { vehicle: dated.vehicle, weight: dated.weight, from: dated.from, through: dated.through }
 }
 
 // Says what has to be mended before the draft can be used.

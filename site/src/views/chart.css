@@ -9,6 +9,7 @@
 }
 
 svg { display: block; width: 100%; height: clamp(14rem, 36vh, 24rem); margin-bottom: 2.1rem; overflow: visible; }
+.draggable { touch-action: none; }
 text { fill: var(--muted-foreground); font-size: 0.72rem; text-anchor: middle; }
 .weight-label { text-anchor: end; }
 .gridline { stroke: var(--border); }

@@ -2,10 +2,13 @@
 // weight, so its length is the weight that's billed.
 import ../place
 import ../plot { Area, Frame, Slot, levels }
+import ../rules/corrections { Correction }
 import ../rules/history { Visit }
+import ../rules/ledger { DatedWeight }
 import ../rules/tickets { StrayExit, Ticket }
 import ../words
 import ../work
+import ./overlay { Drag, Handles, Shading }
 
 // Every vehicle's chart covers the whole month. It has room for its visits and for `others`.
 pub fn frame_for(visits: [Visit], others: [Int]) -> Frame {
@@ -20,18 +23,38 @@ pub fn frame_for(visits: [Visit], others: [Int]) -> Frame {
   Frame(first, last, weights)
 }
 
-// `stray` is the exit that the clerk is thinking of pairing with the ticket.
-pub view Chart(visits: List<Visit>, ticket: Ticket, stray: StrayExit?) {
-  live frame = frame_for(visits, [stray?.weight else ticket.loaded])
+// The decision that the clerk is thinking of making.
+pub type Pending = nothing | pairing(StrayExit) | dating(DatedWeight, List<Correction>)
+
+pub view Chart(visits: List<Visit>, ticket: Ticket, pending: Pending, on.adjust: DatedWeight) {
+  var drag: Drag? = none
+
+  // The axes hold still during a drag, or the line would run away from the pointer.
+  live frame = match pending {
+    :nothing => frame_for(visits, [])
+    :pairing(exit) => frame_for(visits, [exit.weight])
+    :dating(dated, _) => frame_for(visits, [@drag?.before.weight else dated.weight])
+  }
+
   live slots = @frame.slots(visits)
 
   <figure class="chart">
-    <svg role="img" aria-label="The weights of {ticket.vehicle}, which the table below also lists">
+    <svg
+      role="img"
+      aria-label="The weights of {ticket.vehicle}, which the table below also lists"
+      class.draggable={pending is :dating(_, _)}
+      on.pointermove={if @drag is some(held) { on.adjust(held.follow(@frame, event)) }}
+      on.pointerup={@drag = none}
+      on.pointercancel={if @drag.take() is some(held) { on.adjust(held.before) }}
+    >
       <Axes frame={@frame}/>
       <Weights frame={@frame} slots={@slots}/>
+      if pending is :dating(dated, changes) {
+        <Shading frame={@frame} slots={@slots} dated={dated} changes={changes}/>
+      }
       for slot in @slots key slot.visit.ticket.number {
         if slot.visit.ticket.number == ticket.number {
-          <Pin frame={@frame} slot={slot} stray={stray}/>
+          <Pin frame={@frame} slot={slot} pending={pending}/>
         }
         <rect
           class="target"
@@ -42,9 +65,12 @@ pub view Chart(visits: List<Visit>, ticket: Ticket, stray: StrayExit?) {
           on.click={place.open(slot.visit.ticket.number)}
         />
       }
+      if pending is :dating(dated, _) {
+        <Handles frame={@frame} dated={dated} on.grab={@drag = value}/>
+      }
     </svg>
     <Legend>
-      if stray is not none { <li><i class="key-stray"></i>"Stray exit"</li> }
+      if pending is :pairing(_) { <li><i class="key-stray"></i>"Stray exit"</li> }
     </Legend>
   </figure>
 }
@@ -101,7 +127,7 @@ pub view Bar(area: Area, ...rect) {
 }
 
 // Points out the ticket that's on the desk.
-view Pin(frame: Frame, slot: Slot, stray: StrayExit?) {
+view Pin(frame: Frame, slot: Slot, pending: Pending) {
   <g class="pin">
     <line
       x1="{slot.center()}%"
@@ -111,7 +137,7 @@ view Pin(frame: Frame, slot: Slot, stray: StrayExit?) {
     />
     <text x="{slot.center()}%" y="-11">{slot.visit.ticket.number}</text>
   </g>
-  if stray is some(exit) {
+  if pending is :pairing(exit) {
     <circle class="stray" cx="{slot.center()}%" cy="{frame.y(exit.weight)}%" r="7"/>
   }
 }

@@ -9,7 +9,7 @@ import ../rules/ledger { DatedWeight }
 import ../rules/matches { Match, matches_for }
 import ../rules/tickets { Ticket }
 import ../work
-import ./chart { Chart }
+import ./chart { Chart, Pending }
 import ./queue { Queue }
 import ./slip { Slip }
 import ./verdicts { AcceptForm, PairForm }
@@ -60,12 +60,19 @@ view Review(ticket: Ticket, case: Case?) {
     it.is_likely()
   })
 
+  live pending: Pending = match (@verdict, @chosen, @dated) {
+    (:pair, some(offer), _) => :pairing(offer.exit)
+    (:reweigh, _, some(finished)) => :dating(finished, @changes)
+    else => :nothing
+  }
+
   <article class="review">
     <Finding ticket={ticket} case={case}/>
     <Chart
       visits={@visits}
       ticket={ticket}
-      stray={if @verdict == :pair { @chosen?.exit } else { none }}
+      pending={@pending}
+      on.adjust={@draft = Draft.of(value)}
     />
     <aside>
       <Slip ticket={ticket} is_doubtful={case is not none}/>

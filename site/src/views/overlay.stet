@@ -1,0 +1,78 @@
+// The draft of a new empty weight, drawn over the chart with handles to drag it by.
+import ../plot { Frame, Slot }
+import ../rules/containers { to_scale_step }
+import ../rules/corrections { Correction }
+import ../rules/ledger { DatedWeight }
+import ../rules/tickets { max_pounds }
+import ../words
+import ./chart { Bar }
+
+pub type Handle = first_day | last_day | weight
+
+// `before` is the draft as it was when the handle was grabbed, at `client_y`.
+pub data Drag { handle: Handle, before: DatedWeight, client_y: F64 }
+
+// Where the draft is once the pointer has moved. The event is one on the whole chart.
+pub fn Drag.follow(self, frame: Frame, pointer: PointerEvent) -> DatedWeight {
+  x = 100.0 * pointer.x / pointer.width
+  var dated = @before
+  match @handle {
+    :first_day => {
+      day = frame.day_at(x + frame.day_width() / 2.0)
+      dated.from = min(day, dated.through else day)
+    }
+    :last_day => dated.through = max(frame.day_at(x - frame.day_width() / 2.0), dated.from)
+    :weight => {
+      rise = (@client_y - pointer.client_y) / pointer.height * F64(frame.high - frame.low)
+      dated.weight =
+        (dated.weight + to_scale_step(rise)).clamp(max(frame.low, 1), min(frame.high, max_pounds))
+    }
+  }
+
+  dated
+}
+
+// Shades the draft's days, and marks the part of each bar that it would add or take away.
+pub view Shading(frame: Frame, slots: List<Slot>, dated: DatedWeight, changes: List<Correction>) {
+  (left, right) = frame.span(dated.from, dated.through)
+
+  <rect class="days" x="{left}%" width="{right - left}%" height="100%"/>
+  for slot in slots key slot.visit.ticket.number {
+    change = changes.first_where(it => it.ticket.number == slot.visit.ticket.number) else continue
+    earlier = change.before else continue
+    <Bar
+      class={if change.pounds() > 0 { "added" } else { "removed" }}
+      area={frame.bar(slot, earlier.empty.weight, dated.weight)}
+    />
+  }
+}
+
+pub view Handles(frame: Frame, dated: DatedWeight, on.grab: Drag) {
+  (left, right) = frame.span(dated.from, dated.through)
+  y = frame.y(dated.weight)
+
+  for handle in [Handle.weight, :first_day, :last_day] {
+    // The empty handler keeps the pointer captured when it leaves the chart.
+    <g
+      class="handle {handle.name}"
+      on.pointerdown={
+        if event.button == 0 {
+          on.grab(Drag { handle, before: dated, client_y: event.client_y })
+        }
+      }
+      on.pointermove={}
+    >
+      if handle == :weight {
+        <line class="reach" x1="{left}%" x2="{right}%" y1="{y}%" y2="{y}%"/>
+        <line class="proposed" x1="{left}%" x2="{right}%" y1="{y}%" y2="{y}%"/>
+        <rect class="tag" x="{(left + right) / 2.0}%" y="{y}%" width="84" height="20" rx="10"/>
+        <text x="{(left + right) / 2.0}%" y="{y}%" dy="22">"↕ {words.pounds(dated.weight)}"</text>
+      } else {
+        x = if handle == :first_day { left } else { right }
+        <line class="reach" x1="{x}%" x2="{x}%" y2="100%"/>
+        <line class="edge" x1="{x}%" x2="{x}%" y2="100%"/>
+        <rect class="grip" x="{x}%" width="9" height="26" rx="3"/>
+      }
+    </g>
+  }
+}
