@@ -25,3 +25,9 @@
 
 /* In their usual corner, toasts would cover the button for the next decision. */
 .toasts { --toasts-inset: auto auto 1rem 1rem; }
+
+p { margin: 0; }
+
+/* Any screen but the desk. */
+.screen { display: grid; grid-template-columns: minmax(0, 1fr); gap: 1.25rem; max-width: 78rem; margin: auto; padding: 1.75rem clamp(1rem, 3vw, 2rem) 3rem; }
+.screen > *, .screen h1 { margin: 0; }

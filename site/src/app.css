@@ -12,6 +12,9 @@
 .name img { width: 2.6rem; }
 .name strong { display: block; font-size: 1rem; line-height: 1.2; }
 .period { color: var(--muted-foreground); }
+.screens { border: 0; box-shadow: none; }
+.waiting { padding: 0 0.45rem; border-radius: 1rem; background: var(--lamp); color: var(--housing); font-size: 0.76rem; font-weight: 700; }
+.panel { height: 100%; }
 .tools { display: flex; gap: 0.25rem; align-items: center; margin-left: auto; }
 
 /* On a wide screen the frame stays put, and the queue and the ticket scroll by themselves. */

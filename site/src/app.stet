@@ -1,9 +1,11 @@
 // The page's frame.
 import icons { Icon }
+import widgets/tabs
 import widgets/toasts
 import widgets/tooltips
-import ./place
+import ./place { Screen }
 import ./views/desk { Desk }
+import ./views/ticket_tables { AllTickets }
 import ./words
 import ./work
 
@@ -21,6 +23,21 @@ view Page() {
           }
         </div>
       </div>
+      <tabs.Tabs
+        id="screens"
+        class="screens"
+        aria-label="Screens"
+        items={Screen.all}
+        selected={place.screen}
+        on.select={place.show(value)}
+      >
+        view label(screen) {
+          <span>{screen.label}</span>
+          if screen == :queue and not work.queue.is_empty() {
+            <span class="waiting">{work.queue.size}</span>
+          }
+        }
+      </tabs.Tabs>
       <div class="tools">
         <button
           class="ghost icon"
@@ -42,7 +59,14 @@ view Page() {
         </button>
       </div>
     </header>
-    <main><Desk/></main>
+    <main key={place.screen}>
+      <tabs.Panel id="screens" class="panel">
+        match place.screen {
+          :queue => <Desk/>
+          :tickets => <AllTickets/>
+        }
+      </tabs.Panel>
+    </main>
     <toasts.ToastList/>
     <tooltips.Tooltips delay={100ms}/>
   </div>

@@ -33,3 +33,11 @@ pub fn percents(tab: BrowserTab, selector: Str, attributes: [Str]) -> List<Int> 
     text.replace("%", "").to_float()?.round().to_int() else panic("{text} isn't a percentage")
   })
 }
+
+// The cells of each row of a table, with bars between them.
+pub fn rows(tab: BrowserTab, table: Str) -> List<Text> {
+  width = tab.count(css("{table} thead th"))
+  tab.texts(css("{table} tbody tr:not([aria-hidden]) > *"))
+    .chunks(width)
+    .map(cells => cells.join(" | "))
+}

@@ -6,6 +6,12 @@ import ./rules/cases { Case }
 import ./rules/tickets { Ticket }
 import ./work
 
+pub table Screen | label: Str {
+  queue          | "Queue"
+  tickets        | "Tickets"
+}
+
+pub var screen = Screen.queue
 var picked: Text? = none
 
 // The ticket on the desk is the one that was picked, or else the first in the queue.
@@ -18,7 +24,12 @@ pub live ticket: Ticket? = if @picked is some(number)
 
 pub live case: Case? = work.queue.first_where(it => it.has(@ticket?.number else return false))
 
-pub fn open(number: Str) { @picked = number }
+pub fn show(next: Screen) { @screen = next }
+
+pub fn open(number: Str) {
+  @picked = number
+  @screen = :queue
+}
 
 // Decides about the ticket on the desk. If that was in the queue, the next case takes its place.
 pub fn decide(decision: Decision) {

@@ -19,6 +19,7 @@ text { fill: var(--muted-foreground); font-size: 0.72rem; text-anchor: middle; }
 .cap { stroke: var(--load-edge); stroke-width: 3; }
 .doubtful .load { fill: var(--doubt); }
 .doubtful .cap { stroke: var(--warning); }
+.unknown { fill: var(--warning); font-size: 0.9rem; font-weight: 700; }
 .level { stroke: var(--foreground); stroke-width: 1.5; }
 .level.dated { stroke: var(--dated); stroke-width: 2.5; }
 .exit { r: var(--exit-radius, 5px); fill: var(--measured); stroke: var(--card); stroke-width: 1.5; }

@@ -100,6 +100,8 @@ pub view Weights(frame: Frame, slots: List<Slot>) {
     <g class="visit" class.doubtful={work.doubtful.has(ticket.number)}>
       if bill is some(billed) {
         <Bar class="load" area={frame.bar(slot, ticket.loaded, billed.empty.weight)}/>
+      } else {
+        <text class="unknown" x="{slot.center()}%" y="{frame.y(ticket.loaded)}%" dy="16">"?"</text>
       }
       cap = frame.bar(slot, ticket.loaded, ticket.loaded)
       <line class="cap" x1="{cap.x}%" x2="{cap.x + cap.width}%" y1="{cap.y}%" y2="{cap.y}%"/>

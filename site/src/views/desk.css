@@ -16,6 +16,7 @@
 h1 { margin: 0.5rem 0 0.35rem; }
 .reasons { max-width: 46rem; color: var(--muted-foreground); font-size: 0.95rem; }
 aside { display: grid; grid-area: side; grid-template-columns: minmax(0, 1fr); gap: 0.75rem; }
+aside :global([role=tabpanel]) { padding-top: 0.9rem; }
 
 @media (width < 1200px) {
   .review { grid-template: "finding" "chart" "side" "visits" 1fr / minmax(0, 1fr); }

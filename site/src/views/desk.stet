@@ -12,6 +12,7 @@ import ../work
 import ./chart { Chart, Pending }
 import ./queue { Queue }
 import ./slip { Slip }
+import ./ticket_tables { Visits }
 import ./verdicts { AcceptForm, PairForm }
 import ./weight_form { WeightForm }
 
@@ -45,13 +46,13 @@ fn likely_verdict(case: Case?) -> Verdict {
 
 view Review(ticket: Ticket, case: Case?) {
   live visits = work.current.history(ticket.vehicle)
+  live tickets = @visits.map(visit => visit.ticket)
   live offered = matches_for(work.current, ticket, @visits)
   var verdict = likely_verdict(case)
   var exit_number: Text? = none
   var draft = Draft(ticket, case, @visits)
   live dated: DatedWeight? = if @verdict == :reweigh { @draft.finished() } else { none }
-  live changes =
-    @dated.map(it => preview(work.current.ledger, it, @visits.map(visit => visit.ticket))) else []
+  live changes = @dated.map(it => preview(work.current.ledger, it, @tickets)) else []
 
   // Only a likely match is chosen for the clerk.
   live chosen: Match? = @offered.first_where(it => if @exit_number is some(number) {
@@ -75,7 +76,7 @@ view Review(ticket: Ticket, case: Case?) {
       on.adjust={@draft = Draft.of(value)}
     />
     <aside>
-      <Slip ticket={ticket} is_doubtful={case is not none}/>
+      <Slip ticket={ticket}/>
       <section>
         <tabs.Tabs
           id="verdict"
@@ -104,6 +105,7 @@ view Review(ticket: Ticket, case: Case?) {
         </tabs.Panel>
       </section>
     </aside>
+    <Visits tickets={@tickets} changes={@changes}/>
   </article>
 }
 

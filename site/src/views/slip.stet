@@ -2,13 +2,14 @@
 import ../rules/bills { charge_of }
 import ../rules/ledger { Ledger }
 import ../rules/tickets { Ticket }
+import ../standing { is_repriced, standing_of }
 import ../words
 import ../work
 
-pub view Slip(ticket: Ticket, is_doubtful: Bool) {
+pub view Slip(ticket: Ticket) {
   live bill = work.current.ledger.bill(ticket)
   live first_bill = Ledger().bill(ticket)
-  live is_repriced = @bill?.weight != @first_bill?.weight
+  live stamp = standing_of(ticket)
 
   <section class="slip" aria-label="Scale ticket">
     <header>
@@ -17,13 +18,7 @@ pub view Slip(ticket: Ticket, is_doubtful: Bool) {
         <p>"{words.day(ticket.date)}, {words.clock(ticket.time)}"</p>
         <p>{ticket.material}</p>
       </div>
-      if is_doubtful {
-        <span class="stamp doubtful">"Doubtful"</span>
-      } else if work.current.is_accepted(ticket) {
-        <span class="stamp">"Accepted"</span>
-      } else if @is_repriced {
-        <span class="stamp">"Repriced"</span>
-      }
+      if @stamp != :sound { <span class="stamp {@stamp.name}">{@stamp.label}</span> }
     </header>
     <dl>
       <div><dt>"Loaded"</dt><dd>{words.pounds(ticket.loaded)}</dd></div>
@@ -37,7 +32,7 @@ pub view Slip(ticket: Ticket, is_doubtful: Bool) {
         <div><dt>"− Empty"</dt><dd>"unknown"</dd></div>
         <div class="sum"><dt>"= Billed"</dt><dd>"nothing"</dd></div>
       }
-      if @is_repriced {
+      if is_repriced(ticket) {
         <div>
           <dt>"First billed"</dt><dd><del>{words.dollars(charge_of(@first_bill))}</del></dd>
         </div>

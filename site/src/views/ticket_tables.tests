@@ -1,0 +1,42 @@
+import test_tabs { css }
+import ../pages { open_case, open_month, rows, slip }
+
+with test_tabs
+
+test "the vehicle's tickets are listed, with what the draft would do to each" {
+  expect rows(open_month(), ".visits") == [
+    "1 | Mar 1, 12:00 | Measured exit | 40,000 | 30,000 | 10,000 | $250.00",
+    "2 | Mar 2, 12:00 | Stored figure | 41,000 | 30,000 | 11,000 | $275.00",
+    "3 | Mar 3, 12:00 | Measured exit | 44,000 | 33,000 | 11,000 | $275.00",
+    "4 | Mar 4, 12:00 | Stored figure | 43,000 | 30,000 | 13,000 | −$75.00 $325.00",
+    "5 | Mar 5, 12:00 | Stored figure | 45,000 | 30,000 | 15,000 | −$90.00 $450.00",
+  ]
+}
+
+test "every ticket and stray exit is listed as it stands after the decisions" {
+  tab = open_month()
+  tab.click("Reprice 2 tickets")
+  open_case(tab, "P-7")
+  tab.click("Pair with exit 7")
+  tab.click("Tickets")
+  expect rows(tab, ".tickets") == [
+    "1 | Mar 1, 12:00 | T-10 | Acme | Measured exit | 40,000 | 30,000 | 10,000 | $250.00 | Sound",
+    "2 | Mar 2, 12:00 | T-10 | Acme | Stored figure | 41,000 | 30,000 | 11,000 | $275.00 | Sound",
+    "6 | Mar 2, 12:10 | P-7 | Birch | Paired exit | 18,000 | 12,000 | 6,000 | $240.00 | Repriced",
+    "3 | Mar 3, 12:00 | T-10 | Acme | Measured exit | 44,000 | 33,000 | 11,000 | $275.00 | Sound",
+    "4 | Mar 4, 12:00 | T-10 | Acme | New empty weight | 43,000 | 33,000 | 10,000 | $250.00 | Repriced",
+    "5 | Mar 5, 12:00 | T-10 | Acme | New empty weight | 45,000 | 33,000 | 12,000 | $360.00 | Repriced",
+    "8 | Mar 10, 12:00 | Z-1 | Acme | Stored figure | 19,000 | 20,000 | −1,000 | $0.00 | Doubtful",
+  ]
+  expect rows(tab, ".strays") == ["7 | Mar 2, 2026 | 12:30 | P7 | 6 | 12,000"]
+}
+
+test "a ticket that's searched for opens on the desk, and the search is kept" {
+  tab = open_month()
+  tab.click("Tickets")
+  tab.type("Search", "birch")
+  tab.click("Open ticket 6")
+  expect slip(tab) == ["18,000 lb", "unknown", "nothing"]
+  tab.click("Tickets")
+  expect rows(tab, ".tickets").size == 1
+}
