@@ -4,6 +4,7 @@
 
 :root {
   --radius: 6px;
+  --printer-font: ui-monospace, "SF Mono", Consolas, "Liberation Mono", monospace;
   --housing: #17302a;
   --lamp: #ffc24b;
   --doubt: light-dark(#e8a013, #f0b03a);

@@ -22,3 +22,7 @@
   .app { display: flex; flex-direction: column; height: 100dvh; }
   main { position: relative; flex: 1; min-height: 0; overflow: auto; }
 }
+
+@media print {
+  .top { display: none; }
+}

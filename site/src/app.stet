@@ -5,6 +5,7 @@ import widgets/toasts
 import widgets/tooltips
 import ./place { Screen }
 import ./views/desk { Desk }
+import ./views/statements { Statements }
 import ./views/ticket_tables { AllTickets }
 import ./words
 import ./work
@@ -16,11 +17,9 @@ view Page() {
         <img src="/icon.svg" alt=""/>
         <div>
           <strong>"Doubtful Scale Tickets"</strong>
-          if work.records.days() is some((first, last)) {
-            <small class="period">
-              "{words.days_with_year(first, last)} · {words.count(work.records.tickets.size, "ticket")}"
-            </small>
-          }
+          <small class="period">
+            "{work.period} · {words.count(work.records.tickets.size, "ticket")}"
+          </small>
         </div>
       </div>
       <tabs.Tabs
@@ -64,6 +63,7 @@ view Page() {
         match place.screen {
           :queue => <Desk/>
           :tickets => <AllTickets/>
+          :corrections => <Statements/>
         }
       </tabs.Panel>
     </main>

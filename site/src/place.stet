@@ -9,6 +9,7 @@ import ./work
 pub table Screen | label: Str {
   queue          | "Queue"
   tickets        | "Tickets"
+  corrections    | "Corrections"
 }
 
 pub var screen = Screen.queue

@@ -5,9 +5,12 @@ import storage
 import extra/undo { History }
 import ./rules/book { Book, Decision }
 import ./rules/cases { open_cases }
+import ./rules/corrections { between, by_hauler }
+import ./rules/ledger { Ledger }
 import ./rules/month { Month }
 import ./rules/ticket_file { Reading, read_tickets }
 import ./sample
+import ./words
 
 data Saved is Json { file_name: Text, file_text: Text, decisions: List<Decision> = [] }
 
@@ -29,8 +32,13 @@ live reading = read_tickets(@file_text) catch _ { Reading { month: Month([], [])
 
 pub live file_name = @store.value.file_name
 pub live records = Frozen.of(@reading.month)
+
+pub live period =
+  @records.days().map(((first, last)) => words.days_with_year(first, last)) else "No dates"
+
 pub live current = Book(@records, @store.value.decisions)
 pub live queue = open_cases(@current)
+pub live statements = by_hauler(between(Ledger(), @current.ledger, @records.tickets))
 pub live can_undo = @steps.can_undo()
 pub live can_redo = @steps.can_redo()
 

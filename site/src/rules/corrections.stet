@@ -11,6 +11,12 @@ pub fn Correction.amount(self) -> Usd { charge_of(@after) - charge_of(@before) }
 // How much more weight is billed.
 pub fn Correction.pounds(self) -> Int { (@after?.weight else 0) - (@before?.weight else 0) }
 
+// Names the empty weight that the ticket is billed with now.
+pub fn Correction.reason(self) -> Text {
+  empty = @after?.empty else return "No empty weight"
+  "{empty.source.label} of {empty.weight.with_commas()} lb"
+}
+
 pub fn total(corrections: [Correction]) -> Usd { corrections.sum(it => it.amount()) }
 
 spec fn cents_charged(ledger: Ledger, tickets: [Ticket]) -> Int {

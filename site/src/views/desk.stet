@@ -8,10 +8,12 @@ import ../rules/drafts { Draft }
 import ../rules/ledger { DatedWeight }
 import ../rules/matches { Match, matches_for }
 import ../rules/tickets { Ticket }
+import ../words
 import ../work
 import ./chart { Chart, Pending }
 import ./queue { Queue }
 import ./slip { Slip }
+import ./statements { Totals }
 import ./ticket_tables { Visits }
 import ./verdicts { AcceptForm, PairForm }
 import ./weight_form { WeightForm }
@@ -23,6 +25,23 @@ pub view Desk() {
       // The key lets the clerk look through a case's tickets without losing what she has entered.
       subject = place.case?.ticket().number else ticket.number
       <Review key="{work.revision} {subject}" ticket={ticket} case={place.case}/>
+    } else {
+      <AllClear/>
+    }
+  </div>
+}
+
+view AllClear() {
+  <div class="all-clear">
+    <p class="readout" aria-hidden="true">"0"<small>"in doubt"</small></p>
+    <h1>"The queue is clear"</h1>
+    if work.statements.is_empty() {
+      <p class="muted">"Every ticket stands as the scale house billed it."</p>
+    } else {
+      <Totals/>
+      <button class="primary" on.click={place.show(:corrections)}>
+        "See the corrections for {words.count(work.statements.size, "hauler")}"
+      </button>
     }
   </div>
 }

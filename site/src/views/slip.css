@@ -2,7 +2,7 @@
 .slip {
   padding: 0.9rem 1.1rem 1.3rem;
   background: light-dark(#fbf1cf, #37321f);
-  font: 0.84rem / 1.6 ui-monospace, "SF Mono", Consolas, "Liberation Mono", monospace;
+  font: 0.84rem / 1.6 var(--printer-font);
   mask: conic-gradient(from -45deg at bottom, #0000, #000 1deg 89deg, #0000 90deg) 50% / 12px 100%;
 }
 
