@@ -16,6 +16,9 @@
 .waiting { padding: 0 0.45rem; border-radius: 1rem; background: var(--lamp); color: var(--housing); font-size: 0.76rem; font-weight: 700; }
 .panel { height: 100%; }
 .tools { display: flex; gap: 0.25rem; align-items: center; margin-left: auto; }
+.lit { margin-left: 0.5rem; border-color: transparent; background: var(--lamp); color: var(--housing); font-weight: 600; }
+.lit :global(svg) { color: inherit; }
+.notice { padding: 0.45rem 1.5rem; border-bottom: 1px solid var(--border); background: var(--selected); font-size: 0.82rem; }
 
 /* On a wide screen the frame stays put, and the queue and the ticket scroll by themselves. */
 @media screen and (width >= 900px) {
@@ -24,5 +27,5 @@
 }
 
 @media print {
-  .top { display: none; }
+  .top, .notice { display: none; }
 }

@@ -5,6 +5,7 @@ import widgets/toasts
 import widgets/tooltips
 import ./place { Screen }
 import ./views/desk { Desk }
+import ./views/loading { LoadDialog }
 import ./views/statements { Statements }
 import ./views/ticket_tables { AllTickets }
 import ./words
@@ -12,52 +13,8 @@ import ./work
 
 view Page() {
   <div class="app">
-    <header class="top dark">
-      <div class="name">
-        <img src="/icon.svg" alt=""/>
-        <div>
-          <strong>"Doubtful Scale Tickets"</strong>
-          <small class="period">
-            "{work.period} · {words.count(work.records.tickets.size, "ticket")}"
-          </small>
-        </div>
-      </div>
-      <tabs.Tabs
-        id="screens"
-        class="screens"
-        aria-label="Screens"
-        items={Screen.all}
-        selected={place.screen}
-        on.select={place.show(value)}
-      >
-        view label(screen) {
-          <span>{screen.label}</span>
-          if screen == :queue and not work.queue.is_empty() {
-            <span class="waiting">{work.queue.size}</span>
-          }
-        }
-      </tabs.Tabs>
-      <div class="tools">
-        <button
-          class="ghost icon"
-          aria-label="Undo"
-          data-tip="Undo"
-          disabled={not work.can_undo}
-          on.click={place.undo()}
-        >
-          <Icon name={icons.undo_2}/>
-        </button>
-        <button
-          class="ghost icon"
-          aria-label="Redo"
-          data-tip="Redo"
-          disabled={not work.can_redo}
-          on.click={work.step_forward()}
-        >
-          <Icon name={icons.redo_2}/>
-        </button>
-      </div>
-    </header>
+    <header class="top dark"><Name/><Screens/><Tools/></header>
+    <Notice/>
     <main key={place.screen}>
       <tabs.Panel id="screens" class="panel">
         match place.screen {
@@ -67,7 +24,77 @@ view Page() {
         }
       </tabs.Panel>
     </main>
+    <LoadDialog/>
     <toasts.ToastList/>
     <tooltips.Tooltips delay={100ms}/>
   </div>
+}
+
+view Name() {
+  <div class="name">
+    <img src="/icon.svg" alt=""/>
+    <div>
+      <strong>"Doubtful Scale Tickets"</strong>
+      <small class="period">
+        "{work.period} · {words.count(work.records.tickets.size, "ticket")}"
+      </small>
+    </div>
+  </div>
+}
+
+view Screens() {
+  <tabs.Tabs
+    id="screens"
+    class="screens"
+    aria-label="Screens"
+    items={Screen.all}
+    selected={place.screen}
+    on.select={place.show(value)}
+  >
+    view label(screen) {
+      <span>{screen.label}</span>
+      if screen == :queue and not work.queue.is_empty() {
+        <span class="waiting">{work.queue.size}</span>
+      }
+    }
+  </tabs.Tabs>
+}
+
+view Tools() {
+  <div class="tools">
+    <button
+      class="ghost icon"
+      aria-label="Undo"
+      data-tip="Undo"
+      disabled={not work.can_undo}
+      on.click={place.undo()}
+    >
+      <Icon name={icons.undo_2}/>
+    </button>
+    <button
+      class="ghost icon"
+      aria-label="Redo"
+      data-tip="Redo"
+      disabled={not work.can_redo}
+      on.click={work.step_forward()}
+    >
+      <Icon name={icons.redo_2}/>
+    </button>
+    <button class="lit" on.click={loading.begin()}>
+      <Icon name={icons.upload}/>"Load tickets"
+    </button>
+  </div>
+}
+
+view Notice() {
+  if work.is_damaged {
+    <p class="notice danger" role="alert">
+      "The work that was saved in this browser can't be read. Load your tickets again."
+    </p>
+  } else if work.is_sample {
+    <p class="notice">
+      <strong>"This is a made-up month. "</strong>
+      "A landfill bills each truck's loaded weight minus its empty weight, and these tickets look wrong. Settle them, or load your own."
+    </p>
+  }
 }

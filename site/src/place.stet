@@ -32,6 +32,11 @@ pub fn open(number: Str) {
   @screen = :queue
 }
 
+pub fn return_to_queue() {
+  @picked = none
+  @screen = :queue
+}
+
 // Decides about the ticket on the desk. If that was in the queue, the next case takes its place.
 pub fn decide(decision: Decision) {
   decided = copy (@ticket else return)

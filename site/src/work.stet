@@ -31,6 +31,9 @@ live file_text = @store.value.file_text
 live reading = read_tickets(@file_text) catch _ { Reading { month: Month([], []), skipped: [] } }
 
 pub live file_name = @store.value.file_name
+pub live is_sample = @file_text == sample.text()
+pub live is_damaged = @store.is_unreadable or @reading.month.tickets.is_empty()
+pub live skipped = @reading.skipped
 pub live records = Frozen.of(@reading.month)
 
 pub live period =
@@ -51,6 +54,10 @@ pub fn decide(decision: Decision) -> Bool {
   if not next.decide(decision) { return false }
   save(Saved { ..@store.value, decisions: next.decisions })
   true
+}
+
+pub fn load(name: Str, text: Str, decisions: [Decision]) {
+  save(Saved { file_name: name, file_text: text, decisions })
 }
 
 pub fn step_back() {

@@ -11,6 +11,7 @@ import ../rules/ledger { Ledger }
 import ../rules/tickets { Usd }
 import ../words
 import ../work
+import ./loading { SkippedLines }
 
 pub view Statements() {
   <div class="screen">
@@ -27,6 +28,7 @@ pub view Statements() {
       }
     </header>
     <Totals/>
+    <SkippedLines skipped={work.skipped}/>
     if not work.queue.is_empty() {
       <p class="alert warning">
         "The queue still has {words.count(work.queue.size, "case")}, so these figures may change."

@@ -1,0 +1,68 @@
+import test_tabs { BrowserTab, css, open_tab }
+import ../pages { march, open_month, queued }
+
+with test_tabs
+
+fn offer(tab: BrowserTab, contents: [u8]) {
+  tab.click("Load tickets")
+  tab.add_file("new.csv", "text/csv", contents)
+  tab.drop_files(css(".drop-zone"), ["new.csv"])
+}
+
+test "a file is described before it's loaded, and its bad lines stay on show" {
+  tab = open_tab("/")
+  expect tab.count(css(".notice")) == 1
+  offer(tab, "{march}\n9,2026-03-11,12:00,Z-1,Acme,Trash,29000,,20000,")
+  expect tab.is_visible("new.csv covers Mar 1–10, 2026.")
+  expect tab.texts(css("dialog .stats dd")) == ["7", "3", "1"]
+  expect tab.is_visible("Line 10: Its rate is blank.")
+  tab.click("Load 7 tickets")
+  tab.reload()
+  expect queued(tab) == ["T-10", "P-7", "Z-1"] and tab.count(css(".notice")) == 0
+  tab.click("Corrections")
+  expect tab.is_visible("Line 10: Its rate is blank.")
+}
+
+test "a file that's no use is refused with a reason, and changes nothing" {
+  tab = open_month()
+  (contents, reason) = each(
+    (concat([""]), "It's empty."),
+    (concat([march.lines()[0]]), "It has no tickets that can be read."),
+    (List.filled(9, u8(0xc0)), "It isn't UTF-8 text. In a spreadsheet, save it as “CSV UTF-8”."),
+  )
+  offer(tab, contents)
+  expect tab.is_visible("new.csv can't be loaded. {reason}")
+  tab.click("Cancel")
+  expect queued(tab) == ["T-10", "P-7", "Z-1"]
+}
+
+test "loading a month again keeps the decisions that still fit, and can be undone" {
+  tab = open_month()
+  tab.click("Reprice 2 tickets")
+  tab.click("Pair with exit 7")
+  offer(tab, march.replace("12000", "12500"))
+  expect tab.has_text(
+    css(".replacing"),
+    "You keep 1 decision about tickets that are in both. You lose 1 decision,",
+  )
+  tab.click("Load 7 tickets")
+  expect queued(tab) == ["P-7", "Z-1"]
+  tab.click("Undo")
+  expect queued(tab) == ["Z-1"]
+}
+
+test "the sample downloads as a file that loads" {
+  tab = open_month()
+  tab.click("Load tickets")
+  tab.click("Download the sample")
+  tab.click("Cancel")
+  offer(tab, tab.downloads()[0].body)
+  tab.click("Load 396 tickets")
+  expect queued(tab).size == 10
+}
+
+test "saved work that can't be read is reported" {
+  tab = open_tab("/")
+  tab.store(:unsent, "scale-tickets", each("nonsense", `{"file_name": "a", "file_text": "b"}`))
+  expect tab.has_text(css(".notice"), "can't be read")
+}
