@@ -4,6 +4,7 @@ import widgets/tabs
 import widgets/toasts
 import widgets/tooltips
 import ./place { Screen }
+import ./views/decisions { Decisions }
 import ./views/desk { Desk }
 import ./views/loading { LoadDialog }
 import ./views/statements { Statements }
@@ -20,6 +21,7 @@ view Page() {
         match place.screen {
           :queue => <Desk/>
           :tickets => <AllTickets/>
+          :decisions => <Decisions/>
           :corrections => <Statements/>
         }
       </tabs.Panel>

@@ -9,6 +9,7 @@ import ./work
 pub table Screen | label: Str {
   queue          | "Queue"
   tickets        | "Tickets"
+  decisions      | "Decisions"
   corrections    | "Corrections"
 }
 

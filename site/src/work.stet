@@ -56,6 +56,12 @@ pub fn decide(decision: Decision) -> Bool {
   true
 }
 
+pub fn take_back(index: Size) {
+  var decisions = copy @current.decisions
+  _ = decisions.remove(index)
+  save(Saved { ..@store.value, decisions })
+}
+
 pub fn load(name: Str, text: Str, decisions: [Decision]) {
   save(Saved { file_name: name, file_text: text, decisions })
 }

@@ -67,6 +67,15 @@ pub fn Book.acceptance(self, ticket: Ticket) -> Acceptance {
 // A ticket is accepted at one weight. If it's repriced later, it's judged afresh.
 pub fn Book.is_accepted(self, ticket: Ticket) -> Bool { @accepted.has(@acceptance(ticket)) }
 
+// The earliest ticket that a decision is about.
+pub fn Book.first_ticket_of(self, decision: Decision) -> Ticket? {
+  match decision {
+    :accept(acceptances) => @month.ticket((try acceptances.first()).ticket)
+    :pair(pairing) => @month.ticket(pairing.ticket)
+    :date_weight(dated) => @month.tickets.first_where(ticket => dated.covers(ticket))
+  }
+}
+
 // The decisions that still apply when another file is loaded, as when the same month is exported
 // again. Those are the ones whose records are in both files, unchanged.
 pub fn Book.decisions_for(self, next: Month) -> List<Decision> {

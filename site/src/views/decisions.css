@@ -1,0 +1,2 @@
+.screen { max-width: 52rem; }
+li > div { flex: 1; }

@@ -1,0 +1,54 @@
+// Everything that the clerk has decided, any of which she can take back.
+import icons { Icon }
+import ../explain
+import ../place
+import ../rules/book { Decision }
+import ../words
+import ../work
+
+pub view Decisions() {
+  <div class="screen">
+    <hgroup>
+      <h1>"Your decisions"</h1>
+      <p>
+        "The newest is first. Take any of them back, and the month is billed as if you'd never made it."
+      </p>
+    </hgroup>
+    if work.current.decisions.is_empty() {
+      <p class="empty">"Nothing is decided yet. Start with the queue."</p>
+    }
+    <ul class="list decisions" tabindex="-1">
+      for index, decision in reverse work.current.decisions key index {
+        <Entry index={index} decision={decision}/>
+      }
+    </ul>
+  </div>
+}
+
+view Entry(index: Size, decision: Decision) {
+  <li>
+    match decision {
+      :accept(_) => <Icon name={icons.check}/>
+      :pair(_) => <Icon name={icons.link}/>
+      :date_weight(_) => <Icon name={icons.weight}/>
+    }
+    <div>
+      <strong>{explain.decision(decision)}</strong>
+      if work.current.first_ticket_of(decision) is some(ticket) {
+        <small>
+          <button class="link" on.click={place.open(ticket.number)}>
+            "{ticket.vehicle} on {words.day(ticket.date)}"
+          </button>
+          " · {ticket.hauler}"
+        </small>
+      }
+    </div>
+    <button
+      class="small"
+      aria-label="Take back: {explain.decision(decision)}"
+      on.click={work.take_back(index)}
+    >
+      "Take back"
+    </button>
+  </li>
+}
