@@ -6,6 +6,7 @@ import widgets/tooltips
 import ./place { Screen }
 import ./views/decisions { Decisions }
 import ./views/desk { Desk }
+import ./views/fleet { Fleet }
 import ./views/loading { LoadDialog }
 import ./views/statements { Statements }
 import ./views/ticket_tables { AllTickets }
@@ -20,6 +21,7 @@ view Page() {
       <tabs.Panel id="screens" class="panel">
         match place.screen {
           :queue => <Desk/>
+          :vehicles => <Fleet/>
           :tickets => <AllTickets/>
           :decisions => <Decisions/>
           :corrections => <Statements/>

@@ -8,6 +8,7 @@ import ./work
 
 pub table Screen | label: Str {
   queue          | "Queue"
+  vehicles       | "Vehicles"
   tickets        | "Tickets"
   decisions      | "Decisions"
   corrections    | "Corrections"

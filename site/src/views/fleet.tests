@@ -1,0 +1,25 @@
+import test_tabs { css }
+import ../pages { open_month }
+
+with test_tabs
+
+test "each vehicle has a card, which opens its first doubtful ticket" {
+  tab = open_month()
+  tab.click("Vehicles")
+  expect tab.texts(css(".plate")) == ["T-10", "Z-1", "P-7"]
+  expect tab.texts(css(".vehicle .badge")) == ["2 in doubt", "1 in doubt", "1 in doubt"]
+  expect tab.texts(css(".vehicle small"))
+    == ["5 visits, usually with 11,000 lb", "1 visit", "1 visit"]
+  expect tab.count(css(".vehicle:first-child .load")) == 5
+  tab.click(css(".plate", text: "T-10"))
+  expect tab.is_visible("Ticket 4")
+}
+
+test "vehicles are found by name or by hauler" {
+  tab = open_month()
+  tab.click("Vehicles")
+  tab.type("Find a vehicle", each("birch", "p-7"))
+  expect tab.texts(css(".plate")) == ["P-7"]
+  tab.type("Find a vehicle", "nobody")
+  expect tab.is_visible("No vehicle matches that.")
+}
