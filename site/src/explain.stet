@@ -9,6 +9,7 @@ import ./words { count, dates_of, day, pounds }
 pub fn headline(case: Case) -> Text {
   match case.doubt {
     :weighs_differently(spell) => "Weighs {difference(spell.weight - figure(case))} than on file"
+    :weighed_later(spell) => "May have been {difference(spell.weight - figure(case))} all along"
     :loads_shifted(shift) => "Loads suddenly {difference(shift)}"
     :stray_fits(_) => "A stray exit seems to fit"
     :no_empty_weight => "No exit, and nothing on file"
@@ -23,6 +24,7 @@ pub fn reasons(case: Case) -> Text {
   load = visit.bill?.weight else 0
   match case.doubt {
     :weighs_differently(spell) => "{evidence(spell)}, but {count(case.visits.size, "ticket")} took it to weigh {pounds(figure(case))}. {onset(spell)}"
+    :weighed_later(spell) => "{evidence(spell)}. Before that, {count(case.visits.size, "ticket")} took it to weigh {pounds(figure(case))}, and no exit shows whether it did. Reprice only from a day when you know that it had changed."
     :loads_shifted(shift) => "From {day(visit.ticket.date)} on, its loads average {difference(shift)} than before, and it hasn't weighed out since. That may be a new container or a new route. Weighing it empty would tell."
     :stray_fits(best) => "This ticket has no exit of its own. {sighting(best)}"
     :no_empty_weight => "The truck never weighed out and has no stored empty weight, so nothing has been billed for this load."
@@ -61,10 +63,8 @@ fn evidence(spell: Spell) -> Text {
 }
 
 fn onset(spell: Spell) -> Text {
-  match spell.weighed_before {
-    some(date) => "The change came some time after its exit on {day(date)}."
-    none => "No earlier exit shows when the change came."
-  }
+  date = spell.weighed_before else return "It hadn't weighed out before that."
+  "The change came some time after its exit on {day(date)}."
 }
 
 fn sighting(best: Match) -> Text {

@@ -28,7 +28,7 @@ fn vehicle_cases(book: Book, vehicle: Str) -> List<Case> {
     doubt = verdict else continue
     visit = visits[index]
     if book.is_accepted(visit.ticket) { continue }
-    if doubt.kind == :container and found.find_where(case => case.doubt == doubt) is some(at) {
+    if found.find_where(case => case.takes_in(doubt, visit)) is some(at) {
       found[at].visits.push(visit)
     } else {
       found.push(Case { doubt, visits: [visit] })
@@ -38,10 +38,14 @@ fn vehicle_cases(book: Book, vehicle: Str) -> List<Case> {
   found
 }
 
+fn Case.takes_in(self, doubt: Doubt, visit: Visit) -> Bool {
+  doubt.kind == :container and @doubt == doubt and @visits[0].on_file == visit.on_file
+}
+
 // The empty weight that the evidence points to, if it points to one.
 pub fn Case.likely_weight(self) -> Pounds? {
   match @doubt {
-    :weighs_differently(spell) => spell.weight
+    :weighs_differently(spell) | :weighed_later(spell) => spell.weight
     :loads_shifted(pounds) => Pounds.of((try @visits[0].on_file).weight + pounds)
     :stray_fits(best) => best.exit.weight
     :no_empty_weight | :skipped_exit(_, _) | :no_load | :overload(_) => none

@@ -79,3 +79,10 @@ test "a paired exit becomes evidence about the tickets after it" {
   expect book.decide(:pair(Pairing { ticket: "1", exit: "X1" }))
   expect queue(book) == ["container 2,3"]
 }
+
+test "one late exit doesn't propose repricing the days before it along with those after" {
+  book = book_of([visit(1), visit(2), visit(28, exit: 33_000), visit(29)])
+  expect queue(book) == ["container 1,2", "container 29"]
+  expect open_cases(book)[0].doubt is :weighed_later(_)
+  expect open_cases(book)[1].proposal(book.history("T-10")) == weight_from(29, none, 33_000)
+}

@@ -18,6 +18,7 @@ pub table Kind | label: Str          | plural: Str {
 
 pub table Doubt                         | kind: Kind {
   weighs_differently(Spell)             | :container
+  weighed_later(Spell)                  | :container
   loads_shifted(pounds: Int)            | :container
   stray_fits(Match)                     | :missing_exit
   no_empty_weight                       | :missing_exit
@@ -72,7 +73,9 @@ fn mark_contradicted(visits: [Visit], edit doubts: [Doubt?]) {
   for spell in spells(visits) {
     for index in spell.start..spell.end {
       if doubts[index] is none and spell.contradicts(visits, index) {
-        doubts[index] = :weighs_differently(spell)
+        // An exit is weaker evidence about the days before it, so those are a doubt of their own.
+        is_earlier = visits[index].ticket.date < spell.first_weighed
+        doubts[index] = if is_earlier { :weighed_later(spell) } else { :weighs_differently(spell) }
       }
     }
   }

@@ -52,14 +52,12 @@ table Verdict | label: Str {
   reweigh     | "New empty weight"
 }
 
+// The page leads with a change to the bill only where the evidence points to one.
 fn likely_verdict(case: Case?) -> Verdict {
-  doubt = case?.doubt else return :accept
-  if doubt is :stray_fits(_) {
-    :pair
-  } else if doubt.kind == :container {
-    :reweigh
-  } else {
-    :accept
+  match case?.doubt else return :accept {
+    :stray_fits(_) => :pair
+    :weighs_differently(_) | :loads_shifted(_) => :reweigh
+    :weighed_later(_) | :no_empty_weight | :skipped_exit(_, _) | :no_load | :overload(_) => :accept
   }
 }
 

@@ -1,5 +1,5 @@
 import test_tabs { css, open_tab }
-import ../pages { open_case, open_month, queued, slip }
+import ../pages { march, open_case, open_month, queued, slip }
 
 with test_tabs
 
@@ -34,4 +34,10 @@ test "a case opens with its reasons and its ticket's arithmetic" {
   expect slip(tab) == ["18,000 lb", "unknown", "nothing"]
   open_case(tab, "Z-1")
   expect slip(tab) == ["19,000 lb", "20,000 lb", "−1,000 lb", "$0.00"]
+}
+
+test "tickets from before a truck's first exit open on Accept" {
+  tab = open_month(text: march.replace("40000,30000", "40000,"))
+  expect tab.texts(css("h1")) == ["May have been 3,000 lb heavier all along"]
+  expect tab.is_visible("Accept all 2 tickets")
 }
