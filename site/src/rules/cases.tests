@@ -24,6 +24,11 @@ test "a load is too heavy at twice the vehicle's usual one" {
   expect queue(book_of(usual + [visit(4, loaded: 49_980)])).is_empty()
 }
 
+test "a heavy load isn't doubted on a truck whose loads always vary" {
+  loaded: List<Pounds> = [33_000, 35_000, 38_000, 46_000, 50_000]
+  expect queue(book_of(List.filled_by(5, i => visit(i + 1, loaded: loaded[i])))).is_empty()
+}
+
 test "an exit is missed only from a truck that usually weighs out" {
   weighed = [1, 2, 3].map(day => visit(day, exit: 30_000))
   expect only_case(book_of(weighed + [visit(4)])).doubt == :skipped_exit(3, 4)

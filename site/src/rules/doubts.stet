@@ -1,4 +1,5 @@
 // Judges each ticket against its vehicle's history. This only raises doubts, and changes no bill.
+import ./bills { Load }
 import ./book { Book }
 import ./containers { Spell, find_shift, spells }
 import ./history { Visit, median }
@@ -32,6 +33,7 @@ pub table Doubt                         | kind: Kind {
 pub fn judge(book: Book, visits: [Visit]) -> List<Doubt?> {
   habits = Habits {
     usual_load: usual_load(visits),
+    far_out: far_out(visits),
     exits: visits.count(it => it.measured is not none),
   }
 
@@ -41,11 +43,25 @@ pub fn judge(book: Book, visits: [Visit]) -> List<Doubt?> {
   doubts
 }
 
-type Habits { usual_load: Int?, exits: Size }
+type Habits { usual_load: Int?, far_out: Int, exits: Size }
+
+fn real_loads(visits: [Visit]) -> List<Load> {
+  visits.filter_map(visit => visit.bill?.weight).filter(load => load > 0)
+}
 
 pub fn usual_load(visits: [Visit]) -> Int? {
-  loads = visits.filter_map(visit => visit.bill?.weight).filter(load => load > 0)
+  loads = real_loads(visits)
   if loads.size < fewest_visits { none } else { try median(loads) }
+}
+
+// A truck that carries brush one day and concrete the next often doubles its usual load. So an
+// overload also has to be far outside its spread, which is Tukey's three interquartile ranges.
+fn far_out(visits: [Visit]) -> Int {
+  loads = real_loads(visits).sorted()
+  if loads.is_empty() { return 0 }
+  lower: Int = loads[(loads.size - 1) / 4]
+  upper: Int = loads[(loads.size - 1) * 3 / 4]
+  upper + 3 * (upper - lower)
 }
 
 fn ticket_doubt(book: Book, visit: Visit, visits: [Visit], habits: Habits) -> Doubt? {
@@ -58,7 +74,10 @@ fn ticket_doubt(book: Book, visit: Visit, visits: [Visit], habits: Habits) -> Do
 
   load = visit.bill?.weight else return :no_empty_weight
   if load <= 0 { return :no_load }
-  if habits.usual_load is some(usual) and load >= 2 * usual { return :overload(usual) }
+  if habits.usual_load is some(usual) and load >= 2 * usual and load > habits.far_out {
+    return :overload(usual)
+  }
+
   if load > greatest_load { return :overload(none) }
 
   usually_weighs_out = visits.size >= fewest_visits and habits.exits * 4 >= visits.size * 3
