@@ -7,6 +7,7 @@ import ./place { Screen }
 import ./views/decisions { Decisions }
 import ./views/desk { Desk }
 import ./views/fleet { Fleet }
+import ./views/keys { KeysDialog }
 import ./views/loading { LoadDialog }
 import ./views/statements { Statements }
 import ./views/ticket_tables { AllTickets }
@@ -14,7 +15,7 @@ import ./words
 import ./work
 
 view Page() {
-  <div class="app">
+  <div class="app" on.keydown={keys.press(event)}>
     <header class="top dark"><Name/><Screens/><Tools/></header>
     <Notice/>
     <main key={place.screen}>
@@ -29,6 +30,7 @@ view Page() {
       </tabs.Panel>
     </main>
     <LoadDialog/>
+    <KeysDialog/>
     <toasts.ToastList/>
     <tooltips.Tooltips delay={100ms}/>
   </div>
@@ -66,6 +68,14 @@ view Screens() {
 
 view Tools() {
   <div class="tools">
+    <button
+      class="ghost icon wide-only"
+      aria-label="Shortcuts"
+      data-tip="Shortcuts"
+      on.click={keys.show_help()}
+    >
+      <Icon name={icons.keyboard}/>
+    </button>
     <button
       class="ghost icon"
       aria-label="Undo"

@@ -27,11 +27,22 @@ pub live ticket: Ticket? = if @picked is some(number)
 
 pub live case: Case? = work.queue.first_where(it => it.has(@ticket?.number else return false))
 
-pub fn show(next: Screen) { @screen = next }
+// A ticket that was only being looked at doesn't stand in the way of the queue.
+pub fn show(next: Screen) {
+  if @case is none { @picked = none }
+  @screen = next
+}
 
 pub fn open(number: Str) {
   @picked = number
   @screen = :queue
+}
+
+// Moves through the queue, and wraps around at its ends.
+pub fn move_by(steps: Int) {
+  if work.queue.is_empty() { return }
+  position = work.queue.find_where(it => @case == it).map(at => at + steps) else 0
+  open(work.queue[position.floor_mod(work.queue.size)].ticket().number)
 }
 
 pub fn return_to_queue() {
@@ -53,6 +64,9 @@ pub fn decide(decision: Decision) {
     some(position) => next_case(decided, before, position)?.ticket().number
     none => some(decided.number)
   }
+
+  // The button that had the focus has gone. On a phone, this also scrolls up to the next case.
+  Window.focus("finding")
 }
 
 // What a decision left open, or brought to light, comes before the rest of the queue.

@@ -13,7 +13,7 @@
 
 .finding { grid-area: finding; }
 .who { display: flex; gap: 0.6rem; align-items: center; color: var(--muted-foreground); }
-h1 { margin: 0.5rem 0 0.35rem; }
+h1 { margin: 0.5rem 0 0.35rem; outline: none; }
 .reasons { max-width: 46rem; color: var(--muted-foreground); font-size: 0.95rem; }
 aside { display: grid; grid-area: side; grid-template-columns: minmax(0, 1fr); gap: 0.75rem; }
 aside :global([role=tabpanel]) { padding-top: 0.9rem; }

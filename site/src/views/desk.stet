@@ -34,7 +34,7 @@ pub view Desk() {
 view AllClear() {
   <div class="all-clear">
     <p class="readout" aria-hidden="true">"0"<small>"in doubt"</small></p>
-    <h1>"The queue is clear"</h1>
+    <h1 id="finding" tabindex="-1">"The queue is clear"</h1>
     if work.statements.is_empty() {
       <p class="muted">"Every ticket stands as the scale house billed it."</p>
     } else {
@@ -129,13 +129,15 @@ view Review(ticket: Ticket, case: Case?) {
 view Finding(ticket: Ticket, case: Case?) {
   <header class="finding">
     <p class="who"><span class="plate">{ticket.vehicle}</span> <span>{ticket.hauler}</span></p>
-    if case is some(open) {
-      <h1>{explain.headline(open)}</h1>
-      <p class="reasons">{explain.reasons(open)}</p>
-    } else if work.current.is_accepted(ticket) {
-      <h1>"You accepted this ticket"</h1>
-    } else {
-      <h1>"Nothing doubtful about this ticket"</h1>
-    }
+    <h1 id="finding" tabindex="-1">
+      if case is some(open) {
+        {explain.headline(open)}
+      } else if work.current.is_accepted(ticket) {
+        "You accepted this ticket"
+      } else {
+        "Nothing doubtful about this ticket"
+      }
+    </h1>
+    if case is some(open) { <p class="reasons">{explain.reasons(open)}</p> }
   </header>
 }

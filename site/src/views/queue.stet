@@ -7,6 +7,14 @@ import ../words
 import ../work
 
 pub view Queue() {
+  live open_number = place.case?.ticket().number
+
+  task keep_in_sight {
+    restart on @open_number
+
+    Window.scroll_into_view("open-case")
+  }
+
   <nav class="queue" aria-label="Doubtful tickets">
     for kind in Kind.all {
       waiting = work.queue.filter(case => case.doubt.kind == kind)
@@ -25,6 +33,7 @@ view Entry(case: Case) {
 
   <button
     class="plain case"
+    id={if @is_open { "open-case" }}
     aria-current={if @is_open { "true" }}
     on.click={place.open(@ticket.number)}
   >
