@@ -26,6 +26,15 @@
   main { position: relative; flex: 1; min-height: 0; overflow: auto; }
 }
 
+@media (width < 900px) {
+  .top { gap: 0 0.25rem; padding: 0.5rem 0.6rem 0.25rem; }
+  .name { flex: 1; gap: 0.25rem; }
+  .name img { width: 2rem; }
+  .name strong { font-size: 0.9rem; }
+  .screens { order: 1; gap: 0; justify-content: space-between; width: 100%; }
+  .lit { margin: 0; }
+}
+
 @media print {
   .top, .notice { display: none; }
 }

@@ -94,8 +94,8 @@ view Tools() {
     >
       <Icon name={icons.redo_2}/>
     </button>
-    <button class="lit" on.click={loading.begin()}>
-      <Icon name={icons.upload}/>"Load tickets"
+    <button class="lit" aria-label="Load tickets" on.click={loading.begin()}>
+      <Icon name={icons.upload}/><span class="wide-only">"Load tickets"</span>
     </button>
   </div>
 }

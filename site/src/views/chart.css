@@ -30,6 +30,7 @@ text { fill: var(--muted-foreground); font-size: 0.72rem; text-anchor: middle; }
 .target:hover { fill-opacity: 0.08; }
 
 .legend { display: flex; flex-wrap: wrap; gap: 0.2rem 1rem; margin: 0; padding: 0; color: var(--muted-foreground); font-size: 0.76rem; }
+.chart .legend { justify-content: center; margin-left: -2.75rem; }
 .legend li { display: flex; gap: 0.4rem; align-items: center; margin: 0; }
 .key-load { width: 7px; height: 14px; background: var(--load); }
 .key-doubtful { width: 7px; height: 14px; background: var(--doubt); }

@@ -58,6 +58,7 @@ pub view Chart(visits: List<Visit>, ticket: Ticket, pending: Pending, on.adjust:
         }
         <rect
           class="target"
+          role="presentation"
           x="{slot.left}%"
           width="{slot.room}%"
           height="100%"

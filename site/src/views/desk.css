@@ -4,7 +4,7 @@
 .review {
   display: grid;
   flex: 1;
-  grid-template: "finding side" auto "chart side" auto "visits side" 1fr / minmax(0, 1fr) 21.5rem;
+  grid-template: "finding side" max-content "chart side" max-content "visits visits" 1fr / minmax(0, 1fr) 21.5rem;
   gap: 1rem 1.75rem;
   align-items: start;
   padding: 1.25rem 1.75rem;

@@ -122,7 +122,7 @@ view Review(ticket: Ticket, case: Case?) {
         </tabs.Panel>
       </section>
     </aside>
-    <Visits tickets={@tickets} changes={@changes}/>
+    <Visits tickets={@tickets} number={ticket.number} changes={@changes}/>
   </article>
 }
 

@@ -41,3 +41,13 @@ test "tickets from before a truck's first exit open on Accept" {
   expect tab.texts(css("h1")) == ["May have been 3,000 lb heavier all along"]
   expect tab.is_visible("Accept all 2 tickets")
 }
+
+test "every screen fits a phone" {
+  set_time_limit(120s)
+  tab = open_tab("/")
+  tab.resize(390, 800)
+  for position in 1..=5 {
+    tab.click(css(".screens [role=tab]:nth-child({position})"))
+    expect not tab.overflows_horizontally(css("html"))
+  }
+}

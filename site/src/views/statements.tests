@@ -1,5 +1,5 @@
 import csv
-import test_tabs { BrowserTab, css }
+import test_tabs { BrowserTab, css, open_tab }
 import ../pages { march, open_month, rows }
 
 with test_tabs
@@ -38,6 +38,15 @@ test "each hauler gets its own lines and balance" {
   ]
   expect rows(tab, ".statement:last-of-type")
     == ["6 | Mar 2 | P-7 | Paired exit of 12,000 lb | nothing | 6,000 lb | $80.00 | +$240.00"]
+}
+
+test "a long statement shows every line" {
+  tab = open_tab("/")
+  tab.type("First day", "2026-12-01")
+  tab.type("Last day, if any", "")
+  tab.click("Reprice 28 tickets")
+  tab.click("Corrections")
+  expect rows(tab, ".statement").size == 28
 }
 
 test "the corrections download for everyone, or for one hauler" {

@@ -10,6 +10,8 @@ import ../standing { standing_of }
 import ../words
 import ../work
 
+const visits_per_page = 10
+
 // `change` is what the draft of a new empty weight would add to the charge.
 pub data TicketRow {
   number: Text,
@@ -49,7 +51,7 @@ fn row_for(ticket: Ticket, change: Usd? = none) -> TicketRow {
 fn columns(is_whole_month: Bool) -> List<Column> {
   [
     column("number", "Ticket"),
-    column("date", "In", also_shows: ["time"]),
+    column("date", "In", cell_class: "card-top", also_shows: ["time"]),
     column("vehicle", "Vehicle", hidden: not is_whole_month),
     column("hauler", "Hauler", filter: true, hidden: not is_whole_month),
     column("source", "Empty weight from", filter: true),
@@ -57,22 +59,26 @@ fn columns(is_whole_month: Bool) -> List<Column> {
     column("empty", "Empty"),
     column("billed", "Billed"),
     column("charge", "Charge"),
-    column("status", "Status", filter: true, hidden: not is_whole_month),
+    column("status", "Status", filter: true),
   ]
 }
 
-pub view Visits(tickets: List<Ticket>, changes: List<Correction>) {
+// This opens at the page that has ticket `number`.
+pub view Visits(tickets: List<Ticket>, number: Text, changes: List<Correction>) {
+  var paging = data_table.Query {
+    page: (tickets.find_where(it => it.number == number) else 0) / visits_per_page + 1,
+    page_size: visits_per_page,
+  }
+
   live amounts = Map.of(changes, change => (change.ticket.number, change.amount()))
   live rows = tickets.map(ticket => row_for(ticket, change: @amounts.get(ticket.number)))
-  live table = data_table.table(@rows, row => row.number, columns(false), is_paged: false)
+  live table =
+    data_table.table(@rows, row => row.number, columns(false), @paging, on.query: @paging = value)
 
-  <data_table.Table
-    table={@table}
-    label="This vehicle's tickets"
-    class="visits"
-    cards={false}
-    cell={TicketCell}
-  />
+  <section class="visits">
+    <data_table.Table table={@table} label="This vehicle's tickets" cell={TicketCell}/>
+    if tickets.size > visits_per_page { <data_table.Footer table={@table}/> }
+  </section>
 }
 
 pub view AllTickets() {
@@ -100,7 +106,6 @@ view TicketCell(row: TicketRow, field: Text) {
   match field {
     "number" => <button
       class="link row-link"
-      class.doubtful={work.doubtful.has(row.number)}
       aria-label="Open ticket {row.number}"
       aria-current={if place.ticket?.number == row.number { "true" }}
       on.click={place.open(row.number)}
@@ -120,7 +125,7 @@ view TicketCell(row: TicketRow, field: Text) {
       }
       {words.dollars(row.charge)}
     }
-    else => "{row.status}"
+    else => <span class="badge" class.warning={work.doubtful.has(row.number)}>{row.status}</span>
   }
 }
 

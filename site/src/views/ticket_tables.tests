@@ -5,11 +5,11 @@ with test_tabs
 
 test "the vehicle's tickets are listed, with what the draft would do to each" {
   expect rows(open_month(), ".visits") == [
-    "1 | Mar 1, 12:00 | Measured exit | 40,000 | 30,000 | 10,000 | $250.00",
-    "2 | Mar 2, 12:00 | Stored figure | 41,000 | 30,000 | 11,000 | $275.00",
-    "3 | Mar 3, 12:00 | Measured exit | 44,000 | 33,000 | 11,000 | $275.00",
-    "4 | Mar 4, 12:00 | Stored figure | 43,000 | 30,000 | 13,000 | −$75.00 $325.00",
-    "5 | Mar 5, 12:00 | Stored figure | 45,000 | 30,000 | 15,000 | −$90.00 $450.00",
+    "1 | Mar 1, 12:00 | Measured exit | 40,000 | 30,000 | 10,000 | $250.00 | Sound",
+    "2 | Mar 2, 12:00 | Stored figure | 41,000 | 30,000 | 11,000 | $275.00 | Sound",
+    "3 | Mar 3, 12:00 | Measured exit | 44,000 | 33,000 | 11,000 | $275.00 | Sound",
+    "4 | Mar 4, 12:00 | Stored figure | 43,000 | 30,000 | 13,000 | −$75.00 $325.00 | Doubtful",
+    "5 | Mar 5, 12:00 | Stored figure | 45,000 | 30,000 | 15,000 | −$90.00 $450.00 | Doubtful",
   ]
 }
 

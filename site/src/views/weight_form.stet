@@ -24,6 +24,7 @@ pub view WeightForm(edit draft: Draft, changes: List<Correction>, visits: List<V
     <button class="primary" disabled={changes.is_empty()}>
       if changes.is_empty() { "Reprice" } else { "Reprice {words.count(changes.size, "ticket")}" }
     </button>
+    <p class="note">"You can also drag the blue line and its edges on the chart."</p>
   </form>
 }
 
