@@ -5,6 +5,13 @@ hgroup, h2 { margin: 0; }
 .balance small { color: var(--muted-foreground); }
 .balance strong { font-size: 1.35rem; line-height: 1.2; }
 
+.balances { margin: 0; padding: 0.9rem 1.25rem; border: 1px solid var(--border); border-radius: calc(var(--radius) * 1.5); background: var(--card); }
+.balances li { display: grid; grid-template-columns: minmax(7rem, 1fr) 4fr 6rem; gap: 0.75rem; align-items: center; margin: 0; }
+.balances strong { text-align: end; }
+.track { display: flex; align-items: center; height: 100%; min-height: 2rem; background: linear-gradient(var(--input) 0 0) center / 1px 100% no-repeat; }
+.track i { height: 1rem; margin-left: 50%; background: var(--dated); }
+.track .credit { background: var(--measured); translate: -100%; }
+
 /* Each hauler gets a sheet of their own, which says nothing about the others. */
 @media print {
   .screen { display: block; padding: 0; }

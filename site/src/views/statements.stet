@@ -39,6 +39,7 @@ pub view Statements() {
         "No bill has changed. Corrections appear here when you pair an exit or date a new empty weight."
       </p>
     }
+    if work.statements.size > 1 { <Balances/> }
     for statement in work.statements { <HaulerStatement statement={statement}/> }
   </div>
 }
@@ -57,6 +58,27 @@ pub view Totals() {
     </div>
     <div><dt>"Billed now"</dt><dd>{words.dollars(billed_under(work.current.ledger))}</dd></div>
   </dl>
+}
+
+// Each hauler's balance as a bar, with credits to the left and charges to the right.
+view Balances() {
+  live largest = work.statements.map(it => total(it.lines).units.abs()).max() else 0
+
+  <ul class="balances" aria-label="Balances">
+    for statement in work.statements {
+      amount = total(statement.lines)
+      <li>
+        <span class="hauler">{statement.hauler}</span>
+        <span class="track">
+          <i
+            class.credit={amount < 0}
+            style.width="{50.0 * F64(amount.units.abs()) / F64(max(@largest, 1))}%"
+          ></i>
+        </span>
+        <strong>{words.signed_dollars(amount)}</strong>
+      </li>
+    }
+  </ul>
 }
 
 fn billed_under(chosen: Ledger) -> Usd {

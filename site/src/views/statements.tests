@@ -40,6 +40,16 @@ test "each hauler gets its own lines and balance" {
     == ["6 | Mar 2 | P-7 | Paired exit of 12,000 lb | nothing | 6,000 lb | $80.00 | +$240.00"]
 }
 
+test "the balances are drawn to one scale, with a credit on the left" {
+  tab = correct(march)
+  tab.click("Corrections")
+  expect tab.texts(css(".balances :is(.hauler, strong)"))
+    == ["Acme", "−$165.00", "Birch", "+$240.00"]
+  [credit, charge] = tab.bounding_boxes(css(".track i")) else panic("there are two haulers")
+  expect (credit.width - charge.width * 165.0 / 240.0).abs() < 1.0
+  expect (credit.x + credit.width - charge.x).abs() < 1.0
+}
+
 test "a long statement shows every line" {
   tab = open_tab("/")
   tab.type("First day", "2026-12-01")
