@@ -46,6 +46,17 @@ test "each line that's left out is reported with its number" {
   ]
 }
 
+test "a ticket's own exit isn't a stray, even if it's repeated on a line of its own" {
+  reading = read_tickets("""
+    {header}
+    1,2026-03-01,09:20,T-10,,,,31000,,
+    1,2026-03-01,09:00,T-10,Acme,Trash,40000,31000,30000,50
+    2,2026-03-02,09:00,T-10,Acme,Trash,40000,,30000,50
+    2,2026-03-02,09:20,T-10,,,,31000,,
+    """)
+  expect reading.month.strays.map(exit => exit.number) == ["2"]
+}
+
 expect read_tickets("") fails Unreadable { reason: "It's empty." }
 
 expect read_tickets("ticket,date,time,vehicle,hauler,gross,tare,rate") fails Unreadable {
@@ -70,7 +81,7 @@ test "no row is lost without a word" (changes: List<(u8, Text)>) {
       "Acme",
       "",
       "40000",
-      "30000",
+      "{30_000 + number}",
       "",
       "50",
     ]
