@@ -101,7 +101,11 @@ view Tools() {
 }
 
 view Notice() {
-  if work.is_damaged {
+  if work.is_unsaved {
+    <p class="notice danger" role="alert">
+      "This browser couldn't save your work. Download your corrections before you leave."
+    </p>
+  } else if work.is_damaged {
     <p class="notice danger" role="alert">
       "The work that was saved in this browser can't be read. Load your tickets again."
     </p>

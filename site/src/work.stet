@@ -18,6 +18,7 @@ live store = storage.slot(
   "scale-tickets",
   Saved { file_name: sample.name, file_text: sample.text() },
   area: :unsent,
+  shows_notice: false,
   on.outside_change: hear_other_tab(),
 )
 
@@ -33,6 +34,7 @@ live reading = read_tickets(@file_text) catch _ { Reading { month: Month([], [])
 pub live file_name = @store.value.file_name
 pub live is_sample = @file_text == sample.text()
 pub live is_damaged = @store.is_unreadable or @reading.month.tickets.is_empty()
+pub live is_unsaved = @store.has_failed
 pub live skipped = @reading.skipped
 pub live records = Frozen.of(@reading.month)
 

@@ -21,6 +21,11 @@ var stage = Stage.closed
 
 pub fn begin() { @stage = :choosing }
 
+fn close() {
+  examine.stop()
+  @stage = :closed
+}
+
 pub action examine(files: List<File>) {
   restart if running
 
@@ -46,7 +51,7 @@ fn stage_for(name: Str, text: Str) -> Stage {
 
 pub view LoadDialog() {
   if @stage is :closed { return }
-  <dialog.Dialog aria-label="Load tickets" class="loading" on.close={@stage = :closed}>
+  <dialog.Dialog aria-label="Load tickets" class="loading" on.close={close()}>
     <div class="stack">
       <h2>"Load a month of tickets"</h2>
       if @stage is :refused(name, reason, skipped) {
@@ -90,7 +95,7 @@ view Chooser() {
     <button on.click={Files.download(Files.from_bytes(sample.name, "text/csv", sample.text()))}>
       "Download the sample"
     </button>
-    <button class="end" on.click={@stage = :closed}>"Cancel"</button>
+    <button class="end" on.click={close()}>"Cancel"</button>
   </footer>
 }
 
@@ -101,7 +106,7 @@ view Preview(name: Str, text: Str, reading: Reading) {
   fn load() {
     work.load(name, text, @kept)
     place.return_to_queue()
-    @stage = :closed
+    close()
   }
 
   if reading.month.days() is some((first, last)) {
@@ -123,7 +128,7 @@ view Preview(name: Str, text: Str, reading: Reading) {
     }
   </p>
   <footer class="row">
-    <button class="end" on.click={@stage = :closed}>"Cancel"</button>
+    <button class="end" on.click={close()}>"Cancel"</button>
     <button class="primary" autofocus on.click={load()}>
       "Load {words.count(reading.month.tickets.size, "ticket")}"
     </button>

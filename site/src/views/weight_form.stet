@@ -32,6 +32,7 @@ pub view WeightForm(edit draft: Draft, changes: List<Correction>, visits: List<V
 view Effects(changes: List<Correction>, covered: List<Visit>) {
   live measured = covered.count(visit => visit.measured is not none)
   live unbilled = covered.count(visit => visit.bill is none)
+  live haulers = Set.of(changes.map(change => change.ticket.hauler)).size
   live emptied = changes.count(change => (change.after?.weight else 0) <= 0)
 
   if changes.is_empty() {
@@ -43,6 +44,11 @@ view Effects(changes: List<Correction>, covered: List<Visit>) {
   }
   if @emptied > 0 {
     <p class="note danger">"That leaves no load on {words.count(@emptied, "ticket")}."</p>
+  }
+  if @haulers > 1 {
+    <p class="note danger">
+      "These tickets belong to {@haulers} haulers. Check that it's one truck."
+    </p>
   }
   if @measured > 0 {
     <p class="note">"It leaves alone {words.count(@measured, "ticket")} with a measured exit."</p>

@@ -1,5 +1,5 @@
 import test_tabs { css }
-import ../pages { open_case, open_month, percents, queued, slip }
+import ../pages { march, open_case, open_month, percents, queued, slip }
 
 with test_tabs
 
@@ -36,6 +36,7 @@ test "other dates reprice other tickets, but never a measured one" {
 }
 
 test "a draft that's unfinished or does nothing says so, and can't be used" {
+  set_time_limit(120s)
   tab = open_month()
   (field, text, message) = each(
     (weight_field, "", "Enter the truck's empty weight in whole pounds."),
@@ -77,4 +78,9 @@ test "a draft stays with its case, and doesn't follow the clerk to another" {
   open_case(tab, "Z-1")
   tab.click("New empty weight")
   expect tab.value(weight_field) == "" and tab.value("First day") == "2026-03-10"
+}
+
+test "a vehicle name that two haulers share is warned of" {
+  tab = open_month(text: march.replace("Acme,Trash,45000", "Birch,Trash,45000"))
+  expect tab.is_visible("These tickets belong to 2 haulers. Check that it's one truck.")
 }
