@@ -35,6 +35,18 @@ pub fn Book.decide(edit self, decision: Decision) -> Bool {
   // Accepting a ticket changes nobody's bill.
   claim if decision is :accept(_) { identical(@ledger, old @ledger) }
 
+  // A pairing or a new weight that fits always reaches the ledger, just as the clerk gave it.
+  claim if decision is :pair(it)
+      and @month.ticket(it.ticket) is some(ticket)
+      and @month.stray(it.exit) is some(exit) {
+    result == (old @ledger).can_pair(ticket, exit)
+      and (not result or @ledger.pairs.get(ticket.number) == exit)
+  }
+
+  claim if decision is :date_weight(dated) and @month.visits.has(dated.vehicle) {
+    result and @ledger.weights == (old @ledger).weights + [dated]
+  }
+
   match decision {
     :accept(acceptances) => {
       if acceptances.any(it => @month.ticket(it.ticket) is none) { return false }

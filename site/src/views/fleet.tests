@@ -1,5 +1,5 @@
 import test_tabs { css }
-import ../pages { open_month }
+import ../pages { march, open_month }
 
 with test_tabs
 
@@ -22,4 +22,13 @@ test "vehicles are found by name or by hauler" {
   expect tab.texts(css(".plate")) == ["P-7"]
   tab.type("Find a vehicle", "nobody")
   expect tab.is_visible("No vehicle matches that.")
+}
+
+test "a large fleet is shown a part at a time" {
+  others = List.filled_by(22, i => "N{i},2026-03-01,12:00,N-{i},Acme,Trash,40000,,30000,50")
+  tab = open_month(text: "{march}\n{others.join("\n")}")
+  tab.click("Vehicles")
+  expect tab.count(css(".vehicle")) == 24
+  tab.click("Show more of the 25 vehicles")
+  expect tab.count(css(".vehicle")) == 25
 }

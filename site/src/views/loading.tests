@@ -24,10 +24,12 @@ test "a file is described before it's loaded, and its bad lines stay on show" {
 }
 
 test "a file that's no use is refused with a reason, and changes nothing" {
+  set_time_limit(120s)
   tab = open_month()
   (contents, reason) = each(
     (concat([""]), "It's empty."),
     (concat([march.lines()[0]]), "It has no tickets that can be read."),
+    (List.filled(4_000_001, u8(32)), "It's over 4 MB, which is more than this browser can keep."),
     (List.filled(9, u8(0xc0)), "It isn't UTF-8 text. In a spreadsheet, save it as “CSV UTF-8”."),
   )
   offer(tab, contents)
