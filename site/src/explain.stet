@@ -25,7 +25,7 @@ pub fn reasons(case: Case) -> Text {
   match case.doubt {
     :weighs_differently(spell) => "{evidence(spell)}, but {count(case.visits.size, "ticket")} took it to weigh {pounds(figure(case))}. {onset(spell)}"
     :weighed_later(spell) => "{evidence(spell)}. Before that, {count(case.visits.size, "ticket")} took it to weigh {pounds(figure(case))}, and no exit shows whether it did. Reprice only from a day when you know that it had changed."
-    :loads_shifted(shift) => "From {day(visit.ticket.date)} on, its loads average {difference(shift)} than before, and it hasn't weighed out since. That may be a new container or a new route. Weighing it empty would tell."
+    :loads_shifted(shift) => "From {day(visit.ticket.date)} on, its loads average {difference(shift)} than before, and it hasn't weighed out since. That may be a new container or a new route. The new weight offered here is only an estimate, so weigh it empty if you can."
     :stray_fits(best) => "This ticket has no exit of its own. {sighting(best)}"
     :no_empty_weight => "The truck never weighed out and has no stored empty weight, so nothing has been billed for this load."
     :skipped_exit(exits, visits) => "It weighed out on {exits} of its {visits} visits. This time it didn't, and the figure on file was used."

@@ -51,3 +51,9 @@ test "every screen fits a phone" {
     expect not tab.overflows_horizontally(css("html"))
   }
 }
+
+test "a weight that's inferred from the loads is called an estimate" {
+  tab = open_tab("/")
+  open_case(tab, "TC-590")
+  expect tab.has_text(css(".reasons"), "only an estimate")
+}

@@ -152,10 +152,10 @@ fn row_for(line: Correction) -> LineRow {
 
 view Lines(statement: Statement) {
   live columns = [
-    column("number", "Ticket"),
-    column("date", "Day"),
+    column("number", "Ticket", width: 100),
+    column("date", "Day", width: 80),
     column("vehicle", "Vehicle"),
-    column("reason", "Reason"),
+    column("reason", "Reason", width: 240),
     column("before", "First billed"),
     column("after", "Billed now"),
     column("rate", "Per ton"),
