@@ -30,3 +30,10 @@ test "a ticket with no empty weight has a mark but no bar" {
   open_case(tab, "P-7")
   expect tab.count(css(".cap")) == 1 and tab.count(css(".load")) == 0
 }
+
+test "a paired exit is drawn as a measured one" {
+  tab = open_month()
+  open_case(tab, "P-7")
+  for step in ["Pair with exit 7", "Tickets", "Open ticket 6"] { tab.click(step) }
+  expect percents(tab, ".exit", ["cx", "cy"]) == [15, 88]
+}

@@ -1,5 +1,5 @@
 import test_tabs { css }
-import ../pages { open_case, open_month, rows, slip }
+import ../pages { march, open_case, open_month, rows, slip }
 
 with test_tabs
 
@@ -39,4 +39,11 @@ test "a ticket that's searched for opens on the desk, and the search is kept" {
   expect slip(tab) == ["18,000 lb", "unknown", "nothing"]
   tab.click("Tickets")
   expect rows(tab, ".tickets").size == 1
+}
+
+test "a long history opens at the page that has the ticket" {
+  earlier = List.filled_by(10, i => "E{i},2026-03-09,1{i}:00,Z-1,Acme,Trash,30000,,20000,50")
+  tab = open_month(text: "{march}\n{earlier.join("\n")}")
+  open_case(tab, "Z-1")
+  expect tab.texts(css(".visits .row-link")) == ["8"]
 }

@@ -63,3 +63,10 @@ test "two tabs share their decisions, and neither can undo the other's" {
   expect queued(first) == ["T-10"] and queued(second) == ["T-10"]
   expect first.is_disabled("Undo") and second.is_enabled("Undo")
 }
+
+test "an accepted ticket is stamped" {
+  tab = open_month()
+  open_case(tab, "Z-1")
+  for step in ["Accept the ticket", "Tickets", "Open ticket 8"] { tab.click(step) }
+  expect tab.texts(css(".stamp")) == ["Accepted"] and tab.is_visible("You accepted this ticket")
+}

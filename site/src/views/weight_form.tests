@@ -84,3 +84,10 @@ test "a vehicle name that two haulers share is warned of" {
   tab = open_month(text: march.replace("Acme,Trash,45000", "Birch,Trash,45000"))
   expect tab.is_visible("These tickets belong to 2 haulers. Check that it's one truck.")
 }
+
+test "the form starts over for whatever a decision leaves of its case" {
+  tab = open_month()
+  tab.type("First day", "2026-03-05")
+  tab.click("Reprice 1 ticket")
+  expect tab.value("First day") == "2026-03-04" and tab.value("Last day, if any") == "2026-03-04"
+}
