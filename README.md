@@ -21,12 +21,6 @@ The **Queue** shows each case beside the vehicle's history. A bar runs from the 
 
 **Vehicles** and **Tickets** open any other ticket in the same way. **Decisions** takes back any one decision. **Corrections** has a statement for each hauler, to print or download. Press `?` for the keys.
 
-## Open questions about the brief
-
-- **Should a new empty weight reach a ticket that had no exit and no stored figure?** It doesn't, since that ticket never "relied on the stored figure". The load goes unbilled unless it's paired, or the file is loaded again with a figure for it.
-- **What's charged when a truck is lighter loaded than empty?** The billed weight stays negative, as the rule says, and the charge is $0.00 and not a credit.
-- **What did the scale house first bill?** The page takes it to be the loaded weight minus the ticket's own exit, or else its stored figure, at the ticket's rate. There are no minimum fees or taxes.
-
 ## The rules
 
 These are proved for every input, of the code in site/src/rules:
@@ -54,8 +48,11 @@ These limits are judgments, and haven't been tuned on a real landfill's tickets.
 ## Other rules that you'd notice
 
 - Weights are whole pounds, rates are dollars for a short ton, and 3/4/2026 is in March.
+- The first bill is the loaded weight minus the ticket's own exit, or else its stored figure, at the ticket's rate. It has no fees or taxes.
+- A negative load keeps its weight, and is charged $0.00 and not a credit.
 - An exit can be paired if it's lighter than the loaded truck and comes within four hours after it. Its vehicle needn't match, since a mistyped one is why most exits stray.
 - A new empty weight includes its first and last days. Where two overlap, the later decision wins.
+- A new empty weight doesn't reach a ticket that had no stored figure. With no exit either, that load goes unbilled unless it's paired, or the file is loaded again with a figure for it.
 - A ticket is accepted at one weight, and is judged afresh if it's repriced.
 - A vehicle is known by its name alone. The page warns you before a new weight reprices more than one hauler.
 - A line that can't be read, or that repeats a ticket's number, is left out and listed. A line that only repeats a ticket's own exit is ignored.
