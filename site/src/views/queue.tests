@@ -1,0 +1,89 @@
+import test_tabs { BrowserTab, css }
+import ../pages { open_month, rows, slip }
+
+with test_tabs
+
+// A visit by Acme's T-1 at 09:00, loaded at 42,000 lb, at $50 a ton. Its number is its day in
+// March.
+fn line(day: Int, exit: Str = "", stored: Str = "30000") -> Text {
+  "{day},2026-03-0{day},09:00,T-1,Acme,Trash,42000,{exit},{stored},50"
+}
+
+fn open_lines(lines: [Text]) -> BrowserTab {
+  header = "ticket,date,time,vehicle,hauler,material,loaded_lb,exit_lb,stored_lb,rate"
+  open_month(text: "{header}\n{lines.join("\n")}")
+}
+
+fn open_between_exits(second: Text) -> BrowserTab {
+  open_lines([line(1, exit: "30000"), second, line(3, exit: "30000"), line(4)])
+}
+
+fn open_before(third: Text) -> BrowserTab {
+  open_lines([line(1), line(2), third, line(4, stored: "33000")])
+}
+
+fn entries(tab: BrowserTab) -> List<Text> { tab.texts(css(".case small")) }
+fn verdict(tab: BrowserTab) -> List<Text> { tab.texts(css("aside [aria-selected=true]")) }
+
+test "a stored figure that the exits on both sides contradict is queued, to be repriced" {
+  tab = open_between_exits(line(2, stored: "36000"))
+  expect entries(tab) == ["Mar 2 · Acme"]
+  expect tab.has_text(css(".queue h2"), "Changed containers")
+  expect verdict(tab) == ["New empty weight"] and tab.value("Empty weight in pounds") == "30000"
+  expect tab.value("First day") == "2026-03-02" and tab.value("Last day, if any") == "2026-03-02"
+  expect slip(tab) == ["42,000 lb", "36,000 lb", "6,000 lb", "$150.00"]
+  expect tab.texts(css(".stamp")) == ["Doubtful"]
+
+  tab.click("Reprice 1 ticket")
+  expect tab.is_visible("The queue is clear")
+  tab.click("See the corrections for 1 hauler")
+  expect tab.texts(css(".balance > *")) == ["To invoice", "$150.00"]
+  tab.click("Tickets")
+  expect rows(tab, ".tickets")[1]
+    == "2 | Mar 2, 09:00 | T-1 | Acme | New empty weight | 42,000 | 30,000 | 12,000 | $300.00 | Repriced"
+}
+
+test "a stored figure may be 600 lb from the exits on both sides, and no more" {
+  (stored, cases) = each(("30600", 0), ("29400", 0), ("30601", 1), ("29399", 1))
+  expect entries(open_between_exits(line(2, stored: stored))).size == cases
+}
+
+test "tickets before a first exit are queued, though the scale house then stored that exit" {
+  tab = open_before(line(3, exit: "33000", stored: "33000"))
+  expect entries(tab) == ["Mar 1–2 · 2 tickets · Acme"]
+  expect verdict(tab) == ["Accept"]
+  tab.click("Accept all 2 tickets")
+  expect tab.is_visible("The queue is clear")
+  expect tab.is_visible("Every ticket stands as the scale house billed it.")
+}
+
+test "tickets before a first exit can be repriced to its weight" {
+  tab = open_before(line(3, exit: "33000", stored: "33000"))
+  tab.click("New empty weight")
+  expect tab.value("Empty weight in pounds") == "33000"
+  expect tab.value("First day") == "2026-03-01" and tab.value("Last day, if any") == "2026-03-02"
+  tab.click("Reprice 2 tickets")
+  expect tab.is_visible("The queue is clear")
+  tab.click("See the corrections for 1 hauler")
+  expect tab.texts(css(".balance > *")) == ["Credit due", "$150.00"]
+}
+
+test "a figure that's stored after the last exit is trusted, as is one that the next bears out" {
+  var lines: List<Text> = [line(1, exit: "30000"), line(2), line(3, stored: "33000")]
+  if each(false, true) { lines.push(line(4, exit: "33000", stored: "33000")) }
+  expect open_lines(lines).is_visible("The queue is clear")
+}
+
+test "one hauler's exits don't contradict the figure for another's truck of the same name" {
+  tab = open_between_exits("2,2026-03-02,09:00,T-1,Birch,Trash,20000,,12000,50")
+  expect tab.is_visible("The queue is clear")
+}
+
+test "a first exit that's paired puts the tickets before it in doubt, and reprices none" {
+  tab = open_before("{line(3, stored: "33000")}\nX,2026-03-03,09:20,T-1,,,,33000,,")
+  expect entries(tab) == ["Mar 3 · Acme"]
+  tab.click("Pair with exit X")
+  expect entries(tab) == ["Mar 1–2 · 2 tickets · Acme"]
+  tab.click("Corrections")
+  expect tab.texts(css(".stats dd")) == ["$1,050.00", "$0.00", "$0.00", "$1,050.00"]
+}
