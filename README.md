@@ -29,21 +29,34 @@ These are proved for every input, of the code in site/src/rules:
 - A measured exit, the ticket's own or a paired one, beats a stored figure and a new empty weight.
 - A stray exit, known by its number, serves only one visit. Pairing it changes no other ticket's bill, and leaves its own ticket a load above zero.
 - A new empty weight changes only that vehicle's tickets that relied on the stored figure during its dates, and it reaches all of those.
+- Given a truck's exits before and after a ticket, its stored figure is found wrong if the first exit of all comes after it and is over 600 lb away, or if two agreeing exits, one on each side, and all those between them are. Gathering those exits and queuing the ticket are only tested.
 - Accepting a ticket changes no bill.
 - The corrections add up to the change in the month's charges, and each is on its own hauler's statement and no other.
 
-These are only tested: reading the file, which tickets are queued, which exits are offered, the proposed weights and dates, replaying saved decisions, undo, the downloads, and all that the page draws. The tests also compare generated runs of decisions with a plain model, and run 60,000 tickets through the built site. The printed layout has only been looked at on a screen.
+These are only tested: reading the file, which tickets are queued, which exits are offered, the proposed weights and dates, replaying saved decisions, undo, the downloads, and all that the page draws. The tests also compare generated runs of decisions with a plain model, look in generated histories for a contradicted figure that isn't queued, and run 60,000 tickets through the built site. The printed layout has only been looked at on a screen.
 
 ## What's doubted
 
 | Case | When |
 |-|-|
-| Changed container | The truck's exits are over 600 lb from the figure that its other tickets used. Tickets from the days before its first exit are a separate case, which opens on Accept. |
+| Changed container | The ticket is between two exits that agree, and used a stored figure over 600 lb from the weight that they show. It opens on New empty weight. |
+| | It's before the truck's first exit, and used a stored figure over 600 lb from that exit. Tickets from earlier days are a separate case, which opens on Accept. |
+| | It used a figure over 600 lb from the truck's exits of that time, and a ticket with one of those exits has the same figure. One that has no figure counts against any stored figure. |
 | | Its loads step up or down by 1,500 lb or more, well beyond their scatter, with five loads on each side and no exit since. The proposed weight is then an estimate. |
 | Missing exit | A stray exit seems to fit, or the ticket has no empty weight at all, or the truck weighed out on at least three visits in four. |
 | Impossible load | The load is zero or less, or over 80,000 lb, or at least twice the truck's usual load and far outside its spread. |
 
 These limits are judgments, and haven't been tuned on a real landfill's tickets. A doubt never changes a bill by itself.
+
+Paired exits count. Two exits agree if they're within 600 lb, and the weight that they show is the lighter one. The first two rows use only exits on the same hauler's tickets, whatever figure those tickets show. So a ticket whose stored figure is contradicted by agreeing exits on both sides, from its own truck and hauler, never shows as Sound.
+
+Those two rows have these exceptions, where only the other rows can queue a ticket:
+
+- **A figure first stored after the truck's last exit is trusted,** since the file can't show it wrong.
+- If no exit before a ticket agrees with one after it, its figure is trusted even when it matches neither side, since the truck's weight changed in between.
+- An odd exit between two that agree is passed over, unless it's within 600 lb of the figure. Then the figure stands, since the container may have been changed and changed back.
+- A new empty weight that you dated is trusted, unless it only repeats the ticket's stored figure.
+- A ticket that another row also fits keeps that row's case. So if the truck usually weighs out, it's queued as a missing exit.
 
 ## Other rules that you'd notice
 
@@ -54,7 +67,7 @@ These limits are judgments, and haven't been tuned on a real landfill's tickets.
 - A new empty weight includes its first and last days. Where two overlap, the later decision wins.
 - A new empty weight doesn't reach a ticket that had no stored figure. With no exit either, that load goes unbilled unless it's paired, or the file is loaded again with a figure for it.
 - A ticket is accepted at one weight, and is judged afresh if it's repriced.
-- A vehicle is known by its name alone. The page warns you before a new weight reprices more than one hauler.
+- Apart from the first two doubts above, a vehicle is known by its name alone. The page warns you before a new weight reprices more than one hauler.
 - A line that can't be read, or that repeats a ticket's number, is left out and listed. A line that only repeats a ticket's own exit is ignored.
 - The browser keeps one file of up to 4 MB, so a vehicle's history is what that file holds. Loading another keeps only the decisions whose tickets are unchanged in it, so a new empty weight doesn't carry into next month's file.
 

@@ -45,7 +45,7 @@ fn Case.takes_in(self, doubt: Doubt, visit: Visit) -> Bool {
 // The empty weight that the evidence points to, if it points to one.
 pub fn Case.likely_weight(self) -> Pounds? {
   match @doubt {
-    :weighs_differently(spell) | :weighed_later(spell) => spell.weight
+    :weighs_differently(spell) | :weighed_later(spell) | :weighed_around(spell) => spell.weight
     :loads_shifted(pounds) => Pounds.of((try @visits[0].on_file).weight + pounds)
     :stray_fits(best) => best.exit.weight
     :no_empty_weight | :skipped_exit(_, _) | :no_load | :overload(_) => none

@@ -1,5 +1,5 @@
 import ./book { Pairing }
-import ./fixtures { book_of, stray, visit, weight_from }
+import ./fixtures { at, book_of, stray, visit, weight_from }
 
 fn queue(book: Book) -> List<Text> {
   open_cases(book)
@@ -57,9 +57,91 @@ test "a new weight that stops short, or that the exits contradict, stays in the 
     == ["container 2,3"]
 }
 
-test "an exit isn't held against a figure that the scale house stored at another time" {
+test "a lone exit isn't held against a figure that's stored after it, but is against one before" {
   expect queue(book_of([visit(1, exit: 30_000), visit(2), visit(3, stored: 33_000)])).is_empty()
-  expect queue(book_of([visit(1), visit(2), visit(3, exit: 33_000, stored: 33_000)])).is_empty()
+  expect queue(book_of([visit(1), visit(2), visit(3, exit: 33_000, stored: 33_000)]))
+    == ["container 1,2"]
+}
+
+// A ticket with this stored figure, among tickets that have these exits. The last two visits keep
+// the truck from usually weighing out, and have a figure that no exit's ticket shows.
+fn among_exits(before: [Pounds], stored: Pounds, after: [Pounds]) -> Book {
+  var tickets = List<Ticket>()
+  for exit in before {
+    tickets.push(visit(tickets.size + 1, exit: exit, stored: exit))
+  }
+
+  tickets.push(visit(tickets.size + 1, stored: stored))
+  for exit in after {
+    tickets.push(visit(tickets.size + 1, exit: exit, stored: exit))
+  }
+
+  book_of(tickets + [visit(30, stored: 30_001), visit(31, stored: 30_001)])
+}
+
+test "the exits around a ticket contradict its figure, though the others drift or one is odd" {
+  expect only_case(among_exits([30_000, 30_500], 36_000, [31_000])).likely_weight() == 30_500
+  expect only_case(among_exits([30_000, 30_000, 30_500], 29_500, [30_500])).likely_weight()
+    == 30_500
+  expect only_case(among_exits([30_000], 36_000, [33_000, 30_000])).likely_weight() == 30_000
+  expect only_case(among_exits([30_000, 33_000], 36_000, [30_000])).likely_weight() == 30_000
+  expect only_case(among_exits([30_000], 30_900, [30_400])).likely_weight() == 30_000
+  expect only_case(among_exits([], 30_000, [30_700, 30_200, 30_200])).likely_weight() == 30_700
+}
+
+test "a figure stands between exits that disagree, or where a nearer exit bears it out" {
+  expect queue(among_exits([30_000], 36_000, [30_601])).is_empty()
+  expect queue(among_exits([30_000], 33_000, [33_100, 30_000])).is_empty()
+  expect queue(among_exits([30_000, 33_100], 33_000, [30_000])).is_empty()
+  expect queue(among_exits([], 30_000, [30_600, 31_000, 31_000])).is_empty()
+}
+
+test "one wrong figure among several exits is one case, which its proposal settles" {
+  var book = book_of([
+    visit(1, exit: 29_900),
+    visit(2, stored: 36_000),
+    visit(3, exit: 30_000),
+    visit(4, stored: 36_000),
+    visit(5, exit: 30_100),
+    visit(6),
+  ])
+  expect queue(book) == ["container 2,4"]
+  expect only_case(book).proposal(book.history("T-10")) == weight_from(2, 4, 30_000)
+  expect book.decide(:date_weight(weight_from(2, 4, 30_000)))
+  expect queue(book).is_empty()
+
+  // The clerk's own weight is taken on trust, unless it only puts the stored figure back.
+  expect book.decide(:date_weight(weight_from(2, 2, 35_000)))
+  expect book.decide(:date_weight(weight_from(4, 4, 36_000)))
+  expect queue(book) == ["container 4"]
+}
+
+test "a ticket from the day of the first exit is kept apart from those of earlier days" {
+  dawn = Ticket { ..visit(2), number: "2a", time: at(6) }
+  book = book_of([visit(1), dawn, visit(2, exit: 33_000, stored: 33_000)])
+  expect queue(book) == ["container 1", "container 2a"]
+  expect open_cases(book).map(it => it.doubt) is [:weighed_later(_), :weighs_differently(_)]
+}
+
+test "another hauler's exit neither raises a doubt about a figure nor hides one" {
+  birch = Ticket { ..visit(3, loaded: 46_000, exit: 36_000, stored: 36_100), hauler: "Birch" }
+  expect queue(book_of([visit(2), birch])).is_empty()
+  acme: List<Ticket> = [visit(1, exit: 30_000), visit(2, stored: 36_000), visit(4, exit: 30_000)]
+  expect queue(book_of(acme + [birch, visit(5)])) == ["container 2"]
+  expect only_case(book_of([birch, visit(4, stored: 36_000), visit(5, exit: 30_000)])).doubt
+    is :weighed_later(_)
+}
+
+test "a contradicted figure takes the place of no other doubt" {
+  weighed = [1, 3, 4].map(day => visit(day, exit: 30_000))
+  expect queue(book_of(weighed + [visit(2, stored: 36_000)])) == ["missing_exit 2"]
+  expect queue(book_of(weighed + [visit(2, stored: 41_000)])) == ["impossible 2"]
+
+  // Without the first ticket's load, there would be too few before the step.
+  var stepped = List.filled_by(10, i => visit(i + 1, loaded: if i < 5 { 40_000 } else { 43_000 }))
+  stepped[0] = visit(1, loaded: 46_000, stored: 36_000)
+  stepped[1].exit = 30_000
+  expect queue(book_of(stepped)) == ["container 1", "container 6,7,8,9,10"]
 }
 
 test "loads that all step up are doubted, unless the truck has weighed out since" {

@@ -62,11 +62,84 @@ pub fn Spell.contradicts(self, visits: [Visit], index: Size) -> Bool {
     and visits[@start..@end].any(visit => tests_figure(visit, figure))
 }
 
-// An exit says nothing about a figure that was only on file at some other time.
+// By itself, an exit says nothing about a figure that was only on file at some other time.
 fn tests_figure(visit: Visit, figure: Empty) -> Bool {
   if visit.measured is none { return false }
   if figure.source == :dated { return visit.on_file == figure }
   (visit.ticket.stored else figure.weight) == figure.weight
+}
+
+// A stored `figure` that's far from the weight `shown` by the exits around its visit.
+pub data Contradiction { figure: Pounds, shown: Pounds, next_exit: Pounds, follows_exit: Bool }
+
+// The weight to propose. Where the visit's whole spell tells the same story, that's the spell's, so
+// that one wrong figure among several exits is one case.
+pub fn Contradiction.weight_in(self, spell: Spell) -> Pounds {
+  fits = agree(spell.weight, @shown) and agree(spell.weight, @next_exit)
+  if fits and not agree(spell.weight, @figure) { spell.weight } else { @shown }
+}
+
+// Finds the visits whose stored figure the exits contradict, and keys them by index.
+pub fn contradictions(visits: [Visit]) -> Map<Size, Contradiction> {
+  exits = visits.filter_map(visit => visit.measured)
+  var found = Map<Size, Contradiction>(), next = 0
+
+  // A search can be long, so the visits between two exits share one for each figure.
+  var searched = Map<(Int, Pounds), Pounds?>()
+  for index, visit in visits {
+    if visit.measured is not none { next += 1 }
+    next_exit = exits.get(next) else break
+    figure = visit.stored_in_use() else continue
+    answer = searched.get((next, figure)) else weight_against(figure, exits[..next], exits[next..])
+    searched[(next, figure)] = answer
+    shown = answer else continue
+    found[index] = Contradiction { figure, shown, next_exit, follows_exit: next > 0 }
+  }
+
+  found
+}
+
+// The weight that a truck's exits show, if that contradicts the figure for a visit between `before`
+// and `after`. It comes from the first exit of all, or else from the nearest two that agree, one on
+// each side. The search passes over an odd exit, but not over one that bears the figure out, since
+// the container may have been changed and then changed back.
+fn weight_against(figure: Pounds, before: [Pounds], after: [Pounds]) -> Pounds? {
+  claim if before.is_empty() and after.first() is some(first) {
+    (result is none) == ((first - figure).abs() <= 600)
+  }
+
+  // Agreeing exits on both sides are always heard, unless one as near bears the figure out.
+  claim every i in 0..before.size {
+    every j in 0..after.size {
+      if (before[i] - after[j]).abs() <= 600
+          and (every k in i..before.size { (before[k] - figure).abs() > 600 })
+          and (every k in 0..=j { (after[k] - figure).abs() > 600 }) {
+        result is not none
+      }
+    }
+  }
+
+  // Only a weight that was really measured counts, and none does after the last exit.
+  claim if result is some(weight) {
+    (weight - figure).abs() > 600 and (before.has(weight) or after.has(weight)) and after.size > 0
+  }
+
+  next = try after.first()
+  if before.is_empty() {
+    return if agree(next, figure) { none } else { some(next) }
+  }
+
+  for earlier in reverse before {
+    for later in after {
+      shown = min(earlier, later)  // That's the median of two, as a spell would have it.
+      if agree(earlier, later) and not agree(shown, figure) { return shown }
+      if agree(later, figure) { break }
+    }
+
+    if agree(earlier, figure) { break }
+  }
+
+  none
 }
 
 // From the load at `start` on, loads are heavier by `pounds`, or lighter if that's negative.

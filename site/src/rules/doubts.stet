@@ -1,7 +1,7 @@
 // Judges each ticket against its vehicle's history. This only raises doubts, and changes no bill.
 import ./bills { Load }
 import ./book { Book }
-import ./containers { Spell, find_shift, spells }
+import ./containers { Spell, contradictions, find_shift, spells }
 import ./history { Visit, median }
 import ./matches { Match, matches_for }
 
@@ -20,6 +20,7 @@ pub table Kind | label: Str          | plural: Str {
 pub table Doubt                         | kind: Kind {
   weighs_differently(Spell)             | :container
   weighed_later(Spell)                  | :container
+  weighed_around(Spell)                 | :container
   loads_shifted(pounds: Int)            | :container
   stray_fits(Match)                     | :missing_exit
   no_empty_weight                       | :missing_exit
@@ -40,6 +41,9 @@ pub fn judge(book: Book, visits: [Visit]) -> List<Doubt?> {
   var doubts = visits.map(visit => ticket_doubt(book, visit, visits, habits))
   mark_contradicted(visits, edit doubts)
   mark_shifted(visits, edit doubts)
+
+  // This comes last, since a shift is only looked for among the loads that aren't in doubt yet.
+  for _, indexes in by_hauler(visits) { mark_stored(visits, indexes, edit doubts) }
   doubts
 }
 
@@ -92,9 +96,40 @@ fn mark_contradicted(visits: [Visit], edit doubts: [Doubt?]) {
   for spell in spells(visits) {
     for index in spell.start..spell.end {
       if doubts[index] is none and spell.contradicts(visits, index) {
-        // An exit is weaker evidence about the days before it, so those are a doubt of their own.
-        is_earlier = visits[index].ticket.date < spell.first_weighed
-        doubts[index] = if is_earlier { :weighed_later(spell) } else { :weighs_differently(spell) }
+        doubts[index] = spell_doubt(spell, visits[index])
+      }
+    }
+  }
+}
+
+// An exit is weaker evidence about the days before it, so those are a doubt of their own.
+fn spell_doubt(spell: Spell, visit: Visit) -> Doubt {
+  if visit.ticket.date < spell.first_weighed { return :weighed_later(spell) }
+  :weighs_differently(spell)
+}
+
+// Two haulers may each have a truck of the same name. This gives the indexes of each one's visits.
+fn by_hauler(visits: [Visit]) -> Map<Text, List<Size>> {
+  var found = Map<Text, List<Size>>()
+  for index, visit in visits { found.get_or_insert(visit.ticket.hauler, []).push(index) }
+  found
+}
+
+// Holds the stored figure of each visit in `indexes` against the exits around it, whatever figure
+// the tickets with those exits show.
+fn mark_stored(visits: [Visit], indexes: [Size], edit doubts: [Doubt?]) {
+  own = indexes.map(index => visits[index])
+  found = contradictions(own)
+  if found.is_empty() { return }
+  for spell in spells(own) {
+    for at in spell.start..spell.end {
+      if doubts[indexes[at]] is not none { continue }
+      against = found.get(at) else continue
+      evidence = Spell { ..spell, weight: against.weight_in(spell) }
+      doubts[indexes[at]] = if against.follows_exit {
+        :weighed_around(evidence)
+      } else {
+        spell_doubt(evidence, own[at])
       }
     }
   }

@@ -8,6 +8,12 @@ pub const tolerance = 600
 
 pub data Visit { ticket: Ticket, bill: Bill?, measured: Pounds?, on_file: Empty? }
 
+// The scale house's figure, if that's what the visit is billed at. It still is under a new empty
+// weight that only repeats it.
+pub fn Visit.stored_in_use(self) -> Pounds? {
+  if @measured is none and @on_file?.weight == @ticket.stored { @ticket.stored } else { none }
+}
+
 pub fn history_of(tickets: [Ticket], ledger: Ledger) -> List<Visit> {
   tickets.map(ticket => Visit {
     ticket,

@@ -29,6 +29,10 @@ test "a stored figure that the exits on both sides contradict is queued, to be r
   tab = open_between_exits(line(2, stored: "36000"))
   expect entries(tab) == ["Mar 2 · Acme"]
   expect tab.has_text(css(".queue h2"), "Changed containers")
+  expect tab.texts(css("h1")) == ["Weighs 6,000 lb lighter than on file"]
+  expect tab.texts(css(".reasons")) == [
+    "It weighed out at about 30,000 lb both before and after 1 ticket that took it to weigh 36,000 lb.",
+  ]
   expect verdict(tab) == ["New empty weight"] and tab.value("Empty weight in pounds") == "30000"
   expect tab.value("First day") == "2026-03-02" and tab.value("Last day, if any") == "2026-03-02"
   expect slip(tab) == ["42,000 lb", "36,000 lb", "6,000 lb", "$150.00"]
