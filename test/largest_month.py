@@ -14,15 +14,16 @@ HEADER = "ticket,date,time,vehicle,hauler,material,loaded_lb,exit_lb,stored_lb,r
 
 
 def month():
-    """Each truck comes twice a day. One in ten is a ton heavier than on file, and one in ten
-    leaves a stray exit."""
+    """Each truck comes twice a day. One in ten is a ton heavier than on file, one in ten leaves
+    a stray exit, and one in ten has a wrong figure between its first visit and its last."""
     lines = [HEADER]
     for truck in range(TRUCKS):
         empty = 32000 if truck % 10 == 0 else 30000
         for visit in range(60):
             when = f"2026-03-{visit // 2 + 1:02},{8 + visit % 2 * 5:02}:00"
-            out = empty if visit == 0 else ""
-            lines.append(f"{len(lines)},{when},T-{truck},Hauler {truck % 40},Trash,44000,{out},30000,50")
+            out = empty if visit == 0 or (truck % 10 == 2 and visit == 59) else ""
+            stored = 36000 if truck % 10 == 2 and not out else 30000
+            lines.append(f"{len(lines)},{when},T-{truck},Hauler {truck % 40},Trash,44000,{out},{stored},50")
         if truck % 10 == 1:
             lines.append(f"{len(lines)},2026-03-{truck % 29 + 2:02},08:20,T-{truck},,,,{empty},,")
     return "\n".join(lines)
@@ -85,12 +86,12 @@ def check(browser, address):
     browser.step("open", "", ".waiting", "10")
     browser.step("choose", "find('.lit').click()", "dialog .primary", "Choose a CSV file")
     browser.step("read", drop, "dialog .primary", "Load 60,000 tickets")
-    browser.step("load", "find('dialog .primary').click()", ".waiting", "200")
-    browser.step("reprice", "find('aside .primary').click()", ".waiting", "199")
+    browser.step("load", "find('dialog .primary').click()", ".waiting", "300")
+    browser.step("reprice", "find('aside .primary').click()", ".waiting", "299")
     browser.call("Page.navigate", url="about:blank")
     browser.step("leave", "", "body", "")
     browser.call("Page.navigate", url=address)
-    browser.step("return", "", ".waiting", "199")
+    browser.step("return", "", ".waiting", "299")
     browser.step("vehicles", screen(2), "h1", "Every vehicle")
     browser.step("tickets", screen(3), "h1", "Every ticket")
     # The truck's 59 unweighed visits are each credited for a ton, at $50.
