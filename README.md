@@ -29,7 +29,7 @@ These are proved for every input, of the code in site/src/rules:
 - A measured exit, the ticket's own or a paired one, beats a stored figure and a new empty weight.
 - A stray exit, known by its number, serves only one visit. Pairing it changes no other ticket's bill, and leaves its own ticket a load above zero.
 - A new empty weight changes only that vehicle's tickets that relied on the stored figure during its dates, and it reaches all of those.
-- Given a truck's exits before and after a ticket, its stored figure is found wrong if the first exit of all comes after it and is over 600 lb away, or if two agreeing exits, one on each side, and all those between them are. Gathering those exits and queuing the ticket are only tested.
+- A stored figure is found wrong if it's over 600 lb from both of two agreeing exits, one on each side of its ticket, and from every exit between them. Before a truck's first exit, it's found wrong just when it's over 600 lb from that exit. Gathering the exits and queuing the ticket are only tested.
 - Accepting a ticket changes no bill.
 - The corrections add up to the change in the month's charges, and each is on its own hauler's statement and no other.
 
@@ -52,7 +52,7 @@ Paired exits count. Two exits agree if they're within 600 lb, and the weight tha
 
 Those two rows have these exceptions, where only the other rows can queue a ticket:
 
-- **A figure first stored after the truck's last exit is trusted,** since the file can't show it wrong.
+- **A figure first stored after the truck's last exit is trusted,** since the file can't show it wrong. So is an older figure that comes back after the last exit, even if it was doubted on an earlier ticket.
 - If no exit before a ticket agrees with one after it, its figure is trusted even when it matches neither side, since the truck's weight changed in between.
 - An odd exit between two that agree is passed over, unless it's within 600 lb of the figure. Then the figure stands, since the container may have been changed and changed back.
 - A new empty weight that you dated is trusted, unless it only repeats the ticket's stored figure.

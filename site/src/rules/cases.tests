@@ -96,6 +96,12 @@ test "a figure stands between exits that disagree, or where a nearer exit bears 
   expect queue(among_exits([], 30_000, [30_600, 31_000, 31_000])).is_empty()
 }
 
+test "a figure that was contradicted earlier is trusted when it comes back after the last exit" {
+  weighed = [1, 3].map(day => visit(day, exit: 30_000))
+  wrong = [2, 4].map(day => visit(day, stored: 36_000))
+  expect queue(book_of(weighed + wrong)) == ["container 2"]
+}
+
 test "one wrong figure among several exits is one case, which its proposal settles" {
   var book = book_of([
     visit(1, exit: 29_900),
