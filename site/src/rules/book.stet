@@ -96,7 +96,9 @@ pub fn Book.decisions_for(self, next: Month) -> List<Decision> {
       acceptances.all(it => next.ticket(it.ticket) == @month.ticket(it.ticket))
     :pair(it) => next.ticket(it.ticket) == @month.ticket(it.ticket)
       and next.stray(it.exit) == @month.stray(it.exit)
-    :date_weight(dated) =>
-      @month.tickets.any(it => dated.covers(it) and next.ticket(it.number) == it)
+    :date_weight(dated) => {
+      covered = (@month.visits.get(dated.vehicle) else return false).filter(it => dated.covers(it))
+      not covered.is_empty() and covered.all(it => next.ticket(it.number) == it)
+    }
   })
 }

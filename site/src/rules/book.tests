@@ -37,3 +37,15 @@ test "a decision carries over to another file only if its records are unchanged"
     stray(1, 31_000),
   ])).is_empty()
 }
+
+test "a new empty weight is lost if any ticket in its dates has changed or gone" {
+  dated = Decision.date_weight(weight_from(2, none, 33_000))
+  book = book_of([visit(1), visit(2), visit(3)], decisions: [dated])
+  expect book.decisions_for(Month([visit(1, stored: 34_000), visit(2), visit(3)], [])) == [dated]
+
+  // The scale house has mended a figure, which the clerk's older weight mustn't override.
+  expect book.decisions_for(Month([visit(1), visit(2), visit(3, stored: 34_000)], [])) == []
+
+  // The next period's file begins with the last ticket of this one.
+  expect book.decisions_for(Month([visit(3), visit(4), visit(5)], [])) == []
+}

@@ -53,6 +53,19 @@ test "loading a month again keeps the decisions that still fit, and can be undon
   expect queued(tab) == ["Z-1"]
 }
 
+test "a new empty weight doesn't reprice next month, though its file repeats a ticket" {
+  tab = open_month()
+  tab.click("Reprice 2 tickets")
+  offer(tab, """
+    {march.lines()[0]}
+    {march.lines()[5]}
+    9,2026-04-01,12:00,T-10,Acme,Trash,45000,,28000,60
+    """)
+  expect tab.has_text(css(".replacing"), "You lose 1 decision,")
+  tab.click("Load 2 tickets")
+  expect tab.is_visible("Every ticket stands as the scale house billed it.")
+}
+
 test "the sample downloads as a file that loads" {
   tab = open_month()
   tab.click("Load tickets")
