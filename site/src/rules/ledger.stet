@@ -18,6 +18,10 @@ pub fn DatedWeight.covers(self, ticket: Ticket) -> Bool {
 // Whether this could be the same truck leaving. The vehicles needn't match, since a mistyped
 // vehicle is the usual reason that an exit strays.
 pub fn could_close(exit: StrayExit, ticket: Ticket) -> Bool {
+  spec days = exit.date.day_number() - ticket.date.day_number()
+  spec ms = days * 86_400_000 + exit.time.ms_since_midnight() - ticket.time.ms_since_midnight()
+  claim result == (ticket.exit is none and exit.weight < ticket.loaded and 0 <= ms <= 4 * 3_600_000)
+
   stay = exit.moment() - ticket.moment()
   ticket.exit is none and exit.weight < ticket.loaded and 0s <= stay <= longest_stay
 }

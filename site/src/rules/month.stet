@@ -2,26 +2,61 @@
 import time
 import ./tickets { StrayExit, Ticket }
 
-// Every list here is in order of time. `visits` has each vehicle's tickets.
 pub type Month {
   pub readonly tickets: List<Ticket>,
   pub readonly strays: List<StrayExit>,
   pub readonly visits: Map<Text, List<Ticket>>,
   by_number: Map<Text, Ticket>,
 }
+  // Decisions name records by their numbers, so a number never stands for two.
+  claim @tickets.all_distinct(ticket => ticket.number)
+  claim @strays.all_distinct(exit => exit.number)
+  // The records are in order of time.
+  claim every later in 0..@tickets.size {
+    every earlier in 0..later { @tickets[earlier].moment() <= @tickets[later].moment() }
+  }
+  claim every later in 0..@strays.size {
+    every earlier in 0..later { @strays[earlier].moment() <= @strays[later].moment() }
+  }
+  // A vehicle's visits are all of its tickets, and no others.
+  claim every ticket in @tickets { @visits.has(ticket.vehicle) }
+  claim every vehicle, own in @visits {
+    own.size > 0 and own == @tickets.filter(it => it.vehicle == vehicle)
+  }
+  // The index has the same tickets as the list.
+  claim every ticket in @tickets { @by_number.get(ticket.number) == ticket }
+  claim every number, ticket in @by_number { ticket.number == number and @tickets.has(ticket) }
 
 pub fn Month.new(take tickets: List<Ticket>, take strays: List<StrayExit>) -> Month {
+  proved require tickets.all_distinct(ticket => ticket.number)
+  proved require strays.all_distinct(exit => exit.number)
+
+  // No record is lost, changed or made up.
+  claim is_permutation(result.tickets, old tickets)
+  claim is_permutation(result.strays, old strays)
+
   tickets.sort_by(ticket => ticket.moment())
   strays.sort_by(exit => exit.moment())
-  var visits = Map<Text, List<Ticket>>()
-  for ticket in tickets { visits.get_or_insert(ticket.vehicle, []).push(ticket) }
+  visits = tickets.group_by(ticket => ticket.vehicle)
   by_number = Map.of(tickets, ticket => (ticket.number, ticket))
   Month { tickets, strays, visits, by_number }
 }
 
-pub fn Month.ticket(self, number: Str) -> Ticket? { @by_number.get(number) }
+pub fn Month.ticket(self, number: Str) -> Ticket? {
+  claim if result is some(found) { found.number == number and @tickets.has(found) }
+  claim every ticket in @tickets {
+    if ticket.number == number { result == ticket }
+  }
+
+  @by_number.get(number)
+}
 
 pub fn Month.stray(self, number: Str) -> StrayExit? {
+  claim if result is some(found) { found.number == number and @strays.has(found) }
+  claim every exit in @strays {
+    if exit.number == number { result == exit }
+  }
+
   @strays.first_where(exit => exit.number == number)
 }
 

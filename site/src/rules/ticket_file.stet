@@ -40,6 +40,9 @@ fn read_rows(text: Str) -> Reading {
 
   var tickets = Map<Text, Ticket>(), strays = Map<Text, StrayExit>(), skipped = List<SkippedLine>()
   while reader.next() {
+    invariant every number, ticket in tickets { ticket.number == number }
+    invariant every number, exit in strays { exit.number == number }
+
     if reader.row.all(cell => cell.is_blank()) { continue }
     add_row(Row { cells: reader.row, positions }, width, edit tickets, edit strays) catch problem {
       skipped.push(SkippedLine { line: reader.line, reason: problem.reason })
@@ -54,6 +57,11 @@ fn read_rows(text: Str) -> Reading {
 
 // "ACME" and "Acme" are one hauler, which keeps the spelling that comes first.
 fn with_one_spelling(take tickets: List<Ticket>) -> List<Ticket> {
+  claim result.size == (old tickets).size
+  claim every i, ticket in result {
+    ticket == Ticket { ..(old tickets)[i], hauler: ticket.hauler }
+  }
+
   var spellings = Map<Text, Text>()
   for edit ticket in tickets {
     ticket.hauler = spellings.get_or_insert(unicode.name_key(ticket.hauler), ticket.hauler)
