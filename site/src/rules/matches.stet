@@ -39,6 +39,17 @@ pub fn Match.is_likely(self) -> Bool {
 
 // Returns the best first. `visits` is the history of the ticket's vehicle.
 pub fn matches_for(book: Book, ticket: Ticket, visits: [Visit]) -> List<Match> {
+  // The clerk is offered every stray exit that she could pair, and nothing else.
+  claim every offer in result {
+    book.month.strays.has(offer.exit) and book.ledger.can_pair(ticket, offer.exit)
+  }
+
+  claim every exit in book.month.strays {
+    if book.ledger.can_pair(ticket, exit) {
+      any offer in result { offer.exit == exit }
+    }
+  }
+
   var found = List<Match>()
   entered = ticket.moment()
   first = book.month.strays.partition_point(exit => exit.moment() < entered)

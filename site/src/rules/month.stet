@@ -2,6 +2,11 @@
 import time
 import ./tickets { StrayExit, Ticket }
 
+// Some software repeats a ticket's exit on a line of its own, under the ticket's number.
+pub spec fn is_own_exit(exit: StrayExit, ticket: Ticket) -> Bool {
+  exit.number == ticket.number and ticket.exit == exit.weight
+}
+
 pub type Month {
   pub readonly tickets: List<Ticket>,
   pub readonly strays: List<StrayExit>,
@@ -11,6 +16,10 @@ pub type Month {
   // Decisions name records by their numbers, so a number never stands for two.
   claim @tickets.all_distinct(ticket => ticket.number)
   claim @strays.all_distinct(exit => exit.number)
+  // A ticket's own exit is never a stray too, so it can't be offered to a second visit.
+  claim every exit in @strays {
+    every ticket in @tickets { not is_own_exit(exit, ticket) }
+  }
   // The records are in order of time.
   claim every later in 0..@tickets.size {
     every earlier in 0..later { @tickets[earlier].moment() <= @tickets[later].moment() }
@@ -31,14 +40,18 @@ pub fn Month.new(take tickets: List<Ticket>, take strays: List<StrayExit>) -> Mo
   proved require tickets.all_distinct(ticket => ticket.number)
   proved require strays.all_distinct(exit => exit.number)
 
-  // No record is lost, changed or made up.
+  // No record is changed or made up, and only a repeated exit is left out.
   claim is_permutation(result.tickets, old tickets)
-  claim is_permutation(result.strays, old strays)
+  claim every exit in result.strays { (old strays).has(exit) }
+  claim every exit in old strays {
+    result.strays.has(exit) or any ticket in result.tickets { is_own_exit(exit, ticket) }
+  }
 
   tickets.sort_by(ticket => ticket.moment())
-  strays.sort_by(exit => exit.moment())
   visits = tickets.group_by(ticket => ticket.vehicle)
   by_number = Map.of(tickets, ticket => (ticket.number, ticket))
+  strays.retain(exit => by_number.get(exit.number)?.exit != exit.weight)
+  strays.sort_by(exit => exit.moment())
   Month { tickets, strays, visits, by_number }
 }
 

@@ -49,9 +49,6 @@ fn read_rows(text: Str) -> Reading {
     }
   }
 
-  // Some software repeats a ticket's exit on a line of its own. That isn't a stray, and mustn't be
-  // offered to a second visit.
-  strays.retain((number, exit) => tickets.get(number)?.exit != exit.weight)
   Reading { month: Month(with_one_spelling(tickets.values()), strays.values()), skipped }
 }
 
