@@ -2,7 +2,7 @@
 // is worked out again from them, so any one of them can be taken back.
 import json { Json }
 import ./history { Visit, history_of }
-import ./ledger { DatedWeight, Ledger }
+import ./ledger { DatedWeight, Ledger, could_close }
 import ./month { Month }
 import ./tickets { Ticket }
 
@@ -13,22 +13,81 @@ pub data Pairing is Json { ticket: Text, exit: Text }
 pub type Decision = accept(List<Acceptance>) | pair(Pairing) | date_weight(DatedWeight)
 pub Decision is Json
 
+spec fn has_acceptance(decisions: [Decision], acceptance: Acceptance) -> Bool {
+  any decision in decisions {
+    decision is :accept(acceptances) and acceptances.has(acceptance)
+  }
+}
+
+spec fn weight_in(decision: Decision) -> DatedWeight? {
+  if decision is :date_weight(dated) { dated } else { none }
+}
+
+// Whether a decision can be made after the `earlier` ones.
+spec fn fits(month: Month, earlier: [Decision], decision: Decision) -> Bool {
+  match decision {
+    :accept(acceptances) => (every it in acceptances { month.ticket(it.ticket) is not none })
+      and any it in acceptances { not has_acceptance(earlier, it) }
+    :pair(it) => month.ticket(it.ticket) is some(ticket)
+      and month.stray(it.exit) is some(exit)
+      and could_close(exit, ticket)
+      and every made in earlier {
+        if made is :pair(other) { other.ticket != it.ticket and other.exit != it.exit }
+      }
+    :date_weight(dated) => month.visits.has(dated.vehicle)
+  }
+}
+
+spec fn all_fit(month: Month, decisions: [Decision]) -> Bool {
+  every at, decision in decisions { fits(month, decisions[..at], decision) }
+}
+
+// The saved decisions that fit, each after those that were kept before it.
+spec fn replayed(month: Month, saved: [Decision]) -> [Decision] {
+  last = saved.last() else return []
+  kept = replayed(month, saved[..saved.size - 1])
+  if fits(month, kept, last) { kept + [last] } else { kept }
+}
+
 pub type Book {
   pub readonly month: Frozen<Month>,
   pub readonly decisions: List<Decision> = [],
   pub readonly ledger: Ledger = Ledger(),
   accepted: Set<Acceptance> = Set(),
 }
+  claim all_fit(@month.value, @decisions)
+  // The ledger has the decisions' weights, in their order, and no others.
+  claim @ledger.weights == @decisions.filter_map(weight_in)
+  // It has every pairing that was decided, with the month's own exit, and no others.
+  claim every decision in @decisions {
+    if decision is :pair(it) { @ledger.pairs.get(it.ticket)?.number == it.exit }
+  }
+  claim every ticket, exit in @ledger.pairs {
+    @decisions.has(:pair(Pairing { ticket, exit: exit.number })) and @month.strays.has(exit)
+  }
+  // Nothing is accepted but by a decision.
+  claim every it: Acceptance { @accepted.has(it) == has_acceptance(@decisions, it) }
 
 // Any decision that doesn't fit the month is left out.
 pub fn Book.new(take month: Frozen<Month>, decisions: [Decision]) -> Book {
+  claim identical(result.month, old month)
+  claim result.decisions == replayed((old month).value, decisions)
+
   var book = Book { month }
-  for decision in decisions { _ = book.decide(decision) }
+  for at, decision in decisions {
+    invariant identical(book.month, old month)
+    invariant book.decisions == replayed((old month).value, decisions[..at])
+
+    _ = book.decide(decision)
+  }
+
   book
 }
 
 // Returns false, and changes nothing, if the decision doesn't fit.
 pub fn Book.decide(edit self, decision: Decision) -> Bool {
+  claim result == fits(@month.value, old @decisions, decision)
+  claim if result { @decisions == old @decisions + [decision] }
   claim result or identical(self, old self)
   claim identical(@month, old @month)
 
@@ -51,7 +110,7 @@ pub fn Book.decide(edit self, decision: Decision) -> Bool {
     :accept(acceptances) => {
       if acceptances.any(it => @month.ticket(it.ticket) is none) { return false }
       if acceptances.all(it => @accepted.has(it)) { return false }
-      for acceptance in acceptances { @accepted.add(acceptance) }
+      add_all(edit @accepted, acceptances)
     }
     :pair(pairing) => {
       ticket = @month.ticket(pairing.ticket) else return false
@@ -66,6 +125,14 @@ pub fn Book.decide(edit self, decision: Decision) -> Bool {
 
   @decisions.push(decision)
   true
+}
+
+fn add_all(edit accepted: Set<Acceptance>, added: [Acceptance]) {
+  claim every it: Acceptance {
+    accepted.has(it) == ((old accepted).has(it) or added.has(it))
+  }
+
+  for acceptance in added { accepted.add(acceptance) }
 }
 
 pub fn Book.history(self, vehicle: Str) -> List<Visit> {
