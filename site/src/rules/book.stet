@@ -3,8 +3,10 @@
 import json { Json }
 import ./history { Visit, history_of }
 import ./ledger { DatedWeight, Ledger, could_close }
-import ./month { Month }
+import ./month { Month, is_own_exit }
 import ./tickets { Ticket }
+
+part proofs/book
 
 // `weight` is the billed weight that the clerk saw, if the ticket had one.
 pub data Acceptance is Json { ticket: Text, weight: Int? }
@@ -82,6 +84,30 @@ pub fn Book.new(take month: Frozen<Month>, decisions: [Decision]) -> Book {
   }
 
   book
+}
+
+// Replaying a book's decisions, as the page does after every change, loses none and moves no bill.
+pub proof fn saved_work_comes_back(book: Book, ticket: Ticket) {
+  claim if Book(book.month, book.decisions) returns again {
+    again.decisions == book.decisions
+      and again.ledger.bill(ticket) == book.ledger.bill(ticket)
+      and again.is_accepted(ticket) == book.is_accepted(ticket)
+  }
+
+  replay_keeps_all(book.month.value, book.decisions)
+}
+
+// Whatever was decided, an exit that's paired with one of the month's tickets could be that
+// visit's, and it's neither another ticket's own exit nor paired with another.
+pub proof fn an_exit_serves_one_visit(book: Book) {
+  claim every at, ticket in book.month.tickets {
+    if book.ledger.pairs.get(ticket.number) is some(exit) {
+      could_close(exit, ticket) and every other_at, other in book.month.tickets {
+        not is_own_exit(exit, other)
+          and (other_at == at or book.ledger.pairs.get(other.number)?.number != exit.number)
+      }
+    }
+  }
 }
 
 // Returns false, and changes nothing, if the decision doesn't fit.
