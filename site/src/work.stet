@@ -59,9 +59,7 @@ pub fn decide(decision: Decision) -> Bool {
 }
 
 pub fn take_back(index: Size) {
-  var decisions = copy @current.decisions
-  _ = decisions.remove(index)
-  save(Saved { ..@store.value, decisions })
+  save(Saved { ..@store.value, decisions: @current.decisions_without(index) })
 }
 
 pub fn load(name: Str, text: Str, decisions: [Decision]) {

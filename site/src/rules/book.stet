@@ -181,6 +181,42 @@ pub fn Book.first_ticket_of(self, decision: Decision) -> Ticket? {
   }
 }
 
+pub fn Book.decisions_without(self, index: Size) -> List<Decision> {
+  require index < @decisions.size
+  claim result == @decisions[..index] + @decisions[index + 1..]
+
+  var others = copy @decisions
+  _ = others.remove(index)
+  others
+}
+
+// Whether a decision could have a say in the ticket's bill.
+spec fn may_reprice(decision: Decision, ticket: Ticket) -> Bool {
+  match decision {
+    :accept(_) => false
+    :pair(it) => it.ticket == ticket.number
+    :date_weight(dated) => dated.covers(ticket)
+  }
+}
+
+// Taking back one decision loses no other, and moves the bill of no ticket that it wasn't about.
+pub proof fn taking_back_leaves_the_rest(book: Book, index: Size, ticket: Ticket) {
+  require index < book.decisions.size
+  claim if book.decisions_without(index) returns saved and Book(book.month, saved) returns after {
+    after.decisions == book.decisions[..index] + book.decisions[index + 1..]
+      and (may_reprice(book.decisions[index], ticket)
+        or after.ledger.bill(ticket) == book.ledger.bill(ticket))
+  }
+
+  others_still_fit(book.month.value, book.decisions, index)
+  replay_keeps_all(book.month.value, book.decisions[..index] + book.decisions[index + 1..])
+  if book.decisions_without(index) returns saved
+      and Book(book.month, saved) returns after
+      and not may_reprice(book.decisions[index], ticket) {
+    same_decisions_same_bill(after, book, ticket)
+  }
+}
+
 // The decisions that still apply when another file is loaded, as when the same month is exported
 // again. Those are the ones whose records are in both files, unchanged.
 pub fn Book.decisions_for(self, next: Month) -> List<Decision> {

@@ -6,3 +6,24 @@ proof fn replay_keeps_all(month: Month, decisions: [Decision]) {
 
   if decisions.size > 0 { replay_keeps_all(month, decisions[..decisions.size - 1]) }
 }
+
+proof fn others_still_fit(month: Month, decisions: [Decision], index: Size) {
+  require all_fit(month, decisions) and index < decisions.size
+  claim all_fit(month, decisions[..index] + decisions[index + 1..])
+}
+
+proof fn same_decisions_same_bill(a: Book, b: Book, ticket: Ticket) {
+  require a.month.strays == b.month.strays
+  require a.decisions.filter(it => may_reprice(it, ticket))
+    == b.decisions.filter(it => may_reprice(it, ticket))
+  claim a.ledger.bill(ticket) == b.ledger.bill(ticket)
+
+  weights_that_cover(a.decisions, ticket)
+  weights_that_cover(b.decisions, ticket)
+  prove a.ledger.pairs.get(ticket.number) == b.ledger.pairs.get(ticket.number)
+}
+
+proof fn weights_that_cover(decisions: [Decision], ticket: Ticket) {
+  claim decisions.filter_map(weight_in).filter(dated => dated.covers(ticket))
+    == decisions.filter(it => may_reprice(it, ticket)).filter_map(weight_in)
+}
