@@ -190,13 +190,16 @@ pub fn Book.decisions_without(self, index: Size) -> List<Decision> {
   others
 }
 
-// Whether a decision could have a say in the ticket's bill.
-spec fn may_reprice(decision: Decision, ticket: Ticket) -> Bool {
+spec fn is_about(decision: Decision, ticket: Ticket) -> Bool {
   match decision {
-    :accept(_) => false
+    :accept(acceptances) => any it in acceptances { it.ticket == ticket.number }
     :pair(it) => it.ticket == ticket.number
     :date_weight(dated) => dated.covers(ticket)
   }
+}
+
+spec fn may_reprice(decision: Decision, ticket: Ticket) -> Bool {
+  decision is not :accept(_) and is_about(decision, ticket)
 }
 
 // Taking back one decision loses no other, and moves the bill of no ticket that it wasn't about.
@@ -217,17 +220,59 @@ pub proof fn taking_back_leaves_the_rest(book: Book, index: Size, ticket: Ticket
   }
 }
 
+// A decision survives if every record that it's about is in the next file, unchanged. It has to be
+// about some ticket, or it would pass into any file.
+spec fn survives(decision: Decision, month: Month, next: Month) -> Bool {
+  (any ticket in month.tickets { is_about(decision, ticket) })
+    and (every ticket in month.tickets {
+      if is_about(decision, ticket) { next.tickets.has(ticket) }
+    })
+    and every exit in month.strays {
+      if decision is :pair(it) and it.exit == exit.number { next.strays.has(exit) }
+    }
+}
+
 // The decisions that still apply when another file is loaded, as when the same month is exported
-// again. Those are the ones whose records are in both files, unchanged.
+// again.
 pub fn Book.decisions_for(self, next: Month) -> List<Decision> {
-  @decisions.filter(decision => match decision {
-    :accept(acceptances) =>
-      acceptances.all(it => next.ticket(it.ticket) == @month.ticket(it.ticket))
-    :pair(it) => next.ticket(it.ticket) == @month.ticket(it.ticket)
-      and next.stray(it.exit) == @month.stray(it.exit)
+  claim result == @decisions.filter(decision => survives(decision, @month.value, next))
+
+  // Nothing that was decided about one month touches a file that has none of its tickets.
+  claim result.is_empty() or any ticket in @month.tickets { next.tickets.has(ticket) }
+
+  prove every decision in @decisions { fits(@month.value, [], decision) }
+  @decisions.filter(decision => carries_over(decision, @month.value, next))
+}
+
+fn carries_over(decision: Decision, month: Month, next: Month) -> Bool {
+  claim if fits(month, [], decision) { result == survives(decision, month, next) }
+
+  match decision {
+    :accept(acceptances) => acceptances.all(it => next.ticket(it.ticket) == month.ticket(it.ticket))
+    :pair(it) => next.ticket(it.ticket) == month.ticket(it.ticket)
+      and next.stray(it.exit) == month.stray(it.exit)
     :date_weight(dated) => {
-      covered = (@month.visits.get(dated.vehicle) else return false).filter(it => dated.covers(it))
+      covered = (month.visits.get(dated.vehicle) else return false).filter(it => dated.covers(it))
+      prove every ticket in covered { month.tickets.has(ticket) and is_about(decision, ticket) }
+      prove every ticket in month.tickets {
+        if is_about(decision, ticket) { covered.has(ticket) }
+      }
+
+      prove if covered.first() is some(first) { month.tickets.has(first) }
       not covered.is_empty() and covered.all(it => next.ticket(it.number) == it)
     }
-  })
+  }
+}
+
+// Every decision that the clerk is told she'll keep is still there once the next file is loaded.
+pub proof fn kept_decisions_come_back(book: Book, next: Frozen<Month>) {
+  claim if book.decisions_for(next.value) returns kept and Book(next, kept) returns after {
+    after.decisions == kept
+  }
+
+  survivors_fit(book.month.value, next.value, book.decisions)
+  replay_keeps_all(
+    next.value,
+    book.decisions.filter(it => survives(it, book.month.value, next.value)),
+  )
 }

@@ -49,3 +49,13 @@ test "a new empty weight is lost if any ticket in its dates has changed or gone"
   // The next period's file begins with the last ticket of this one.
   expect book.decisions_for(Month([visit(3), visit(4), visit(5)], [])) == []
 }
+
+test "losing a weight to another file is like taking it back, so an older one applies again" {
+  book = book_of([visit(1), visit(2)], decisions: [
+    :date_weight(weight_from(1, 1, 31_000)),
+    :date_weight(weight_from(1, 2, 33_000)),
+  ])
+  next = Month([visit(1), visit(2, loaded: 41_000)], [])
+  expect book.decisions_for(next) == book.decisions_without(1)
+  expect Book(Frozen.of(next), book.decisions_for(next)).ledger.bill(visit(1))?.weight == 9000
+}

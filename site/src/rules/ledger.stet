@@ -12,6 +12,9 @@ pub const longest_stay = 4h
 pub data DatedWeight is Json { vehicle: Text, weight: Pounds, from: time.Date, through: time.Date? }
 
 pub fn DatedWeight.covers(self, ticket: Ticket) -> Bool {
+  spec is_over = @through is some(last) and last < ticket.date
+  claim result == (@vehicle == ticket.vehicle and @from <= ticket.date and not is_over)
+
   @vehicle == ticket.vehicle and @from <= ticket.date <= (@through else ticket.date)
 }
 

@@ -27,3 +27,27 @@ proof fn weights_that_cover(decisions: [Decision], ticket: Ticket) {
   claim decisions.filter_map(weight_in).filter(dated => dated.covers(ticket))
     == decisions.filter(it => may_reprice(it, ticket)).filter_map(weight_in)
 }
+
+proof fn survivors_fit(month: Month, next: Month, decisions: [Decision]) {
+  require all_fit(month, decisions)
+  claim all_fit(next, decisions.filter(it => survives(it, month, next)))
+
+  if decisions.last() is some(last) {
+    earlier = decisions[..decisions.size - 1]
+    kept = earlier.filter(it => survives(it, month, next))
+    survivors_fit(month, next, earlier)
+    if survives(last, month, next) { survivor_fits(month, next, earlier, kept, last) }
+  }
+}
+
+proof fn survivor_fits(
+  month: Month,
+  next: Month,
+  earlier: [Decision],
+  kept: [Decision],
+  decision: Decision,
+) {
+  require fits(month, earlier, decision) and survives(decision, month, next)
+  require every it in kept { earlier.has(it) }
+  claim fits(next, kept, decision)
+}
