@@ -45,4 +45,8 @@ pub fn price(weight: Load, rate: Rate) -> Usd {
 }
 
 // A ticket that has no bill is charged nothing.
-pub fn charge_of(bill: Bill?) -> Usd { bill?.charge else 0 }
+pub fn charge_of(bill: Bill?) -> Usd {
+  claim if bill is some(billed) { result == billed.charge } else { result == 0 }
+
+  bill?.charge else 0
+}

@@ -23,8 +23,14 @@ spec fn cents_charged(ledger: Ledger, tickets: [Ticket]) -> Int {
   tickets.sum(ticket => charge_of(ledger.bill(ticket)).units)
 }
 
-// Has a line for each ticket whose billed weight differs, and for no other.
 pub fn between(before: Ledger, after: Ledger, tickets: [Ticket]) -> List<Correction> {
+  // There's a line for each ticket whose billed weight differs, with that ticket's own two bills.
+  claim result.map(line => line.ticket)
+    == tickets.filter(ticket => before.bill(ticket)?.weight != after.bill(ticket)?.weight)
+  claim every line in result {
+    line.before == before.bill(line.ticket) and line.after == after.bill(line.ticket)
+  }
+
   // The earlier charges and the corrections add up to the later charges, to the cent.
   claim result.sum(it => it.amount().units)
     == cents_charged(after, tickets) - cents_charged(before, tickets)

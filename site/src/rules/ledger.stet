@@ -71,6 +71,23 @@ pub fn Ledger.bill(self, ticket: Ticket) -> Bill? {
     result?.weight == ticket.loaded - exit.weight
   }
 
+  // With no exit and no new weight, the scale house's figure stands.
+  claim if ticket.exit is none
+      and paired is none
+      and ticket.stored is some(figure)
+      and every dated in @weights { not dated.covers(ticket) } {
+    result?.weight == ticket.loaded - figure
+  }
+
+  // Otherwise it's the newest of the weights that cover the ticket.
+  claim if ticket.exit is none and paired is none and ticket.stored is not none {
+    every at, dated in @weights {
+      if dated.covers(ticket) and every later in @weights[at + 1..] { not later.covers(ticket) } {
+        result?.weight == ticket.loaded - dated.weight
+      }
+    }
+  }
+
   if @measured(ticket) is some(empty) { return Bill(ticket, empty) }
   Bill(ticket, try @on_file(ticket))
 }
