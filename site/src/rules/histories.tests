@@ -1,0 +1,95 @@
+// Makes up a month from a seed. Each month has habits of its own, since a doubt such as a step in
+// the loads needs a long, quiet run. The numbers cluster on both sides of the limits in README.md.
+import random { Rng }
+import time
+import ./book { Book, Decision, Pairing }
+import ./fixtures { at, book_of, march, visit }
+import ./ledger { DatedWeight }
+import ./tickets { Pounds, StrayExit, Ticket }
+
+const empties: List<Pounds> = [
+  29_399, 29_400, 30_000, 30_000, 30_300, 30_600, 30_601, 31_200, 33_000, 33_300,
+]
+
+// Any two of these are one keystroke apart.
+pub const near_names: List<Text> = ["T-10", "T-11", "T-01"]
+
+fn one_of<T: Copy + Owned>(edit rng: Rng, choices: [T]) -> T { choices[rng.below(choices.size)] }
+
+pub fn made_up_book(seed: Int) -> Book {
+  var rng = random.new(seed)
+  tickets = made_up_tickets(edit rng)
+  strays = List.filled_by(one_of(edit rng, [0, 0, 2, 6]), i => stray_after(edit rng, i, tickets))
+  var book = book_of(tickets.reversed(), strays: strays)
+  for _ in 0..one_of(edit rng, [0, 0, 2, 8]) { _ = book.decide(made_up_decision(edit rng, book)) }
+  book
+}
+
+fn made_up_tickets(edit rng: Rng) -> List<Ticket> {
+  weighs_out = one_of(edit rng, [0.0, 0.1, 0.3, 0.5, 0.8])
+  changes = one_of(edit rng, [0.0, 0.15, 0.5])
+  mixed_up = one_of(edit rng, [0.0, 0.0, 0.2])
+  var tickets = List<Ticket>(), moment = march(1).at(at(9))
+  var empty: Pounds = 30_000, stored: Pounds = 30_000
+  for index, load in made_up_loads(edit rng) {
+    if rng.chance(changes) { empty = one_of(edit rng, empties) }
+    if rng.chance(changes) { stored = if rng.chance(0.5) { empty } else { one_of(edit rng, empties) } }
+    tickets.push(Ticket {
+      ..visit(1, loaded: empty + load),
+      number: "{index + 1}",
+      date: time.date(moment),
+      time: time.time_of_day(moment),
+      vehicle: if rng.chance(mixed_up) { "T-11" } else { "T-10" },
+      hauler: if rng.chance(mixed_up) { "Birch" } else { "Acme" },
+      exit: if rng.chance(weighs_out) { some(empty) } else { none },
+      stored: if rng.chance(mixed_up) { none } else { some(stored) },
+    })
+
+    moment += one_of(edit rng, [0h, 1h, 3h, 24h, 24h, 24h, 24h, 24h])
+  }
+
+  tickets
+}
+
+fn made_up_loads(edit rng: Rng) -> List<Int> {
+  size = 1 + rng.below(18)
+  step_at = size / 2 + rng.below(5) - 2
+  step = one_of(edit rng, [0, 0, 0, 1499, 1500, -1500, 3000])
+  scatter = one_of(edit rng, [1, 1, 1000, 3000, 9000])
+  oddness = one_of(edit rng, [0.0, 0.0, 0.15])
+  List.filled_by(size, index => if rng.chance(oddness) {
+    one_of(edit rng, [-2000, 0, 1, 19_999, 20_000, 26_000, 32_000, 80_000, 80_001])
+  } else {
+    10_000 + rng.below(scatter) + (if index >= step_at { step } else { 0 })
+  })
+}
+
+fn stray_after(edit rng: Rng, index: Int, tickets: [Ticket]) -> StrayExit {
+  ticket = one_of(edit rng, tickets)
+  moment = ticket.moment() + 1m * one_of(edit rng, [-1, 0, 20, 20, 60, 61, 240, 241])
+  StrayExit {
+    number: "X{index + 1}",
+    date: time.date(moment),
+    time: time.time_of_day(moment),
+    vehicle: one_of(edit rng, near_names + ["", "Z-9"]),
+    weight: one_of(edit rng, empties),
+  }
+}
+
+fn made_up_decision(edit rng: Rng, book: Book) -> Decision {
+  if not book.month.strays.is_empty() and rng.chance(0.4) {
+    exit = one_of(edit rng, book.month.strays)
+    if book.month.tickets.last_where(it => it.moment() <= exit.moment()) is some(ticket) {
+      return :pair(Pairing { ticket: ticket.number, exit: exit.number })
+    }
+  }
+
+  ticket = one_of(edit rng, book.month.tickets)
+  if rng.chance(0.6) { return :accept([book.acceptance(ticket)]) }
+  :date_weight(DatedWeight {
+    vehicle: ticket.vehicle,
+    weight: one_of(edit rng, empties),
+    from: ticket.date,
+    through: if rng.chance(0.3) { none } else { ticket.date.plus_days(rng.below(4)) },
+  })
+}

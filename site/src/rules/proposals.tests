@@ -1,0 +1,75 @@
+// What the queue and its proposals must and mustn't do to a hauler, however they're worked out.
+import ./cases { open_cases }
+import ./corrections { preview }
+import ./drafts { Draft }
+import ./fixtures { book_of, march, visit }
+import ./histories { made_up_book }
+
+type Mud = Int where 0 <= it <= 600
+type UsualLoad = Int where 10_000 <= it < 11_500
+type Trip { load: UsualLoad, mud: Mud, weighs_out: Bool }
+
+// Every other visit goes unweighed, so that the truck doesn't usually weigh out.
+fn is_weighed(trips: [Trip], index: Size) -> Bool { index % 2 == 0 and trips[index].weighs_out }
+
+test "a truck that keeps its weight and its loads is never queued" (
+  trips: [Trip; 16],
+  stored: [Mud; 16],
+) {
+  tickets = List.filled_by(16, i => {
+    empty = 30_000 + trips[i].mud
+    exit = if is_weighed(trips, i) { some(empty) } else { none }
+    visit(i + 1, loaded: 30_000 + stored[i] + trips[i].load, exit: exit, stored: 30_000 + stored[i])
+  })
+
+  expect open_cases(book_of(tickets)) == []
+}
+
+type Change = Int where 600 < it <= 3000
+type DayPairs = Int where 1 <= it <= 3
+
+test "taking the proposal for a container that was swapped bills every load at its true weight" (
+  trips: [Trip; 16],
+  change: Change,
+  is_heavier: Bool,
+  before: DayPairs,
+  lasting: DayPairs?,
+) {
+  // The truck weighs out on its first visit, and whenever its container has just been swapped.
+  start = 2 * before
+  end = if lasting is some(pairs) { start + 2 * pairs } else { 16 }
+  swapped = if is_heavier { 30_000 + change } else { 30_000 - change }
+  tickets = List.filled_by(16, i => {
+    empty = if start <= i < end { swapped } else { 30_000 }
+    exit = if i == 0 or i == start or i == end or is_weighed(trips, i) { some(empty) } else { none }
+    visit(i + 1, loaded: empty + trips[i].load, exit: exit)
+  })
+
+  var book = book_of(tickets)
+  queue = open_cases(book)
+  expect queue.size == 1
+  proposal = queue[0].proposal(book.history("T-10")) else panic("the case has no proposal")
+  expect proposal.weight == swapped and proposal.from == march(start + 2)
+  expect proposal.through == lasting.map(_ => march(end))
+
+  expect book.decide(:date_weight(proposal))
+  for i, ticket in tickets { expect book.ledger.bill(ticket)?.weight == trips[i].load }
+  expect open_cases(book) == []
+}
+
+test "a proposal reprices all of its case, and no ticket from another day" {
+  book = made_up_book(each(0..3000))
+  for case in open_cases(book) {
+    history = book.history(case.ticket().vehicle)
+    expect (case.proposal(history) is not none) == (case.doubt.kind == :container)
+    proposal = case.proposal(history) else continue
+    expect Draft(case.ticket(), case, history).finished() == proposal
+
+    repriced = preview(book.ledger, proposal, book.month.tickets).map(line => line.ticket)
+    expect case.visits.all(it => repriced.has(it.ticket))
+    expect repriced.all(ticket => case.ticket().date <= ticket.date <= case.last_ticket().date)
+
+    // Only a step in the loads gives a weight that no scale showed.
+    expect case.doubt is :loads_shifted(_) or history.any(it => it.measured == proposal.weight)
+  }
+}
