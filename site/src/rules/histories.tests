@@ -26,14 +26,17 @@ pub fn made_up_book(seed: Int) -> Book {
 }
 
 fn made_up_tickets(edit rng: Rng) -> List<Ticket> {
-  weighs_out = one_of(edit rng, [0.0, 0.1, 0.3, 0.5, 0.8])
+  weighs_out = one_of(edit rng, [0.0, 0.05, 0.1, 0.3, 0.5, 0.8])
   changes = one_of(edit rng, [0.0, 0.15, 0.5])
   mixed_up = one_of(edit rng, [0.0, 0.0, 0.2])
   var tickets = List<Ticket>(), moment = march(1).at(at(9))
   var empty: Pounds = 30_000, stored: Pounds = 30_000
   for index, load in made_up_loads(edit rng) {
     if rng.chance(changes) { empty = one_of(edit rng, empties) }
-    if rng.chance(changes) { stored = if rng.chance(0.5) { empty } else { one_of(edit rng, empties) } }
+    if rng.chance(changes) {
+      stored = if rng.chance(0.5) { empty } else { one_of(edit rng, empties) }
+    }
+
     tickets.push(Ticket {
       ..visit(1, loaded: empty + load),
       number: "{index + 1}",
@@ -52,9 +55,9 @@ fn made_up_tickets(edit rng: Rng) -> List<Ticket> {
 }
 
 fn made_up_loads(edit rng: Rng) -> List<Int> {
-  size = 1 + rng.below(18)
+  size = if rng.chance(0.4) { 1 + rng.below(9) } else { 10 + rng.below(9) }
   step_at = size / 2 + rng.below(5) - 2
-  step = one_of(edit rng, [0, 0, 0, 1499, 1500, -1500, 3000])
+  step = one_of(edit rng, [0, 0, 0, 1499, 1500, -1500, 3000, -3000])
   scatter = one_of(edit rng, [1, 1, 1000, 3000, 9000])
   oddness = one_of(edit rng, [0.0, 0.0, 0.15])
   List.filled_by(size, index => if rng.chance(oddness) {

@@ -1,0 +1,236 @@
+// A slow model of README.md's "What's doubted", which judges each ticket from scratch. It calls
+// none of the code that it checks, and has its own copy of every limit.
+import ./book { Book }
+import ./histories { near_names }
+import ./tickets { Ticket }
+
+pub table Reason | kind: Int {
+  between_exits  | 0
+  before_exit    | 0
+  against_exits  | 0
+  step_in_loads  | 0
+  stray_fits     | 1
+  no_empty       | 1
+  skipped_exit   | 1
+  no_load        | 2
+  overload       | 2
+}
+
+// `days` are the proposal's first and last, if there is one.
+pub data Entry { reason: Reason, tickets: List<Text>, weight: Int?, days: (Int, Int?)? }
+
+type Row { ticket: Ticket, exit: Int?, figure: Int?, is_dated: Bool }
+
+// `evidence` is the first ticket among the exits that the doubt rests on, and `is_first` says that
+// no exit which the doubt counts came before it.
+type Finding { reason: Reason, weight: Int? = none, evidence: Text = "", is_first: Bool = false }
+
+fn Row.empty(self) -> Int? { @exit else try @figure }
+fn Row.load(self) -> Int? { @ticket.loaded - try @empty() }
+
+fn is_far(a: Int, b: Int) -> Bool { a > b + 600 or b > a + 600 }
+fn quartile(values: [Int], n: Int) -> Int { values.sorted()[(values.size - 1) * n / 4] }
+
+pub fn plain_queue(book: Book, vehicle: Str) -> List<Entry> {
+  rows = book.month.tickets.filter(it => it.vehicle == vehicle).map(it => row_of(book, it))
+  var cases = List<(Finding, List<Row>)>()
+  for at, row in rows {
+    found = finding(book, rows, at) else continue
+    if is_accepted(book, row) { continue }
+    same = cases.find_where(
+      ((other, members)) => found.reason.kind == 0
+        and other == found
+        and (members[0].figure, members[0].is_dated) == (row.figure, row.is_dated)
+    )
+    if same is some(position) { cases[position].1.push(row) } else { cases.push((found, [row])) }
+  }
+
+  cases.map(((found, members)) => entry(found, members, rows)).sorted_by(it => it.reason.kind)
+}
+
+fn row_of(book: Book, ticket: Ticket) -> Row {
+  var row = Row {
+    ticket,
+    exit: ticket.exit.map(it => Int(it)),
+    figure: ticket.stored.map(it => Int(it)),
+    is_dated: false,
+  }
+
+  if book.ledger.pairs.get(ticket.number) is some(exit) { row.exit = exit.weight }
+  for dated in book.ledger.weights {
+    if ticket.stored is not none and dated.covers(ticket) {
+      row.figure = dated.weight
+      row.is_dated = true
+    }
+  }
+
+  row
+}
+
+fn is_accepted(book: Book, row: Row) -> Bool {
+  book.decisions.any(
+    decision => decision is :accept(all)
+      and all.any(it => it.ticket == row.ticket.number and it.weight == row.load())
+  )
+}
+
+fn entry(found: Finding, members: [Row], rows: [Row]) -> Entry {
+  var days: (Int, Int?)? = none
+  if found.reason.kind == 0 and found.weight is some(weight) {
+    last = members[members.size - 1].ticket
+    later = rows.filter(row => row.ticket.moment() > last.moment())
+    has_end = later.any(row => is_far(row.exit else return true, weight))
+    days = (Int(members[0].ticket.date.day), if has_end { some(Int(last.date.day)) } else { none })
+  }
+
+  Entry {
+    reason: found.reason,
+    tickets: members.map(it => it.ticket.number),
+    weight: found.weight,
+    days,
+  }
+}
+
+fn finding(book: Book, rows: [Row], at: Size) -> Finding? {
+  if first_finding(book, rows, at) is some(found) { return found }
+  if by_step(book, rows, at) is some(found) { return found }
+  own = rows.filter(row => row.ticket.hauler == rows[at].ticket.hauler)
+  by_exits_around(own, try own.find(rows[at]))
+}
+
+fn first_finding(book: Book, rows: [Row], at: Size) -> Finding? {
+  row = rows[at]
+  if fitting_stray(book, rows, row) is some(weight) {
+    return Finding { reason: :stray_fits, weight }
+  }
+
+  load = row.load() else return Finding { reason: :no_empty }
+  if load <= 0 { return Finding { reason: :no_load } }
+
+  loads = rows.filter_map(it => it.load()).filter(it => it > 0)
+  (low, usual, high) = (quartile(loads, 1), quartile(loads, 2), quartile(loads, 3))
+  if load > 80_000 or (loads.size >= 4 and load >= 2 * usual and load - high > 3 * (high - low)) {
+    return Finding { reason: :overload }
+  }
+
+  if row.exit is not none { return none }
+  if 4 * rows.count(it => it.exit is none) <= rows.size { return Finding { reason: :skipped_exit } }
+
+  spell = exits_of_that_time(rows, at)
+  has_same_figure = spell.any(it => if row.is_dated {
+    it.is_dated and it.figure == row.figure
+  } else {
+    it.ticket.stored is none or it.ticket.stored == row.ticket.stored
+  })
+
+  if not has_same_figure or not is_far(middle_exit(spell), try row.figure) { return none }
+  against(rows, spell, row, middle_exit(spell))
+}
+
+// The weight of the best stray exit that seems to fit.
+fn fitting_stray(book: Book, rows: [Row], row: Row) -> Int? {
+  if row.exit is not none { return none }
+  entered = row.ticket.moment()
+  var ranked = List<((Int, Bool, Duration), Int)>()
+  for exit in book.month.strays {
+    stay = exit.moment() - entered
+    if stay < 0s or stay > 4h or exit.weight >= row.ticket.loaded { continue }
+    if book.ledger.pairs.values().has(exit) { continue }
+    if rows.any(it => entered < it.ticket.moment() <= exit.moment()) { continue }
+
+    empties = rows.filter_map(it => it.empty())
+    fits = empties.any(empty => not is_far(empty, exit.weight))
+    is_slip =
+      near_names.has(exit.vehicle) and book.month.tickets.all(it => it.vehicle != exit.vehicle)
+    rank = if exit.vehicle == row.ticket.vehicle {
+      0
+    } else if is_slip and stay <= 1h and (fits or empties.is_empty()) {
+      1
+    } else if exit.vehicle == "" and stay <= 1h and fits {
+      2
+    } else {
+      continue
+    }
+
+    ranked.push(((rank, not fits, stay), exit.weight))
+  }
+
+  (try ranked.min_by(it => it.0)).1
+}
+
+fn middle_exit(rows: [Row]) -> Int { quartile(rows.filter_map(row => row.exit), 2) }
+
+// The run of agreeing exits that had begun by this visit, or else the first run.
+fn exits_of_that_time(rows: [Row], at: Size) -> List<Row> {
+  var spell = List<Row>()
+  for index, row in rows {
+    exit = row.exit else continue
+    if not spell.is_empty() and is_far(exit, middle_exit(spell)) {
+      if index > at { break }
+      spell.clear()
+    }
+
+    spell.push(row)
+  }
+
+  spell
+}
+
+fn against(rows: [Row], spell: [Row], row: Row, weight: Int) -> Finding {
+  first = spell[0].ticket
+  reason: Reason = if row.ticket.date < first.date { :before_exit } else { :against_exits }
+  is_first = rows.first_where(it => it.exit is not none) == spell[0]
+  Finding { reason, weight, evidence: first.number, is_first }
+}
+
+fn by_exits_around(own: [Row], at: Size) -> Finding? {
+  row = own[at]
+  figure = try row.figure
+  if row.exit is not none or figure != try row.ticket.stored { return none }
+  before = own[..at].filter_map(it => it.exit).reversed()
+  after = own[at..].filter_map(it => it.exit)
+  next = try after.first()
+
+  var shown: List<Int> = if before.is_empty() { [next] } else { [] }
+  for i, earlier in before {
+    for j, later in after {
+      if not is_far(earlier, later) and (before[..i] + after[..j]).all(it => is_far(it, figure)) {
+        shown.push(min(earlier, later))
+      }
+    }
+  }
+
+  nearest = try shown.first_where(weight => is_far(weight, figure))
+  spell = exits_of_that_time(own, at)
+  middle = middle_exit(spell)
+  is_same_story =
+    is_far(middle, figure) and not is_far(middle, nearest) and not is_far(middle, next)
+  found = against(own, spell, row, if is_same_story { middle } else { nearest })
+  if before.is_empty() { found } else { Finding { ..found, reason: :between_exits } }
+}
+
+fn by_step(book: Book, rows: [Row], at: Size) -> Finding? {
+  clear = List.filled_by(rows.size, i => i).filter(i => first_finding(book, rows, i) is none)
+  loads = clear.filter_map(i => rows[i].load())
+  var steps = List<(F64, Int, F64)>()
+  for split in 5..=loads.size - 5 {
+    (before, after) = (loads[..split], loads[split..])
+    step = mean(after) - mean(before)
+    variance = max((scatter(before) + scatter(after)) / F64(loads.size - 2), 1.0)
+    errors = step.abs() / (variance / F64(before.size) + variance / F64(after.size)).sqrt()
+    if step.abs() >= 1500.0 and errors > 6.0 { steps.push((errors, clear[split], step)) }
+  }
+
+  (_, start, step) = try steps.first_where(it => steps.all(other => other.0 <= it.0))
+  if at < start or rows[start..].any(row => row.exit is not none) { return none }
+  Finding {
+    reason: :step_in_loads,
+    weight: (try rows[at].figure) + 20 * try (step / 20.0).round().to_int(),
+  }
+}
+
+fn mean(loads: [Int]) -> F64 { F64(loads.sum()) / F64(loads.size) }
+
+fn scatter(loads: [Int]) -> F64 {
+  loads.map(load => F64(load) - mean(loads)).sum(off => off * off)
+}
