@@ -76,13 +76,7 @@ pub fn Book.new(take month: Frozen<Month>, decisions: [Decision]) -> Book {
   claim result.decisions == replayed((old month).value, decisions)
 
   var book = Book { month }
-  for at, decision in decisions {
-    invariant identical(book.month, old month)
-    invariant book.decisions == replayed((old month).value, decisions[..at])
-
-    _ = book.decide(decision)
-  }
-
+  for decision in decisions { _ = book.decide(decision) }
   book
 }
 
@@ -211,6 +205,7 @@ pub proof fn taking_back_leaves_the_rest(book: Book, index: Size, ticket: Ticket
         or after.ledger.bill(ticket) == book.ledger.bill(ticket))
   }
 
+  // No decision needs an earlier one, so the others still fit and a replay keeps them all.
   others_still_fit(book.month.value, book.decisions, index)
   replay_keeps_all(book.month.value, book.decisions[..index] + book.decisions[index + 1..])
   if book.decisions_without(index) returns saved

@@ -18,6 +18,7 @@ proof fn same_decisions_same_bill(a: Book, b: Book, ticket: Ticket) {
     == b.decisions.filter(it => may_reprice(it, ticket))
   claim a.ledger.bill(ticket) == b.ledger.bill(ticket)
 
+  // A bill reads only the weights that cover its ticket, and that ticket's pairing.
   weights_that_cover(a.decisions, ticket)
   weights_that_cover(b.decisions, ticket)
   prove a.ledger.pairs.get(ticket.number) == b.ledger.pairs.get(ticket.number)
