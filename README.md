@@ -23,17 +23,49 @@ The **Queue** shows each case beside the vehicle's history. A bar runs from the 
 
 ## The rules
 
-These are proved for every input, of the code in site/src/rules:
+These are proved for every input, of the code in site/src/rules.
+
+**Bills**
 
 - Billed weight equals the loaded weight minus the empty weight used. The charge is that weight at the ticket's rate, to the nearest cent, and is never negative.
-- A measured exit, the ticket's own or a paired one, beats a stored figure and a new empty weight.
-- A stray exit, known by its number, serves only one visit. Pairing it changes no other ticket's bill, and leaves its own ticket a load above zero.
+- A measured exit, the ticket's own or a paired one, beats a stored figure and a new empty weight. With no exit, the stored figure stands unless new empty weights cover the ticket, and then the newest does.
 - A new empty weight changes only that vehicle's tickets that relied on the stored figure during its dates, and it reaches all of those.
-- A stored figure is found wrong if it's over 600 lb from both of two agreeing exits, one on each side of its ticket, and from every exit between them. Before a truck's first exit, it's found wrong just when it's over 600 lb from that exit. Gathering the exits and queuing the ticket are only tested.
 - Accepting a ticket changes no bill.
-- The corrections add up to the change in the month's charges, and each is on its own hauler's statement and no other.
+- There's a correction for each ticket whose billed weight changed, and for no other. They add up to the change in the month's charges, and each is on its own hauler's statement and no other.
 
-These are only tested: reading the file, which tickets are queued, which exits are offered, the proposed weights and dates, replaying saved decisions, undo, the downloads, and all that the page draws. The tests also compare generated runs of decisions with a plain model, look in generated histories for a contradicted figure that isn't queued, and run 60,000 tickets through the built site. The printed layout has only been looked at on a screen.
+**Exits**
+
+- No two of a month's tickets share a number, nor two of its stray exits, and a number finds just the record that has it.
+- A measured exit serves only one visit, whatever is decided. A stray exit is never paired twice, and a ticket's own exit is never a stray.
+- You're offered just the stray exits that you can pair with the ticket. Pairing one changes no other ticket's bill, and leaves its own ticket a load above zero.
+- A stored figure is found wrong if it's over 600 lb from both of two agreeing exits, one on each side of its ticket, and from every exit between them. Before a truck's first exit, it's found wrong just when it's over 600 lb from that exit.
+
+**Decisions**
+
+- The bills use every pairing and new empty weight among the decisions, and no others.
+- Replaying saved decisions keeps just those that fit the month, in their order. Replaying the ones that you made loses none and changes no bill.
+- Taking back a decision loses no other, and changes no bill but those of its own tickets.
+- Loading another file keeps a decision just when it's about some ticket, and all of its tickets and any exit that it paired are unchanged there. A new empty weight's tickets are all of that vehicle's during its dates. Every decision that's kept fits the new file.
+
+### Where the proofs stop
+
+- They start from the tickets and exits as they were read. The reader is proved to repeat no number, but not to read a cell correctly.
+- An exit is known by its number, and a ticket's own exit by that ticket's number and the same weight. A weighing that the file repeats under another number counts as a second exit, and so does one whose ticket's line was left out.
+- The search among a truck's exits is proved. Gathering those exits and queuing the ticket are only tested.
+- They end at lists of decisions and bills. Keeping those in the browser, and passing the right ones from each button, are only tested.
+- They don't rule out a panic. Indexes, sums and the position of a decision that's taken back are checked as the page runs.
+
+### What's only tested
+
+Besides those: which tickets are queued, the order of the offered exits and which seem to fit, the proposed weights and dates, undo, the downloads, and all that the page draws. The tests have cases worked out by hand, and they also:
+
+- compare the whole queue with a plain model on 10,000 made-up months, including the tickets that stay out and each proposed weight and date.
+- generate trucks whose true weights are known. A sound one is never queued, and the proposal for a swapped container bills each load at its true weight.
+- look in generated histories for a contradicted figure that isn't queued.
+- compare generated runs of decisions with a plain model, and follow two tabs through one long run of deciding, taking back, loading, undoing and reloading.
+- run 60,000 tickets through the built site.
+
+The printed layout has only been looked at on a screen.
 
 ## What's doubted
 
@@ -65,15 +97,16 @@ Those two rows have these exceptions, where only the other rows can queue a tick
 - A negative load keeps its weight, and is charged $0.00 and not a credit.
 - An exit can be paired if it's lighter than the loaded truck and comes within four hours after it. Its vehicle needn't match, since a mistyped one is why most exits stray.
 - A new empty weight includes its first and last days. Where two overlap, the later decision wins.
+- A proposed weight covers whole days, from its case's first ticket to its last, so it also reprices the vehicle's other unweighed tickets on those days. It has no last day if every later visit has an exit that agrees with it.
 - A new empty weight doesn't reach a ticket that had no stored figure. With no exit either, that load goes unbilled unless it's paired, or the file is loaded again with a figure for it.
 - A ticket is accepted at one weight, and is judged afresh if it's repriced.
 - Apart from the first two doubts above, a vehicle is known by its name alone. The page warns you before a new weight reprices more than one hauler.
-- A line that can't be read, or that repeats a ticket's number, is left out and listed. A line that only repeats a ticket's own exit is ignored.
-- The browser keeps one file of up to 4 MB, so a vehicle's history is what that file holds. Loading another keeps only the decisions whose tickets are unchanged in it, so a new empty weight doesn't carry into next month's file.
+- A line that can't be read, or that repeats a ticket's number, is left out and listed. A line that only repeats a ticket's own exit, under its number, is ignored.
+- The browser keeps one file of up to 4 MB, so a vehicle's history is what that file holds. Loading another keeps only the decisions whose tickets are unchanged in it, so a new empty weight doesn't carry into next month's file. A weight that's kept also reaches any tickets that the file adds to its dates. Losing a decision is like taking it back, so an older weight that it overrode applies again.
 
 ## The code
 
-In site/src, rules/ has the billing and the judging, with no vars or views. Start at ledger.stet. work.stet has what's saved, place.stet has where the clerk is, and views/ has the screens.
+In site/src, rules/ has the billing and the judging, with no vars or views. Start at ledger.stet, and then book.stet for the decisions. If you change what's doubted, change its model in plain_queue.tests too, and keep the two apart. work.stet has what's saved, place.stet has where the clerk is, and views/ has the screens.
 
 The page uses Stet's look, data tables, tabs, dialogs, toasts, tooltips, shortcuts, uploads, icons and undo. Stet has no part for charts, so those are plain SVG. Three parts that might have fitted were left out:
 
