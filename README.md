@@ -42,7 +42,7 @@ These are proved for every input, of the code in site/src/rules.
 
 **Decisions**
 
-- The bills use every pairing and new empty weight among the decisions, and no others.
+- The bills are worked out from every pairing and new empty weight among the decisions, and no others.
 - Replaying saved decisions keeps just those that fit the month, in their order. Replaying the ones that you made loses none and changes no bill.
 - Taking back a decision loses no other, and changes no bill but those of its own tickets.
 - Loading another file keeps a decision just when it's about some ticket, and all of its tickets and any exit that it paired are unchanged there. A new empty weight's tickets are all of that vehicle's during its dates. Every decision that's kept fits the new file.
