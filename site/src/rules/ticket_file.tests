@@ -93,3 +93,23 @@ test "no row is lost without a word" (changes: List<(u8, Text)>) {
   expect reading.month.tickets.size + reading.month.strays.size + reading.skipped.size
     == changes.size
 }
+
+test "a quotation mark that isn't closed costs only its own line" {
+  reading = read_tickets("""
+    {header}
+    1,2026-03-01,09:00,T-10,Birch,"Trash,41000,,30000,50
+    2,2026-03-02,09:00,T-10,Acme,Trash,40000,,30000,50
+    3,2026-03-03,09:00,T-10,Acme,Pipe 6",40000,,30000,50
+    """)
+  expect reading.month.tickets == [visit(2), Ticket { ..visit(3), material: `Pipe 6"` }]
+  expect reading.skipped == [SkippedLine { line: 2, reason: "It has a stray quotation mark." }]
+}
+
+test "a quoted cell may have a line break" {
+  reading = read_tickets("""
+    {header},notes
+    1,2026-03-01,09:00,T-10,Acme,Trash,40000,,30000,50,"Wet, and
+    not covered"
+    """)
+  expect reading.month.tickets == [visit(1)] and reading.skipped.is_empty()
+}
