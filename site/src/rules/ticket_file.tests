@@ -113,3 +113,35 @@ test "a quoted cell may have a line break" {
     """)
   expect reading.month.tickets == [visit(1)] and reading.skipped.is_empty()
 }
+
+table Material | typed: Str        | meant: Str? {
+  plain        | "Trash"           | "Trash"
+  inches       | `Pipe 6"`         | `Pipe 6"`
+  two_lines    | "\"Wet,\nloose\"" | "Wet,\nloose"
+  unclosed     | `"Trash`          | none
+  ditto        | `"`               | none
+}
+
+test "however its quotes fall, each line of a file that loads is its own ticket or is listed" {
+  materials = [each(Material.all), each(Material.all), each(Material.all), each(Material.all)]
+  ending = each("\n", "\r\n", "\r")
+  var lines: List<Text> = [header], tickets = List<Ticket>(), listed = List<Int>()
+  for index, material in materials {
+    ticket = visit(index + 1, loaded: 40_000 + index)
+    match material.meant {
+      some(meant) => tickets.push(Ticket { ..ticket, material: meant.replace("\n", ending) })
+      none => listed.push(lines.size + 1)
+    }
+
+    row = "{ticket.number},{ticket.date},09:00,T-10,Acme,{material.typed},{ticket.loaded},,30000,50"
+    for line in row.lines() { lines.push(line) }
+  }
+
+  reading = read_tickets(lines.join(ending)) catch _ {
+    expect not listed.is_empty()
+    return
+  }
+
+  expect reading.month.tickets.map(it => it.loaded) == tickets.map(it => it.loaded)
+  expect reading.month.tickets == tickets and reading.skipped.map(it => it.line) == listed
+}
