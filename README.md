@@ -102,6 +102,7 @@ Those two rows have these exceptions, where only the other rows can queue a tick
 - A ticket is accepted at one weight, and is judged afresh if it's repriced.
 - Apart from the first two doubts above, a vehicle is known by its name alone. The page warns you before a new weight reprices more than one hauler.
 - A line that can't be read, or that repeats a ticket's number, is left out and listed. A line that only repeats a ticket's own exit, under its number, is ignored.
+- A cell that opens with a stray quotation mark costs its own line, or else the file is refused. A quoted cell may have line breaks, unless it also has as many commas as a whole line.
 - The browser keeps one file of up to 4 MB, so a vehicle's history is what that file holds. Loading another keeps only the decisions whose tickets are unchanged in it, so a new empty weight doesn't carry into next month's file. A weight that's kept also reaches any tickets that the file adds to its dates. Losing a decision is like taking it back, so an older weight that it overrode applies again.
 
 ## The code

@@ -23,6 +23,9 @@ pub data SkippedLine { key line: Int, reason: Text }
 pub data Reading { month: Month, skipped: List<SkippedLine> }
 pub data Unreadable { reason: Text }
 
+// A row of the file, and the number of the line that it starts on.
+type Line { number: Int, cells: List<Text>, has_stray_quote: Bool = false }
+
 type Row { cells: [Text], positions: read Map<Column, Int> }
 
 pub fn read_tickets(text: Str) -> Reading fails Unreadable {
@@ -32,24 +35,76 @@ pub fn read_tickets(text: Str) -> Reading fails Unreadable {
 }
 
 fn read_rows(text: Str) -> Reading {
-  separator = csv.guess_separator(text)
-  repaired = csv.repair(text, separator, csv.Leniency { quotes: :allow_bare })
-  var reader = csv.reader(repaired, separator)
-  if not reader.next() { fail Unreadable { reason: "It's empty." } }
-  (positions, width) = (find_columns(reader.row), reader.row.size)
+  lines = lines_of(text)
+  headings = lines.first() else fail Unreadable { reason: "It's empty." }
+  (positions, width) = (find_columns(headings.cells), headings.cells.size)
 
   var tickets = Map<Text, Ticket>(), strays = Map<Text, StrayExit>(), skipped = List<SkippedLine>()
-  while reader.next() {
+  for line in lines[1..] {
     invariant every number, ticket in tickets { ticket.number == number }
     invariant every number, exit in strays { exit.number == number }
 
-    if reader.row.all(cell => cell.is_blank()) { continue }
-    add_row(Row { cells: reader.row, positions }, width, edit tickets, edit strays) catch problem {
-      skipped.push(SkippedLine { line: reader.line, reason: problem.reason })
+    if line.cells.all(cell => cell.is_blank()) { continue }
+    if line.has_stray_quote {
+      skipped.push(SkippedLine { line: line.number, reason: "It has a stray quotation mark." })
+      continue
+    }
+
+    add_row(Row { cells: line.cells, positions }, width, edit tickets, edit strays) catch problem {
+      skipped.push(SkippedLine { line: line.number, reason: problem.reason })
     }
   }
 
   Reading { month: Month(with_one_spelling(tickets.values()), strays.values()), skipped }
+}
+
+const bare_quotes = csv.Leniency { quotes: :allow_bare }
+
+fn lines_of(text: Str) -> List<Line> {
+  separator = csv.guess_separator(text)
+  repaired = csv.repair(with_line_feeds(text), separator, bare_quotes)
+  var reader = csv.reader(repaired, separator), lines = List<Line>()
+  while reader.next() {
+    width = lines.first()?.cells.size else reader.row.size
+    if reader.row.any(cell => runs_on(cell, separator, width)) {
+      lines.append(taken_apart(reader.row, separator, reader.line))
+    } else {
+      lines.push(Line { number: reader.line, cells: reader.row })
+    }
+  }
+
+  lines
+}
+
+// An old Mac ends its lines in a lone CR, which the reader wouldn't count after a stray quote.
+fn with_line_feeds(text: Str) -> Text {
+  (first_line, _) = text.cut('\n')
+  if first_line.trim().has('\r') { text.replace("\r", "\n") } else { text }
+}
+
+// A stray quote takes everything up to the next quote into its cell. Unlike a note that has a line
+// break, such a cell holds a whole row's worth of separators.
+fn runs_on(cell: Str, separator: csv.Separator, width: Int) -> Bool {
+  cell.has('\n') and cell.split(separator).list().size >= width
+}
+
+// Reads each line of a row that ran on by itself.
+fn taken_apart(row: [Text], separator: csv.Separator, first_number: Int) -> List<Line> {
+  var out = csv.Writer.for_programs(separator, line_ending: :lf), lines = List<Line>()
+  out.write_row(row)
+  written = out.take_text()
+  (text, _) = written.cut_last('\n')
+  for part in text.split('\n') {
+    number = first_number + lines.size
+    rows = csv.rows(csv.repair("{part}\n", separator, bare_quotes), separator) catch _ {
+      lines.push(Line { number, cells: [part], has_stray_quote: true })
+      continue
+    }
+
+    lines.push(Line { number, cells: rows.first() else [] })
+  }
+
+  lines
 }
 
 // "ACME" and "Acme" are one hauler, which keeps the spelling that comes first.

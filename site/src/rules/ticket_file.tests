@@ -124,12 +124,12 @@ table Material | typed: Str        | meant: Str? {
 
 test "however its quotes fall, each line of a file that loads is its own ticket or is listed" {
   materials = [each(Material.all), each(Material.all), each(Material.all), each(Material.all)]
-  ending = each("\n", "\r\n", "\r")
+  (ending, line_break) = each(("\n", "\n"), ("\r\n", "\r\n"), ("\r", "\n"))
   var lines: List<Text> = [header], tickets = List<Ticket>(), listed = List<Int>()
   for index, material in materials {
     ticket = visit(index + 1, loaded: 40_000 + index)
     match material.meant {
-      some(meant) => tickets.push(Ticket { ..ticket, material: meant.replace("\n", ending) })
+      some(meant) => tickets.push(Ticket { ..ticket, material: meant.replace("\n", line_break) })
       none => listed.push(lines.size + 1)
     }
 
