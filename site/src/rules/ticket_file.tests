@@ -145,3 +145,15 @@ test "however its quotes fall, each line of a file that loads is its own ticket 
   expect reading.month.tickets.map(it => it.loaded) == tickets.map(it => it.loaded)
   expect reading.month.tickets == tickets and reading.skipped.map(it => it.line) == listed
 }
+
+test "the exit of a ticket that's left out is left out with it" {
+  reading = read_tickets("""
+    {header}
+    1,2026-03-01,09:00,T-10,Acme,Trash,40000,,30000,50
+    2,2026-03-01,11:00,T-10,Acme,Trash,45000,33000,30000,
+    2,2026-03-01,11:20,T-10,,,,33000,,
+    """)
+  expect reading.month.strays.map(exit => exit.number) == []
+  expect reading.skipped.map(it => "{it.line}: {it.reason}")
+    == ["3: Its rate is blank.", "4: It's the exit for ticket 2, which is left out."]
+}
