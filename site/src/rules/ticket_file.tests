@@ -157,3 +157,24 @@ test "the exit of a ticket that's left out is left out with it" {
   expect reading.skipped.map(it => "{it.line}: {it.reason}")
     == ["3: Its rate is blank.", "4: It's the exit for ticket 2, which is left out."]
 }
+
+test "whatever is wrong with a ticket's line, no other visit can take its exit" {
+  first: List<Text> = ["1", "3/1/26", "9:00", "T-10", "Acme", "", "40000", "", "30000", "50"]
+  var second: List<Text> = ["2", "3/1/26", "11:00", "T-10", "Acme", "", "45000", "33000", "", "50"]
+  exit: List<Text> = ["2", "3/1/26", "11:20", "T-10", "", "", "", "33000", "", ""]
+  unrelated: List<Text> = ["X", "3/1/26", "9:20", "T-10", "", "", "", "30000", "", ""]
+  var rows: List<List<Text>> = [first, unrelated]
+  if each(true, false) {
+    second[each(1, 2, 3, 4, 6, 7, 8, 9)] = each("1,2", "n/a")
+  } else {
+    rows.push(["2", "2/27/26"] + first[2..])  // An earlier ticket has used its number.
+  }
+
+  rows += if each(true, false) { [second, exit] } else { [exit, second] }
+  rows.insert(0, Column.all.map(column => Text(column.name)))
+
+  // The ticket's number is in the first column or the last.
+  turn = each(0, 1)
+  reading = read_tickets(rows.map(row => (row[turn..] + row[..turn]).join(",")).join("\n"))
+  expect reading.month.strays.map(it => it.number) == ["X"]
+}
