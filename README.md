@@ -50,7 +50,7 @@ These are proved for every input, of the code in site/src/rules.
 ### Where the proofs stop
 
 - They start from the tickets and exits as they were read. The reader is proved to repeat no number, but not to read a cell correctly.
-- An exit is known by its number, and a ticket's own exit by that ticket's number and the same weight. A weighing that the file repeats under another number counts as a second exit, and so does one whose ticket's line was left out.
+- An exit is known by its number, and a ticket's own exit by that ticket's number and the same weight. A weighing that the file repeats under another number counts as a second exit. That an exit is left out along with its ticket is only tested.
 - The search among a truck's exits is proved. Gathering those exits and queuing the ticket are only tested.
 - They end at lists of decisions and bills. Keeping those in the browser, and passing the right ones from each button, are only tested.
 - They don't rule out a panic. Indexes, sums and the position of a decision that's taken back are checked as the page runs.
@@ -101,7 +101,7 @@ Those two rows have these exceptions, where only the other rows can queue a tick
 - A new empty weight doesn't reach a ticket that had no stored figure. With no exit either, that load goes unbilled unless it's paired, or the file is loaded again with a figure for it.
 - A ticket is accepted at one weight, and is judged afresh if it's repriced.
 - Apart from the first two doubts above, a vehicle is known by its name alone. The page warns you before a new weight reprices more than one hauler.
-- A line that can't be read, or that repeats a ticket's number, is left out and listed. A line that only repeats a ticket's own exit, under its number, is ignored.
+- A line that can't be read, or that repeats a ticket's number, is left out and listed, and so is an exit under that ticket's number. A line that only repeats a ticket's own exit, under its number, is ignored.
 - A cell that opens with a stray quotation mark costs its own line, or else the file is refused. A quoted cell may have line breaks, unless it also has as many commas as a whole line.
 - The browser keeps one file of up to 4 MB, so a vehicle's history is what that file holds. Loading another keeps only the decisions whose tickets are unchanged in it, so a new empty weight doesn't carry into next month's file. A weight that's kept also reaches any tickets that the file adds to its dates. Losing a decision is like taking it back, so an older weight that it overrode applies again.
 

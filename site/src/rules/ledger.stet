@@ -29,6 +29,12 @@ pub fn could_close(exit: StrayExit, ticket: Ticket) -> Bool {
   ticket.exit is none and exit.weight < ticket.loaded and 0s <= stay <= longest_stay
 }
 
+// Whether the scale house wrote the exit under this ticket's number. The time has to fit too, since
+// exits may be numbered in a series of their own.
+pub fn is_numbered_for(exit: StrayExit, ticket: Ticket) -> Bool {
+  exit.number == ticket.number and 0s <= exit.moment() - ticket.moment() <= longest_stay
+}
+
 // The clerk's corrections. `pairs` is keyed by ticket number, and `weights` is oldest first. An
 // empty ledger bills each ticket as the scale house did.
 pub type Ledger {

@@ -2,6 +2,7 @@
 import csv
 import unicode
 import ./cells
+import ./ledger { is_numbered_for }
 import ./month { Month }
 import ./tickets { Pounds, StrayExit, Ticket }
 
@@ -26,7 +27,10 @@ pub data Unreadable { reason: Text }
 // A row of the file, and the number of the line that it starts on.
 type Line { number: Int, cells: List<Text>, has_stray_quote: Bool = false }
 
-type Row { cells: [Text], positions: read Map<Column, Int> }
+// `width` is how many cells a line should have.
+type Row { line: read Line, positions: read Map<Column, Int>, width: Int }
+
+type ExitLine { line: Int, exit: StrayExit }
 
 pub fn read_tickets(text: Str) -> Reading fails Unreadable {
   read_rows(text) catch csv.ParseError(error) {
@@ -39,23 +43,38 @@ fn read_rows(text: Str) -> Reading {
   headings = lines.first() else fail Unreadable { reason: "It's empty." }
   (positions, width) = (find_columns(headings.cells), headings.cells.size)
 
-  var tickets = Map<Text, Ticket>(), strays = Map<Text, StrayExit>(), skipped = List<SkippedLine>()
+  var tickets = Map<Text, Ticket>(), strays = Map<Text, ExitLine>(), skipped = List<SkippedLine>()
+  var left_out = Set<Text>()
   for line in lines[1..] {
     invariant every number, ticket in tickets { ticket.number == number }
-    invariant every number, exit in strays { exit.number == number }
+    invariant every number, stray in strays { stray.exit.number == number }
 
     if line.cells.all(cell => cell.is_blank()) { continue }
-    if line.has_stray_quote {
-      skipped.push(SkippedLine { line: line.number, reason: "It has a stray quotation mark." })
-      continue
-    }
-
-    add_row(Row { cells: line.cells, positions }, width, edit tickets, edit strays) catch problem {
+    row = Row { line, positions, width }
+    add_row(row, edit tickets, edit strays) catch problem {
       skipped.push(SkippedLine { line: line.number, reason: problem.reason })
+      for number in row.possible_tickets() { left_out.add(number) }
     }
   }
 
-  Reading { month: Month(with_one_spelling(tickets.values()), strays.values()), skipped }
+  // An exit goes with its ticket, or it would be offered to another visit.
+  for number, stray in strays {
+    if not is_orphan(stray.exit, left_out, tickets) { continue }
+    reason = "It's the exit for ticket {number}, which is left out."
+    skipped.push(SkippedLine { line: stray.line, reason })
+  }
+
+  exits = strays.values().map(it => it.exit).filter(exit => not is_orphan(exit, left_out, tickets))
+  Reading {
+    month: Month(with_one_spelling(tickets.values()), exits),
+    skipped: skipped.sorted_by(it => it.line),
+  }
+}
+
+// Where two tickets share a number, the one that's kept still gets its exit.
+fn is_orphan(exit: StrayExit, left_out: Set<Text>, tickets: Map<Text, Ticket>) -> Bool {
+  left_out.has(exit.number)
+    and not (tickets.get(exit.number) is some(kept) and is_numbered_for(exit, kept))
 }
 
 const bare_quotes = csv.Leniency { quotes: :allow_bare }
@@ -97,7 +116,8 @@ fn taken_apart(row: [Text], separator: csv.Separator, first_number: Int) -> List
   for part in text.split('\n') {
     number = first_number + lines.size
     rows = csv.rows(csv.repair("{part}\n", separator, bare_quotes), separator) catch _ {
-      lines.push(Line { number, cells: [part], has_stray_quote: true })
+      pieces = part.split(separator).list().map(piece => Text(piece))
+      lines.push(Line { number, cells: pieces, has_stray_quote: true })
       continue
     }
 
@@ -145,15 +165,13 @@ fn find_columns(headings: [Text]) -> Map<Column, Int> {
 }
 
 // A row with a weight out and none in is a stray exit.
-fn add_row(
-  row: Row,
-  width: Int,
-  edit tickets: Map<Text, Ticket>,
-  edit strays: Map<Text, StrayExit>,
-) {
+fn add_row(row: Row, edit tickets: Map<Text, Ticket>, edit strays: Map<Text, ExitLine>) {
+  if row.line.has_stray_quote { fail Unreadable { reason: "It has a stray quotation mark." } }
+
   // An unquoted "41,500" would otherwise shift every weight after it.
-  if row.cells.size != width {
-    fail Unreadable { reason: "It has {row.cells.size} cells, and the first line has {width}." }
+  size = row.line.cells.size
+  if size != row.width {
+    fail Unreadable { reason: "It has {size} cells, and the first line has {row.width}." }
   }
 
   number = row.required(:ticket)
@@ -168,10 +186,19 @@ fn add_row(
       fail Unreadable { reason: "Exit {number} is already in the file." }
     }
 
-    strays[number] = row.stray_exit(weight)
+    strays[number] = ExitLine { line: row.line.number, exit: row.stray_exit(weight) }
   } else {
     fail Unreadable { reason: "It has no weight, in or out." }
   }
+}
+
+// The ticket that a row which can't be read was for. If it has too many cells or too few, its
+// number may be in place as counted from either end.
+fn Row.possible_tickets(self) -> List<Text> {
+  shift = @line.cells.size - @width
+  if shift == 0 and @is_unweighed(:loaded_lb) { return [] }
+  position = @positions.get(:ticket) else panic("the ticket's column is required")
+  [position, position + shift].filter_map(at => unicode.trim(try @line.cells.get(at)))
 }
 
 fn Row.ticket(self, loaded: Pounds) -> Ticket {
@@ -200,7 +227,7 @@ fn Row.stray_exit(self, weight: Pounds) -> StrayExit {
 }
 
 fn Row.cell(self, column: Column) -> Text {
-  unicode.trim(@cells[@positions.get(column) else return ""])
+  unicode.trim(@line.cells[@positions.get(column) else return ""])
 }
 
 fn Row.required(self, column: Column) -> Text {
@@ -216,8 +243,12 @@ fn Row.value<T: Owned>(self, column: Column, parse: fn(Str) -> T?) -> T fails Un
 }
 
 // Scale software writes either a blank or a zero for a weighing that never happened.
-fn Row.weight(self, column: Column) -> Pounds? {
+fn Row.is_unweighed(self, column: Column) -> Bool {
   text = @cell(column)
-  if text.is_empty() or cells.whole_number(text) == 0 { return none }
+  text.is_empty() or cells.whole_number(text) == 0
+}
+
+fn Row.weight(self, column: Column) -> Pounds? {
+  if @is_unweighed(column) { return none }
   @value(column, cells.pounds)
 }

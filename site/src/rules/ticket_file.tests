@@ -178,3 +178,9 @@ test "whatever is wrong with a ticket's line, no other visit can take its exit" 
   reading = read_tickets(rows.map(row => (row[turn..] + row[..turn]).join(",")).join("\n"))
   expect reading.month.strays.map(it => it.number) == ["X"]
 }
+
+test "a ticket whose line is repeated keeps its exit" {
+  line = "1,2026-03-01,09:00,T-10,Acme,Trash,40000,,30000,50"
+  reading = read_tickets("{header}\n{line}\n{line}\n1,2026-03-01,09:20,T-10,,,,31000,,")
+  expect reading.month.strays.size == 1 and reading.skipped.map(it => it.line) == [3]
+}
