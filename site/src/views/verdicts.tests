@@ -53,6 +53,19 @@ test "a paired exit bills its ticket, and is offered to no other" {
   expect slip(tab) == ["41,000 lb", "30,000 lb", "11,000 lb", "$275.00"]
 }
 
+test "an exit under a ticket's number is proposed for that ticket, and not for another hauler's" {
+  tab = open_month(text: """
+    {march.lines()[0]}
+    1,2026-03-01,09:50,T-2,Birch,Trash,42000,,33000,50
+    2,2026-03-01,10:00,T-1,Acme,Trash,45000,,30000,50
+    2,2026-03-01,10:20,,,,,33100,,
+    """)
+  expect queued(tab) == ["T-1"]
+  expect tab.texts(css(".clues .badge")) == ["This ticket's number", "3,100 lb off"]
+  for step in ["Tickets", "Open ticket 1", "Pair an exit"] { tab.click(step) }
+  expect tab.texts(css(".clues .warning")) == ["Another ticket's number"]
+}
+
 test "two tabs share their decisions, and neither can undo the other's" {
   first = open_month()
   second = open_tab("/")
