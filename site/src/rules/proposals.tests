@@ -2,8 +2,9 @@
 import ./cases { open_cases }
 import ./corrections { preview }
 import ./drafts { Draft }
-import ./fixtures { book_of, march, visit }
+import ./fixtures { at, book_of, march, stray, visit }
 import ./histories { made_up_book }
+import ./tickets { StrayExit, Ticket }
 
 type Mud = Int where 0 <= it <= 600
 type UsualLoad = Int where 10_000 <= it < 11_500
@@ -72,4 +73,23 @@ test "a proposal reprices all of its case, and no ticket from another day" {
     // Only a step in the loads gives a weight that no scale showed.
     expect case.doubt is :loads_shifted(_) or history.any(it => it.measured == proposal.weight)
   }
+}
+
+test "an exit under a ticket's number is proposed for it alone, whatever its weight and name" {
+  other = Ticket {
+    ..visit(1, stored: 33_000),
+    number: "other",
+    vehicle: each("T-10", "T-11"),
+    time: each(at(8, minute: 50), at(9, minute: 10)),
+  }
+
+  exit = StrayExit {
+    ..stray(1, each(30_000, 33_000), vehicle: each("T-10", "T-1", "", "nonsense")),
+    number: "1",
+    time: each(at(9), at(9, minute: 20), at(13)),
+  }
+
+  queue = open_cases(book_of([visit(1), other], strays: [exit]))
+  expect queue.map(case => case.ticket().number) == ["1"]
+  expect queue[0].doubt is :stray_fits(best) and best.exit == exit
 }
