@@ -96,6 +96,7 @@ Those two rows have these exceptions, where only the other rows can queue a tick
 - The first bill is the loaded weight minus the ticket's own exit, or else its stored figure, at the ticket's rate. It has no fees or taxes.
 - A negative load keeps its weight, and is charged $0.00 and not a credit.
 - An exit can be paired if it's lighter than the loaded truck and comes within four hours after it. Its vehicle needn't match, since a mistyped one is why most exits stray.
+- An exit under the number of a ticket from those four hours seems to fit that ticket and no other, unless it names another of the month's trucks. It still has to be paired.
 - A new empty weight includes its first and last days. Where two overlap, the later decision wins.
 - A proposed weight covers whole days, from its case's first ticket to its last, so it also reprices the vehicle's other unweighed tickets on those days. It has no last day if every later visit has an exit that agrees with it.
 - A new empty weight doesn't reach a ticket that had no stored figure. With no exit either, that load goes unbilled unless it's paired, or the file is loaded again with a figure for it.

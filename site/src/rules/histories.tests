@@ -71,7 +71,7 @@ fn stray_after(edit rng: Rng, index: Int, tickets: [Ticket]) -> StrayExit {
   ticket = one_of(edit rng, tickets)
   moment = ticket.moment() + 1m * one_of(edit rng, [-1, 0, 20, 20, 60, 61, 240, 241])
   StrayExit {
-    number: "X{index + 1}",
+    number: if index == 1 { ticket.number } else { "X{index + 1}" },
     date: time.date(moment),
     time: time.time_of_day(moment),
     vehicle: one_of(edit rng, near_names + ["", "Z-9"]),

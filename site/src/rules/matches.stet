@@ -1,18 +1,21 @@
 // Ranks the stray exits that a ticket could be paired with.
 import ./book { Book }
 import ./history { Visit, agree }
-import ./ledger { longest_stay }
+import ./ledger { is_numbered_for, longest_stay }
+import ./month { Month }
 import ./tickets { Pounds, StrayExit, Ticket }
 
 // An exit that doesn't name the truck has to come this soon to be a likely match.
 const usual_stay = 1h
 
-// How the vehicle on an exit compares with the one on a ticket, from the best to the worst.
+// How an exit's number and vehicle compare with a ticket's, from the best to the worst.
 pub table Likeness | label: Str {
+  numbered         | "This ticket's number"
   same             | "Same vehicle"
   mistyped         | "One keystroke off"
   blank            | "No vehicle entered"
   other            | "Another vehicle"
+  other_ticket     | "Another ticket's number"
 }
 
 // `known_weight` is the truck's empty weight that's closest to the exit's. `has_returned` says that
@@ -28,12 +31,12 @@ pub data Match {
 pub fn Match.weight_fits(self) -> Bool { agree(@exit.weight, @known_weight else return false) }
 
 pub fn Match.is_likely(self) -> Bool {
-  if @has_returned { return false }
+  if @has_returned and @likeness != :numbered { return false }
   match @likeness {
-    :same => true
+    :numbered | :same => true
     :mistyped => @stay <= usual_stay and (@weight_fits() or @known_weight is none)
     :blank => @stay <= usual_stay and @weight_fits()
-    :other => false
+    :other | :other_ticket => false
   }
 }
 
@@ -60,7 +63,7 @@ pub fn matches_for(book: Book, ticket: Ticket, visits: [Visit]) -> List<Match> {
     found.push(Match {
       exit,
       stay,
-      likeness: likeness(exit.vehicle, ticket.vehicle, book.month.visits.has(exit.vehicle)),
+      likeness: likeness(exit, ticket, book.month.value),
       known_weight: visits
         .filter_map(it => it.bill?.empty.weight)
         .min_by(it => (it - exit.weight).abs()),
@@ -71,8 +74,17 @@ pub fn matches_for(book: Book, ticket: Ticket, visits: [Visit]) -> List<Match> {
   found.sorted_by(it => (not it.is_likely(), Int(it.likeness), not it.weight_fits(), it.stay))
 }
 
-// Fleets number their trucks in a row, so a real truck's name isn't taken for a typing slip.
-fn likeness(typed: Str, vehicle: Str, is_real_vehicle: Bool) -> Likeness {
+fn likeness(exit: StrayExit, ticket: Ticket, month: Month) -> Likeness {
+  (typed, vehicle) = (exit.vehicle, ticket.vehicle)
+
+  // Fleets number their trucks in a row, so a real truck's name isn't taken for a typing slip.
+  is_real_vehicle = month.visits.has(typed)
+  if month.ticket(exit.number) is some(owner)
+      and is_numbered_for(exit, owner)
+      and (typed == owner.vehicle or not is_real_vehicle) {
+    return if owner.number == ticket.number { :numbered } else { :other_ticket }
+  }
+
   if typed == vehicle { return :same }
   if typed.is_empty() { return :blank }
   if not is_real_vehicle and is_one_slip(typed.bytes, vehicle.bytes) { :mistyped } else { :other }

@@ -38,3 +38,13 @@ test "an exit after the truck's next entry is unlikely, and one that's taken isn
   expect book.decide(:pair(Pairing { ticket: "1b", exit: "A" }))
   expect ranked(book).is_empty()
 }
+
+test "an exit's number is a coincidence if it names another truck, or its ticket is another day's" {
+  other_truck = Ticket { ..visit(1), number: "7", vehicle: "T-11" }
+  book = book_of([visit(1), visit(2), other_truck], strays: [
+    exit("1", "T-11", 30_000),
+    exit("2", "T-10", 30_000),
+    exit("7", "T-10", 30_000),
+  ])
+  expect ranked(book) == ["2 same true", "7 same true", "1 other false"]
+}

@@ -2,7 +2,7 @@
 // none of the code that it checks, and has its own copy of every limit.
 import ./book { Book }
 import ./histories { near_names }
-import ./tickets { Ticket }
+import ./tickets { StrayExit, Ticket }
 
 pub table Reason | kind: Int {
   between_exits  | 0
@@ -136,13 +136,17 @@ fn fitting_stray(book: Book, rows: [Row], row: Row) -> Int? {
     stay = exit.moment() - entered
     if stay < 0s or stay > 4h or exit.weight >= row.ticket.loaded { continue }
     if book.ledger.pairs.values().has(exit) { continue }
-    if rows.any(it => entered < it.ticket.moment() <= exit.moment()) { continue }
+    owner = owner_of(book, exit)
+    has_returned = rows.any(it => entered < it.ticket.moment() <= exit.moment())
+    if owner != row.ticket and (owner is not none or has_returned) { continue }
 
     empties = rows.filter_map(it => it.empty())
     fits = empties.any(empty => not is_far(empty, exit.weight))
     is_slip =
       near_names.has(exit.vehicle) and book.month.tickets.all(it => it.vehicle != exit.vehicle)
-    rank = if exit.vehicle == row.ticket.vehicle {
+    rank = if owner == row.ticket {
+      -1
+    } else if exit.vehicle == row.ticket.vehicle {
       0
     } else if is_slip and stay <= 1h and (fits or empties.is_empty()) {
       1
@@ -156,6 +160,16 @@ fn fitting_stray(book: Book, rows: [Row], row: Row) -> Int? {
   }
 
   (try ranked.min_by(it => it.0)).1
+}
+
+// The ticket whose number the exit has, unless its time or its vehicle says that's a coincidence.
+fn owner_of(book: Book, exit: StrayExit) -> Ticket? {
+  named = book.month.tickets.filter(it => it.vehicle == exit.vehicle)
+  book.month.tickets.first_where(
+    it => it.number == exit.number
+      and it.moment() <= exit.moment() <= it.moment() + 4h
+      and (named.is_empty() or named.has(it))
+  )
 }
 
 fn middle_exit(rows: [Row]) -> Int { quartile(rows.filter_map(row => row.exit), 2) }

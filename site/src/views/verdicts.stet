@@ -82,8 +82,8 @@ view Offer(offer: Match, is_chosen: Bool, on.choose) {
       <span class="clues">
         <span
           class="badge"
-          class.success={offer.likeness is :same | :mistyped}
-          class.warning={offer.likeness == :other}
+          class.success={offer.likeness is :numbered | :same | :mistyped}
+          class.warning={offer.likeness is :other | :other_ticket}
         >
           {offer.likeness.label}
         </span>
