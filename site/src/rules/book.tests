@@ -1,3 +1,4 @@
+import time
 import ./fixtures { book_of, stray, visit, weight_from }
 
 const pair_first = Decision.pair(Pairing { ticket: "1", exit: "X1" })
@@ -48,6 +49,25 @@ test "a new empty weight is lost if any ticket in its dates has changed or gone"
 
   // The next period's file begins with the last ticket of this one.
   expect book.decisions_for(Month([visit(3), visit(4), visit(5)], [])) == []
+}
+
+test "a new empty weight doesn't carry into next month, though that file has all of its tickets" {
+  book = book_of([visit(30), visit(31)], decisions: [:date_weight(weight_from(31, none, 33_000))])
+  april = Ticket { ..visit(1), date: time.Date.of(2026, 4, 1) else panic("not a day") }
+  expect book.decisions_for(Month([visit(31), april], [])) == []
+}
+
+test "a new empty weight reaches an added ticket only if it has the same figure and hauler" {
+  book = book_of([visit(1)], decisions: [:date_weight(weight_from(1, none, 33_000))])
+  (added, is_kept) = each(
+    (visit(2), true),
+    (visit(2, stored: 28_000), false),
+    (Ticket { ..visit(2), hauler: "Birch" }, false),
+    (visit(2, exit: 28_000, stored: 28_000), true),
+    (visit(2, stored: none), true),
+    (Ticket { ..visit(2, stored: 28_000), vehicle: "T-11" }, true),
+  )
+  expect (book.decisions_for(Month([visit(1), added], [])) == book.decisions) == is_kept
 }
 
 test "losing a weight to another file is like taking it back, so an older one applies again" {
