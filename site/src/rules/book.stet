@@ -271,3 +271,17 @@ pub proof fn kept_decisions_come_back(book: Book, next: Frozen<Month>) {
     book.decisions.filter(it => survives(it, book.month.value, next.value)),
   )
 }
+
+// Loading a file never bills a ticket with the clerk's weight unless she had one like it before
+// her: the same truck, hauler and stored figure, in the same month.
+pub proof fn kept_weights_bring_no_surprise(book: Book, next: Frozen<Month>, ticket: Ticket) {
+  require next.tickets.has(ticket)
+  claim if book.decisions_for(next.value) returns kept
+      and Book(next, kept) returns after
+      and after.ledger.bill(ticket)?.empty.source == :dated {
+    any seen in book.month.tickets {
+      (seen.vehicle, seen.hauler, seen.stored) == (ticket.vehicle, ticket.hauler, ticket.stored)
+        and (seen.date.year, seen.date.month) == (ticket.date.year, ticket.date.month)
+    }
+  }
+}
