@@ -45,7 +45,8 @@ These are proved for every input, of the code in site/src/rules.
 - The bills are worked out from every pairing and new empty weight among the decisions, and no others.
 - Replaying saved decisions keeps just those that fit the month, in their order. Replaying the ones that you made loses none and changes no bill.
 - Taking back a decision loses no other, and changes no bill but those of its own tickets.
-- Loading another file keeps a decision just when it's about some ticket, and all of its tickets and any exit that it paired are unchanged there. A new empty weight's tickets are all of that vehicle's during its dates. Every decision that's kept fits the new file.
+- Loading another file keeps a decision just when it's about some ticket, and all of its tickets and any exit that it paired are unchanged there. A new empty weight's tickets are all of that vehicle's during its dates. It's also lost if it would overrule a stored figure there that it didn't already overrule for that hauler and calendar month. Every decision that's kept fits the new file.
+- So a kept weight bills a ticket only if the old file had one with the same truck, hauler, stored figure and month.
 
 ### Where the proofs stop
 
@@ -104,7 +105,7 @@ Those two rows have these exceptions, where only the other rows can queue a tick
 - Apart from the first two doubts above, a vehicle is known by its name alone. The page warns you before a new weight reprices more than one hauler.
 - A line that can't be read, or that repeats a ticket's number, is left out and listed, and so is an exit under that ticket's number. A line that only repeats a ticket's own exit, under its number, is ignored.
 - A cell that opens with a stray quotation mark costs its own line, or else the file is refused. A quoted cell may have line breaks, unless it also has as many commas as a whole line.
-- The browser keeps one file of up to 4 MB, so a vehicle's history is what that file holds. Loading another keeps only the decisions whose tickets are unchanged in it, so a new empty weight doesn't carry into next month's file. A weight that's kept also reaches any tickets that the file adds to its dates. Losing a decision is like taking it back, so an older weight that it overrode applies again.
+- The browser keeps one file of up to 4 MB, so a vehicle's history is what that file holds. Loading another keeps only the decisions whose tickets are unchanged in it, so a new empty weight doesn't carry into next month's file. A weight that's kept also reaches the tickets that the file adds to its dates. If it would reach one with another month, hauler or stored figure, it's lost instead. Losing a decision is like taking it back, so an older weight that it overrode applies again.
 
 ## The code
 

@@ -4,7 +4,7 @@ import json { Json }
 import ./history { Visit, history_of }
 import ./ledger { DatedWeight, Ledger, could_close }
 import ./month { Month, is_own_exit }
-import ./tickets { Ticket }
+import ./tickets { Pounds, Ticket }
 
 part proofs/book
 
@@ -215,6 +215,31 @@ pub proof fn taking_back_leaves_the_rest(book: Book, index: Size, ticket: Ticket
   }
 }
 
+// A stored figure as one hauler was billed with it in one month. That's what a new empty weight
+// overrules.
+data Figure { weight: Pounds, hauler: Text, year: Int, month: Int }
+
+fn figure_used(ticket: Ticket) -> Figure? {
+  if ticket.exit is not none { return none }
+  Figure {
+    weight: try ticket.stored,
+    hauler: ticket.hauler,
+    year: ticket.date.year,
+    month: ticket.date.month,
+  }
+}
+
+// Whether the weight would overrule only figures in the next file that it does in this one.
+spec fn overrules_no_more(dated: DatedWeight, month: Month, next: Month) -> Bool {
+  every ticket in next.tickets {
+    if dated.covers(ticket) and figure_used(ticket) is not none {
+      any seen in month.tickets {
+        dated.covers(seen) and figure_used(seen) == figure_used(ticket)
+      }
+    }
+  }
+}
+
 // A decision survives if every record that it's about is in the next file, unchanged. It has to be
 // about some ticket, or it would pass into any file.
 spec fn survives(decision: Decision, month: Month, next: Month) -> Bool {
@@ -222,9 +247,10 @@ spec fn survives(decision: Decision, month: Month, next: Month) -> Bool {
     and (every ticket in month.tickets {
       if is_about(decision, ticket) { next.tickets.has(ticket) }
     })
-    and every exit in month.strays {
+    and (every exit in month.strays {
       if decision is :pair(it) and it.exit == exit.number { next.strays.has(exit) }
-    }
+    })
+    and (if decision is :date_weight(dated) { overrules_no_more(dated, month, next) })
 }
 
 // The decisions that still apply when another file is loaded, as when the same month is exported
@@ -246,17 +272,36 @@ fn carries_over(decision: Decision, month: Month, next: Month) -> Bool {
     :accept(acceptances) => acceptances.all(it => next.ticket(it.ticket) == month.ticket(it.ticket))
     :pair(it) => next.ticket(it.ticket) == month.ticket(it.ticket)
       and next.stray(it.exit) == month.stray(it.exit)
-    :date_weight(dated) => {
-      covered = (month.visits.get(dated.vehicle) else return false).filter(it => dated.covers(it))
-      prove every ticket in covered { month.tickets.has(ticket) and is_about(decision, ticket) }
-      prove every ticket in month.tickets {
-        if is_about(decision, ticket) { covered.has(ticket) }
-      }
-
-      prove if covered.first() is some(first) { month.tickets.has(first) }
-      not covered.is_empty() and covered.all(it => next.ticket(it.number) == it)
-    }
+    :date_weight(dated) => weight_carries_over(dated, month, next)
   }
+}
+
+fn weight_carries_over(dated: DatedWeight, month: Month, next: Month) -> Bool {
+  claim result == survives(:date_weight(dated), month, next)
+
+  covered = covered_by(dated, month)
+  prove if covered.first() is some(first) { month.tickets.has(first) }
+  not covered.is_empty()
+    and covered.all(it => next.ticket(it.number) == it)
+    and has_no_new_figure(covered_by(dated, next), covered)
+}
+
+fn has_no_new_figure(tickets: [Ticket], earlier: [Ticket]) -> Bool {
+  claim result == every ticket in tickets {
+    figure_used(ticket) is none or any seen in earlier { figure_used(seen) == figure_used(ticket) }
+  }
+
+  figures = Set.of(earlier.map(figure_used))
+  tickets.all(it => figure_used(it) is none or figures.has(figure_used(it)))
+}
+
+fn covered_by(dated: DatedWeight, month: Month) -> List<Ticket> {
+  claim every ticket in result { month.tickets.has(ticket) and dated.covers(ticket) }
+  claim every ticket in month.tickets {
+    if dated.covers(ticket) { result.has(ticket) }
+  }
+
+  (month.visits.get(dated.vehicle) else return []).filter(it => dated.covers(it))
 }
 
 // Every decision that the clerk is told she'll keep is still there once the next file is loaded.
@@ -283,5 +328,14 @@ pub proof fn kept_weights_bring_no_surprise(book: Book, next: Frozen<Month>, tic
       (seen.vehicle, seen.hauler, seen.stored) == (ticket.vehicle, ticket.hauler, ticket.stored)
         and (seen.date.year, seen.date.month) == (ticket.date.year, ticket.date.month)
     }
+  }
+
+  if book.decisions_for(next.value) returns kept
+      and Book(next, kept) returns after
+      and after.ledger.weights.filter(it => it.covers(ticket)).last() is some(dated) {
+    kept_decisions_come_back(book, next)
+    prove after.ledger.weights.has(dated) and dated.covers(ticket)
+    prove kept.has(:date_weight(dated))
+    prove overrules_no_more(dated, book.month.value, next.value)
   }
 }
