@@ -2,6 +2,7 @@
 import icons { Icon }
 import uploads
 import widgets/dialog
+import ../explain
 import ../place
 import ../rules/ticket_file { Column, Reading, SkippedLine, read_tickets }
 import ../sample
@@ -101,7 +102,8 @@ view Chooser() {
 
 view Preview(name: Str, text: Str, reading: Reading) {
   live kept = work.current.decisions_for(reading.month)
-  live dropped = work.current.decisions.size - @kept.size
+  live staying = Set.of(@kept)
+  live lost = work.current.decisions.filter(decision => not @staying.has(decision))
 
   fn load() {
     work.load(name, text, @kept)
@@ -118,15 +120,25 @@ view Preview(name: Str, text: Str, reading: Reading) {
     <div><dt>"Stray exits"</dt><dd>{words.number(reading.month.strays.size)}</dd></div>
   </dl>
   <SkippedLines skipped={reading.skipped}/>
-  <p class="replacing" class.danger={@dropped > 0}>
+  <p class="replacing" class.danger={not @lost.is_empty()}>
     "It replaces {work.file_name}."
     if not @kept.is_empty() {
       " You keep {words.count(@kept.size, "decision")} about tickets that are in both."
     }
-    if @dropped > 0 {
-      " You lose {words.count(@dropped, "decision")}, so download any corrections that you need first."
+    if not @lost.is_empty() {
+      " You lose {words.count(@lost.size, "decision")}, so download any corrections that you need first."
     }
   </p>
+  if not @lost.is_empty() {
+    <details class="lost" open={@lost.size <= 5}>
+      <summary>"What you lose"</summary>
+      <ul>
+        for index, decision in @lost key index row_height 22 {
+          <li>{explain.decision(decision)}</li>
+        }
+      </ul>
+    </details>
+  }
   <footer class="row">
     <button class="end" on.click={close()}>"Cancel"</button>
     <button class="primary" autofocus on.click={load()}>

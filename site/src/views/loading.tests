@@ -47,6 +47,7 @@ test "loading a month again keeps the decisions that still fit, and can be undon
     css(".replacing"),
     "You keep 1 decision about tickets that are in both. You lose 1 decision,",
   )
+  expect tab.texts(css(".lost li")) == ["Paired ticket 6 with exit 7"]
   tab.click("Load 7 tickets")
   expect queued(tab) == ["P-7", "Z-1"]
   tab.click("Undo")
