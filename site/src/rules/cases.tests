@@ -158,6 +158,21 @@ test "loads that all step up are doubted, unless the truck has weighed out since
   expect queue(book_of(tickets + [visit(11, loaded: 43_000, exit: 30_000)])).is_empty()
 }
 
+test "a step in the loads isn't held against a figure that has since been mended" {
+  book = book_of(
+    List.filled_by(
+      29,
+      i => visit(
+        i + 1,
+        loaded: if i < 10 { 40_000 } else { 43_000 },
+        stored: if i < 26 { 30_000 } else { 33_000 },
+      ),
+    )
+  )
+  expect open_cases(book).filter_map(case => case.proposal(book.history("T-10")))
+    == [weight_from(11, 26, 33_000)]
+}
+
 test "an impossible load stays apart from the container case around it" {
   var book = book_of([visit(1, exit: 27_000), visit(2), visit(3, loaded: 29_000), visit(4)])
   expect queue(book) == ["container 2,4", "impossible 3"]
