@@ -2,9 +2,9 @@
 import ./cases { open_cases }
 import ./corrections { preview }
 import ./drafts { Draft }
-import ./fixtures { at, book_of, march, stray, visit }
+import ./fixtures { at, book_of, march, stray, visit, weight_from }
 import ./histories { made_up_book }
-import ./tickets { StrayExit, Ticket }
+import ./tickets { Pounds, StrayExit, Ticket }
 
 type Mud = Int where 0 <= it <= 600
 type UsualLoad = Int where 10_000 <= it < 11_500
@@ -92,4 +92,29 @@ test "an exit under a ticket's number is proposed for it alone, whatever its wei
   queue = open_cases(book_of([visit(1), other], strays: [exit]))
   expect queue.map(case => case.ticket().number) == ["1"]
   expect queue[0].doubt is :stray_fits(best) and best.exit == exit
+}
+
+test "an estimate from steady loads is the truck's true weight, though some figures were mended" {
+  swapped: Pounds = each(26_000, 28_000, 32_000, 34_000)
+  (swapped_on, mended_on, is_by_clerk) = (each(6..=12), each(26..=31), each(false, true))
+  tickets = List.filled_by(
+    30,
+    i => visit(
+      i + 1,
+      loaded: 10_000 + (if i + 1 >= swapped_on { swapped } else { 30_000 }),
+      stored: if i + 1 >= mended_on and not is_by_clerk { swapped } else { 30_000 },
+    ),
+  )
+
+  var book = book_of(tickets)
+  if is_by_clerk {
+    expect book.decide(:date_weight(weight_from(mended_on, none, swapped)))
+  }
+
+  queue = open_cases(book)
+  if (swapped - 30_000).abs() > 2000 and swapped_on >= 10 { expect queue.size > 0 }
+  for case in queue {
+    expect case.likely_weight() == swapped
+    expect case.ticket().date.day == swapped_on and case.last_ticket().date.day == mended_on - 1
+  }
 }
