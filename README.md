@@ -75,11 +75,11 @@ The printed layout has only been looked at on a screen.
 | Changed container | The ticket is between two exits that agree, and used a stored figure over 600 lb from the weight that they show. It opens on New empty weight. |
 | | It's before the truck's first exit, and used a stored figure over 600 lb from that exit. Tickets from earlier days are a separate case, which opens on Accept. |
 | | It used a figure over 600 lb from the truck's exits of that time, and a ticket with one of those exits has the same figure. One that has no figure counts against any stored figure. |
-| | Its loads step up or down by 1,500 lb or more, well beyond their scatter, with five loads on each side and no exit since. The proposed weight is then an estimate. |
+| | Its loads step up or down by 1,500 lb or more, well beyond their scatter, with five loads on each side and no exit since. The later loads that used this ticket's figure, or one within 600 lb, are that far off too. The proposed weight is then an estimate. |
 | Missing exit | A stray exit seems to fit, or the ticket has no empty weight at all, or the truck weighed out on at least three visits in four. |
 | Impossible load | The load is zero or less, or over 80,000 lb, or at least twice the truck's usual load and far outside its spread. |
 
-These limits are judgments, and haven't been tuned on a real landfill's tickets. A doubt never changes a bill by itself.
+These limits are judgments, and haven't been tuned on a real landfill's tickets. A doubt never changes a bill by itself. Only one step is looked for in a truck's loads, so one that steps back again, as when the figure is mended, can go unnoticed.
 
 Paired exits count. Two exits agree if they're within 600 lb, and the weight that they show is the lighter one. The first two rows use only exits on the same hauler's tickets, whatever figure those tickets show. So a ticket whose stored figure is contradicted by agreeing exits on both sides, from its own truck and hauler, never shows as Sound.
 

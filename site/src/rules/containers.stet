@@ -142,15 +142,12 @@ fn weight_against(figure: Pounds, before: [Pounds], after: [Pounds]) -> Pounds? 
   none
 }
 
-// From the load at `start` on, loads are heavier by `pounds`, or lighter if that's negative.
-pub data Shift { start: Size, pounds: Int }
-
 // A truck that never weighs out gives itself away only by its loads, which all step up or down
-// together. This finds the clearest such step, if there's one that chance wouldn't explain.
-pub fn find_shift(loads: [Int]) -> Shift? {
+// together. This finds where the clearest such step starts, unless chance would explain it.
+pub fn find_shift(loads: [Int]) -> Size? {
   total = loads.sum(load => F64(load))
   squares = loads.sum(load => F64(load) * F64(load))
-  var best: Shift? = none
+  var best: Size? = none
   var best_significance = least_significance, total_before = 0.0
   for start in 1..loads.size {
     total_before += F64(loads[start - 1])
@@ -163,12 +160,18 @@ pub fn find_shift(loads: [Int]) -> Shift? {
     step = mean_after - mean_before
     significance = step.abs() / (variance / before + variance / after).sqrt()
     if step.abs() >= smallest_shift and significance > best_significance {
-      best = Shift { start, pounds: to_scale_step(step) }
+      best = start
       best_significance = significance
     }
   }
 
   best
+}
+
+// How far some of the loads after a shift are from those before it, if that's far enough to count.
+pub fn shift_between(before: [Int], after: [Int]) -> Int? {
+  step = F64(after.sum()) / F64(after.size) - F64(before.sum()) / F64(before.size)
+  if step.abs() >= smallest_shift { to_scale_step(step) } else { none }
 }
 
 pub fn to_scale_step(pounds: F64) -> Int {

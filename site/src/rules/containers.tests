@@ -34,10 +34,11 @@ test "a spell lasts until an exit disagrees with it" {
 
 const steady: List<Int> = [10_200, 9800, 10_000, 10_300, 9700]
 
-expect find_shift(steady + steady.map(load => load + 3000)) == Shift { start: 5, pounds: 3000 }
+expect find_shift(steady + steady.map(load => load + 3000)) == 5
+expect shift_between(steady, steady.map(load => load + 3000)) == 3000
 
-expect find_shift(steady + steady + steady.map(load => load - 2010))
-  == Shift { start: 10, pounds: -2020 }
+expect find_shift(steady + steady + steady.map(load => load - 2010)) == 10
+expect shift_between(steady + steady, steady.map(load => load - 2010)) == -2020
 
 test "a step that's small, brief or lost in the scatter isn't a shift" {
   expect find_shift(steady + steady.map(load => load + 1400)) is none

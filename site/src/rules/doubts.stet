@@ -1,8 +1,8 @@
 // Judges each ticket against its vehicle's history. This only raises doubts, and changes no bill.
-import ./bills { Load }
+import ./bills { Bill, Load }
 import ./book { Book }
-import ./containers { Spell, contradictions, find_shift, spells }
-import ./history { Visit, median }
+import ./containers { Spell, contradictions, find_shift, shift_between, spells }
+import ./history { Visit, agree, median }
 import ./matches { Match, matches_for }
 
 // A vehicle has no habits until it has made this many visits.
@@ -136,17 +136,29 @@ fn mark_stored(visits: [Visit], indexes: [Size], edit doubts: [Doubt?]) {
 }
 
 fn mark_shifted(visits: [Visit], edit doubts: [Doubt?]) {
-  var indexes = List<Size>(), loads = List<Int>()
+  var indexes = List<Size>(), billed = List<Bill>()
   for index, visit in visits {
     if doubts[index] is none and visit.bill is some(bill) {
       indexes.push(index)
-      loads.push(bill.weight)
+      billed.push(bill)
     }
   }
 
-  shift = find_shift(loads) else return
+  start = find_shift(loads_of(billed)) else return
 
   // An exit since the step is better evidence than the loads are, and has been heard already.
-  if visits[indexes[shift.start]..].any(visit => visit.measured is not none) { return }
-  for index in indexes[shift.start..] { doubts[index] = :loads_shifted(shift.pounds) }
+  if visits[indexes[start]..].any(visit => visit.measured is not none) { return }
+
+  // The figure may have been mended since, so each one answers only for its own loads.
+  (before, after) = (loads_of(billed[..start]), billed[start..])
+  var shifts = Map<Int, Int?>()
+  for at, bill in after {
+    figure = bill.empty.weight
+    shift = shifts.get(figure)
+      else shift_between(before, loads_of(after.filter(it => agree(it.empty.weight, figure))))
+    shifts[figure] = shift
+    if shift is some(pounds) { doubts[indexes[start + at]] = :loads_shifted(pounds) }
+  }
 }
+
+fn loads_of(billed: [Bill]) -> List<Int> { billed.map(bill => Int(bill.weight)) }

@@ -232,14 +232,18 @@ fn by_step(book: Book, rows: [Row], at: Size) -> Finding? {
     step = mean(after) - mean(before)
     variance = max((scatter(before) + scatter(after)) / F64(loads.size - 2), 1.0)
     errors = step.abs() / (variance / F64(before.size) + variance / F64(after.size)).sqrt()
-    if step.abs() >= 1500.0 and errors > 6.0 { steps.push((errors, clear[split], step)) }
+    if step.abs() >= 1500.0 and errors > 6.0 { steps.push((errors, clear[split], mean(before))) }
   }
 
-  (_, start, step) = try steps.first_where(it => steps.all(other => other.0 <= it.0))
+  (_, start, usual) = try steps.first_where(it => steps.all(other => other.0 <= it.0))
   if at < start or rows[start..].any(row => row.exit is not none) { return none }
+  figure = try rows[at].figure
+  alike = clear.filter(i => i >= start and not is_far(rows[i].figure else return false, figure))
+  off = mean(alike.filter_map(i => rows[i].load())) - usual
+  if off.abs() < 1500.0 { return none }
   Finding {
     reason: :step_in_loads,
-    weight: (try rows[at].figure) + 20 * try (step / 20.0).round().to_int(),
+    weight: figure + 20 * try (off / 20.0).round().to_int(),
   }
 }
 

@@ -112,7 +112,9 @@ test "an estimate from steady loads is the truck's true weight, though some figu
   }
 
   queue = open_cases(book)
-  if (swapped - 30_000).abs() > 2000 and swapped_on >= 10 { expect queue.size > 0 }
+
+  // The mended loads count as scatter, so more of them can hide the step.
+  if mended_on >= 29 { expect queue.size > 0 }
   for case in queue {
     expect case.likely_weight() == swapped
     expect case.ticket().date.day == swapped_on and case.last_ticket().date.day == mended_on - 1
