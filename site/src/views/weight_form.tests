@@ -91,3 +91,28 @@ test "the form starts over for whatever a decision leaves of its case" {
   tab.click("Reprice 1 ticket")
   expect tab.value("First day") == "2026-03-04" and tab.value("Last day, if any") == "2026-03-04"
 }
+
+test "a proposal that rests on another hauler's truck is warned of" {
+  tab = open_month(text: """
+    {march.lines()[0]}
+    1,2026-03-01,08:00,T-1,Birch,Trash,16000,12000,,50
+    2,2026-03-02,08:00,T-1,Acme,Trash,42000,,30000,50
+    """)
+  expect tab.texts(css(".outcome strong")) == ["Charge $450.00 more"]
+  expect tab.texts(css(".note.danger"))
+    == ["2 haulers have a vehicle of this name. Check that it's one truck."]
+  expect tab.has_text(css(".visits tbody tr:first-child"), "Birch")
+}
+
+test "a proposal that reaches a sound ticket from the same day is warned of" {
+  tab = open_month(text: """
+    {march.lines()[0]}
+    1,2026-03-01,08:00,T-1,Acme,Trash,42000,30000,30000,50
+    2,2026-03-02,07:00,T-1,Acme,Trash,42000,,30000,50
+    3,2026-03-02,09:00,T-1,Acme,Trash,42000,30000,30000,50
+    4,2026-03-02,12:00,T-1,Acme,Trash,42000,27000,30000,50
+    5,2026-03-02,15:00,T-1,Acme,Trash,42000,,30000,50
+    """)
+  expect tab.texts(css(".note.danger"))
+    == ["It reprices 1 ticket from outside this case, starting with ticket 2."]
+}
