@@ -116,3 +116,31 @@ test "a proposal that reaches a sound ticket from the same day is warned of" {
   expect tab.texts(css(".note.danger"))
     == ["It reprices 1 ticket from outside this case, starting with ticket 2."]
 }
+
+test "the form warns just when a name is shared, and when a ticket outside the case is corrected" {
+  set_time_limit(120s)
+  (when, stored) = each(
+    ("01,12:00", 33_000),
+    ("02,07:00", 30_000),
+    ("03,12:00", 33_200),
+    ("03,12:00", 33_000),
+    ("04,15:00", 28_000),
+    ("05,12:00", 28_000),
+  )
+  hauler = each("Acme", "Birch")
+  tab = open_month(text: """
+    {march.lines()[0]}
+    1,2026-03-01,08:00,T-1,Acme,Trash,42000,{stored},{stored},50
+    2,2026-03-02,09:00,T-1,Acme,Trash,42000,33000,30000,50
+    3,2026-03-02,12:00,T-1,Acme,Trash,42000,,30000,50
+    4,2026-03-04,12:00,T-1,Acme,Trash,42000,,30000,50
+    extra,2026-03-{when},T-1,{hauler},Trash,42000,,{stored},50
+    """)
+  expect tab.texts(css(".case small")) == ["Mar 2–4 · 2 tickets · Acme"]
+  warnings = tab.texts(css(".note.danger")).join(" ")
+  expect warnings.contains("one truck") == (hauler == "Birch")
+
+  tab.click(css("form .primary"))
+  tab.click("Corrections")
+  expect warnings.contains("ticket extra") == tab.texts(css(".lines .link")).has("extra")
+}
