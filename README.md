@@ -99,10 +99,10 @@ Those two rows have these exceptions, where only the other rows can queue a tick
 - An exit can be paired if it's lighter than the loaded truck and comes within four hours after it. Its vehicle needn't match, since a mistyped one is why most exits stray.
 - An exit under the number of a ticket from those four hours seems to fit that ticket and no other, unless it names another of the month's trucks. It still has to be paired.
 - A new empty weight includes its first and last days. Where two overlap, the later decision wins.
-- A proposed weight covers whole days, from its case's first ticket to its last, so it also reprices the vehicle's other unweighed tickets on those days. It has no last day if every later visit has an exit that agrees with it.
+- A proposed weight covers whole days, from its case's first ticket to its last, so it also reprices the vehicle's other unweighed tickets on those days. The form warns you of any that are outside the case. It has no last day if every later visit has an exit that agrees with it.
 - A new empty weight doesn't reach a ticket that had no stored figure. With no exit either, that load goes unbilled unless it's paired, or the file is loaded again with a figure for it.
 - A ticket is accepted at one weight, and is judged afresh if it's repriced.
-- Apart from the first two doubts above, a vehicle is known by its name alone. The page warns you before a new weight reprices more than one hauler.
+- Apart from the first two doubts above, a vehicle is known by its name alone. Where haulers share a name, the page shows whose each ticket is, and warns you before you date a new weight.
 - A line that can't be read, or that repeats a ticket's number, is left out and listed, and so is an exit under that ticket's number. A line that only repeats a ticket's own exit, under its number, is ignored.
 - A cell that opens with a stray quotation mark costs its own line, or else the file is refused. A quoted cell may have line breaks, unless it also has as many commas as a whole line.
 - The browser keeps one file of up to 4 MB, so a vehicle's history is what that file holds. Loading another keeps only the decisions whose tickets are unchanged in it, so a new empty weight doesn't carry into next month's file. A weight that's kept also reaches the tickets that the file adds to its dates. If it would reach one with another month, hauler or stored figure, it's lost instead. The page first lists the decisions that you'd lose. Losing one is like taking it back, so an older weight that it overrode applies again.

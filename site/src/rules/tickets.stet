@@ -33,6 +33,8 @@ pub data StrayExit {
   weight: Pounds,
 }
 
+pub fn count_haulers(tickets: [Ticket]) -> Size { Set.of(tickets.map(it => it.hauler)).size }
+
 // These are on the scale house's own clock, and are only ever compared with each other.
 pub fn Ticket.moment(self) -> Moment { @date.at(@time) }
 pub fn StrayExit.moment(self) -> Moment { @date.at(@time) }

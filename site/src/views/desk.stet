@@ -117,7 +117,7 @@ view Review(ticket: Ticket, case: Case?) {
               chosen={@chosen}
               on.choose={@exit_number = value}
             />
-            :reweigh => <WeightForm draft={edit @draft} changes={@changes} visits={@visits}/>
+            :reweigh => <WeightForm draft={edit @draft} changes={@changes} visits={@visits} case={case}/>
           }
         </tabs.Panel>
       </section>

@@ -5,7 +5,7 @@ import extra/data_table { Column, DataTable, column }
 import ../place
 import ../rules/bills { charge_of }
 import ../rules/corrections { Correction }
-import ../rules/tickets { Ticket, Usd }
+import ../rules/tickets { Ticket, Usd, count_haulers }
 import ../standing { standing_of }
 import ../words
 import ../work
@@ -48,12 +48,12 @@ fn row_for(ticket: Ticket, change: Usd? = none) -> TicketRow {
   }
 }
 
-fn columns(is_whole_month: Bool) -> List<Column> {
+fn columns(shows_vehicle: Bool = true, shows_hauler: Bool = true) -> List<Column> {
   [
     column("number", "Ticket"),
     column("date", "In", cell_class: "card-top", also_shows: ["time"]),
-    column("vehicle", "Vehicle", hidden: not is_whole_month),
-    column("hauler", "Hauler", filter: true, hidden: not is_whole_month),
+    column("vehicle", "Vehicle", hidden: not shows_vehicle),
+    column("hauler", "Hauler", filter: true, hidden: not shows_hauler),
     column("source", "Empty weight from", filter: true),
     column("loaded", "Loaded"),
     column("empty", "Empty"),
@@ -72,8 +72,9 @@ pub view Visits(tickets: List<Ticket>, number: Text, changes: List<Correction>) 
 
   live amounts = Map.of(changes, change => (change.ticket.number, change.amount()))
   live rows = tickets.map(ticket => row_for(ticket, change: @amounts.get(ticket.number)))
+  live shown = columns(shows_vehicle: false, shows_hauler: count_haulers(tickets) > 1)
   live table =
-    data_table.table(@rows, row => row.number, columns(false), @paging, on.query: @paging = value)
+    data_table.table(@rows, row => row.number, @shown, @paging, on.query: @paging = value)
 
   <section class="visits">
     <data_table.Table table={@table} label="This vehicle's tickets" cell={TicketCell}/>
@@ -84,7 +85,7 @@ pub view Visits(tickets: List<Ticket>, number: Text, changes: List<Correction>) 
 pub view AllTickets() {
   live rows = work.records.tickets.map(ticket => row_for(ticket))
   live table =
-    data_table.table(@rows, row => row.number, columns(true), @query, on.query: @query = value)
+    data_table.table(@rows, row => row.number, columns(), @query, on.query: @query = value)
 
   <div class="screen">
     <hgroup>

@@ -1,13 +1,20 @@
 // The form for dating a new empty weight, which shows what that would do before it's done.
 import ../place
+import ../rules/cases { Case }
 import ../rules/corrections { Correction, total }
 import ../rules/drafts { Draft }
 import ../rules/history { Visit }
+import ../rules/tickets { count_haulers }
 import ../words
 import ./verdicts { Outcome }
 
 // `changes` are the ones that the draft would make.
-pub view WeightForm(edit draft: Draft, changes: List<Correction>, visits: List<Visit>) {
+pub view WeightForm(
+  edit draft: Draft,
+  changes: List<Correction>,
+  visits: List<Visit>,
+  case: Case?,
+) {
   <form on.submit={if @draft.finished() is some(dated) { place.decide(:date_weight(dated)) }}>
     <label>
       "Empty weight in pounds"
@@ -20,6 +27,7 @@ pub view WeightForm(edit draft: Draft, changes: List<Correction>, visits: List<V
     if @draft.problem() is some(problem) { <p class="note" role="status">{problem}</p> }
     if @draft.finished() is some(dated) {
       <Effects changes={changes} covered={visits.filter(visit => dated.covers(visit.ticket))}/>
+      <Overreach changes={changes} visits={visits} case={case}/>
     }
     <button class="primary" disabled={changes.is_empty()}>
       if changes.is_empty() { "Reprice" } else { "Reprice {words.count(changes.size, "ticket")}" }
@@ -32,7 +40,6 @@ pub view WeightForm(edit draft: Draft, changes: List<Correction>, visits: List<V
 view Effects(changes: List<Correction>, covered: List<Visit>) {
   live measured = covered.count(visit => visit.measured is not none)
   live unbilled = covered.count(visit => visit.bill is none)
-  live haulers = Set.of(changes.map(change => change.ticket.hauler)).size
   live emptied = changes.count(change => (change.after?.weight else 0) <= 0)
 
   if changes.is_empty() {
@@ -45,17 +52,35 @@ view Effects(changes: List<Correction>, covered: List<Visit>) {
   if @emptied > 0 {
     <p class="note danger">"That leaves no load on {words.count(@emptied, "ticket")}."</p>
   }
-  if @haulers > 1 {
-    <p class="note danger">
-      "These tickets belong to {@haulers} haulers. Check that it's one truck."
-    </p>
-  }
   if @measured > 0 {
     <p class="note">"It leaves alone {words.count(@measured, "ticket")} with a measured exit."</p>
   }
   if @unbilled > 0 {
     <p class="note">
       "It can't reach {words.count(@unbilled, "ticket")} that had no stored figure."
+    </p>
+  }
+}
+
+// A weight goes by a vehicle's name and by whole days, so it can take in more than the clerk means.
+view Overreach(changes: List<Correction>, visits: List<Visit>, case: Case?) {
+  live repriced_haulers = count_haulers(changes.map(change => change.ticket))
+  live haulers = count_haulers(visits.map(visit => visit.ticket))
+  live in_case = Set.of((case?.visits else []).map(visit => visit.ticket.number))
+  live outside = changes.filter(change => not @in_case.has(change.ticket.number))
+
+  if @repriced_haulers > 1 {
+    <p class="note danger">
+      "These tickets belong to {@repriced_haulers} haulers. Check that it's one truck."
+    </p>
+  } else if @haulers > 1 {
+    <p class="note danger">
+      "{@haulers} haulers have a vehicle of this name. Check that it's one truck."
+    </p>
+  }
+  if case is not none and @outside.first() is some(first) {
+    <p class="note danger">
+      "It reprices {words.count(@outside.size, "ticket")} from outside this case, starting with ticket {first.ticket.number}."
     </p>
   }
 }

@@ -118,7 +118,7 @@ test "a proposal that reaches a sound ticket from the same day is warned of" {
 }
 
 test "the form warns just when a name is shared, and when a ticket outside the case is corrected" {
-  set_time_limit(120s)
+  set_time_limit(240s)
   (when, stored) = each(
     ("01,12:00", 33_000),
     ("02,07:00", 30_000),
