@@ -1,5 +1,5 @@
 // Gathers the doubts into the clerk's queue.
-import ./bills { charge_of, price }
+import ./bills { Empty, charge_of, price }
 import ./book { Book }
 import ./doubts { Doubt, judge }
 import ./history { Visit, agree }
@@ -23,23 +23,20 @@ pub fn open_cases(book: Book) -> List<Case> {
 
 fn vehicle_cases(book: Book, vehicle: Str) -> List<Case> {
   visits = book.history(vehicle)
-  var found = List<Case>()
+  var found = List<Case>(), container_cases = Map<(Doubt, Empty?), Size>()
   for index, verdict in judge(book, visits) {
     doubt = verdict else continue
     visit = visits[index]
     if book.is_accepted(visit.ticket) { continue }
-    if found.find_where(case => case.takes_in(doubt, visit)) is some(at) {
+    if container_cases.get((doubt, visit.on_file)) is some(at) {
       found[at].visits.push(visit)
     } else {
+      if doubt.kind == :container { container_cases[(doubt, visit.on_file)] = found.size }
       found.push(Case { doubt, visits: [visit] })
     }
   }
 
   found
-}
-
-fn Case.takes_in(self, doubt: Doubt, visit: Visit) -> Bool {
-  doubt.kind == :container and @doubt == doubt and @visits[0].on_file == visit.on_file
 }
 
 // The empty weight that the evidence points to, if it points to one.

@@ -1,7 +1,7 @@
 // Looks for signs that a truck's empty weight has changed, as it does with a new container.
 import time
 import ./bills { Empty }
-import ./history { Visit, agree, median }
+import ./history { Visit, agree }
 import ./tickets { Pounds }
 
 const fewest_loads_each_side = 5
@@ -32,8 +32,9 @@ pub fn spells(visits: [Visit]) -> List<Spell> {
   for index, visit in visits {
     weight = visit.measured else continue
     if edit found.last() is some(spell) and agree(weight, spell.weight) {
-      weights.push(weight)
-      spell.weight = median(weights) else panic("a weight was just added")
+      // These are kept in order, so that the median needs no sort.
+      weights.insert(weights.partition_point(it => it <= weight), weight)
+      spell.weight = weights[(weights.size - 1) / 2]
       spell.exits = weights.size
     } else {
       if edit found.last() is some(previous) { previous.end = index }
@@ -54,12 +55,18 @@ pub fn spells(visits: [Visit]) -> List<Spell> {
   found
 }
 
-// Whether the spell's exits contradict the figure that one of its visits was billed with.
-pub fn Spell.contradicts(self, visits: [Visit], index: Size) -> Bool {
-  if not (@start <= index < @end) or visits[index].measured is not none { return false }
-  figure = visits[index].on_file else return false
-  not agree(@weight, figure.weight)
-    and visits[@start..@end].any(visit => tests_figure(visit, figure))
+// The indexes of the spell's visits that were billed with a figure which its exits contradict.
+pub fn Spell.contradicted(self, visits: [Visit]) -> List<Size> {
+  var found = List<Size>(), tested = Map<Empty, Bool>()
+  for index in @start..@end {
+    figure = visits[index].on_file else continue
+    if visits[index].measured is not none or agree(@weight, figure.weight) { continue }
+    is_tested = tested.get(figure) else visits[@start..@end].any(it => tests_figure(it, figure))
+    tested[figure] = is_tested
+    if is_tested { found.push(index) }
+  }
+
+  found
 }
 
 // By itself, an exit says nothing about a figure that was only on file at some other time.

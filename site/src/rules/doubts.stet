@@ -3,7 +3,7 @@ import ./bills { Bill, Load }
 import ./book { Book }
 import ./containers { Spell, contradictions, find_shift, shift_between, spells }
 import ./history { Visit, agree, median }
-import ./matches { Match, matches_for }
+import ./matches { Match, Sightings, matches_for }
 
 // A vehicle has no habits until it has made this many visits.
 const fewest_visits = 4
@@ -36,6 +36,7 @@ pub fn judge(book: Book, visits: [Visit]) -> List<Doubt?> {
     usual_load: usual_load(visits),
     far_out: far_out(visits),
     exits: visits.count(it => it.measured is not none),
+    sightings: Sightings(visits),
   }
 
   var doubts = visits.map(visit => ticket_doubt(book, visit, visits, habits))
@@ -47,7 +48,7 @@ pub fn judge(book: Book, visits: [Visit]) -> List<Doubt?> {
   doubts
 }
 
-type Habits { usual_load: Int?, far_out: Int, exits: Size }
+type Habits { usual_load: Int?, far_out: Int, exits: Size, sightings: Sightings }
 
 fn real_loads(visits: [Visit]) -> List<Load> {
   visits.filter_map(visit => visit.bill?.weight).filter(load => load > 0)
@@ -72,7 +73,7 @@ fn ticket_doubt(book: Book, visit: Visit, visits: [Visit], habits: Habits) -> Do
   // A ticket that can't be billed, or is billed for nothing, never passes as sound.
   claim if (visit.bill?.weight else 0) <= 0 { result is not none }
 
-  if matches_for(book, visit.ticket, visits).first() is some(best) and best.is_likely() {
+  if matches_for(book, visit.ticket, habits.sightings).first() is some(best) and best.is_likely() {
     return :stray_fits(best)
   }
 
@@ -94,10 +95,8 @@ fn ticket_doubt(book: Book, visit: Visit, visits: [Visit], habits: Habits) -> Do
 
 fn mark_contradicted(visits: [Visit], edit doubts: [Doubt?]) {
   for spell in spells(visits) {
-    for index in spell.start..spell.end {
-      if doubts[index] is none and spell.contradicts(visits, index) {
-        doubts[index] = spell_doubt(spell, visits[index])
-      }
+    for index in spell.contradicted(visits) {
+      if doubts[index] is none { doubts[index] = spell_doubt(spell, visits[index]) }
     }
   }
 }

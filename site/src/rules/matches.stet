@@ -40,8 +40,22 @@ pub fn Match.is_likely(self) -> Bool {
   }
 }
 
-// Returns the best first. `visits` is the history of the ticket's vehicle.
-pub fn matches_for(book: Book, ticket: Ticket, visits: [Visit]) -> List<Match> {
+// What exits are ranked by: when a vehicle came in, in order, and each empty weight that it had.
+pub type Sightings { entries: List<Moment>, empties: List<Pounds> }
+
+pub fn Sightings.new(visits: [Visit]) -> Sightings {
+  Sightings {
+    entries: visits.map(it => it.ticket.moment()),
+    empties: Set.of(visits.filter_map(it => it.bill?.empty.weight)).keys(),
+  }
+}
+
+fn Sightings.entry_after(self, moment: Moment) -> Moment? {
+  @entries.get(@entries.partition_point(it => it <= moment))
+}
+
+// Returns the best first. `sightings` are those of the ticket's vehicle.
+pub fn matches_for(book: Book, ticket: Ticket, sightings: Sightings) -> List<Match> {
   // The clerk is offered every stray exit that she could pair, and nothing else.
   claim every offer in result {
     book.month.strays.has(offer.exit) and book.ledger.can_pair(ticket, offer.exit)
@@ -54,6 +68,7 @@ pub fn matches_for(book: Book, ticket: Ticket, visits: [Visit]) -> List<Match> {
   }
 
   var found = List<Match>()
+  if ticket.exit is not none { return found }
   entered = ticket.moment()
   first = book.month.strays.partition_point(exit => exit.moment() < entered)
   for exit in book.month.strays[first..] {
@@ -64,10 +79,8 @@ pub fn matches_for(book: Book, ticket: Ticket, visits: [Visit]) -> List<Match> {
       exit,
       stay,
       likeness: likeness(exit, ticket, book.month.value),
-      known_weight: visits
-        .filter_map(it => it.bill?.empty.weight)
-        .min_by(it => (it - exit.weight).abs()),
-      has_returned: visits.any(it => entered < it.ticket.moment() <= exit.moment()),
+      known_weight: sightings.empties.min_by(it => (it - exit.weight).abs()),
+      has_returned: sightings.entry_after(entered) is some(next) and next <= exit.moment(),
     })
   }
 

@@ -5,7 +5,7 @@ expect is_one_slip(each("T-102", "T120", "T-1200", "T-12", "T-130", "R-120", "T-
 expect not is_one_slip(each("T-120", "T-201", "T-1", "R-121", ""), "T-120")
 
 fn ranked(book: Book) -> List<Text> {
-  matches_for(book, visit(1), book.history("T-10"))
+  matches_for(book, visit(1), Sightings(book.history("T-10")))
     .map(it => "{it.exit.number} {it.likeness.name} {it.is_likely()}")
 }
 

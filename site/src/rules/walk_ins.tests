@@ -1,5 +1,5 @@
 // A scale house may enter all of its walk-in customers under one name, such as CASH. That history
-// is judged again after every decision, so this test runs out of time if the work grows as its
+// is judged again after every decision, so these tests run out of time if the work grows as its
 // square.
 import random
 import ./cases { open_cases }
@@ -35,4 +35,15 @@ test "the largest month is judged in time though it's all one vehicle's" {
   }
 
   expect open_cases(book_of(tickets, strays: strays)).size == strays.size
+}
+
+test "it's judged in time though every other ticket has a wrong figure" {
+  set_time_limit(30s)
+  tickets = List.filled_by(visits, index => if index % 2 == 0 {
+    Ticket { ..walk_in(index), stored: 33_000 }
+  } else {
+    Ticket { ..walk_in(index), exit: 30_000 }
+  })
+
+  expect open_cases(book_of(tickets)).sum(case => case.visits.size) == visits / 2
 }

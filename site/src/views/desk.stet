@@ -6,7 +6,7 @@ import ../rules/cases { Case }
 import ../rules/corrections { preview }
 import ../rules/drafts { Draft }
 import ../rules/ledger { DatedWeight }
-import ../rules/matches { Match, matches_for }
+import ../rules/matches { Match, Sightings, matches_for }
 import ../rules/tickets { Ticket }
 import ../words
 import ../work
@@ -64,7 +64,7 @@ fn likely_verdict(case: Case?) -> Verdict {
 view Review(ticket: Ticket, case: Case?) {
   live visits = work.current.history(ticket.vehicle)
   live tickets = @visits.map(visit => visit.ticket)
-  live offered = matches_for(work.current, ticket, @visits)
+  live offered = matches_for(work.current, ticket, Sightings(@visits))
   var verdict = likely_verdict(case)
   var exit_number: Text? = none
   var draft = Draft(ticket, case, @visits)

@@ -34,11 +34,13 @@ pub fn Drag.follow(self, frame: Frame, pointer: PointerEvent) -> DatedWeight {
 
 // Shades the draft's days, and marks the part of each bar that it would add or take away.
 pub view Shading(frame: Frame, slots: List<Slot>, dated: DatedWeight, changes: List<Correction>) {
+  live by_number = Map.of(changes, change => (change.ticket.number, change))
+
   (left, right) = frame.span(dated.from, dated.through)
 
   <rect class="days" x="{left}%" width="{right - left}%" height="100%"/>
   for slot in slots key slot.visit.ticket.number {
-    change = changes.first_where(it => it.ticket.number == slot.visit.ticket.number) else continue
+    change = @by_number.get(slot.visit.ticket.number) else continue
     earlier = change.before else continue
     <Bar
       class={if change.pounds() > 0 { "added" } else { "removed" }}
