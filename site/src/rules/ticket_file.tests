@@ -114,6 +114,13 @@ test "a quoted cell may have a line break" {
   expect reading.month.tickets == [visit(1)] and reading.skipped.is_empty()
 }
 
+test "a quoted cell with a line break may have any number of commas" {
+  (number, material) = each(("\n,,,,,,,,,", "Trash"), ("1", "Mixed:\n{"wood, ".repeat(20)}tile"))
+  reading =
+    read_tickets("{header}\n\"{number}\",2026-03-01,09:00,T-10,Acme,\"{material}\",40000,,30000,50")
+  expect reading.month.tickets.size == 1 and reading.skipped.is_empty()
+}
+
 table Material | typed: Str        | meant: Str? {
   plain        | "Trash"           | "Trash"
   inches       | `Pipe 6"`         | `Pipe 6"`
