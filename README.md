@@ -104,7 +104,7 @@ Those two rows have these exceptions, where only the other rows can queue a tick
 - A ticket is accepted at one weight, and is judged afresh if it's repriced.
 - Apart from the first two doubts above, a vehicle is known by its name alone. Where haulers share a name, the page shows whose each ticket is, and warns you before you date a new weight.
 - A line that can't be read, or that repeats a ticket's number, is left out and listed, and so is an exit under that ticket's number. A line that only repeats a ticket's own exit, under its number, is ignored.
-- A cell that opens with a stray quotation mark costs its own line, or else the file is refused. A quoted cell may have line breaks, unless it also has as many commas as a whole line.
+- A cell that opens with a stray quotation mark costs its own line, or else the file is refused. A quoted cell may have line breaks, unless they divide its row into lines that each look like a whole ticket.
 - The browser keeps one file of up to 4 MB, so a vehicle's history is what that file holds. Loading another keeps only the decisions whose tickets are unchanged in it, so a new empty weight doesn't carry into next month's file. A weight that's kept also reaches the tickets that the file adds to its dates. If it would reach one with another month, hauler or stored figure, it's lost instead. The page first lists the decisions that you'd lose. Losing one is like taking it back, so an older weight that it overrode applies again.
 
 ## The code

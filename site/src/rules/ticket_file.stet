@@ -85,8 +85,11 @@ fn lines_of(text: Str) -> List<Line> {
   var reader = csv.reader(repaired, separator), lines = List<Line>()
   while reader.next() {
     width = lines.first()?.cells.size else reader.row.size
-    if reader.row.any(cell => runs_on(cell, separator, width)) {
-      lines.append(taken_apart(reader.row, separator, reader.line))
+    parts = broken_lines(reader.row, separator)
+
+    // A stray quote takes everything up to the next quote into its cell, even whole rows.
+    if parts.count(part => looks_like_row(part, separator, width)) > 1 {
+      for index, part in parts { lines.push(read_alone(part, separator, reader.line + index)) }
     } else {
       lines.push(Line { number: reader.line, cells: reader.row })
     }
@@ -101,30 +104,31 @@ fn with_line_feeds(text: Str) -> Text {
   if first_line.trim().has('\r') { text.replace("\r", "\n") } else { text }
 }
 
-// A stray quote takes everything up to the next quote into its cell. Unlike a note that has a line
-// break, such a cell holds a whole row's worth of separators.
-fn runs_on(cell: Str, separator: csv.Separator, width: Int) -> Bool {
-  cell.has('\n') and cell.split(separator).list().size >= width
-}
-
-// Reads each line of a row that ran on by itself.
-fn taken_apart(row: [Text], separator: csv.Separator, first_number: Int) -> List<Line> {
-  var out = csv.Writer.for_programs(separator, line_ending: :lf), lines = List<Line>()
+// A row's lines as they were written, or nothing if it has only one.
+fn broken_lines(row: [Text], separator: csv.Separator) -> List<Text> {
+  if not row.any(cell => cell.has('\n')) { return [] }
+  var out = csv.Writer.for_programs(separator, line_ending: :lf)
   out.write_row(row)
   written = out.take_text()
-  (text, _) = written.cut_last('\n')
-  for part in text.split('\n') {
-    number = first_number + lines.size
-    rows = csv.rows(csv.repair("{part}\n", separator, bare_quotes), separator) catch _ {
-      pieces = part.split(separator).list().map(piece => Text(piece))
-      lines.push(Line { number, cells: pieces, has_stray_quote: true })
-      continue
-    }
+  written.lines().map(line => Text(line))
+}
 
-    lines.push(Line { number, cells: rows.first() else [] })
+// Unlike a line of a note, a row has all of its cells, with a date or a time among them.
+fn looks_like_row(text: Str, separator: csv.Separator, width: Int) -> Bool {
+  pieces = text.split(separator).list()
+  pieces.size >= width
+    and pieces.any(
+      it => cells.date(it.trim()) is not none or cells.time_of_day(it.trim()) is not none
+    )
+}
+
+fn read_alone(text: Str, separator: csv.Separator, number: Int) -> Line {
+  rows = csv.rows(csv.repair(text, separator, bare_quotes), separator) catch _ {
+    pieces = text.split(separator).list().map(piece => Text(piece))
+    return Line { number, cells: pieces, has_stray_quote: true }
   }
 
-  lines
+  Line { number, cells: rows.flatten() }
 }
 
 // "ACME" and "Acme" are one hauler, which keeps the spelling that comes first.
