@@ -121,6 +121,15 @@ test "a quoted cell with a line break may have any number of commas" {
   expect reading.month.tickets.size == 1 and reading.skipped.is_empty()
 }
 
+test "the headings decide the separator, whatever the cells hold" {
+  (separator, other) = (each(",", ";", "\t", "|"), each(",", ";", "\t", "|"))
+  material = "a{other}\n{other}\n{other}b"
+  headings = header.replace("ticket", each("ticket", "\"Ticket\nnumber\""))
+  text = "{headings}\n1,2026-03-01,09:00,T-10,Acme,\"?\",40000,,30000,50"
+  reading = read_tickets(text.replace(",", separator).replace("?", material))
+  expect reading.month.tickets == [Ticket { ..visit(1), material }]
+}
+
 table Material | typed: Str        | meant: Str? {
   plain        | "Trash"           | "Trash"
   inches       | `Pipe 6"`         | `Pipe 6"`
