@@ -80,8 +80,9 @@ fn is_orphan(exit: StrayExit, left_out: Set<Text>, tickets: Map<Text, Ticket>) -
 const bare_quotes = csv.Leniency { quotes: :allow_bare }
 
 fn lines_of(text: Str) -> List<Line> {
-  separator = csv.guess_separator(text)
-  repaired = csv.repair(with_line_feeds(text), separator, bare_quotes)
+  file = with_line_feeds(text)
+  separator = csv.guess_separator(first_row(file))
+  repaired = csv.repair(file, separator, bare_quotes)
   var reader = csv.reader(repaired, separator), lines = List<Line>()
   while reader.next() {
     width = lines.first()?.cells.size else reader.row.size
@@ -96,6 +97,18 @@ fn lines_of(text: Str) -> List<Line> {
   }
 
   lines
+}
+
+// A quoted heading may have a line break.
+fn first_row(text: Str) -> Text {
+  var row = "", is_quoted = false
+  for character in text.trim().chars {
+    if character == '"' { is_quoted = not is_quoted }
+    if character == '\n' and not is_quoted { break }
+    row.push_char(character)
+  }
+
+  row
 }
 
 // An old Mac ends its lines in a lone CR, which the reader wouldn't count after a stray quote.
