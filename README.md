@@ -9,6 +9,17 @@ It's written in Stet, whose pages are experimental. It has only been tried in Ch
     stet test --scripts   # runs the tests, and needs Chromium and Python
     stet release          # writes the site to site/dist
 
+## Open questions for the owner
+
+The brief doesn't settle these, and each can leave a bill wrong.
+
+1. **Does the scale house ever repeat a weighing under another number?** The page takes that for a second exit, and may propose it for another truck. A ticket doesn't say when it left, so nothing tells the two apart. The page could warn of a stray that weighs exactly what a nearby exit does.
+2. **Should a new empty weight start and end at a ticket?** It covers whole days. So when a container is swapped at noon, either the morning's unweighed loads or the afternoon's are billed wrongly. The page warns you, but can't split the day.
+3. **Are two haulers' vehicles of the same name two trucks?** Mostly the page takes them for one, with a warning. So one's exit can propose the other's weight, and a new weight reprices both. Going by name and hauler would stop that, but would split the history of a truck that hauls for several accounts.
+4. **Should new evidence reopen an accepted ticket?** Only repricing does. A load that you accepted with no empty weight stays unbilled, even after a re-export adds its exit.
+5. **Should a ticket show all of its doubts?** It shows one. A truck that usually weighs out opens on Accept as a missing exit, with no word that its exits also contradict the stored figure.
+6. **Should a re-export keep what it can of a decision?** One changed ticket loses the whole decision, and an older weight that it overrode applies again. You're shown what you'd lose. The page could keep it for the unchanged tickets.
+
 ## Using it
 
 The page opens on a made-up month. **Load tickets** takes your own CSV file, lists its columns, and offers the sample as a pattern.
@@ -45,7 +56,7 @@ These are proved for every input, of the code in site/src/rules.
 - The bills are worked out from every pairing and new empty weight among the decisions, and no others.
 - Replaying saved decisions keeps just those that fit the month, in their order. Replaying the ones that you made loses none and changes no bill.
 - Taking back a decision loses no other, and changes no bill but those of its own tickets.
-- Loading another file keeps a decision just when it's about some ticket, and all of its tickets and any exit that it paired are unchanged there. A new empty weight's tickets are all of that vehicle's during its dates. It's also lost if it would overrule a stored figure there that it didn't already overrule for that hauler and calendar month. Every decision that's kept fits the new file.
+- Loading another file keeps a decision just when it's about some ticket, and all of its tickets and any exit that it paired are unchanged there. A new empty weight's tickets are all of that vehicle's during its dates. It's also lost if it would cover a new combination of stored figure, hauler and calendar month, among tickets with no exit of their own. Every decision that's kept fits the new file.
 - So a kept weight bills a ticket only if the old file had one with the same truck, hauler, stored figure and month.
 
 ### Where the proofs stop
@@ -58,15 +69,16 @@ These are proved for every input, of the code in site/src/rules.
 
 ### What's only tested
 
-Besides those: which tickets are queued, the order of the offered exits and which seem to fit, the proposed weights and dates, undo, the downloads, and all that the page draws. The tests have cases worked out by hand, and they also:
+Besides those: which tickets are queued, the order of the offered exits and which seem to fit, the proposed weights and dates, the reason given for a correction, undo, the downloads, and all that the page draws. The tests have cases worked out by hand, and they also:
 
 - compare the whole queue with a plain model on 10,000 made-up months, including the tickets that stay out and each proposed weight and date.
 - generate trucks whose true weights are known. A sound one is never queued, and the proposal for a swapped container bills each load at its true weight.
 - look in generated histories for a contradicted figure that isn't queued.
 - compare generated runs of decisions with a plain model, and follow two tabs through one long run of deciding, taking back, loading, undoing and reloading.
-- run 60,000 tickets through the built site.
+- read files with every mix of good and stray quotes, and with a ticket's line spoiled in each cell.
+- run 60,000 tickets through the built site, and judge as many under one vehicle's name.
 
-The printed layout has only been looked at on a screen.
+Printing has no test, and has only been looked at in Chromium's PDFs.
 
 ## What's doubted
 
@@ -106,6 +118,14 @@ Those two rows have these exceptions, where only the other rows can queue a tick
 - A line that can't be read, or that repeats a ticket's number, is left out and listed, and so is an exit under that ticket's number. A line that only repeats a ticket's own exit, under its number, is ignored.
 - A cell that opens with a stray quotation mark costs its own line, or else the file is refused. A quoted cell may have line breaks, unless they divide its row into lines that each look like a whole ticket.
 - The browser keeps one file of up to 4 MB, so a vehicle's history is what that file holds. Loading another keeps only the decisions whose tickets are unchanged in it, so a new empty weight doesn't carry into next month's file. A weight that's kept also reaches the tickets that the file adds to its dates. If it would reach one with another month, hauler or stored figure, it's lost instead. The page first lists the decisions that you'd lose. Losing one is like taking it back, so an older weight that it overrode applies again.
+
+## Limits
+
+- A file near 4 MB with every cell in quotes may load and then be too large to save. The page says so.
+- A chart draws every visit. With 15,000 under one name, such as CASH, each of its cases takes 2 to 4 seconds to open.
+- Every chart spans the file's dates, so one ticket in the wrong year squeezes them all.
+- A printed statement stops at about 10,000 lines. Its total and its download are whole.
+- A hauler keeps the spelling that comes first in the file. If a re-export starts with ACME in place of Acme, all of that hauler's tickets count as changed.
 
 ## The code
 
