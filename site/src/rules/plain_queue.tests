@@ -241,10 +241,7 @@ fn by_step(book: Book, rows: [Row], at: Size) -> Finding? {
   alike = clear.filter(i => i >= start and not is_far(rows[i].figure else return false, figure))
   off = mean(alike.filter_map(i => rows[i].load())) - usual
   if off.abs() < 1500.0 { return none }
-  Finding {
-    reason: :step_in_loads,
-    weight: figure + 20 * try (off / 20.0).round().to_int(),
-  }
+  Finding { reason: :step_in_loads, weight: figure + 20 * try (off / 20.0).round().to_int() }
 }
 
 fn mean(loads: [Int]) -> F64 { F64(loads.sum()) / F64(loads.size) }

@@ -117,7 +117,12 @@ view Review(ticket: Ticket, case: Case?) {
               chosen={@chosen}
               on.choose={@exit_number = value}
             />
-            :reweigh => <WeightForm draft={edit @draft} changes={@changes} visits={@visits} case={case}/>
+            :reweigh => <WeightForm
+              draft={edit @draft}
+              changes={@changes}
+              visits={@visits}
+              case={case}
+            />
           }
         </tabs.Panel>
       </section>
