@@ -22,9 +22,40 @@ pub fn open_month(text: Str = march) -> BrowserTab {
   tab
 }
 
+// A visit by Acme's T-1 at 09:00, loaded at 42,000 lb, at $50 a ton. Unless it's given a day in
+// March, that's its number.
+pub fn line(
+  number: Int,
+  day: Int? = none,
+  at: Str = "09:00",
+  vehicle: Str = "T-1",
+  hauler: Str = "Acme",
+  loaded: Str = "42000",
+  exit: Str = "",
+  stored: Str = "30000",
+) -> Text {
+  date = "2026-03-{(day else number).zero_pad(2)}"
+  "{number},{date},{at},{vehicle},{hauler},Trash,{loaded},{exit},{stored},50"
+}
+
+pub fn file_of(lines: [Text]) -> Text { "{march.lines()[0]}\n{lines.join("\n")}" }
+pub fn open_lines(lines: [Text]) -> BrowserTab { open_month(text: file_of(lines)) }
+
 pub fn open_case(tab: BrowserTab, vehicle: Str) { tab.click(css(".case strong", text: vehicle)) }
 pub fn queued(tab: BrowserTab) -> List<Text> { tab.texts(css(".case strong")) }
 pub fn slip(tab: BrowserTab) -> List<Text> { tab.texts(css(".slip dd")) }
+
+pub fn entries(tab: BrowserTab) -> List<Text> { tab.texts(css(".case small")) }
+pub fn verdict(tab: BrowserTab) -> List<Text> { tab.texts(css("aside [aria-selected=true]")) }
+
+// Goes to Tickets, and reads each one's number, charge and status.
+pub fn charges(tab: BrowserTab) -> List<Text> {
+  tab.click("Tickets")
+  rows(tab, ".tickets").map(row => {
+    cells = row.split_text(" | ").list()
+    "{cells[0]} {cells[8]} {cells[9]}"
+  })
+}
 
 // Reads where a shape is on a chart, to the nearest percent.
 pub fn percents(tab: BrowserTab, selector: Str, attributes: [Str]) -> List<Int> {

@@ -1,18 +1,7 @@
 import test_tabs { BrowserTab, css }
-import ../pages { open_month, rows, slip }
+import ../pages { entries, line, open_lines, rows, slip, verdict }
 
 with test_tabs
-
-// A visit by Acme's T-1 at 09:00, loaded at 42,000 lb, at $50 a ton. Its number is its day in
-// March.
-fn line(day: Int, exit: Str = "", stored: Str = "30000") -> Text {
-  "{day},2026-03-0{day},09:00,T-1,Acme,Trash,42000,{exit},{stored},50"
-}
-
-fn open_lines(lines: [Text]) -> BrowserTab {
-  header = "ticket,date,time,vehicle,hauler,material,loaded_lb,exit_lb,stored_lb,rate"
-  open_month(text: "{header}\n{lines.join("\n")}")
-}
 
 fn open_between_exits(second: Text) -> BrowserTab {
   open_lines([line(1, exit: "30000"), second, line(3, exit: "30000"), line(4)])
@@ -21,9 +10,6 @@ fn open_between_exits(second: Text) -> BrowserTab {
 fn open_before(third: Text) -> BrowserTab {
   open_lines([line(1), line(2), third, line(4, stored: "33000")])
 }
-
-fn entries(tab: BrowserTab) -> List<Text> { tab.texts(css(".case small")) }
-fn verdict(tab: BrowserTab) -> List<Text> { tab.texts(css("aside [aria-selected=true]")) }
 
 test "a stored figure that the exits on both sides contradict is queued, to be repriced" {
   tab = open_between_exits(line(2, stored: "36000"))
