@@ -1,5 +1,5 @@
 import test_tabs { BrowserTab, css }
-import ../pages { entries, line, open_lines, rows, slip, verdict }
+import ../pages { charges, entries, line, open_lines, rows, slip, verdict }
 
 with test_tabs
 
@@ -76,4 +76,31 @@ test "a first exit that's paired puts the tickets before it in doubt, and repric
   expect entries(tab) == ["Mar 1–2 · 2 tickets · Acme"]
   tab.click("Corrections")
   expect tab.texts(css(".stats dd")) == ["$1,050.00", "$0.00", "$0.00", "$1,050.00"]
+}
+
+test "another hauler's truck of the same name has a history of its own" {
+  birch = line(1, hauler: "Birch", loaded: "20000", exit: "12000", stored: "")
+  tab = open_lines([birch, line(2), line(3)])
+  expect tab.is_visible("The queue is clear")
+  tab.click("Vehicles")
+  expect tab.texts(css(".vehicle > span")) == ["T-1", "Acme", "T-1", "Birch"]
+  expect tab.texts(css(".vehicle small")) == ["2 visits", "1 visit"]
+  expect tab.count(css(".vehicle:first-child .load")) == 2
+  tab.click(css(".vehicle:last-child"))
+  expect tab.texts(css(".visits .row-link")) == ["1"] and tab.count(css(".chart .load")) == 1
+}
+
+test "a proposal leaves another hauler's truck of the same name alone" {
+  tab = open_lines([
+    line(1, exit: "30000"),
+    line(2, stored: "36000"),
+    line(3, exit: "30000"),
+    line(4, day: 2, hauler: "Birch", loaded: "20000", stored: "12000"),
+  ])
+  expect entries(tab) == ["Mar 2 · Acme"]
+  expect tab.texts(css(".outcome strong")) == ["Charge $150.00 more"]
+  tab.click("Reprice 1 ticket")
+  expect tab.is_visible("The queue is clear")
+  expect charges(tab)
+    == ["1 $300.00 Sound", "2 $300.00 Repriced", "4 $200.00 Sound", "3 $300.00 Sound"]
 }
