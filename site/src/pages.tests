@@ -16,9 +16,11 @@ pub const march = """
   8,2026-03-10,12:00,Z-1,Acme,Trash,19000,,20000,50
   """
 
-pub fn open_month(text: Str = march) -> BrowserTab {
+// `decisions` are in the JSON that they're saved as.
+pub fn open_month(text: Str = march, decisions: [Str] = []) -> BrowserTab {
   tab = open_tab("/")
-  tab.store(:unsent, "scale-tickets", json.fill(`{"file_name": "march.csv", "file_text": ?}`, text))
+  file = `"file_name": "march.csv", "file_text": ` + json.encode(text)
+  tab.store(:unsent, "scale-tickets", "\{{file}, \"decisions\": [{decisions.join(",")}]}")
   tab
 }
 

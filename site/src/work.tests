@@ -1,7 +1,7 @@
 // The proofs stop at the lists of decisions. This checks that the page saves and shows those lists.
 import random
 import test_tabs { BrowserTab, css, open_tab }
-import ./pages { march, open_case, open_month, queued }
+import ./pages { charges, file_of, line, march, open_case, open_month, queued }
 
 with test_tabs
 
@@ -114,4 +114,13 @@ fn expect_shown(tab: BrowserTab, state: State) {
 
   tab.click(css(".screens [role=tab]:nth-child(1)"))
   expect queued(tab) == Job.all.filter(job => not state.done.has(job)).map(job => Text(job.vehicle))
+}
+
+test "a weight that was saved without a hauler still reaches every truck of its name" {
+  tab = open_month(
+    text: file_of([line(1), line(2), line(3, hauler: "Birch"), line(4, vehicle: "T-2")]),
+    decisions: [`{"date_weight":{"vehicle":"T-1","weight":33000,"from":"2026-03-02"}}`],
+  )
+  expect charges(tab)
+    == ["1 $300.00 Sound", "2 $225.00 Repriced", "3 $225.00 Repriced", "4 $300.00 Sound"]
 }

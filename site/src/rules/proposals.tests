@@ -120,3 +120,19 @@ test "an estimate from steady loads is the truck's true weight, though some figu
     expect case.ticket().date.day == swapped_on and case.last_ticket().date.day == mended_on - 1
   }
 }
+
+test "a hauler's cases and drafts are what they'd be if no other hauler had come" {
+  tickets = made_up_book(each(0..2000)).month.tickets
+  hauler = each("Acme", "Birch")
+  (book, alone) = (book_of(tickets), book_of(tickets.filter(it => it.hauler == hauler)))
+  queue = open_cases(book).filter(case => case.visits.any(it => it.ticket.hauler == hauler))
+  expect queue == open_cases(alone)
+
+  for ticket in alone.month.tickets {
+    case = queue.first_where(it => it.has(ticket.number))
+    draft = Draft(ticket, case, book.history(ticket.vehicle))
+    expect draft == Draft(ticket, case, alone.history(ticket.vehicle))
+    dated = draft.finished() else continue
+    expect preview(book.ledger, dated, tickets).all(line => line.ticket.hauler == hauler)
+  }
+}
