@@ -15,10 +15,9 @@ The brief doesn't settle these, and each can leave a bill wrong.
 
 1. **Does the scale house ever repeat a weighing under another number?** The page takes that for a second exit, and may propose it for another truck. A ticket doesn't say when it left, so nothing tells the two apart. The page could warn of a stray that weighs exactly what a nearby exit does.
 2. **Should a new empty weight start and end at a ticket?** It covers whole days. So when a container is swapped at noon, either the morning's unweighed loads or the afternoon's are billed wrongly. The page warns you, but can't split the day.
-3. **Are two haulers' vehicles of the same name two trucks?** Mostly the page takes them for one, with a warning. So one's exit can propose the other's weight, and a new weight reprices both. Going by name and hauler would stop that, but would split the history of a truck that hauls for several accounts.
-4. **Should new evidence reopen an accepted ticket?** Only repricing does. A load that you accepted with no empty weight stays unbilled, even after a re-export adds its exit.
-5. **Should a ticket show all of its doubts?** It shows one. A truck that usually weighs out opens on Accept as a missing exit, with no word that its exits also contradict the stored figure.
-6. **Should a re-export keep what it can of a decision?** One changed ticket loses the whole decision, and an older weight that it overrode applies again. You're shown what you'd lose. The page could keep it for the unchanged tickets.
+3. **Should new evidence reopen an accepted ticket?** Only repricing does. A load that you accepted with no empty weight stays unbilled, even after a re-export adds its exit.
+4. **Should a ticket show all of its doubts?** It shows one. A truck that usually weighs out opens on Accept as a missing exit, with no word that its exits also contradict the stored figure.
+5. **Should a re-export keep what it can of a decision?** One changed ticket loses the whole decision, and an older weight that it overrode applies again. You're shown what you'd lose. The page could keep it for the unchanged tickets.
 
 ## Using it
 
@@ -40,7 +39,7 @@ These are proved for every input, of the code in site/src/rules.
 
 - Billed weight equals the loaded weight minus the empty weight used. The charge is that weight at the ticket's rate, to the nearest cent, and is never negative.
 - A measured exit, the ticket's own or a paired one, beats a stored figure and a new empty weight. With no exit, the stored figure stands unless new empty weights cover the ticket, and then the newest does.
-- A new empty weight changes only that vehicle's tickets that relied on the stored figure during its dates, and it reaches all of those.
+- A new empty weight that you date changes only that hauler's truck's tickets that relied on the stored figure during its dates, and it reaches all of those.
 - Accepting a ticket changes no bill.
 - There's a correction for each ticket whose billed weight changed, and for no other. They add up to the change in the month's charges, and each is on its own hauler's statement and no other.
 
@@ -56,7 +55,7 @@ These are proved for every input, of the code in site/src/rules.
 - The bills are worked out from every pairing and new empty weight among the decisions, and no others.
 - Replaying saved decisions keeps just those that fit the month, in their order. Replaying the ones that you made loses none and changes no bill.
 - Taking back a decision loses no other, and changes no bill but those of its own tickets.
-- Loading another file keeps a decision just when it's about some ticket, and all of its tickets and any exit that it paired are unchanged there. A new empty weight's tickets are all of that vehicle's during its dates. It's also lost if it would cover a new combination of stored figure, hauler and calendar month, among tickets with no exit of their own. Every decision that's kept fits the new file.
+- Loading another file keeps a decision just when it's about some ticket, and all of its tickets and any exit that it paired are unchanged there. A new empty weight's tickets are all of that truck's during its dates. It's also lost if it would cover a new combination of stored figure, hauler and calendar month, among tickets with no exit of their own. Every decision that's kept fits the new file.
 - So a kept weight bills a ticket only if the old file had one with the same truck, hauler, stored figure and month.
 
 ### Where the proofs stop
@@ -73,6 +72,7 @@ Besides those: which tickets are queued, the order of the offered exits and whic
 
 - compare the whole queue with a plain model on 10,000 made-up months, including the tickets that stay out and each proposed weight and date.
 - generate trucks whose true weights are known. A sound one is never queued, and the proposal for a swapped container bills each load at its true weight.
+- take the other haulers out of generated months, which changes none of a hauler's cases or drafts.
 - look in generated histories for a contradicted figure that isn't queued.
 - compare generated runs of decisions with a plain model, and follow two tabs through one long run of deciding, taking back, loading, undoing and reloading.
 - read files with every mix of good and stray quotes, and with a ticket's line spoiled in each cell.
@@ -93,7 +93,7 @@ Printing has no test, and has only been looked at in Chromium's PDFs.
 
 These limits are judgments, and haven't been tuned on a real landfill's tickets. A doubt never changes a bill by itself. Only one step is looked for in a truck's loads, so one that steps back again, as when the figure is mended, can go unnoticed.
 
-Paired exits count. Two exits agree if they're within 600 lb, and the weight that they show is the lighter one. The first two rows use only exits on the same hauler's tickets, whatever figure those tickets show. So a ticket whose stored figure is contradicted by agreeing exits on both sides, from its own truck and hauler, never shows as Sound.
+Paired exits count. Two exits agree if they're within 600 lb, and the weight that they show is the lighter one. The first two rows use every exit of the truck, whatever figure its ticket shows. So a ticket whose stored figure is contradicted by agreeing exits on both sides, from its own truck and hauler, never shows as Sound.
 
 Those two rows have these exceptions, where only the other rows can queue a ticket:
 
@@ -111,10 +111,11 @@ Those two rows have these exceptions, where only the other rows can queue a tick
 - An exit can be paired if it's lighter than the loaded truck and comes within four hours after it. Its vehicle needn't match, since a mistyped one is why most exits stray.
 - An exit under the number of a ticket from those four hours seems to fit that ticket and no other, unless it names another of the month's trucks. It still has to be paired.
 - A new empty weight includes its first and last days. Where two overlap, the later decision wins.
-- A proposed weight covers whole days, from its case's first ticket to its last, so it also reprices the vehicle's other unweighed tickets on those days. The form warns you of any that are outside the case. It has no last day if every later visit has an exit that agrees with it.
+- A proposed weight covers whole days, from its case's first ticket to its last, so it also reprices the truck's other unweighed tickets on those days. The form warns you of any that are outside the case. It has no last day if every later visit has an exit that agrees with it.
 - A new empty weight doesn't reach a ticket that had no stored figure. With no exit either, that load goes unbilled unless it's paired, or the file is loaded again with a figure for it.
 - A ticket is accepted at one weight, and is judged afresh if it's repriced.
-- Apart from the first two doubts above, a vehicle is known by its name alone. Where haulers share a name, the page shows whose each ticket is, and warns you before you date a new weight.
+- A truck is its name and its hauler together, so one that hauls for several accounts is judged separately for each. A stray exit has no hauler. It can be paired with any hauler's ticket, and its name fits every truck of that name, with a warning if there are several.
+- A weight that was saved before weights had haulers still reaches every truck of its name. Where haulers share the name, Decisions lists it as every hauler's.
 - A line that can't be read, or that repeats a ticket's number, is left out and listed, and so is an exit under that ticket's number. A line that only repeats a ticket's own exit, under its number, is ignored.
 - A cell that opens with a stray quotation mark costs its own line, or else the file is refused. A quoted cell may have line breaks, unless they divide its row into lines that each look like a whole ticket.
 - The browser keeps one file of up to 4 MB, so a vehicle's history is what that file holds. Loading another keeps only the decisions whose tickets are unchanged in it, so a new empty weight doesn't carry into next month's file. A weight that's kept also reaches the tickets that the file adds to its dates. If it would reach one with another month, hauler or stored figure, it's lost instead. The page first lists the decisions that you'd lose. Losing one is like taking it back, so an older weight that it overrode applies again.

@@ -3,7 +3,9 @@ import ./rules/book { Decision }
 import ./rules/cases { Case }
 import ./rules/containers { Spell }
 import ./rules/doubts { greatest_load }
+import ./rules/ledger { DatedWeight }
 import ./rules/matches { Match }
+import ./rules/month { Month }
 import ./words { count, dates_of, day, pounds }
 
 pub fn headline(case: Case) -> Text {
@@ -39,13 +41,20 @@ pub fn reasons(case: Case) -> Text {
   }
 }
 
-pub fn decision(made: Decision) -> Text {
+pub fn decision(made: Decision, month: Month) -> Text {
   match made {
     :accept([only]) => "Accepted ticket {only.ticket}"
     :accept(several) => "Accepted {count(several.size, "ticket")}"
     :pair(pairing) => "Paired ticket {pairing.ticket} with exit {pairing.exit}"
-    :date_weight(dated) => "Set {dated.vehicle} to {pounds(dated.weight)} {dates_of(dated)}"
+    :date_weight(dated) =>
+      "Set {truck_of(dated, month)} to {pounds(dated.weight)} {dates_of(dated)}"
   }
+}
+
+// Says whose truck it is, where its name alone wouldn't tell.
+fn truck_of(dated: DatedWeight, month: Month) -> Text {
+  if month.count_named(dated.vehicle) < 2 { return dated.vehicle }
+  "{dated.hauler else "every hauler"}'s {dated.vehicle}"
 }
 
 fn figure(case: Case) -> Int {

@@ -59,7 +59,7 @@ pub fn decide(decision: Decision) {
     return
   }
 
-  toasts.show(explain.decision(decision), kind: :success, duration: 3s)
+  toasts.show(explain.decision(decision, work.records.value), kind: :success, duration: 3s)
   @picked = match before.find_where(it => it.has(decided.number)) {
     some(position) => next_case(decided, before, position)?.ticket().number
     none => some(decided.number)
@@ -72,7 +72,7 @@ pub fn decide(decision: Decision) {
 // What a decision left open, or brought to light, comes before the rest of the queue.
 fn next_case(decided: Ticket, before: [Case], position: Size) -> Case? {
   unfinished = work.queue.find_where(
-    it => it.has(decided.number) or (it.ticket().vehicle == decided.vehicle and not before.has(it))
+    it => it.has(decided.number) or (it.ticket().truck() == decided.truck() and not before.has(it))
   )
   work.queue.get(unfinished else min(position, work.queue.size - 1))
 }

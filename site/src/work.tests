@@ -123,4 +123,6 @@ test "a weight that was saved without a hauler still reaches every truck of its 
   )
   expect charges(tab)
     == ["1 $300.00 Sound", "2 $225.00 Repriced", "3 $225.00 Repriced", "4 $300.00 Sound"]
+  tab.click("Decisions")
+  expect tab.is_visible("Set every hauler's T-1 to 33,000 lb from Mar 2 on")
 }

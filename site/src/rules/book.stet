@@ -4,7 +4,7 @@ import json { Json }
 import ./history { Visit, history_of }
 import ./ledger { DatedWeight, Ledger, could_close }
 import ./month { Month, is_own_exit }
-import ./tickets { Pounds, Ticket }
+import ./tickets { Pounds, Ticket, Truck }
 
 part proofs/book
 
@@ -36,7 +36,7 @@ spec fn fits(month: Month, earlier: [Decision], decision: Decision) -> Bool {
       and every made in earlier {
         if made is :pair(other) { other.ticket != it.ticket and other.exit != it.exit }
       }
-    :date_weight(dated) => month.visits.has(dated.vehicle)
+    :date_weight(dated) => any ticket in month.tickets { dated.is_for(ticket) }
   }
 }
 
@@ -122,7 +122,8 @@ pub fn Book.decide(edit self, decision: Decision) -> Bool {
       and (not result or @ledger.pairs.get(ticket.number) == exit)
   }
 
-  claim if decision is :date_weight(dated) and @month.visits.has(dated.vehicle) {
+  claim if decision is :date_weight(dated)
+      and any ticket in @month.tickets { dated.is_for(ticket) } {
     result and @ledger.weights == (old @ledger).weights + [dated]
   }
 
@@ -138,7 +139,7 @@ pub fn Book.decide(edit self, decision: Decision) -> Bool {
       if not @ledger.pair(ticket, exit) { return false }
     }
     :date_weight(dated) => {
-      if not @month.visits.has(dated.vehicle) { return false }
+      if not @month.tickets.any(ticket => dated.is_for(ticket)) { return false }
       @ledger.date_weight(dated)
     }
   }
@@ -155,8 +156,8 @@ fn add_all(edit accepted: Set<Acceptance>, added: [Acceptance]) {
   for acceptance in added { accepted.add(acceptance) }
 }
 
-pub fn Book.history(self, vehicle: Str) -> List<Visit> {
-  history_of(@month.visits.get(vehicle) else return [], @ledger)
+pub fn Book.history(self, truck: Truck) -> List<Visit> {
+  history_of(@month.visits.get(truck) else return [], @ledger)
 }
 
 pub fn Book.acceptance(self, ticket: Ticket) -> Acceptance {
@@ -301,7 +302,7 @@ fn covered_by(dated: DatedWeight, month: Month) -> List<Ticket> {
     if dated.covers(ticket) { result.has(ticket) }
   }
 
-  (month.visits.get(dated.vehicle) else return []).filter(it => dated.covers(it))
+  month.tickets.filter(it => dated.covers(it))
 }
 
 // Every decision that the clerk is told she'll keep is still there once the next file is loaded.

@@ -13,6 +13,7 @@ test "decisions that don't fit the month are left out" {
       :pair(Pairing { ticket: "1b", exit: "X1" }),
       :accept([Acceptance { ticket: "9", weight: 1 }]),
       :date_weight(DatedWeight { ..weight_from(1, none, 1), vehicle: "T-99" }),
+      :date_weight(DatedWeight { ..weight_from(1, none, 1), hauler: "Birch" }),
     ],
   )
   expect book.decisions == [pair_first]
@@ -58,11 +59,14 @@ test "a new empty weight doesn't carry into next month, though that file has all
 }
 
 test "a new empty weight reaches an added ticket only if it has the same figure and hauler" {
-  book = book_of([visit(1)], decisions: [:date_weight(weight_from(1, none, 33_000))])
+  // Older saved work has no hauler, so only that could reach Birch.
+  hauler: Text? = each(some("Acme"), none)
+  dated = DatedWeight { ..weight_from(1, none, 33_000), hauler }
+  book = book_of([visit(1)], decisions: [:date_weight(dated)])
   (added, is_kept) = each(
     (visit(2), true),
     (visit(2, stored: 28_000), false),
-    (Ticket { ..visit(2), hauler: "Birch" }, false),
+    (Ticket { ..visit(2), hauler: "Birch" }, hauler is not none),
     (visit(2, exit: 28_000, stored: 28_000), true),
     (visit(2, stored: none), true),
     (Ticket { ..visit(2, stored: 28_000), vehicle: "T-11" }, true),

@@ -4,7 +4,7 @@ import ./book { Book }
 import ./doubts { Doubt, judge }
 import ./history { Visit, agree }
 import ./ledger { DatedWeight }
-import ./tickets { Pounds, Ticket, Usd }
+import ./tickets { Pounds, Ticket, Truck, Usd }
 
 // One thing for the clerk to decide. A changed container is one case for all the tickets that it
 // touches, and any other case has a single ticket.
@@ -17,12 +17,12 @@ pub fn Case.has(self, number: Str) -> Bool { @visits.any(visit => visit.ticket.n
 // The cases that are still open, by kind and then by time.
 pub fn open_cases(book: Book) -> List<Case> {
   book.month.visits.keys()
-    .flat_map(vehicle => vehicle_cases(book, vehicle))
+    .flat_map(truck => truck_cases(book, truck))
     .sorted_by(case => (Int(case.doubt.kind), case.ticket().moment()))
 }
 
-fn vehicle_cases(book: Book, vehicle: Str) -> List<Case> {
-  visits = book.history(vehicle)
+fn truck_cases(book: Book, truck: Truck) -> List<Case> {
+  visits = book.history(truck)
   var found = List<Case>(), container_cases = Map<(Doubt, Empty?), Size>()
   for index, verdict in judge(book, visits) {
     doubt = verdict else continue
@@ -58,7 +58,7 @@ pub fn Case.at_stake(self) -> Usd? {
 }
 
 // A new empty weight that would settle a changed container. It has no last day unless a later visit
-// tells another story. `history` is the vehicle's.
+// tells another story. `history` is the truck's.
 pub fn Case.proposal(self, history: [Visit]) -> DatedWeight? {
   if @doubt.kind != :container { return none }
   weight = try @likely_weight()
@@ -68,5 +68,5 @@ pub fn Case.proposal(self, history: [Visit]) -> DatedWeight? {
       or (visit.measured is some(exit) and agree(exit, weight))
   )
   through = if still_holds { none } else { some(last.date) }
-  DatedWeight { vehicle: last.vehicle, weight, from: @ticket().date, through }
+  DatedWeight { vehicle: last.vehicle, hauler: last.hauler, weight, from: @ticket().date, through }
 }

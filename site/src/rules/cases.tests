@@ -1,5 +1,5 @@
 import ./book { Pairing }
-import ./fixtures { at, book_of, stray, visit, weight_from }
+import ./fixtures { at, book_of, stray, t_10, visit, weight_from }
 
 fn queue(book: Book) -> List<Text> {
   open_cases(book)
@@ -39,14 +39,14 @@ test "tickets that follow a different exit are one case, which its proposal sett
   var book = book_of([visit(1, exit: 30_000), visit(2), visit(3, exit: 33_000), visit(4), visit(5)])
   expect queue(book) == ["container 4,5"]
   expect only_case(book).at_stake() == -150.00
-  expect only_case(book).proposal(book.history("T-10")) == weight_from(4, none, 33_000)
+  expect only_case(book).proposal(book.history(t_10)) == weight_from(4, none, 33_000)
   expect book.decide(:date_weight(weight_from(4, none, 33_000)))
   expect queue(book).is_empty()
 }
 
 test "a container that's changed back gets a last day" {
   book = book_of([visit(1, exit: 33_000), visit(2), visit(3), visit(4, exit: 30_000), visit(5)])
-  expect only_case(book).proposal(book.history("T-10")) == weight_from(2, 3, 33_000)
+  expect only_case(book).proposal(book.history(t_10)) == weight_from(2, 3, 33_000)
 }
 
 test "a new weight that stops short, or that the exits contradict, stays in the queue" {
@@ -112,7 +112,7 @@ test "one wrong figure among several exits is one case, which its proposal settl
     visit(6),
   ])
   expect queue(book) == ["container 2,4"]
-  expect only_case(book).proposal(book.history("T-10")) == weight_from(2, 4, 30_000)
+  expect only_case(book).proposal(book.history(t_10)) == weight_from(2, 4, 30_000)
   expect book.decide(:date_weight(weight_from(2, 4, 30_000)))
   expect queue(book).is_empty()
 
@@ -154,7 +154,7 @@ test "loads that all step up are doubted, unless the truck has weighed out since
   tickets = List.filled_by(10, i => visit(i + 1, loaded: if i < 5 { 40_000 } else { 43_000 }))
   book = book_of(tickets)
   expect queue(book) == ["container 6,7,8,9,10"]
-  expect only_case(book).proposal(book.history("T-10")) == weight_from(6, none, 33_000)
+  expect only_case(book).proposal(book.history(t_10)) == weight_from(6, none, 33_000)
   expect queue(book_of(tickets + [visit(11, loaded: 43_000, exit: 30_000)])).is_empty()
 }
 
@@ -169,7 +169,7 @@ test "a step in the loads isn't held against a figure that has since been mended
       ),
     )
   )
-  expect open_cases(book).filter_map(case => case.proposal(book.history("T-10")))
+  expect open_cases(book).filter_map(case => case.proposal(book.history(t_10)))
     == [weight_from(11, 26, 33_000)]
 }
 
@@ -192,5 +192,5 @@ test "one late exit doesn't propose repricing the days before it along with thos
   book = book_of([visit(1), visit(2), visit(28, exit: 33_000), visit(29)])
   expect queue(book) == ["container 1,2", "container 29"]
   expect open_cases(book)[0].doubt is :weighed_later(_)
-  expect open_cases(book)[1].proposal(book.history("T-10")) == weight_from(29, none, 33_000)
+  expect open_cases(book)[1].proposal(book.history(t_10)) == weight_from(29, none, 33_000)
 }

@@ -1,11 +1,11 @@
-// Judges each ticket against its vehicle's history. This only raises doubts, and changes no bill.
+// Judges each ticket against its truck's history. This only raises doubts, and changes no bill.
 import ./bills { Bill, Load }
 import ./book { Book }
 import ./containers { Spell, contradictions, find_shift, shift_between, spells }
 import ./history { Visit, agree, median }
 import ./matches { Match, Sightings, matches_for }
 
-// A vehicle has no habits until it has made this many visits.
+// A truck has no habits until it has made this many visits.
 const fewest_visits = 4
 
 // No truck that drives on a road carries 40 tons, whatever its history.
@@ -29,7 +29,7 @@ pub table Doubt                         | kind: Kind {
   overload(usual: Int?)                 | :impossible
 }
 
-// Returns the doubt about each of a vehicle's visits, if there is one. A doubt about a single
+// Returns the doubt about each of a truck's visits, if there is one. A doubt about a single
 // ticket comes before one about a container, so that it can't be accepted unseen among many.
 pub fn judge(book: Book, visits: [Visit]) -> List<Doubt?> {
   habits = Habits {
@@ -44,7 +44,7 @@ pub fn judge(book: Book, visits: [Visit]) -> List<Doubt?> {
   mark_shifted(visits, edit doubts)
 
   // This comes last, since a shift is only looked for among the loads that aren't in doubt yet.
-  for _, indexes in by_hauler(visits) { mark_stored(visits, indexes, edit doubts) }
+  mark_stored(visits, edit doubts)
   doubts
 }
 
@@ -107,28 +107,20 @@ fn spell_doubt(spell: Spell, visit: Visit) -> Doubt {
   :weighs_differently(spell)
 }
 
-// Two haulers may each have a truck of the same name. This gives the indexes of each one's visits.
-fn by_hauler(visits: [Visit]) -> Map<Text, List<Size>> {
-  var found = Map<Text, List<Size>>()
-  for index, visit in visits { found.get_or_insert(visit.ticket.hauler, []).push(index) }
-  found
-}
-
-// Holds the stored figure of each visit in `indexes` against the exits around it, whatever figure
-// the tickets with those exits show.
-fn mark_stored(visits: [Visit], indexes: [Size], edit doubts: [Doubt?]) {
-  own = indexes.map(index => visits[index])
-  found = contradictions(own)
+// Holds the stored figure of each visit against the exits around it, whatever figure the tickets
+// with those exits show.
+fn mark_stored(visits: [Visit], edit doubts: [Doubt?]) {
+  found = contradictions(visits)
   if found.is_empty() { return }
-  for spell in spells(own) {
-    for at in spell.start..spell.end {
-      if doubts[indexes[at]] is not none { continue }
-      against = found.get(at) else continue
+  for spell in spells(visits) {
+    for index in spell.start..spell.end {
+      if doubts[index] is not none { continue }
+      against = found.get(index) else continue
       evidence = Spell { ..spell, weight: against.weight_in(spell) }
-      doubts[indexes[at]] = if against.follows_exit {
+      doubts[index] = if against.follows_exit {
         :weighed_around(evidence)
       } else {
-        spell_doubt(evidence, own[at])
+        spell_doubt(evidence, visits[index])
       }
     }
   }

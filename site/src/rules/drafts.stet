@@ -3,26 +3,26 @@ import time
 import ./cases { Case }
 import ./history { Visit }
 import ./ledger { DatedWeight }
-import ./tickets { Pounds, Ticket }
+import ./tickets { Pounds, Ticket, Truck }
 
-pub data Draft { vehicle: Text, weight: Pounds?, from: time.Date?, through: time.Date? }
+pub data Draft { truck: Truck, weight: Pounds?, from: time.Date?, through: time.Date? }
 
 // Starts from the case's proposal. Without one, it's for the ticket's own day, at the weight of the
 // nearest measured exit.
 pub fn Draft.new(ticket: Ticket, case: Case?, visits: [Visit]) -> Draft {
-  if case?.proposal(visits) is some(proposal) { return Draft.of(proposal) }
+  if case?.proposal(visits) is some(proposal) { return Draft.of(ticket.truck(), proposal) }
   weighed = visits.filter(visit => visit.measured is not none)
   nearest = weighed.min_by(visit => (visit.ticket.moment() - ticket.moment()).ms().abs())
   Draft {
-    vehicle: ticket.vehicle,
+    truck: ticket.truck(),
     weight: nearest?.measured,
     from: ticket.date,
     through: ticket.date,
   }
 }
 
-pub fn Draft.of(dated: DatedWeight) -> Draft {
-  Draft { vehicle: dated.vehicle, weight: dated.weight, from: dated.from, through: dated.through }
+pub fn Draft.of(truck: Truck, dated: DatedWeight) -> Draft {
+  Draft { truck, weight: dated.weight, from: dated.from, through: dated.through }
 }
 
 // Says what has to be mended before the draft can be used.
@@ -35,7 +35,16 @@ pub fn Draft.problem(self) -> Text? {
 
 pub fn Draft.finished(self) -> DatedWeight? {
   claim (result is none) == (@problem() is not none)
+  claim if result is some(dated) {
+    every ticket: Ticket { dated.is_for(ticket) == (ticket.truck() == @truck) }
+  }
 
   if @problem() is not none { return none }
-  DatedWeight { vehicle: @vehicle, weight: try @weight, from: try @from, through: @through }
+  DatedWeight {
+    vehicle: @truck.vehicle,
+    hauler: @truck.hauler,
+    weight: try @weight,
+    from: try @from,
+    through: @through,
+  }
 }

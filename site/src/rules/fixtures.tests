@@ -3,13 +3,15 @@ import time
 import ./book { Book, Decision }
 import ./ledger { DatedWeight }
 import ./month { Month }
-import ./tickets { Pounds, StrayExit, Ticket }
+import ./tickets { Pounds, StrayExit, Ticket, Truck }
 
 pub fn march(day: Int) -> time.Date { time.Date.of(2026, 3, day) else panic("not a day in March") }
 
 pub fn at(hour: Int, minute: Int = 0) -> time.TimeOfDay {
   time.TimeOfDay.of(hour, minute, 0) else panic("not a time")
 }
+
+pub const t_10 = Truck { vehicle: "T-10", hauler: "Acme" }
 
 // A visit by truck T-10 at 09:00, at $50 a ton. Its number is its day.
 pub fn visit(
@@ -38,7 +40,13 @@ pub fn stray(day: Int, weight: Pounds, vehicle: Str = "T-10") -> StrayExit {
 }
 
 pub fn weight_from(first: Int, last: Int?, weight: Pounds) -> DatedWeight {
-  DatedWeight { vehicle: "T-10", weight, from: march(first), through: last.map(march) }
+  DatedWeight {
+    vehicle: "T-10",
+    hauler: "Acme",
+    weight,
+    from: march(first),
+    through: last.map(march),
+  }
 }
 
 pub fn book_of(tickets: [Ticket], strays: [StrayExit] = [], decisions: [Decision] = []) -> Book {

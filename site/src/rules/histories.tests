@@ -91,6 +91,7 @@ fn made_up_decision(edit rng: Rng, book: Book) -> Decision {
   if rng.chance(0.6) { return :accept([book.acceptance(ticket)]) }
   :date_weight(DatedWeight {
     vehicle: ticket.vehicle,
+    hauler: if rng.chance(0.2) { none } else { some(ticket.hauler) },
     weight: one_of(edit rng, empties),
     from: ticket.date,
     through: if rng.chance(0.3) { none } else { ticket.date.plus_days(rng.below(4)) },

@@ -1,4 +1,4 @@
-// What's known about one vehicle, which is what its tickets are judged against.
+// What's known about one truck, which is what its tickets are judged against.
 import ./bills { Bill, Empty }
 import ./ledger { Ledger }
 import ./tickets { Pounds, Ticket }

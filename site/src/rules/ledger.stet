@@ -7,15 +7,25 @@ import ./tickets { Pounds, StrayExit, Ticket }
 // No truck stays on the site for longer than this, so a later exit belongs to another visit.
 pub const longest_stay = 4h
 
-// An empty weight that the clerk has given a vehicle, from one day through another. With no last
-// day, it holds from then on.
-pub data DatedWeight is Json { vehicle: Text, weight: Pounds, from: time.Date, through: time.Date? }
+// An empty weight that the clerk has given a truck, from one day through another. With no last day,
+// it holds from then on. Older saved work has no hauler, and is for every truck of that name.
+pub data DatedWeight is Json {
+  vehicle: Text,
+  hauler: Text?,
+  weight: Pounds,
+  from: time.Date,
+  through: time.Date?,
+}
+
+pub fn DatedWeight.is_for(self, ticket: Ticket) -> Bool {
+  @vehicle == ticket.vehicle and (@hauler is none or @hauler == ticket.hauler)
+}
 
 pub fn DatedWeight.covers(self, ticket: Ticket) -> Bool {
   spec is_over = @through is some(last) and last < ticket.date
-  claim result == (@vehicle == ticket.vehicle and @from <= ticket.date and not is_over)
+  claim result == (@is_for(ticket) and @from <= ticket.date and not is_over)
 
-  @vehicle == ticket.vehicle and @from <= ticket.date <= (@through else ticket.date)
+  @is_for(ticket) and @from <= ticket.date <= (@through else ticket.date)
 }
 
 // Whether this could be the same truck leaving. The vehicles needn't match, since a mistyped
@@ -140,6 +150,7 @@ pub fn Ledger.date_weight(edit self, dated: DatedWeight) {
   // it reaches every one of those.
   claim every ticket: Ticket {
     if ticket.vehicle == dated.vehicle
+        and (if dated.hauler is some(hauler) { ticket.hauler == hauler })
         and ticket.exit is none
         and not @pairs.has(ticket.number)
         and ticket.stored is not none

@@ -14,6 +14,7 @@ test "a new empty weight leaves measured exits, other trucks and tickets with no
   expect ledger.bill(visit(2, exit: 29_000))?.weight == 11_000
   expect ledger.bill(visit(3))?.weight == 9000
   expect ledger.bill(Ticket { ..visit(4), vehicle: "T-11" })?.weight == 10_000
+  expect ledger.bill(Ticket { ..visit(4), hauler: "Birch" })?.weight == 10_000
   expect ledger.bill(visit(5, stored: none)) is none
   expect ledger.bill(visit(31))?.weight == 8000
 }

@@ -40,7 +40,7 @@ pub fn Match.is_likely(self) -> Bool {
   }
 }
 
-// What exits are ranked by: when a vehicle came in, in order, and each empty weight that it had.
+// What exits are ranked by: when a truck came in, in order, and each empty weight that it had.
 pub type Sightings { entries: List<Moment>, empties: List<Pounds> }
 
 pub fn Sightings.new(visits: [Visit]) -> Sightings {
@@ -54,7 +54,7 @@ fn Sightings.entry_after(self, moment: Moment) -> Moment? {
   @entries.get(@entries.partition_point(it => it <= moment))
 }
 
-// Returns the best first. `sightings` are those of the ticket's vehicle.
+// Returns the best first. `sightings` are those of the ticket's truck.
 pub fn matches_for(book: Book, ticket: Ticket, sightings: Sightings) -> List<Match> {
   // The clerk is offered every stray exit that she could pair, and nothing else.
   claim every offer in result {
@@ -91,7 +91,7 @@ fn likeness(exit: StrayExit, ticket: Ticket, month: Month) -> Likeness {
   (typed, vehicle) = (exit.vehicle, ticket.vehicle)
 
   // Fleets number their trucks in a row, so a real truck's name isn't taken for a typing slip.
-  is_real_vehicle = month.visits.has(typed)
+  is_real_vehicle = month.count_named(typed) > 0
   if month.ticket(exit.number) is some(owner)
       and is_numbered_for(exit, owner)
       and (typed == owner.vehicle or not is_real_vehicle) {

@@ -1,11 +1,11 @@
 import ./book { Pairing }
-import ./fixtures { at, book_of, stray, visit }
+import ./fixtures { at, book_of, stray, t_10, visit }
 
 expect is_one_slip(each("T-102", "T120", "T-1200", "T-12", "T-130", "R-120", "T-121"), "T-120")
 expect not is_one_slip(each("T-120", "T-201", "T-1", "R-121", ""), "T-120")
 
 fn ranked(book: Book) -> List<Text> {
-  matches_for(book, visit(1), Sightings(book.history("T-10")))
+  matches_for(book, visit(1), Sightings(book.history(t_10)))
     .map(it => "{it.exit.number} {it.likeness.name} {it.is_likely()}")
 }
 

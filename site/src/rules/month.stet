@@ -1,6 +1,6 @@
 // A month of the scale house's records, arranged for looking up.
 import time
-import ./tickets { StrayExit, Ticket }
+import ./tickets { StrayExit, Ticket, Truck }
 
 // Some software repeats a ticket's exit on a line of its own, under the ticket's number.
 pub spec fn is_own_exit(exit: StrayExit, ticket: Ticket) -> Bool {
@@ -10,7 +10,8 @@ pub spec fn is_own_exit(exit: StrayExit, ticket: Ticket) -> Bool {
 pub type Month {
   pub readonly tickets: List<Ticket>,
   pub readonly strays: List<StrayExit>,
-  pub readonly visits: Map<Text, List<Ticket>>,
+  pub readonly visits: Map<Truck, List<Ticket>>,
+  namesakes: Map<Text, List<Truck>>,
   by_number: Map<Text, Ticket>,
 }
   // Decisions name records by their numbers, so a number never stands for two.
@@ -27,10 +28,10 @@ pub type Month {
   claim every later in 0..@strays.size {
     every earlier in 0..later { @strays[earlier].moment() <= @strays[later].moment() }
   }
-  // A vehicle's visits are all of its tickets, and no others.
-  claim every ticket in @tickets { @visits.has(ticket.vehicle) }
-  claim every vehicle, own in @visits {
-    own.size > 0 and own == @tickets.filter(it => it.vehicle == vehicle)
+  // A truck's visits are all of its tickets, and no others.
+  claim every ticket in @tickets { @visits.has(ticket.truck()) }
+  claim every truck, own in @visits {
+    own.size > 0 and own == @tickets.filter(it => it.truck() == truck)
   }
   // The index has the same tickets as the list.
   claim every ticket in @tickets { @by_number.get(ticket.number) == ticket }
@@ -48,11 +49,12 @@ pub fn Month.new(take tickets: List<Ticket>, take strays: List<StrayExit>) -> Mo
   }
 
   tickets.sort_by(ticket => ticket.moment())
-  visits = tickets.group_by(ticket => ticket.vehicle)
+  visits = tickets.group_by(ticket => ticket.truck())
+  namesakes = visits.keys().group_by(truck => truck.vehicle)
   by_number = Map.of(tickets, ticket => (ticket.number, ticket))
   strays.retain(exit => by_number.get(exit.number)?.exit != exit.weight)
   strays.sort_by(exit => exit.moment())
-  Month { tickets, strays, visits, by_number }
+  Month { tickets, strays, visits, namesakes, by_number }
 }
 
 pub fn Month.ticket(self, number: Str) -> Ticket? {
@@ -72,6 +74,9 @@ pub fn Month.stray(self, number: Str) -> StrayExit? {
 
   @strays.first_where(exit => exit.number == number)
 }
+
+// How many haulers have a truck of this name.
+pub fn Month.count_named(self, vehicle: Str) -> Size { @namesakes.get(vehicle)?.size else 0 }
 
 // The days of the first ticket and the last.
 pub fn Month.days(self) -> (time.Date, time.Date)? {

@@ -31,8 +31,10 @@ fn Row.load(self) -> Int? { @ticket.loaded - try @empty() }
 fn is_far(a: Int, b: Int) -> Bool { a > b + 600 or b > a + 600 }
 fn quartile(values: [Int], n: Int) -> Int { values.sorted()[(values.size - 1) * n / 4] }
 
-pub fn plain_queue(book: Book, vehicle: Str) -> List<Entry> {
-  rows = book.month.tickets.filter(it => it.vehicle == vehicle).map(it => row_of(book, it))
+pub fn plain_queue(book: Book, vehicle: Str, hauler: Str) -> List<Entry> {
+  rows = book.month.tickets
+    .filter(it => it.vehicle == vehicle and it.hauler == hauler)
+    .map(it => row_of(book, it))
   var cases = List<(Finding, List<Row>)>()
   for at, row in rows {
     found = finding(book, rows, at) else continue
@@ -94,8 +96,7 @@ fn entry(found: Finding, members: [Row], rows: [Row]) -> Entry {
 fn finding(book: Book, rows: [Row], at: Size) -> Finding? {
   if first_finding(book, rows, at) is some(found) { return found }
   if by_step(book, rows, at) is some(found) { return found }
-  own = rows.filter(row => row.ticket.hauler == rows[at].ticket.hauler)
-  by_exits_around(own, try own.find(rows[at]))
+  by_exits_around(rows, at)
 }
 
 fn first_finding(book: Book, rows: [Row], at: Size) -> Finding? {

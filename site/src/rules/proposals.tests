@@ -2,7 +2,7 @@
 import ./cases { open_cases }
 import ./corrections { preview }
 import ./drafts { Draft }
-import ./fixtures { at, book_of, march, stray, visit, weight_from }
+import ./fixtures { at, book_of, march, stray, t_10, visit, weight_from }
 import ./histories { made_up_book }
 import ./tickets { Pounds, StrayExit, Ticket }
 
@@ -49,7 +49,7 @@ test "taking the proposal for a container that was swapped bills every load at i
   var book = book_of(tickets)
   queue = open_cases(book)
   expect queue.size == 1
-  proposal = queue[0].proposal(book.history("T-10")) else panic("the case has no proposal")
+  proposal = queue[0].proposal(book.history(t_10)) else panic("the case has no proposal")
   expect proposal.weight == swapped and proposal.from == march(start + 2)
   expect proposal.through == lasting.map(_ => march(end))
 
@@ -61,7 +61,7 @@ test "taking the proposal for a container that was swapped bills every load at i
 test "a proposal reprices all of its case, and no ticket from another day" {
   book = made_up_book(each(0..3000))
   for case in open_cases(book) {
-    history = book.history(case.ticket().vehicle)
+    history = book.history(case.ticket().truck())
     expect (case.proposal(history) is not none) == (case.doubt.kind == :container)
     proposal = case.proposal(history) else continue
     expect Draft(case.ticket(), case, history).finished() == proposal
@@ -130,8 +130,8 @@ test "a hauler's cases and drafts are what they'd be if no other hauler had come
 
   for ticket in alone.month.tickets {
     case = queue.first_where(it => it.has(ticket.number))
-    draft = Draft(ticket, case, book.history(ticket.vehicle))
-    expect draft == Draft(ticket, case, alone.history(ticket.vehicle))
+    draft = Draft(ticket, case, book.history(ticket.truck()))
+    expect draft == Draft(ticket, case, alone.history(ticket.truck()))
     dated = draft.finished() else continue
     expect preview(book.ledger, dated, tickets).all(line => line.ticket.hauler == hauler)
   }

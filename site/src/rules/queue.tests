@@ -22,7 +22,7 @@ table reason_of(doubt: Doubt) -> Reason {
 }
 
 fn entry_of(book: Book, case: Case) -> Entry {
-  proposal = case.proposal(book.history(case.ticket().vehicle))
+  proposal = case.proposal(book.history(case.ticket().truck()))
   Entry {
     reason: reason_of(case.doubt),
     tickets: case.visits.map(visit => visit.ticket.number),
@@ -34,9 +34,11 @@ fn entry_of(book: Book, case: Case) -> Entry {
 test "the queue has just the model's cases, with their tickets, weights and dates" {
   book = made_up_book(each(0..months))
   queue = open_cases(book)
-  for vehicle in ["T-10", "T-11"] {
-    cases = queue.filter(case => case.ticket().vehicle == vehicle)
-    expect cases.map(case => entry_of(book, case)) == plain_queue(book, vehicle)
+  for (vehicle, hauler) in [
+    ("T-10", "Acme"), ("T-10", "Birch"), ("T-11", "Acme"), ("T-11", "Birch"),
+  ] {
+    cases = queue.filter(it => it.ticket().vehicle == vehicle and it.ticket().hauler == hauler)
+    expect cases.map(case => entry_of(book, case)) == plain_queue(book, vehicle, hauler)
   }
 
   order = queue.map(case => (reason_of(case.doubt).kind, case.ticket().moment()))

@@ -33,7 +33,10 @@ pub data StrayExit {
   weight: Pounds,
 }
 
-pub fn count_haulers(tickets: [Ticket]) -> Size { Set.of(tickets.map(it => it.hauler)).size }
+// Haulers name their own vehicles, so it takes both to know a truck.
+pub data Truck { vehicle: Text, hauler: Text }
+
+pub fn Ticket.truck(self) -> Truck { Truck { vehicle: @vehicle, hauler: @hauler } }
 
 // These are on the scale house's own clock, and are only ever compared with each other.
 pub fn Ticket.moment(self) -> Moment { @date.at(@time) }

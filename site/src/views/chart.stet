@@ -41,7 +41,7 @@ pub view Chart(visits: List<Visit>, ticket: Ticket, pending: Pending, on.adjust:
   <figure class="chart">
     <svg
       role="img"
-      aria-label="The weights of {ticket.vehicle}, which the table below also lists"
+      aria-label="The weights of {ticket.hauler}'s {ticket.vehicle}, which the table below also lists"
       class.draggable={pending is :dating(_, _)}
       on.pointermove={if @drag is some(held) { on.adjust(held.follow(@frame, event)) }}
       on.pointerup={@drag = none}

@@ -26,6 +26,8 @@ pub view Decisions() {
 }
 
 view Entry(index: Size, decision: Decision) {
+  live summary = explain.decision(decision, work.records.value)
+
   <li>
     match decision {
       :accept(_) => <Icon name={icons.check}/>
@@ -33,7 +35,7 @@ view Entry(index: Size, decision: Decision) {
       :date_weight(_) => <Icon name={icons.weight}/>
     }
     <div>
-      <strong>{explain.decision(decision)}</strong>
+      <strong>{@summary}</strong>
       if work.current.first_ticket_of(decision) is some(ticket) {
         <small>
           <button class="link" on.click={place.open(ticket.number)}>
@@ -43,11 +45,7 @@ view Entry(index: Size, decision: Decision) {
         </small>
       }
     </div>
-    <button
-      class="small"
-      aria-label="Take back: {explain.decision(decision)}"
-      on.click={work.take_back(index)}
-    >
+    <button class="small" aria-label="Take back: {@summary}" on.click={work.take_back(index)}>
       "Take back"
     </button>
   </li>

@@ -62,7 +62,7 @@ fn likely_verdict(case: Case?) -> Verdict {
 }
 
 view Review(ticket: Ticket, case: Case?) {
-  live visits = work.current.history(ticket.vehicle)
+  live visits = work.current.history(ticket.truck())
   live tickets = @visits.map(visit => visit.ticket)
   live offered = matches_for(work.current, ticket, Sightings(@visits))
   var verdict = likely_verdict(case)
@@ -90,7 +90,7 @@ view Review(ticket: Ticket, case: Case?) {
       visits={@visits}
       ticket={ticket}
       pending={@pending}
-      on.adjust={@draft = Draft.of(value)}
+      on.adjust={@draft = Draft.of(ticket.truck(), value)}
     />
     <aside>
       <Slip ticket={ticket}/>

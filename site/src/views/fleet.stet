@@ -2,6 +2,7 @@
 import text_search
 import ../place
 import ../rules/doubts { usual_load }
+import ../rules/tickets { Truck }
 import ../words
 import ../work
 import ./chart { Legend, Weights, frame_for }
@@ -11,10 +12,9 @@ const cards_at_a_time = 24
 pub view Fleet() {
   var search = ""
   var limit = cards_at_a_time
-  live found = work.records.visits
-    .map((_, tickets) => (tickets[0].hauler, tickets[0].vehicle))
-    .filter(((hauler, vehicle)) => text_search.contains("{vehicle} {hauler}", @search))
-    .sorted()
+  live found = work.records.visits.keys()
+    .filter(truck => text_search.contains("{truck.vehicle} {truck.hauler}", @search))
+    .sorted_by(truck => (truck.hauler, truck.vehicle))
 
   <div class="screen">
     <header class="row">
@@ -35,8 +35,8 @@ pub view Fleet() {
     <Legend/>
     if @found.is_empty() { <p class="empty">"No vehicle matches that."</p> }
     <div class="fleet">
-      for (_, vehicle) in @found[..min(@limit, @found.size)] key vehicle {
-        <Card vehicle={vehicle}/>
+      for truck in @found[..min(@limit, @found.size)] key truck {
+        <Card truck={truck}/>
       }
     </div>
     if @found.size > @limit {
@@ -47,8 +47,8 @@ pub view Fleet() {
   </div>
 }
 
-view Card(vehicle: Text) {
-  live visits = work.current.history(vehicle)
+view Card(truck: Truck) {
+  live visits = work.current.history(truck)
   live doubted = @visits.filter(visit => work.doubtful.has(visit.ticket.number))
   live frame = frame_for(@visits, [])
 
@@ -56,12 +56,12 @@ view Card(vehicle: Text) {
 
   <button class="plain vehicle" on.click={place.open(first.ticket.number)}>
     <span class="title">
-      <span class="plate">{vehicle}</span>
+      <span class="plate">{truck.vehicle}</span>
       if not @doubted.is_empty() {
         <span class="badge warning">"{@doubted.size} in doubt"</span>
       }
     </span>
-    <span>{first.ticket.hauler}</span>
+    <span>{truck.hauler}</span>
     <svg aria-hidden="true"><Weights frame={@frame} slots={@frame.slots(@visits)}/></svg>
     <small class="muted">
       {words.count(@visits.size, "visit")}

@@ -134,7 +134,7 @@ view Preview(name: Str, text: Str, reading: Reading) {
       <summary>"What you lose"</summary>
       <ul>
         for index, decision in @lost key index row_height 22 {
-          <li>{explain.decision(decision)}</li>
+          <li>{explain.decision(decision, work.records.value)}</li>
         }
       </ul>
     </details>

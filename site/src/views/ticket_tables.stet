@@ -5,7 +5,7 @@ import extra/data_table { Column, DataTable, column }
 import ../place
 import ../rules/bills { charge_of }
 import ../rules/corrections { Correction }
-import ../rules/tickets { Ticket, Usd, count_haulers }
+import ../rules/tickets { Ticket, Usd }
 import ../standing { standing_of }
 import ../words
 import ../work
@@ -48,12 +48,12 @@ fn row_for(ticket: Ticket, change: Usd? = none) -> TicketRow {
   }
 }
 
-fn columns(shows_vehicle: Bool = true, shows_hauler: Bool = true) -> List<Column> {
+fn columns(shows_truck: Bool = true) -> List<Column> {
   [
     column("number", "Ticket"),
     column("date", "In", cell_class: "card-top", also_shows: ["time"]),
-    column("vehicle", "Vehicle", hidden: not shows_vehicle),
-    column("hauler", "Hauler", filter: true, hidden: not shows_hauler),
+    column("vehicle", "Vehicle", hidden: not shows_truck),
+    column("hauler", "Hauler", filter: true, hidden: not shows_truck),
     column("source", "Empty weight from", filter: true),
     column("loaded", "Loaded"),
     column("empty", "Empty"),
@@ -72,7 +72,7 @@ pub view Visits(tickets: List<Ticket>, number: Text, changes: List<Correction>) 
 
   live amounts = Map.of(changes, change => (change.ticket.number, change.amount()))
   live rows = tickets.map(ticket => row_for(ticket, change: @amounts.get(ticket.number)))
-  live shown = columns(shows_vehicle: false, shows_hauler: count_haulers(tickets) > 1)
+  live shown = columns(shows_truck: false)
   live table =
     data_table.table(@rows, row => row.number, @shown, @paging, on.query: @paging = value)
 

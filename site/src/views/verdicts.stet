@@ -71,6 +71,8 @@ pub view PairForm(ticket: Ticket, offered: List<Match>, chosen: Match?, on.choos
 }
 
 view Offer(offer: Match, is_chosen: Bool, on.choose) {
+  live namesakes = work.records.count_named(offer.exit.vehicle)
+
   <label class="offer">
     <input type="radio" name="exit" checked={is_chosen} on.change={on.choose()}/>
     <span>
@@ -94,6 +96,9 @@ view Offer(offer: Match, is_chosen: Bool, on.choose) {
         }
         if offer.has_returned {
           <span class="badge warning">"After its next visit began"</span>
+        }
+        if offer.likeness == :same and @namesakes > 1 {
+          <span class="badge warning">"{@namesakes} haulers use this name"</span>
         }
       </span>
     </span>

@@ -1,5 +1,5 @@
 import test_tabs { css, open_tab }
-import ../pages { march, open_case, open_month, percents, queued, slip }
+import ../pages { charges, line, march, open_case, open_lines, open_month, percents, queued, slip }
 
 with test_tabs
 
@@ -82,4 +82,14 @@ test "an accepted ticket is stamped" {
   open_case(tab, "Z-1")
   for step in ["Accept the ticket", "Tickets", "Open ticket 8"] { tab.click(step) }
   expect tab.texts(css(".stamp")) == ["Accepted"] and tab.is_visible("You accepted this ticket")
+}
+
+test "a stray exit can be paired with either hauler's truck of its name" {
+  stray = "9,2026-03-01,09:20,T-1,,,,30100,,"
+  tab = open_lines([line(1), line(2, day: 1, hauler: "Birch"), stray])
+  (hauler, paired) = each(("Acme", "1 $297.50 Repriced"), ("Birch", "2 $297.50 Repriced"))
+  tab.click(css(".case small", text: "Mar 1 · {hauler}"))
+  expect tab.texts(css(".clues .warning")) == ["2 haulers use this name"]
+  tab.click("Pair with exit 9")
+  expect charges(tab).filter(it => not it.ends_with("$300.00 Sound")) == [paired]
 }

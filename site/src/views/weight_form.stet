@@ -4,7 +4,6 @@ import ../rules/cases { Case }
 import ../rules/corrections { Correction, total }
 import ../rules/drafts { Draft }
 import ../rules/history { Visit }
-import ../rules/tickets { count_haulers }
 import ../words
 import ./verdicts { Outcome }
 
@@ -27,7 +26,7 @@ pub view WeightForm(
     if @draft.problem() is some(problem) { <p class="note" role="status">{problem}</p> }
     if @draft.finished() is some(dated) {
       <Effects changes={changes} covered={visits.filter(visit => dated.covers(visit.ticket))}/>
-      <Overreach changes={changes} visits={visits} case={case}/>
+      <Overreach changes={changes} case={case}/>
     }
     <button class="primary" disabled={changes.is_empty()}>
       if changes.is_empty() { "Reprice" } else { "Reprice {words.count(changes.size, "ticket")}" }
@@ -62,22 +61,11 @@ view Effects(changes: List<Correction>, covered: List<Visit>) {
   }
 }
 
-// A weight goes by a vehicle's name and by whole days, so it can take in more than the clerk means.
-view Overreach(changes: List<Correction>, visits: List<Visit>, case: Case?) {
-  live repriced_haulers = count_haulers(changes.map(change => change.ticket))
-  live haulers = count_haulers(visits.map(visit => visit.ticket))
+// A weight goes by whole days, so it can take in more than the clerk means.
+view Overreach(changes: List<Correction>, case: Case?) {
   live in_case = Set.of((case?.visits else []).map(visit => visit.ticket.number))
   live outside = changes.filter(change => not @in_case.has(change.ticket.number))
 
-  if @repriced_haulers > 1 {
-    <p class="note danger">
-      "These tickets belong to {@repriced_haulers} haulers. Check that it's one truck."
-    </p>
-  } else if @haulers > 1 {
-    <p class="note danger">
-      "{@haulers} haulers have a vehicle of this name. Check that it's one truck."
-    </p>
-  }
   if case is not none and @outside.first() is some(first) {
     <p class="note danger">
       "It reprices {words.count(@outside.size, "ticket")} from outside this case, starting with ticket {first.ticket.number}."

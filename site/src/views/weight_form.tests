@@ -80,9 +80,11 @@ test "a draft stays with its case, and doesn't follow the clerk to another" {
   expect tab.value(weight_field) == "" and tab.value("First day") == "2026-03-10"
 }
 
-test "a vehicle name that two haulers share is warned of" {
+test "a weight for a name that two haulers share says whose truck it's for" {
   tab = open_month(text: march.replace("Acme,Trash,45000", "Birch,Trash,45000"))
-  expect tab.is_visible("These tickets belong to 2 haulers. Check that it's one truck.")
+  tab.click("Reprice 1 ticket")
+  tab.click("Decisions")
+  expect tab.texts(css(".decisions strong")) == ["Set Acme's T-10 to 33,000 lb from Mar 4 on"]
 }
 
 test "the form starts over for whatever a decision leaves of its case" {
@@ -90,18 +92,6 @@ test "the form starts over for whatever a decision leaves of its case" {
   tab.type("First day", "2026-03-05")
   tab.click("Reprice 1 ticket")
   expect tab.value("First day") == "2026-03-04" and tab.value("Last day, if any") == "2026-03-04"
-}
-
-test "a proposal that rests on another hauler's truck is warned of" {
-  tab = open_month(text: """
-    {march.lines()[0]}
-    1,2026-03-01,08:00,T-1,Birch,Trash,16000,12000,,50
-    2,2026-03-02,08:00,T-1,Acme,Trash,42000,,30000,50
-    """)
-  expect tab.texts(css(".outcome strong")) == ["Charge $450.00 more"]
-  expect tab.texts(css(".note.danger"))
-    == ["2 haulers have a vehicle of this name. Check that it's one truck."]
-  expect tab.has_text(css(".visits tbody tr:first-child"), "Birch")
 }
 
 test "a proposal that reaches a sound ticket from the same day is warned of" {
@@ -117,7 +107,7 @@ test "a proposal that reaches a sound ticket from the same day is warned of" {
     == ["It reprices 1 ticket from outside this case, starting with ticket 2."]
 }
 
-test "the form warns just when a name is shared, and when a ticket outside the case is corrected" {
+test "the form warns just when a ticket outside the case is corrected" {
   set_time_limit(240s)
   (when, stored) = each(
     ("01,12:00", 33_000),
@@ -138,7 +128,7 @@ test "the form warns just when a name is shared, and when a ticket outside the c
     """)
   expect tab.texts(css(".case small")) == ["Mar 2–4 · 2 tickets · Acme"]
   warnings = tab.texts(css(".note.danger")).join(" ")
-  expect warnings.contains("one truck") == (hauler == "Birch")
+  if hauler == "Birch" { expect warnings == "" }
 
   tab.click(css("form .primary"))
   tab.click("Corrections")
