@@ -1,5 +1,7 @@
-import test_tabs { css }
-import ../pages { march, open_case, open_month, percents, queued, slip }
+import test_tabs { BrowserTab, css }
+import ../pages {
+  charges, entries, line, march, open_case, open_lines, open_month, percents, queued, slip,
+}
 
 with test_tabs
 
@@ -133,4 +135,29 @@ test "the form warns just when a ticket outside the case is corrected" {
   tab.click(css("form .primary"))
   tab.click("Corrections")
   expect warnings.contains("ticket extra") == tab.texts(css(".lines .link")).has("extra")
+}
+
+// The container is swapped between tickets 2 and 3.
+fn open_noon_swap() -> BrowserTab {
+  open_lines([
+    line(1, at: "07:00"),
+    line(2, day: 1, exit: "30000"),
+    line(3, day: 1, at: "12:00", exit: "33000"),
+    line(4, day: 1, at: "15:00"),
+    line(5, day: 2),
+  ])
+}
+
+test "the proposal for a swap at noon leaves the morning's load alone, and clears the queue" {
+  tab = open_noon_swap()
+  expect entries(tab) == ["Mar 1–2 · 2 tickets · Acme"]
+  expect tab.texts(css(".outcome strong")) == ["Credit $150.00"]
+  tab.click("Reprice 2 tickets")
+  expect tab.is_visible("Set T-1 to 33,000 lb from Mar 1 at 15:00 on")
+  tab.reload()
+  expect tab.is_visible("The queue is clear")
+  expect charges(tab) == [
+    "1 $300.00 Sound", "2 $300.00 Sound", "3 $225.00 Sound", "4 $225.00 Repriced",
+    "5 $225.00 Repriced",
+  ]
 }
