@@ -58,6 +58,35 @@ test "taking the proposal for a container that was swapped bills every load at i
   expect open_cases(book) == []
 }
 
+type VisitsADay = Int where 2 <= it <= 16
+
+test "it does so too if the truck comes many times a day, and is swapped between any two" (
+  trips: [Trip; 16],
+  change: Change,
+  before: DayPairs,
+  lasting: DayPairs?,
+  visits_a_day: VisitsADay,
+) {
+  start = 2 * before
+  end = if lasting is some(pairs) { start + 2 * pairs } else { 16 }
+  tickets = List.filled_by(16, i => {
+    empty = if start <= i < end { 30_000 + change } else { 30_000 }
+    exit = if i == 0 or i == start or i == end or is_weighed(trips, i) { some(empty) } else { none }
+
+    // Some scale houses record the seconds.
+    clock = at(6 + i % visits_a_day).plus(1s * (trips[i].mud % 60))
+    day = i / visits_a_day + 1
+    Ticket { ..visit(day, loaded: empty + trips[i].load, exit: exit), number: "{i}", time: clock }
+  })
+
+  var book = book_of(tickets)
+  [case] = open_cases(book) else panic("the swap isn't one case")
+  proposal = case.proposal(book.history(t_10)) else panic("the case has no proposal")
+  expect book.decide(:date_weight(proposal))
+  for i, ticket in tickets { expect book.ledger.bill(ticket)?.weight == trips[i].load }
+  expect open_cases(book) == []
+}
+
 test "a proposal reprices all of its case, and no ticket from another day" {
   book = made_up_book(each(0..3000))
   for case in open_cases(book) {
