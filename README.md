@@ -14,10 +14,9 @@ It's written in Stet, whose pages are experimental. It has only been tried in Ch
 The brief doesn't settle these, and each can leave a bill wrong.
 
 1. **Does the scale house ever repeat a weighing under another number?** The page takes that for a second exit, and may propose it for another truck. A ticket doesn't say when it left, so nothing tells the two apart. The page could warn of a stray that weighs exactly what a nearby exit does.
-2. **Should a new empty weight start and end at a ticket?** It covers whole days. So when a container is swapped at noon, either the morning's unweighed loads or the afternoon's are billed wrongly. The page warns you, but can't split the day.
-3. **Should new evidence reopen an accepted ticket?** Only repricing does. A load that you accepted with no empty weight stays unbilled, even after a re-export adds its exit.
-4. **Should a ticket show all of its doubts?** It shows one. A truck that usually weighs out opens on Accept as a missing exit, with no word that its exits also contradict the stored figure.
-5. **Should a re-export keep what it can of a decision?** One changed ticket loses the whole decision, and an older weight that it overrode applies again. You're shown what you'd lose. The page could keep it for the unchanged tickets.
+2. **Should new evidence reopen an accepted ticket?** Only repricing does. A load that you accepted with no empty weight stays unbilled, even after a re-export adds its exit.
+3. **Should a ticket show all of its doubts?** It shows one. A truck that usually weighs out opens on Accept as a missing exit, with no word that its exits also contradict the stored figure.
+4. **Should a re-export keep what it can of a decision?** One changed ticket loses the whole decision, and an older weight that it overrode applies again. You're shown what you'd lose. The page could keep it for the unchanged tickets.
 
 ## Using it
 
@@ -39,7 +38,7 @@ These are proved for every input, of the code in site/src/rules.
 
 - Billed weight equals the loaded weight minus the empty weight used. The charge is that weight at the ticket's rate, to the nearest cent, and is never negative.
 - A measured exit, the ticket's own or a paired one, beats a stored figure and a new empty weight. With no exit, the stored figure stands unless new empty weights cover the ticket, and then the newest does.
-- A new empty weight that you date changes only that hauler's truck's tickets that relied on the stored figure during its dates, and it reaches all of those.
+- A new empty weight that you date changes only that hauler's truck's tickets that relied on the stored figure, from its start through its end, and it reaches all of those. It never ends before it starts.
 - Accepting a ticket changes no bill.
 - There's a correction for each ticket whose billed weight changed, and for no other. They add up to the change in the month's charges, and each is on its own hauler's statement and no other.
 
@@ -71,7 +70,7 @@ These are proved for every input, of the code in site/src/rules.
 Besides those: which tickets are queued, the order of the offered exits and which seem to fit, the proposed weights and dates, the reason given for a correction, undo, the downloads, and all that the page draws. The tests have cases worked out by hand, and they also:
 
 - compare the whole queue with a plain model on 10,000 made-up months, including the tickets that stay out and each proposed weight and date.
-- generate trucks whose true weights are known. A sound one is never queued, and the proposal for a swapped container bills each load at its true weight.
+- generate trucks whose true weights are known. A sound one is never queued, and the proposal for a swapped container bills each load at its true weight, at whatever hour it was swapped.
 - take the other haulers out of generated months, which changes none of a hauler's cases or drafts.
 - look in generated histories for a contradicted figure that isn't queued.
 - compare generated runs of decisions with a plain model, and follow two tabs through one long run of deciding, taking back, loading, undoing and reloading.
@@ -110,8 +109,8 @@ Those two rows have these exceptions, where only the other rows can queue a tick
 - A negative load keeps its weight, and is charged $0.00 and not a credit.
 - An exit can be paired if it's lighter than the loaded truck and comes within four hours after it. Its vehicle needn't match, since a mistyped one is why most exits stray.
 - An exit under the number of a ticket from those four hours seems to fit that ticket and no other, unless it names another of the month's trucks. It still has to be paired.
-- A new empty weight includes its first and last days. Where two overlap, the later decision wins.
-- A proposed weight covers whole days, from its case's first ticket to its last, so it also reprices the truck's other unweighed tickets on those days. The form warns you of any that are outside the case. It has no last day if every later visit has an exit that agrees with it.
+- A new empty weight includes its first and last days. Each may have a time, whose whole minute is included, and without one the whole day counts. Dragging an edge on the chart moves it by whole days, and clears its time. Where two overlap, the later decision wins.
+- A proposed weight runs from its case's first ticket to its last. It uses either one's time only where the whole day would reprice an earlier or later ticket. It still reprices the truck's other unweighed tickets in between, or in the same minute, and the form warns you of those. It has no last day if every later visit has an exit that agrees with it.
 - A new empty weight doesn't reach a ticket that had no stored figure. With no exit either, that load goes unbilled unless it's paired, or the file is loaded again with a figure for it.
 - A ticket is accepted at one weight, and is judged afresh if it's repriced.
 - A truck is its name and its hauler together, so one that hauls for several accounts is judged separately for each. A stray exit has no hauler. It can be paired with any hauler's ticket, and its name fits every truck of that name, with a warning if there are several.

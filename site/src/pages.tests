@@ -43,6 +43,17 @@ pub fn line(
 pub fn file_of(lines: [Text]) -> Text { "{march.lines()[0]}\n{lines.join("\n")}" }
 pub fn open_lines(lines: [Text]) -> BrowserTab { open_month(text: file_of(lines)) }
 
+// The container is swapped between tickets 2 and 3.
+pub fn open_noon_swap() -> BrowserTab {
+  open_lines([
+    line(1, at: "07:00"),
+    line(2, day: 1, exit: "30000"),
+    line(3, day: 1, at: "12:00", exit: "33000"),
+    line(4, day: 1, at: "15:00"),
+    line(5, day: 2),
+  ])
+}
+
 pub fn open_case(tab: BrowserTab, vehicle: Str) { tab.click(css(".case strong", text: vehicle)) }
 pub fn queued(tab: BrowserTab) -> List<Text> { tab.texts(css(".case strong")) }
 pub fn slip(tab: BrowserTab) -> List<Text> { tab.texts(css(".slip dd")) }

@@ -2,6 +2,7 @@
 import time
 import ./rules/bills { Empty }
 import ./rules/history { Visit }
+import ./rules/ledger { DatedWeight }
 
 const most_weight_steps = 6
 const most_day_labels = 6
@@ -39,10 +40,21 @@ pub fn Frame.day_at(self, x: F64) -> time.Date {
   @day((x / @day_width()).floor().to_int_clamped(0, @days - 1))
 }
 
-// The left and right edges of some days, as far as they're on the chart.
-pub fn Frame.span(self, from: time.Date, through: time.Date?) -> (F64, F64) {
-  right = if through is some(last) { @x(last) + @day_width() } else { 100.0 }
-  (@x(from).clamp(0.0, 100.0), right.clamp(0.0, 100.0))
+// The left and right edges of a weight's dates, as far as they're on the chart. A time moves an
+// edge past the visits that it leaves out of its day.
+pub fn Frame.span(self, dated: DatedWeight, slots: [Slot]) -> (F64, F64) {
+  early =
+    slots.filter(it => it.visit.ticket.date == dated.from and dated.starts_after(it.visit.ticket))
+  late =
+    slots.filter(it => dated.through == it.visit.ticket.date and dated.ends_before(it.visit.ticket))
+  left = (@x(dated.from) + early.sum(it => it.room)).clamp(0.0, 100.0)
+  right = if dated.through is some(last) {
+    @x(last) + @day_width() - late.sum(it => it.room)
+  } else {
+    100.0
+  }
+
+  (left, right.clamp(left, 100.0))
 }
 
 pub fn Frame.gridlines(self) -> List<Int> {

@@ -1,7 +1,7 @@
 // How weights, money and days are written on the page.
 import time
 import ./rules/ledger { DatedWeight }
-import ./rules/tickets { Usd }
+import ./rules/tickets { Minute, Usd }
 
 // This has a true minus sign, which is as wide as a digit.
 pub fn number(value: Int) -> Text { value.with_commas().replace("-", "−") }
@@ -42,12 +42,15 @@ pub fn days_with_year(first: time.Date, last: time.Date) -> Text {
 }
 
 pub fn dates_of(dated: DatedWeight) -> Text {
-  if dated.through is some(last) {
-    "for {days(dated.from, last)}"
-  } else {
-    "from {day(dated.from)} on"
-  }
+  (first, start) = (dated.from, at_time(dated.from_time))
+  last = dated.through else return "from {day(first)}{start} on"
+  end = at_time(dated.through_time)
+  if start.is_empty() and end.is_empty() { return "for {days(first, last)}" }
+  if first.year == last.year { return "from {day(first)}{start} through {day(last)}{end}" }
+  "from {day(first)}, {first.year}{start} through {day(last)}, {last.year}{end}"
 }
+
+fn at_time(minute: Minute?) -> Text { " at {clock(minute else return "")}" }
 
 expect dollars(1234.50) == "$1,234.50" and dollars(-0.05) == "−$0.05"
 expect signed_dollars(3.00) == "+$3.00" and signed_dollars(0.00) == "$0.00"

@@ -58,15 +58,25 @@ pub fn Case.at_stake(self) -> Usd? {
 }
 
 // A new empty weight that would settle a changed container. It has no last day unless a later visit
-// tells another story. `history` is the truck's.
+// tells another story, and has a time only where that spares a ticket. `history` is the truck's.
 pub fn Case.proposal(self, history: [Visit]) -> DatedWeight? {
   if @doubt.kind != :container { return none }
   weight = try @likely_weight()
-  last = @last_ticket()
+  (first, last) = (@ticket(), @last_ticket())
   still_holds = history.all(
     visit => visit.ticket.moment() <= last.moment()
       or (visit.measured is some(exit) and agree(exit, weight))
   )
-  through = if still_holds { none } else { some(last.date) }
-  DatedWeight { vehicle: last.vehicle, hauler: last.hauler, weight, from: @ticket().date, through }
+  exposed = history.filter(visit => visit.is_repriced_by(weight)).map(visit => visit.ticket)
+  has_earlier = exposed.any(it => it.date == first.date and it.minute() < first.minute())
+  has_later = exposed.any(it => it.date == last.date and it.minute() > last.minute())
+  DatedWeight {
+    vehicle: first.vehicle,
+    hauler: first.hauler,
+    weight,
+    from: first.date,
+    from_time: if has_earlier { some(first.minute()) } else { none },
+    through: if still_holds { none } else { some(last.date) },
+    through_time: if has_later { some(last.minute()) } else { none },
+  }
 }

@@ -89,11 +89,15 @@ fn made_up_decision(edit rng: Rng, book: Book) -> Decision {
 
   ticket = one_of(edit rng, book.month.tickets)
   if rng.chance(0.6) { return :accept([book.acceptance(ticket)]) }
+  through = if rng.chance(0.3) { none } else { ticket.date.plus_days(rng.below(4)) }
+  end = one_of(edit rng, book.month.tickets).minute()
   :date_weight(DatedWeight {
     vehicle: ticket.vehicle,
     hauler: if rng.chance(0.2) { none } else { some(ticket.hauler) },
     weight: one_of(edit rng, empties),
     from: ticket.date,
-    through: if rng.chance(0.3) { none } else { ticket.date.plus_days(rng.below(4)) },
+    from_time: if rng.chance(0.3) { some(ticket.minute()) } else { none },
+    through,
+    through_time: if through is not none and rng.chance(0.3) { some(end) } else { none },
   })
 }

@@ -14,6 +14,11 @@ pub fn Visit.stored_in_use(self) -> Pounds? {
   if @measured is none and @on_file?.weight == @ticket.stored { @ticket.stored } else { none }
 }
 
+// Whether a new empty weight would change the visit's bill, if its dates took the visit in.
+pub fn Visit.is_repriced_by(self, weight: Pounds) -> Bool {
+  @measured is none and @on_file is some(figure) and figure.weight != weight
+}
+
 pub fn history_of(tickets: [Ticket], ledger: Ledger) -> List<Visit> {
   tickets.map(ticket => Visit {
     ticket,

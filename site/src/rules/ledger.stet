@@ -2,30 +2,56 @@
 import json { Json }
 import time
 import ./bills { Bill, Empty, price }
-import ./tickets { Pounds, StrayExit, Ticket }
+import ./tickets { Minute, Pounds, StrayExit, Ticket }
 
 // No truck stays on the site for longer than this, so a later exit belongs to another visit.
 pub const longest_stay = 4h
 
 // An empty weight that the clerk has given a truck, from one day through another. With no last day,
-// it holds from then on. Older saved work has no hauler, and is for every truck of that name.
+// it holds from then on. A day counts whole unless it has a time. Older saved work has no hauler,
+// and is for every truck of that name.
 pub data DatedWeight is Json {
   vehicle: Text,
   hauler: Text?,
   weight: Pounds,
   from: time.Date,
+  from_time: Minute? = none,
   through: time.Date?,
+  through_time: Minute? = none,
 }
 
 pub fn DatedWeight.is_for(self, ticket: Ticket) -> Bool {
   @vehicle == ticket.vehicle and (@hauler is none or @hauler == ticket.hauler)
 }
 
-pub fn DatedWeight.covers(self, ticket: Ticket) -> Bool {
-  spec is_over = @through is some(last) and last < ticket.date
-  claim result == (@is_for(ticket) and @from <= ticket.date and not is_over)
+pub fn DatedWeight.starts_after(self, ticket: Ticket) -> Bool {
+  if ticket.date != @from { return ticket.date < @from }
+  @from_time is some(start) and ticket.minute() < start
+}
 
-  @is_for(ticket) and @from <= ticket.date <= (@through else ticket.date)
+pub fn DatedWeight.ends_before(self, ticket: Ticket) -> Bool {
+  last = @through else return false
+  if ticket.date != last { return last < ticket.date }
+  @through_time is some(end) and end < ticket.minute()
+}
+
+// From the start through the end, with all of the last minute.
+spec fn is_during(dated: DatedWeight, ticket: Ticket) -> Bool {
+  ms = ticket.time.ms_since_midnight()
+  dated.from <= ticket.date
+    and (if dated.through is some(last) { ticket.date <= last })
+    and (if dated.from == ticket.date and dated.from_time is some(start) {
+      start.ms_since_midnight() <= ms
+    })
+    and (if dated.through == ticket.date and dated.through_time is some(end) {
+      ms < end.ms_since_midnight() + 60_000
+    })
+}
+
+pub fn DatedWeight.covers(self, ticket: Ticket) -> Bool {
+  claim result == (@is_for(ticket) and is_during(self, ticket))
+
+  @is_for(ticket) and not @starts_after(ticket) and not @ends_before(ticket)
 }
 
 // Whether this could be the same truck leaving. The vehicles needn't match, since a mistyped
@@ -154,8 +180,7 @@ pub fn Ledger.date_weight(edit self, dated: DatedWeight) {
         and ticket.exit is none
         and not @pairs.has(ticket.number)
         and ticket.stored is not none
-        and dated.from <= ticket.date
-        and (if dated.through is some(last) { ticket.date <= last }) {
+        and is_during(dated, ticket) {
       @bill(ticket)?.weight == ticket.loaded - dated.weight
     } else {
       @bill(ticket) == old @bill(ticket)

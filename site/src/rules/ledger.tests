@@ -7,6 +7,26 @@ test "a new empty weight reaches both of its end days, and no further" {
     == [10_000, 8000, 8000, 10_000]
 }
 
+test "its times take in all of their minutes, and limit only their own days" {
+  var ledger = Ledger()
+  ledger.date_weight(DatedWeight {
+    ..weight_from(2, 4, 32_000),
+    from_time: at(15),
+    through_time: at(7),
+  })
+
+  (day, clock, weight) = each(
+    (1, at(16), 10_000),
+    (2, at(15).plus(-1s), 10_000),
+    (2, at(15), 8000),
+    (3, at(9), 8000),
+    (4, at(7).plus(59s), 8000),
+    (4, at(7, minute: 1), 10_000),
+    (5, at(6), 10_000),
+  )
+  expect ledger.bill(Ticket { ..visit(day), time: clock })?.weight == weight
+}
+
 test "a new empty weight leaves measured exits, other trucks and tickets with no figure alone" {
   var ledger = Ledger()
   expect ledger.pair(visit(3), stray(3, 31_000))

@@ -1,7 +1,9 @@
 // A slow model of README.md's "What's doubted", which judges each ticket from scratch. It calls
 // none of the code that it checks, and has its own copy of every limit.
+import time
 import ./book { Book }
 import ./histories { near_names }
+import ./ledger { DatedWeight }
 import ./tickets { StrayExit, Ticket }
 
 pub table Reason | kind: Int {
@@ -16,8 +18,14 @@ pub table Reason | kind: Int {
   overload       | 2
 }
 
-// `days` are the proposal's first and last, if there is one.
-pub data Entry { reason: Reason, tickets: List<Text>, weight: Int?, days: (Int, Int?)? }
+// `days` are the proposal's first and last, if there is one, and `minutes` are its times.
+pub data Entry {
+  reason: Reason,
+  tickets: List<Text>,
+  weight: Int?,
+  days: (Int, Int?)?,
+  minutes: (Int?, Int?),
+}
 
 type Row { ticket: Ticket, exit: Int?, figure: Int?, is_dated: Bool }
 
@@ -60,13 +68,24 @@ fn row_of(book: Book, ticket: Ticket) -> Row {
 
   if book.ledger.pairs.get(ticket.number) is some(exit) { row.exit = exit.weight }
   for dated in book.ledger.weights {
-    if ticket.stored is not none and dated.covers(ticket) {
+    if ticket.stored is not none and reaches(dated, ticket) {
       row.figure = dated.weight
       row.is_dated = true
     }
   }
 
   row
+}
+
+pub fn minutes_of(clock: time.TimeOfDay) -> Int { Int(clock.hour) * 60 + clock.minute }
+
+fn reaches(dated: DatedWeight, ticket: Ticket) -> Bool {
+  start = (dated.from, dated.from_time.map(it => minutes_of(it)) else 0)
+  end = (dated.through else ticket.date, dated.through_time.map(it => minutes_of(it)) else 1439)
+  entered = (ticket.date, minutes_of(ticket.time))
+  (dated.vehicle, dated.hauler else ticket.hauler) == (ticket.vehicle, ticket.hauler)
+    and start <= entered
+    and entered <= end
 }
 
 fn is_accepted(book: Book, row: Row) -> Bool {
@@ -78,11 +97,24 @@ fn is_accepted(book: Book, row: Row) -> Bool {
 
 fn entry(found: Finding, members: [Row], rows: [Row]) -> Entry {
   var days: (Int, Int?)? = none
+  var minutes: (Int?, Int?) = (none, none)
   if found.reason.kind == 0 and found.weight is some(weight) {
     last = members[members.size - 1].ticket
     later = rows.filter(row => row.ticket.moment() > last.moment())
     has_end = later.any(row => is_far(row.exit else return true, weight))
     days = (Int(members[0].ticket.date.day), if has_end { some(Int(last.date.day)) } else { none })
+
+    first = members[0].ticket
+    for row in rows {
+      if members.has(row) or row.exit is not none or (row.figure else weight) == weight { continue }
+      if row.ticket.date == first.date and row.ticket.time < first.time {
+        minutes.0 = minutes_of(first.time)
+      }
+
+      if row.ticket.date == last.date and row.ticket.time > last.time {
+        minutes.1 = minutes_of(last.time)
+      }
+    }
   }
 
   Entry {
@@ -90,6 +122,7 @@ fn entry(found: Finding, members: [Row], rows: [Row]) -> Entry {
     tickets: members.map(it => it.ticket.number),
     weight: found.weight,
     days,
+    minutes,
   }
 }
 

@@ -87,7 +87,7 @@ test "it does so too if the truck comes many times a day, and is swapped between
   expect open_cases(book) == []
 }
 
-test "a proposal reprices all of its case, and no ticket from another day" {
+test "a proposal reprices all of its case, and no ticket from before or after it" {
   book = made_up_book(each(0..3000))
   for case in open_cases(book) {
     history = book.history(case.ticket().truck())
@@ -97,7 +97,9 @@ test "a proposal reprices all of its case, and no ticket from another day" {
 
     repriced = preview(book.ledger, proposal, book.month.tickets).map(line => line.ticket)
     expect case.visits.all(it => repriced.has(it.ticket))
-    expect repriced.all(ticket => case.ticket().date <= ticket.date <= case.last_ticket().date)
+    expect repriced.all(
+      ticket => case.ticket().moment() <= ticket.moment() <= case.last_ticket().moment()
+    )
 
     // Only a step in the loads gives a weight that no scale showed.
     expect case.doubt is :loads_shifted(_) or history.any(it => it.measured == proposal.weight)

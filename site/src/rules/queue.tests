@@ -3,7 +3,7 @@ import ./book { Book }
 import ./cases { Case, open_cases }
 import ./doubts { Doubt }
 import ./histories { made_up_book }
-import ./plain_queue { Entry, Reason, plain_queue }
+import ./plain_queue { Entry, Reason, minutes_of, plain_queue }
 
 // About one month in 100,000 has a step of exactly six standard errors, or two that are exactly as
 // clear, and rounding decides those either way. None of these months has.
@@ -28,6 +28,10 @@ fn entry_of(book: Book, case: Case) -> Entry {
     tickets: case.visits.map(visit => visit.ticket.number),
     weight: case.likely_weight().map(weight => Int(weight)),
     days: proposal.map(it => (Int(it.from.day), it.through.map(date => Int(date.day)))),
+    minutes: (
+      proposal?.from_time.map(it => minutes_of(it)),
+      proposal?.through_time.map(it => minutes_of(it)),
+    ),
   }
 }
 

@@ -33,6 +33,11 @@ pub data StrayExit {
   weight: Pounds,
 }
 
+// The clerk gives times to the minute, though a scale house may record the seconds too.
+pub type Minute = time.TimeOfDay where it.second == 0 and it.ms == 0, "Enter a time to the minute."
+
+pub fn Ticket.minute(self) -> Minute { time.TimeOfDay { ..@time, second: 0, ms: 0 } }
+
 // Haulers name their own vehicles, so it takes both to know a truck.
 pub data Truck { vehicle: Text, hauler: Text }
 

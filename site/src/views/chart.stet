@@ -43,7 +43,7 @@ pub view Chart(visits: List<Visit>, ticket: Ticket, pending: Pending, on.adjust:
       role="img"
       aria-label="The weights of {ticket.hauler}'s {ticket.vehicle}, which the table below also lists"
       class.draggable={pending is :dating(_, _)}
-      on.pointermove={if @drag is some(held) { on.adjust(held.follow(@frame, event)) }}
+      on.pointermove={if @drag is some(held) { on.adjust(held.follow(@frame, @slots, event)) }}
       on.pointerup={@drag = none}
       on.pointercancel={if @drag.take() is some(held) { on.adjust(held.before) }}
     >
@@ -67,7 +67,7 @@ pub view Chart(visits: List<Visit>, ticket: Ticket, pending: Pending, on.adjust:
         />
       }
       if pending is :dating(dated, _) {
-        <Handles frame={@frame} dated={dated} on.grab={@drag = value}/>
+        <Handles frame={@frame} slots={@slots} dated={dated} on.grab={@drag = value}/>
       }
     </svg>
     <Legend>

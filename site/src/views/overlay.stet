@@ -12,16 +12,28 @@ pub type Handle = first_day | last_day | weight
 // `before` is the draft as it was when the handle was grabbed, at `client_y`.
 pub data Drag { handle: Handle, before: DatedWeight, client_y: F64 }
 
-// Where the draft is once the pointer has moved. The event is one on the whole chart.
-pub fn Drag.follow(self, frame: Frame, pointer: PointerEvent) -> DatedWeight {
+// Where the draft is once the pointer has moved. The event is one on the whole chart. An edge
+// moves by whole days, and keeps its time until the pointer is nearer to another place.
+pub fn Drag.follow(self, frame: Frame, slots: [Slot], pointer: PointerEvent) -> DatedWeight {
   x = 100.0 * pointer.x / pointer.width
+  (left, right) = frame.span(@before, slots)
   var dated = @before
   match @handle {
     :first_day => {
       day = frame.day_at(x + frame.day_width() / 2.0)
+      if dated.from_time is not none and is_nearer(x, left, frame.x(day)) { return dated }
       dated.from = min(day, dated.through else day)
+      dated.from_time = none
     }
-    :last_day => dated.through = max(frame.day_at(x - frame.day_width() / 2.0), dated.from)
+    :last_day => {
+      day = frame.day_at(x - frame.day_width() / 2.0)
+      if dated.through_time is not none and is_nearer(x, right, frame.x(day) + frame.day_width()) {
+        return dated
+      }
+
+      dated.through = max(day, dated.from)
+      dated.through_time = none
+    }
     :weight => {
       rise = (@client_y - pointer.client_y) / pointer.height * F64(frame.high - frame.low)
       dated.weight =
@@ -32,11 +44,13 @@ pub fn Drag.follow(self, frame: Frame, pointer: PointerEvent) -> DatedWeight {
   dated
 }
 
+fn is_nearer(x: F64, edge: F64, other: F64) -> Bool { (x - edge).abs() < (x - other).abs() }
+
 // Shades the draft's days, and marks the part of each bar that it would add or take away.
 pub view Shading(frame: Frame, slots: List<Slot>, dated: DatedWeight, changes: List<Correction>) {
   live by_number = Map.of(changes, change => (change.ticket.number, change))
 
-  (left, right) = frame.span(dated.from, dated.through)
+  (left, right) = frame.span(dated, slots)
 
   <rect class="days" x="{left}%" width="{right - left}%" height="100%"/>
   for slot in slots key slot.visit.ticket.number {
@@ -49,8 +63,8 @@ pub view Shading(frame: Frame, slots: List<Slot>, dated: DatedWeight, changes: L
   }
 }
 
-pub view Handles(frame: Frame, dated: DatedWeight, on.grab: Drag) {
-  (left, right) = frame.span(dated.from, dated.through)
+pub view Handles(frame: Frame, slots: List<Slot>, dated: DatedWeight, on.grab: Drag) {
+  (left, right) = frame.span(dated, slots)
   y = frame.y(dated.weight)
 
   for handle in [Handle.weight, :first_day, :last_day] {

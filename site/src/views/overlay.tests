@@ -1,5 +1,5 @@
 import test_tabs { BrowserTab, css }
-import ../pages { open_month, percents }
+import ../pages { open_month, open_noon_swap, percents }
 
 with test_tabs
 
@@ -52,4 +52,31 @@ test "a drag that's interrupted leaves the draft as it was" {
   expect tab.value("First day") == "2026-03-01"
   tab.cancel_touch()
   expect tab.value("First day") == "2026-03-04"
+}
+
+// This chart covers two days, and the first has four visits.
+test "a time puts an edge between the visits that it parts" {
+  tab = open_noon_swap()
+  expect percents(tab, ".days", ["x", "width"]) == [38, 63]
+  tab.type("Last day, if any", "2026-03-01")
+  tab.type("Start time, if any", "07:01")
+  tab.type("End time, if any", "12:00")
+  expect percents(tab, ".proposed", ["x1", "x2"]) == [13, 38]
+}
+
+test "a time lasts until its own edge is dragged away" {
+  tab = open_noon_swap()
+  tab.type("Last day, if any", "2026-03-01")
+  tab.type("Start time, if any", "07:01")
+  tab.type("End time, if any", "12:00")
+  (grip, nearby, away, times) = each(
+    (css(".first_day .grip"), 0.14, 0.02, ("", "12:00")),
+    (css(".last_day .grip"), 0.39, 0.48, ("07:01", "")),
+  )
+  tab.hover(grip)
+  tab.pointer_down()
+  point(tab, nearby, 0.1)
+  expect (tab.value("Start time, if any"), tab.value("End time, if any")) == ("07:01", "12:00")
+  point(tab, away, 0.1)
+  expect (tab.value("Start time, if any"), tab.value("End time, if any")) == times
 }

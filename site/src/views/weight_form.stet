@@ -21,7 +21,9 @@ pub view WeightForm(
     </label>
     <div class="dates">
       <label>"First day" <input type="date" value={edit @draft.from}/></label>
+      <label>"Start time, if any" <input type="time" value={edit @draft.from_time}/></label>
       <label>"Last day, if any" <input type="date" value={edit @draft.through}/></label>
+      <label>"End time, if any" <input type="time" value={edit @draft.through_time}/></label>
     </div>
     if @draft.problem() is some(problem) { <p class="note" role="status">{problem}</p> }
     if @draft.finished() is some(dated) {
@@ -61,7 +63,7 @@ view Effects(changes: List<Correction>, covered: List<Visit>) {
   }
 }
 
-// A weight goes by whole days, so it can take in more than the clerk means.
+// A weight reaches every ticket from its start to its end, which can be more than the clerk means.
 view Overreach(changes: List<Correction>, case: Case?) {
   live in_case = Set.of((case?.visits else []).map(visit => visit.ticket.number))
   live outside = changes.filter(change => not @in_case.has(change.ticket.number))

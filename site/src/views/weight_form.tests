@@ -1,6 +1,6 @@
-import test_tabs { BrowserTab, css }
+import test_tabs { css }
 import ../pages {
-  charges, entries, line, march, open_case, open_lines, open_month, percents, queued, slip,
+  charges, entries, march, open_case, open_month, open_noon_swap, percents, queued, slip,
 }
 
 with test_tabs
@@ -47,6 +47,7 @@ test "a draft that's unfinished or does nothing says so, and can't be used" {
     ("First day", "", "Enter the first day that it weighed this."),
     ("First day", "2062-03-04", "This would change no ticket."),
     ("Last day, if any", "2026-03-03", "The last day can't come before the first."),
+    ("End time, if any", "15:00", "Enter the last day, or clear its time."),
   )
   tab.type(field, text)
   expect tab.is_visible(message) and tab.is_disabled("Reprice")
@@ -96,7 +97,7 @@ test "the form starts over for whatever a decision leaves of its case" {
   expect tab.value("First day") == "2026-03-04" and tab.value("Last day, if any") == "2026-03-04"
 }
 
-test "a proposal that reaches a sound ticket from the same day is warned of" {
+test "a proposal spares a sound ticket from the same day, and the whole day is warned of" {
   tab = open_month(text: """
     {march.lines()[0]}
     1,2026-03-01,08:00,T-1,Acme,Trash,42000,30000,30000,50
@@ -105,6 +106,8 @@ test "a proposal that reaches a sound ticket from the same day is warned of" {
     4,2026-03-02,12:00,T-1,Acme,Trash,42000,27000,30000,50
     5,2026-03-02,15:00,T-1,Acme,Trash,42000,,30000,50
     """)
+  expect tab.count(css(".note.danger")) == 0
+  tab.type("Start time, if any", "")
   expect tab.texts(css(".note.danger"))
     == ["It reprices 1 ticket from outside this case, starting with ticket 2."]
 }
@@ -137,20 +140,16 @@ test "the form warns just when a ticket outside the case is corrected" {
   expect warnings.contains("ticket extra") == tab.texts(css(".lines .link")).has("extra")
 }
 
-// The container is swapped between tickets 2 and 3.
-fn open_noon_swap() -> BrowserTab {
-  open_lines([
-    line(1, at: "07:00"),
-    line(2, day: 1, exit: "30000"),
-    line(3, day: 1, at: "12:00", exit: "33000"),
-    line(4, day: 1, at: "15:00"),
-    line(5, day: 2),
-  ])
-}
-
 test "the proposal for a swap at noon leaves the morning's load alone, and clears the queue" {
   tab = open_noon_swap()
   expect entries(tab) == ["Mar 1–2 · 2 tickets · Acme"]
+  expect [
+    "Empty weight in pounds",
+    "First day",
+    "Start time, if any",
+    "Last day, if any",
+    "End time, if any",
+  ].map(field => tab.value(field)) == ["33000", "2026-03-01", "15:00", "", ""]
   expect tab.texts(css(".outcome strong")) == ["Credit $150.00"]
   tab.click("Reprice 2 tickets")
   expect tab.is_visible("Set T-1 to 33,000 lb from Mar 1 at 15:00 on")
@@ -160,4 +159,26 @@ test "the proposal for a swap at noon leaves the morning's load alone, and clear
     "1 $300.00 Sound", "2 $300.00 Sound", "3 $225.00 Sound", "4 $225.00 Repriced",
     "5 $225.00 Repriced",
   ]
+}
+
+test "a weight's times are included, and its end can't come before its start" {
+  tab = open_noon_swap()
+  tab.type("Last day, if any", "2026-03-01")
+  tab.type("End time, if any", "07:00")
+  expect tab.is_visible("The end can't come before the start.") and tab.is_disabled("Reprice")
+
+  tab.type("Start time, if any", "07:01")
+  tab.type("End time, if any", "14:59")
+  expect tab.is_visible("This would change no ticket.") and tab.is_disabled("Reprice")
+
+  tab.type("Start time, if any", "07:00")
+  tab.type("End time, if any", "15:00")
+  tab.click("Reprice 2 tickets")
+  tab.reload()
+  expect charges(tab) == [
+    "1 $225.00 Doubtful", "2 $300.00 Sound", "3 $225.00 Sound", "4 $225.00 Repriced",
+    "5 $300.00 Doubtful",
+  ]
+  tab.click("Decisions")
+  expect tab.is_visible("Set T-1 to 33,000 lb from Mar 1 at 07:00 through Mar 1 at 15:00")
 }
