@@ -104,3 +104,16 @@ test "a proposal leaves another hauler's truck of the same name alone" {
   expect charges(tab)
     == ["1 $300.00 Sound", "2 $300.00 Repriced", "4 $200.00 Sound", "3 $300.00 Sound"]
 }
+
+test "a contradicted figure opens on New empty weight, though the truck usually weighs out" {
+  tab = open_lines([1, 3, 4].map(day => line(day, exit: "30000")) + [line(2, stored: "36000")])
+  expect tab.texts(css("h1")) == ["Weighs 6,000 lb lighter than on file"]
+  expect tab.has_text(css(".queue h2"), "Changed containers")
+  expect verdict(tab) == ["New empty weight"] and tab.value("Empty weight in pounds") == "30000"
+  expect tab.texts(css(".outcome strong")) == ["Charge $150.00 more"]
+  tab.click("Reprice 1 ticket")
+
+  // Its figure is no longer in doubt, but it's still missing its exit.
+  expect tab.texts(css("h1")) == ["Usually weighs out, but didn't"]
+  expect slip(tab) == ["42,000 lb", "30,000 lb", "12,000 lb", "$300.00", "$150.00"]
+}
