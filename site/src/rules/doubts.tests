@@ -70,3 +70,14 @@ test "no ticket passes as sound on a stored figure that its truck's exits contra
   passed = book.month.tickets.filter(ticket => not queue.any(case => case.has(ticket.number)))
   expect passed.filter(ticket => is_contradicted(book, ticket)).map(it => it.number) == []
 }
+
+// These tickets have no impossible loads, and no stray exits that are still free.
+test "the clerk is told of a contradicted figure, however often the truck weighs out" (
+  trips: [Trip; 9],
+  oddities: [Oddity?; 4],
+) {
+  book = book_from(trips, oddities.filter_map(it => it))
+  others = open_cases(book).filter(case => case.doubt.kind != :container)
+  hidden = others.filter(case => is_contradicted(book, case.ticket()))
+  expect hidden.map(case => case.doubt) == []
+}
