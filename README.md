@@ -15,8 +15,7 @@ The brief doesn't settle these, and each can leave a bill wrong.
 
 1. **Does the scale house ever repeat a weighing under another number?** The page takes that for a second exit, and may propose it for another truck. A ticket doesn't say when it left, so nothing tells the two apart. The page could warn of a stray that weighs exactly what a nearby exit does.
 2. **Should new evidence reopen an accepted ticket?** Only repricing does. A load that you accepted with no empty weight stays unbilled, even after a re-export adds its exit.
-3. **Should a ticket show all of its doubts?** It shows one. A truck that usually weighs out opens on Accept as a missing exit, with no word that its exits also contradict the stored figure.
-4. **Should a re-export keep what it can of a decision?** One changed ticket loses the whole decision, and an older weight that it overrode applies again. You're shown what you'd lose. The page could keep it for the unchanged tickets.
+3. **Should a re-export keep what it can of a decision?** One changed ticket loses the whole decision, and an older weight that it overrode applies again. You're shown what you'd lose. The page could keep it for the unchanged tickets.
 
 ## Using it
 
@@ -72,7 +71,7 @@ Besides those: which tickets are queued, the order of the offered exits and whic
 - compare the whole queue with a plain model on 10,000 made-up months, including the tickets that stay out and each proposed weight and date.
 - generate trucks whose true weights are known. A sound one is never queued, and the proposal for a swapped container bills each load at its true weight, at whatever hour it was swapped.
 - take the other haulers out of generated months, which changes none of a hauler's cases or drafts.
-- look in generated histories for a contradicted figure that isn't queued.
+- look in generated histories for a contradicted figure that isn't queued as a changed container.
 - compare generated runs of decisions with a plain model, and follow two tabs through one long run of deciding, taking back, loading, undoing and reloading.
 - read files with every mix of good and stray quotes, and with a ticket's line spoiled in each cell.
 - run 60,000 tickets through the built site, and judge as many under one vehicle's name.
@@ -100,7 +99,8 @@ Those two rows have these exceptions, where only the other rows can queue a tick
 - If no exit before a ticket agrees with one after it, its figure is trusted even when it matches neither side, since the truck's weight changed in between.
 - An odd exit between two that agree is passed over, unless it's within 600 lb of the figure. Then the figure stands, since the container may have been changed and changed back.
 - A new empty weight that you dated is trusted, unless it only repeats the ticket's stored figure.
-- A ticket that another row also fits keeps that row's case. So if the truck usually weighs out, it's queued as a missing exit.
+
+A ticket shows one doubt. A stray that seems to fit comes first, and then no empty weight or an impossible load. A figure that exits contradict comes before a truck that usually weighs out, so such a ticket may come back as a missing exit once it's repriced. A ticket that the third or fourth row also fits keeps that row's case.
 
 ## Other rules that you'd notice
 

@@ -138,9 +138,11 @@ test "another hauler's exit neither raises a doubt about a figure nor hides one"
     is :weighed_later(_)
 }
 
-test "a contradicted figure takes the place of no other doubt" {
+test "a contradicted figure takes the place of a skipped exit, and of no other doubt" {
   weighed = [1, 3, 4].map(day => visit(day, exit: 30_000))
-  expect queue(book_of(weighed + [visit(2, stored: 36_000)])) == ["missing_exit 2"]
+  expect queue(book_of(weighed + [visit(2, stored: 36_000)])) == ["container 2"]
+  expect only_case(book_of(weighed + [visit(2, stored: 36_000)], strays: [stray(2, 30_000)])).doubt
+    is :stray_fits(_)
   expect queue(book_of(weighed + [visit(2, stored: 41_000)])) == ["impossible 2"]
 
   // Without the first ticket's load, there would be too few before the step.

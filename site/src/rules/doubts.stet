@@ -30,7 +30,7 @@ pub table Doubt                         | kind: Kind {
 }
 
 // Returns the doubt about each of a truck's visits, if there is one. A doubt about a single
-// ticket comes before one about a container, so that it can't be accepted unseen among many.
+// ticket mostly comes before one about a container, so that it can't be accepted unseen among many.
 pub fn judge(book: Book, visits: [Visit]) -> List<Doubt?> {
   habits = Habits {
     usual_load: usual_load(visits),
@@ -93,10 +93,13 @@ fn ticket_doubt(book: Book, visit: Visit, visits: [Visit], habits: Habits) -> Do
   none
 }
 
+// A skipped exit only says that the figure went unchecked, so exits that contradict it say more.
+fn gives_way(doubt: Doubt?) -> Bool { doubt is none or doubt is some(:skipped_exit(_, _)) }
+
 fn mark_contradicted(visits: [Visit], edit doubts: [Doubt?]) {
   for spell in spells(visits) {
     for index in spell.contradicted(visits) {
-      if doubts[index] is none { doubts[index] = spell_doubt(spell, visits[index]) }
+      if gives_way(doubts[index]) { doubts[index] = spell_doubt(spell, visits[index]) }
     }
   }
 }
@@ -114,7 +117,7 @@ fn mark_stored(visits: [Visit], edit doubts: [Doubt?]) {
   if found.is_empty() { return }
   for spell in spells(visits) {
     for index in spell.start..spell.end {
-      if doubts[index] is not none { continue }
+      if not gives_way(doubts[index]) { continue }
       against = found.get(index) else continue
       evidence = Spell { ..spell, weight: against.weight_in(spell) }
       doubts[index] = if against.follows_exit {

@@ -127,7 +127,10 @@ fn entry(found: Finding, members: [Row], rows: [Row]) -> Entry {
 }
 
 fn finding(book: Book, rows: [Row], at: Size) -> Finding? {
-  if first_finding(book, rows, at) is some(found) { return found }
+  if first_finding(book, rows, at) is some(found) {
+    return if found.reason == :skipped_exit { by_exits_around(rows, at) else found } else { found }
+  }
+
   if by_step(book, rows, at) is some(found) { return found }
   by_exits_around(rows, at)
 }
@@ -148,8 +151,13 @@ fn first_finding(book: Book, rows: [Row], at: Size) -> Finding? {
   }
 
   if row.exit is not none { return none }
-  if 4 * rows.count(it => it.exit is none) <= rows.size { return Finding { reason: :skipped_exit } }
+  if by_exits_of_that_time(rows, at) is some(found) { return found }
+  if 4 * rows.count(it => it.exit is none) > rows.size { return none }
+  Finding { reason: :skipped_exit }
+}
 
+fn by_exits_of_that_time(rows: [Row], at: Size) -> Finding? {
+  row = rows[at]
   spell = exits_of_that_time(rows, at)
   has_same_figure = spell.any(it => if row.is_dated {
     it.is_dated and it.figure == row.figure
