@@ -117,3 +117,34 @@ test "a contradicted figure opens on New empty weight, though the truck usually 
   expect tab.texts(css("h1")) == ["Usually weighs out, but didn't"]
   expect slip(tab) == ["42,000 lb", "30,000 lb", "12,000 lb", "$300.00", "$150.00"]
 }
+
+// Ticket 2's figure comes back after the last exit, and then another is stored.
+fn open_recurring() -> BrowserTab {
+  wrong = [2, 4, 5].map(day => line(day, stored: "36000"))
+  open_lines(wrong + [line(1, exit: "30000"), line(3, exit: "30000"), line(6, stored: "33000")])
+}
+
+test "a contradicted figure is queued after the last exit too" {
+  tab = open_recurring()
+  expect entries(tab) == ["Mar 2–5 · 3 tickets · Acme"] and verdict(tab) == ["New empty weight"]
+  expect tab.texts(css(".visits .badge"))
+    == ["Sound", "Doubtful", "Sound", "Doubtful", "Doubtful", "Sound"]
+  expect tab.texts(css(".outcome strong")) == ["Charge $450.00 more"]
+  tab.click("Reprice 3 tickets")
+  expect tab.is_visible("The queue is clear")
+  expect charges(tab)[3..] == ["4 $300.00 Repriced", "5 $300.00 Repriced", "6 $225.00 Sound"]
+}
+
+test "the later tickets stay queued when only the earlier one is settled" {
+  tab = open_recurring()
+  if each(true, false) {
+    tab.type("Last day, if any", "2026-03-02")
+    tab.click("Reprice 1 ticket")
+  } else {
+    tab.click("Accept")
+    tab.click("Accept only ticket 2")
+  }
+
+  expect entries(tab) == ["Mar 4–5 · 2 tickets · Acme"] and verdict(tab) == ["New empty weight"]
+  expect tab.texts(css(".outcome strong")) == ["Charge $300.00 more"]
+}
