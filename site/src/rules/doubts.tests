@@ -37,22 +37,37 @@ fn book_from(trips: [Trip], oddities: [Oddity]) -> Book {
   book_of(tickets.reversed(), strays: strays, decisions: decisions)
 }
 
-// Whether the ticket is still billed at its stored figure, though every exit is against that from
-// one before it to an agreeing one after it, or else the truck's first exit is.
+// Whether the ticket is still billed at its stored figure, though the truck's first exit is against
+// that, or the exits around it are. After the last exit, that one has to be against it, along with
+// the exits around any ticket that had it.
 fn is_contradicted(book: Book, ticket: Ticket) -> Bool {
   figure = ticket.stored else return false
   used = book.ledger.bill(ticket)?.empty else return false
   if used.source.is_measured or used.weight != figure { return false }
 
   own = book.month.tickets.filter(it => it.vehicle == ticket.vehicle and it.hauler == ticket.hauler)
-  exits = own.filter_map(it => book.ledger.measured(it)?.weight)
-  next = own.count(it => it.date < ticket.date and book.ledger.measured(it) is not none)
-  is_against = exits.map(weight => (weight - figure).abs() > 600)
-  if next == 0 { return is_against.first() == true }
-  for before in 0..next {
-    for after in next..exits.size {
-      if (exits[before] - exits[after]).abs() <= 600
-          and is_against[before..after + 1].all(it => it) {
+  exits = own.map(it => book.ledger.measured(it)?.weight)
+  at = own.find(ticket) else panic("a ticket is among its truck's")
+  if exits[..at].all(it => it is none) {
+    return is_against(exits.filter_map(it => it).first() else return false, figure)
+  }
+
+  if exits[at..].any(it => it is not none) { return is_surrounded(exits, at, figure) }
+  is_against(exits.filter_map(it => it).last() else return false, figure)
+    and List
+      .filled_by(at, i => i)
+      .any(i => own[i].stored == figure and is_surrounded(exits, i, figure))
+}
+
+fn is_against(exit: Int, figure: Int) -> Bool { (exit - figure).abs() > 600 }
+
+// Whether every exit is against the figure, from one before this visit to an agreeing one after it.
+fn is_surrounded(exits: [Pounds?], at: Size, figure: Int) -> Bool {
+  for before in 0..at {
+    for after in at + 1..exits.size {
+      (some(earlier), some(later)) = (exits[before], exits[after]) else continue
+      if (earlier - later).abs() <= 600
+          and exits[before..after + 1].filter_map(it => it).all(it => is_against(it, figure)) {
         return true
       }
     }
@@ -80,4 +95,28 @@ test "the clerk is told of a contradicted figure, however often the truck weighs
   others = open_cases(book).filter(case => case.doubt.kind != :container)
   hidden = others.filter(case => is_contradicted(book, case.ticket()))
   expect hidden.map(case => case.doubt) == []
+}
+
+type Settling = untouched | accepted | redated | paired
+
+test "a figure that was shown wrong is queued after the last exit, however that was settled" (
+  figure: Step,
+  around: Step,
+  last: Step,
+  settling: Settling,
+) {
+  exits: List<Ticket> = [(1, around), (3, around), (4, last)].map(
+    ((day, step)) => visit(day, exit: pounds(step), stored: pounds(step))
+  )
+  (earlier, later) = (visit(2, stored: pounds(figure)), visit(5, stored: pounds(figure)))
+  var book = book_of(exits + [earlier, later], strays: [stray(2, pounds(around))])
+  match settling {
+    :untouched => {}
+    :accepted => expect book.decide(:accept([book.acceptance(earlier)]))
+    :redated => expect book.decide(:date_weight(weight_from(2, 2, pounds(around))))
+    :paired => expect book.decide(:pair(Pairing { ticket: "2", exit: "X2" }))
+  }
+
+  is_queued = open_cases(book).any(case => case.has("5") and case.doubt.kind == :container)
+  expect is_queued == ((figure - around).abs() > 1 and (figure - last).abs() > 1)
 }
