@@ -60,7 +60,7 @@ These are proved for every input, of the code in site/src/rules.
 
 - They start from the tickets and exits as they were read. The reader is proved to repeat no number, but not to read a cell correctly.
 - An exit is known by its number, and a ticket's own exit by that ticket's number and the same weight. A weighing that the file repeats under another number counts as a second exit. That an exit is left out along with its ticket is only tested.
-- The search among a truck's exits is proved. Gathering those exits and queuing the ticket are only tested.
+- The search among a truck's exits is proved. Gathering those exits, queuing the ticket, and following its figure past the last exit are only tested.
 - They end at lists of decisions and bills. Keeping those in the browser, and passing the right ones from each button, are only tested.
 - They don't rule out a panic. Indexes, sums and the position of a decision that's taken back are checked as the page runs.
 
@@ -83,6 +83,7 @@ Printing has no test, and has only been looked at in Chromium's PDFs.
 | Case | When |
 |-|-|
 | Changed container | The ticket is between two exits that agree, and used a stored figure over 600 lb from the weight that they show. It opens on New empty weight. |
+| | It's after the truck's last exit, and used a stored figure over 600 lb from that exit. Agreeing exits on both sides of an earlier ticket contradict the very same figure, however that ticket is billed or was settled. It opens on New empty weight, and shares the earlier ticket's case if one weight settles both and reprices nothing in between. |
 | | It's before the truck's first exit, and used a stored figure over 600 lb from that exit. Tickets from earlier days are a separate case, which opens on Accept. |
 | | It used a figure over 600 lb from the truck's exits of that time, and a ticket with one of those exits has the same figure. One that has no figure counts against any stored figure. |
 | | Its loads step up or down by 1,500 lb or more, well beyond their scatter, with five loads on each side and no exit since. The later loads that used this ticket's figure, or one within 600 lb, are that far off too. The proposed weight is then an estimate. |
@@ -91,16 +92,16 @@ Printing has no test, and has only been looked at in Chromium's PDFs.
 
 These limits are judgments, and haven't been tuned on a real landfill's tickets. A doubt never changes a bill by itself. Only one step is looked for in a truck's loads, so one that steps back again, as when the figure is mended, can go unnoticed.
 
-Paired exits count. Two exits agree if they're within 600 lb, and the weight that they show is the lighter one. The first two rows use every exit of the truck, whatever figure its ticket shows. So a ticket whose stored figure is contradicted by agreeing exits on both sides, from its own truck and hauler, never shows as Sound.
+Paired exits count. Two exits agree if they're within 600 lb, and the weight that they show is the lighter one. The first three rows use every exit of the truck, whatever figure its ticket shows. So a ticket whose stored figure is contradicted by agreeing exits on both sides, from its own truck and hauler, never shows as Sound.
 
-Those two rows have these exceptions, where only the other rows can queue a ticket:
+Those three rows have these exceptions, where only the other rows can queue a ticket:
 
-- **A figure first stored after the truck's last exit is trusted,** since the file can't show it wrong. So is an older figure that comes back after the last exit, even if it was doubted on an earlier ticket.
+- **A figure first stored after the truck's last exit is trusted,** since the file can't show it wrong. So is an older figure that comes back after the last exit, unless agreeing exits on both sides of a ticket have contradicted it.
 - If no exit before a ticket agrees with one after it, its figure is trusted even when it matches neither side, since the truck's weight changed in between.
 - An odd exit between two that agree is passed over, unless it's within 600 lb of the figure. Then the figure stands, since the container may have been changed and changed back.
 - A new empty weight that you dated is trusted, unless it only repeats the ticket's stored figure.
 
-A ticket shows one doubt. A stray that seems to fit comes first, and then no empty weight or an impossible load. A figure that exits contradict comes before a truck that usually weighs out, so such a ticket may come back as a missing exit once it's repriced. A ticket that the third or fourth row also fits keeps that row's case.
+A ticket shows one doubt. A stray that seems to fit comes first, and then no empty weight or an impossible load. A figure that exits contradict comes before a truck that usually weighs out, so such a ticket may come back as a missing exit once it's repriced. A ticket that the fourth or fifth row also fits keeps that row's case.
 
 ## Other rules that you'd notice
 

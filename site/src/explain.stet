@@ -10,7 +10,7 @@ import ./words { count, dates_of, day, pounds }
 
 pub fn headline(case: Case) -> Text {
   match case.doubt {
-    :weighs_differently(spell) | :weighed_around(spell) =>
+    :weighs_differently(spell) | :weighed_around(spell) | :figure_recurs(spell) =>
       "Weighs {difference(spell.weight - figure(case))} than on file"
     :weighed_later(spell) => "May have been {difference(spell.weight - figure(case))} all along"
     :loads_shifted(shift) => "Loads suddenly {difference(shift)}"
@@ -29,6 +29,7 @@ pub fn reasons(case: Case) -> Text {
     :weighs_differently(spell) => "{evidence(spell)}, but {count(case.visits.size, "ticket")} took it to weigh {pounds(figure(case))}. {onset(spell)}"
     :weighed_later(spell) => "{evidence(spell)}. Before that, {count(case.visits.size, "ticket")} took it to weigh {pounds(figure(case))}, and no exit shows whether it did. Reprice only from a day when you know that it had changed."
     :weighed_around(spell) => "It weighed out at about {pounds(spell.weight)} both before and after {count(case.visits.size, "ticket")} that took it to weigh {pounds(figure(case))}."
+    :figure_recurs(spell) => "Its exits on both sides of a ticket showed that a stored {pounds(figure(case))} was wrong. It last weighed out at about {pounds(spell.weight)}, and that figure has been used since."
     :loads_shifted(shift) => "From {day(visit.ticket.date)} on, its loads average {difference(shift)} than before, and it hasn't weighed out since. That may be a new container or a new route. The new weight offered here is only an estimate, so weigh it empty if you can."
     :stray_fits(best) => "This ticket has no exit of its own. {sighting(best)}"
     :no_empty_weight => "The truck never weighed out and has no stored empty weight, so nothing has been billed for this load."

@@ -23,26 +23,48 @@ pub fn open_cases(book: Book) -> List<Case> {
 
 fn truck_cases(book: Book, truck: Truck) -> List<Case> {
   visits = book.history(truck)
-  var found = List<Case>(), container_cases = Map<(Doubt, Empty?), Size>()
+  var found = List<Case>(), growing = Map<(Doubt, Empty?), Growing>()
   for index, verdict in judge(book, visits) {
     doubt = verdict else continue
     visit = visits[index]
     if book.is_accepted(visit.ticket) { continue }
-    if container_cases.get((doubt, visit.on_file)) is some(at) {
+    story = (story_of(doubt), visit.on_file)
+    var at = found.size
+    if growing.get(story) is some(open) and can_follow(doubt, visits[open.end..index]) {
+      at = open.at
+      found[at].doubt = doubt
       found[at].visits.push(visit)
     } else {
-      if doubt.kind == :container { container_cases[(doubt, visit.on_file)] = found.size }
       found.push(Case { doubt, visits: [visit] })
     }
+
+    if doubt.kind == :container { growing[story] = Growing { at, end: index + 1 } }
   }
 
   found
 }
 
+// A case that more visits may join: its place among the cases, and where its own visits end.
+type Growing { at: Size, end: Size }
+
+// A figure that comes back after the last exit goes with the tickets that showed it wrong.
+fn story_of(doubt: Doubt) -> Doubt {
+  if doubt is :figure_recurs(spell) { :weighed_around(spell) } else { doubt }
+}
+
+// No exit vouches for the tickets since the last one, so such a case's proposal mustn't span any
+// that it would reprice.
+fn can_follow(doubt: Doubt, between: [Visit]) -> Bool {
+  not (doubt is :figure_recurs(spell) and between.any(it => it.is_repriced_by(spell.weight)))
+}
+
 // The empty weight that the evidence points to, if it points to one.
 pub fn Case.likely_weight(self) -> Pounds? {
   match @doubt {
-    :weighs_differently(spell) | :weighed_later(spell) | :weighed_around(spell) => spell.weight
+    :weighs_differently(spell)
+      | :weighed_later(spell)
+      | :weighed_around(spell)
+      | :figure_recurs(spell) => spell.weight
     :loads_shifted(pounds) => Pounds.of((try @visits[0].on_file).weight + pounds)
     :stray_fits(best) => best.exit.weight
     :no_empty_weight | :skipped_exit(_, _) | :no_load | :overload(_) => none

@@ -96,10 +96,25 @@ test "a figure stands between exits that disagree, or where a nearer exit bears 
   expect queue(among_exits([], 30_000, [30_600, 31_000, 31_000])).is_empty()
 }
 
-test "a figure that was contradicted earlier is trusted when it comes back after the last exit" {
+test "a figure that was contradicted earlier is doubted when it comes back after the last exit" {
   weighed = [1, 3].map(day => visit(day, exit: 30_000))
-  wrong = [2, 4].map(day => visit(day, stored: 36_000))
-  expect queue(book_of(weighed + wrong)) == ["container 2"]
+  wrong = [2, 5].map(day => visit(day, stored: 36_000))
+  expect queue(book_of(weighed + wrong + [visit(4), visit(6, stored: 36_020)])) == ["container 2,5"]
+
+  // One case's proposal would reprice the trusted figure in between.
+  expect queue(book_of(weighed + wrong + [visit(4, stored: 33_000)]))
+    == ["container 2", "container 5"]
+}
+
+test "it's trusted if the last exit is within 600 lb, or only a first exit was against it" {
+  weighed = [1, 3].map(day => visit(day, exit: 30_000))
+  wrong = [2, 5].map(day => visit(day, stored: 36_000))
+  expect queue(book_of(weighed + wrong + [visit(4, exit: 35_400)])) == ["container 2"]
+  expect queue(book_of(weighed[1..] + wrong)) == ["container 2"]
+
+  book = book_of(weighed + wrong + [visit(4, exit: 35_399)])
+  expect open_cases(book).map(case => case.proposal(book.history(t_10)))
+    == [weight_from(2, 2, 30_000), weight_from(5, none, 35_399)]
 }
 
 test "one wrong figure among several exits is one case, which its proposal settles" {

@@ -76,13 +76,17 @@ fn tests_figure(visit: Visit, figure: Empty) -> Bool {
   (visit.ticket.stored else figure.weight) == figure.weight
 }
 
-// A stored `figure` that's far from the weight `shown` by the exits around its visit.
-pub data Contradiction { figure: Pounds, shown: Pounds, next_exit: Pounds, follows_exit: Bool }
+// Where a visit comes among its truck's exits.
+pub type Position = before_first | between | after_last
+
+// A stored `figure` that's far from the weight `shown` by the exits around its visit. `near_exit`
+// is the next one, or else the last.
+pub data Contradiction { figure: Pounds, shown: Pounds, near_exit: Pounds, position: Position }
 
 // The weight to propose. Where the visit's whole spell tells the same story, that's the spell's, so
 // that one wrong figure among several exits is one case.
 pub fn Contradiction.weight_in(self, spell: Spell) -> Pounds {
-  fits = agree(spell.weight, @shown) and agree(spell.weight, @next_exit)
+  fits = agree(spell.weight, @shown) and agree(spell.weight, @near_exit)
   if fits and not agree(spell.weight, @figure) { spell.weight } else { @shown }
 }
 
@@ -95,15 +99,44 @@ pub fn contradictions(visits: [Visit]) -> Map<Size, Contradiction> {
   var searched = Map<(Int, Pounds), Pounds?>()
   for index, visit in visits {
     if visit.measured is not none { next += 1 }
-    next_exit = exits.get(next) else break
+    near_exit = exits.get(next) else break
     figure = visit.stored_in_use() else continue
     answer = searched.get((next, figure)) else weight_against(figure, exits[..next], exits[next..])
     searched[(next, figure)] = answer
     shown = answer else continue
-    found[index] = Contradiction { figure, shown, next_exit, follows_exit: next > 0 }
+    position: Position = if next > 0 { :between } else { :before_first }
+    found[index] = Contradiction { figure, shown, near_exit, position }
+  }
+
+  last = visits.find_last_where(visit => visit.measured is not none) else return found
+  shown = exits[exits.size - 1]
+  suspects = visits[last..].filter_map(it => it.stored_in_use()).filter(it => not agree(it, shown))
+  wrong = shown_wrong(Set.of(suspects), visits[..last], exits)
+  for index in last..visits.size {
+    figure = visits[index].stored_in_use() else continue
+    if not wrong.has(figure) { continue }
+    found[index] = Contradiction { figure, shown, near_exit: shown, position: :after_last }
   }
 
   found
+}
+
+// Those of the `figures` that agreeing exits contradict on both sides of a ticket that has one. It
+// doesn't matter what that ticket is billed with, so settling it hides nothing.
+fn shown_wrong(figures: Set<Pounds>, visits: [Visit], exits: [Pounds]) -> Set<Pounds> {
+  var wrong = Set<Pounds>(), searched = Set<(Int, Int, Pounds)>(), next = 0
+  for visit in visits {
+    passed = copy next
+    if visit.measured is not none { next += 1 }
+    figure = visit.ticket.stored else continue
+    if passed == 0 or not figures.has(figure) or wrong.has(figure) { continue }
+    if visit.measured is some(exit) and agree(exit, figure) { continue }
+    if searched.has((passed, next, figure)) { continue }
+    searched.add((passed, next, figure))
+    if weight_against(figure, exits[..passed], exits[next..]) is not none { wrong.add(figure) }
+  }
+
+  wrong
 }
 
 // The weight that a truck's exits show, if that contradicts the figure for a visit between `before`

@@ -21,6 +21,7 @@ pub table Doubt                         | kind: Kind {
   weighs_differently(Spell)             | :container
   weighed_later(Spell)                  | :container
   weighed_around(Spell)                 | :container
+  figure_recurs(Spell)                  | :container
   loads_shifted(pounds: Int)            | :container
   stray_fits(Match)                     | :missing_exit
   no_empty_weight                       | :missing_exit
@@ -120,10 +121,10 @@ fn mark_stored(visits: [Visit], edit doubts: [Doubt?]) {
       if not gives_way(doubts[index]) { continue }
       against = found.get(index) else continue
       evidence = Spell { ..spell, weight: against.weight_in(spell) }
-      doubts[index] = if against.follows_exit {
-        :weighed_around(evidence)
-      } else {
-        spell_doubt(evidence, visits[index])
+      doubts[index] = match against.position {
+        :before_first => spell_doubt(evidence, visits[index])
+        :between => :weighed_around(evidence)
+        :after_last => :figure_recurs(evidence)
       }
     }
   }

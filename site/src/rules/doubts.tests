@@ -118,5 +118,8 @@ test "a figure that was shown wrong is queued after the last exit, however that 
   }
 
   is_queued = open_cases(book).any(case => case.has("5") and case.doubt.kind == :container)
-  expect is_queued == ((figure - around).abs() > 1 and (figure - last).abs() > 1)
+
+  // A paired exit also tests its own ticket's figure, for as long as the exits agree with it.
+  is_tested = settling == :paired and (around - last).abs() <= 1
+  expect is_queued == ((figure - around).abs() > 1 and ((figure - last).abs() > 1 or is_tested))
 }

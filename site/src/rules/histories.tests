@@ -29,6 +29,7 @@ fn made_up_tickets(edit rng: Rng) -> List<Ticket> {
   weighs_out = one_of(edit rng, [0.0, 0.05, 0.1, 0.3, 0.5, 0.8])
   changes = one_of(edit rng, [0.0, 0.15, 0.5])
   mixed_up = one_of(edit rng, [0.0, 0.0, 0.2])
+  slips = one_of(edit rng, [0.0, 0.0, 0.0, 0.4])
   var tickets = List<Ticket>(), moment = march(1).at(at(9))
   var empty: Pounds = 30_000, stored: Pounds = 30_000
   for index, load in made_up_loads(edit rng) {
@@ -37,6 +38,9 @@ fn made_up_tickets(edit rng: Rng) -> List<Ticket> {
       stored = if rng.chance(0.5) { empty } else { one_of(edit rng, empties) }
     }
 
+    // A slip puts the same wrong figure on an unweighed ticket now and then.
+    is_weighed = rng.chance(weighs_out)
+    figure = if not is_weighed and rng.chance(slips) { 33_300 } else { stored }
     tickets.push(Ticket {
       ..visit(1, loaded: empty + load),
       number: "{index + 1}",
@@ -44,8 +48,8 @@ fn made_up_tickets(edit rng: Rng) -> List<Ticket> {
       time: time.time_of_day(moment),
       vehicle: if rng.chance(mixed_up) { "T-11" } else { "T-10" },
       hauler: if rng.chance(mixed_up) { "Birch" } else { "Acme" },
-      exit: if rng.chance(weighs_out) { some(empty) } else { none },
-      stored: if rng.chance(mixed_up) { none } else { some(stored) },
+      exit: if is_weighed { some(empty) } else { none },
+      stored: if rng.chance(mixed_up) { none } else { some(figure) },
     })
 
     moment += one_of(edit rng, [0h, 1h, 3h, 24h, 24h, 24h, 24h, 24h])

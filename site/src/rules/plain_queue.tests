@@ -8,6 +8,7 @@ import ./tickets { StrayExit, Ticket }
 
 pub table Reason | kind: Int {
   between_exits  | 0
+  after_exits    | 0
   before_exit    | 0
   against_exits  | 0
   step_in_loads  | 0
@@ -47,15 +48,25 @@ pub fn plain_queue(book: Book, vehicle: Str, hauler: Str) -> List<Entry> {
   for at, row in rows {
     found = finding(book, rows, at) else continue
     if is_accepted(book, row) { continue }
-    same = cases.find_where(
-      ((other, members)) => found.reason.kind == 0
-        and other == found
-        and (members[0].figure, members[0].is_dated) == (row.figure, row.is_dated)
-    )
-    if same is some(position) { cases[position].1.push(row) } else { cases.push((found, [row])) }
+    same = cases.find_last_where(((other, members)) => joins(found, row, other, members, rows))
+    if same is some(position) {
+      cases[position] = (found, cases[position].1 + [row])
+    } else {
+      cases.push((found, [row]))
+    }
   }
 
   cases.map(((found, members)) => entry(found, members, rows)).sorted_by(it => it.reason.kind)
+}
+
+fn joins(found: Finding, row: Row, other: Finding, members: [Row], rows: [Row]) -> Bool {
+  if (members[0].figure, members[0].is_dated) != (row.figure, row.is_dated) { return false }
+  if found.reason != :after_exits { return found.reason.kind == 0 and other == found }
+  (some(from), some(to)) = (rows.find(members[members.size - 1]), rows.find(row)) else return false
+  (other == found or other == Finding { ..found, reason: :between_exits })
+    and rows[from + 1..to].all(
+      it => it.exit is not none or it.figure is none or it.figure == found.weight
+    )
 }
 
 fn row_of(book: Book, ticket: Ticket) -> Row {
@@ -243,11 +254,33 @@ fn by_exits_around(own: [Row], at: Size) -> Finding? {
   row = own[at]
   figure = try row.figure
   if row.exit is not none or figure != try row.ticket.stored { return none }
-  before = own[..at].filter_map(it => it.exit).reversed()
+  before = own[..at].filter_map(it => it.exit)
   after = own[at..].filter_map(it => it.exit)
-  next = try after.first()
+  near = after.first() else try before.last()
+  if after.is_empty() and not was_shown_wrong(own, figure) { return none }
 
-  var shown: List<Int> = if before.is_empty() { [next] } else { [] }
+  shown: List<Int> = if before.is_empty() or after.is_empty() {
+    [near]
+  } else {
+    agreeing_around(own, at, figure)
+  }
+
+  nearest = try shown.first_where(weight => is_far(weight, figure))
+  spell = exits_of_that_time(own, at)
+  middle = middle_exit(spell)
+  is_same_story =
+    is_far(middle, figure) and not is_far(middle, nearest) and not is_far(middle, near)
+  found = against(own, spell, row, if is_same_story { middle } else { nearest })
+  if after.is_empty() { return Finding { ..found, reason: :after_exits } }
+  if before.is_empty() { found } else { Finding { ..found, reason: :between_exits } }
+}
+
+// The weight shown by each two agreeing exits around a visit, with none between that bears the
+// figure out.
+fn agreeing_around(rows: [Row], at: Size, figure: Int) -> List<Int> {
+  before = rows[..at].filter_map(it => it.exit).reversed()
+  after = rows[at + 1..].filter_map(it => it.exit)
+  var shown = List<Int>()
   for i, earlier in before {
     for j, later in after {
       if not is_far(earlier, later) and (before[..i] + after[..j]).all(it => is_far(it, figure)) {
@@ -256,13 +289,19 @@ fn by_exits_around(own: [Row], at: Size) -> Finding? {
     }
   }
 
-  nearest = try shown.first_where(weight => is_far(weight, figure))
-  spell = exits_of_that_time(own, at)
-  middle = middle_exit(spell)
-  is_same_story =
-    is_far(middle, figure) and not is_far(middle, nearest) and not is_far(middle, next)
-  found = against(own, spell, row, if is_same_story { middle } else { nearest })
-  if before.is_empty() { found } else { Finding { ..found, reason: :between_exits } }
+  shown
+}
+
+fn was_shown_wrong(rows: [Row], figure: Int) -> Bool {
+  for at, row in rows {
+    if row.ticket.stored != figure or (row.exit is some(exit) and not is_far(exit, figure)) {
+      continue
+    }
+
+    if agreeing_around(rows, at, figure).any(weight => is_far(weight, figure)) { return true }
+  }
+
+  false
 }
 
 fn by_step(book: Book, rows: [Row], at: Size) -> Finding? {

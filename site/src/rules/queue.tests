@@ -11,6 +11,7 @@ const months = 10_000
 
 table reason_of(doubt: Doubt) -> Reason {
   :weighed_around(_)     => :between_exits
+  :figure_recurs(_)      => :after_exits
   :weighed_later(_)      => :before_exit
   :weighs_differently(_) => :against_exits
   :loads_shifted(_)      => :step_in_loads

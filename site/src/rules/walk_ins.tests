@@ -47,3 +47,14 @@ test "it's judged in time though every other ticket has a wrong figure" {
 
   expect open_cases(book_of(tickets)).sum(case => case.visits.size) == visits / 2
 }
+
+test "it's judged in time though wrong figures come back after the last exit" {
+  set_time_limit(30s)
+  tickets = List.filled_by(visits, index => if index % 2 == 0 and index <= visits / 2 {
+    Ticket { ..walk_in(index), exit: 30_000 }
+  } else {
+    Ticket { ..walk_in(index), stored: 33_000 + index % 999 }
+  })
+
+  expect open_cases(book_of(tickets)).sum(case => case.visits.size) == visits * 3 / 4 - 1
+}

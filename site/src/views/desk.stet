@@ -56,7 +56,7 @@ table Verdict | label: Str {
 fn likely_verdict(case: Case?) -> Verdict {
   match case?.doubt else return :accept {
     :stray_fits(_) => :pair
-    :weighs_differently(_) | :weighed_around(_) | :loads_shifted(_) => :reweigh
+    :weighs_differently(_) | :weighed_around(_) | :figure_recurs(_) | :loads_shifted(_) => :reweigh
     :weighed_later(_) | :no_empty_weight | :skipped_exit(_, _) | :no_load | :overload(_) => :accept
   }
 }

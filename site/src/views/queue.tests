@@ -146,5 +146,8 @@ test "the later tickets stay queued when only the earlier one is settled" {
   }
 
   expect entries(tab) == ["Mar 4–5 · 2 tickets · Acme"] and verdict(tab) == ["New empty weight"]
+  expect tab.texts(css(".reasons")) == [
+    "Its exits on both sides of a ticket showed that a stored 36,000 lb was wrong. It last weighed out at about 30,000 lb, and that figure has been used since.",
+  ]
   expect tab.texts(css(".outcome strong")) == ["Charge $300.00 more"]
 }
