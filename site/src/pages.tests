@@ -40,6 +40,11 @@ pub fn line(
   "{number},{date},{at},{vehicle},{hauler},Trash,{loaded},{exit},{stored},50"
 }
 
+// A stray exit on March 1.
+pub fn stray_line(number: Int, weight: Str, at: Str = "09:20", vehicle: Str = "") -> Text {
+  "{number},2026-03-01,{at},{vehicle},,,,{weight},,"
+}
+
 pub fn file_of(lines: [Text]) -> Text { "{march.lines()[0]}\n{lines.join("\n")}" }
 pub fn open_lines(lines: [Text]) -> BrowserTab { open_month(text: file_of(lines)) }
 

@@ -1,7 +1,7 @@
 // The proofs stop at the lists of decisions. This checks that the page saves and shows those lists.
 import random
 import test_tabs { BrowserTab, css, open_tab }
-import ./pages { charges, file_of, line, march, open_case, open_month, queued }
+import ./pages { charges, file_of, line, march, open_case, open_month, queued, stray_line }
 
 with test_tabs
 
@@ -125,4 +125,21 @@ test "a weight that was saved without a hauler still reaches every truck of its 
     == ["1 $300.00 Sound", "2 $225.00 Repriced", "3 $225.00 Repriced", "4 $300.00 Sound"]
   tab.click("Decisions")
   expect tab.is_visible("Set every hauler's T-1 to 33,000 lb from Mar 2 on")
+}
+
+test "saved work that paired one weighing twice keeps the first pairing, and says so" {
+  lines = [line(1), line(2, day: 1, vehicle: "T-2"), stray_line(8, "30100"), stray_line(9, "30100")]
+  tab = open_month(text: file_of(lines), decisions: [
+    `{"pair":{"ticket":"2","exit":"9"}}`,
+    `{"pair":{"ticket":"1","exit":"8"}}`,
+  ])
+  expect charges(tab) == ["1 $300.00 Sound", "2 $297.50 Repriced"]
+  expect tab.texts(css(".notice")) == [
+    "Your saved work paired one weighing twice, so only its first pairing is kept. Ticket 1 is no longer paired with exit 8, which repeats ticket 2's exit 9.",
+  ]
+
+  // The dropped pairing doesn't step in for the first.
+  for step in ["Decisions", "Take back: Paired ticket 2 with exit 9"] { tab.click(step) }
+  expect charges(tab) == ["1 $300.00 Doubtful", "2 $300.00 Doubtful"]
+  expect tab.count(css(".notice")) == 0
 }

@@ -1,5 +1,7 @@
-import test_tabs { css, open_tab }
-import ../pages { charges, line, march, open_case, open_lines, open_month, percents, queued, slip }
+import test_tabs { BrowserTab, css, open_tab }
+import ../pages {
+  charges, line, march, open_case, open_lines, open_month, percents, queued, rows, slip, stray_line,
+}
 
 with test_tabs
 
@@ -85,11 +87,52 @@ test "an accepted ticket is stamped" {
 }
 
 test "a stray exit can be paired with either hauler's truck of its name" {
-  stray = "9,2026-03-01,09:20,T-1,,,,30100,,"
+  stray = stray_line(9, "30100", vehicle: "T-1")
   tab = open_lines([line(1), line(2, day: 1, hauler: "Birch"), stray])
   (hauler, paired) = each(("Acme", "1 $297.50 Repriced"), ("Birch", "2 $297.50 Repriced"))
   tab.click(css(".case small", text: "Mar 1 · {hauler}"))
   expect tab.texts(css(".clues .warning")) == ["2 haulers use this name"]
   tab.click("Pair with exit 9")
   expect charges(tab).filter(it => not it.ends_with("$300.00 Sound")) == [paired]
+}
+
+// T-2 comes in ten minutes after T-1.
+fn open_two_trucks(strays: [Text], first_exit: Str = "") -> BrowserTab {
+  open_lines([line(1, exit: first_exit), line(2, day: 1, at: "09:10", vehicle: "T-2")] + strays)
+}
+
+test "a weighing that's repeated under another number serves one visit, until that's taken back" {
+  tab = open_two_trucks([stray_line(8, "30100"), stray_line(9, "30100")])
+  tab.click("Pair with exit 8")
+  expect tab.is_visible("The queue is clear")
+  expect charges(tab) == ["1 $297.50 Repriced", "2 $300.00 Sound"]
+  expect rows(tab, ".strays") == [
+    "8 | Mar 1, 2026 | 09:20 |  | 1 | 30,100",
+    "9 | Mar 1, 2026 | 09:20 |  | 1, as exit 8 | 30,100",
+  ]
+  for step in ["Open ticket 2", "Pair an exit"] { tab.click(step) }
+  expect tab.count(css(".offer")) == 0
+
+  for step in ["Decisions", "Take back: Paired ticket 1 with exit 8"] { tab.click(step) }
+  tab.click(css(".waiting"))
+  open_case(tab, "T-2")
+  tab.click("Pair with exit 8")
+  expect charges(tab) == ["1 $300.00 Sound", "2 $297.50 Repriced"]
+}
+
+test "exits of one weight a minute apart are two weighings" {
+  tab = open_two_trucks([stray_line(8, "30100"), stray_line(9, "30100", at: "09:21")])
+  for step in ["Pair with exit 8", "Pair with exit 9"] { tab.click(step) }
+  expect charges(tab) == ["1 $297.50 Repriced", "2 $297.50 Repriced"]
+}
+
+test "a stray that may repeat a ticket's own exit is warned of, and can still be paired" {
+  (weight, warnings, charge) = each(
+    ("30100", "It may be a repeat of ticket 1's exit.", "2 $297.50 Repriced"),
+    ("30120", "", "2 $297.00 Repriced"),
+  )
+  tab = open_two_trucks([stray_line(9, weight)], first_exit: "30100")
+  expect tab.texts(css(".offer .danger")).join(" ") == warnings
+  tab.click("Pair with exit 9")
+  expect charges(tab) == ["1 $297.50 Sound", charge]
 }
