@@ -104,6 +104,17 @@ pub proof fn an_exit_serves_one_visit(book: Book) {
   }
 }
 
+// Stray exits with the same date, time and weight serve one visit between them. Every book is like
+// this, whether it was decided, loaded or read back from the browser.
+pub proof fn a_weighing_serves_one_visit(book: Book) {
+  claim every ticket, exit in book.ledger.pairs {
+    every other_ticket, other in book.ledger.pairs {
+      ticket == other_ticket
+        or (exit.date, exit.time, exit.weight) != (other.date, other.time, other.weight)
+    }
+  }
+}
+
 // Returns false, and changes nothing, if the decision doesn't fit.
 pub fn Book.decide(edit self, decision: Decision) -> Bool {
   claim result == fits(@month.value, old @decisions, decision)
