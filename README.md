@@ -13,9 +13,8 @@ It's written in Stet, whose pages are experimental. It has only been tried in Ch
 
 The brief doesn't settle these, and each can leave a bill wrong.
 
-1. **Does the scale house ever repeat a weighing under another number?** The page takes that for a second exit, and may propose it for another truck. A ticket doesn't say when it left, so nothing tells the two apart. The page could warn of a stray that weighs exactly what a nearby exit does.
-2. **Should new evidence reopen an accepted ticket?** Only repricing does. A load that you accepted with no empty weight stays unbilled, even after a re-export adds its exit.
-3. **Should a re-export keep what it can of a decision?** One changed ticket loses the whole decision, and an older weight that it overrode applies again. You're shown what you'd lose. The page could keep it for the unchanged tickets.
+1. **Should new evidence reopen an accepted ticket?** Only repricing does. A load that you accepted with no empty weight stays unbilled, even after a re-export adds its exit.
+2. **Should a re-export keep what it can of a decision?** One changed ticket loses the whole decision, and an older weight that it overrode applies again. You're shown what you'd lose. The page could keep it for the unchanged tickets.
 
 ## Using it
 
@@ -44,7 +43,7 @@ These are proved for every input, of the code in site/src/rules.
 **Exits**
 
 - No two of a month's tickets share a number, nor two of its stray exits, and a number finds just the record that has it.
-- A measured exit serves only one visit, whatever is decided. A stray exit is never paired twice, and a ticket's own exit is never a stray.
+- A measured exit serves only one visit, whatever is decided. Stray exits with the same date, time and weight are one weighing, which is never paired twice, whatever you decide or load. A ticket's own exit is never a stray.
 - You're offered just the stray exits that you can pair with the ticket. Pairing one changes no other ticket's bill, and leaves its own ticket a load above zero.
 - A stored figure is found wrong if it's over 600 lb from both of two agreeing exits, one on each side of its ticket, and from every exit between them. Before a truck's first exit, it's found wrong just when it's over 600 lb from that exit.
 
@@ -59,7 +58,7 @@ These are proved for every input, of the code in site/src/rules.
 ### Where the proofs stop
 
 - They start from the tickets and exits as they were read. The reader is proved to repeat no number, but not to read a cell correctly.
-- An exit is known by its number, and a ticket's own exit by that ticket's number and the same weight. A weighing that the file repeats under another number counts as a second exit. That an exit is left out along with its ticket is only tested.
+- A ticket's own exit is known by that ticket's number and the same weight, so see Limits for one that's repeated under another number. That an exit is left out along with its ticket is only tested.
 - The search among a truck's exits is proved. Gathering those exits, queuing the ticket, and following its figure past the last exit are only tested.
 - They end at lists of decisions and bills. Keeping those in the browser, and passing the right ones from each button, are only tested.
 - They don't rule out a panic. Indexes, sums and the position of a decision that's taken back are checked as the page runs.
@@ -109,7 +108,8 @@ A ticket shows one doubt. A stray that seems to fit comes first, and then no emp
 - The first bill is the loaded weight minus the ticket's own exit, or else its stored figure, at the ticket's rate. It has no fees or taxes.
 - A negative load keeps its weight, and is charged $0.00 and not a credit.
 - An exit can be paired if it's lighter than the loaded truck and comes within four hours after it. Its vehicle needn't match, since a mistyped one is why most exits stray.
-- An exit under the number of a ticket from those four hours seems to fit that ticket and no other, unless it names another of the month's trucks. It still has to be paired.
+- An exit under the number of a ticket from those four hours seems to fit that ticket and no other, unless it names another of the month's trucks. A repeat of that weighing fits no other ticket either. It still has to be paired.
+- Saved work that paired one weighing twice keeps only its first pairing. The page says which it dropped, until your next change.
 - A new empty weight includes its first and last days. Each may have a time, whose whole minute is included, and without one the whole day counts. Dragging an edge on the chart moves it by whole days, and clears its time. Where two overlap, the later decision wins.
 - A proposed weight runs from its case's first ticket to its last. It uses either one's time only where the whole day would reprice an earlier or later ticket. It still reprices the truck's other unweighed tickets in between, or in the same minute, and the form warns you of those. It has no last day if every later visit has an exit that agrees with it.
 - A new empty weight doesn't reach a ticket that had no stored figure. With no exit either, that load goes unbilled unless it's paired, or the file is loaded again with a figure for it.
@@ -122,6 +122,7 @@ A ticket shows one doubt. A stray that seems to fit comes first, and then no emp
 
 ## Limits
 
+- A ticket doesn't say when it left, so a repeat of its own exit under another number can't be told for sure, and can still serve a second visit. When an offered stray weighs exactly what a ticket's own exit does, and comes within four hours after that ticket, the page says that it may be a repeat, and names the ticket.
 - A file near 4 MB with every cell in quotes may load and then be too large to save. The page says so.
 - A chart draws every visit. With 15,000 under one name, such as CASH, each of its cases takes 2 to 4 seconds to open.
 - Every chart spans the file's dates, so one ticket in the wrong year squeezes them all.

@@ -101,6 +101,14 @@ view Tools() {
 }
 
 view Notice() {
+  if not work.repeats.is_empty() {
+    <p class="notice danger" role="alert">
+      "Your saved work paired one weighing twice, so only its first pairing is kept."
+      for index, repeat in work.repeats key index {
+        " Ticket {repeat.pairing.ticket} is no longer paired with exit {repeat.pairing.exit}, which repeats ticket {repeat.kept.ticket}'s exit {repeat.kept.exit}."
+      }
+    </p>
+  }
   if work.is_unsaved {
     <p class="notice danger" role="alert">
       "This browser couldn't save your work. Download your corrections before you leave."

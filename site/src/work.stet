@@ -42,6 +42,7 @@ pub live period =
   @records.days().map(((first, last)) => words.days_with_year(first, last)) else "No dates"
 
 pub live current = Book(@records, @store.value.decisions)
+pub live repeats = @current.repeats_in(@store.value.decisions)
 pub live queue = open_cases(@current)
 pub live statements = by_hauler(between(Ledger(), @current.ledger, @records.tickets))
 pub live can_undo = @steps.can_undo()

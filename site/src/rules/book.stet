@@ -34,7 +34,9 @@ spec fn fits(month: Month, earlier: [Decision], decision: Decision) -> Bool {
       and month.stray(it.exit) is some(exit)
       and could_close(exit, ticket)
       and every made in earlier {
-        if made is :pair(other) { other.ticket != it.ticket and other.exit != it.exit }
+        if made is :pair(other) {
+          other.ticket != it.ticket and month.stray(other.exit)?.weighing() != exit.weighing()
+        }
       }
     :date_weight(dated) => any ticket in month.tickets { dated.is_for(ticket) }
   }
@@ -177,6 +179,20 @@ pub fn Book.acceptance(self, ticket: Ticket) -> Acceptance {
 
 // A ticket is accepted at one weight. If it's repriced later, it's judged afresh.
 pub fn Book.is_accepted(self, ticket: Ticket) -> Bool { @accepted.has(@acceptance(ticket)) }
+
+// A saved `pairing` that was left out, since the weighing already serves the one that's `kept`.
+pub data Repeat { pairing: Pairing, kept: Pairing }
+
+// Older saved work could pair one weighing twice, under two numbers.
+pub fn Book.repeats_in(self, saved: [Decision]) -> List<Repeat> {
+  served = @ledger.served()
+  saved.filter_map(decision => {
+    :pair(pairing) = decision else return none
+    (ticket, exit) = try served.get((try @month.stray(pairing.exit)).weighing())
+    if exit == pairing.exit { return none }
+    Repeat { pairing, kept: Pairing { ticket, exit } }
+  })
+}
 
 // The earliest ticket that a decision is about.
 pub fn Book.first_ticket_of(self, decision: Decision) -> Ticket? {

@@ -19,7 +19,14 @@ fn one_of<T: Copy + Owned>(edit rng: Rng, choices: [T]) -> T { choices[rng.below
 pub fn made_up_book(seed: Int) -> Book {
   var rng = random.new(seed)
   tickets = made_up_tickets(edit rng)
-  strays = List.filled_by(one_of(edit rng, [0, 0, 2, 6]), i => stray_after(edit rng, i, tickets))
+  var strays =
+    List.filled_by(one_of(edit rng, [0, 0, 2, 6]), i => stray_after(edit rng, i, tickets))
+  for exit in copy strays {
+    if rng.chance(0.7) { continue }
+    vehicle = one_of(edit rng, near_names + [""])
+    strays.push(StrayExit { ..exit, number: "again {exit.number}", vehicle })
+  }
+
   var book = book_of(tickets.reversed(), strays: strays)
   for _ in 0..one_of(edit rng, [0, 0, 2, 8]) { _ = book.decide(made_up_decision(edit rng, book)) }
   book

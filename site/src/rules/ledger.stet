@@ -2,7 +2,7 @@
 import json { Json }
 import time
 import ./bills { Bill, Empty, price }
-import ./tickets { Minute, Pounds, StrayExit, Ticket }
+import ./tickets { Minute, Pounds, StrayExit, Ticket, Weighing }
 
 // No truck stays on the site for longer than this, so a later exit belongs to another visit.
 pub const longest_stay = 4h
@@ -77,9 +77,12 @@ pub type Ledger {
   pub readonly pairs: Map<Text, StrayExit> = Map(),
   pub readonly weights: List<DatedWeight> = [],
 }
-  // A measured exit serves only one visit.
+  // A measured exit serves only one visit, under whatever numbers the file has it.
   claim every ticket, exit in @pairs {
-    every other_ticket, other in @pairs { ticket == other_ticket or exit.number != other.number }
+    every other_ticket, other in @pairs {
+      ticket == other_ticket
+        or (exit.number != other.number and exit.weighing() != other.weighing())
+    }
   }
 
 pub fn Ledger.new() -> Ledger { Ledger {} }
@@ -135,12 +138,17 @@ pub fn Ledger.bill(self, ticket: Ticket) -> Bill? {
 }
 
 pub fn Ledger.is_taken(self, exit: StrayExit) -> Bool {
-  @pairs.any((_, taken) => taken.number == exit.number)
+  @pairs.any((_, taken) => taken.number == exit.number or taken.weighing() == exit.weighing())
+}
+
+// The numbers of the ticket and the exit that each weighing was paired as.
+pub fn Ledger.served(self) -> Map<Weighing, (Text, Text)> {
+  Map.of(@pairs.map((ticket, exit) => (exit.weighing(), (ticket, exit.number))), entry => entry)
 }
 
 pub fn Ledger.can_pair(self, ticket: Ticket, exit: StrayExit) -> Bool {
   spec is_free = every number, taken in @pairs {
-    number != ticket.number and taken.number != exit.number
+    number != ticket.number and taken.number != exit.number and taken.weighing() != exit.weighing()
   }
 
   claim result == (is_free and could_close(exit, ticket))

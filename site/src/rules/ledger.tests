@@ -50,7 +50,10 @@ test "an exit closes one visit, and a visit takes one exit" {
   var ledger = Ledger()
   expect ledger.pair(visit(1), stray(1, 31_000))
   expect not ledger.pair(Ticket { ..visit(1), number: "1b" }, stray(1, 31_000))
-  expect not ledger.pair(visit(1), StrayExit { ..stray(1, 29_000), number: "Y" })
+  repeat = StrayExit { ..stray(1, 31_000, vehicle: "T-11"), number: "Y" }
+  expect not ledger.pair(Ticket { ..visit(1), number: "1b" }, repeat)
+  expect ledger.pair(Ticket { ..visit(1), number: "1b" }, StrayExit { ..repeat, weight: 31_020 })
+  expect not ledger.pair(visit(1), StrayExit { ..stray(1, 29_000), number: "Z" })
   expect not ledger.pair(visit(2, exit: 30_000), stray(2, 31_000))
 }
 

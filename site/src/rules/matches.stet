@@ -87,20 +87,47 @@ pub fn matches_for(book: Book, ticket: Ticket, sightings: Sightings) -> List<Mat
   found.sorted_by(it => (not it.is_likely(), Int(it.likeness), not it.weight_fits(), it.stay))
 }
 
-fn likeness(exit: StrayExit, ticket: Ticket, month: Month) -> Likeness {
-  (typed, vehicle) = (exit.vehicle, ticket.vehicle)
-
-  // Fleets number their trucks in a row, so a real truck's name isn't taken for a typing slip.
-  is_real_vehicle = month.count_named(typed) > 0
-  if month.ticket(exit.number) is some(owner)
-      and is_numbered_for(exit, owner)
-      and (typed == owner.vehicle or not is_real_vehicle) {
-    return if owner.number == ticket.number { :numbered } else { :other_ticket }
+// The tickets whose own exits this stray may only repeat. A ticket doesn't say when it left, so
+// there's no telling for sure.
+pub fn may_repeat(exit: StrayExit, month: Month) -> List<Ticket> {
+  claim every ticket: Ticket {
+    result.has(ticket)
+      == (month.tickets.has(ticket)
+        and ticket.exit == exit.weight
+        and 0s <= exit.moment() - ticket.moment() <= 4h)
   }
 
+  month.tickets.filter(
+    it => it.exit == exit.weight and 0s <= exit.moment() - it.moment() <= longest_stay
+  )
+}
+
+fn likeness(exit: StrayExit, ticket: Ticket, month: Month) -> Likeness {
+  if owner_of(exit, month) is some(owner) {
+    return if owner == ticket.number { :numbered } else { :other_ticket }
+  }
+
+  // A repeat under another number doesn't free a weighing from the ticket that it's numbered for.
+  owners = month.records_of(exit.weighing()).filter_map(it => owner_of(it, month))
+  if not owners.is_empty() and not owners.has(ticket.number) { return :other_ticket }
+
+  (typed, vehicle) = (exit.vehicle, ticket.vehicle)
   if typed == vehicle { return :same }
   if typed.is_empty() { return :blank }
-  if not is_real_vehicle and is_one_slip(typed.bytes, vehicle.bytes) { :mistyped } else { :other }
+
+  // Fleets number their trucks in a row, so a real truck's name isn't taken for a typing slip.
+  if month.count_named(typed) == 0 and is_one_slip(typed.bytes, vehicle.bytes) {
+    :mistyped
+  } else {
+    :other
+  }
+}
+
+// The number of the ticket that the exit was written under, unless it names another real truck.
+fn owner_of(exit: StrayExit, month: Month) -> Text? {
+  owner = try month.ticket(exit.number)
+  is_own = exit.vehicle == owner.vehicle or month.count_named(exit.vehicle) == 0
+  if is_own and is_numbered_for(exit, owner) { some(owner.number) } else { none }
 }
 
 // Whether two different names differ by one key that was wrong, extra, missed or out of turn.

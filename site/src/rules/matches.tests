@@ -48,3 +48,9 @@ test "an exit's number is a coincidence if it names another truck, or its ticket
   ])
   expect ranked(book) == ["2 same true", "7 same true", "1 other false"]
 }
+
+test "a weighing under one ticket's number doesn't fit another ticket when it's repeated" {
+  other_truck = Ticket { ..visit(1), number: "7", vehicle: "T-11" }
+  book = book_of([visit(1), other_truck], strays: [exit("7", "", 30_000), exit("A", "", 30_000)])
+  expect ranked(book) == ["7 other_ticket false", "A other_ticket false"]
+}

@@ -1,6 +1,6 @@
 // A month of the scale house's records, arranged for looking up.
 import time
-import ./tickets { StrayExit, Ticket, Truck }
+import ./tickets { StrayExit, Ticket, Truck, Weighing }
 
 // Some software repeats a ticket's exit on a line of its own, under the ticket's number.
 pub spec fn is_own_exit(exit: StrayExit, ticket: Ticket) -> Bool {
@@ -13,6 +13,7 @@ pub type Month {
   pub readonly visits: Map<Truck, List<Ticket>>,
   namesakes: Map<Text, List<Truck>>,
   by_number: Map<Text, Ticket>,
+  by_weighing: Map<Weighing, List<StrayExit>>,
 }
   // Decisions name records by their numbers, so a number never stands for two.
   claim @tickets.all_distinct(ticket => ticket.number)
@@ -54,7 +55,8 @@ pub fn Month.new(take tickets: List<Ticket>, take strays: List<StrayExit>) -> Mo
   by_number = Map.of(tickets, ticket => (ticket.number, ticket))
   strays.retain(exit => by_number.get(exit.number)?.exit != exit.weight)
   strays.sort_by(exit => exit.moment())
-  Month { tickets, strays, visits, namesakes, by_number }
+  by_weighing = strays.group_by(exit => exit.weighing())
+  Month { tickets, strays, visits, namesakes, by_number, by_weighing }
 }
 
 pub fn Month.ticket(self, number: Str) -> Ticket? {
@@ -73,6 +75,11 @@ pub fn Month.stray(self, number: Str) -> StrayExit? {
   }
 
   @strays.first_where(exit => exit.number == number)
+}
+
+// Every stray exit that records this weighing.
+pub fn Month.records_of(self, weighing: Weighing) -> [StrayExit] {
+  @by_weighing.get(weighing) else return []
 }
 
 // How many haulers have a truck of this name.

@@ -188,7 +188,10 @@ fn fitting_stray(book: Book, rows: [Row], row: Row) -> Int? {
   for exit in book.month.strays {
     stay = exit.moment() - entered
     if stay < 0s or stay > 4h or exit.weight >= row.ticket.loaded { continue }
-    if book.ledger.pairs.values().has(exit) { continue }
+    same = book.month.strays.filter(it => it.moment() == exit.moment() and it.weight == exit.weight)
+    if same.any(it => book.ledger.pairs.values().has(it)) { continue }
+    owners = same.filter_map(it => owner_of(book, it))
+    if not owners.is_empty() and not owners.has(row.ticket) { continue }
     owner = owner_of(book, exit)
     has_returned = rows.any(it => entered < it.ticket.moment() <= exit.moment())
     if owner != row.ticket and (owner is not none or has_returned) { continue }

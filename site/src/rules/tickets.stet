@@ -33,6 +33,13 @@ pub data StrayExit {
   weight: Pounds,
 }
 
+// A file may repeat one weighing under several numbers, and even under several vehicles.
+pub data Weighing { weight: Pounds, date: time.Date, time: time.TimeOfDay }
+
+pub fn StrayExit.weighing(self) -> Weighing {
+  Weighing { weight: @weight, date: @date, time: @time }
+}
+
 // The clerk gives times to the minute, though a scale house may record the seconds too.
 pub type Minute = time.TimeOfDay where it.second == 0 and it.ms == 0, "Enter a time to the minute."
 

@@ -142,15 +142,18 @@ pub data StrayRow {
 pub StrayRow is fields.Fields
 
 view Strays() {
-  live closed =
-    Map.of(work.current.ledger.pairs.map((ticket, exit) => (exit.number, ticket)), pair => pair)
+  live served = work.current.ledger.served()
   live rows = work.records.strays.map(exit => StrayRow {
     number: exit.number,
     date: exit.date,
     time: words.clock(exit.time),
     vehicle: exit.vehicle,
     weight: exit.weight,
-    ticket: @closed.get(exit.number) else "Not paired",
+    ticket: match @served.get(exit.weighing()) {
+      some((ticket, number)) if number == exit.number => ticket
+      some((ticket, number)) => "{ticket}, as exit {number}"
+      none => "Not paired"
+    },
   })
 
   live stray_columns = [

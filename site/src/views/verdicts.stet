@@ -3,7 +3,7 @@ import ../place
 import ../rules/bills { charge_of, price }
 import ../rules/book { Pairing }
 import ../rules/cases { Case }
-import ../rules/matches { Match }
+import ../rules/matches { Match, may_repeat }
 import ../rules/tickets { Ticket, Usd }
 import ../words
 import ../work
@@ -72,6 +72,7 @@ pub view PairForm(ticket: Ticket, offered: List<Match>, chosen: Match?, on.choos
 
 view Offer(offer: Match, is_chosen: Bool, on.choose) {
   live namesakes = work.records.count_named(offer.exit.vehicle)
+  live repeated = may_repeat(offer.exit, work.records.value).map(it => "ticket {it.number}'s")
 
   <label class="offer">
     <input type="radio" name="exit" checked={is_chosen} on.change={on.choose()}/>
@@ -101,6 +102,9 @@ view Offer(offer: Match, is_chosen: Bool, on.choose) {
           <span class="badge warning">"{@namesakes} haulers use this name"</span>
         }
       </span>
+      if not @repeated.is_empty() {
+        <small class="danger">"It may be a repeat of {@repeated.join(" or ")} exit."</small>
+      }
     </span>
   </label>
 }

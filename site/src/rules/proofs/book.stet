@@ -49,6 +49,7 @@ proof fn survivor_fits(
   decision: Decision,
 ) {
   require fits(month, earlier, decision) and survives(decision, month, next)
-  require every it in kept { earlier.has(it) }
+  require every it in kept { earlier.has(it) and survives(it, month, next) }
+  require all_fit(month, earlier)
   claim fits(next, kept, decision)
 }
