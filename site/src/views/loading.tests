@@ -1,5 +1,7 @@
 import test_tabs { BrowserTab, css, open_tab }
-import ../pages { march, open_month, queued }
+import ../pages {
+  charges, entries, file_of, line, march, open_lines, open_month, queued, stray_line,
+}
 
 with test_tabs
 
@@ -81,4 +83,36 @@ test "saved work that can't be read is reported" {
   tab = open_tab("/")
   tab.store(:unsent, "scale-tickets", each("nonsense", `{"file_name": "a", "file_text": "b"}`))
   expect tab.has_text(css(".notice"), "can't be read")
+}
+
+test "an accepted load is queued again when a file adds its exit" {
+  tab = open_lines([line(1, stored: "")])
+  tab.click("Accept the ticket")
+  offer(tab, file_of([line(1, stored: ""), stray_line(9, "30000", vehicle: "T-1")]))
+  expect tab.texts(css(".lost li")) == ["Accepted ticket 1"]
+  tab.click("Load 1 ticket")
+  expect queued(tab) == ["T-1"]
+  tab.click("Pair with exit 9")
+  expect charges(tab) == ["1 $300.00 Repriced"]
+}
+
+test "it stays accepted if the old file had that exit too" {
+  lines = [line(1, stored: ""), stray_line(9, "30000", vehicle: "T-1")]
+  tab = open_lines(lines)
+  for step in ["Accept", "Accept the ticket"] { tab.click(step) }
+  offer(tab, file_of(lines))
+  expect tab.has_text(css(".replacing"), "You keep 1 decision") and tab.count(css(".lost")) == 0
+  tab.click("Load 1 ticket")
+  expect charges(tab) == ["1 $0.00 Accepted"]
+}
+
+test "an accepted ticket is queued again when a file's exits newly contradict its figure" {
+  lines = [1, 2, 3].map(day => line(day, exit: "30000")) + [line(4, stored: "36000")]
+  tab = open_lines(lines)
+  tab.click("Accept the ticket")
+  offer(tab, file_of(lines + [line(5, exit: "30000")]))
+  expect tab.texts(css(".lost li")) == ["Accepted ticket 4"]
+  tab.click("Load 5 tickets")
+  expect entries(tab) == ["Mar 4 · Acme"]
+  expect tab.texts(css(".outcome strong")) == ["Charge $150.00 more"]
 }
