@@ -9,13 +9,6 @@ It's written in Stet, whose pages are experimental. It has only been tried in Ch
     stet test --scripts   # runs the tests, and needs Chromium and Python
     stet release          # writes the site to site/dist
 
-## Open questions for the owner
-
-The brief doesn't settle these, and each can leave a bill wrong.
-
-1. **Should new evidence reopen an accepted ticket?** Only repricing does. A load that you accepted with no empty weight stays unbilled, even after a re-export adds its exit.
-2. **Should a re-export keep what it can of a decision?** One changed ticket loses the whole decision, and an older weight that it overrode applies again. You're shown what you'd lose. The page could keep it for the unchanged tickets.
-
 ## Using it
 
 The page opens on a made-up month. **Load tickets** takes your own CSV file, lists its columns, and offers the sample as a pattern.
@@ -52,7 +45,7 @@ These are proved for every input, of the code in site/src/rules.
 - The bills are worked out from every pairing and new empty weight among the decisions, and no others.
 - Replaying saved decisions keeps just those that fit the month, in their order. Replaying the ones that you made loses none and changes no bill.
 - Taking back a decision loses no other, and changes no bill but those of its own tickets.
-- Loading another file keeps a decision just when it's about some ticket, and all of its tickets and any exit that it paired are unchanged there. A new empty weight's tickets are all of that truck's during its dates. It's also lost if it would cover a new combination of stored figure, hauler and calendar month, among tickets with no exit of their own. Every decision that's kept fits the new file.
+- Loading another file keeps a decision just when it's about some ticket, and all of its tickets and any exit that it paired are unchanged there. A new empty weight's tickets are all of that truck's during its dates. It's also lost if it would cover a new combination of stored figure, hauler and calendar month, among tickets with no exit of their own. An acceptance is also lost if new evidence is found against one of its tickets. Finding that is only tested. Every decision that's kept fits the new file.
 - So a kept weight bills a ticket only if the old file had one with the same truck, hauler, stored figure and month.
 
 ### Where the proofs stop
@@ -71,6 +64,7 @@ Besides those: which tickets are queued, the order of the offered exits and whic
 - generate trucks whose true weights are known. A sound one is never queued, and the proposal for a swapped container bills each load at its true weight, at whatever hour it was swapped.
 - take the other haulers out of generated months, which changes none of a hauler's cases or drafts.
 - look in generated histories for a contradicted figure that isn't queued as a changed container.
+- accept the tickets of thinned-out months, and load the whole months over them.
 - compare generated runs of decisions with a plain model, and follow two tabs through one long run of deciding, taking back, loading, undoing and reloading.
 - read files with every mix of good and stray quotes, and with a ticket's line spoiled in each cell.
 - run 60,000 tickets through the built site, and judge as many under one vehicle's name.
@@ -114,11 +108,12 @@ A ticket shows one doubt. A stray that seems to fit comes first, and then no emp
 - A proposed weight runs from its case's first ticket to its last. It uses either one's time only where the whole day would reprice an earlier or later ticket. It still reprices the truck's other unweighed tickets in between, or in the same minute, and the form warns you of those. It has no last day if every later visit has an exit that agrees with it.
 - A new empty weight doesn't reach a ticket that had no stored figure. With no exit either, that load goes unbilled unless it's paired, or the file is loaded again with a figure for it.
 - A ticket is accepted at one weight, and is judged afresh if it's repriced.
+- Loading a file loses an acceptance if the file adds a stray that seems to fit one of its tickets, or if its exits newly contradict the figure that one of them is billed with. Evidence that the old file already had reopens nothing. So a weighing isn't new under another number, unless only its new line seems to fit, as when its vehicle has been filled in.
 - A truck is its name and its hauler together, so one that hauls for several accounts is judged separately for each. A stray exit has no hauler. It can be paired with any hauler's ticket, and its name fits every truck of that name, with a warning if there are several.
 - A weight that was saved before weights had haulers still reaches every truck of its name. Where haulers share the name, Decisions lists it as every hauler's.
 - A line that can't be read, or that repeats a ticket's number, is left out and listed, and so is an exit under that ticket's number. A line that only repeats a ticket's own exit, under its number, is ignored.
 - A cell that opens with a stray quotation mark costs its own line, or else the file is refused. A quoted cell may have line breaks, unless they divide its row into lines that each look like a whole ticket.
-- The browser keeps one file of up to 4 MB, so a vehicle's history is what that file holds. Loading another keeps only the decisions whose tickets are unchanged in it, so a new empty weight doesn't carry into next month's file. A weight that's kept also reaches the tickets that the file adds to its dates. If it would reach one with another month, hauler or stored figure, it's lost instead. The page first lists the decisions that you'd lose. Losing one is like taking it back, so an older weight that it overrode applies again.
+- The browser keeps one file of up to 4 MB, so a vehicle's history is what that file holds. Loading another keeps only the decisions whose tickets are unchanged in it, so a new empty weight doesn't carry into next month's file. A weight that's kept also reaches the tickets that the file adds to its dates. If it would reach one with another month, hauler or stored figure, it's lost instead. One changed ticket loses a whole decision, and the page first lists the decisions that you'd lose. Losing one is like taking it back, so an older weight that it overrode applies again.
 
 ## Limits
 

@@ -1,6 +1,7 @@
 // A month together with the clerk's decisions about it. Only the decisions are saved, and the rest
 // is worked out again from them, so any one of them can be taken back.
 import json { Json }
+import ./evidence { reopened_by }
 import ./history { Visit, history_of }
 import ./ledger { DatedWeight, Ledger, could_close }
 import ./month { Month, is_own_exit }
@@ -281,13 +282,32 @@ spec fn survives(decision: Decision, month: Month, next: Month) -> Bool {
     and (if decision is :date_weight(dated) { overrules_no_more(dated, month, next) })
 }
 
+fn accepts_any(decision: Decision, numbers: Set<Text>) -> Bool {
+  decision is :accept(acceptances) and acceptances.any(it => numbers.has(it.ticket))
+}
+
 // The decisions that still apply when another file is loaded, as when the same month is exported
 // again.
 pub fn Book.decisions_for(self, next: Month) -> List<Decision> {
-  claim result == @decisions.filter(decision => survives(decision, @month.value, next))
+  spec survivors = @decisions.filter(decision => survives(decision, @month.value, next))
+  claim if @unchanged_in(next) returns candidates
+      and reopened_by(next, self, candidates) returns numbers {
+    result == survivors.filter(it => not accepts_any(it, numbers))
+  }
+
+  // New evidence loses no pairing and no weight, so it moves no bill.
+  claim every decision in survivors { decision is :accept(_) or result.has(decision) }
 
   // Nothing that was decided about one month touches a file that has none of its tickets.
   claim result.is_empty() or any ticket in @month.tickets { next.tickets.has(ticket) }
+
+  unchanged = @unchanged_in(next)
+  reopened = reopened_by(next, self, unchanged)
+  unchanged.filter(decision => not accepts_any(decision, reopened))
+}
+
+fn Book.unchanged_in(self, next: Month) -> List<Decision> {
+  claim result == @decisions.filter(decision => survives(decision, @month.value, next))
 
   prove every decision in @decisions { fits(@month.value, [], decision) }
   @decisions.filter(decision => carries_over(decision, @month.value, next))
@@ -339,10 +359,11 @@ pub proof fn kept_decisions_come_back(book: Book, next: Frozen<Month>) {
   }
 
   survivors_fit(book.month.value, next.value, book.decisions)
-  replay_keeps_all(
-    next.value,
-    book.decisions.filter(it => survives(it, book.month.value, next.value)),
-  )
+  if book.unchanged_in(next.value) returns unchanged
+      and reopened_by(next.value, book, unchanged) returns reopened {
+    the_rest_fit(next.value, unchanged, reopened)
+    replay_keeps_all(next.value, unchanged.filter(it => not accepts_any(it, reopened)))
+  }
 }
 
 // Loading a file never bills a ticket with the clerk's weight unless she had one like it before

@@ -4,6 +4,7 @@ import ./book { Book }
 import ./containers { Spell, contradictions, find_shift, shift_between, spells }
 import ./history { Visit, agree, median }
 import ./matches { Match, Sightings, matches_for }
+import ./tickets { Pounds }
 
 // A truck has no habits until it has made this many visits.
 const fewest_visits = 4
@@ -47,6 +48,21 @@ pub fn judge(book: Book, visits: [Visit]) -> List<Doubt?> {
   // This comes last, since a shift is only looked for among the loads that aren't in doubt yet.
   mark_stored(visits, edit doubts)
   doubts
+}
+
+// The figures that a truck's exits contradict, by ticket number, even where another doubt comes
+// first.
+pub fn contradicted_figures(visits: [Visit]) -> Map<Text, Pounds> {
+  var doubts = List<Doubt?>.filled(visits.size, none), found = Map<Text, Pounds>()
+  mark_contradicted(visits, edit doubts)
+  mark_stored(visits, edit doubts)
+  for index, visit in visits {
+    if doubts[index] is not none and visit.on_file is some(figure) {
+      found[visit.ticket.number] = figure.weight
+    }
+  }
+
+  found
 }
 
 type Habits { usual_load: Int?, far_out: Int, exits: Size, sightings: Sightings }

@@ -1,12 +1,11 @@
 // What loading another file must and mustn't do to the tickets that the clerk has accepted.
 import random
-import ./book { Book, Decision }
+import ./book { Pairing }
 import ./cases { open_cases }
 import ./doubts { Doubt }
-import ./fixtures { book_of }
+import ./fixtures { book_of, stray, visit, weight_from }
 import ./histories { made_up_book }
-import ./month { Month }
-import ./tickets { StrayExit, Ticket }
+import ./tickets { StrayExit }
 
 fn doubt_about(book: Book, ticket: Ticket) -> Doubt? {
   open_cases(book).first_where(case => case.has(ticket.number))?.doubt
@@ -52,4 +51,55 @@ test "the same evidence reopens nothing, even if the strays are repeated under n
   repeats = book.month.strays.map(it => StrayExit { ..it, number: "new {it.number}" })
   kept = book.decisions_for(Month(book.month.tickets, book.month.strays + repeats))
   expect kept.filter(it => it is :accept(_)) == book.decisions.filter(it => it is :accept(_))
+}
+
+fn accept(book: Book, tickets: [Ticket]) -> Decision {
+  :accept(tickets.map(it => book.acceptance(it)))
+}
+
+test "an added stray loses the whole acceptance, if it fits one of its tickets and is new" {
+  tickets = [visit(1, stored: none), visit(2, stored: none)]
+  (old_strays, added, is_kept) = each(
+    (List<StrayExit>(), stray(2, 30_000), false),
+    (List<StrayExit>(), stray(2, 30_000, vehicle: "Z-9"), true),
+    (List<StrayExit>(), stray(3, 30_000), true),
+    (List.filled(1, stray(2, 30_000)), StrayExit { ..stray(2, 30_000), number: "Y" }, true),
+    (List.filled(1, stray(2, 30_000)), stray(2, 30_020), false),
+    (List.filled(1, stray(2, 30_000, vehicle: "")), stray(2, 30_000), false),
+  )
+  var book = book_of(tickets, strays: old_strays)
+  expect book.decide(accept(book, tickets))
+  expect book.decisions_for(Month(tickets, [added])).is_empty() != is_kept
+}
+
+test "a new stray reopens a ticket though an old one fits it better" {
+  var book = book_of([visit(1)], strays: [stray(1, 30_000)])
+  expect book.decide(accept(book, [visit(1)]))
+  added = StrayExit { ..stray(1, 30_100, vehicle: ""), number: "Y" }
+  expect book.decisions_for(Month([visit(1)], [stray(1, 30_000), added])) == []
+}
+
+test "new exits reopen an impossible load too, but not a figure that was contradicted already" {
+  heavy = visit(2, stored: 43_000)
+  (first, last) = (visit(1, exit: 30_000), visit(3, exit: 30_000))
+  is_known = each(true, false)
+  var book = book_of(if is_known { [first, heavy, last] } else { List.filled(1, first) + [heavy] })
+  expect book.decide(accept(book, [heavy]))
+  next = Month([first, heavy, last, visit(4, exit: 30_000)], [])
+  expect book.decisions_for(next).is_empty() != is_known
+}
+
+test "a paired exit isn't new evidence when the next file puts it on its ticket" {
+  var book = book_of([visit(1), visit(2)], strays: [stray(1, 33_000)])
+  expect book.decide(:pair(Pairing { ticket: "1", exit: "X1" }))
+  expect book.decide(accept(book, [visit(2)]))
+  expect book.decisions_for(Month([visit(1, exit: 33_000), visit(2)], [])) == book.decisions[1..]
+}
+
+test "nor is an old exit that a lost weight had answered" {
+  var book = book_of([visit(1, exit: 33_000), visit(2), visit(3)])
+  expect book.decide(accept(book, [visit(2)]))
+  expect book.decide(:date_weight(weight_from(2, none, 33_000)))
+  next = Month([visit(1, exit: 33_000), visit(2), visit(3, loaded: 41_000)], [])
+  expect book.decisions_for(next) == book.decisions[..1]
 }

@@ -28,6 +28,16 @@ pub data Match {
   has_returned: Bool,
 }
 
+pub fn Match.new(exit: StrayExit, ticket: Ticket, month: Month, sightings: Sightings) -> Match {
+  Match {
+    exit,
+    stay: exit.moment() - ticket.moment(),
+    likeness: likeness(exit, ticket, month),
+    known_weight: sightings.empties.min_by(it => (it - exit.weight).abs()),
+    has_returned: sightings.entry_after(ticket.moment()) is some(next) and next <= exit.moment(),
+  }
+}
+
 pub fn Match.weight_fits(self) -> Bool { agree(@exit.weight, @known_weight else return false) }
 
 pub fn Match.is_likely(self) -> Bool {
@@ -72,16 +82,9 @@ pub fn matches_for(book: Book, ticket: Ticket, sightings: Sightings) -> List<Mat
   entered = ticket.moment()
   first = book.month.strays.partition_point(exit => exit.moment() < entered)
   for exit in book.month.strays[first..] {
-    stay = exit.moment() - entered
-    if stay > longest_stay { break }
+    if exit.moment() - entered > longest_stay { break }
     if not book.ledger.can_pair(ticket, exit) { continue }
-    found.push(Match {
-      exit,
-      stay,
-      likeness: likeness(exit, ticket, book.month.value),
-      known_weight: sightings.empties.min_by(it => (it - exit.weight).abs()),
-      has_returned: sightings.entry_after(entered) is some(next) and next <= exit.moment(),
-    })
+    found.push(Match(exit, ticket, book.month.value, sightings))
   }
 
   found.sorted_by(it => (not it.is_likely(), Int(it.likeness), not it.weight_fits(), it.stay))

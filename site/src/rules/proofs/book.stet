@@ -53,3 +53,12 @@ proof fn survivor_fits(
   require all_fit(month, earlier)
   claim fits(next, kept, decision)
 }
+
+proof fn the_rest_fit(month: Month, decisions: [Decision], reopened: Set<Text>) {
+  require all_fit(month, decisions)
+  claim all_fit(month, decisions.filter(it => not accepts_any(it, reopened)))
+
+  if decisions.size > 0 {
+    the_rest_fit(month, decisions[..decisions.size - 1], reopened)
+  }
+}
