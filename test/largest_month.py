@@ -1,5 +1,6 @@
 #!/usr/bin/env python3
-"""Loads a file of nearly the largest size into the built site, corrects it, and reloads."""
+"""Loads a file of nearly the largest size into the built site, corrects it, reloads, and
+loads it again with new evidence."""
 import functools
 import http.server
 import json
@@ -75,17 +76,20 @@ class Browser:
         print(f"{name}: {reply['result']['value']} ms")
 
 
-def check(browser, address):
-    drop = f"""
+def drop(text):
+    return f"""
         const dataTransfer = new DataTransfer();
-        dataTransfer.items.add(new File([{json.dumps(month())}], "large.csv"));
+        dataTransfer.items.add(new File([{json.dumps(text)}], "large.csv"));
         find(".drop-zone").dispatchEvent(new DragEvent("drop", {{dataTransfer, bubbles: true}}))"""
+
+
+def check(browser, address):
     screen = "find('.screens [role=tab]:nth-child({})').click()".format
 
     browser.call("Page.navigate", url=address)
     browser.step("open", "", ".waiting", "10")
     browser.step("choose", "find('.lit').click()", "dialog .primary", "Choose a CSV file")
-    browser.step("read", drop, "dialog .primary", "Load 60,000 tickets")
+    browser.step("read", drop(month()), "dialog .primary", "Load 60,000 tickets")
     browser.step("load", "find('dialog .primary').click()", ".waiting", "300")
     browser.step("reprice", "find('aside .primary').click()", ".waiting", "299")
     browser.call("Page.navigate", url="about:blank")
@@ -96,6 +100,15 @@ def check(browser, address):
     browser.step("tickets", screen(3), "h1", "Every ticket")
     # The truck's 59 unweighed visits are each credited for a ton, at $50.
     browser.step("corrections", screen(5), ".balance strong", "$2,950.00")
+
+    # T-2's case is next, and the second export adds an exit for one of its tickets.
+    browser.step("queue", screen(1), ".who .plate", "T-2")
+    browser.step("verdict", "find('aside [role=tab]').click()", "aside .primary", "Accept all 58 tickets")
+    browser.step("accept", "find('aside .primary').click()", ".waiting", "298")
+    browser.step("choose", "find('.lit').click()", "dialog .primary", "Choose a CSV file")
+    fuller = month() + "\nX,2026-03-09,08:20,T-2,,,,30000,,"
+    browser.step("reread", drop(fuller), ".lost li", "Accepted 58 tickets")
+    browser.step("reload", "find('dialog .primary').click()", ".waiting", "300")
 
 
 def main():
