@@ -186,10 +186,9 @@ pub data Repeat { pairing: Pairing, kept: Pairing }
 
 // Older saved work could pair one weighing twice, under two numbers.
 pub fn Book.repeats_in(self, saved: [Decision]) -> List<Repeat> {
-  served = @ledger.served()
   saved.filter_map(decision => {
     :pair(pairing) = decision else return none
-    (ticket, exit) = try served.get((try @month.stray(pairing.exit)).weighing())
+    (ticket, exit) = try @ledger.paired_as((try @month.stray(pairing.exit)).weighing())
     if exit == pairing.exit { return none }
     Repeat { pairing, kept: Pairing { ticket, exit } }
   })

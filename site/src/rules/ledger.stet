@@ -76,14 +76,17 @@ pub fn is_numbered_for(exit: StrayExit, ticket: Ticket) -> Bool {
 pub type Ledger {
   pub readonly pairs: Map<Text, StrayExit> = Map(),
   pub readonly weights: List<DatedWeight> = [],
+  served: Map<Weighing, Text> = Map(),
 }
   // A measured exit serves only one visit, under whatever numbers the file has it.
   claim every ticket, exit in @pairs {
     every other_ticket, other in @pairs {
-      ticket == other_ticket
-        or (exit.number != other.number and exit.weighing() != other.weighing())
+      ticket == other_ticket or exit.weighing() != other.weighing()
     }
   }
+  // The index has the ticket of each weighing that's paired, and no others.
+  claim every ticket, exit in @pairs { @served.get(exit.weighing()) == ticket }
+  claim every weighing, ticket in @served { @pairs.get(ticket)?.weighing() == weighing }
 
 pub fn Ledger.new() -> Ledger { Ledger {} }
 
@@ -137,23 +140,20 @@ pub fn Ledger.bill(self, ticket: Ticket) -> Bill? {
   Bill(ticket, try @on_file(ticket))
 }
 
-pub fn Ledger.is_taken(self, exit: StrayExit) -> Bool {
-  @pairs.any((_, taken) => taken.number == exit.number or taken.weighing() == exit.weighing())
-}
-
-// The numbers of the ticket and the exit that each weighing was paired as.
-pub fn Ledger.served(self) -> Map<Weighing, (Text, Text)> {
-  Map.of(@pairs.map((ticket, exit) => (exit.weighing(), (ticket, exit.number))), entry => entry)
+// The numbers of the ticket and the exit that a weighing is paired as.
+pub fn Ledger.paired_as(self, weighing: Weighing) -> (Text, Text)? {
+  ticket = try @served.get(weighing)
+  (ticket, (try @pairs.get(ticket)).number)
 }
 
 pub fn Ledger.can_pair(self, ticket: Ticket, exit: StrayExit) -> Bool {
   spec is_free = every number, taken in @pairs {
-    number != ticket.number and taken.number != exit.number and taken.weighing() != exit.weighing()
+    number != ticket.number and taken.weighing() != exit.weighing()
   }
 
   claim result == (is_free and could_close(exit, ticket))
 
-  could_close(exit, ticket) and not @pairs.has(ticket.number) and not @is_taken(exit)
+  could_close(exit, ticket) and not @pairs.has(ticket.number) and not @served.has(exit.weighing())
 }
 
 // Returns false, and changes nothing, if the two can't be paired.
@@ -176,6 +176,7 @@ pub fn Ledger.pair(edit self, ticket: Ticket, exit: StrayExit) -> Bool {
 
   if not @can_pair(ticket, exit) { return false }
   @pairs[ticket.number] = exit
+  @served[exit.weighing()] = ticket.number
   true
 }
 

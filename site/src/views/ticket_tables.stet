@@ -142,14 +142,13 @@ pub data StrayRow {
 pub StrayRow is fields.Fields
 
 view Strays() {
-  live served = work.current.ledger.served()
   live rows = work.records.strays.map(exit => StrayRow {
     number: exit.number,
     date: exit.date,
     time: words.clock(exit.time),
     vehicle: exit.vehicle,
     weight: exit.weight,
-    ticket: match @served.get(exit.weighing()) {
+    ticket: match work.current.ledger.paired_as(exit.weighing()) {
       some((ticket, number)) if number == exit.number => ticket
       some((ticket, number)) => "{ticket}, as exit {number}"
       none => "Not paired"
