@@ -51,14 +51,14 @@ These are proved for every input, of the code in site/src/rules.
 ### Where the proofs stop
 
 - They start from the tickets and exits as they were read. The reader is proved to repeat no number, but not to read a cell correctly.
-- A ticket's own exit is known by that ticket's number and the same weight, so see Limits for one that's repeated under another number. That an exit is left out along with its ticket is only tested.
+- A ticket's own exit is known by that ticket's number and the same weight, so a repeat under another number is only warned of (see Limits). That an exit is left out along with its ticket is only tested.
 - The search among a truck's exits is proved. Gathering those exits, queuing the ticket, and following its figure past the last exit are only tested.
 - They end at lists of decisions and bills. Keeping those in the browser, and passing the right ones from each button, are only tested.
 - They don't rule out a panic. Indexes, sums and the position of a decision that's taken back are checked as the page runs.
 
 ### What's only tested
 
-Besides those: which tickets are queued, the order of the offered exits and which seem to fit, the proposed weights and dates, the reason given for a correction, undo, the downloads, and all that the page draws. The tests have cases worked out by hand, and they also:
+Besides those: which tickets are queued, the notice of a dropped pairing, the order of the offered exits and which seem to fit, the proposed weights and dates, the reason given for a correction, undo, the downloads, and all that the page draws. The tests have cases worked out by hand, and they also:
 
 - compare the whole queue with a plain model on 10,000 made-up months, including the tickets that stay out and each proposed weight and date.
 - generate trucks whose true weights are known. A sound one is never queued, and the proposal for a swapped container bills each load at its true weight, at whatever hour it was swapped.
@@ -76,7 +76,7 @@ Printing has no test, and has only been looked at in Chromium's PDFs.
 | Case | When |
 |-|-|
 | Changed container | The ticket is between two exits that agree, and used a stored figure over 600 lb from the weight that they show. It opens on New empty weight. |
-| | It's after the truck's last exit, and used a stored figure over 600 lb from that exit. Agreeing exits on both sides of an earlier ticket contradict the very same figure, however that ticket is billed or was settled. It opens on New empty weight, and shares the earlier ticket's case if one weight settles both and reprices nothing in between. |
+| | It's after the truck's last exit, and used a stored figure over 600 lb from that exit. Agreeing exits on both sides of an earlier ticket contradict the very same figure, however you settled that ticket, unless an exit of its own bears the figure out. It opens on New empty weight, and joins the case before it if one weight settles both and reprices nothing in between. |
 | | It's before the truck's first exit, and used a stored figure over 600 lb from that exit. Tickets from earlier days are a separate case, which opens on Accept. |
 | | It used a figure over 600 lb from the truck's exits of that time, and a ticket with one of those exits has the same figure. One that has no figure counts against any stored figure. |
 | | Its loads step up or down by 1,500 lb or more, well beyond their scatter, with five loads on each side and no exit since. The later loads that used this ticket's figure, or one within 600 lb, are that far off too. The proposed weight is then an estimate. |
@@ -104,7 +104,7 @@ A ticket shows one doubt. A stray that seems to fit comes first, and then no emp
 - An exit can be paired if it's lighter than the loaded truck and comes within four hours after it. Its vehicle needn't match, since a mistyped one is why most exits stray.
 - An exit under the number of a ticket from those four hours seems to fit that ticket and no other, unless it names another of the month's trucks. A repeat of that weighing fits no other ticket either. It still has to be paired.
 - Saved work that paired one weighing twice keeps only its first pairing. The page says which it dropped, until your next change.
-- A new empty weight includes its first and last days. Each may have a time, whose whole minute is included, and without one the whole day counts. Dragging an edge on the chart moves it by whole days, and clears its time. Where two overlap, the later decision wins.
+- A new empty weight includes its first and last days. Each may have a time, whose whole minute is included, and without one the whole day counts. Where two weights overlap, the later decision wins. Dragging an edge on the chart moves it by whole days, and clears its time.
 - A proposed weight runs from its case's first ticket to its last. It uses either one's time only where the whole day would reprice an earlier or later ticket. It still reprices the truck's other unweighed tickets in between, or in the same minute, and the form warns you of those. It has no last day if every later visit has an exit that agrees with it.
 - A new empty weight doesn't reach a ticket that had no stored figure. With no exit either, that load goes unbilled unless it's paired, or the file is loaded again with a figure for it.
 - A ticket is accepted at one weight, and is judged afresh if it's repriced.
@@ -118,6 +118,7 @@ A ticket shows one doubt. A stray that seems to fit comes first, and then no emp
 ## Limits
 
 - A ticket doesn't say when it left, so a repeat of its own exit under another number can't be told for sure, and can still serve a second visit. When an offered stray weighs exactly what a ticket's own exit does, and comes within four hours after that ticket, the page says that it may be a repeat, and names the ticket.
+- A stray exit under a name that haulers share seems to fit each of those trucks that came in the four hours before it, even if its weight is far off. The offer warns of both, and you have to choose whose it is.
 - A file near 4 MB with every cell in quotes may load and then be too large to save. The page says so.
 - A chart draws every visit. With 15,000 under one name, such as CASH, each of its cases takes 2 to 4 seconds to open.
 - Every chart spans the file's dates, so one ticket in the wrong year squeezes them all.
