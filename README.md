@@ -18,6 +18,7 @@ The **Queue** shows each case beside the vehicle's history. A bar runs from the 
 - **Accept** the ticket as it is.
 - **Pair an exit** that closed no ticket.
 - Date a **New empty weight**, by typing it or by dragging it on the chart. You see what it would reprice first.
+- **Amend** a ticket that's wrong in itself: retype its weights, estimate its empty weight, or void it. You see what that would charge or credit first.
 
 **Vehicles** and **Tickets** open any other ticket in the same way. **Decisions** takes back any one decision. **Corrections** has a statement for each hauler, to print or download. Press `?` for the keys.
 
@@ -96,6 +97,21 @@ Those three rows have these exceptions, where only the other rows can queue a ti
 
 A ticket shows one doubt. A stray that seems to fit comes first, and then no empty weight or an impossible load. A figure that exits contradict comes before a truck that usually weighs out, so such a ticket may come back as a missing exit once it's repriced. A ticket that the fourth or fifth row also fits keeps that row's case.
 
+## Amending and voiding
+
+- You can retype a ticket's loaded weight, and its own exit if it has one, which stays a measured exit. You can't add or remove an exit. An impossible load, or a ticket with no empty weight, opens on Amend while it's queued for that.
+- An amendment or a void needs a note. An amendment has to change a weight, and each weight is whole pounds from 1 to 999,999.
+- Amended weights are used everywhere but in what was first billed. The ticket is judged afresh, even if you'd accepted it and its billed weight is the same.
+- The form starts from the weights in force. A ticket's latest amendment counts whole, with its note, and taking it back restores the one before.
+- Amending, or taking an amendment back, is refused if it would leave a paired exit no lighter than the loaded truck, even on a void ticket. The page names the pairing to take back first.
+- A stray under a ticket's number that weighs just what you retyped its exit as is that ticket's own exit, and is offered to no other. If it's paired already, the amendment is refused in the same way.
+- You can estimate the empty weight of a ticket that has no exit and no stored figure. The page proposes the truck's measured exit whose ticket is nearest in time, the earlier on a tie, with a note that names that ticket.
+- An estimate is for its ticket alone. It's no evidence of what the truck weighs or usually carries. A paired exit beats it, and a new empty weight doesn't reach it. Only a stray that seems to fit, or an impossible load, queues the ticket again. While the ticket is paired, amending it leaves its estimate as it was.
+- A void ticket has no billed weight, so its first charge is credited. It stays in the lists as Void, but is off the charts and is never queued. Nothing can accept, amend, pair or reprice it. Your other decisions apply to it again once you take the void back.
+- The other tickets are judged as if a void one weren't in the file. But an exit that's paired with it stays used until you take that pairing back, and its own exit doesn't become a stray.
+- Loading another file keeps an amendment or a void just when its ticket, as recorded, is unchanged there.
+- A statement says what was amended, from the recorded weight to the one in force, or that the ticket is void, and gives your note. The download says so under Reason, keeps Loaded lb as recorded, and ends each line with New loaded lb, which is blank for a void ticket, and Note.
+
 ## Other rules that you'd notice
 
 - Weights are whole pounds, rates are dollars for a short ton, and 3/4/2026 is in March.
@@ -106,10 +122,10 @@ A ticket shows one doubt. A stray that seems to fit comes first, and then no emp
 - Saved work that paired one weighing twice keeps only its first pairing. The page says which it dropped, until your next change.
 - A new empty weight includes its first and last days. Each may have a time, whose whole minute is included, and without one the whole day counts. Where two weights overlap, the later decision wins. Dragging an edge on the chart moves it by whole days, and clears its time.
 - A proposed weight runs from its case's first ticket to its last. It uses either one's time only where the whole day would reprice an earlier or later ticket. It still reprices the truck's other unweighed tickets in between, or in the same minute, and the form warns you of those. It has no last day if every later visit has an exit that agrees with it.
-- A new empty weight doesn't reach a ticket that had no stored figure. With no exit either, that load goes unbilled unless it's paired, or the file is loaded again with a figure for it.
+- A new empty weight doesn't reach a ticket that had no stored figure. With no exit either, that load goes unbilled unless it's paired or estimated, or the file is loaded again with a figure for it.
 - A ticket is accepted at one weight, and is judged afresh if it's repriced.
 - Loading a file loses an acceptance if the file adds a stray that seems to fit one of its tickets, or if its exits newly contradict the figure that one of them is billed with. Evidence that the old file already had reopens nothing. So a weighing isn't new under another number, unless only its new line seems to fit, as when its vehicle has been filled in.
-- A truck is its name and its hauler together, so one that hauls for several accounts is judged separately for each. A stray exit has no hauler. It can be paired with any hauler's ticket, and its name fits every truck of that name, with a warning if there are several.
+- A truck is its name and its hauler together, so one that hauls for several accounts is judged separately for each. A stray exit has no hauler. It can be paired with any hauler's ticket, and is offered to every truck of its name, with a warning if there are several. Where haulers share the name, it seems to fit by that name only if its weight fits the truck too, or the truck has no known empty weight. An exit under the ticket's number fits at any weight.
 - A weight that was saved before weights had haulers still reaches every truck of its name. Where haulers share the name, Decisions lists it as every hauler's.
 - A line that can't be read, or that repeats a ticket's number, is left out and listed, and so is an exit under that ticket's number. A line that only repeats a ticket's own exit, under its number, is ignored.
 - A cell that opens with a stray quotation mark costs its own line, or else the file is refused. A quoted cell may have line breaks, unless they divide its row into lines that each look like a whole ticket.
@@ -118,7 +134,7 @@ A ticket shows one doubt. A stray that seems to fit comes first, and then no emp
 ## Limits
 
 - A ticket doesn't say when it left, so a repeat of its own exit under another number can't be told for sure, and can still serve a second visit. When an offered stray weighs exactly what a ticket's own exit does, and comes within four hours after that ticket, the page says that it may be a repeat, and names the ticket.
-- A stray exit under a name that haulers share seems to fit each of those trucks that came in the four hours before it, even if its weight is far off. The offer warns of both, and you have to choose whose it is.
+- A stray exit under a name that haulers share has to fit the truck's weight too, so the queue can miss a swapped container. That exit is still offered under Pair an exit.
 - A file near 4 MB with every cell in quotes may load and then be too large to save. The page says so.
 - A chart draws every visit. With 15,000 under one name, such as CASH, each of its cases takes 2 to 4 seconds to open.
 - Every chart spans the file's dates, so one ticket in the wrong year squeezes them all.
