@@ -26,6 +26,7 @@ pub data Match {
   likeness: Likeness,
   known_weight: Pounds?,
   has_returned: Bool,
+  is_name_shared: Bool,
 }
 
 pub fn Match.new(exit: StrayExit, ticket: Ticket, month: Month, sightings: Sightings) -> Match {
@@ -35,6 +36,7 @@ pub fn Match.new(exit: StrayExit, ticket: Ticket, month: Month, sightings: Sight
     likeness: likeness(exit, ticket, month),
     known_weight: sightings.empties.min_by(it => (it - exit.weight).abs()),
     has_returned: sightings.entry_after(ticket.moment()) is some(next) and next <= exit.moment(),
+    is_name_shared: month.count_named(ticket.vehicle) > 1,
   }
 }
 
@@ -42,9 +44,11 @@ pub fn Match.weight_fits(self) -> Bool { agree(@exit.weight, @known_weight else 
 
 pub fn Match.is_likely(self) -> Bool {
   if @has_returned and @likeness != :numbered { return false }
+  could_weigh_this = @weight_fits() or @known_weight is none
   match @likeness {
-    :numbered | :same => true
-    :mistyped => @stay <= usual_stay and (@weight_fits() or @known_weight is none)
+    :numbered => true
+    :same => could_weigh_this or not @is_name_shared
+    :mistyped => @stay <= usual_stay and could_weigh_this
     :blank => @stay <= usual_stay and @weight_fits()
     :other | :other_ticket => false
   }

@@ -54,3 +54,15 @@ test "a weighing under one ticket's number doesn't fit another ticket when it's 
   book = book_of([visit(1), other_truck], strays: [exit("7", "", 30_000), exit("A", "", 30_000)])
   expect ranked(book) == ["7 other_ticket false", "A other_ticket false"]
 }
+
+test "a name that haulers share fits only with the truck's weight, or if it has none" {
+  (stored, offered, expected) = each<(Pounds?, StrayExit, Text)>(
+    (30_000, exit("A", "T-10", 30_600), "A same true"),
+    (30_000, exit("A", "T-10", 30_601), "A same false"),
+    (30_000, exit("1", "T-10", 12_000), "1 numbered true"),
+    (none, exit("A", "T-10", 12_000), "A same true"),
+  )
+  book =
+    book_of([visit(1, stored: stored), Ticket { ..visit(2), hauler: "Birch" }], strays: [offered])
+  expect ranked(book) == [expected]
+}

@@ -200,9 +200,12 @@ fn fitting_stray(book: Book, rows: [Row], row: Row) -> Int? {
     fits = empties.any(empty => not is_far(empty, exit.weight))
     is_slip =
       near_names.has(exit.vehicle) and book.month.tickets.all(it => it.vehicle != exit.vehicle)
+    is_shared = book.month.tickets.any(
+      it => it.vehicle == row.ticket.vehicle and it.hauler != row.ticket.hauler
+    )
     rank = if owner == row.ticket {
       -1
-    } else if exit.vehicle == row.ticket.vehicle {
+    } else if exit.vehicle == row.ticket.vehicle and (not is_shared or fits or empties.is_empty()) {
       0
     } else if is_slip and stay <= 1h and (fits or empties.is_empty()) {
       1

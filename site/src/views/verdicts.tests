@@ -136,3 +136,19 @@ test "a stray that may repeat a ticket's own exit is warned of, and can still be
   tab.click("Pair with exit 9")
   expect charges(tab) == ["1 $297.50 Sound", charge]
 }
+
+test "a stray under a shared name queues only the truck whose weight it fits" {
+  tab = open_lines([
+    line(1),
+    line(2, day: 1, at: "09:10", hauler: "Birch", loaded: "20000", stored: "12000"),
+    stray_line(9, "12040", at: "09:30", vehicle: "T-1"),
+  ])
+  expect charges(tab) == ["1 $300.00 Sound", "2 $200.00 Doubtful"]
+  for step in ["Open ticket 1", "Pair an exit"] { tab.click(step) }
+  expect tab.texts(css(".offer small")) == ["Exit 9, entered as T-1"]
+  expect not tab.is_visible("Pair with exit 9")
+
+  open_case(tab, "T-1")
+  tab.click("Pair with exit 9")
+  expect charges(tab) == ["1 $300.00 Sound", "2 $199.00 Repriced"]
+}
