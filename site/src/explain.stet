@@ -49,12 +49,13 @@ pub fn decision(made: Decision, month: Month) -> Text {
     :pair(pairing) => "Paired ticket {pairing.ticket} with exit {pairing.exit}"
     :date_weight(dated) =>
       "Set {truck_of(dated, month)} to {pounds(dated.weight)} {dates_of(dated)}"
+    :void(voiding) => "Voided ticket {voiding.ticket}"
   }
 }
 
 // Says whose truck it is, where its name alone wouldn't tell.
 fn truck_of(dated: DatedWeight, month: Month) -> Text {
-  if month.count_named(dated.vehicle) < 2 { return dated.vehicle }
+  if month.trucks_named(dated.vehicle).size < 2 { return dated.vehicle }
   "{dated.hauler else "every hauler"}'s {dated.vehicle}"
 }
 

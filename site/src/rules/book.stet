@@ -1,6 +1,7 @@
 // A month together with the clerk's decisions about it. Only the decisions are saved, and the rest
 // is worked out again from them, so any one of them can be taken back.
 import json { Json }
+import ./amendments { Voiding }
 import ./evidence { reopened_by }
 import ./history { Visit, history_of }
 import ./ledger { DatedWeight, Ledger, could_close }
@@ -13,7 +14,12 @@ part proofs/book
 pub data Acceptance is Json { ticket: Text, weight: Int? }
 pub data Pairing is Json { ticket: Text, exit: Text }
 
-pub type Decision = accept(List<Acceptance>) | pair(Pairing) | date_weight(DatedWeight)
+pub type Decision =
+  | accept(List<Acceptance>)
+  | pair(Pairing)
+  | date_weight(DatedWeight)
+  | void(Voiding)
+
 pub Decision is Json
 
 spec fn has_acceptance(decisions: [Decision], acceptance: Acceptance) -> Bool {
@@ -26,20 +32,27 @@ spec fn weight_in(decision: Decision) -> DatedWeight? {
   if decision is :date_weight(dated) { dated } else { none }
 }
 
+spec fn has_void(decisions: [Decision], number: Text) -> Bool {
+  any decision in decisions { decision is :void(it) and it.ticket == number }
+}
+
 // Whether a decision can be made after the `earlier` ones.
 spec fn fits(month: Month, earlier: [Decision], decision: Decision) -> Bool {
   match decision {
-    :accept(acceptances) => (every it in acceptances { month.ticket(it.ticket) is not none })
-      and any it in acceptances { not has_acceptance(earlier, it) }
+    :accept(acceptances) => (every it in acceptances {
+      month.ticket(it.ticket) is not none and not has_void(earlier, it.ticket)
+    }) and any it in acceptances { not has_acceptance(earlier, it) }
     :pair(it) => month.ticket(it.ticket) is some(ticket)
       and month.stray(it.exit) is some(exit)
       and could_close(exit, ticket)
+      and not has_void(earlier, it.ticket)
       and every made in earlier {
         if made is :pair(other) {
           other.ticket != it.ticket and month.stray(other.exit)?.weighing() != exit.weighing()
         }
       }
     :date_weight(dated) => any ticket in month.tickets { dated.is_for(ticket) }
+    :void(it) => month.ticket(it.ticket) is not none and not has_void(earlier, it.ticket)
   }
 }
 
@@ -70,7 +83,8 @@ pub type Book {
   claim every ticket, exit in @ledger.pairs {
     @decisions.has(:pair(Pairing { ticket, exit: exit.number })) and @month.strays.has(exit)
   }
-  // Nothing is accepted but by a decision.
+  // Nothing is void or accepted but by a decision.
+  claim every number: Text { @ledger.voids.has(number) == has_void(@decisions, number) }
   claim every it: Acceptance { @accepted.has(it) == has_acceptance(@decisions, it) }
 
 // Any decision that doesn't fit the month is left out.
@@ -143,7 +157,7 @@ pub fn Book.decide(edit self, decision: Decision) -> Bool {
 
   match decision {
     :accept(acceptances) => {
-      if acceptances.any(it => @month.ticket(it.ticket) is none) { return false }
+      if acceptances.any(it => @unvoided(it.ticket) is none) { return false }
       if acceptances.all(it => @accepted.has(it)) { return false }
       add_all(edit @accepted, acceptances)
     }
@@ -155,6 +169,10 @@ pub fn Book.decide(edit self, decision: Decision) -> Bool {
     :date_weight(dated) => {
       if not @month.tickets.any(ticket => dated.is_for(ticket)) { return false }
       @ledger.date_weight(dated)
+    }
+    :void(voiding) => {
+      if @unvoided(voiding.ticket) is none { return false }
+      @ledger.void(voiding)
     }
   }
 
@@ -170,8 +188,18 @@ fn add_all(edit accepted: Set<Acceptance>, added: [Acceptance]) {
   for acceptance in added { accepted.add(acceptance) }
 }
 
+// The ticket with this number, unless it's void.
+pub fn Book.unvoided(self, number: Str) -> Ticket? {
+  if @ledger.voids.has(number) { none } else { @month.ticket(number) }
+}
+
+// Whether the truck would still be in the file without its void tickets.
+pub fn Book.has_visits(self, truck: Truck) -> Bool {
+  @month.tickets_of(truck).any(ticket => not @ledger.is_void(ticket))
+}
+
 pub fn Book.history(self, truck: Truck) -> List<Visit> {
-  history_of(@month.visits.get(truck) else return [], @ledger)
+  history_of(@month.tickets_of(truck), @ledger)
 }
 
 pub fn Book.acceptance(self, ticket: Ticket) -> Acceptance {
@@ -200,6 +228,7 @@ pub fn Book.first_ticket_of(self, decision: Decision) -> Ticket? {
     :accept(acceptances) => @month.ticket((try acceptances.first()).ticket)
     :pair(pairing) => @month.ticket(pairing.ticket)
     :date_weight(dated) => @month.tickets.first_where(ticket => dated.covers(ticket))
+    :void(voiding) => @month.ticket(voiding.ticket)
   }
 }
 
@@ -216,6 +245,7 @@ spec fn is_about(decision: Decision, ticket: Ticket) -> Bool {
   match decision {
     :accept(acceptances) => any it in acceptances { it.ticket == ticket.number }
     :pair(it) => it.ticket == ticket.number
+    :void(it) => it.ticket == ticket.number
     :date_weight(dated) => dated.covers(ticket)
   }
 }
@@ -320,6 +350,7 @@ fn carries_over(decision: Decision, month: Month, next: Month) -> Bool {
     :pair(it) => next.ticket(it.ticket) == month.ticket(it.ticket)
       and next.stray(it.exit) == month.stray(it.exit)
     :date_weight(dated) => weight_carries_over(dated, month, next)
+    :void(it) => next.ticket(it.ticket) == month.ticket(it.ticket)
   }
 }
 

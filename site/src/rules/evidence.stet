@@ -43,6 +43,6 @@ fn gains_stray(ticket: Ticket, earlier: Month, after: Book, sightings: Sightings
   matches_for(after, ticket, sightings).any(
     offer => offer.is_likely()
       and not earlier.records_of(offer.exit.weighing())
-        .any(exit => Match(exit, ticket, after.month.value, sightings).is_likely())
+        .any(exit => Match(exit, ticket, after, sightings).is_likely())
   )
 }

@@ -1,5 +1,6 @@
 // Short ways to write tickets for the tests. Every day is in March 2026.
 import time
+import ./amendments { Voiding }
 import ./book { Book, Decision }
 import ./ledger { DatedWeight }
 import ./month { Month }
@@ -48,6 +49,8 @@ pub fn weight_from(first: Int, last: Int?, weight: Pounds) -> DatedWeight {
     through: last.map(march),
   }
 }
+
+pub fn void(number: Str) -> Decision { :void(Voiding { ticket: number, note: "Entered twice" }) }
 
 pub fn book_of(tickets: [Ticket], strays: [StrayExit] = [], decisions: [Decision] = []) -> Book {
   Book(Frozen.of(Month(tickets, strays)), decisions)

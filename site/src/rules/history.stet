@@ -19,12 +19,16 @@ pub fn Visit.is_repriced_by(self, weight: Pounds) -> Bool {
   @measured is none and @on_file is some(figure) and figure.weight != weight
 }
 
+// A void ticket is no visit, so it's never judged and no other ticket is judged by it.
 pub fn history_of(tickets: [Ticket], ledger: Ledger) -> List<Visit> {
-  tickets.map(ticket => Visit {
-    ticket,
-    bill: ledger.bill(ticket),
-    measured: ledger.measured(ticket)?.weight,
-    on_file: ledger.on_file(ticket),
+  tickets.filter_map(ticket => {
+    if ledger.is_void(ticket) { return none }
+    Visit {
+      ticket,
+      bill: ledger.bill(ticket),
+      measured: ledger.measured(ticket)?.weight,
+      on_file: ledger.on_file(ticket),
+    }
   })
 }
 

@@ -1,6 +1,7 @@
 // Chooses the empty weight that each ticket is billed with. Every bill on the page comes from here.
 import json { Json }
 import time
+import ./amendments { Note, Voiding }
 import ./bills { Bill, Empty, price }
 import ./tickets { Minute, Pounds, StrayExit, Ticket, Weighing }
 
@@ -71,11 +72,12 @@ pub fn is_numbered_for(exit: StrayExit, ticket: Ticket) -> Bool {
   exit.number == ticket.number and 0s <= exit.moment() - ticket.moment() <= longest_stay
 }
 
-// The clerk's corrections. `pairs` is keyed by ticket number, and `weights` is oldest first. An
+// The clerk's corrections. `weights` is oldest first, and the others are keyed by ticket number. An
 // empty ledger bills each ticket as the scale house did.
 pub type Ledger {
   pub readonly pairs: Map<Text, StrayExit> = Map(),
   pub readonly weights: List<DatedWeight> = [],
+  pub readonly voids: Map<Text, Note> = Map(),
   served: Map<Weighing, Text> = Map(),
 }
   // A measured exit serves only one visit, under whatever numbers the file has it.
@@ -89,6 +91,8 @@ pub type Ledger {
   claim every weighing, ticket in @served { @pairs.get(ticket)?.weighing() == weighing }
 
 pub fn Ledger.new() -> Ledger { Ledger {} }
+
+pub fn Ledger.is_void(self, ticket: Ticket) -> Bool { @voids.has(ticket.number) }
 
 // The ticket's own exit, or else the stray one that it's paired with.
 pub fn Ledger.measured(self, ticket: Ticket) -> Empty? {
@@ -106,21 +110,24 @@ pub fn Ledger.on_file(self, ticket: Ticket) -> Empty? {
   }
 }
 
-// Returns none for a ticket that has neither an exit nor a stored figure.
+// Returns none for a ticket that's void, or that has neither an exit nor a stored figure.
 pub fn Ledger.bill(self, ticket: Ticket) -> Bill? {
   spec paired = @pairs.get(ticket.number)
-  claim (result is none) == (ticket.exit is none and paired is none and ticket.stored is none)
+  spec is_void = @voids.has(ticket.number)
+  claim (result is none)
+    == (is_void or (ticket.exit is none and paired is none and ticket.stored is none))
   claim if result is some(bill) { bill.weight == ticket.loaded - bill.empty.weight }
   claim if result is some(bill) { bill.charge == price(bill.weight, ticket.rate) }
 
   // A measured exit beats a stored figure, whether that's the scale house's or the clerk's.
-  claim if ticket.exit is some(weight) { result?.weight == ticket.loaded - weight }
-  claim if ticket.exit is none and paired is some(exit) {
+  claim if not is_void and ticket.exit is some(weight) { result?.weight == ticket.loaded - weight }
+  claim if not is_void and ticket.exit is none and paired is some(exit) {
     result?.weight == ticket.loaded - exit.weight
   }
 
   // With no exit and no new weight, the scale house's figure stands.
-  claim if ticket.exit is none
+  claim if not is_void
+      and ticket.exit is none
       and paired is none
       and ticket.stored is some(figure)
       and every dated in @weights { not dated.covers(ticket) } {
@@ -128,7 +135,7 @@ pub fn Ledger.bill(self, ticket: Ticket) -> Bill? {
   }
 
   // Otherwise it's the newest of the weights that cover the ticket.
-  claim if ticket.exit is none and paired is none and ticket.stored is not none {
+  claim if not is_void and ticket.exit is none and paired is none and ticket.stored is not none {
     every at, dated in @weights {
       if dated.covers(ticket) and every later in @weights[at + 1..] { not later.covers(ticket) } {
         result?.weight == ticket.loaded - dated.weight
@@ -136,6 +143,7 @@ pub fn Ledger.bill(self, ticket: Ticket) -> Bill? {
     }
   }
 
+  if @is_void(ticket) { return none }
   if @measured(ticket) is some(empty) { return Bill(ticket, empty) }
   Bill(ticket, try @on_file(ticket))
 }
@@ -151,9 +159,12 @@ pub fn Ledger.can_pair(self, ticket: Ticket, exit: StrayExit) -> Bool {
     number != ticket.number and taken.weighing() != exit.weighing()
   }
 
-  claim result == (is_free and could_close(exit, ticket))
+  claim result == (is_free and could_close(exit, ticket) and not @voids.has(ticket.number))
 
-  could_close(exit, ticket) and not @pairs.has(ticket.number) and not @served.has(exit.weighing())
+  could_close(exit, ticket)
+    and not @is_void(ticket)
+    and not @pairs.has(ticket.number)
+    and not @served.has(exit.weighing())
 }
 
 // Returns false, and changes nothing, if the two can't be paired.
@@ -188,6 +199,7 @@ pub fn Ledger.date_weight(edit self, dated: DatedWeight) {
         and (if dated.hauler is some(hauler) { ticket.hauler == hauler })
         and ticket.exit is none
         and not @pairs.has(ticket.number)
+        and not @voids.has(ticket.number)
         and ticket.stored is not none
         and is_during(dated, ticket) {
       @bill(ticket)?.weight == ticket.loaded - dated.weight
@@ -199,4 +211,19 @@ pub fn Ledger.date_weight(edit self, dated: DatedWeight) {
   claim identical(@pairs, old @pairs)
 
   @weights.push(dated)
+}
+
+// An exit that's paired with the ticket stays used.
+pub fn Ledger.void(edit self, voiding: Voiding) {
+  claim every ticket: Ticket {
+    if ticket.number == voiding.ticket {
+      @bill(ticket) is none
+    } else {
+      @bill(ticket) == old @bill(ticket)
+    }
+  }
+
+  claim identical(@pairs, old @pairs)
+
+  @voids[voiding.ticket] = voiding.note
 }

@@ -2,7 +2,6 @@
 import ./book { Book }
 import ./history { Visit, agree }
 import ./ledger { is_numbered_for, longest_stay }
-import ./month { Month }
 import ./tickets { Pounds, StrayExit, Ticket }
 
 // An exit that doesn't name the truck has to come this soon to be a likely match.
@@ -29,14 +28,15 @@ pub data Match {
   is_name_shared: Bool,
 }
 
-pub fn Match.new(exit: StrayExit, ticket: Ticket, month: Month, sightings: Sightings) -> Match {
+pub fn Match.new(exit: StrayExit, ticket: Ticket, book: Book, sightings: Sightings) -> Match {
   Match {
     exit,
     stay: exit.moment() - ticket.moment(),
-    likeness: likeness(exit, ticket, month),
+    likeness: likeness(exit, ticket, book),
     known_weight: sightings.empties.min_by(it => (it - exit.weight).abs()),
     has_returned: sightings.entry_after(ticket.moment()) is some(next) and next <= exit.moment(),
-    is_name_shared: month.count_named(ticket.vehicle) > 1,
+    is_name_shared: book.month.trucks_named(ticket.vehicle)
+      .any(it => it.hauler != ticket.hauler and book.has_visits(it)),
   }
 }
 
@@ -88,7 +88,7 @@ pub fn matches_for(book: Book, ticket: Ticket, sightings: Sightings) -> List<Mat
   for exit in book.month.strays[first..] {
     if exit.moment() - entered > longest_stay { break }
     if not book.ledger.can_pair(ticket, exit) { continue }
-    found.push(Match(exit, ticket, book.month.value, sightings))
+    found.push(Match(exit, ticket, book, sightings))
   }
 
   found.sorted_by(it => (not it.is_likely(), Int(it.likeness), not it.weight_fits(), it.stay))
@@ -96,26 +96,29 @@ pub fn matches_for(book: Book, ticket: Ticket, sightings: Sightings) -> List<Mat
 
 // The tickets whose own exits this stray may only repeat. A ticket doesn't say when it left, so
 // there's no telling for sure.
-pub fn may_repeat(exit: StrayExit, month: Month) -> List<Ticket> {
+pub fn may_repeat(exit: StrayExit, book: Book) -> List<Ticket> {
   claim every ticket: Ticket {
     result.has(ticket)
-      == (month.tickets.has(ticket)
+      == (book.month.tickets.has(ticket)
+        and not book.ledger.is_void(ticket)
         and ticket.exit == exit.weight
         and 0s <= exit.moment() - ticket.moment() <= 4h)
   }
 
-  month.tickets.filter(
-    it => it.exit == exit.weight and 0s <= exit.moment() - it.moment() <= longest_stay
+  book.month.tickets.filter(
+    it => it.exit == exit.weight
+      and 0s <= exit.moment() - it.moment() <= longest_stay
+      and not book.ledger.is_void(it)
   )
 }
 
-fn likeness(exit: StrayExit, ticket: Ticket, month: Month) -> Likeness {
-  if owner_of(exit, month) is some(owner) {
+fn likeness(exit: StrayExit, ticket: Ticket, book: Book) -> Likeness {
+  if owner_of(exit, book) is some(owner) {
     return if owner == ticket.number { :numbered } else { :other_ticket }
   }
 
   // A repeat under another number doesn't free a weighing from the ticket that it's numbered for.
-  owners = month.records_of(exit.weighing()).filter_map(it => owner_of(it, month))
+  owners = book.month.records_of(exit.weighing()).filter_map(it => owner_of(it, book))
   if not owners.is_empty() and not owners.has(ticket.number) { return :other_ticket }
 
   (typed, vehicle) = (exit.vehicle, ticket.vehicle)
@@ -123,7 +126,7 @@ fn likeness(exit: StrayExit, ticket: Ticket, month: Month) -> Likeness {
   if typed.is_empty() { return :blank }
 
   // Fleets number their trucks in a row, so a real truck's name isn't taken for a typing slip.
-  if month.count_named(typed) == 0 and is_one_slip(typed.bytes, vehicle.bytes) {
+  if not is_real_truck(typed, book) and is_one_slip(typed.bytes, vehicle.bytes) {
     :mistyped
   } else {
     :other
@@ -131,10 +134,14 @@ fn likeness(exit: StrayExit, ticket: Ticket, month: Month) -> Likeness {
 }
 
 // The number of the ticket that the exit was written under, unless it names another real truck.
-fn owner_of(exit: StrayExit, month: Month) -> Text? {
-  owner = try month.ticket(exit.number)
-  is_own = exit.vehicle == owner.vehicle or month.count_named(exit.vehicle) == 0
+fn owner_of(exit: StrayExit, book: Book) -> Text? {
+  owner = try book.unvoided(exit.number)
+  is_own = exit.vehicle == owner.vehicle or not is_real_truck(exit.vehicle, book)
   if is_own and is_numbered_for(exit, owner) { some(owner.number) } else { none }
+}
+
+fn is_real_truck(vehicle: Str, book: Book) -> Bool {
+  book.month.trucks_named(vehicle).any(truck => book.has_visits(truck))
 }
 
 // Whether two different names differ by one key that was wrong, extra, missed or out of turn.

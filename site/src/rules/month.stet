@@ -82,8 +82,10 @@ pub fn Month.records_of(self, weighing: Weighing) -> [StrayExit] {
   @by_weighing.get(weighing) else return []
 }
 
-// How many haulers have a truck of this name.
-pub fn Month.count_named(self, vehicle: Str) -> Size { @namesakes.get(vehicle)?.size else 0 }
+pub fn Month.tickets_of(self, truck: Truck) -> [Ticket] { @visits.get(truck) else return [] }
+
+// Each hauler's truck of this name.
+pub fn Month.trucks_named(self, vehicle: Str) -> [Truck] { @namesakes.get(vehicle) else return [] }
 
 // The days of the first ticket and the last.
 pub fn Month.days(self) -> (time.Date, time.Date)? {

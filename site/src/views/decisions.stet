@@ -33,6 +33,7 @@ view Entry(index: Size, decision: Decision) {
       :accept(_) => <Icon name={icons.check}/>
       :pair(_) => <Icon name={icons.link}/>
       :date_weight(_) => <Icon name={icons.weight}/>
+      :void(_) => <Icon name={icons.ban}/>
     }
     <div>
       <strong>{@summary}</strong>

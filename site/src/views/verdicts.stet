@@ -71,8 +71,9 @@ pub view PairForm(ticket: Ticket, offered: List<Match>, chosen: Match?, on.choos
 }
 
 view Offer(offer: Match, is_chosen: Bool, on.choose) {
-  live namesakes = work.records.count_named(offer.exit.vehicle)
-  live repeated = may_repeat(offer.exit, work.records.value).map(it => "ticket {it.number}'s")
+  live namesakes =
+    work.records.trucks_named(offer.exit.vehicle).count(it => work.current.has_visits(it))
+  live repeated = may_repeat(offer.exit, work.current).map(it => "ticket {it.number}'s")
 
   <label class="offer">
     <input type="radio" name="exit" checked={is_chosen} on.change={on.choose()}/>
