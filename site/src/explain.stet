@@ -1,5 +1,5 @@
 // Puts doubts and decisions into the clerk's words.
-import ./rules/book { Decision }
+import ./rules/book { Decision, Obstacle, Pairing }
 import ./rules/cases { Case }
 import ./rules/containers { Spell }
 import ./rules/doubts { greatest_load }
@@ -34,7 +34,7 @@ pub fn reasons(case: Case) -> Text {
     :stray_fits(best) => "This ticket has no exit of its own. {sighting(best)}"
     :no_empty_weight => "The truck never weighed out and has no stored empty weight, so nothing has been billed for this load."
     :skipped_exit(exits, visits) => "It weighed out on {exits} of its {visits} visits. This time it didn't, and the figure on file was used."
-    :no_load => "It came in at {pounds(visit.ticket.loaded)}, which leaves a load of {pounds(load)}. It may have been partly off the scale, or be another truck. Nothing is charged for it."
+    :no_load => "It came in at {pounds(visit.loaded)}, which leaves a load of {pounds(load)}. It may have been partly off the scale, or be another truck. Nothing is charged for it."
     :overload(some(usual)) =>
       "This load is {pounds(load)}, where the truck's usual one is {pounds(usual)}."
     :overload(none) =>
@@ -49,8 +49,20 @@ pub fn decision(made: Decision, month: Month) -> Text {
     :pair(pairing) => "Paired ticket {pairing.ticket} with exit {pairing.exit}"
     :date_weight(dated) =>
       "Set {truck_of(dated, month)} to {pounds(dated.weight)} {dates_of(dated)}"
+    :amend(amendment) => "Amended ticket {amendment.ticket}"
     :void(voiding) => "Voided ticket {voiding.ticket}"
   }
+}
+
+pub fn obstacle(found: Obstacle) -> Text {
+  Pairing { ticket, exit } = found.pairing
+  harm = if found.is_too_heavy {
+    "no lighter than the loaded truck"
+  } else {
+    "another ticket's own"
+  }
+
+  "That would leave a paired exit {harm}. First take back the pairing of ticket {ticket} with exit {exit}."
 }
 
 // Says whose truck it is, where its name alone wouldn't tell.

@@ -77,6 +77,10 @@ fn next_case(decided: Ticket, before: [Case], position: Size) -> Case? {
   work.queue.get(unfinished else min(position, work.queue.size - 1))
 }
 
+pub fn take_back(index: Size) {
+  work.take_back(index) catch obstacle { toasts.show(explain.obstacle(obstacle), kind: :error) }
+}
+
 // A case that this reopens goes back on the desk.
 pub fn undo() {
   before = copy work.queue

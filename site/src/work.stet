@@ -59,6 +59,7 @@ pub fn decide(decision: Decision) -> Bool {
   true
 }
 
+// Fails with an Obstacle if a pairing rests on the decision.
 pub fn take_back(index: Size) {
   save(Saved { ..@store.value, decisions: @current.decisions_without(index) })
 }

@@ -1,7 +1,40 @@
 // What the clerk says of a ticket that's wrong in itself. The ticket stays as it was recorded.
 import json { Json }
+import ./tickets { Pounds, StrayExit, Ticket }
 
 // Says why, and goes on the hauler's statement.
 pub type Note = Text where not it.is_blank()
 
 pub data Voiding is Json { ticket: Text, note: Note }
+
+// A ticket's weights, as recorded or as amended.
+pub data TicketWeights is Json { loaded: Pounds, exit: Pounds? }
+
+pub fn recorded(ticket: Ticket) -> TicketWeights {
+  TicketWeights { loaded: ticket.loaded, exit: ticket.exit }
+}
+
+// An amendment can't add or remove an exit.
+pub fn TicketWeights.suits(self, ticket: Ticket) -> Bool {
+  (@exit is none) == (ticket.exit is none)
+}
+
+// It has all of the ticket's weights, so it owes nothing to an earlier one.
+pub data Amendment is Json { ticket: Text, weights: TicketWeights, note: Note }
+
+// Each ticket's latest amendment, by its number.
+pub type Amendments = Map<Text, Amendment>
+
+pub fn weights_under(amendments: Amendments, ticket: Ticket) -> TicketWeights {
+  amendments.get(ticket.number)?.weights else recorded(ticket)
+}
+
+// A stray under a ticket's number is that ticket's own exit, once that's retyped as its weight.
+pub fn is_retyped_exit(exit: StrayExit, amendments: Amendments) -> Bool {
+  amendments.get(exit.number)?.weights.exit == exit.weight
+}
+
+// Whether the weights in force let the two be paired.
+pub fn weights_allow(amendments: Amendments, exit: StrayExit, ticket: Ticket) -> Bool {
+  exit.weight < weights_under(amendments, ticket).loaded and not is_retyped_exit(exit, amendments)
+}

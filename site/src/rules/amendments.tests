@@ -1,12 +1,14 @@
 // What amending and voiding must and mustn't do, to the ticket and to the others.
 import random
-import ./book { Book, Decision, Pairing }
+import ./book { Book, Decision, Obstacle, Pairing }
 import ./cases { open_cases }
-import ./fixtures { book_of, stray, void, visit, weight_from }
+import ./doubts { Doubt }
+import ./fixtures { amend, book_of, stray, void, visit, weight_from }
 import ./histories { made_up_book }
+import ./ledger { DatedWeight }
 import ./matches { Match, Sightings, matches_for, may_repeat }
 import ./month { Month }
-import ./tickets { Ticket }
+import ./tickets { Ticket, Usd }
 
 const pair_first = Decision.pair(Pairing { ticket: "1", exit: "X1" })
 
@@ -16,11 +18,12 @@ fn billed(book: Book) -> List<Int?> {
 
 fn without(book: Book, index: Size) -> Book { Book(book.month, book.decisions_without(index)) }
 
-test "nothing accepts, pairs, reprices or voids a void ticket" {
+test "nothing accepts, amends, pairs, reprices or voids a void ticket" {
   var book = book_of([visit(1), visit(2)], strays: [stray(1, 31_000)])
   expect book.decide(void("1"))
   expect not book.decide(:accept([book.acceptance(visit(2)), book.acceptance(visit(1))]))
   expect not book.decide(pair_first) and not book.decide(void("1")) and not book.decide(void("9"))
+  expect not book.decide(amend("1", loaded: 41_000))
   expect book.decide(:date_weight(weight_from(1, none, 33_000)))
   expect billed(book) == [none, 7000] and open_cases(book) == []
   expect billed(without(book, 0)) == [7000, 7000]
@@ -36,9 +39,64 @@ test "a void ticket's paired exit stays used, and bills it again once the void i
   expect book.decide(pair_second) and billed(book) == [none, 9000]
 }
 
-test "another file keeps a void just when its ticket is unchanged" {
-  book = book_of([visit(1), visit(2)], decisions: [void("1")])
-  expect book.decisions_for(Month([visit(1), visit(2, loaded: 41_000)], [])) == [void("1")]
+test "an amendment has to change a weight, and can't add or remove an exit" {
+  var book = book_of([visit(1), visit(2, exit: 3000)])
+  for refused in [amend("1"), amend("1", exit: 30_000), amend("2"), amend("9", loaded: 41_000)] {
+    expect not book.decide(refused)
+  }
+
+  expect book.decide(amend("2", exit: 31_000)) and not book.decide(amend("2", exit: 31_000))
+  expect book.ledger.bill(book.month.tickets[1])?.empty.source == :own_exit
+  expect billed(book) == [10_000, 9000]
+}
+
+test "the latest amendment counts whole, and taking any back leaves the others" {
+  made: List<Decision> = [
+    amend("1", loaded: 41_000, exit: 30_000),
+    amend("1", exit: 32_000),
+    amend("1", loaded: 41_000, exit: 30_000),
+  ]
+  book = book_of([visit(1, exit: 30_000)], decisions: made)
+  expect billed(book) == [11_000] and billed(without(book, 2)) == [8000]
+  expect without(book, 1).decisions == [made[0], made[2]]
+}
+
+test "an accepted ticket is judged afresh once it's amended, though it's billed the same" {
+  var book = book_of([visit(1, exit: 40_000)])
+  expect book.decide(:accept([book.acceptance(book.month.tickets[0])])) and open_cases(book) == []
+  expect book.decide(amend("1", loaded: 30_000, exit: 30_000)) and open_cases(book).size == 1
+  expect open_cases(without(book, 1)) == []
+}
+
+test "a paired exit stays lighter than the loaded truck, even while its ticket is void" {
+  var book = book_of([visit(1, loaded: 4000)], strays: [stray(1, 31_000)])
+  expect not book.decide(pair_first)
+  expect book.decide(amend("1")) and book.decide(pair_first)
+  expect not book.decide(amend("1", loaded: 31_000))
+  if each(false, true) { expect book.decide(void("1")) }
+  expect without(book, 0) fails Obstacle { is_too_heavy: true, .. }
+}
+
+test "a pairing outlasts the amendment that let it be made, if a later one allows it too" {
+  made: List<Decision> = [amend("1"), pair_first, amend("1", loaded: 31_001)]
+  book = without(book_of([visit(1, loaded: 4000)], strays: [stray(1, 31_000)], decisions: made), 0)
+  expect book.decisions == made[1..] and billed(book) == [1]
+  expect book.decisions_for(book.month.value) == made[1..]
+}
+
+test "a stray that a ticket's exit is retyped as serves no second visit" {
+  tickets = [visit(1), Ticket { ..visit(1, exit: 3000), number: "X1" }]
+  var book = book_of(tickets, strays: [stray(1, 30_000)])
+  expect book.decide(amend("X1", exit: 30_000)) and not book.decide(pair_first)
+  expect book.decide(amend("X1", exit: 30_020)) and book.decide(pair_first)
+  expect not book.decide(amend("X1", exit: 30_000))
+  expect without(book, 1) fails Obstacle { is_too_heavy: false, .. }
+}
+
+test "another file keeps an amendment or a void just when its ticket, as recorded, is unchanged" {
+  made = each(amend("1", loaded: 41_000), void("1"))
+  book = book_of([visit(1), visit(2)], decisions: [made])
+  expect book.decisions_for(Month([visit(1), visit(2, loaded: 41_000)], [])) == [made]
   expect book.decisions_for(Month([visit(1, loaded: 41_000), visit(2)], [])) == []
   expect book.decisions_for(Month([visit(2)], [])) == []
 }
@@ -61,4 +119,31 @@ test "the other tickets are judged as if the void ones weren't in the file" {
   expect open_cases(book).sorted_by(it => it.ticket().number)
     == open_cases(plain).sorted_by(it => it.ticket().number)
   for ticket in plain.month.tickets { expect offers(book, ticket) == offers(plain, ticket) }
+}
+
+// All that the clerk is told of each case.
+fn findings(book: Book) -> List<(Doubt, Usd?, DatedWeight?, List<Text>)> {
+  open_cases(book).map(case => {
+    proposal = case.proposal(book.history(case.ticket().truck()))
+    (case.doubt, case.at_stake(), proposal, case.visits.map(it => it.ticket.number))
+  })
+}
+
+test "an amended month is judged as if the scale house had recorded it so" {
+  seed = each(0..3000)
+  var rng = random.new(seed)
+  right = made_up_book(seed).month
+  var wrong = copy right.tickets, made = List<Decision>()
+  for edit ticket in wrong {
+    if rng.chance(0.7) { continue }
+    made.push(amend(ticket.number, loaded: ticket.loaded, exit: ticket.exit))
+    ticket.loaded = 1 + rng.below(99_000)
+    if ticket.exit is not none { ticket.exit = 1 + rng.below(20_000) }
+  }
+
+  (book, plain) = (book_of(wrong, strays: right.strays, decisions: made), Book(right, []))
+  expect billed(book) == billed(plain) and findings(book) == findings(plain)
+  for index, ticket in wrong {
+    expect offers(book, ticket) == offers(plain, right.tickets[index])
+  }
 }

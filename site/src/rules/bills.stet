@@ -1,5 +1,5 @@
 // Turns a loaded weight and an empty weight into a charge.
-import ./tickets { Pounds, Rate, Ticket, Usd, max_pounds }
+import ./tickets { Pounds, Rate, Usd, max_pounds }
 
 const pounds_per_ton = 2000
 
@@ -27,12 +27,12 @@ pub type Bill {
   // The landfill never pays for a load, even one that weighs less than nothing.
   claim @charge >= 0
 
-pub fn Bill.new(ticket: Ticket, empty: Empty) -> Bill {
-  claim result.loaded == ticket.loaded and result.empty == empty
-  claim result.charge == price(result.weight, ticket.rate)
+pub fn Bill.new(loaded: Pounds, empty: Empty, rate: Rate) -> Bill {
+  claim result.loaded == loaded and result.empty == empty
+  claim result.charge == price(result.weight, rate)
 
-  weight = ticket.loaded - empty.weight
-  Bill { loaded: ticket.loaded, empty, weight, charge: price(weight, ticket.rate) }
+  weight = loaded - empty.weight
+  Bill { loaded, empty, weight, charge: price(weight, rate) }
 }
 
 // Rounds to the nearest cent, and half a cent goes up.

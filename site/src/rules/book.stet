@@ -1,23 +1,27 @@
 // A month together with the clerk's decisions about it. Only the decisions are saved, and the rest
 // is worked out again from them, so any one of them can be taken back.
 import json { Json }
-import ./amendments { Voiding }
+import ./amendments {
+  Amendment, Amendments, TicketWeights, Voiding, is_retyped_exit, weights_allow,
+}
 import ./evidence { reopened_by }
 import ./history { Visit, history_of }
-import ./ledger { DatedWeight, Ledger, could_close }
+import ./ledger { DatedWeight, Ledger, could_follow }
 import ./month { Month, is_own_exit }
 import ./tickets { Pounds, Ticket, Truck }
 
 part proofs/book
 
-// `weight` is the billed weight that the clerk saw, if the ticket had one.
-pub data Acceptance is Json { ticket: Text, weight: Int? }
+// `weight` is the billed weight that the clerk saw, if the ticket had one, and `amended` are the
+// weights that she had given it, if any.
+pub data Acceptance is Json { ticket: Text, weight: Int?, amended: TicketWeights? = none }
 pub data Pairing is Json { ticket: Text, exit: Text }
 
 pub type Decision =
   | accept(List<Acceptance>)
   | pair(Pairing)
   | date_weight(DatedWeight)
+  | amend(Amendment)
   | void(Voiding)
 
 pub Decision is Json
@@ -36,7 +40,7 @@ spec fn has_void(decisions: [Decision], number: Text) -> Bool {
   any decision in decisions { decision is :void(it) and it.ticket == number }
 }
 
-// Whether a decision can be made after the `earlier` ones.
+// Whether a decision can come after the `earlier` ones, whatever weights are in force.
 spec fn fits(month: Month, earlier: [Decision], decision: Decision) -> Bool {
   match decision {
     :accept(acceptances) => (every it in acceptances {
@@ -44,7 +48,7 @@ spec fn fits(month: Month, earlier: [Decision], decision: Decision) -> Bool {
     }) and any it in acceptances { not has_acceptance(earlier, it) }
     :pair(it) => month.ticket(it.ticket) is some(ticket)
       and month.stray(it.exit) is some(exit)
-      and could_close(exit, ticket)
+      and could_follow(exit, ticket)
       and not has_void(earlier, it.ticket)
       and every made in earlier {
         if made is :pair(other) {
@@ -52,6 +56,7 @@ spec fn fits(month: Month, earlier: [Decision], decision: Decision) -> Bool {
         }
       }
     :date_weight(dated) => any ticket in month.tickets { dated.is_for(ticket) }
+    :amend(it) => is_suitable(month, it)
     :void(it) => month.ticket(it.ticket) is not none and not has_void(earlier, it.ticket)
   }
 }
@@ -60,41 +65,103 @@ spec fn all_fit(month: Month, decisions: [Decision]) -> Bool {
   every at, decision in decisions { fits(month, decisions[..at], decision) }
 }
 
-// The saved decisions that fit, each after those that were kept before it.
-spec fn replayed(month: Month, saved: [Decision]) -> [Decision] {
+// A pairing answers to the weights in force, and not to those that it was made under. So it stays
+// when an amendment that let it be made is taken back, if a later one allows it too.
+fn stands(month: Month, amendments: Amendments, decision: Decision) -> Bool {
+  :pair(it) = decision else return true
+  (some(ticket), some(exit)) = (month.ticket(it.ticket), month.stray(it.exit)) else return true
+  weights_allow(amendments, exit, ticket)
+}
+
+spec fn all_stand(month: Month, amendments: Amendments, decisions: [Decision]) -> Bool {
+  every decision in decisions { stands(month, amendments, decision) }
+}
+
+fn is_suitable(month: Month, amendment: Amendment) -> Bool {
+  month.ticket(amendment.ticket) is some(ticket) and amendment.weights.suits(ticket)
+}
+
+spec fn amends(month: Month, decision: Decision, number: Text) -> Bool {
+  decision is :amend(it) and it.ticket == number and is_suitable(month, it)
+}
+
+spec fn latest(month: Month, decisions: [Decision], number: Text) -> Amendment? {
+  if decisions.filter(it => amends(month, it, number)).last() is some(:amend(it)) {
+    it
+  } else {
+    none
+  }
+}
+
+// Whether these are each ticket's latest amendment, and no others.
+spec fn are_latest(amendments: Amendments, month: Month, decisions: [Decision]) -> Bool {
+  every number: Text { amendments.get(number) == latest(month, decisions, number) }
+}
+
+fn latest_amendments(month: Month, decisions: [Decision]) -> Amendments {
+  claim are_latest(result, month, decisions)
+
+  var amendments = Amendments()
+  for decision in decisions {
+    if decision is :amend(it) and is_suitable(month, it) { amendments[it.ticket] = it }
+  }
+
+  amendments
+}
+
+// The saved decisions that stand and fit, each after those that were kept before it.
+spec fn replayed(month: Month, amendments: Amendments, saved: [Decision]) -> [Decision] {
   last = saved.last() else return []
-  kept = replayed(month, saved[..saved.size - 1])
-  if fits(month, kept, last) { kept + [last] } else { kept }
+  kept = replayed(month, amendments, saved[..saved.size - 1])
+  if fits(month, kept, last) and stands(month, amendments, last) { kept + [last] } else { kept }
+}
+
+// What holds of a book's parts, even partway through a replay.
+spec fn are_in_step(
+  month: Month,
+  decisions: [Decision],
+  ledger: Ledger,
+  accepted: Set<Acceptance>,
+) -> Bool {
+  all_fit(month, decisions)
+    and all_stand(month, ledger.amendments, decisions)
+    // The ledger has the decisions' weights, in their order, and no others.
+    and ledger.weights == decisions.filter_map(weight_in)
+    // It has every pairing that was decided, with the month's own exit, and no others.
+    and (every decision in decisions {
+      if decision is :pair(it) { ledger.pairs.get(it.ticket)?.number == it.exit }
+    })
+    and (every ticket, exit in ledger.pairs {
+      decisions.has(:pair(Pairing { ticket, exit: exit.number })) and month.strays.has(exit)
+    })
+    // Nothing is void or accepted but by a decision.
+    and (every number: Text { ledger.voids.has(number) == has_void(decisions, number) })
+    and (every it: Acceptance { accepted.has(it) == has_acceptance(decisions, it) })
 }
 
 pub type Book {
   pub readonly month: Frozen<Month>,
-  pub readonly decisions: List<Decision> = [],
-  pub readonly ledger: Ledger = Ledger(),
-  accepted: Set<Acceptance> = Set(),
+  pub readonly decisions: List<Decision>,
+  pub readonly ledger: Ledger,
+  accepted: Set<Acceptance>,
 }
-  claim all_fit(@month.value, @decisions)
-  // The ledger has the decisions' weights, in their order, and no others.
-  claim @ledger.weights == @decisions.filter_map(weight_in)
-  // It has every pairing that was decided, with the month's own exit, and no others.
-  claim every decision in @decisions {
-    if decision is :pair(it) { @ledger.pairs.get(it.ticket)?.number == it.exit }
-  }
-  claim every ticket, exit in @ledger.pairs {
-    @decisions.has(:pair(Pairing { ticket, exit: exit.number })) and @month.strays.has(exit)
-  }
-  // Nothing is void or accepted but by a decision.
-  claim every number: Text { @ledger.voids.has(number) == has_void(@decisions, number) }
-  claim every it: Acceptance { @accepted.has(it) == has_acceptance(@decisions, it) }
+  claim are_in_step(@month.value, @decisions, @ledger, @accepted)
+  claim are_latest(@ledger.amendments, @month.value, @decisions)
 
 // Any decision that doesn't fit the month is left out.
-pub fn Book.new(take month: Frozen<Month>, decisions: [Decision]) -> Book {
+pub fn Book.new(take month: Frozen<Month>, saved: [Decision]) -> Book {
   claim identical(result.month, old month)
-  claim result.decisions == replayed((old month).value, decisions)
+  claim are_latest(result.ledger.amendments, (old month).value, saved)
+  claim result.decisions == replayed((old month).value, result.ledger.amendments, saved)
 
-  var book = Book { month }
-  for decision in decisions { _ = book.decide(decision) }
-  book
+  // The amendments go in first, since a pairing may rest on a later one.
+  var ledger = Ledger(amendments: latest_amendments(month.value, saved))
+  var decisions = List<Decision>(), accepted = Set<Acceptance>()
+  for decision in saved {
+    _ = enter(decision, month.value, edit decisions, edit ledger, edit accepted)
+  }
+
+  Book { month, decisions, ledger, accepted }
 }
 
 // Replaying a book's decisions, as the page does after every change, loses none and moves no bill.
@@ -105,7 +172,7 @@ pub proof fn saved_work_comes_back(book: Book, ticket: Ticket) {
       and again.is_accepted(ticket) == book.is_accepted(ticket)
   }
 
-  replay_keeps_all(book.month.value, book.decisions)
+  replay_keeps_all(book.month.value, book.ledger.amendments, book.decisions)
 }
 
 // Whatever was decided, an exit that's paired with one of the month's tickets could be that
@@ -113,10 +180,13 @@ pub proof fn saved_work_comes_back(book: Book, ticket: Ticket) {
 pub proof fn an_exit_serves_one_visit(book: Book) {
   claim every at, ticket in book.month.tickets {
     if book.ledger.pairs.get(ticket.number) is some(exit) {
-      could_close(exit, ticket) and every other_at, other in book.month.tickets {
-        not is_own_exit(exit, other)
-          and (other_at == at or book.ledger.pairs.get(other.number)?.number != exit.number)
-      }
+      could_follow(exit, ticket)
+        and exit.weight < book.ledger.in_force(ticket).loaded
+        and every other_at, other in book.month.tickets {
+          not is_own_exit(exit, other)
+            and not is_own_exit(exit, Ticket { ..other, exit: book.ledger.in_force(other).exit })
+            and (other_at == at or book.ledger.pairs.get(other.number)?.number != exit.number)
+        }
     }
   }
 }
@@ -134,7 +204,12 @@ pub proof fn a_weighing_serves_one_visit(book: Book) {
 
 // Returns false, and changes nothing, if the decision doesn't fit.
 pub fn Book.decide(edit self, decision: Decision) -> Bool {
-  claim result == fits(@month.value, old @decisions, decision)
+  claim result == match decision {
+    :amend(it) => old @can_amend(it)
+    else => fits(@month.value, old @decisions, decision)
+      and stands(@month.value, @ledger.amendments, decision)
+  }
+
   claim if result { @decisions == old @decisions + [decision] }
   claim result or identical(self, old self)
   claim identical(@month, old @month)
@@ -155,28 +230,66 @@ pub fn Book.decide(edit self, decision: Decision) -> Bool {
     result and @ledger.weights == (old @ledger).weights + [dated]
   }
 
+  :amend(amendment) = decision
+    else return enter(decision, @month.value, edit @decisions, edit @ledger, edit @accepted)
+
+  if not @can_amend(amendment) { return false }
+  @ledger.amend(amendment)
+  @decisions.push(decision)
+  true
+}
+
+// A replay doesn't ask this, since taking one amendment back may leave another changing nothing.
+fn Book.can_amend(self, amendment: Amendment) -> Bool {
+  ticket = @unvoided(amendment.ticket) else return false
+  amendment.weights.suits(ticket)
+    and amendment.weights != @ledger.in_force(ticket)
+    and @obstacle_to(amendment) is none
+}
+
+// Adds a decision to a book's parts, if it fits. The ledger has its amendments already.
+fn enter(
+  decision: Decision,
+  month: Month,
+  edit decisions: List<Decision>,
+  edit ledger: Ledger,
+  edit accepted: Set<Acceptance>,
+) -> Bool {
+  proved require are_in_step(month, decisions, ledger, accepted)
+  claim are_in_step(month, decisions, ledger, accepted)
+  claim result
+    == (fits(month, old decisions, decision) and stands(month, ledger.amendments, decision))
+  claim decisions == if result { old decisions + [decision] } else { old decisions }
+  claim identical(ledger.amendments, old ledger.amendments)
+  claim result or (identical(ledger, old ledger) and identical(accepted, old accepted))
+  claim if decision is :accept(_) { identical(ledger, old ledger) }
+
   match decision {
     :accept(acceptances) => {
-      if acceptances.any(it => @unvoided(it.ticket) is none) { return false }
-      if acceptances.all(it => @accepted.has(it)) { return false }
-      add_all(edit @accepted, acceptances)
+      if acceptances.any(it => month.ticket(it.ticket) is none or ledger.voids.has(it.ticket)) {
+        return false
+      }
+
+      if acceptances.all(it => accepted.has(it)) { return false }
+      add_all(edit accepted, acceptances)
     }
     :pair(pairing) => {
-      ticket = @month.ticket(pairing.ticket) else return false
-      exit = @month.stray(pairing.exit) else return false
-      if not @ledger.pair(ticket, exit) { return false }
+      ticket = month.ticket(pairing.ticket) else return false
+      exit = month.stray(pairing.exit) else return false
+      if not ledger.pair(ticket, exit) { return false }
     }
     :date_weight(dated) => {
-      if not @month.tickets.any(ticket => dated.is_for(ticket)) { return false }
-      @ledger.date_weight(dated)
+      if not month.tickets.any(ticket => dated.is_for(ticket)) { return false }
+      ledger.date_weight(dated)
     }
+    :amend(amendment) => if not is_suitable(month, amendment) { return false }
     :void(voiding) => {
-      if @unvoided(voiding.ticket) is none { return false }
-      @ledger.void(voiding)
+      if month.ticket(voiding.ticket) is none or ledger.voids.has(voiding.ticket) { return false }
+      ledger.void(voiding)
     }
   }
 
-  @decisions.push(decision)
+  decisions.push(decision)
   true
 }
 
@@ -203,10 +316,14 @@ pub fn Book.history(self, truck: Truck) -> List<Visit> {
 }
 
 pub fn Book.acceptance(self, ticket: Ticket) -> Acceptance {
-  Acceptance { ticket: ticket.number, weight: @ledger.bill(ticket)?.weight }
+  Acceptance {
+    ticket: ticket.number,
+    weight: @ledger.bill(ticket)?.weight,
+    amended: @ledger.amendments.get(ticket.number)?.weights,
+  }
 }
 
-// A ticket is accepted at one weight. If it's repriced later, it's judged afresh.
+// A ticket is accepted at one weight. If it's repriced or amended later, it's judged afresh.
 pub fn Book.is_accepted(self, ticket: Ticket) -> Bool { @accepted.has(@acceptance(ticket)) }
 
 // A saved `pairing` that was left out, since the weighing already serves the one that's `kept`.
@@ -228,16 +345,44 @@ pub fn Book.first_ticket_of(self, decision: Decision) -> Ticket? {
     :accept(acceptances) => @month.ticket((try acceptances.first()).ticket)
     :pair(pairing) => @month.ticket(pairing.ticket)
     :date_weight(dated) => @month.tickets.first_where(ticket => dated.covers(ticket))
+    :amend(amendment) => @month.ticket(amendment.ticket)
     :void(voiding) => @month.ticket(voiding.ticket)
   }
 }
 
+// A pairing that wouldn't stand under other weights, and so has to be taken back first. Its exit
+// would be no lighter than the loaded truck, or else another ticket's own.
+pub data Obstacle { pairing: Pairing, is_too_heavy: Bool }
+
+fn Book.obstacle_under(self, amendments: Amendments) -> Obstacle? {
+  claim (result is none) == all_stand(@month.value, amendments, @decisions)
+  claim if result is some(it) {
+    @decisions.has(:pair(it.pairing)) and not stands(@month.value, amendments, :pair(it.pairing))
+  }
+
+  fallen = try @decisions.first_where(it => not stands(@month.value, amendments, it))
+  :pair(pairing) = fallen else panic("only a pairing can fall")
+  exit = @month.stray(pairing.exit) else panic("a paired exit is in the month")
+  Obstacle { pairing, is_too_heavy: not is_retyped_exit(exit, amendments) }
+}
+
+pub fn Book.obstacle_to(self, amendment: Amendment) -> Obstacle? {
+  var amendments = copy @ledger.amendments
+  amendments[amendment.ticket] = amendment
+  @obstacle_under(amendments)
+}
+
+// Fails with an Obstacle if a pairing rests on the decision.
 pub fn Book.decisions_without(self, index: Size) -> List<Decision> {
   require index < @decisions.size
-  claim result == @decisions[..index] + @decisions[index + 1..]
+  claim if succeeds { result == @decisions[..index] + @decisions[index + 1..] }
 
   var others = copy @decisions
-  _ = others.remove(index)
+  if others.remove(index) is :amend(_)
+      and @obstacle_under(latest_amendments(@month.value, others)) is some(obstacle) {
+    fail obstacle
+  }
+
   others
 }
 
@@ -245,6 +390,7 @@ spec fn is_about(decision: Decision, ticket: Ticket) -> Bool {
   match decision {
     :accept(acceptances) => any it in acceptances { it.ticket == ticket.number }
     :pair(it) => it.ticket == ticket.number
+    :amend(it) => it.ticket == ticket.number
     :void(it) => it.ticket == ticket.number
     :date_weight(dated) => dated.covers(ticket)
   }
@@ -265,7 +411,11 @@ pub proof fn taking_back_leaves_the_rest(book: Book, index: Size, ticket: Ticket
 
   // No decision needs an earlier one, so the others still fit and a replay keeps them all.
   others_still_fit(book.month.value, book.decisions, index)
-  replay_keeps_all(book.month.value, book.decisions[..index] + book.decisions[index + 1..])
+  replay_keeps_all(
+    book.month.value,
+    book.ledger.amendments,
+    book.decisions[..index] + book.decisions[index + 1..],
+  )
   if book.decisions_without(index) returns saved
       and Book(book.month, saved) returns after
       and not may_reprice(book.decisions[index], ticket) {
@@ -350,6 +500,7 @@ fn carries_over(decision: Decision, month: Month, next: Month) -> Bool {
     :pair(it) => next.ticket(it.ticket) == month.ticket(it.ticket)
       and next.stray(it.exit) == month.stray(it.exit)
     :date_weight(dated) => weight_carries_over(dated, month, next)
+    :amend(it) => next.ticket(it.ticket) == month.ticket(it.ticket)
     :void(it) => next.ticket(it.ticket) == month.ticket(it.ticket)
   }
 }
@@ -392,7 +543,11 @@ pub proof fn kept_decisions_come_back(book: Book, next: Frozen<Month>) {
   if book.unchanged_in(next.value) returns unchanged
       and reopened_by(next.value, book, unchanged) returns reopened {
     the_rest_fit(next.value, unchanged, reopened)
-    replay_keeps_all(next.value, unchanged.filter(it => not accepts_any(it, reopened)))
+    replay_keeps_all(
+      next.value,
+      book.ledger.amendments,
+      unchanged.filter(it => not accepts_any(it, reopened)),
+    )
   }
 }
 

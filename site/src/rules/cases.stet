@@ -74,9 +74,7 @@ pub fn Case.likely_weight(self) -> Pounds? {
 // How much the charges would move if the likely weight were right.
 pub fn Case.at_stake(self) -> Usd? {
   weight = try @likely_weight()
-  @visits.sum(
-    visit => price(visit.ticket.loaded - weight, visit.ticket.rate) - charge_of(visit.bill)
-  )
+  @visits.sum(visit => price(visit.loaded - weight, visit.ticket.rate) - charge_of(visit.bill))
 }
 
 // A new empty weight that would settle a changed container. It has no last day unless a later visit

@@ -1,6 +1,6 @@
 // Short ways to write tickets for the tests. Every day is in March 2026.
 import time
-import ./amendments { Voiding }
+import ./amendments { Amendment, TicketWeights, Voiding }
 import ./book { Book, Decision }
 import ./ledger { DatedWeight }
 import ./month { Month }
@@ -48,6 +48,10 @@ pub fn weight_from(first: Int, last: Int?, weight: Pounds) -> DatedWeight {
     from: march(first),
     through: last.map(march),
   }
+}
+
+pub fn amend(number: Str, loaded: Pounds = 40_000, exit: Pounds? = none) -> Decision {
+  :amend(Amendment { ticket: number, weights: TicketWeights { loaded, exit }, note: "Mistyped" })
 }
 
 pub fn void(number: Str) -> Decision { :void(Voiding { ticket: number, note: "Entered twice" }) }

@@ -6,7 +6,8 @@ import ./tickets { Pounds, Ticket }
 // Fuel, mud and a passenger move an empty weight by this many pounds from one day to the next.
 pub const tolerance = 600
 
-pub data Visit { ticket: Ticket, bill: Bill?, measured: Pounds?, on_file: Empty? }
+// `ticket` is as it was recorded, and the rest is as it stands.
+pub data Visit { ticket: Ticket, loaded: Pounds, bill: Bill?, measured: Pounds?, on_file: Empty? }
 
 // The scale house's figure, if that's what the visit is billed at. It still is under a new empty
 // weight that only repeats it.
@@ -25,6 +26,7 @@ pub fn history_of(tickets: [Ticket], ledger: Ledger) -> List<Visit> {
     if ledger.is_void(ticket) { return none }
     Visit {
       ticket,
+      loaded: ledger.in_force(ticket).loaded,
       bill: ledger.bill(ticket),
       measured: ledger.measured(ticket)?.weight,
       on_file: ledger.on_file(ticket),

@@ -1,7 +1,9 @@
 // Chooses the empty weight that each ticket is billed with. Every bill on the page comes from here.
 import json { Json }
 import time
-import ./amendments { Note, Voiding }
+import ./amendments {
+  Amendment, Amendments, Note, TicketWeights, Voiding, weights_allow, weights_under,
+}
 import ./bills { Bill, Empty, price }
 import ./tickets { Minute, Pounds, StrayExit, Ticket, Weighing }
 
@@ -55,15 +57,15 @@ pub fn DatedWeight.covers(self, ticket: Ticket) -> Bool {
   @is_for(ticket) and not @starts_after(ticket) and not @ends_before(ticket)
 }
 
-// Whether this could be the same truck leaving. The vehicles needn't match, since a mistyped
-// vehicle is the usual reason that an exit strays.
-pub fn could_close(exit: StrayExit, ticket: Ticket) -> Bool {
+// Whether this could be the same truck leaving, if the weights allow it. The vehicles needn't
+// match, since a mistyped vehicle is the usual reason that an exit strays.
+pub fn could_follow(exit: StrayExit, ticket: Ticket) -> Bool {
   spec days = exit.date.day_number() - ticket.date.day_number()
   spec ms = days * 86_400_000 + exit.time.ms_since_midnight() - ticket.time.ms_since_midnight()
-  claim result == (ticket.exit is none and exit.weight < ticket.loaded and 0 <= ms <= 4 * 3_600_000)
+  claim result == (ticket.exit is none and 0 <= ms <= 4 * 3_600_000)
 
   stay = exit.moment() - ticket.moment()
-  ticket.exit is none and exit.weight < ticket.loaded and 0s <= stay <= longest_stay
+  ticket.exit is none and 0s <= stay <= longest_stay
 }
 
 // Whether the scale house wrote the exit under this ticket's number. The time has to fit too, since
@@ -77,6 +79,7 @@ pub fn is_numbered_for(exit: StrayExit, ticket: Ticket) -> Bool {
 pub type Ledger {
   pub readonly pairs: Map<Text, StrayExit> = Map(),
   pub readonly weights: List<DatedWeight> = [],
+  pub readonly amendments: Amendments = Map(),
   pub readonly voids: Map<Text, Note> = Map(),
   served: Map<Weighing, Text> = Map(),
 }
@@ -90,13 +93,16 @@ pub type Ledger {
   claim every ticket, exit in @pairs { @served.get(exit.weighing()) == ticket }
   claim every weighing, ticket in @served { @pairs.get(ticket)?.weighing() == weighing }
 
-pub fn Ledger.new() -> Ledger { Ledger {} }
+pub fn Ledger.new(take amendments: Amendments = Map()) -> Ledger { Ledger { amendments } }
+
+// The weights of the ticket's latest amendment, or else the recorded ones.
+pub fn Ledger.in_force(self, ticket: Ticket) -> TicketWeights { weights_under(@amendments, ticket) }
 
 pub fn Ledger.is_void(self, ticket: Ticket) -> Bool { @voids.has(ticket.number) }
 
 // The ticket's own exit, or else the stray one that it's paired with.
 pub fn Ledger.measured(self, ticket: Ticket) -> Empty? {
-  if ticket.exit is some(weight) { return Empty { weight, source: :own_exit } }
+  if @in_force(ticket).exit is some(weight) { return Empty { weight, source: :own_exit } }
   Empty { weight: (try @pairs.get(ticket.number)).weight, source: :paired_exit }
 }
 
@@ -112,40 +118,43 @@ pub fn Ledger.on_file(self, ticket: Ticket) -> Empty? {
 
 // Returns none for a ticket that's void, or that has neither an exit nor a stored figure.
 pub fn Ledger.bill(self, ticket: Ticket) -> Bill? {
+  spec amended = @amendments.get(ticket.number)
+  spec loaded = if amended is some(it) { it.weights.loaded } else { ticket.loaded }
+  spec own_exit = if amended is some(it) { it.weights.exit } else { ticket.exit }
   spec paired = @pairs.get(ticket.number)
   spec is_void = @voids.has(ticket.number)
-  claim (result is none)
-    == (is_void or (ticket.exit is none and paired is none and ticket.stored is none))
-  claim if result is some(bill) { bill.weight == ticket.loaded - bill.empty.weight }
+  spec is_unweighed = not is_void and own_exit is none and paired is none
+  claim (result is none) == (is_void or (is_unweighed and ticket.stored is none))
+  claim if result is some(bill) {
+    bill.loaded == loaded and bill.weight == loaded - bill.empty.weight
+  }
+
   claim if result is some(bill) { bill.charge == price(bill.weight, ticket.rate) }
 
   // A measured exit beats a stored figure, whether that's the scale house's or the clerk's.
-  claim if not is_void and ticket.exit is some(weight) { result?.weight == ticket.loaded - weight }
-  claim if not is_void and ticket.exit is none and paired is some(exit) {
-    result?.weight == ticket.loaded - exit.weight
+  claim if not is_void and own_exit is some(weight) { result?.weight == loaded - weight }
+  claim if not is_void and own_exit is none and paired is some(exit) {
+    result?.weight == loaded - exit.weight
   }
 
   // With no exit and no new weight, the scale house's figure stands.
-  claim if not is_void
-      and ticket.exit is none
-      and paired is none
+  claim if is_unweighed
       and ticket.stored is some(figure)
       and every dated in @weights { not dated.covers(ticket) } {
-    result?.weight == ticket.loaded - figure
+    result?.weight == loaded - figure
   }
 
   // Otherwise it's the newest of the weights that cover the ticket.
-  claim if not is_void and ticket.exit is none and paired is none and ticket.stored is not none {
+  claim if is_unweighed and ticket.stored is not none {
     every at, dated in @weights {
       if dated.covers(ticket) and every later in @weights[at + 1..] { not later.covers(ticket) } {
-        result?.weight == ticket.loaded - dated.weight
+        result?.weight == loaded - dated.weight
       }
     }
   }
 
   if @is_void(ticket) { return none }
-  if @measured(ticket) is some(empty) { return Bill(ticket, empty) }
-  Bill(ticket, try @on_file(ticket))
+  Bill(@in_force(ticket).loaded, @measured(ticket) else try @on_file(ticket), ticket.rate)
 }
 
 // The numbers of the ticket and the exit that a weighing is paired as.
@@ -159,9 +168,15 @@ pub fn Ledger.can_pair(self, ticket: Ticket, exit: StrayExit) -> Bool {
     number != ticket.number and taken.weighing() != exit.weighing()
   }
 
-  claim result == (is_free and could_close(exit, ticket) and not @voids.has(ticket.number))
+  claim result
+    == (is_free
+      and could_follow(exit, ticket)
+      and exit.weight < @in_force(ticket).loaded
+      and @amendments.get(exit.number)?.weights.exit != exit.weight
+      and not @voids.has(ticket.number))
 
-  could_close(exit, ticket)
+  could_follow(exit, ticket)
+    and weights_allow(@amendments, exit, ticket)
     and not @is_void(ticket)
     and not @pairs.has(ticket.number)
     and not @served.has(exit.weighing())
@@ -171,7 +186,7 @@ pub fn Ledger.can_pair(self, ticket: Ticket, exit: StrayExit) -> Bool {
 pub fn Ledger.pair(edit self, ticket: Ticket, exit: StrayExit) -> Bool {
   claim result == old @can_pair(ticket, exit)
   claim if result {
-    @bill(ticket)?.weight == ticket.loaded - exit.weight
+    @bill(ticket)?.weight == @in_force(ticket).loaded - exit.weight
   } else {
     identical(self, old self)
   }
@@ -197,12 +212,12 @@ pub fn Ledger.date_weight(edit self, dated: DatedWeight) {
   claim every ticket: Ticket {
     if ticket.vehicle == dated.vehicle
         and (if dated.hauler is some(hauler) { ticket.hauler == hauler })
-        and ticket.exit is none
+        and @in_force(ticket).exit is none
         and not @pairs.has(ticket.number)
         and not @voids.has(ticket.number)
         and ticket.stored is not none
         and is_during(dated, ticket) {
-      @bill(ticket)?.weight == ticket.loaded - dated.weight
+      @bill(ticket)?.weight == @in_force(ticket).loaded - dated.weight
     } else {
       @bill(ticket) == old @bill(ticket)
     }
@@ -211,6 +226,20 @@ pub fn Ledger.date_weight(edit self, dated: DatedWeight) {
   claim identical(@pairs, old @pairs)
 
   @weights.push(dated)
+}
+
+pub fn Ledger.amend(edit self, amendment: Amendment) {
+  claim every ticket: Ticket {
+    if ticket.number == amendment.ticket {
+      @in_force(ticket) == amendment.weights
+    } else {
+      @bill(ticket) == old @bill(ticket)
+    }
+  }
+
+  claim identical(@pairs, old @pairs)
+
+  @amendments[amendment.ticket] = amendment
 }
 
 // An exit that's paired with the ticket stays used.

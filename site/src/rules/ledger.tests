@@ -58,15 +58,15 @@ test "an exit closes one visit, and a visit takes one exit" {
 }
 
 test "an exit has to be lighter than the entry, and within four hours after it" {
-  exit = stray(1, 39_999)
-  expect could_close(exit, visit(1))
-  expect not could_close(stray(1, 40_000), visit(1))
-  expect not could_close(StrayExit { ..exit, time: at(8, minute: 59) }, visit(1))
-  expect could_close(StrayExit { ..exit, time: at(13) }, visit(1))
-  expect not could_close(StrayExit { ..exit, time: at(13, minute: 1) }, visit(1))
-  expect not could_close(stray(2, 31_000), visit(1))
-  expect could_close(
-    StrayExit { ..stray(2, 31_000), time: at(0) },
+  (ledger, exit) = (Ledger(), stray(1, 39_999))
+  expect ledger.can_pair(visit(1), exit)
+  expect not ledger.can_pair(visit(1), stray(1, 40_000))
+  expect not ledger.can_pair(visit(1), StrayExit { ..exit, time: at(8, minute: 59) })
+  expect ledger.can_pair(visit(1), StrayExit { ..exit, time: at(13) })
+  expect not ledger.can_pair(visit(1), StrayExit { ..exit, time: at(13, minute: 1) })
+  expect not ledger.can_pair(visit(1), stray(2, 31_000))
+  expect ledger.can_pair(
     Ticket { ..visit(1), time: at(23) },
+    StrayExit { ..stray(2, 31_000), time: at(0) },
   )
 }

@@ -101,12 +101,12 @@ pub fn may_repeat(exit: StrayExit, book: Book) -> List<Ticket> {
     result.has(ticket)
       == (book.month.tickets.has(ticket)
         and not book.ledger.is_void(ticket)
-        and ticket.exit == exit.weight
+        and book.ledger.in_force(ticket).exit == exit.weight
         and 0s <= exit.moment() - ticket.moment() <= 4h)
   }
 
   book.month.tickets.filter(
-    it => it.exit == exit.weight
+    it => book.ledger.in_force(it).exit == exit.weight
       and 0s <= exit.moment() - it.moment() <= longest_stay
       and not book.ledger.is_void(it)
   )

@@ -33,6 +33,7 @@ view Entry(index: Size, decision: Decision) {
       :accept(_) => <Icon name={icons.check}/>
       :pair(_) => <Icon name={icons.link}/>
       :date_weight(_) => <Icon name={icons.weight}/>
+      :amend(_) => <Icon name={icons.pencil}/>
       :void(_) => <Icon name={icons.ban}/>
     }
     <div>
@@ -46,7 +47,7 @@ view Entry(index: Size, decision: Decision) {
         </small>
       }
     </div>
-    <button class="small" aria-label="Take back: {@summary}" on.click={work.take_back(index)}>
+    <button class="small" aria-label="Take back: {@summary}" on.click={place.take_back(index)}>
       "Take back"
     </button>
   </li>

@@ -1,10 +1,12 @@
 part of book
 
-proof fn replay_keeps_all(month: Month, decisions: [Decision]) {
-  require all_fit(month, decisions)
-  claim replayed(month, decisions) == decisions
+proof fn replay_keeps_all(month: Month, amendments: Amendments, decisions: [Decision]) {
+  require all_fit(month, decisions) and all_stand(month, amendments, decisions)
+  claim replayed(month, amendments, decisions) == decisions
 
-  if decisions.size > 0 { replay_keeps_all(month, decisions[..decisions.size - 1]) }
+  if decisions.size > 0 {
+    replay_keeps_all(month, amendments, decisions[..decisions.size - 1])
+  }
 }
 
 proof fn others_still_fit(month: Month, decisions: [Decision], index: Size) {
