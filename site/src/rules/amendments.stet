@@ -7,16 +7,18 @@ pub type Note = Text where not it.is_blank()
 
 pub data Voiding is Json { ticket: Text, note: Note }
 
-// A ticket's weights, as recorded or as amended.
-pub data TicketWeights is Json { loaded: Pounds, exit: Pounds? }
+// A ticket's weights, as recorded or as amended. `estimate` is the clerk's, of its empty weight.
+pub data TicketWeights is Json { loaded: Pounds, exit: Pounds?, estimate: Pounds? = none }
 
 pub fn recorded(ticket: Ticket) -> TicketWeights {
   TicketWeights { loaded: ticket.loaded, exit: ticket.exit }
 }
 
-// An amendment can't add or remove an exit.
+pub fn lacks_empty_weight(ticket: Ticket) -> Bool { ticket.exit is none and ticket.stored is none }
+
+// An amendment can't add or remove an exit, or put an estimate in place of a figure.
 pub fn TicketWeights.suits(self, ticket: Ticket) -> Bool {
-  (@exit is none) == (ticket.exit is none)
+  (@exit is none) == (ticket.exit is none) and (@estimate is none or lacks_empty_weight(ticket))
 }
 
 // It has all of the ticket's weights, so it owes nothing to an earlier one.

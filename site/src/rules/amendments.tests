@@ -8,7 +8,7 @@ import ./histories { made_up_book }
 import ./ledger { DatedWeight }
 import ./matches { Match, Sightings, matches_for, may_repeat }
 import ./month { Month }
-import ./tickets { Ticket, Usd }
+import ./tickets { Pounds, StrayExit, Ticket, Usd }
 
 const pair_first = Decision.pair(Pairing { ticket: "1", exit: "X1" })
 
@@ -93,6 +93,34 @@ test "a stray that a ticket's exit is retyped as serves no second visit" {
   expect without(book, 1) fails Obstacle { is_too_heavy: false, .. }
 }
 
+test "only a ticket with no exit and no stored figure takes an estimate" {
+  var book = book_of([visit(1), visit(2, exit: 30_000, stored: none), visit(3, stored: none)])
+  expect not book.decide(amend("1", estimate: 31_000))
+  expect not book.decide(amend("2", exit: 30_000, estimate: 31_000))
+  expect book.decide(amend("3", estimate: 31_000)) and billed(book) == [10_000, 10_000, 9000]
+}
+
+test "a new empty weight doesn't reach an estimate, and a paired exit beats it" {
+  var book = book_of([visit(1, stored: none)], strays: [stray(1, 33_000)])
+  expect book.decide(amend("1", estimate: 31_000))
+  expect book.decide(:date_weight(weight_from(1, none, 32_000))) and billed(book) == [9000]
+  expect book.decide(pair_first) and billed(book) == [7000]
+  expect billed(without(book, 2)) == [9000]
+}
+
+test "an estimated ticket is queued only for a stray that seems to fit, or an impossible load" {
+  (estimate, strays, expected) = each<(Pounds, List<StrayExit>, Str)>(
+    (25_000, [], ""),
+    (25_000, [stray(4, 25_000, vehicle: "")], ""),
+    (25_000, [stray(4, 30_000, vehicle: "")], "missing_exit"),
+    (40_000, [], "impossible"),
+    (3000, [], "impossible"),
+  )
+  tickets = [1, 2, 3].map(day => visit(day, exit: 30_000)) + [visit(4, stored: none)]
+  book = book_of(tickets, strays: strays, decisions: [amend("4", estimate: estimate)])
+  expect open_cases(book).map(case => case.doubt.kind.name).join(" ") == expected
+}
+
 test "another file keeps an amendment or a void just when its ticket, as recorded, is unchanged" {
   made = each(amend("1", loaded: 41_000), void("1"))
   book = book_of([visit(1), visit(2)], decisions: [made])
@@ -146,4 +174,22 @@ test "an amended month is judged as if the scale house had recorded it so" {
   for index, ticket in wrong {
     expect offers(book, ticket) == offers(plain, right.tickets[index])
   }
+}
+
+test "an estimate changes no other ticket's case, and no offer" {
+  seed = each(0..3000)
+  var rng = random.new(seed)
+  month = made_up_book(seed).month
+  tickets =
+    month.tickets.map(it => if rng.chance(0.2) { Ticket { ..it, stored: none } } else { it })
+  ticket = tickets.last_where(lacks_empty_weight) else return
+  before = book_of(tickets, strays: month.strays)
+  var after = copy before
+  expect after.decide(
+    amend(ticket.number, loaded: ticket.loaded, estimate: 12_000 + rng.below(22_000))
+  )
+
+  expect open_cases(after).filter(it => not it.has(ticket.number))
+    == open_cases(before).filter(it => not it.has(ticket.number))
+  for other in tickets { expect offers(after, other) == offers(before, other) }
 }

@@ -12,6 +12,7 @@ pub table Source | label: Str         | is_measured: Bool {
   paired_exit    | "Paired exit"      | true
   dated          | "New empty weight" | false
   stored         | "Stored figure"    | false
+  estimate       | "Estimate"         | false
 }
 
 pub data Empty { weight: Pounds, source: Source }

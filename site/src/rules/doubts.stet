@@ -2,7 +2,7 @@
 import ./bills { Bill, Load }
 import ./book { Book }
 import ./containers { Spell, contradictions, find_shift, shift_between, spells }
-import ./history { Visit, agree, median }
+import ./history { Visit, agree }
 import ./matches { Match, Sightings, matches_for }
 import ./tickets { Pounds }
 
@@ -35,8 +35,7 @@ pub table Doubt                         | kind: Kind {
 // ticket mostly comes before one about a container, so that it can't be accepted unseen among many.
 pub fn judge(book: Book, visits: [Visit]) -> List<Doubt?> {
   habits = Habits {
-    usual_load: usual_load(visits),
-    far_out: far_out(visits),
+    loads: real_loads(visits),
     exits: visits.count(it => it.measured is not none),
     sightings: Sightings(visits),
   }
@@ -65,25 +64,34 @@ pub fn contradicted_figures(visits: [Visit]) -> Map<Text, Pounds> {
   found
 }
 
-type Habits { usual_load: Int?, far_out: Int, exits: Size, sightings: Sightings }
+type Habits { loads: List<Load>, exits: Size, sightings: Sightings }
 
+// Returns the lightest first.
 fn real_loads(visits: [Visit]) -> List<Load> {
-  visits.filter_map(visit => visit.bill?.weight).filter(load => load > 0)
+  visits.filter_map(visit => visit.evidence()?.weight).filter(load => load > 0).sorted()
 }
 
-pub fn usual_load(visits: [Visit]) -> Int? {
-  loads = real_loads(visits)
-  if loads.size < fewest_visits { none } else { try median(loads) }
+pub fn usual_load(visits: [Visit]) -> Int? { usual_among(real_loads(visits)) }
+
+fn usual_among(loads: [Load]) -> Int? {
+  if loads.size < fewest_visits { none } else { quartile(loads, 2) }
 }
+
+// Between two loads this takes the lighter, so that the answer is one that was really seen.
+fn quartile(loads: [Load], which: Int) -> Int { loads[(loads.size - 1) * which / 4] }
 
 // A truck that carries brush one day and concrete the next often doubles its usual load. So an
 // overload also has to be far outside its spread, which is Tukey's three interquartile ranges.
-fn far_out(visits: [Visit]) -> Int {
-  loads = real_loads(visits).sorted()
-  if loads.is_empty() { return 0 }
-  lower: Int = loads[(loads.size - 1) / 4]
-  upper: Int = loads[(loads.size - 1) * 3 / 4]
-  upper + 3 * (upper - lower)
+// `loads` are the truck's, in order, with this one among them.
+fn overload_doubt(load: Load, loads: [Load]) -> Doubt? {
+  (lower, upper) = (quartile(loads, 1), quartile(loads, 3))
+  if usual_among(loads) is some(usual)
+      and load >= 2 * usual
+      and load > upper + 3 * (upper - lower) {
+    return :overload(usual)
+  }
+
+  if load > greatest_load { some(:overload(none)) } else { none }
 }
 
 fn ticket_doubt(book: Book, visit: Visit, visits: [Visit], habits: Habits) -> Doubt? {
@@ -96,11 +104,13 @@ fn ticket_doubt(book: Book, visit: Visit, visits: [Visit], habits: Habits) -> Do
 
   load = visit.bill?.weight else return :no_empty_weight
   if load <= 0 { return :no_load }
-  if habits.usual_load is some(usual) and load >= 2 * usual and load > habits.far_out {
-    return :overload(usual)
+
+  // An estimated load counts among the truck's only when it's judged itself.
+  if visit.is_estimated() {
+    return overload_doubt(load, (habits.loads + [load]).sorted())
   }
 
-  if load > greatest_load { return :overload(none) }
+  if overload_doubt(load, habits.loads) is some(doubt) { return doubt }
 
   usually_weighs_out = visits.size >= fewest_visits and habits.exits * 4 >= visits.size * 3
   if visit.measured is none and usually_weighs_out {
@@ -149,7 +159,7 @@ fn mark_stored(visits: [Visit], edit doubts: [Doubt?]) {
 fn mark_shifted(visits: [Visit], edit doubts: [Doubt?]) {
   var indexes = List<Size>(), billed = List<Bill>()
   for index, visit in visits {
-    if doubts[index] is none and visit.bill is some(bill) {
+    if doubts[index] is none and visit.evidence() is some(bill) {
       indexes.push(index)
       billed.push(bill)
     }
@@ -173,3 +183,6 @@ fn mark_shifted(visits: [Visit], edit doubts: [Doubt?]) {
 }
 
 fn loads_of(billed: [Bill]) -> List<Int> { billed.map(bill => Int(bill.weight)) }
+
+expect quartile([1, 5, 9], 2) == 5
+expect quartile([1, 5, 7, 9], 2) == 5

@@ -50,8 +50,17 @@ pub fn weight_from(first: Int, last: Int?, weight: Pounds) -> DatedWeight {
   }
 }
 
-pub fn amend(number: Str, loaded: Pounds = 40_000, exit: Pounds? = none) -> Decision {
-  :amend(Amendment { ticket: number, weights: TicketWeights { loaded, exit }, note: "Mistyped" })
+pub fn amend(
+  number: Str,
+  loaded: Pounds = 40_000,
+  exit: Pounds? = none,
+  estimate: Pounds? = none,
+) -> Decision {
+  :amend(Amendment {
+    ticket: number,
+    weights: TicketWeights { loaded, exit, estimate },
+    note: "Mistyped",
+  })
 }
 
 pub fn void(number: Str) -> Decision { :void(Voiding { ticket: number, note: "Entered twice" }) }

@@ -9,6 +9,13 @@ pub const tolerance = 600
 // `ticket` is as it was recorded, and the rest is as it stands.
 pub data Visit { ticket: Ticket, loaded: Pounds, bill: Bill?, measured: Pounds?, on_file: Empty? }
 
+pub fn Visit.is_estimated(self) -> Bool { @bill?.empty.source == :estimate }
+
+// The bill, unless it rests on an estimate, which is no evidence about the truck.
+pub fn Visit.evidence(self) -> Bill? {
+  if @is_estimated() { none } else { @bill }
+}
+
 // The scale house's figure, if that's what the visit is billed at. It still is under a new empty
 // weight that only repeats it.
 pub fn Visit.stored_in_use(self) -> Pounds? {
@@ -36,12 +43,4 @@ pub fn history_of(tickets: [Ticket], ledger: Ledger) -> List<Visit> {
 
 pub fn agree(weight: Int, other: Int) -> Bool { (weight - other).abs() <= tolerance }
 
-// Of two middle values this takes the lower, so that the answer is one that was really seen.
-pub fn median<T: Ordered + Copy + Owned>(values: [T]) -> T? {
-  if values.is_empty() { return none }
-  values.sorted()[(values.size - 1) / 2]
-}
-
-expect median([9, 1, 5]) == 5
-expect median([9, 1, 5, 7]) == 5
 expect agree(30_000, 30_600) and not agree(30_601, 30_000)

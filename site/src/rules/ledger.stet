@@ -116,22 +116,28 @@ pub fn Ledger.on_file(self, ticket: Ticket) -> Empty? {
   }
 }
 
-// Returns none for a ticket that's void, or that has neither an exit nor a stored figure.
+fn Ledger.estimated(self, ticket: Ticket) -> Empty? {
+  Empty { weight: try @in_force(ticket).estimate, source: :estimate }
+}
+
+// Returns none for a ticket that's void, or that has no exit, stored figure or estimate.
 pub fn Ledger.bill(self, ticket: Ticket) -> Bill? {
   spec amended = @amendments.get(ticket.number)
   spec loaded = if amended is some(it) { it.weights.loaded } else { ticket.loaded }
   spec own_exit = if amended is some(it) { it.weights.exit } else { ticket.exit }
+  spec estimate = amended?.weights.estimate
   spec paired = @pairs.get(ticket.number)
   spec is_void = @voids.has(ticket.number)
   spec is_unweighed = not is_void and own_exit is none and paired is none
-  claim (result is none) == (is_void or (is_unweighed and ticket.stored is none))
+  claim (result is none)
+    == (is_void or (is_unweighed and ticket.stored is none and estimate is none))
   claim if result is some(bill) {
     bill.loaded == loaded and bill.weight == loaded - bill.empty.weight
   }
 
   claim if result is some(bill) { bill.charge == price(bill.weight, ticket.rate) }
 
-  // A measured exit beats a stored figure, whether that's the scale house's or the clerk's.
+  // A measured exit beats a stored figure, a new empty weight and an estimate.
   claim if not is_void and own_exit is some(weight) { result?.weight == loaded - weight }
   claim if not is_void and own_exit is none and paired is some(exit) {
     result?.weight == loaded - exit.weight
@@ -153,8 +159,14 @@ pub fn Ledger.bill(self, ticket: Ticket) -> Bill? {
     }
   }
 
+  // An estimate stands only where there's nothing else, whatever weights cover the ticket.
+  claim (result?.empty.source == :estimate)
+    == (is_unweighed and ticket.stored is none and estimate is not none)
+  claim if result is some(bill) and bill.empty.source == :estimate { estimate == bill.empty.weight }
+
   if @is_void(ticket) { return none }
-  Bill(@in_force(ticket).loaded, @measured(ticket) else try @on_file(ticket), ticket.rate)
+  empty = @measured(ticket) else @on_file(ticket) else try @estimated(ticket)
+  Bill(@in_force(ticket).loaded, empty, ticket.rate)
 }
 
 // The numbers of the ticket and the exit that a weighing is paired as.
