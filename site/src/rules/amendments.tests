@@ -4,7 +4,7 @@ import ./book { Book, Decision, Obstacle, Pairing }
 import ./cases { open_cases }
 import ./doubts { Doubt }
 import ./fixtures { amend, book_of, stray, void, visit, weight_from }
-import ./histories { made_up_book }
+import ./histories { amended_book, any_decision, made_up_book }
 import ./ledger { DatedWeight }
 import ./matches { Match, Sightings, matches_for, may_repeat }
 import ./month { Month }
@@ -192,4 +192,50 @@ test "an estimate changes no other ticket's case, and no offer" {
   expect open_cases(after).filter(it => not it.has(ticket.number))
     == open_cases(before).filter(it => not it.has(ticket.number))
   for other in tickets { expect offers(after, other) == offers(before, other) }
+}
+
+// The billed weight as a clerk would work it out with a pencil, straight from her decisions.
+fn penciled(ticket: Ticket, decisions: [Decision], month: Month) -> Int? {
+  var loaded = ticket.loaded, exit = ticket.exit, figure = ticket.stored
+  var paired: Pounds? = none, estimate: Pounds? = none
+  for decision in decisions {
+    match decision {
+      :void(it) if it.ticket == ticket.number => return none
+      :amend(it) if it.ticket == ticket.number =>
+        (loaded, exit, estimate) = (it.weights.loaded, it.weights.exit, it.weights.estimate)
+      :pair(it) if it.ticket == ticket.number => paired = month.stray(it.exit)?.weight
+      :date_weight(it) if it.covers(ticket) and figure is not none => figure = it.weight
+      else => {}
+    }
+  }
+
+  loaded - (exit else paired else figure else try estimate)
+}
+
+test "any run of deciding and taking back loses no decision, and bills as a pencil would" {
+  seed = each(0..2000)
+  var rng = random.new(seed), book = amended_book(seed)
+  var made = copy book.decisions
+  for _ in 0..20 {
+    if rng.chance(0.7) or made.is_empty() {
+      decision = any_decision(edit rng, book)
+      if book.decide(decision) { made.push(decision) }
+    } else {
+      index = rng.below(made.size)
+      book = without(book, index) catch obstacle {
+        expect made[index] is :amend(_) and made.has(:pair(obstacle.pairing))
+        continue
+      }
+
+      _ = made.remove(index)
+    }
+
+    expect book.decisions == made and Book(book.month, made).decisions == made
+    expect billed(book) == book.month.tickets.map(it => penciled(it, made, book.month.value))
+    for ticket in book.month.tickets {
+      if book.ledger.bill(ticket) is some(bill) and bill.empty.source == :paired_exit {
+        expect bill.weight > 0
+      }
+    }
+  }
 }

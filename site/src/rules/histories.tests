@@ -3,7 +3,7 @@
 import random { Rng }
 import time
 import ./book { Book, Decision, Pairing }
-import ./fixtures { at, book_of, march, visit }
+import ./fixtures { amend, at, book_of, march, visit, void }
 import ./ledger { DatedWeight }
 import ./tickets { Pounds, StrayExit, Ticket }
 
@@ -30,6 +30,30 @@ pub fn made_up_book(seed: Int) -> Book {
   var book = book_of(tickets.reversed(), strays: strays)
   for _ in 0..one_of(edit rng, [0, 0, 2, 8]) { _ = book.decide(made_up_decision(edit rng, book)) }
   book
+}
+
+// The same month, once the clerk has gone on to amend and void tickets among her other decisions.
+pub fn amended_book(seed: Int) -> Book {
+  var book = made_up_book(seed), rng = random.new(-1 - seed)
+  for _ in 0..one_of(edit rng, [1, 3, 12]) { _ = book.decide(any_decision(edit rng, book)) }
+  book
+}
+
+pub fn any_decision(edit rng: Rng, book: Book) -> Decision {
+  if rng.chance(0.4) { return made_up_decision(edit rng, book) }
+
+  // It's often about a ticket that has been decided on, or that can be estimated.
+  decided = book.decisions.filter_map(it => book.first_ticket_of(it))
+  bare = book.month.tickets.filter(it => it.exit is none and it.stored is none)
+  ticket = one_of(edit rng, decided + bare + [one_of(edit rng, book.month.tickets)])
+  if rng.chance(0.2) { return void(ticket.number) }
+  empty = one_of(edit rng, empties)
+  amend(
+    ticket.number,
+    loaded: one_of(edit rng, [ticket.loaded, 30_000, 40_000, 43_000, 120_000]),
+    exit: ticket.exit.map(_ => empty),
+    estimate: if bare.has(ticket) and rng.chance(0.8) { some(empty) } else { none },
+  )
 }
 
 fn made_up_tickets(edit rng: Rng) -> List<Ticket> {

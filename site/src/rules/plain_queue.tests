@@ -1,6 +1,7 @@
 // A slow model of README.md's "What's doubted", which judges each ticket from scratch. It calls
 // none of the code that it checks, and has its own copy of every limit.
 import time
+import ./amendments { TicketWeights }
 import ./book { Book }
 import ./histories { near_names }
 import ./ledger { DatedWeight }
@@ -28,20 +29,21 @@ pub data Entry {
   minutes: (Int?, Int?),
 }
 
-type Row { ticket: Ticket, exit: Int?, figure: Int?, is_dated: Bool }
+// `ticket` has its amended weights written over the recorded ones.
+type Row { ticket: Ticket, exit: Int?, figure: Int?, is_dated: Bool, estimate: Int? }
 
 // `evidence` is the first ticket among the exits that the doubt rests on, and `is_first` says that
 // no exit which the doubt counts came before it.
 type Finding { reason: Reason, weight: Int? = none, evidence: Text = "", is_first: Bool = false }
 
 fn Row.empty(self) -> Int? { @exit else try @figure }
-fn Row.load(self) -> Int? { @ticket.loaded - try @empty() }
+fn Row.load(self) -> Int? { @ticket.loaded - (@empty() else try @estimate) }
 
 fn is_far(a: Int, b: Int) -> Bool { a > b + 600 or b > a + 600 }
 fn quartile(values: [Int], n: Int) -> Int { values.sorted()[(values.size - 1) * n / 4] }
 
 pub fn plain_queue(book: Book, vehicle: Str, hauler: Str) -> List<Entry> {
-  rows = book.month.tickets
+  rows = tickets_of(book)
     .filter(it => it.vehicle == vehicle and it.hauler == hauler)
     .map(it => row_of(book, it))
   var cases = List<(Finding, List<Row>)>()
@@ -57,6 +59,29 @@ pub fn plain_queue(book: Book, vehicle: Str, hauler: Str) -> List<Entry> {
   }
 
   cases.map(((found, members)) => entry(found, members, rows)).sorted_by(it => it.reason.kind)
+}
+
+fn amended(book: Book, number: Str) -> TicketWeights? {
+  for decision in reverse book.decisions {
+    if decision is :amend(it) and it.ticket == number { return it.weights }
+  }
+
+  none
+}
+
+// The file as it would be with the amendments written in, and the void tickets struck out.
+fn tickets_of(book: Book) -> List<Ticket> {
+  book.month.tickets
+    .filter(
+      ticket => not book.decisions.any(
+        it => it is :void(voiding) and voiding.ticket == ticket.number
+      )
+    )
+    .map(ticket => if amended(book, ticket.number) is some(it) {
+      Ticket { ..ticket, loaded: it.loaded, exit: it.exit }
+    } else {
+      ticket
+    })
 }
 
 fn joins(found: Finding, row: Row, other: Finding, members: [Row], rows: [Row]) -> Bool {
@@ -75,6 +100,7 @@ fn row_of(book: Book, ticket: Ticket) -> Row {
     exit: ticket.exit.map(it => Int(it)),
     figure: ticket.stored.map(it => Int(it)),
     is_dated: false,
+    estimate: amended(book, ticket.number)?.estimate.map(it => Int(it)),
   }
 
   if book.ledger.pairs.get(ticket.number) is some(exit) { row.exit = exit.weight }
@@ -102,7 +128,11 @@ fn reaches(dated: DatedWeight, ticket: Ticket) -> Bool {
 fn is_accepted(book: Book, row: Row) -> Bool {
   book.decisions.any(
     decision => decision is :accept(all)
-      and all.any(it => it.ticket == row.ticket.number and it.weight == row.load())
+      and all.any(
+        it => it.ticket == row.ticket.number
+          and it.weight == row.load()
+          and it.amended == amended(book, it.ticket)
+      )
   )
 }
 
@@ -155,13 +185,16 @@ fn first_finding(book: Book, rows: [Row], at: Size) -> Finding? {
   load = row.load() else return Finding { reason: :no_empty }
   if load <= 0 { return Finding { reason: :no_load } }
 
-  loads = rows.filter_map(it => it.load()).filter(it => it > 0)
+  loads = rows
+    .filter(it => it == row or it.empty() is not none)
+    .filter_map(it => it.load())
+    .filter(it => it > 0)
   (low, usual, high) = (quartile(loads, 1), quartile(loads, 2), quartile(loads, 3))
   if load > 80_000 or (loads.size >= 4 and load >= 2 * usual and load - high > 3 * (high - low)) {
     return Finding { reason: :overload }
   }
 
-  if row.exit is not none { return none }
+  if row.exit is not none or row.estimate is not none { return none }
   if by_exits_of_that_time(rows, at) is some(found) { return found }
   if 4 * rows.count(it => it.exit is none) > rows.size { return none }
   Finding { reason: :skipped_exit }
@@ -188,6 +221,7 @@ fn fitting_stray(book: Book, rows: [Row], row: Row) -> Int? {
   for exit in book.month.strays {
     stay = exit.moment() - entered
     if stay < 0s or stay > 4h or exit.weight >= row.ticket.loaded { continue }
+    if amended(book, exit.number)?.exit == exit.weight { continue }
     same = book.month.strays.filter(it => it.moment() == exit.moment() and it.weight == exit.weight)
     if same.any(it => book.ledger.pairs.values().has(it)) { continue }
     owners = same.filter_map(it => owner_of(book, it))
@@ -199,10 +233,9 @@ fn fitting_stray(book: Book, rows: [Row], row: Row) -> Int? {
     empties = rows.filter_map(it => it.empty())
     fits = empties.any(empty => not is_far(empty, exit.weight))
     is_slip =
-      near_names.has(exit.vehicle) and book.month.tickets.all(it => it.vehicle != exit.vehicle)
-    is_shared = book.month.tickets.any(
-      it => it.vehicle == row.ticket.vehicle and it.hauler != row.ticket.hauler
-    )
+      near_names.has(exit.vehicle) and tickets_of(book).all(it => it.vehicle != exit.vehicle)
+    is_shared = tickets_of(book)
+      .any(it => it.vehicle == row.ticket.vehicle and it.hauler != row.ticket.hauler)
     rank = if owner == row.ticket {
       -1
     } else if exit.vehicle == row.ticket.vehicle and (not is_shared or fits or empties.is_empty()) {
@@ -223,8 +256,8 @@ fn fitting_stray(book: Book, rows: [Row], row: Row) -> Int? {
 
 // The ticket whose number the exit has, unless its time or its vehicle says that's a coincidence.
 fn owner_of(book: Book, exit: StrayExit) -> Ticket? {
-  named = book.month.tickets.filter(it => it.vehicle == exit.vehicle)
-  book.month.tickets.first_where(
+  named = tickets_of(book).filter(it => it.vehicle == exit.vehicle)
+  tickets_of(book).first_where(
     it => it.number == exit.number
       and it.moment() <= exit.moment() <= it.moment() + 4h
       and (named.is_empty() or named.has(it))
@@ -311,7 +344,9 @@ fn was_shown_wrong(rows: [Row], figure: Int) -> Bool {
 }
 
 fn by_step(book: Book, rows: [Row], at: Size) -> Finding? {
-  clear = List.filled_by(rows.size, i => i).filter(i => first_finding(book, rows, i) is none)
+  clear = List
+    .filled_by(rows.size, i => i)
+    .filter(i => rows[i].empty() is not none and first_finding(book, rows, i) is none)
   loads = clear.filter_map(i => rows[i].load())
   var steps = List<(F64, Int, F64)>()
   for split in 5..=loads.size - 5 {

@@ -2,7 +2,7 @@
 import ./book { Book }
 import ./cases { Case, open_cases }
 import ./doubts { Doubt }
-import ./histories { made_up_book }
+import ./histories { amended_book, made_up_book }
 import ./plain_queue { Entry, Reason, minutes_of, plain_queue }
 
 // About one month in 100,000 has a step of exactly six standard errors, or two that are exactly as
@@ -37,7 +37,14 @@ fn entry_of(book: Book, case: Case) -> Entry {
 }
 
 test "the queue has just the model's cases, with their tickets, weights and dates" {
-  book = made_up_book(each(0..months))
+  expect_model_queue(made_up_book(each(0..months)))
+}
+
+test "it still has once tickets are amended, estimated and void" {
+  expect_model_queue(amended_book(each(0..months)))
+}
+
+fn expect_model_queue(book: Book) {
   queue = open_cases(book)
   for (vehicle, hauler) in [
     ("T-10", "Acme"), ("T-10", "Birch"), ("T-11", "Acme"), ("T-11", "Birch"),
