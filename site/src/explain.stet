@@ -1,4 +1,5 @@
 // Puts doubts and decisions into the clerk's words.
+import ./rules/amendment_drafts { Problem }
 import ./rules/book { Decision, Obstacle, Pairing }
 import ./rules/cases { Case }
 import ./rules/containers { Spell }
@@ -51,6 +52,14 @@ pub fn decision(made: Decision, month: Month) -> Text {
       "Set {truck_of(dated, month)} to {pounds(dated.weight)} {dates_of(dated)}"
     :amend(amendment) => "Amended ticket {amendment.ticket}"
     :void(voiding) => "Voided ticket {voiding.ticket}"
+  }
+}
+
+pub fn problem(found: Problem) -> Text {
+  match found {
+    :not_pounds => "Enter whole pounds, from 1 to 999,999."
+    :no_change => "Nothing is changed yet. Enter a new weight."
+    :blocked(cause) => obstacle(cause)
   }
 }
 

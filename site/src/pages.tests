@@ -40,9 +40,15 @@ pub fn line(
   "{number},{date},{at},{vehicle},{hauler},Trash,{loaded},{exit},{stored},50"
 }
 
-// A stray exit on March 1.
-pub fn stray_line(number: Int, weight: Str, at: Str = "09:20", vehicle: Str = "") -> Text {
-  "{number},2026-03-01,{at},{vehicle},,,,{weight},,"
+// A stray exit in March.
+pub fn stray_line(
+  number: Int,
+  weight: Str,
+  at: Str = "09:20",
+  vehicle: Str = "",
+  day: Int = 1,
+) -> Text {
+  "{number},2026-03-{day.zero_pad(2)},{at},{vehicle},,,,{weight},,"
 }
 
 pub fn file_of(lines: [Text]) -> Text { "{march.lines()[0]}\n{lines.join("\n")}" }
@@ -57,6 +63,37 @@ pub fn open_noon_swap() -> BrowserTab {
     line(4, day: 1, at: "15:00"),
     line(5, day: 2),
   ])
+}
+
+pub fn offer(tab: BrowserTab, contents: [u8]) {
+  tab.click("Load tickets")
+  tab.add_file("new.csv", "text/csv", contents)
+  tab.drop_files(css(".drop-zone"), ["new.csv"])
+}
+
+pub fn open_ticket(tab: BrowserTab, number: Int) {
+  for step in ["Tickets", "Open ticket {number}"] { tab.click(step) }
+}
+
+pub fn amend(tab: BrowserTab, number: Int, loaded: Str, note: Str = "Mistyped") {
+  open_ticket(tab, number)
+  tab.click("Amend")
+  tab.type("Loaded weight, lb", loaded)
+  tab.type("Note of why", note)
+  tab.click("Amend ticket {number}")
+}
+
+pub fn void(tab: BrowserTab, number: Int) {
+  open_ticket(tab, number)
+  for step in ["Amend", "Void this ticket"] { tab.click(step) }
+  tab.type("Note of why", "Entered twice")
+  tab.click("Void ticket {number}")
+}
+
+// Decisions are counted from 1, as they're listed.
+pub fn take_back(tab: BrowserTab, newest: Int) {
+  tab.click("Decisions")
+  tab.click(css(".decisions li:nth-child({newest}) > button"))
 }
 
 pub fn open_case(tab: BrowserTab, vehicle: Str) { tab.click(css(".case strong", text: vehicle)) }

@@ -4,6 +4,7 @@ import ./rules/tickets { Ticket }
 import ./work
 
 pub table Standing | label: Str {
+  void             | "Void"
   doubtful         | "Doubtful"
   accepted         | "Accepted"
   repriced         | "Repriced"
@@ -11,6 +12,7 @@ pub table Standing | label: Str {
 }
 
 pub fn standing_of(ticket: Ticket) -> Standing {
+  if work.current.ledger.is_void(ticket) { return :void }
   if work.doubtful.has(ticket.number) { return :doubtful }
   if work.current.is_accepted(ticket) { return :accepted }
   if is_repriced(ticket) { :repriced } else { :sound }

@@ -87,6 +87,7 @@ fn toggle(tab: BrowserTab, job: Job, edit state: State) {
   } else {
     state.done.push(job)
     open_case(tab, job.vehicle)
+    if job == :accept { tab.click("Accept") }
     tab.click(job.button)
   }
 }

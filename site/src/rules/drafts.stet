@@ -1,7 +1,7 @@
 // A new empty weight while the clerk is still entering it.
 import time
 import ./cases { Case }
-import ./history { Visit }
+import ./history { Visit, nearest_weighed }
 import ./ledger { DatedWeight }
 import ./tickets { Minute, Pounds, Ticket, Truck }
 
@@ -18,11 +18,9 @@ pub data Draft {
 // nearest measured exit.
 pub fn Draft.new(ticket: Ticket, case: Case?, visits: [Visit]) -> Draft {
   if case?.proposal(visits) is some(proposal) { return Draft.of(ticket.truck(), proposal) }
-  weighed = visits.filter(visit => visit.measured is not none)
-  nearest = weighed.min_by(visit => (visit.ticket.moment() - ticket.moment()).ms().abs())
   Draft {
     truck: ticket.truck(),
-    weight: nearest?.measured,
+    weight: nearest_weighed(ticket, visits)?.measured,
     from: ticket.date,
     through: ticket.date,
   }

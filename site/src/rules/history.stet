@@ -41,6 +41,13 @@ pub fn history_of(tickets: [Ticket], ledger: Ledger) -> List<Visit> {
   })
 }
 
+// The visit with a measured exit that's nearest to the ticket in time, and the earlier on a tie.
+pub fn nearest_weighed(ticket: Ticket, visits: [Visit]) -> Visit? {
+  visits
+    .filter(visit => visit.measured is not none)
+    .min_by(visit => (visit.ticket.moment() - ticket.moment()).ms().abs())
+}
+
 pub fn agree(weight: Int, other: Int) -> Bool { (weight - other).abs() <= tolerance }
 
 expect agree(30_000, 30_600) and not agree(30_601, 30_000)

@@ -5,7 +5,9 @@ with test_tabs
 
 fn settle_everything() -> BrowserTab {
   tab = open_month()
-  for step in ["Reprice 2 tickets", "Pair with exit 7", "Accept the ticket", "Decisions"] {
+  for step in [
+    "Reprice 2 tickets", "Pair with exit 7", "Accept", "Accept the ticket", "Decisions",
+  ] {
     tab.click(step)
   }
 

@@ -16,6 +16,7 @@
 h1 { margin: 0.5rem 0 0.35rem; outline: none; }
 .reasons { max-width: 46rem; color: var(--muted-foreground); font-size: 0.95rem; }
 aside { display: grid; grid-area: side; grid-template-columns: minmax(0, 1fr); gap: 0.75rem; }
+aside :global([role=tablist]) { gap: 0; justify-content: space-between; }
 aside :global([role=tabpanel]) { padding-top: 0.9rem; }
 
 .all-clear { display: grid; gap: 1.5rem; justify-items: center; width: min(100%, 52rem); margin: auto; padding: 3rem 1rem; }

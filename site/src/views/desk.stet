@@ -10,6 +10,7 @@ import ../rules/matches { Match, Sightings, matches_for }
 import ../rules/tickets { Ticket }
 import ../words
 import ../work
+import ./amend_form { AmendForm }
 import ./chart { Chart, Pending }
 import ./queue { Queue }
 import ./slip { Slip }
@@ -50,6 +51,7 @@ table Verdict | label: Str {
   accept      | "Accept"
   pair        | "Pair an exit"
   reweigh     | "New empty weight"
+  amend       | "Amend"
 }
 
 // The page leads with a change to the bill only where the evidence points to one.
@@ -57,13 +59,14 @@ fn likely_verdict(case: Case?) -> Verdict {
   match case?.doubt else return :accept {
     :stray_fits(_) => :pair
     :weighs_differently(_) | :weighed_around(_) | :figure_recurs(_) | :loads_shifted(_) => :reweigh
-    :weighed_later(_) | :no_empty_weight | :skipped_exit(_, _) | :no_load | :overload(_) => :accept
+    :no_empty_weight | :no_load | :overload(_) => :amend
+    :weighed_later(_) | :skipped_exit(_, _) => :accept
   }
 }
 
 view Review(ticket: Ticket, case: Case?) {
   live visits = work.current.history(ticket.truck())
-  live tickets = @visits.map(visit => visit.ticket)
+  live tickets: List<Ticket> = work.records.tickets_of(ticket.truck())
   live offered = matches_for(work.current, ticket, Sightings(@visits))
   var verdict = likely_verdict(case)
   var exit_number: Text? = none
@@ -94,38 +97,45 @@ view Review(ticket: Ticket, case: Case?) {
     />
     <aside>
       <Slip ticket={ticket}/>
-      <section>
-        <tabs.Tabs
-          id="verdict"
-          aria-label="Decision"
-          items={Verdict.all}
-          selected={@verdict}
-          on.select={@verdict = value}
-        >
-          view label(choice) { {choice.label} }
-        </tabs.Tabs>
-        <tabs.Panel id="verdict">
-          match @verdict {
-            :accept => if case is some(open) {
-              <AcceptForm ticket={ticket} case={open}/>
-            } else {
-              <p class="muted">"This ticket isn't in the queue, so it stands as it is."</p>
+      if work.current.ledger.is_void(ticket) {
+        <p class="muted">
+          "Nothing can be decided about it until you take the void back, under Decisions."
+        </p>
+      } else {
+        <section>
+          <tabs.Tabs
+            id="verdict"
+            aria-label="Decision"
+            items={Verdict.all}
+            selected={@verdict}
+            on.select={@verdict = value}
+          >
+            view label(choice) { {choice.label} }
+          </tabs.Tabs>
+          <tabs.Panel id="verdict">
+            match @verdict {
+              :accept => if case is some(open) {
+                <AcceptForm ticket={ticket} case={open}/>
+              } else {
+                <p class="muted">"This ticket isn't in the queue, so it stands as it is."</p>
+              }
+              :pair => <PairForm
+                ticket={ticket}
+                offered={@offered}
+                chosen={@chosen}
+                on.choose={@exit_number = value}
+              />
+              :reweigh => <WeightForm
+                draft={edit @draft}
+                changes={@changes}
+                visits={@visits}
+                case={case}
+              />
+              :amend => <AmendForm key={ticket.number} ticket={ticket}/>
             }
-            :pair => <PairForm
-              ticket={ticket}
-              offered={@offered}
-              chosen={@chosen}
-              on.choose={@exit_number = value}
-            />
-            :reweigh => <WeightForm
-              draft={edit @draft}
-              changes={@changes}
-              visits={@visits}
-              case={case}
-            />
-          }
-        </tabs.Panel>
-      </section>
+          </tabs.Panel>
+        </section>
+      }
     </aside>
     <Visits tickets={@tickets} number={ticket.number} changes={@changes}/>
   </article>
@@ -137,6 +147,8 @@ view Finding(ticket: Ticket, case: Case?) {
     <h1 id="finding" tabindex="-1">
       if case is some(open) {
         {explain.headline(open)}
+      } else if work.current.ledger.is_void(ticket) {
+        "You voided this ticket"
       } else if work.current.is_accepted(ticket) {
         "You accepted this ticket"
       } else {

@@ -1,15 +1,9 @@
-import test_tabs { BrowserTab, css, open_tab }
+import test_tabs { css, open_tab }
 import ../pages {
-  charges, entries, file_of, line, march, open_lines, open_month, queued, stray_line,
+  charges, entries, file_of, line, march, offer, open_lines, open_month, queued, stray_line,
 }
 
 with test_tabs
-
-fn offer(tab: BrowserTab, contents: [u8]) {
-  tab.click("Load tickets")
-  tab.add_file("new.csv", "text/csv", contents)
-  tab.drop_files(css(".drop-zone"), ["new.csv"])
-}
 
 test "a file is described before it's loaded, and its bad lines stay on show" {
   tab = open_tab("/")
@@ -87,7 +81,7 @@ test "saved work that can't be read is reported" {
 
 test "an accepted load is queued again when a file adds its exit" {
   tab = open_lines([line(1, stored: "")])
-  tab.click("Accept the ticket")
+  for step in ["Accept", "Accept the ticket"] { tab.click(step) }
   offer(tab, file_of([line(1, stored: ""), stray_line(9, "30000", vehicle: "T-1")]))
   expect tab.texts(css(".lost li")) == ["Accepted ticket 1"]
   tab.click("Load 1 ticket")

@@ -86,7 +86,7 @@ test "a hauler's name can't run as a formula in the download" {
 
 test "clearing the queue leads to the corrections" {
   tab = correct(march)
-  tab.click("Accept the ticket")
+  for step in ["Accept", "Accept the ticket"] { tab.click(step) }
   expect tab.texts(css("h1")) == ["The queue is clear"]
   tab.click("See the corrections for 2 haulers")
   expect tab.count(css(".statement")) == 2 and tab.count(css(".alert")) == 0

@@ -28,6 +28,7 @@ test "accepting one ticket of a case leaves the rest, even on a double click" {
 test "a double click doesn't accept the next ticket too" {
   tab = open_month(text: "{march}\n9,2026-03-10,13:00,Z-2,Acme,Trash,19000,,20000,50")
   open_case(tab, "Z-1")
+  tab.click("Accept")
   tab.double_click("Accept the ticket")
   expect queued(tab) == ["T-10", "P-7", "Z-2"]
 }
@@ -74,7 +75,7 @@ test "two tabs share their decisions, and neither can undo the other's" {
   open_case(second, "Z-1")
   open_case(first, "P-7")
   first.click("Pair with exit 7")
-  second.click("Accept the ticket")
+  for step in ["Accept", "Accept the ticket"] { second.click(step) }
   expect queued(first) == ["T-10"] and queued(second) == ["T-10"]
   expect first.is_disabled("Undo") and second.is_enabled("Undo")
 }
@@ -82,7 +83,7 @@ test "two tabs share their decisions, and neither can undo the other's" {
 test "an accepted ticket is stamped" {
   tab = open_month()
   open_case(tab, "Z-1")
-  for step in ["Accept the ticket", "Tickets", "Open ticket 8"] { tab.click(step) }
+  for step in ["Accept", "Accept the ticket", "Tickets", "Open ticket 8"] { tab.click(step) }
   expect tab.texts(css(".stamp")) == ["Accepted"] and tab.is_visible("You accepted this ticket")
 }
 

@@ -40,7 +40,7 @@ pub view WeightForm(
 // `covered` are the vehicle's visits during the dates.
 view Effects(changes: List<Correction>, covered: List<Visit>) {
   live measured = covered.count(visit => visit.measured is not none)
-  live unbilled = covered.count(visit => visit.bill is none)
+  live bare = covered.count(visit => visit.measured is none and visit.on_file is none)
   live emptied = changes.count(change => (change.after?.weight else 0) <= 0)
 
   if changes.is_empty() {
@@ -56,10 +56,8 @@ view Effects(changes: List<Correction>, covered: List<Visit>) {
   if @measured > 0 {
     <p class="note">"It leaves alone {words.count(@measured, "ticket")} with a measured exit."</p>
   }
-  if @unbilled > 0 {
-    <p class="note">
-      "It can't reach {words.count(@unbilled, "ticket")} that had no stored figure."
-    </p>
+  if @bare > 0 {
+    <p class="note">"It can't reach {words.count(@bare, "ticket")} that had no stored figure."</p>
   }
 }
 

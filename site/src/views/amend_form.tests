@@ -1,0 +1,223 @@
+import test_tabs { BrowserTab, css }
+import ../pages {
+  amend, charges, entries, file_of, line, offer, open_lines, open_ticket, stray_line, take_back,
+  verdict, void,
+}
+
+with test_tabs
+
+fn outcome(tab: BrowserTab) -> List<Text> { tab.texts(css("form .outcome > *")) }
+fn notes(tab: BrowserTab) -> List<Text> { tab.texts(css("form .note")) }
+
+fn totals(tab: BrowserTab) -> List<Text> {
+  tab.click("Corrections")
+  tab.texts(css(".stats dd"))
+}
+
+test "a weight that isn't whole pounds, no change and a blank note are refused" {
+  tab = open_lines([line(1, loaded: "420000")])
+  expect verdict(tab) == ["Amend"] and tab.value("Loaded weight, lb") == "420000"
+  tab.type("Note of why", "Extra zero")
+  for typed in ["0", "1000000", "42000.5", "-42000", "", "heavy"] {
+    tab.type("Loaded weight, lb", typed)
+    expect notes(tab) == ["Enter whole pounds, from 1 to 999,999."]
+    expect tab.is_disabled("Amend ticket 1")
+  }
+
+  tab.type("Loaded weight, lb", "420,000")
+  expect notes(tab) == ["Nothing is changed yet. Enter a new weight."]
+  expect tab.is_disabled("Amend ticket 1")
+  tab.type("Loaded weight, lb", "42,000")
+  expect tab.is_enabled("Amend ticket 1")
+  tab.type("Note of why", "   ")
+  expect tab.is_disabled("Amend ticket 1")
+  tab.click("Void this ticket")
+  expect tab.is_disabled("Void ticket 1")
+}
+
+test "an extra zero is amended, amended again, and taken back" {
+  tab = open_lines([line(1, loaded: "420000")])
+  tab.type("Loaded weight, lb", "42000")
+  expect outcome(tab) == ["Bills 12,000 lb", "Credit $9,450.00"]
+  amend(tab, 1, "42000")
+  expect tab.is_visible("The queue is clear")
+  tab.reload()
+  expect tab.is_visible("The queue is clear")
+  expect totals(tab) == ["$9,750.00", "$0.00", "−$9,450.00", "$300.00"]
+
+  open_ticket(tab, 1)
+  tab.click("Amend")
+  expect tab.value("Loaded weight, lb") == "42000" and tab.value("Note of why") == ""
+  amend(tab, 1, "44000")
+  expect charges(tab) == ["1 $350.00 Repriced"]
+  take_back(tab, newest: 1)
+  expect charges(tab) == ["1 $300.00 Repriced"]
+  tab.click("Undo")
+  expect charges(tab) == ["1 $350.00 Repriced"]
+}
+
+test "a retyped exit clears the doubts that it raised, and stays a measured exit" {
+  tab = open_lines(
+    List.filled_by(9, i => line(i + 1, loaded: "40000", exit: ["30000", "3000"].get(i) else ""))
+  )
+  expect entries(tab) == ["Mar 3–9 · 7 tickets · Acme", "Mar 2 · Acme"]
+  tab.click(css(".case small", text: "Mar 2 · Acme"))
+  tab.type("Note of why", "Dropped a zero")
+  tab.type("Exit weight, lb", "")
+  expect tab.is_disabled("Amend ticket 2")
+  tab.type("Exit weight, lb", "30000")
+  expect outcome(tab) == ["Bills 10,000 lb", "Credit $675.00"]
+  tab.click("Amend ticket 2")
+  expect tab.is_visible("The queue is clear")
+  expect charges(tab).filter(it => not it.ends_with("$250.00 Sound")) == ["2 $250.00 Repriced"]
+
+  open_ticket(tab, 1)
+  date_from_the_first(tab)
+  tab.click("Reprice 7 tickets")
+  expect charges(tab).map(it => it[2..9]).join(" ") == "$250.00 $250.00{" $175.00".repeat(7)}"
+}
+
+fn date_from_the_first(tab: BrowserTab) {
+  tab.click("New empty weight")
+  tab.type("Empty weight in pounds", "33000")
+  tab.type("First day", "2026-03-01")
+  tab.type("Last day, if any", "")
+}
+
+fn without_figures() -> List<Text> {
+  List.filled_by(4, i => line(i + 1, exit: ["30000", "", "30400", "30200"][i], stored: ""))
+}
+
+test "a load with no empty weight is estimated, until an exit is paired with it" {
+  tab = open_lines(without_figures())
+  expect verdict(tab) == ["Amend"] and tab.value("Estimated empty, lb") == "30000"
+  expect tab.value("Note of why") == "Estimated from the exit of ticket 1"
+  expect outcome(tab) == ["Bills 12,000 lb", "Charge $300.00 more"]
+  tab.click("Amend ticket 2")
+  expect tab.is_visible("The queue is clear")
+
+  open_ticket(tab, 2)
+  expect tab.texts(css(".slip dt")).has("− Estimate")
+  date_from_the_first(tab)
+  expect notes(tab).has("This would change no ticket.") and tab.is_disabled("Reprice")
+  expect notes(tab).has("It can't reach 1 ticket that had no stored figure.")
+
+  offer(tab, file_of(without_figures() + [stray_line(9, "30100", vehicle: "T-1", day: 2)]))
+  tab.click("Load 4 tickets")
+  expect charges(tab)[1] == "2 $300.00 Doubtful"
+  for step in ["Open ticket 2", "Pair with exit 9"] { tab.click(step) }
+  expect charges(tab)[1] == "2 $297.50 Repriced"
+  take_back(tab, newest: 1)
+  expect charges(tab)[1] == "2 $300.00 Doubtful"
+}
+
+test "an estimate is blank if the truck has no measured exit, and its note isn't a void's" {
+  tab = open_lines([line(1, stored: ""), line(2), line(3, hauler: "Birch", exit: "30000")])
+  expect tab.value("Estimated empty, lb") == "" and tab.value("Note of why") == ""
+
+  offer(tab, file_of(without_figures()))
+  for step in ["Load 4 tickets", "Void this ticket"] { tab.click(step) }
+  expect tab.value("Note of why") == "" and outcome(tab) == ["Bills nothing", "Same charge"]
+  tab.click("Void this ticket")
+  expect tab.value("Note of why") == "Estimated from the exit of ticket 1"
+}
+
+test "the form is for the ticket on the desk, even among those of one case" {
+  tab = open_lines([line(1, exit: "33000"), line(2), line(3, loaded: "43000")])
+  tab.click("Amend")
+  expect tab.count(css(".weights input")) == 1
+  tab.click("Open ticket 3")
+  expect tab.value("Loaded weight, lb") == "43000"
+}
+
+fn open_entered_twice() -> BrowserTab {
+  open_lines([line(1), line(2, day: 1, at: "09:05"), stray_line(9, "30100", vehicle: "T-1")])
+}
+
+test "voiding a ticket that was entered twice leaves its exit to the other" {
+  tab = open_entered_twice()
+  expect charges(tab) == ["1 $300.00 Sound", "2 $300.00 Doubtful"]
+  for step in ["Open ticket 2", "Amend", "Void this ticket"] { tab.click(step) }
+  expect outcome(tab) == ["Bills nothing", "Credit $300.00"]
+  tab.type("Note of why", "Entered twice")
+  tab.click("Void ticket 2")
+  expect tab.texts(css("h1")) == ["A stray exit seems to fit"] and tab.is_visible("Ticket 1")
+  tab.click("Pair with exit 9")
+  expect totals(tab) == ["$600.00", "$0.00", "−$302.50", "$297.50"]
+
+  expect charges(tab) == ["1 $297.50 Repriced", "2 $0.00 Void"]
+  tab.click("Open ticket 2")
+  expect tab.texts(css("h1")) == ["You voided this ticket"] and verdict(tab) == []
+  expect tab.texts(css(".visits .badge")) == ["Repriced", "Void"]
+}
+
+test "an exit that's paired with a void ticket stays used until the pairing is taken back" {
+  tab = open_entered_twice()
+  tab.click("Pair with exit 9")
+  void(tab, 2)
+  expect totals(tab) == ["$600.00", "$0.00", "−$300.00", "$300.00"]
+  open_ticket(tab, 1)
+  tab.click("Pair an exit")
+  expect tab.count(css(".offer")) == 0
+  take_back(tab, newest: 2)
+  open_ticket(tab, 1)
+  expect tab.is_visible("Pair with exit 9")
+}
+
+test "voiding a truck that left without tipping clears the doubts that its exit raised" {
+  tab = open_lines([line(1, exit: "30000"), line(2, exit: "42000"), line(3), line(4)])
+  queue: List<Text> = ["Mar 3–4 · 2 tickets · Acme", "Mar 2 · Acme"]
+  expect entries(tab) == queue and totals(tab)[3] == "$900.00"
+  void(tab, 2)
+  expect tab.is_visible("The queue is clear") and totals(tab)[3] == "$900.00"
+  take_back(tab, newest: 1)
+  tab.click(css(".waiting"))
+  expect entries(tab) == queue
+}
+
+test "a pairing rests on the loaded weight in force, and is named when it's in the way" {
+  tab = open_lines([line(1, loaded: "4200"), stray_line(9, "30100", vehicle: "T-1")])
+  tab.click("Pair an exit")
+  expect tab.count(css(".offer")) == 0
+  amend(tab, 1, "42000")
+  expect tab.texts(css(".outcome > *")) == ["Bills 11,900 lb", "Credit $2.50"]
+  tab.click("Pair with exit 9")
+  expect charges(tab) == ["1 $297.50 Repriced"]
+
+  refusal = "That would leave a paired exit no lighter than the loaded truck. First take back the pairing of ticket 1 with exit 9."
+  for step in ["Open ticket 1", "Amend"] { tab.click(step) }
+  tab.type("Loaded weight, lb", "30100")
+  tab.type("Note of why", "Too light")
+  expect notes(tab) == [refusal] and tab.is_disabled("Amend ticket 1")
+  take_back(tab, newest: 2)
+  expect tab.has_text(css(".toasts"), refusal) and tab.count(css(".decisions li")) == 2
+
+  amend(tab, 1, "43000")
+  expect charges(tab) == ["1 $322.50 Repriced"]
+  take_back(tab, newest: 3)
+  expect tab.count(css(".decisions li")) == 2 and charges(tab) == ["1 $322.50 Repriced"]
+  tab.reload()
+  expect charges(tab) == ["1 $322.50 Repriced"]
+}
+
+test "an amendment and a void last while their tickets are unchanged in the next file" {
+  lines = [line(1, loaded: "420000"), line(2), line(3)]
+  tab = open_lines(lines)
+  amend(tab, 1, "42000")
+  void(tab, 2)
+  open_ticket(tab, 3)
+  date_from_the_first(tab)
+  tab.click("Reprice 2 tickets")
+  expect charges(tab) == ["1 $225.00 Repriced", "2 $0.00 Void", "3 $225.00 Repriced"]
+  take_back(tab, newest: 2)
+  expect charges(tab)[1] == "2 $225.00 Repriced"
+  tab.click("Undo")
+
+  offer(tab, file_of(lines))
+  expect tab.has_text(css(".replacing"), "You keep 3 decisions") and tab.count(css(".lost")) == 0
+  tab.click("Load 3 tickets")
+  offer(tab, file_of([line(1), line(2), line(3)]))
+  expect tab.texts(css(".lost li")) == ["Amended ticket 1", "Set T-1 to 33,000 lb from Mar 1 on"]
+  tab.click("Load 3 tickets")
+  expect totals(tab) == ["$900.00", "$0.00", "−$300.00", "$600.00"]
+}
