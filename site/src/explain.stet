@@ -1,5 +1,6 @@
 // Puts doubts and decisions into the clerk's words.
 import ./rules/amendment_drafts { Problem }
+import ./rules/amendments { Amendment }
 import ./rules/book { Decision, Obstacle, Pairing }
 import ./rules/cases { Case }
 import ./rules/containers { Spell }
@@ -50,9 +51,16 @@ pub fn decision(made: Decision, month: Month) -> Text {
     :pair(pairing) => "Paired ticket {pairing.ticket} with exit {pairing.exit}"
     :date_weight(dated) =>
       "Set {truck_of(dated, month)} to {pounds(dated.weight)} {dates_of(dated)}"
-    :amend(amendment) => "Amended ticket {amendment.ticket}"
+    :amend(amendment) => "Amended ticket {amendment.ticket}: {changes_in(amendment, month)}"
     :void(voiding) => "Voided ticket {voiding.ticket}"
   }
+}
+
+fn changes_in(amendment: Amendment, month: Month) -> Text {
+  ticket = month.ticket(amendment.ticket) else panic("an amended ticket is in the month")
+  var changes = amendment.weights.retypings(ticket)
+  if amendment.weights.estimate is some(weight) { changes.push("an estimate of {pounds(weight)}") }
+  if changes.is_empty() { "back to its recorded weights" } else { changes.join(", and ") }
 }
 
 pub fn problem(found: Problem) -> Text {

@@ -17,11 +17,20 @@ pub const march = """
   """
 
 // `decisions` are in the JSON that they're saved as.
-pub fn open_month(text: Str = march, decisions: [Str] = []) -> BrowserTab {
+pub fn open_month(text: Str = march, decisions: List<Text> = []) -> BrowserTab {
   tab = open_tab("/")
   file = `"file_name": "march.csv", "file_text": ` + json.encode(text)
   tab.store(:unsent, "scale-tickets", "\{{file}, \"decisions\": [{decisions.join(",")}]}")
   tab
+}
+
+// These two are decisions for open_month.
+pub fn amended(number: Int, weights: Str, note: Str = "Mistyped") -> Text {
+  "\{\"amend\":\{\"ticket\":\"{number}\",\"weights\":\{{weights}},\"note\":{json.encode(note)}}}"
+}
+
+pub fn voided(number: Int) -> Text {
+  "\{\"void\":\{\"ticket\":\"{number}\",\"note\":\"Entered twice\"}}"
 }
 
 // A visit by Acme's T-1 at 09:00, loaded at 42,000 lb, at $50 a ton. Unless it's given a day in

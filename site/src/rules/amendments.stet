@@ -21,6 +21,15 @@ pub fn TicketWeights.suits(self, ticket: Ticket) -> Bool {
   (@exit is none) == (ticket.exit is none) and (@estimate is none or lacks_empty_weight(ticket))
 }
 
+// Says how each weight that was retyped differs from the recorded one.
+pub fn TicketWeights.retypings(self, ticket: Ticket) -> List<Text> {
+  [("loaded weight", some(ticket.loaded), some(@loaded)), ("exit", ticket.exit, @exit)]
+    .filter_map(((name, from, to)) => {
+      if from == to { return none }
+      "{name} from {(try from).with_commas()} to {(try to).with_commas()} lb"
+    })
+}
+
 // It has all of the ticket's weights, so it owes nothing to an earlier one.
 pub data Amendment is Json { ticket: Text, weights: TicketWeights, note: Note }
 

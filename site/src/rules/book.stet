@@ -2,7 +2,7 @@
 // is worked out again from them, so any one of them can be taken back.
 import json { Json }
 import ./amendments {
-  Amendment, Amendments, TicketWeights, Voiding, is_retyped_exit, weights_allow,
+  Amendment, Amendments, Note, TicketWeights, Voiding, is_retyped_exit, weights_allow,
 }
 import ./evidence { reopened_by }
 import ./history { Visit, history_of }
@@ -25,6 +25,14 @@ pub type Decision =
   | void(Voiding)
 
 pub Decision is Json
+
+pub fn Decision.note(self) -> Note? {
+  match self {
+    :amend(amendment) => amendment.note
+    :void(voiding) => voiding.note
+    :accept(_) | :pair(_) | :date_weight(_) => none
+  }
+}
 
 spec fn has_acceptance(decisions: [Decision], acceptance: Acceptance) -> Bool {
   any decision in decisions {

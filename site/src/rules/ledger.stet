@@ -100,6 +100,11 @@ pub fn Ledger.in_force(self, ticket: Ticket) -> TicketWeights { weights_under(@a
 
 pub fn Ledger.is_void(self, ticket: Ticket) -> Bool { @voids.has(ticket.number) }
 
+// Why the ticket is void, or else why it was last amended.
+pub fn Ledger.note(self, ticket: Ticket) -> Note? {
+  @voids.get(ticket.number) else (try @amendments.get(ticket.number)).note
+}
+
 // The ticket's own exit, or else the stray one that it's paired with.
 pub fn Ledger.measured(self, ticket: Ticket) -> Empty? {
   if @in_force(ticket).exit is some(weight) { return Empty { weight, source: :own_exit } }

@@ -217,7 +217,10 @@ test "an amendment and a void last while their tickets are unchanged in the next
   expect tab.has_text(css(".replacing"), "You keep 3 decisions") and tab.count(css(".lost")) == 0
   tab.click("Load 3 tickets")
   offer(tab, file_of([line(1), line(2), line(3)]))
-  expect tab.texts(css(".lost li")) == ["Amended ticket 1", "Set T-1 to 33,000 lb from Mar 1 on"]
+  expect tab.texts(css(".lost li")) == [
+    "Amended ticket 1: loaded weight from 420,000 to 42,000 lb",
+    "Set T-1 to 33,000 lb from Mar 1 on",
+  ]
   tab.click("Load 3 tickets")
   expect totals(tab) == ["$900.00", "$0.00", "−$300.00", "$600.00"]
 }

@@ -23,6 +23,7 @@ text { fill: var(--muted-foreground); font-size: 0.72rem; text-anchor: middle; }
 .level { stroke: var(--foreground); stroke-width: 1.5; }
 .level.dated { stroke: var(--dated); stroke-width: 2.5; }
 .exit { r: var(--exit-radius, 5px); fill: var(--measured); stroke: var(--card); stroke-width: 1.5; }
+.estimate { r: var(--exit-radius, 5px); fill: var(--card); stroke: var(--foreground); stroke-width: 1.5; }
 .stray { fill: var(--card); stroke: var(--dated); stroke-width: 3; }
 .pin line { stroke: var(--foreground); stroke-dasharray: 2 2; }
 .pin text { fill: var(--foreground); font-weight: 700; }
@@ -35,6 +36,7 @@ text { fill: var(--muted-foreground); font-size: 0.72rem; text-anchor: middle; }
 .key-load { width: 7px; height: 14px; background: var(--load); }
 .key-doubtful { width: 7px; height: 14px; background: var(--doubt); }
 .key-exit { width: 9px; height: 9px; border-radius: 50%; background: var(--measured); }
+.key-estimate { width: 10px; height: 10px; border: 1.5px solid var(--foreground); border-radius: 50%; }
 .key-stray { width: 11px; height: 11px; border: 2px solid var(--dated); border-radius: 50%; }
 .key-stored { width: 16px; height: 1.5px; background: var(--foreground); }
 .key-dated { width: 16px; height: 2.5px; background: var(--dated); }

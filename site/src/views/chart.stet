@@ -14,8 +14,8 @@ import ./overlay { Drag, Handles, Shading }
 pub fn frame_for(visits: [Visit], others: [Int]) -> Frame {
   var weights: List<Int> = copy others
   for visit in visits {
-    weights.push(visit.ticket.loaded)
-    if visit.measured is some(weight) { weights.push(weight) }
+    weights.push(visit.loaded)
+    if visit.bill is some(bill) { weights.push(bill.empty.weight) }
     if visit.on_file is some(figure) { weights.push(figure.weight) }
   }
 
@@ -78,7 +78,7 @@ pub view Chart(visits: List<Visit>, ticket: Ticket, pending: Pending, on.adjust:
 
 fn summary(visit: Visit) -> Text {
   start = "{words.day(visit.ticket.date)}, ticket {visit.ticket.number}"
-  bill = visit.bill else return "{start}: {words.pounds(visit.ticket.loaded)} in, not billed"
+  bill = visit.bill else return "{start}: {words.pounds(visit.loaded)} in, not billed"
   "{start}: {words.number(bill.loaded)} − {words.number(bill.empty.weight)} = {words.pounds(bill.weight)}"
 }
 
@@ -97,14 +97,14 @@ view Axes(frame: Frame) {
 
 pub view Weights(frame: Frame, slots: List<Slot>) {
   for slot in slots key slot.visit.ticket.number {
-    Visit { ticket, bill, .. } = slot.visit
+    Visit { ticket, loaded, bill, .. } = slot.visit
     <g class="visit" class.doubtful={work.doubtful.has(ticket.number)}>
       if bill is some(billed) {
-        <Bar class="load" area={frame.bar(slot, ticket.loaded, billed.empty.weight)}/>
+        <Bar class="load" area={frame.bar(slot, loaded, billed.empty.weight)}/>
       } else {
-        <text class="unknown" x="{slot.center()}%" y="{frame.y(ticket.loaded)}%" dy="16">"?"</text>
+        <text class="unknown" x="{slot.center()}%" y="{frame.y(loaded)}%" dy="16">"?"</text>
       }
-      cap = frame.bar(slot, ticket.loaded, ticket.loaded)
+      cap = frame.bar(slot, loaded, loaded)
       <line class="cap" x1="{cap.x}%" x2="{cap.x + cap.width}%" y1="{cap.y}%" y2="{cap.y}%"/>
     </g>
   }
@@ -120,8 +120,14 @@ pub view Weights(frame: Frame, slots: List<Slot>) {
     />
   }
   for slot in slots key slot.visit.ticket.number {
-    weight = slot.visit.measured else continue
-    <circle class="exit" cx="{slot.center()}%" cy="{frame.y(weight)}%" r="5"/>
+    empty = slot.visit.bill?.empty else continue
+    if not empty.source.is_measured and empty.source != :estimate { continue }
+    <circle
+      class={if empty.source.is_measured { "exit" } else { "estimate" }}
+      cx="{slot.center()}%"
+      cy="{frame.y(empty.weight)}%"
+      r="5"
+    />
   }
 }
 
@@ -132,12 +138,7 @@ pub view Bar(area: Area, ...rect) {
 // Points out the ticket that's on the desk.
 view Pin(frame: Frame, slot: Slot, pending: Pending) {
   <g class="pin">
-    <line
-      x1="{slot.center()}%"
-      x2="{slot.center()}%"
-      y1="-6"
-      y2="{frame.y(slot.visit.ticket.loaded)}%"
-    />
+    <line x1="{slot.center()}%" x2="{slot.center()}%" y1="-6" y2="{frame.y(slot.visit.loaded)}%"/>
     <text x="{slot.center()}%" y="-11">{slot.visit.ticket.number}</text>
   </g>
   if pending is :pairing(exit) {
@@ -152,6 +153,7 @@ pub view Legend(children: view()) {
     <li><i class="key-exit"></i>"Measured exit"</li>
     <li><i class="key-stored"></i>"Stored figure"</li>
     <li><i class="key-dated"></i>"New empty weight"</li>
+    <li><i class="key-estimate"></i>"Estimate"</li>
     children()
   </ul>
 }

@@ -1,5 +1,5 @@
 import test_tabs { css }
-import ../pages { open_case, open_month, percents, slip }
+import ../pages { amended, march, open_case, open_month, open_ticket, percents, slip, voided }
 
 with test_tabs
 
@@ -36,4 +36,22 @@ test "a paired exit is drawn as a measured one" {
   open_case(tab, "P-7")
   for step in ["Pair with exit 7", "Tickets", "Open ticket 6"] { tab.click(step) }
   expect percents(tab, ".exit", ["cx", "cy"]) == [15, 88]
+}
+
+// The chart still runs from 25,000 lb to 50,000.
+test "the chart draws amended weights and an estimate, and leaves a void ticket out" {
+  tab = open_month(
+    text: march.replace("44000,33000", "440000,3300").replace("43000,,30000", "43000,,"),
+    decisions: [
+      amended(3, `"loaded":44000,"exit":33000`),
+      amended(4, `"loaded":43000,"estimate":27000`),
+      voided(2),
+    ],
+  )
+  open_ticket(tab, 3)
+  expect tab.count(css(".load")) == 4 and tab.count(css(".exit")) == 2
+  expect percents(tab, ".visit:nth-of-type(2) .load", ["y", "height"]) == [24, 44]
+  expect percents(tab, ".pin line", ["y2"]) == [24]
+  expect percents(tab, ".exit:nth-of-type(2)", ["cy"]) == [68]
+  expect percents(tab, ".estimate", ["cx", "cy"]) == [35, 92]
 }

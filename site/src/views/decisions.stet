@@ -38,6 +38,7 @@ view Entry(index: Size, decision: Decision) {
     }
     <div>
       <strong>{@summary}</strong>
+      if decision.note() is some(note) { <p class="why">{note}</p> }
       if work.current.first_ticket_of(decision) is some(ticket) {
         <small>
           <button class="link" on.click={place.open(ticket.number)}>

@@ -1,5 +1,5 @@
 import test_tabs { BrowserTab, css }
-import ../pages { open_month, queued, slip }
+import ../pages { amended, file_of, line, open_month, queued, slip, voided }
 
 with test_tabs
 
@@ -35,4 +35,30 @@ test "a double click takes back only one decision" {
   tab = settle_everything()
   tab.double_click("Take back: Paired ticket 6 with exit 7")
   expect tab.count(css(".decisions li")) == 2
+}
+
+test "amendments and voids are listed with their notes" {
+  tab = open_month(
+    text: file_of([line(1), line(2, exit: "3000"), line(3, stored: "")]),
+    decisions: [
+      amended(1, `"loaded":43000`, note: "Misread"),
+      amended(1, `"loaded":42000`, note: "It was right"),
+      amended(2, `"loaded":41000,"exit":30000`),
+      amended(3, `"loaded":42000,"estimate":30000`),
+      voided(3),
+    ],
+  )
+  tab.click("Decisions")
+  expect tab.texts(css(".decisions :is(strong, .why)")) == [
+    "Voided ticket 3",
+    "Entered twice",
+    "Amended ticket 3: an estimate of 30,000 lb",
+    "Mistyped",
+    "Amended ticket 2: loaded weight from 42,000 to 41,000 lb, and exit from 3,000 to 30,000 lb",
+    "Mistyped",
+    "Amended ticket 1: back to its recorded weights",
+    "It was right",
+    "Amended ticket 1: loaded weight from 42,000 to 43,000 lb",
+    "Misread",
+  ]
 }

@@ -1,5 +1,7 @@
 import test_tabs { css, open_tab }
-import ../pages { march, open_case, open_month, queued, slip }
+import ../pages {
+  amended, file_of, line, march, open_case, open_month, open_ticket, queued, slip, voided,
+}
 
 with test_tabs
 
@@ -56,4 +58,18 @@ test "a weight that's inferred from the loads is called an estimate" {
   tab = open_tab("/")
   open_case(tab, "TC-590")
   expect tab.has_text(css(".reasons"), "only an estimate")
+}
+
+test "a ticket shows its recorded weights beside the amended ones, or that it's void" {
+  tab = open_month(
+    text: file_of([line(1, loaded: "420000", exit: "3000"), line(2, vehicle: "T-2")]),
+    decisions: [amended(1, `"loaded":29000,"exit":30000`), voided(2)],
+  )
+  expect tab.has_text(css(".reasons"), "It came in at 29,000 lb")
+  expect slip(tab)
+    == ["29,000 lb", "420,000 lb", "30,000 lb", "3,000 lb", "−1,000 lb", "$0.00", "$10,425.00"]
+  expect tab.texts(css(".slip .why")) == ["Mistyped"]
+  open_ticket(tab, 2)
+  expect slip(tab) == ["42,000 lb", "nothing", "$300.00"]
+  expect tab.texts(css(".stamp, .slip .why")) == ["Void", "Entered twice"]
 }

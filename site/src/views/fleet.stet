@@ -51,10 +51,11 @@ view Card(truck: Truck) {
   live visits = work.current.history(truck)
   live doubted = @visits.filter(visit => work.doubtful.has(visit.ticket.number))
   live frame = frame_for(@visits, [])
+  live voids = work.records.tickets_of(truck).size - @visits.size
 
-  first = @doubted.first() else @visits.first() else return
+  first = @doubted.first()?.ticket else work.records.tickets_of(truck).first() else return
 
-  <button class="plain vehicle" on.click={place.open(first.ticket.number)}>
+  <button class="plain vehicle" on.click={place.open(first.number)}>
     <span class="title">
       <span class="plate">{truck.vehicle}</span>
       if not @doubted.is_empty() {
@@ -66,6 +67,7 @@ view Card(truck: Truck) {
     <small class="muted">
       {words.count(@visits.size, "visit")}
       if usual_load(@visits) is some(load) { ", usually with {words.pounds(load)}" }
+      if @voids > 0 { ", and {@voids} void" }
     </small>
   </button>
 }

@@ -1,5 +1,5 @@
 import test_tabs { css }
-import ../pages { march, open_month }
+import ../pages { march, open_month, voided }
 
 with test_tabs
 
@@ -31,4 +31,12 @@ test "a large fleet is shown a part at a time" {
   expect tab.count(css(".vehicle")) == 24
   tab.click("Show more of the 25 vehicles")
   expect tab.count(css(".vehicle")) == 25
+}
+
+test "a vehicle keeps its card though its only ticket is void" {
+  tab = open_month(decisions: [voided(8)])
+  tab.click("Vehicles")
+  expect tab.texts(css(".vehicle small"))[1] == "0 visits, and 1 void"
+  tab.click(css(".plate", text: "Z-1"))
+  expect tab.texts(css("h1")) == ["You voided this ticket"]
 }

@@ -22,6 +22,8 @@ dl { display: block; }
 dl > div { display: flex; justify-content: space-between; }
 dt { color: inherit; font: inherit; }
 .sum { margin-top: 0.2rem; padding-top: 0.2rem; border-top: 1px solid; font-weight: 700; }
+.recorded { padding-left: 2ch; color: var(--muted-foreground); }
+.why { margin-top: 0.5rem; padding-top: 0.5rem; border-top: 1px dashed var(--input); overflow-wrap: anywhere; }
 
 .stamp {
   flex: none;
@@ -35,4 +37,4 @@ dt { color: inherit; font: inherit; }
   rotate: -8deg;
 }
 
-.stamp.doubtful { color: var(--destructive); }
+.stamp.doubtful, .stamp.void { color: var(--destructive); }

@@ -1,13 +1,14 @@
 // A ticket as the scale house's printer would have it, with the bill as it stands now.
 import ../rules/bills { charge_of }
 import ../rules/ledger { Ledger }
-import ../rules/tickets { Ticket }
+import ../rules/tickets { Pounds, Ticket }
 import ../standing { is_repriced, standing_of }
 import ../words
 import ../work
 
 pub view Slip(ticket: Ticket) {
   live bill = work.current.ledger.bill(ticket)
+  live weights = work.current.ledger.in_force(ticket)
   live first_bill = Ledger().bill(ticket)
   live stamp = standing_of(ticket)
 
@@ -21,15 +22,17 @@ pub view Slip(ticket: Ticket) {
       if @stamp != :sound { <span class="stamp {@stamp.name}">{@stamp.label}</span> }
     </header>
     <dl>
-      <div><dt>"Loaded"</dt><dd>{words.pounds(ticket.loaded)}</dd></div>
+      <div><dt>"Loaded"</dt><dd>{words.pounds(@weights.loaded)}</dd></div>
+      if @weights.loaded != ticket.loaded { <Recorded weight={ticket.loaded}/> }
       if @bill is some(bill) {
         <div><dt>"− {bill.empty.source.label}"</dt><dd>{words.pounds(bill.empty.weight)}</dd></div>
+        if ticket.exit is some(exit) and @weights.exit != exit { <Recorded weight={exit}/> }
         <div class="sum"><dt>"= Billed"</dt><dd>{words.pounds(bill.weight)}</dd></div>
         <div>
           <dt>"At {words.dollars(ticket.rate)} a ton"</dt><dd>{words.dollars(bill.charge)}</dd>
         </div>
       } else {
-        <div><dt>"− Empty"</dt><dd>"unknown"</dd></div>
+        if @stamp != :void { <div><dt>"− Empty"</dt><dd>"unknown"</dd></div> }
         <div class="sum"><dt>"= Billed"</dt><dd>"nothing"</dd></div>
       }
       if is_repriced(ticket) {
@@ -38,5 +41,10 @@ pub view Slip(ticket: Ticket) {
         </div>
       }
     </dl>
+    if work.current.ledger.note(ticket) is some(note) { <p class="why">{note}</p> }
   </section>
+}
+
+view Recorded(weight: Pounds) {
+  <div class="recorded"><dt>"Recorded as"</dt><dd><del>{words.pounds(weight)}</del></dd></div>
 }

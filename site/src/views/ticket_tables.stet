@@ -3,6 +3,7 @@ import fields
 import time
 import extra/data_table { Column, DataTable, column }
 import ../place
+import ../rules/amendments { is_retyped_exit }
 import ../rules/bills { charge_of }
 import ../rules/corrections { Correction }
 import ../rules/tickets { Ticket, Usd }
@@ -38,7 +39,7 @@ fn row_for(ticket: Ticket, change: Usd? = none) -> TicketRow {
     time: words.clock(ticket.time),
     vehicle: ticket.vehicle,
     hauler: ticket.hauler,
-    loaded: ticket.loaded,
+    loaded: work.current.ledger.in_force(ticket).loaded,
     empty: bill?.empty.weight,
     source: bill?.empty.source.label else "None",
     billed: bill?.weight,
@@ -151,6 +152,8 @@ view Strays() {
     ticket: match work.current.ledger.paired_as(exit.weighing()) {
       some((ticket, number)) if number == exit.number => ticket
       some((ticket, number)) => "{ticket}, as exit {number}"
+      none if is_retyped_exit(exit, work.current.ledger.amendments) =>
+        "{exit.number}, as its amended exit"
       none => "Not paired"
     },
   })

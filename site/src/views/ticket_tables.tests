@@ -1,5 +1,7 @@
 import test_tabs { css }
-import ../pages { march, open_case, open_month, rows, slip }
+import ../pages {
+  amended, file_of, line, march, open_case, open_month, rows, slip, stray_line, voided,
+}
 
 with test_tabs
 
@@ -46,4 +48,25 @@ test "a long history opens at the page that has the ticket" {
   tab = open_month(text: "{march}\n{earlier.join("\n")}")
   open_case(tab, "Z-1")
   expect tab.texts(css(".visits .row-link")) == ["8"]
+}
+
+test "amended, estimated and void tickets are listed as they stand" {
+  lines = [
+    line(1, loaded: "420000", exit: "3000"),
+    line(2, stored: ""),
+    line(3),
+    stray_line(1, "30000"),
+  ]
+  tab = open_month(text: file_of(lines), decisions: [
+    amended(1, `"loaded":42000,"exit":30000`),
+    amended(2, `"loaded":42000,"estimate":31000`),
+    voided(3),
+  ])
+  tab.click("Tickets")
+  expect rows(tab, ".tickets") == [
+    "1 | Mar 1, 09:00 | T-1 | Acme | Measured exit | 42,000 | 30,000 | 12,000 | $300.00 | Repriced",
+    "2 | Mar 2, 09:00 | T-1 | Acme | Estimate | 42,000 | 31,000 | 11,000 | $275.00 | Repriced",
+    "3 | Mar 3, 09:00 | T-1 | Acme | None | 42,000 | – | – | $0.00 | Void",
+  ]
+  expect rows(tab, ".strays") == ["1 | Mar 1, 2026 | 09:20 |  | 1, as its amended exit | 30,000"]
 }
