@@ -89,12 +89,14 @@ view Review(ticket: Ticket, case: Case?) {
 
   <article class="review">
     <Finding ticket={ticket} case={case}/>
-    <Chart
-      visits={@visits}
-      ticket={ticket}
-      pending={@pending}
-      on.adjust={@draft = Draft.of(ticket.truck(), value)}
-    />
+    if not @visits.is_empty() {
+      <Chart
+        visits={@visits}
+        ticket={ticket}
+        pending={@pending}
+        on.adjust={@draft = Draft.of(ticket.truck(), value)}
+      />
+    }
     <aside>
       <Slip ticket={ticket}/>
       if work.current.ledger.is_void(ticket) {

@@ -38,5 +38,5 @@ test "a vehicle keeps its card though its only ticket is void" {
   tab.click("Vehicles")
   expect tab.texts(css(".vehicle small"))[1] == "0 visits, and 1 void"
   tab.click(css(".plate", text: "Z-1"))
-  expect tab.texts(css("h1")) == ["You voided this ticket"]
+  expect tab.texts(css("h1")) == ["You voided this ticket"] and tab.count(css(".chart")) == 0
 }
