@@ -7,7 +7,7 @@ const headings: List<Text> = [
   "Hauler", "Ticket", "Date", "Vehicle", "Loaded lb", "Rate per ton",
   "Old empty lb", "Old billed lb", "Old charge",
   "New empty lb", "New billed lb", "New charge",
-  "Correction", "Reason",
+  "Correction", "Reason", "New loaded lb", "Note",
 ]
 
 pub fn text(statements: [Statement]) -> Text {
@@ -20,6 +20,7 @@ pub fn text(statements: [Statement]) -> Text {
       row += ["{ticket.loaded}", "{ticket.rate}"]
       row += cells_for(line.before) + cells_for(line.after)
       row += ["{line.amount()}", line.reason()]
+      row += [line.weights.map(it => "{it.loaded}") else "", line.note else ""]
       out.write_row(row)
     }
   }

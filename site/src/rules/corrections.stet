@@ -1,9 +1,11 @@
 // Compares two ways of billing the same tickets, and adds up the differences by hauler.
+import ./amendments { Note, TicketWeights }
 import ./bills { Bill, charge_of }
 import ./ledger { DatedWeight, Ledger }
 import ./tickets { Ticket, Usd }
 
-pub data Correction { ticket: Ticket, before: Bill?, after: Bill? }
+// `weights` and `note` are those in force after it. A void ticket has no weights.
+pub data Correction { ticket: Ticket, before: Bill?, after: Bill?, weights: TicketWeights?, note: Note? }
 
 // What the hauler owes on top of the earlier bill. A credit is negative.
 pub fn Correction.amount(self) -> Usd { charge_of(@after) - charge_of(@before) }
@@ -11,10 +13,17 @@ pub fn Correction.amount(self) -> Usd { charge_of(@after) - charge_of(@before) }
 // How much more weight is billed.
 pub fn Correction.pounds(self) -> Int { (@after?.weight else 0) - (@before?.weight else 0) }
 
-// Names the empty weight that the ticket is billed with now.
+// Says what was amended, and names the empty weight that the ticket is billed with now.
 pub fn Correction.reason(self) -> Text {
+  weights = @weights else return "The ticket is void"
   empty = @after?.empty else return "No empty weight"
-  "{empty.source.label} of {empty.weight.with_commas()} lb"
+  var used = "{empty.source.label} of {empty.weight.with_commas()} lb"
+  if empty.source != :estimate and weights.estimate is some(estimate) {
+    used.add(", in place of an estimate of {estimate.with_commas()} lb")
+  }
+
+  retypings = weights.retypings(@ticket)
+  if retypings.is_empty() { used } else { "Amended {retypings.join(", and ")}. {used}" }
 }
 
 pub fn total(corrections: [Correction]) -> Usd { corrections.sum(it => it.amount()) }
@@ -44,7 +53,8 @@ fn correction_for(before: Ledger, after: Ledger, ticket: Ticket) -> Correction? 
 
   (earlier, later) = (before.bill(ticket), after.bill(ticket))
   if earlier?.weight == later?.weight { return none }
-  Correction { ticket, before: earlier, after: later }
+  weights = if after.is_void(ticket) { none } else { some(after.in_force(ticket)) }
+  Correction { ticket, before: earlier, after: later, weights, note: after.note(ticket) }
 }
 
 // What would change if the clerk dated this weight.

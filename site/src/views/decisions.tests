@@ -1,5 +1,5 @@
 import test_tabs { BrowserTab, css }
-import ../pages { amended, file_of, line, open_month, queued, slip, voided }
+import ../pages { amended, file_of, line, offer, open_month, queued, slip, voided }
 
 with test_tabs
 
@@ -61,4 +61,13 @@ test "amendments and voids are listed with their notes" {
     "Amended ticket 1: loaded weight from 42,000 to 43,000 lb",
     "Misread",
   ]
+}
+
+test "the list follows Undo and Redo to a file that lacks an amended ticket" {
+  tab = open_month(decisions: [amended(8, `"loaded":29000`)])
+  offer(tab, file_of([line(1)]))
+  for step in ["Load 1 ticket", "Decisions", "Undo"] { tab.click(step) }
+  expect tab.count(css(".decisions li")) == 1
+  tab.click("Redo")
+  expect tab.is_visible("Nothing is decided yet. Start with the queue.")
 }

@@ -4,6 +4,8 @@ hgroup, h2 { margin: 0; }
 .balance { display: grid; margin-left: auto; text-align: end; }
 .balance small { color: var(--muted-foreground); }
 .balance strong { font-size: 1.35rem; line-height: 1.2; }
+.reason { white-space: normal; overflow-wrap: anywhere; }
+.reason q { display: block; }
 
 .balances { margin: 0; padding: 0.9rem 1.25rem; border: 1px solid var(--border); border-radius: calc(var(--radius) * 1.5); background: var(--card); }
 .balances li { display: grid; grid-template-columns: minmax(7rem, 1fr) 4fr 6rem; gap: 0.75rem; align-items: center; margin: 0; }

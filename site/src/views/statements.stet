@@ -36,7 +36,7 @@ pub view Statements() {
     }
     if work.statements.is_empty() {
       <p class="empty">
-        "No bill has changed. Corrections appear here when you pair an exit or date a new empty weight."
+        "No bill has changed. Corrections appear here when you pair an exit, date a new empty weight, or amend or void a ticket."
       </p>
     }
     if work.statements.size > 1 { <Balances/> }
@@ -129,6 +129,7 @@ pub data LineRow {
   date: time.Date,
   vehicle: Text,
   reason: Text,
+  note: Text?,
   before: Int?,
   after: Int?,
   rate: Usd,
@@ -143,6 +144,7 @@ fn row_for(line: Correction) -> LineRow {
     date: line.ticket.date,
     vehicle: line.ticket.vehicle,
     reason: line.reason(),
+    note: line.note,
     before: line.before?.weight,
     after: line.after?.weight,
     rate: line.ticket.rate,
@@ -175,6 +177,10 @@ view Lines(statement: Statement) {
           {row.number}
         </button>
         "date" => "{words.day(row.date)}"
+        "reason" => <span class="reason">
+          {row.reason}
+          if row.note is some(note) { " " <q>{note}</q> }
+        </span>
         "before" => "{row.before.map(words.pounds) else "nothing"}"
         "after" => "{row.after.map(words.pounds) else "nothing"}"
         "rate" => "{words.dollars(row.rate)}"
