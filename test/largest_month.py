@@ -1,6 +1,6 @@
 #!/usr/bin/env python3
-"""Loads a file of nearly the largest size into the built site, corrects it, reloads, and
-loads it again with new evidence."""
+"""Loads a file of nearly the largest size into the built site, corrects it, reloads, loads it
+again with new evidence, and amends and voids a ticket."""
 import functools
 import http.server
 import json
@@ -62,11 +62,11 @@ class Browser:
         return json.loads(message)
 
     def step(self, name, script, selector, text):
-        """Runs the script, and waits up to a minute for an element to show the text."""
+        """Runs the script, and waits up to a minute for an element to show the text, or for None to go."""
         reply = self.call("Runtime.evaluate", awaitPromise=True, expression=f"""(async () => {{
             const find = selector => document.querySelector(selector), start = performance.now();
             {script};
-            while (find({json.dumps(selector)})?.textContent !== {json.dumps(text)}) {{
+            while (find({json.dumps(selector)})?.textContent != {json.dumps(text)}) {{
                 if (performance.now() - start > 60000) throw document.body.innerText.slice(0, 500);
                 await new Promise(done => setTimeout(done, 10));
             }}
@@ -81,6 +81,12 @@ def drop(text):
         const dataTransfer = new DataTransfer();
         dataTransfer.items.add(new File([{json.dumps(text)}], "large.csv"));
         find(".drop-zone").dispatchEvent(new DragEvent("drop", {{dataTransfer, bubbles: true}}))"""
+
+
+def enter(selector, text):
+    return f"""
+        find({json.dumps(selector)}).value = {json.dumps(text)};
+        find({json.dumps(selector)}).dispatchEvent(new InputEvent("input", {{bubbles: true}}))"""
 
 
 def check(browser, address):
@@ -109,6 +115,19 @@ def check(browser, address):
     fuller = month() + "\nX,2026-03-09,08:20,T-2,,,,30000,,"
     browser.step("reread", drop(fuller), ".lost li", "Accepted 58 tickets")
     browser.step("reload", "find('dialog .primary').click()", ".waiting", "300")
+
+    # T-2's first doubtful ticket is billed 8,000 lb, at $200.
+    amend = "find('aside [role=tab]:last-child').click()"
+    browser.step("form", amend, "form .note", "Nothing is changed yet. Enter a new weight.")
+    browser.step("retype", enter(".weights input", "45000"), ".outcome strong", "Charge $25.00 more")
+    browser.step("note", enter("input.why", "Misread"), "form .note", None)
+    browser.step("amend", "find('aside .primary').click()", ".slip .why", "Misread")
+    browser.step("form", amend, "form .note", "Nothing is changed yet. Enter a new weight.")
+    browser.step("tick", "find('form [type=checkbox]').click()", ".outcome strong", "Credit $225.00")
+    browser.step("note", enter("input.why", "Entered twice"), "form .note", None)
+    browser.step("void", "find('aside .primary').click()", ".slip .why", None)
+    browser.step("decisions", screen(4), ".decisions .why", "Entered twice")
+    browser.step("take back", "find('.decisions li > button').click()", ".decisions .why", "Misread")
 
 
 def main():
