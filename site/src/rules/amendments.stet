@@ -23,11 +23,12 @@ pub fn TicketWeights.suits(self, ticket: Ticket) -> Bool {
 
 // Says how each weight that was retyped differs from the recorded one.
 pub fn TicketWeights.retypings(self, ticket: Ticket) -> List<Text> {
-  [("loaded weight", some(ticket.loaded), some(@loaded)), ("exit", ticket.exit, @exit)]
-    .filter_map(((name, from, to)) => {
+  [("loaded weight", some(ticket.loaded), some(@loaded)), ("exit", ticket.exit, @exit)].filter_map(
+    ((name, from, to)) => {
       if from == to { return none }
       "{name} from {(try from).with_commas()} to {(try to).with_commas()} lb"
-    })
+    }
+  )
 }
 
 // It has all of the ticket's weights, so it owes nothing to an earlier one.
@@ -36,8 +37,8 @@ pub data Amendment is Json { ticket: Text, weights: TicketWeights, note: Note }
 // Each ticket's latest amendment, by its number.
 pub type Amendments = Map<Text, Amendment>
 
-pub fn weights_under(amendments: Amendments, ticket: Ticket) -> TicketWeights {
-  amendments.get(ticket.number)?.weights else recorded(ticket)
+pub fn loaded_under(amendments: Amendments, ticket: Ticket) -> Pounds {
+  amendments.get(ticket.number)?.weights.loaded else ticket.loaded
 }
 
 // A stray under a ticket's number is that ticket's own exit, once that's retyped as its weight.
@@ -47,5 +48,5 @@ pub fn is_retyped_exit(exit: StrayExit, amendments: Amendments) -> Bool {
 
 // Whether the weights in force let the two be paired.
 pub fn weights_allow(amendments: Amendments, exit: StrayExit, ticket: Ticket) -> Bool {
-  exit.weight < weights_under(amendments, ticket).loaded and not is_retyped_exit(exit, amendments)
+  exit.weight < loaded_under(amendments, ticket) and not is_retyped_exit(exit, amendments)
 }

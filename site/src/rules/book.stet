@@ -189,10 +189,10 @@ pub proof fn an_exit_serves_one_visit(book: Book) {
   claim every at, ticket in book.month.tickets {
     if book.ledger.pairs.get(ticket.number) is some(exit) {
       could_follow(exit, ticket)
-        and exit.weight < book.ledger.in_force(ticket).loaded
+        and exit.weight < book.ledger.loaded(ticket)
         and every other_at, other in book.month.tickets {
           not is_own_exit(exit, other)
-            and not is_own_exit(exit, Ticket { ..other, exit: book.ledger.in_force(other).exit })
+            and not is_own_exit(exit, Ticket { ..other, exit: book.ledger.own_exit(other) })
             and (other_at == at or book.ledger.pairs.get(other.number)?.number != exit.number)
         }
     }
@@ -249,8 +249,9 @@ pub fn Book.decide(edit self, decision: Decision) -> Bool {
 
 // A replay doesn't ask this, since taking one amendment back may leave another changing nothing.
 fn Book.can_amend(self, amendment: Amendment) -> Bool {
-  ticket = @unvoided(amendment.ticket) else return false
-  amendment.weights.suits(ticket)
+  ticket = @month.ticket(amendment.ticket) else return false
+  not @ledger.is_void(ticket)
+    and amendment.weights.suits(ticket)
     and amendment.weights != @ledger.in_force(ticket)
     and @obstacle_to(amendment) is none
 }
@@ -307,11 +308,6 @@ fn add_all(edit accepted: Set<Acceptance>, added: [Acceptance]) {
   }
 
   for acceptance in added { accepted.add(acceptance) }
-}
-
-// The ticket with this number, unless it's void.
-pub fn Book.unvoided(self, number: Str) -> Ticket? {
-  if @ledger.voids.has(number) { none } else { @month.ticket(number) }
 }
 
 // Whether the truck would still be in the file without its void tickets.

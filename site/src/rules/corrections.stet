@@ -5,7 +5,13 @@ import ./ledger { DatedWeight, Ledger }
 import ./tickets { Ticket, Usd }
 
 // `weights` and `note` are those in force after it. A void ticket has no weights.
-pub data Correction { ticket: Ticket, before: Bill?, after: Bill?, weights: TicketWeights?, note: Note? }
+pub data Correction {
+  ticket: Ticket,
+  before: Bill?,
+  after: Bill?,
+  weights: TicketWeights?,
+  note: Note?,
+}
 
 // What the hauler owes on top of the earlier bill. A credit is negative.
 pub fn Correction.amount(self) -> Usd { charge_of(@after) - charge_of(@before) }

@@ -30,11 +30,12 @@ pub fn Visit.is_repriced_by(self, weight: Pounds) -> Bool {
 // A void ticket is no visit, so it's never judged and no other ticket is judged by it.
 pub fn history_of(tickets: [Ticket], ledger: Ledger) -> List<Visit> {
   tickets.filter_map(ticket => {
-    if ledger.is_void(ticket) { return none }
+    bill = ledger.bill(ticket)
+    if bill is none and ledger.is_void(ticket) { return none }
     Visit {
       ticket,
-      loaded: ledger.in_force(ticket).loaded,
-      bill: ledger.bill(ticket),
+      loaded: bill?.loaded else ledger.loaded(ticket),
+      bill,
       measured: ledger.measured(ticket)?.weight,
       on_file: ledger.on_file(ticket),
     }

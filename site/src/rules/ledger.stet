@@ -2,7 +2,7 @@
 import json { Json }
 import time
 import ./amendments {
-  Amendment, Amendments, Note, TicketWeights, Voiding, weights_allow, weights_under,
+  Amendment, Amendments, Note, TicketWeights, Voiding, loaded_under, recorded, weights_allow,
 }
 import ./bills { Bill, Empty, price }
 import ./tickets { Minute, Pounds, StrayExit, Ticket, Weighing }
@@ -96,7 +96,17 @@ pub type Ledger {
 pub fn Ledger.new(take amendments: Amendments = Map()) -> Ledger { Ledger { amendments } }
 
 // The weights of the ticket's latest amendment, or else the recorded ones.
-pub fn Ledger.in_force(self, ticket: Ticket) -> TicketWeights { weights_under(@amendments, ticket) }
+pub fn Ledger.in_force(self, ticket: Ticket) -> TicketWeights {
+  @amendments.get(ticket.number)?.weights else recorded(ticket)
+}
+
+pub fn Ledger.loaded(self, ticket: Ticket) -> Pounds { loaded_under(@amendments, ticket) }
+
+// An amendment can retype this, but can't add or remove it.
+pub fn Ledger.own_exit(self, ticket: Ticket) -> Pounds? {
+  first = try ticket.exit
+  @amendments.get(ticket.number)?.weights.exit else first
+}
 
 pub fn Ledger.is_void(self, ticket: Ticket) -> Bool { @voids.has(ticket.number) }
 
@@ -107,7 +117,7 @@ pub fn Ledger.note(self, ticket: Ticket) -> Note? {
 
 // The ticket's own exit, or else the stray one that it's paired with.
 pub fn Ledger.measured(self, ticket: Ticket) -> Empty? {
-  if @in_force(ticket).exit is some(weight) { return Empty { weight, source: :own_exit } }
+  if @own_exit(ticket) is some(weight) { return Empty { weight, source: :own_exit } }
   Empty { weight: (try @pairs.get(ticket.number)).weight, source: :paired_exit }
 }
 
@@ -129,7 +139,7 @@ fn Ledger.estimated(self, ticket: Ticket) -> Empty? {
 pub fn Ledger.bill(self, ticket: Ticket) -> Bill? {
   spec amended = @amendments.get(ticket.number)
   spec loaded = if amended is some(it) { it.weights.loaded } else { ticket.loaded }
-  spec own_exit = if amended is some(it) { it.weights.exit } else { ticket.exit }
+  spec own_exit = ticket.exit.map(first => amended?.weights.exit else first)
   spec estimate = amended?.weights.estimate
   spec paired = @pairs.get(ticket.number)
   spec is_void = @voids.has(ticket.number)
@@ -171,7 +181,7 @@ pub fn Ledger.bill(self, ticket: Ticket) -> Bill? {
 
   if @is_void(ticket) { return none }
   empty = @measured(ticket) else @on_file(ticket) else try @estimated(ticket)
-  Bill(@in_force(ticket).loaded, empty, ticket.rate)
+  Bill(@loaded(ticket), empty, ticket.rate)
 }
 
 // The numbers of the ticket and the exit that a weighing is paired as.
@@ -188,7 +198,7 @@ pub fn Ledger.can_pair(self, ticket: Ticket, exit: StrayExit) -> Bool {
   claim result
     == (is_free
       and could_follow(exit, ticket)
-      and exit.weight < @in_force(ticket).loaded
+      and exit.weight < @loaded(ticket)
       and @amendments.get(exit.number)?.weights.exit != exit.weight
       and not @voids.has(ticket.number))
 
@@ -203,7 +213,7 @@ pub fn Ledger.can_pair(self, ticket: Ticket, exit: StrayExit) -> Bool {
 pub fn Ledger.pair(edit self, ticket: Ticket, exit: StrayExit) -> Bool {
   claim result == old @can_pair(ticket, exit)
   claim if result {
-    @bill(ticket)?.weight == @in_force(ticket).loaded - exit.weight
+    @bill(ticket)?.weight == @loaded(ticket) - exit.weight
   } else {
     identical(self, old self)
   }
@@ -229,12 +239,12 @@ pub fn Ledger.date_weight(edit self, dated: DatedWeight) {
   claim every ticket: Ticket {
     if ticket.vehicle == dated.vehicle
         and (if dated.hauler is some(hauler) { ticket.hauler == hauler })
-        and @in_force(ticket).exit is none
+        and ticket.exit is none
         and not @pairs.has(ticket.number)
         and not @voids.has(ticket.number)
         and ticket.stored is not none
         and is_during(dated, ticket) {
-      @bill(ticket)?.weight == @in_force(ticket).loaded - dated.weight
+      @bill(ticket)?.weight == @loaded(ticket) - dated.weight
     } else {
       @bill(ticket) == old @bill(ticket)
     }

@@ -19,6 +19,7 @@ pub table Likeness | label: Str {
 
 // `known_weight` is the truck's empty weight that's closest to the exit's. `has_returned` says that
 // the truck had already come in again, so the exit can hardly be from this visit.
+// `is_name_shared` says that the exit names this truck, and so another hauler's too.
 pub data Match {
   exit: StrayExit,
   stay: Duration,
@@ -35,8 +36,9 @@ pub fn Match.new(exit: StrayExit, ticket: Ticket, book: Book, sightings: Sightin
     likeness: likeness(exit, ticket, book),
     known_weight: sightings.empties.min_by(it => (it - exit.weight).abs()),
     has_returned: sightings.entry_after(ticket.moment()) is some(next) and next <= exit.moment(),
-    is_name_shared: book.month.trucks_named(ticket.vehicle)
-      .any(it => it.hauler != ticket.hauler and book.has_visits(it)),
+    is_name_shared: exit.vehicle == ticket.vehicle
+      and book.month.trucks_named(ticket.vehicle)
+        .any(it => it.hauler != ticket.hauler and book.has_visits(it)),
   }
 }
 
@@ -101,12 +103,12 @@ pub fn may_repeat(exit: StrayExit, book: Book) -> List<Ticket> {
     result.has(ticket)
       == (book.month.tickets.has(ticket)
         and not book.ledger.is_void(ticket)
-        and book.ledger.in_force(ticket).exit == exit.weight
+        and book.ledger.own_exit(ticket) == exit.weight
         and 0s <= exit.moment() - ticket.moment() <= 4h)
   }
 
   book.month.tickets.filter(
-    it => book.ledger.in_force(it).exit == exit.weight
+    it => book.ledger.own_exit(it) == exit.weight
       and 0s <= exit.moment() - it.moment() <= longest_stay
       and not book.ledger.is_void(it)
   )
@@ -126,7 +128,7 @@ fn likeness(exit: StrayExit, ticket: Ticket, book: Book) -> Likeness {
   if typed.is_empty() { return :blank }
 
   // Fleets number their trucks in a row, so a real truck's name isn't taken for a typing slip.
-  if not is_real_truck(typed, book) and is_one_slip(typed.bytes, vehicle.bytes) {
+  if is_one_slip(typed.bytes, vehicle.bytes) and not is_real_truck(typed, book) {
     :mistyped
   } else {
     :other
@@ -135,9 +137,10 @@ fn likeness(exit: StrayExit, ticket: Ticket, book: Book) -> Likeness {
 
 // The number of the ticket that the exit was written under, unless it names another real truck.
 fn owner_of(exit: StrayExit, book: Book) -> Text? {
-  owner = try book.unvoided(exit.number)
+  owner = try book.month.ticket(exit.number)
+  if not is_numbered_for(exit, owner) or book.ledger.is_void(owner) { return none }
   is_own = exit.vehicle == owner.vehicle or not is_real_truck(exit.vehicle, book)
-  if is_own and is_numbered_for(exit, owner) { some(owner.number) } else { none }
+  if is_own { some(owner.number) } else { none }
 }
 
 fn is_real_truck(vehicle: Str, book: Book) -> Bool {

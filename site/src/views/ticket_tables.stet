@@ -39,7 +39,7 @@ fn row_for(ticket: Ticket, change: Usd? = none) -> TicketRow {
     time: words.clock(ticket.time),
     vehicle: ticket.vehicle,
     hauler: ticket.hauler,
-    loaded: work.current.ledger.in_force(ticket).loaded,
+    loaded: work.current.ledger.loaded(ticket),
     empty: bill?.empty.weight,
     source: bill?.empty.source.label else "None",
     billed: bill?.weight,

@@ -51,7 +51,7 @@ pub view PairForm(ticket: Ticket, offered: List<Match>, chosen: Match?, on.choos
         }
       </div>
       if chosen is some(offer) {
-        weight = work.current.ledger.in_force(ticket).loaded - offer.exit.weight
+        weight = work.current.ledger.loaded(ticket) - offer.exit.weight
         <Outcome amount={price(weight, ticket.rate) - charge_of(work.current.ledger.bill(ticket))}>
           "Bills {words.pounds(weight)}"
         </Outcome>
