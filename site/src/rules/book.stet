@@ -2,8 +2,9 @@
 // is worked out again from them, so any one of them can be taken back.
 import json { Json }
 import ./amendments {
-  Amendment, Amendments, Note, TicketWeights, Voiding, is_retyped_exit, weights_allow,
+  Amendment, Amendments, Note, TicketWeights, Voiding, is_retyped_exit, recorded, weights_allow,
 }
+import ./bills { charge_of }
 import ./evidence { reopened_by }
 import ./history { Visit, history_of }
 import ./ledger { DatedWeight, Ledger, could_follow }
@@ -165,7 +166,11 @@ pub fn Book.new(take month: Frozen<Month>, saved: [Decision]) -> Book {
   // The amendments go in first, since a pairing may rest on a later one.
   var ledger = Ledger(amendments: latest_amendments(month.value, saved))
   var decisions = List<Decision>(), accepted = Set<Acceptance>()
-  for decision in saved {
+  for at, decision in saved {
+    invariant every number: Text {
+      latest(month.value, decisions, number) == latest(month.value, saved[..at], number)
+    }
+
     _ = enter(decision, month.value, edit decisions, edit ledger, edit accepted)
   }
 
@@ -180,7 +185,10 @@ pub proof fn saved_work_comes_back(book: Book, ticket: Ticket) {
       and again.is_accepted(ticket) == book.is_accepted(ticket)
   }
 
-  replay_keeps_all(book.month.value, book.ledger.amendments, book.decisions)
+  if Book(book.month, book.decisions) returns again {
+    replay_keeps_all(book.month.value, again.ledger.amendments, book.decisions)
+    same_decisions_same_bill(again, book, ticket)
+  }
 }
 
 // Whatever was decided, an exit that's paired with one of the month's tickets could be that
@@ -210,6 +218,28 @@ pub proof fn a_weighing_serves_one_visit(book: Book) {
   }
 }
 
+// A void ticket is charged nothing. Any other is billed from the weights of its latest amendment,
+// or else from the recorded ones, and an exit always comes before an estimate.
+pub proof fn bills_go_by_the_weights_in_force(book: Book, ticket: Ticket) {
+  require book.month.tickets.has(ticket)
+
+  spec weights =
+    latest(book.month.value, book.decisions, ticket.number)?.weights else recorded(ticket)
+  spec bill = book.ledger.bill(ticket)
+  claim (weights.exit is none) == (ticket.exit is none)
+  claim if has_void(book.decisions, ticket.number) {
+    bill is none and charge_of(bill) == 0
+  } else if weights.exit is some(exit) {
+    bill?.weight == weights.loaded - exit and bill?.empty.source == :own_exit
+  } else if book.ledger.pairs.get(ticket.number) is some(exit) {
+    bill?.weight == weights.loaded - exit.weight and exit.weight < weights.loaded
+  } else if weights.estimate is some(estimate) {
+    bill?.weight == weights.loaded - estimate and ticket.stored is none
+  } else if bill is some(it) {
+    it.weight == weights.loaded - it.empty.weight
+  }
+}
+
 // Returns false, and changes nothing, if the decision doesn't fit.
 pub fn Book.decide(edit self, decision: Decision) -> Bool {
   claim result == match decision {
@@ -224,6 +254,13 @@ pub fn Book.decide(edit self, decision: Decision) -> Bool {
 
   // Accepting a ticket changes nobody's bill.
   claim if decision is :accept(_) { identical(@ledger, old @ledger) }
+
+  // Amending or voiding a ticket changes no other ticket's bill, and no pairing.
+  claim if decision is :amend(_) | :void(_) {
+    identical(@ledger.pairs, (old @ledger).pairs) and every ticket: Ticket {
+      is_about(decision, ticket) or @ledger.bill(ticket) == (old @ledger).bill(ticket)
+    }
+  }
 
   // A pairing or a new weight that fits always reaches the ledger, just as the clerk gave it.
   claim if decision is :pair(it)
@@ -298,7 +335,21 @@ fn enter(
     }
   }
 
+  prove fits(month, decisions, decision) and stands(month, ledger.amendments, decision)
   decisions.push(decision)
+  prove all_fit(month, decisions)
+  prove all_stand(month, ledger.amendments, decisions)
+  prove ledger.weights == decisions.filter_map(weight_in)
+  prove every made in decisions {
+    if made is :pair(it) { ledger.pairs.get(it.ticket)?.number == it.exit }
+  }
+
+  prove every ticket, exit in ledger.pairs {
+    decisions.has(:pair(Pairing { ticket, exit: exit.number })) and month.strays.has(exit)
+  }
+
+  prove every number: Text { ledger.voids.has(number) == has_void(decisions, number) }
+  prove every it: Acceptance { accepted.has(it) == has_acceptance(decisions, it) }
   true
 }
 
@@ -371,6 +422,11 @@ fn Book.obstacle_under(self, amendments: Amendments) -> Obstacle? {
 }
 
 pub fn Book.obstacle_to(self, amendment: Amendment) -> Obstacle? {
+  claim (result is none) == every ticket, exit in @ledger.pairs {
+    (ticket != amendment.ticket or exit.weight < amendment.weights.loaded)
+      and (exit.number != amendment.ticket or amendment.weights.exit != exit.weight)
+  }
+
   var amendments = copy @ledger.amendments
   amendments[amendment.ticket] = amendment
   @obstacle_under(amendments)
@@ -379,8 +435,22 @@ pub fn Book.obstacle_to(self, amendment: Amendment) -> Obstacle? {
 // Fails with an Obstacle if a pairing rests on the decision.
 pub fn Book.decisions_without(self, index: Size) -> List<Decision> {
   require index < @decisions.size
-  claim if succeeds { result == @decisions[..index] + @decisions[index + 1..] }
+  spec rest = @decisions[..index] + @decisions[index + 1..]
+  claim if succeeds { result == rest }
+  claim succeeds or @decisions[index] is :amend(_)
+  claim every amendments: Amendments {
+    if are_latest(amendments, @month.value, rest) {
+      succeeds == all_stand(@month.value, amendments, rest)
+    }
+  }
 
+  prove if @decisions[index] is not :amend(_) {
+    every number: Text {
+      latest(@month.value, rest, number) == latest(@month.value, @decisions, number)
+    }
+  }
+
+  prove all_stand(@month.value, @ledger.amendments, rest)
   var others = copy @decisions
   if others.remove(index) is :amend(_)
       and @obstacle_under(latest_amendments(@month.value, others)) is some(obstacle) {
@@ -413,17 +483,13 @@ pub proof fn taking_back_leaves_the_rest(book: Book, index: Size, ticket: Ticket
         or after.ledger.bill(ticket) == book.ledger.bill(ticket))
   }
 
-  // No decision needs an earlier one, so the others still fit and a replay keeps them all.
+  // The others still fit, and it's refused unless they still stand, so a replay keeps them all.
   others_still_fit(book.month.value, book.decisions, index)
-  replay_keeps_all(
-    book.month.value,
-    book.ledger.amendments,
-    book.decisions[..index] + book.decisions[index + 1..],
-  )
-  if book.decisions_without(index) returns saved
-      and Book(book.month, saved) returns after
-      and not may_reprice(book.decisions[index], ticket) {
-    same_decisions_same_bill(after, book, ticket)
+  if book.decisions_without(index) returns saved and Book(book.month, saved) returns after {
+    replay_keeps_all(book.month.value, after.ledger.amendments, saved)
+    if not may_reprice(book.decisions[index], ticket) {
+      same_decisions_same_bill(after, book, ticket)
+    }
   }
 }
 
@@ -478,7 +544,7 @@ pub fn Book.decisions_for(self, next: Month) -> List<Decision> {
     result == survivors.filter(it => not accepts_any(it, numbers))
   }
 
-  // New evidence loses no pairing and no weight, so it moves no bill.
+  // New evidence loses nothing but acceptances, so it moves no bill.
   claim every decision in survivors { decision is :accept(_) or result.has(decision) }
 
   // Nothing that was decided about one month touches a file that has none of its tickets.
@@ -545,13 +611,12 @@ pub proof fn kept_decisions_come_back(book: Book, next: Frozen<Month>) {
 
   survivors_fit(book.month.value, next.value, book.decisions)
   if book.unchanged_in(next.value) returns unchanged
-      and reopened_by(next.value, book, unchanged) returns reopened {
+      and reopened_by(next.value, book, unchanged) returns reopened
+      and book.decisions_for(next.value) returns kept
+      and Book(next, kept) returns after {
     the_rest_fit(next.value, unchanged, reopened)
-    replay_keeps_all(
-      next.value,
-      book.ledger.amendments,
-      unchanged.filter(it => not accepts_any(it, reopened)),
-    )
+    survivors_stand(book, next.value, reopened, after.ledger.amendments)
+    replay_keeps_all(next.value, after.ledger.amendments, kept)
   }
 }
 

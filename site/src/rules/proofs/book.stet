@@ -15,20 +15,97 @@ proof fn others_still_fit(month: Month, decisions: [Decision], index: Size) {
 }
 
 proof fn same_decisions_same_bill(a: Book, b: Book, ticket: Ticket) {
-  require a.month.strays == b.month.strays
+  require identical(a.month, b.month)
   require a.decisions.filter(it => may_reprice(it, ticket))
     == b.decisions.filter(it => may_reprice(it, ticket))
   claim a.ledger.bill(ticket) == b.ledger.bill(ticket)
 
-  // A bill reads only the weights that cover its ticket, and that ticket's pairing.
+  // A bill reads only the weights that cover its ticket, and that ticket's own decisions.
   weights_that_cover(a.decisions, ticket)
   weights_that_cover(b.decisions, ticket)
   prove a.ledger.pairs.get(ticket.number) == b.ledger.pairs.get(ticket.number)
+  own_decisions(a.month.value, a.decisions, ticket)
+  own_decisions(b.month.value, b.decisions, ticket)
+  prove a.ledger.amendments.get(ticket.number) == b.ledger.amendments.get(ticket.number)
+  prove a.ledger.is_void(ticket) == b.ledger.is_void(ticket)
 }
 
 proof fn weights_that_cover(decisions: [Decision], ticket: Ticket) {
   claim decisions.filter_map(weight_in).filter(dated => dated.covers(ticket))
     == decisions.filter(it => may_reprice(it, ticket)).filter_map(weight_in)
+}
+
+proof fn own_decisions(month: Month, decisions: [Decision], ticket: Ticket) {
+  spec own = decisions.filter(it => may_reprice(it, ticket))
+  claim decisions.filter(it => amends(month, it, ticket.number))
+    == own.filter(it => amends(month, it, ticket.number))
+  claim has_void(decisions, ticket.number) == has_void(own, ticket.number)
+}
+
+spec fn carried(
+  month: Month,
+  next: Month,
+  decisions: [Decision],
+  reopened: Set<Text>,
+) -> [Decision] {
+  decisions.filter(it => survives(it, month, next)).filter(it => not accepts_any(it, reopened))
+}
+
+// A kept pairing's ticket is unchanged, and so keeps its amendments too.
+proof fn survivors_stand(book: Book, next: Month, reopened: Set<Text>, amendments: Amendments) {
+  require are_latest(amendments, next, carried(book.month.value, next, book.decisions, reopened))
+  claim all_stand(next, amendments, carried(book.month.value, next, book.decisions, reopened))
+
+  prove every number: Text {
+    amendments.get(number)
+      == if next.ticket(number) == book.month.ticket(number) {
+        book.ledger.amendments.get(number)
+      } else {
+        none
+      }
+  } by {
+    amendments_kept(book.month.value, next, book.decisions, reopened, number)
+  }
+
+  prove every decision in carried(book.month.value, next, book.decisions, reopened) {
+    stands(next, amendments, decision)
+  } by {
+    survivor_stands(book.month.value, next, book.ledger.amendments, amendments, decision)
+  }
+}
+
+proof fn survivor_stands(
+  month: Month,
+  next: Month,
+  before: Amendments,
+  after: Amendments,
+  decision: Decision,
+) {
+  require fits(month, [], decision)
+    and survives(decision, month, next)
+    and stands(month, before, decision)
+  require every number: Text {
+    after.get(number)
+      == if next.ticket(number) == month.ticket(number) { before.get(number) } else { none }
+  }
+
+  claim stands(next, after, decision)
+}
+
+// A ticket's amendments are kept or lost together.
+proof fn amendments_kept(
+  month: Month,
+  next: Month,
+  decisions: [Decision],
+  reopened: Set<Text>,
+  number: Text,
+) {
+  spec kept = carried(month, next, decisions, reopened).filter(it => amends(next, it, number))
+  claim if next.ticket(number) == month.ticket(number) {
+    kept == decisions.filter(it => amends(month, it, number))
+  } else {
+    kept.is_empty()
+  }
 }
 
 proof fn survivors_fit(month: Month, next: Month, decisions: [Decision]) {
