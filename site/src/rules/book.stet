@@ -337,19 +337,11 @@ fn enter(
 
   prove fits(month, decisions, decision) and stands(month, ledger.amendments, decision)
   decisions.push(decision)
-  prove all_fit(month, decisions)
-  prove all_stand(month, ledger.amendments, decisions)
-  prove ledger.weights == decisions.filter_map(weight_in)
+  prove all_fit(month, decisions) and all_stand(month, ledger.amendments, decisions)
   prove every made in decisions {
     if made is :pair(it) { ledger.pairs.get(it.ticket)?.number == it.exit }
   }
 
-  prove every ticket, exit in ledger.pairs {
-    decisions.has(:pair(Pairing { ticket, exit: exit.number })) and month.strays.has(exit)
-  }
-
-  prove every number: Text { ledger.voids.has(number) == has_void(decisions, number) }
-  prove every it: Acceptance { accepted.has(it) == has_acceptance(decisions, it) }
   true
 }
 

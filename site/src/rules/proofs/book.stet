@@ -137,7 +137,9 @@ proof fn the_rest_fit(month: Month, decisions: [Decision], reopened: Set<Text>) 
   require all_fit(month, decisions)
   claim all_fit(month, decisions.filter(it => not accepts_any(it, reopened)))
 
-  if decisions.size > 0 {
-    the_rest_fit(month, decisions[..decisions.size - 1], reopened)
+  if decisions.last() is some(last) {
+    earlier = decisions[..decisions.size - 1]
+    the_rest_fit(month, earlier, reopened)
+    prove fits(month, earlier.filter(it => not accepts_any(it, reopened)), last)
   }
 }
