@@ -1,7 +1,9 @@
 // The proofs stop at the lists of decisions. This checks that the page saves and shows those lists.
 import random
 import test_tabs { BrowserTab, css, open_tab }
-import ./pages { charges, file_of, line, march, open_case, open_month, queued, stray_line }
+import ./pages {
+  amend, charges, file_of, line, march, open_case, open_month, queued, stray_line, void,
+}
 
 with test_tabs
 
@@ -143,4 +145,19 @@ test "saved work that paired one weighing twice keeps the first pairing, and say
   for step in ["Decisions", "Take back: Paired ticket 2 with exit 9"] { tab.click(step) }
   expect charges(tab) == ["1 $300.00 Doubtful", "2 $300.00 Doubtful"]
   expect tab.count(css(".notice")) == 0
+}
+
+test "an acceptance that was saved before there were amendments still holds" {
+  tab = open_month(decisions: [`{"accept":[{"ticket":"8","weight":-1000}]}`])
+  expect queued(tab) == ["T-10", "P-7"]
+}
+
+test "a form that's open in one tab follows what another amends and voids" {
+  tab = open_month(text: file_of([line(1, loaded: "420000")]))
+  other = open_tab("/")
+  tab.type("Loaded weight, lb", "44000")
+  amend(other, 1, "240000")
+  expect tab.value("Loaded weight, lb") == "240000"
+  void(other, 1)
+  expect tab.count(css("form")) == 0 and charges(tab) == ["1 $0.00 Void"]
 }

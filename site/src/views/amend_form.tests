@@ -111,6 +111,22 @@ test "a load with no empty weight is estimated, until an exit is paired with it"
   expect charges(tab)[1] == "2 $300.00 Doubtful"
 }
 
+test "amending a paired ticket keeps its estimate, and makes none up" {
+  is_estimated = each(true, false)
+  tab = open_lines([line(1, stored: ""), stray_line(9, "30100", vehicle: "T-1")])
+  if is_estimated {
+    tab.click("Amend")
+    tab.type("Estimated empty, lb", "31000")
+    tab.type("Note of why", "From last month")
+    tab.click("Amend ticket 1")
+  }
+
+  tab.click("Pair with exit 9")
+  amend(tab, 1, "43000")
+  take_back(tab, newest: 2)
+  expect charges(tab) == [if is_estimated { "1 $300.00 Doubtful" } else { "1 $0.00 Doubtful" }]
+}
+
 test "an estimate is blank if the truck has no measured exit, and its note isn't a void's" {
   tab = open_lines([line(1, stored: ""), line(2), line(3, hauler: "Birch", exit: "30000")])
   expect tab.value("Estimated empty, lb") == "" and tab.value("Note of why") == ""
