@@ -262,6 +262,13 @@ pub fn Book.decide(edit self, decision: Decision) -> Bool {
     }
   }
 
+  // Nothing accepts, amends or pairs a void ticket.
+  claim every ticket in @month.tickets {
+    if (old @ledger).is_void(ticket) and is_about(decision, ticket) {
+      not result or decision is :date_weight(_)
+    }
+  }
+
   // A pairing or a new weight that fits always reaches the ledger, just as the clerk gave it.
   claim if decision is :pair(it)
       and @month.ticket(it.ticket) is some(ticket)
