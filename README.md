@@ -9,6 +9,10 @@ It's written in Stet, whose pages are experimental. It has only been tried in Ch
     stet test --scripts   # runs the tests, and needs Chromium and Python
     stet release          # writes the site to site/dist
 
+## Questions for the owner
+
+- Should a statement list an amendment or a void that leaves the billed weight as it was, such as the void of a load that was never billed? It doesn't now, since there's a correction only where the billed weight changed. It's still under Decisions and on the ticket.
+
 ## Using it
 
 The page opens on a made-up month. **Load tickets** takes your own CSV file, lists its columns, and offers the sample as a pattern.
@@ -28,25 +32,27 @@ These are proved for every input, of the code in site/src/rules.
 
 **Bills**
 
-- Billed weight equals the loaded weight minus the empty weight used. The charge is that weight at the ticket's rate, to the nearest cent, and is never negative.
-- A measured exit, the ticket's own or a paired one, beats a stored figure and a new empty weight. With no exit, the stored figure stands unless new empty weights cover the ticket, and then the newest does.
-- A new empty weight that you date changes only that hauler's truck's tickets that relied on the stored figure, from its start through its end, and it reaches all of those. It never ends before it starts.
+- Billed weight equals the loaded weight minus the empty weight used, as the ticket's latest amendment has them. A void ticket has no billed weight, and is charged nothing. The charge is that weight at the ticket's rate, to the nearest cent, and is never negative.
+- A measured exit, the ticket's own or a paired one, beats a stored figure, a new empty weight and an estimate. With no exit, the stored figure stands unless new empty weights cover the ticket, and then the newest does. With no stored figure either, the ticket's estimate does, if it has one.
+- A new empty weight that you date changes only that hauler's truck's tickets that relied on the stored figure, from its start through its end, and it reaches all of those that aren't void. It never ends before it starts.
 - Accepting a ticket changes no bill.
+- Amending or voiding a ticket changes no other ticket's bill, no pairing, and none of the records that the first bills come from. It loses no other decision. No amendment adds or removes an exit.
 - There's a correction for each ticket whose billed weight changed, and for no other. They add up to the change in the month's charges, and each is on its own hauler's statement and no other.
 
 **Exits**
 
 - No two of a month's tickets share a number, nor two of its stray exits, and a number finds just the record that has it.
-- A measured exit serves only one visit, whatever is decided. Stray exits with the same date, time and weight are one weighing, which is never paired twice, whatever you decide or load. A ticket's own exit is never a stray.
-- You're offered just the stray exits that you can pair with the ticket. Pairing one changes no other ticket's bill, and leaves its own ticket a load above zero.
+- A measured exit serves only one visit, whatever is decided. Stray exits with the same date, time and weight are one weighing, which is never paired twice, whatever you decide or load. A ticket's own exit is never a stray, and a stray that you've retyped it as is never paired.
+- You're offered just the stray exits that you can pair with the ticket. Pairing one changes no other ticket's bill, and leaves its own ticket a load above zero. The exit stays lighter than the loaded truck, whatever you amend or take back.
 - A stored figure is found wrong if it's over 600 lb from both of two agreeing exits, one on each side of its ticket, and from every exit between them. Before a truck's first exit, it's found wrong just when it's over 600 lb from that exit.
 
 **Decisions**
 
-- The bills are worked out from every pairing and new empty weight among the decisions, and no others.
+- The bills are worked out from every pairing, new empty weight and void among the decisions, and each ticket's latest amendment, and no others.
+- Nothing accepts, amends or pairs a void ticket.
 - Replaying saved decisions keeps just those that fit the month, in their order. Replaying the ones that you made loses none and changes no bill.
-- Taking back a decision loses no other, and changes no bill but those of its own tickets.
-- Loading another file keeps a decision just when it's about some ticket, and all of its tickets and any exit that it paired are unchanged there. A new empty weight's tickets are all of that truck's during its dates. It's also lost if it would cover a new combination of stored figure, hauler and calendar month, among tickets with no exit of their own. An acceptance is also lost if new evidence is found against one of its tickets. Finding that is only tested. Every decision that's kept fits the new file.
+- Taking back a decision loses no other, and changes no bill but those of its own tickets. It's refused only for an amendment, and just when the weights that it would restore don't allow a pairing.
+- Loading another file keeps a decision just when it's about some ticket, and all of its tickets, as recorded, and any exit that it paired are unchanged there. A new empty weight's tickets are all of that truck's during its dates, void ones too. It's also lost if it would cover a new combination of stored figure, hauler and calendar month, among tickets with no exit of their own. An acceptance is also lost if new evidence is found against one of its tickets. Finding that is only tested. Every decision that's kept fits the new file.
 - So a kept weight bills a ticket only if the old file had one with the same truck, hauler, stored figure and month.
 
 ### Where the proofs stop
@@ -59,12 +65,13 @@ These are proved for every input, of the code in site/src/rules.
 
 ### What's only tested
 
-Besides those: which tickets are queued, the notice of a dropped pairing, the order of the offered exits and which seem to fit, the proposed weights and dates, the reason given for a correction, undo, the downloads, and all that the page draws. The tests have cases worked out by hand, and they also:
+Besides those: which tickets are queued, that an estimate or a void ticket is no evidence, reading the Amend form, the notes, the notice of a dropped pairing, the order of the offered exits and which seem to fit, the proposed weights and dates, the reason given for a correction, undo, the downloads, and all that the page draws. The tests have cases worked out by hand, and they also:
 
-- compare the whole queue with a plain model on 10,000 made-up months, including the tickets that stay out and each proposed weight and date.
+- compare the whole queue with a plain model on 10,000 made-up months, before and after tickets are amended and voided, including the tickets that stay out and each proposed weight and date.
 - generate trucks whose true weights are known. A sound one is never queued, and the proposal for a swapped container bills each load at its true weight, at whatever hour it was swapped.
 - take the other haulers out of generated months, which changes none of a hauler's cases or drafts.
 - look in generated histories for a contradicted figure that isn't queued as a changed container.
+- judge generated months with amendments and voids, which come out as if the scale house had recorded those weights and left those tickets out.
 - accept the tickets of thinned-out months, and load the whole months over them.
 - compare generated runs of decisions with a plain model, and follow two tabs through one long run of deciding, taking back, loading, undoing and reloading.
 - read files with every mix of good and stray quotes, and with a ticket's line spoiled in each cell.
@@ -81,7 +88,7 @@ Printing has no test, and has only been looked at in Chromium's PDFs.
 | | It's before the truck's first exit, and used a stored figure over 600 lb from that exit. Tickets from earlier days are a separate case, which opens on Accept. |
 | | It used a figure over 600 lb from the truck's exits of that time, and a ticket with one of those exits has the same figure. One that has no figure counts against any stored figure. |
 | | Its loads step up or down by 1,500 lb or more, well beyond their scatter, with five loads on each side and no exit since. The later loads that used this ticket's figure, or one within 600 lb, are that far off too. The proposed weight is then an estimate. |
-| Missing exit | A stray exit seems to fit, or the ticket has no empty weight at all, or the truck weighed out on at least three visits in four. |
+| Missing exit | A stray exit seems to fit, or the ticket has no empty weight at all, or the truck weighed out on at least three visits in four and the ticket has no estimate. |
 | Impossible load | The load is zero or less, or over 80,000 lb, or at least twice the truck's usual load and far outside its spread. |
 
 These limits are judgments, and haven't been tuned on a real landfill's tickets. A doubt never changes a bill by itself. Only one step is looked for in a truck's loads, so one that steps back again, as when the figure is mended, can go unnoticed.
@@ -98,6 +105,8 @@ Those three rows have these exceptions, where only the other rows can queue a ti
 A ticket shows one doubt. A stray that seems to fit comes first, and then no empty weight or an impossible load. A figure that exits contradict comes before a truck that usually weighs out, so such a ticket may come back as a missing exit once it's repriced. A ticket that the fourth or fifth row also fits keeps that row's case.
 
 ## Amending and voiding
+
+What's proved of these is under The rules, and the rest is only tested.
 
 - You can retype a ticket's loaded weight, and its own exit if it has one, which stays a measured exit. You can't add or remove an exit. An impossible load, or a ticket with no empty weight, opens on Amend while it's queued for that.
 - An amendment or a void needs a note. An amendment has to change a weight, and each weight is whole pounds from 1 to 999,999.
@@ -123,7 +132,7 @@ A ticket shows one doubt. A stray that seems to fit comes first, and then no emp
 - A new empty weight includes its first and last days. Each may have a time, whose whole minute is included, and without one the whole day counts. Where two weights overlap, the later decision wins. Dragging an edge on the chart moves it by whole days, and clears its time.
 - A proposed weight runs from its case's first ticket to its last. It uses either one's time only where the whole day would reprice an earlier or later ticket. It still reprices the truck's other unweighed tickets in between, or in the same minute, and the form warns you of those. It has no last day if every later visit has an exit that agrees with it.
 - A new empty weight doesn't reach a ticket that had no stored figure. With no exit either, that load goes unbilled unless it's paired or estimated, or the file is loaded again with a figure for it.
-- A ticket is accepted at one weight, and is judged afresh if it's repriced.
+- A ticket is accepted at one weight, and is judged afresh if it's repriced or amended.
 - Loading a file loses an acceptance if the file adds a stray that seems to fit one of its tickets, or if its exits newly contradict the figure that one of them is billed with. Evidence that the old file already had reopens nothing. So a weighing isn't new under another number, unless only its new line seems to fit, as when its vehicle has been filled in.
 - A truck is its name and its hauler together, so one that hauls for several accounts is judged separately for each. A stray exit has no hauler. It can be paired with any hauler's ticket, and is offered to every truck of its name, with a warning if there are several. Where haulers share the name, it seems to fit by that name only if its weight fits the truck too, or the truck has no known empty weight. An exit under the ticket's number fits at any weight.
 - A weight that was saved before weights had haulers still reaches every truck of its name. Where haulers share the name, Decisions lists it as every hauler's.
@@ -143,7 +152,7 @@ A ticket shows one doubt. A stray that seems to fit comes first, and then no emp
 
 ## The code
 
-In site/src, rules/ has the billing and the judging, with no vars or views. Start at ledger.stet, and then book.stet for the decisions. If you change what's doubted, change its model in plain_queue.tests too, and keep the two apart. work.stet has what's saved, place.stet has where the clerk is, and views/ has the screens.
+In site/src, rules/ has the billing and the judging, with no vars or views. Start at ledger.stet, and then book.stet for the decisions. A Ticket is always as it was recorded, so ask the ledger or a Visit for the weights in force. If you change what's doubted, change its model in plain_queue.tests too, and keep the two apart. work.stet has what's saved, place.stet has where the clerk is, and views/ has the screens.
 
 The page uses Stet's look, data tables, tabs, dialogs, toasts, tooltips, shortcuts, uploads, icons and undo. Stet has no part for charts, so those are plain SVG. Three parts that might have fitted were left out:
 
