@@ -11,7 +11,7 @@ It's written in Stet, whose pages are experimental. It has only been tried in Ch
 
 ## Questions for the owner
 
-- Should a statement list an amendment or a void that leaves the billed weight as it was, such as the void of a load that was never billed? It doesn't now, since there's a correction only where the billed weight changed. It's still under Decisions and on the ticket.
+- What should taking a void back do once its freed exit serves another ticket? It's refused now, until you take back one of the two pairings, since an exit serves only one visit and taking a decision back loses no other. The other way would be to drop the pairing that was set aside.
 
 ## Using it
 
@@ -112,13 +112,16 @@ What's proved of these is under The rules, and the rest is only tested.
 - An amendment or a void needs a note. An amendment has to change a weight, and each weight is whole pounds from 1 to 999,999.
 - Amended weights are used everywhere but in what was first billed. The ticket is judged afresh, even if you'd accepted it and its billed weight is the same.
 - The form starts from the weights in force. A ticket's latest amendment counts whole, with its note, and taking it back restores the one before.
-- Amending, or taking an amendment back, is refused if it would leave a paired exit no lighter than the loaded truck, even on a void ticket. The page names the pairing to take back first.
-- A stray under a ticket's number that weighs just what you retyped its exit as is that ticket's own exit, and is offered to no other. If it's paired already, the amendment is refused in the same way.
+- Amending, or taking an amendment back, is refused if it would leave a paired exit no lighter than the loaded truck, even where the pairing is set aside. The page names the pairing to take back first.
+- A stray under a ticket's number that weighs just what you retyped its exit as is that ticket's own exit, and is offered to no other. If it's paired already with a ticket that isn't void, the amendment is refused in the same way.
 - You can estimate the empty weight of a ticket that has no exit and no stored figure. The page proposes the truck's measured exit whose ticket is nearest in time, the earlier on a tie, with a note that names that ticket.
 - An estimate is for its ticket alone. It's no evidence of what the truck weighs or usually carries. A paired exit beats it, and a new empty weight doesn't reach it. Only a stray that seems to fit, or an impossible load, queues the ticket again. While the ticket is paired, amending it leaves its estimate as it was.
 - A void ticket has no billed weight, so its first charge is credited. It stays in the lists as Void, but is off the charts and is never queued. Nothing can accept, amend, pair or reprice it. Your other decisions apply to it again once you take the void back.
-- The other tickets are judged as if a void one weren't in the file. But an exit that's paired with it stays used until you take that pairing back, and its own exit doesn't become a stray.
+- The other tickets are judged as if a void one weren't in the file, though its own exit doesn't become a stray.
+- An exit that's paired with a void ticket is free, and so are its repeats under other numbers. It's offered, seems to fit, queues tickets and can be paired as any stray can, and Tickets lists it as not paired. The form names it before you confirm the void, which pairs nothing by itself.
+- The void ticket's pairing stays under Decisions, marked Set aside, and you can take it back. Taking the void back pairs the ticket as it was. That's refused while the exit, or a repeat of it, is paired with another ticket that isn't void, or while you've retyped another ticket's own exit as it. The page names the pairing to take back first.
 - Loading another file keeps an amendment or a void just when its ticket, as recorded, is unchanged there.
+- A statement lists a ticket only if its billed weight changed. So an amendment or a void that leaves that as it was, such as the void of a load that was never billed, is only under Decisions and on the ticket.
 - A statement says what was amended, from the recorded weight to the one in force, or that the ticket is void, and gives your note. The download says so under Reason, keeps Loaded lb as recorded, and ends each line with New loaded lb, which is blank for a void ticket, and Note.
 
 ## Other rules that you'd notice
