@@ -73,13 +73,13 @@ pub fn problem(found: Problem) -> Text {
 
 pub fn obstacle(found: Obstacle) -> Text {
   Pairing { ticket, exit } = found.pairing
-  harm = if found.is_too_heavy {
-    "no lighter than the loaded truck"
-  } else {
-    "another ticket's own"
+  advice = "First take back the pairing of ticket {ticket} with exit {exit}"
+  match found.harm {
+    :too_heavy => "That would leave a paired exit no lighter than the loaded truck. {advice}."
+    :own_exit => "That would leave a paired exit another ticket's own. {advice}."
+    :two_visits =>
+      "That would leave one exit serving two visits. {advice}, or else the one that's set aside."
   }
-
-  "That would leave a paired exit {harm}. First take back the pairing of ticket {ticket} with exit {exit}."
 }
 
 // Says whose truck it is, where its name alone wouldn't tell.

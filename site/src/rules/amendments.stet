@@ -7,6 +7,9 @@ pub type Note = Text where not it.is_blank()
 
 pub data Voiding is Json { ticket: Text, note: Note }
 
+// Why each void ticket is void, by its number.
+pub type Voids = Map<Text, Note>
+
 // A ticket's weights, as recorded or as amended. `estimate` is the clerk's, of its empty weight.
 pub data TicketWeights is Json { loaded: Pounds, exit: Pounds?, estimate: Pounds? = none }
 

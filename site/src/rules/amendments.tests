@@ -29,14 +29,71 @@ test "nothing accepts, amends, pairs, reprices or voids a void ticket" {
   expect billed(without(book, 0)) == [7000, 7000]
 }
 
-test "a void ticket's paired exit stays used, and bills it again once the void is taken back" {
-  tickets = [visit(1), Ticket { ..visit(1), number: "1b" }]
-  pair_second = Decision.pair(Pairing { ticket: "1b", exit: "X1" })
-  var book = book_of(tickets, strays: [stray(1, 31_000)], decisions: [pair_first, void("1")])
-  expect not book.decide(pair_second)
-  expect billed(without(book, 1)) == [9000, 10_000]
-  book = without(book, 0)
-  expect book.decide(pair_second) and billed(book) == [none, 9000]
+// Ticket 1 was paired with exit X1, which Y repeats, and then voided. Ticket 1b is its double.
+fn with_freed_exit() -> Book {
+  var book = book_of([visit(1), Ticket { ..visit(1), number: "1b" }], strays: [
+    stray(1, 31_000),
+    StrayExit { ..stray(1, 31_000), number: "Y" },
+  ])
+  expect book.decide(pair_first) and book.decide(void("1"))
+  book
+}
+
+test "a void ticket's paired exit is free, and bills it again once the void is taken back" {
+  var book = with_freed_exit()
+  expect billed(book) == [none, 10_000] and billed(without(book, 1)) == [9000, 10_000]
+  expect book.decide(:pair(Pairing { ticket: "1b", exit: each("X1", "Y") }))
+  expect billed(book) == [none, 9000] and billed(without(book, 0)) == [none, 9000]
+  expect Book(book.month, book.decisions).decisions == book.decisions
+  expect book.repeats_in(book.decisions) == []
+}
+
+test "a void can't be taken back while its exit serves another visit" {
+  var book = with_freed_exit()
+  rival = Pairing { ticket: "1b", exit: each("X1", "Y") }
+  expect book.decide(:pair(rival))
+  expect without(book, 1) fails Obstacle { pairing: rival, harm: :two_visits }
+  expect billed(without(without(book, 2), 1)) == [9000, 10_000]
+  expect billed(without(without(book, 0), 0)) == [10_000, 9000]
+}
+
+test "of two void tickets that were paired with one exit, either can come back, but not both" {
+  var book = with_freed_exit()
+  expect book.decide(:pair(Pairing { ticket: "1b", exit: each("X1", "Y") }))
+  expect book.decide(void("1b")) and billed(without(book, 3)) == [none, 9000]
+
+  // No void now comes between the two pairings, and both are kept.
+  book = without(book, 1)
+  expect book.decisions.size == 3 and billed(book) == [9000, none]
+  expect book.repeats_in(book.decisions) == []
+  expect without(book, 2) fails Obstacle { pairing: Pairing { ticket: "1", exit: "X1" }, .. }
+  expect book.decide(void("1")) and billed(without(book, 2)) == [none, 9000]
+}
+
+test "a freed exit can be retyped as another ticket's own, and then doesn't come back" {
+  tickets = [visit(1), Ticket { ..visit(1, exit: 3000), number: "X1" }]
+  var book = book_of(tickets, strays: [stray(1, 30_000)], decisions: [pair_first, void("1")])
+  expect book.decide(amend("X1", exit: 30_000))
+  expect Book(book.month, book.decisions).decisions.size == 3
+  expect without(book, 1) fails Obstacle { harm: :own_exit, .. }
+  expect billed(without(without(book, 2), 1)) == [10_000, 37_000]
+}
+
+test "a replay sets aside only a pairing that its ticket could have had" {
+  strays = [
+    stray(1, 31_000),
+    stray(2, 31_000),
+    StrayExit { ..stray(1, 40_000), number: "Y" },
+    StrayExit { ..stray(1, 32_000), number: "Z" },
+  ]
+  with_exit = ["X2", "Y", "X1", "Z"].map(exit => Decision.pair(Pairing { ticket: "1", exit }))
+  expect book_of(
+    [visit(1)],
+    strays: strays,
+    decisions: with_exit + [void("1"), void("1")],
+  ).decisions == [pair_first, void("1")]
+  expect book_of([visit(1)], strays: strays, decisions: [void("1"), pair_first]).decisions
+    == [void("1")]
 }
 
 test "an amendment has to change a weight, and can't add or remove an exit" {
@@ -74,7 +131,7 @@ test "a paired exit stays lighter than the loaded truck, even while its ticket i
   expect book.decide(amend("1")) and book.decide(pair_first)
   expect not book.decide(amend("1", loaded: 31_000))
   if each(false, true) { expect book.decide(void("1")) }
-  expect without(book, 0) fails Obstacle { is_too_heavy: true, .. }
+  expect without(book, 0) fails Obstacle { harm: :too_heavy, .. }
 }
 
 test "a pairing outlasts the amendment that let it be made, if a later one allows it too" {
@@ -90,7 +147,7 @@ test "a stray that a ticket's exit is retyped as serves no second visit" {
   expect book.decide(amend("X1", exit: 30_000)) and not book.decide(pair_first)
   expect book.decide(amend("X1", exit: 30_020)) and book.decide(pair_first)
   expect not book.decide(amend("X1", exit: 30_000))
-  expect without(book, 1) fails Obstacle { is_too_heavy: false, .. }
+  expect without(book, 1) fails Obstacle { harm: :own_exit, .. }
 }
 
 test "only a ticket with no exit and no stored figure takes an estimate" {
@@ -223,7 +280,7 @@ test "any run of deciding and taking back loses no decision, and bills as a penc
     } else {
       index = rng.below(made.size)
       book = without(book, index) catch obstacle {
-        expect made[index] is :amend(_) and made.has(:pair(obstacle.pairing))
+        expect made[index] is :amend(_) | :void(_) and made.has(:pair(obstacle.pairing))
         continue
       }
 

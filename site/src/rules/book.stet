@@ -2,7 +2,8 @@
 // is worked out again from them, so any one of them can be taken back.
 import json { Json }
 import ./amendments {
-  Amendment, Amendments, Note, TicketWeights, Voiding, is_retyped_exit, recorded, weights_allow,
+  Amendment, Amendments, Note, TicketWeights, Voiding, Voids, is_retyped_exit, loaded_under,
+  recorded,
 }
 import ./bills { charge_of }
 import ./evidence { reopened_by }
@@ -49,7 +50,7 @@ spec fn has_void(decisions: [Decision], number: Text) -> Bool {
   any decision in decisions { decision is :void(it) and it.ticket == number }
 }
 
-// Whether a decision can come after the `earlier` ones, whatever weights are in force.
+// Whether a decision can come after the `earlier` ones, whatever weights and voids are in force.
 spec fn fits(month: Month, earlier: [Decision], decision: Decision) -> Bool {
   match decision {
     :accept(acceptances) => (every it in acceptances {
@@ -60,9 +61,7 @@ spec fn fits(month: Month, earlier: [Decision], decision: Decision) -> Bool {
       and could_follow(exit, ticket)
       and not has_void(earlier, it.ticket)
       and every made in earlier {
-        if made is :pair(other) {
-          other.ticket != it.ticket and month.stray(other.exit)?.weighing() != exit.weighing()
-        }
+        if made is :pair(other) { other.ticket != it.ticket }
       }
     :date_weight(dated) => any ticket in month.tickets { dated.is_for(ticket) }
     :amend(it) => is_suitable(month, it)
@@ -75,15 +74,51 @@ spec fn all_fit(month: Month, decisions: [Decision]) -> Bool {
 }
 
 // A pairing answers to the weights in force, and not to those that it was made under. So it stays
-// when an amendment that let it be made is taken back, if a later one allows it too.
-fn stands(month: Month, amendments: Amendments, decision: Decision) -> Bool {
+// when an amendment that let it be made is taken back, if a later one allows it too. While
+// it's set aside, its exit may be another ticket's own.
+fn stands(month: Month, amendments: Amendments, voids: Voids, decision: Decision) -> Bool {
   :pair(it) = decision else return true
   (some(ticket), some(exit)) = (month.ticket(it.ticket), month.stray(it.exit)) else return true
-  weights_allow(amendments, exit, ticket)
+  exit.weight < loaded_under(amendments, ticket)
+    and (voids.has(it.ticket) or not is_retyped_exit(exit, amendments))
 }
 
-spec fn all_stand(month: Month, amendments: Amendments, decisions: [Decision]) -> Bool {
-  every decision in decisions { stands(month, amendments, decision) }
+spec fn all_stand(
+  month: Month,
+  amendments: Amendments,
+  voids: Voids,
+  decisions: [Decision],
+) -> Bool {
+  every decision in decisions { stands(month, amendments, voids, decision) }
+}
+
+// Whether two pairings would have one weighing serve two visits. This too goes by the voids that
+// are in force, whenever they were made.
+spec fn clash(month: Month, voids: Voids, first: Decision, second: Decision) -> Bool {
+  first is :pair(a)
+    and second is :pair(b)
+    and a.ticket != b.ticket
+    and not voids.has(a.ticket)
+    and not voids.has(b.ticket)
+    and month.stray(a.exit)?.weighing() == month.stray(b.exit)?.weighing()
+}
+
+spec fn none_clash(month: Month, voids: Voids, decisions: [Decision]) -> Bool {
+  every first in decisions {
+    every second in decisions { not clash(month, voids, first, second) }
+  }
+}
+
+spec fn can_join(
+  month: Month,
+  amendments: Amendments,
+  voids: Voids,
+  earlier: [Decision],
+  decision: Decision,
+) -> Bool {
+  fits(month, earlier, decision)
+    and stands(month, amendments, voids, decision)
+    and every made in earlier { not clash(month, voids, made, decision) }
 }
 
 fn is_suitable(month: Month, amendment: Amendment) -> Bool {
@@ -118,11 +153,36 @@ fn latest_amendments(month: Month, decisions: [Decision]) -> Amendments {
   amendments
 }
 
-// The saved decisions that stand and fit, each after those that were kept before it.
-spec fn replayed(month: Month, amendments: Amendments, saved: [Decision]) -> [Decision] {
+// Whether these are the month's tickets that the decisions void, and no others.
+spec fn are_voided(voids: Voids, month: Month, decisions: [Decision]) -> Bool {
+  every number: Text {
+    voids.has(number) == (has_void(decisions, number) and month.ticket(number) is not none)
+  }
+}
+
+fn voids_in(month: Month, decisions: [Decision]) -> Voids {
+  claim are_voided(result, month, decisions)
+
+  var voids = Voids()
+  for decision in decisions {
+    if decision is :void(it) and month.ticket(it.ticket) is not none and not voids.has(it.ticket) {
+      voids[it.ticket] = it.note
+    }
+  }
+
+  voids
+}
+
+// The saved decisions that can each join those that were kept before it.
+spec fn replayed(
+  month: Month,
+  amendments: Amendments,
+  voids: Voids,
+  saved: [Decision],
+) -> [Decision] {
   last = saved.last() else return []
-  kept = replayed(month, amendments, saved[..saved.size - 1])
-  if fits(month, kept, last) and stands(month, amendments, last) { kept + [last] } else { kept }
+  kept = replayed(month, amendments, voids, saved[..saved.size - 1])
+  if can_join(month, amendments, voids, kept, last) { kept + [last] } else { kept }
 }
 
 // What holds of a book's parts, even partway through a replay.
@@ -133,7 +193,8 @@ spec fn are_in_step(
   accepted: Set<Acceptance>,
 ) -> Bool {
   all_fit(month, decisions)
-    and all_stand(month, ledger.amendments, decisions)
+    and all_stand(month, ledger.amendments, ledger.voids, decisions)
+    and none_clash(month, ledger.voids, decisions)
     // The ledger has the decisions' weights, in their order, and no others.
     and ledger.weights == decisions.filter_map(weight_in)
     // It has every pairing that was decided, with the month's own exit, and no others.
@@ -143,8 +204,8 @@ spec fn are_in_step(
     and (every ticket, exit in ledger.pairs {
       decisions.has(:pair(Pairing { ticket, exit: exit.number })) and month.strays.has(exit)
     })
-    // Nothing is void or accepted but by a decision.
-    and (every number: Text { ledger.voids.has(number) == has_void(decisions, number) })
+    // It has every void, and nothing is accepted but by a decision.
+    and (every number: Text { ledger.voids.has(number) or not has_void(decisions, number) })
     and (every it: Acceptance { accepted.has(it) == has_acceptance(decisions, it) })
 }
 
@@ -156,15 +217,19 @@ pub type Book {
 }
   claim are_in_step(@month.value, @decisions, @ledger, @accepted)
   claim are_latest(@ledger.amendments, @month.value, @decisions)
+  claim every number: Text { @ledger.voids.has(number) == has_void(@decisions, number) }
 
 // Any decision that doesn't fit the month is left out.
 pub fn Book.new(take month: Frozen<Month>, saved: [Decision]) -> Book {
   claim identical(result.month, old month)
   claim are_latest(result.ledger.amendments, (old month).value, saved)
-  claim result.decisions == replayed((old month).value, result.ledger.amendments, saved)
+  claim are_voided(result.ledger.voids, (old month).value, saved)
+  claim result.decisions
+    == replayed((old month).value, result.ledger.amendments, result.ledger.voids, saved)
 
-  // The amendments go in first, since a pairing may rest on a later one.
-  var ledger = Ledger(amendments: latest_amendments(month.value, saved))
+  // The amendments and voids go in first, since a pairing may rest on a later one.
+  var ledger =
+    Ledger(amendments: latest_amendments(month.value, saved), voids: voids_in(month.value, saved))
   var decisions = List<Decision>(), accepted = Set<Acceptance>()
   for at, decision in saved {
     invariant every number: Text {
@@ -186,13 +251,13 @@ pub proof fn saved_work_comes_back(book: Book, ticket: Ticket) {
   }
 
   if Book(book.month, book.decisions) returns again {
-    replay_keeps_all(book.month.value, again.ledger.amendments, book.decisions)
+    replay_keeps_all(book.month.value, again.ledger.amendments, again.ledger.voids, book.decisions)
     same_decisions_same_bill(again, book, ticket)
   }
 }
 
 // Whatever was decided, an exit that's paired with one of the month's tickets could be that
-// visit's, and it's neither another ticket's own exit nor paired with another.
+// visit's. Unless the ticket is void, it's neither another ticket's own exit nor serves another.
 pub proof fn an_exit_serves_one_visit(book: Book) {
   claim every at, ticket in book.month.tickets {
     if book.ledger.pairs.get(ticket.number) is some(exit) {
@@ -200,8 +265,12 @@ pub proof fn an_exit_serves_one_visit(book: Book) {
         and exit.weight < book.ledger.loaded(ticket)
         and every other_at, other in book.month.tickets {
           not is_own_exit(exit, other)
-            and not is_own_exit(exit, Ticket { ..other, exit: book.ledger.own_exit(other) })
-            and (other_at == at or book.ledger.pairs.get(other.number)?.number != exit.number)
+            and if not book.ledger.is_void(ticket) {
+              not is_own_exit(exit, Ticket { ..other, exit: book.ledger.own_exit(other) })
+                and (other_at == at
+                  or book.ledger.is_void(other)
+                  or book.ledger.pairs.get(other.number)?.number != exit.number)
+            }
         }
     }
   }
@@ -213,6 +282,8 @@ pub proof fn a_weighing_serves_one_visit(book: Book) {
   claim every ticket, exit in book.ledger.pairs {
     every other_ticket, other in book.ledger.pairs {
       ticket == other_ticket
+        or has_void(book.decisions, ticket)
+        or has_void(book.decisions, other_ticket)
         or (exit.date, exit.time, exit.weight) != (other.date, other.time, other.weight)
     }
   }
@@ -244,8 +315,7 @@ pub proof fn bills_go_by_the_weights_in_force(book: Book, ticket: Ticket) {
 pub fn Book.decide(edit self, decision: Decision) -> Bool {
   claim result == match decision {
     :amend(it) => old @can_amend(it)
-    else => fits(@month.value, old @decisions, decision)
-      and stands(@month.value, @ledger.amendments, decision)
+    else => can_join(@month.value, @ledger.amendments, @ledger.voids, old @decisions, decision)
   }
 
   claim if result { @decisions == old @decisions + [decision] }
@@ -282,11 +352,18 @@ pub fn Book.decide(edit self, decision: Decision) -> Bool {
     result and @ledger.weights == (old @ledger).weights + [dated]
   }
 
-  :amend(amendment) = decision
-    else return enter(decision, @month.value, edit @decisions, edit @ledger, edit @accepted)
+  match decision {
+    :amend(amendment) => {
+      if not @can_amend(amendment) { return false }
+      @ledger.amend(amendment)
+    }
+    :void(voiding) => {
+      if @month.ticket(voiding.ticket) is none or @ledger.voids.has(voiding.ticket) { return false }
+      @ledger.void(voiding)
+    }
+    else => return enter(decision, @month.value, edit @decisions, edit @ledger, edit @accepted)
+  }
 
-  if not @can_amend(amendment) { return false }
-  @ledger.amend(amendment)
   @decisions.push(decision)
   true
 }
@@ -300,7 +377,7 @@ fn Book.can_amend(self, amendment: Amendment) -> Bool {
     and @obstacle_to(amendment) is none
 }
 
-// Adds a decision to a book's parts, if it fits. The ledger has its amendments already.
+// Adds a decision to a book's parts, if it fits. The ledger has its amendments and voids already.
 fn enter(
   decision: Decision,
   month: Month,
@@ -309,17 +386,23 @@ fn enter(
   edit accepted: Set<Acceptance>,
 ) -> Bool {
   proved require are_in_step(month, decisions, ledger, accepted)
+  proved require if decision is :void(it) and month.ticket(it.ticket) is not none {
+    ledger.voids.has(it.ticket)
+  }
+
   claim are_in_step(month, decisions, ledger, accepted)
-  claim result
-    == (fits(month, old decisions, decision) and stands(month, ledger.amendments, decision))
+  claim result == can_join(month, ledger.amendments, ledger.voids, old decisions, decision)
   claim decisions == if result { old decisions + [decision] } else { old decisions }
   claim identical(ledger.amendments, old ledger.amendments)
+    and identical(ledger.voids, old ledger.voids)
   claim result or (identical(ledger, old ledger) and identical(accepted, old accepted))
   claim if decision is :accept(_) { identical(ledger, old ledger) }
 
   match decision {
     :accept(acceptances) => {
-      if acceptances.any(it => month.ticket(it.ticket) is none or ledger.voids.has(it.ticket)) {
+      if acceptances.any(
+        it => month.ticket(it.ticket) is none or is_void_yet(it.ticket, decisions, ledger)
+      ) {
         return false
       }
 
@@ -329,7 +412,14 @@ fn enter(
     :pair(pairing) => {
       ticket = month.ticket(pairing.ticket) else return false
       exit = month.stray(pairing.exit) else return false
-      if not ledger.pair(ticket, exit) { return false }
+      if is_void_yet(pairing.ticket, decisions, ledger) { return false }
+      is_kept = if ledger.is_void(ticket) {
+        ledger.set_aside(ticket, exit)
+      } else {
+        ledger.pair(ticket, exit)
+      }
+
+      if not is_kept { return false }
     }
     :date_weight(dated) => {
       if not month.tickets.any(ticket => dated.is_for(ticket)) { return false }
@@ -337,19 +427,26 @@ fn enter(
     }
     :amend(amendment) => if not is_suitable(month, amendment) { return false }
     :void(voiding) => {
-      if month.ticket(voiding.ticket) is none or ledger.voids.has(voiding.ticket) { return false }
-      ledger.void(voiding)
+      if month.ticket(voiding.ticket) is none or is_void_yet(voiding.ticket, decisions, ledger) {
+        return false
+      }
     }
   }
 
-  prove fits(month, decisions, decision) and stands(month, ledger.amendments, decision)
+  prove can_join(month, ledger.amendments, ledger.voids, decisions, decision)
   decisions.push(decision)
-  prove all_fit(month, decisions) and all_stand(month, ledger.amendments, decisions)
+  prove all_fit(month, decisions) and all_stand(month, ledger.amendments, ledger.voids, decisions)
   prove every made in decisions {
     if made is :pair(it) { ledger.pairs.get(it.ticket)?.number == it.exit }
   }
 
   true
+}
+
+// Partway through a replay, the ledger also has the voids that are still to come.
+fn is_void_yet(number: Str, earlier: [Decision], ledger: Ledger) -> Bool {
+  ledger.voids.has(number)
+    and earlier.any(decision => decision is :void(it) and it.ticket == number)
 }
 
 fn add_all(edit accepted: Set<Acceptance>, added: [Acceptance]) {
@@ -387,6 +484,7 @@ pub data Repeat { pairing: Pairing, kept: Pairing }
 pub fn Book.repeats_in(self, saved: [Decision]) -> List<Repeat> {
   saved.filter_map(decision => {
     :pair(pairing) = decision else return none
+    if @ledger.pairs.get(pairing.ticket)?.number == pairing.exit { return none }
     (ticket, exit) = try @ledger.paired_as((try @month.stray(pairing.exit)).weighing())
     if exit == pairing.exit { return none }
     Repeat { pairing, kept: Pairing { ticket, exit } }
@@ -404,31 +502,44 @@ pub fn Book.first_ticket_of(self, decision: Decision) -> Ticket? {
   }
 }
 
-// A pairing that wouldn't stand under other weights, and so has to be taken back first. Its exit
-// would be no lighter than the loaded truck, or else another ticket's own.
-pub data Obstacle { pairing: Pairing, is_too_heavy: Bool }
+// A paired exit would be no lighter than the loaded truck, or another ticket's own, or also serve a
+// ticket that's no longer void.
+pub type Harm = too_heavy | own_exit | two_visits
 
-fn Book.obstacle_under(self, amendments: Amendments) -> Obstacle? {
-  claim (result is none) == all_stand(@month.value, amendments, @decisions)
+// A pairing that wouldn't stand after a change, and so has to be taken back first.
+pub data Obstacle { pairing: Pairing, harm: Harm }
+
+fn Book.obstacle_under(self, amendments: Amendments, voids: Voids) -> Obstacle? {
+  claim (result is none) == all_stand(@month.value, amendments, voids, @decisions)
   claim if result is some(it) {
-    @decisions.has(:pair(it.pairing)) and not stands(@month.value, amendments, :pair(it.pairing))
+    @decisions.has(:pair(it.pairing))
+      and not stands(@month.value, amendments, voids, :pair(it.pairing))
   }
 
-  fallen = try @decisions.first_where(it => not stands(@month.value, amendments, it))
+  fallen = try @decisions.first_where(it => not stands(@month.value, amendments, voids, it))
   :pair(pairing) = fallen else panic("only a pairing can fall")
   exit = @month.stray(pairing.exit) else panic("a paired exit is in the month")
-  Obstacle { pairing, is_too_heavy: not is_retyped_exit(exit, amendments) }
+  is_own = is_retyped_exit(exit, amendments) and not voids.has(pairing.ticket)
+  Obstacle { pairing, harm: if is_own { :own_exit } else { :too_heavy } }
 }
 
 pub fn Book.obstacle_to(self, amendment: Amendment) -> Obstacle? {
   claim (result is none) == every ticket, exit in @ledger.pairs {
     (ticket != amendment.ticket or exit.weight < amendment.weights.loaded)
-      and (exit.number != amendment.ticket or amendment.weights.exit != exit.weight)
+      and (@ledger.voids.has(ticket)
+        or exit.number != amendment.ticket
+        or amendment.weights.exit != exit.weight)
   }
 
   var amendments = copy @ledger.amendments
   amendments[amendment.ticket] = amendment
-  @obstacle_under(amendments)
+  @obstacle_under(amendments, @ledger.voids)
+}
+
+// The pairing that has taken a void ticket's exit, or a repeat of it.
+fn Book.rival_of(self, number: Str) -> Obstacle? {
+  (ticket, exit) = try @ledger.paired_as((try @ledger.pairs.get(number)).weighing())
+  Obstacle { pairing: Pairing { ticket, exit }, harm: :two_visits }
 }
 
 // Fails with an Obstacle if a pairing rests on the decision.
@@ -436,10 +547,14 @@ pub fn Book.decisions_without(self, index: Size) -> List<Decision> {
   require index < @decisions.size
   spec rest = @decisions[..index] + @decisions[index + 1..]
   claim if succeeds { result == rest }
-  claim succeeds or @decisions[index] is :amend(_)
+  claim succeeds or @decisions[index] is :amend(_) | :void(_)
   claim every amendments: Amendments {
-    if are_latest(amendments, @month.value, rest) {
-      succeeds == all_stand(@month.value, amendments, rest)
+    every voids: Voids {
+      if are_latest(amendments, @month.value, rest) and are_voided(voids, @month.value, rest) {
+        succeeds
+          == (all_stand(@month.value, amendments, voids, rest)
+            and none_clash(@month.value, voids, rest))
+      }
     }
   }
 
@@ -449,13 +564,16 @@ pub fn Book.decisions_without(self, index: Size) -> List<Decision> {
     }
   }
 
-  prove all_stand(@month.value, @ledger.amendments, rest)
+  prove all_stand(@month.value, @ledger.amendments, @ledger.voids, rest)
   var others = copy @decisions
-  if others.remove(index) is :amend(_)
-      and @obstacle_under(latest_amendments(@month.value, others)) is some(obstacle) {
-    fail obstacle
+  found = match others.remove(index) {
+    :amend(_) => @obstacle_under(latest_amendments(@month.value, others), @ledger.voids)
+    :void(it) =>
+      @rival_of(it.ticket) else @obstacle_under(@ledger.amendments, voids_in(@month.value, others))
+    :accept(_) | :pair(_) | :date_weight(_) => none
   }
 
+  if found is some(obstacle) { fail obstacle }
   others
 }
 
@@ -485,7 +603,7 @@ pub proof fn taking_back_leaves_the_rest(book: Book, index: Size, ticket: Ticket
   // The others still fit, and it's refused unless they still stand, so a replay keeps them all.
   others_still_fit(book.month.value, book.decisions, index)
   if book.decisions_without(index) returns saved and Book(book.month, saved) returns after {
-    replay_keeps_all(book.month.value, after.ledger.amendments, saved)
+    replay_keeps_all(book.month.value, after.ledger.amendments, after.ledger.voids, saved)
     if not may_reprice(book.decisions[index], ticket) {
       same_decisions_same_bill(after, book, ticket)
     }
@@ -614,8 +732,8 @@ pub proof fn kept_decisions_come_back(book: Book, next: Frozen<Month>) {
       and book.decisions_for(next.value) returns kept
       and Book(next, kept) returns after {
     the_rest_fit(next.value, unchanged, reopened)
-    survivors_stand(book, next.value, reopened, after.ledger.amendments)
-    replay_keeps_all(next.value, after.ledger.amendments, kept)
+    survivors_stand(book, next.value, reopened, after.ledger.amendments, after.ledger.voids)
+    replay_keeps_all(next.value, after.ledger.amendments, after.ledger.voids, kept)
   }
 }
 

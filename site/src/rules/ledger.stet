@@ -2,7 +2,7 @@
 import json { Json }
 import time
 import ./amendments {
-  Amendment, Amendments, Note, TicketWeights, Voiding, loaded_under, recorded, weights_allow,
+  Amendment, Amendments, Note, TicketWeights, Voiding, Voids, loaded_under, recorded, weights_allow,
 }
 import ./bills { Bill, Empty, price }
 import ./tickets { Minute, Pounds, StrayExit, Ticket, Weighing }
@@ -75,25 +75,35 @@ pub fn is_numbered_for(exit: StrayExit, ticket: Ticket) -> Bool {
 }
 
 // The clerk's corrections. `weights` is oldest first, and the others are keyed by ticket number. An
-// empty ledger bills each ticket as the scale house did.
+// empty ledger bills each ticket as the scale house did. A void ticket's pairing is set aside: it's
+// still in `pairs`, but its exit is free.
 pub type Ledger {
   pub readonly pairs: Map<Text, StrayExit> = Map(),
   pub readonly weights: List<DatedWeight> = [],
   pub readonly amendments: Amendments = Map(),
-  pub readonly voids: Map<Text, Note> = Map(),
+  pub readonly voids: Voids = Map(),
   served: Map<Weighing, Text> = Map(),
 }
   // A measured exit serves only one visit, under whatever numbers the file has it.
   claim every ticket, exit in @pairs {
     every other_ticket, other in @pairs {
-      ticket == other_ticket or exit.weighing() != other.weighing()
+      ticket == other_ticket
+        or @voids.has(ticket)
+        or @voids.has(other_ticket)
+        or exit.weighing() != other.weighing()
     }
   }
-  // The index has the ticket of each weighing that's paired, and no others.
-  claim every ticket, exit in @pairs { @served.get(exit.weighing()) == ticket }
-  claim every weighing, ticket in @served { @pairs.get(ticket)?.weighing() == weighing }
+  // The index has the ticket of each weighing that's in use, and no others.
+  claim every ticket, exit in @pairs {
+    @voids.has(ticket) or @served.get(exit.weighing()) == ticket
+  }
+  claim every weighing, ticket in @served {
+    @pairs.get(ticket)?.weighing() == weighing and not @voids.has(ticket)
+  }
 
-pub fn Ledger.new(take amendments: Amendments = Map()) -> Ledger { Ledger { amendments } }
+pub fn Ledger.new(take amendments: Amendments = Map(), take voids: Voids = Map()) -> Ledger {
+  Ledger { amendments, voids }
+}
 
 // The weights of the ticket's latest amendment, or else the recorded ones.
 pub fn Ledger.in_force(self, ticket: Ticket) -> TicketWeights {
@@ -184,7 +194,7 @@ pub fn Ledger.bill(self, ticket: Ticket) -> Bill? {
   Bill(@loaded(ticket), empty, ticket.rate)
 }
 
-// The numbers of the ticket and the exit that a weighing is paired as.
+// The numbers of the ticket and the exit that a weighing is paired as, unless it's free.
 pub fn Ledger.paired_as(self, weighing: Weighing) -> (Text, Text)? {
   ticket = try @served.get(weighing)
   (ticket, (try @pairs.get(ticket)).number)
@@ -192,7 +202,7 @@ pub fn Ledger.paired_as(self, weighing: Weighing) -> (Text, Text)? {
 
 pub fn Ledger.can_pair(self, ticket: Ticket, exit: StrayExit) -> Bool {
   spec is_free = every number, taken in @pairs {
-    number != ticket.number and taken.weighing() != exit.weighing()
+    number != ticket.number and (@voids.has(number) or taken.weighing() != exit.weighing())
   }
 
   claim result
@@ -233,6 +243,19 @@ pub fn Ledger.pair(edit self, ticket: Ticket, exit: StrayExit) -> Bool {
   true
 }
 
+// Records a pairing that was made before its ticket was voided, whoever has the exit now. Returns
+// false, and changes nothing, if the ticket couldn't have had it.
+pub fn Ledger.set_aside(edit self, ticket: Ticket, exit: StrayExit) -> Bool {
+  proved require @is_void(ticket)
+
+  if not could_follow(exit, ticket) or exit.weight >= @loaded(ticket) or @pairs.has(ticket.number) {
+    return false
+  }
+
+  @pairs[ticket.number] = exit
+  true
+}
+
 pub fn Ledger.date_weight(edit self, dated: DatedWeight) {
   // A new empty weight changes only tickets that relied on the stored figure during its dates, and
   // it reaches every one of those.
@@ -269,7 +292,7 @@ pub fn Ledger.amend(edit self, amendment: Amendment) {
   @amendments[amendment.ticket] = amendment
 }
 
-// An exit that's paired with the ticket stays used.
+// This frees an exit that's paired with the ticket.
 pub fn Ledger.void(edit self, voiding: Voiding) {
   claim every ticket: Ticket {
     if ticket.number == voiding.ticket {
@@ -280,6 +303,10 @@ pub fn Ledger.void(edit self, voiding: Voiding) {
   }
 
   claim identical(@pairs, old @pairs)
+
+  if @pairs.get(voiding.ticket) is some(exit) and not @voids.has(voiding.ticket) {
+    _ = @served.swap_remove(exit.weighing())
+  }
 
   @voids[voiding.ticket] = voiding.note
 }

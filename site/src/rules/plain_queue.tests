@@ -223,7 +223,10 @@ fn fitting_stray(book: Book, rows: [Row], row: Row) -> Int? {
     if stay < 0s or stay > 4h or exit.weight >= row.ticket.loaded { continue }
     if amended(book, exit.number)?.exit == exit.weight { continue }
     same = book.month.strays.filter(it => it.moment() == exit.moment() and it.weight == exit.weight)
-    if same.any(it => book.ledger.pairs.values().has(it)) { continue }
+    if tickets_of(book).any(it => same.has(book.ledger.pairs.get(it.number) else return false)) {
+      continue
+    }
+
     owners = same.filter_map(it => owner_of(book, it))
     if not owners.is_empty() and not owners.has(row.ticket) { continue }
     owner = owner_of(book, exit)

@@ -167,15 +167,11 @@ test "voiding a ticket that was entered twice leaves its exit to the other" {
   expect tab.texts(css(".visits .badge")) == ["Repriced", "Void"]
 }
 
-test "an exit that's paired with a void ticket stays used until the pairing is taken back" {
+test "an exit that's paired with a void ticket is offered to another" {
   tab = open_entered_twice()
   tab.click("Pair with exit 9")
   void(tab, 2)
   expect totals(tab) == ["$600.00", "$0.00", "−$300.00", "$300.00"]
-  open_ticket(tab, 1)
-  tab.click("Pair an exit")
-  expect tab.count(css(".offer")) == 0
-  take_back(tab, newest: 2)
   open_ticket(tab, 1)
   expect tab.is_visible("Pair with exit 9")
 }

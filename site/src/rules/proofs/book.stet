@@ -1,11 +1,17 @@
 part of book
 
-proof fn replay_keeps_all(month: Month, amendments: Amendments, decisions: [Decision]) {
-  require all_fit(month, decisions) and all_stand(month, amendments, decisions)
-  claim replayed(month, amendments, decisions) == decisions
+proof fn replay_keeps_all(
+  month: Month,
+  amendments: Amendments,
+  voids: Voids,
+  decisions: [Decision],
+) {
+  require all_fit(month, decisions) and all_stand(month, amendments, voids, decisions)
+  require none_clash(month, voids, decisions)
+  claim replayed(month, amendments, voids, decisions) == decisions
 
   if decisions.size > 0 {
-    replay_keeps_all(month, amendments, decisions[..decisions.size - 1])
+    replay_keeps_all(month, amendments, voids, decisions[..decisions.size - 1])
   }
 }
 
@@ -51,10 +57,19 @@ spec fn carried(
   decisions.filter(it => survives(it, month, next)).filter(it => not accepts_any(it, reopened))
 }
 
-// A kept pairing's ticket is unchanged, and so keeps its amendments too.
-proof fn survivors_stand(book: Book, next: Month, reopened: Set<Text>, amendments: Amendments) {
-  require are_latest(amendments, next, carried(book.month.value, next, book.decisions, reopened))
-  claim all_stand(next, amendments, carried(book.month.value, next, book.decisions, reopened))
+// A kept pairing's ticket is unchanged, and so keeps its amendments and its void too.
+proof fn survivors_stand(
+  book: Book,
+  next: Month,
+  reopened: Set<Text>,
+  amendments: Amendments,
+  voids: Voids,
+) {
+  spec kept = carried(book.month.value, next, book.decisions, reopened)
+
+  require are_latest(amendments, next, kept) and are_voided(voids, next, kept)
+
+  claim all_stand(next, amendments, voids, kept) and none_clash(next, voids, kept)
 
   prove every number: Text {
     amendments.get(number)
@@ -67,10 +82,11 @@ proof fn survivors_stand(book: Book, next: Month, reopened: Set<Text>, amendment
     amendments_kept(book.month.value, next, book.decisions, reopened, number)
   }
 
-  prove every decision in carried(book.month.value, next, book.decisions, reopened) {
-    stands(next, amendments, decision)
-  } by {
-    survivor_stands(book.month.value, next, book.ledger.amendments, amendments, decision)
+  prove every decision in kept { stands(next, amendments, voids, decision) } by {
+    survivor_stands(
+      book.month.value, next, book.ledger.amendments, amendments, book.ledger.voids, voids,
+      decision,
+    )
   }
 }
 
@@ -79,17 +95,20 @@ proof fn survivor_stands(
   next: Month,
   before: Amendments,
   after: Amendments,
+  old_voids: Voids,
+  voids: Voids,
   decision: Decision,
 ) {
   require fits(month, [], decision)
     and survives(decision, month, next)
-    and stands(month, before, decision)
+    and stands(month, before, old_voids, decision)
+  require if decision is :pair(it) { voids.has(it.ticket) == old_voids.has(it.ticket) }
   require every number: Text {
     after.get(number)
       == if next.ticket(number) == month.ticket(number) { before.get(number) } else { none }
   }
 
-  claim stands(next, after, decision)
+  claim stands(next, after, voids, decision)
 }
 
 // A ticket's amendments are kept or lost together.
