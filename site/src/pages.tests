@@ -121,6 +121,11 @@ pub fn charges(tab: BrowserTab) -> List<Text> {
   })
 }
 
+pub fn totals(tab: BrowserTab) -> List<Text> {
+  tab.click("Corrections")
+  tab.texts(css(".stats dd"))
+}
+
 // Reads where a shape is on a chart, to the nearest percent.
 pub fn percents(tab: BrowserTab, selector: Str, attributes: [Str]) -> List<Int> {
   attributes.map(name => {

@@ -477,6 +477,10 @@ pub fn Book.acceptance(self, ticket: Ticket) -> Acceptance {
 // A ticket is accepted at one weight. If it's repriced or amended later, it's judged afresh.
 pub fn Book.is_accepted(self, ticket: Ticket) -> Bool { @accepted.has(@acceptance(ticket)) }
 
+pub fn Book.is_set_aside(self, decision: Decision) -> Bool {
+  decision is :pair(it) and @ledger.voids.has(it.ticket)
+}
+
 // A saved `pairing` that was left out, since the weighing already serves the one that's `kept`.
 pub data Repeat { pairing: Pairing, kept: Pairing }
 

@@ -43,6 +43,11 @@ pub view AmendForm(ticket: Ticket) {
         <Outcome amount={amount}>
           "Bills {after.map(it => words.pounds(it.weight)) else "nothing"}"
         </Outcome>
+        if @draft.is_void and work.current.ledger.pairs.get(ticket.number) is some(exit) {
+          <p class="frees">
+            "This frees exit {exit.number}, {words.pounds(exit.weight)} at {words.clock(exit.time)}, for other tickets."
+          </p>
+        }
         if @finished is none {
           <p class="note">"Write a note, which goes on the hauler's statement."</p>
         }

@@ -1,18 +1,13 @@
 import test_tabs { BrowserTab, css }
 import ../pages {
   amend, charges, entries, file_of, line, offer, open_lines, open_ticket, stray_line, take_back,
-  verdict, void,
+  totals, verdict, void,
 }
 
 with test_tabs
 
 fn outcome(tab: BrowserTab) -> List<Text> { tab.texts(css("form .outcome > *")) }
 fn notes(tab: BrowserTab) -> List<Text> { tab.texts(css("form .note")) }
-
-fn totals(tab: BrowserTab) -> List<Text> {
-  tab.click("Corrections")
-  tab.texts(css(".stats dd"))
-}
 
 test "a weight that isn't whole pounds, no change and a blank note are refused" {
   tab = open_lines([line(1, loaded: "420000")])
@@ -165,15 +160,6 @@ test "voiding a ticket that was entered twice leaves its exit to the other" {
   tab.click("Open ticket 2")
   expect tab.texts(css("h1")) == ["You voided this ticket"] and verdict(tab) == []
   expect tab.texts(css(".visits .badge")) == ["Repriced", "Void"]
-}
-
-test "an exit that's paired with a void ticket is offered to another" {
-  tab = open_entered_twice()
-  tab.click("Pair with exit 9")
-  void(tab, 2)
-  expect totals(tab) == ["$600.00", "$0.00", "−$300.00", "$300.00"]
-  open_ticket(tab, 1)
-  expect tab.is_visible("Pair with exit 9")
 }
 
 test "voiding a truck that left without tipping clears the doubts that its exit raised" {

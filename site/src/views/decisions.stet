@@ -38,6 +38,7 @@ view Entry(index: Size, decision: Decision) {
     }
     <div>
       <strong>{@summary}</strong>
+      if work.current.is_set_aside(decision) { " " <span class="badge warning">"Set aside"</span> }
       if decision.note() is some(note) { <p class="why">{note}</p> }
       if work.current.first_ticket_of(decision) is some(ticket) {
         <small>

@@ -1,0 +1,168 @@
+// What the page does with an exit whose ticket is voided.
+import test_tabs { BrowserTab, css, open_tab }
+import ../pages {
+  charges, file_of, line, offer, open_lines, open_month, open_ticket, stray_line, take_back, totals,
+  void, voided,
+}
+
+with test_tabs
+
+fn entered_twice() -> List<Text> {
+  [line(1), line(2, day: 1, at: "09:05"), stray_line(9, "30100", vehicle: "T-1")]
+}
+
+// The work as it's saved once ticket 2 is paired with exit 9 and voided, and then `later`.
+fn open_freed(later: List<Text> = []) -> BrowserTab {
+  open_month(
+    text: file_of(entered_twice()),
+    decisions: [`{"pair":{"ticket":"2","exit":"9"}}`, voided(2)] + later,
+  )
+}
+
+const pair_first = `{"pair":{"ticket":"1","exit":"9"}}`
+
+fn decisions(tab: BrowserTab) -> List<Text> {
+  tab.click("Decisions")
+  tab.texts(css(".decisions :is(strong, .badge)"))
+}
+
+fn offered(tab: BrowserTab, number: Int) -> List<Text> {
+  open_ticket(tab, number)
+  tab.click("Pair an exit")
+  tab.texts(css(".offer small"))
+}
+
+fn form_says(tab: BrowserTab) -> List<Text> { tab.texts(css("form :is(.outcome strong, .frees)")) }
+
+test "voiding a paired ticket names its exit, and frees it for the other" {
+  set_time_limit(120s)
+  tab = open_lines(entered_twice())
+  tab.click("Pair with exit 9")
+  open_ticket(tab, 2)
+  tab.click("Amend")
+  tab.type("Loaded weight, lb", "43000")
+  expect form_says(tab) == ["Charge $25.00 more"]
+  tab.click("Void this ticket")
+  expect form_says(tab)
+    == ["Credit $297.50", "This frees exit 9, 30,100 lb at 09:20, for other tickets."]
+  tab.type("Note of why", "Entered twice")
+  tab.click("Void ticket 2")
+  expect totals(tab) == ["$600.00", "$0.00", "−$300.00", "$300.00"]
+  expect decisions(tab) == ["Voided ticket 2", "Paired ticket 2 with exit 9", "Set aside"]
+  expect charges(tab) == ["1 $300.00 Doubtful", "2 $0.00 Void"]
+  expect tab.has_text(css(".strays"), "Not paired")
+
+  tab.click("Open ticket 1")
+  expect tab.texts(css("h1")) == ["A stray exit seems to fit"]
+  tab.click("Pair with exit 9")
+  expect totals(tab) == ["$600.00", "$0.00", "−$302.50", "$297.50"]
+  tab.reload()
+  expect totals(tab) == ["$600.00", "$0.00", "−$302.50", "$297.50"]
+  expect charges(tab) == ["1 $297.50 Repriced", "2 $0.00 Void"]
+}
+
+test "a void that's taken straight back, or undone, leaves the ticket paired as it was" {
+  set_time_limit(120s)
+  tab = open_lines(entered_twice())
+  tab.click("Pair with exit 9")
+  void(tab, 2)
+  if each(true, false) { take_back(tab, newest: 1) } else { tab.click("Undo") }
+  expect decisions(tab) == ["Paired ticket 2 with exit 9"]
+  expect charges(tab) == ["1 $300.00 Sound", "2 $297.50 Repriced"]
+  expect offered(tab, 1) == [] and tab.count(css(".waiting")) == 0
+}
+
+test "both pairings outlast loading the same file, and each can be taken back" {
+  set_time_limit(120s)
+  tab = open_freed(later: [pair_first])
+  offer(tab, file_of(entered_twice()))
+  expect tab.has_text(css(".replacing"), "You keep 3 decisions") and tab.count(css(".lost")) == 0
+  tab.click("Load 2 tickets")
+  expect totals(tab)[2] == "−$302.50"
+  expect decisions(tab) == [
+    "Paired ticket 1 with exit 9",
+    "Voided ticket 2",
+    "Paired ticket 2 with exit 9",
+    "Set aside",
+  ]
+  tab.click("Take back: Paired ticket 2 with exit 9")
+  expect charges(tab) == ["1 $297.50 Repriced", "2 $0.00 Void"]
+  take_back(tab, newest: 1)
+  expect charges(tab) == ["1 $300.00 Doubtful", "2 $0.00 Void"]
+}
+
+test "a repeat of the exit is freed too, and pairing it drops nothing" {
+  set_time_limit(120s)
+  tab = open_lines(entered_twice() + [stray_line(8, "30100", vehicle: "T-1")])
+  tab.click("Pair with exit 9")
+  void(tab, 2)
+  expect offered(tab, 1) == ["Exit 9, entered as T-1", "Exit 8, entered as T-1"]
+  for step in [css(".offer:nth-child(2) input"), css("aside .primary")] { tab.click(step) }
+  tab.reload()
+  expect charges(tab) == ["1 $297.50 Repriced", "2 $0.00 Void"] and tab.count(css(".notice")) == 0
+  expect decisions(tab) == [
+    "Paired ticket 1 with exit 8",
+    "Voided ticket 2",
+    "Paired ticket 2 with exit 9",
+    "Set aside",
+  ]
+}
+
+test "a freed exit can go to another hauler's truck" {
+  set_time_limit(120s)
+  tab = open_lines([
+    line(1),
+    line(2, day: 1, at: "09:10", vehicle: "T-2", hauler: "Birch", loaded: "41000"),
+    stray_line(9, "30100"),
+  ])
+  open_ticket(tab, 1)
+  tab.click("Pair with exit 9")
+  void(tab, 1)
+  expect charges(tab) == ["1 $0.00 Void", "2 $275.00 Doubtful"]
+  for step in ["Open ticket 2", "Pair with exit 9"] { tab.click(step) }
+  expect charges(tab) == ["1 $0.00 Void", "2 $272.50 Repriced"]
+  tab.click("Corrections")
+  expect tab.texts(css(".statement h2, .balance > *"))
+    == ["Acme", "Credit due", "$300.00", "Birch", "Credit due", "$2.50"]
+}
+
+test "a void ticket's own exit isn't freed" {
+  set_time_limit(120s)
+  tab = open_lines([line(1), line(2, day: 1, at: "09:05", exit: "30100")])
+  open_ticket(tab, 2)
+  for step in ["Amend", "Void this ticket"] { tab.click(step) }
+  expect form_says(tab) == ["Credit $297.50"]
+  tab.type("Note of why", "Entered twice")
+  tab.click("Void ticket 2")
+  expect offered(tab, 1) == [] and tab.count(css(".waiting")) == 0
+}
+
+test "work that was saved while such an exit stayed used has the same bills, and a longer queue" {
+  tab = open_freed()
+  expect decisions(tab) == ["Voided ticket 2", "Paired ticket 2 with exit 9", "Set aside"]
+  expect totals(tab) == ["$600.00", "$0.00", "−$300.00", "$300.00"]
+  expect charges(tab) == ["1 $300.00 Doubtful", "2 $0.00 Void"]
+}
+
+test "taking the void back is refused while its exit serves the other ticket" {
+  set_time_limit(120s)
+  tab = open_freed(later: [pair_first])
+  take_back(tab, newest: 2)
+  expect tab.has_text(
+    css(".toasts"),
+    "That would leave one exit serving two visits. First take back the pairing of ticket 1 with exit 9, or else the one that's set aside.",
+  )
+  expect tab.count(css(".decisions li")) == 3
+  expect charges(tab) == ["1 $297.50 Repriced", "2 $0.00 Void"]
+  for step in ["Decisions", "Take back: Paired ticket 1 with exit 9", "Tickets"] { tab.click(step) }
+  take_back(tab, newest: 1)
+  expect charges(tab) == ["1 $300.00 Sound", "2 $297.50 Repriced"]
+}
+
+test "one tab's offer of a freed exit goes when another takes the void back" {
+  set_time_limit(120s)
+  tab = open_freed()
+  expect tab.is_visible("Pair with exit 9")
+  take_back(open_tab("/"), newest: 1)
+  expect tab.is_visible("The queue is clear")
+}
