@@ -192,12 +192,21 @@ fn offers(book: Book, ticket: Ticket) -> List<(Match, List<Text>)> {
     .map(offer => (offer, may_repeat(offer.exit, book).map(it => it.number)))
 }
 
-test "the other tickets are judged as if the void ones weren't in the file" {
+test "the other tickets are judged as if the void ones weren't in the file, paired or not" {
   seed = each(0..3000)
   var rng = random.new(seed)
   month = made_up_book(seed).month
   voided = month.tickets.filter(_ => rng.chance(0.3))
-  book = Book(month, voided.map(ticket => void(ticket.number)))
+  var book = Book(month, [])
+  if each(false, true) {
+    for ticket in voided {
+      for exit in month.strays {
+        _ = book.decide(:pair(Pairing { ticket: ticket.number, exit: exit.number }))
+      }
+    }
+  }
+
+  for ticket in voided { expect book.decide(void(ticket.number)) }
   plain = book_of(month.tickets.filter(it => not voided.has(it)), strays: month.strays)
 
   // Cases of one kind and time come in no set order.
@@ -294,5 +303,53 @@ test "any run of deciding and taking back loses no decision, and bills as a penc
         expect bill.weight > 0
       }
     }
+  }
+}
+
+// The weight of each exit that bills a ticket, straight from the decisions.
+fn exits_in_use(decisions: [Decision], month: Month) -> List<Pounds> {
+  decisions.filter_map(decision => {
+    :pair(it) = decision else return none
+    if decisions.has(void(it.ticket)) { none } else { month.stray(it.exit)?.weight }
+  })
+}
+
+test "as three tickets vie for two weighings, just what would use one twice is refused" {
+  var rng = random.new(each(0..1000)), made = List<Decision>()
+  tickets = ["1", "2", "3"].map(number => Ticket { ..visit(1), number })
+  exit = stray(1, 31_000)
+  strays = [
+    exit,
+    StrayExit { ..exit, number: "Y" },
+    StrayExit { ..exit, number: "Z", weight: 32_000 },
+  ]
+  var book = book_of(tickets, strays: strays)
+  month = copy book.month
+  for _ in 0..40 {
+    var next = copy made
+    if rng.chance(0.4) and not made.is_empty() {
+      index = rng.below(made.size)
+      _ = next.remove(index)
+      book = without(book, index) catch _ { book }
+    } else {
+      ticket = tickets[rng.below(3)].number
+      pairing = Decision.pair(Pairing { ticket, exit: strays[rng.below(3)].number })
+      decision = if rng.chance(0.4) { void(ticket) } else { pairing }
+      _ = book.decide(decision)
+      is_paired = made.any(it => it is :pair(other) and other.ticket == ticket)
+      if not made.has(void(ticket)) and not (is_paired and decision == pairing) {
+        next.push(decision)
+      }
+    }
+
+    used = exits_in_use(next, month.value)
+    if Set.of(used).size == used.size { made = next }
+    expect book.decisions == made and Book(month, made).decisions == made
+    expect book.decisions_for(month.value) == made and book.repeats_in(made) == []
+    expect billed(book) == tickets.map(it => penciled(it, made, month.value))
+
+    plain =
+      Book(month, made.filter(it => not (it is :pair(other) and made.has(void(other.ticket)))))
+    for ticket in tickets { expect offers(book, ticket) == offers(plain, ticket) }
   }
 }
