@@ -1,6 +1,6 @@
 #!/usr/bin/env python3
 """Loads a file of nearly the largest size into the built site, corrects it, reloads, loads it
-again with new evidence, and amends and voids a ticket."""
+again with new evidence, amends and voids a ticket, and frees a paired exit."""
 import functools
 import http.server
 import json
@@ -128,6 +128,20 @@ def check(browser, address):
     browser.step("void", "find('aside .primary').click()", ".slip .why", None)
     browser.step("decisions", screen(4), ".decisions .why", "Entered twice")
     browser.step("take back", "find('.decisions li > button').click()", ".decisions .why", "Misread")
+
+    # The first stray that seems to fit is T-261's. Two other trucks' strays repeat its weighing.
+    browser.step("queue", screen(1), ".queue h2 span", "199")
+    browser.step("stray", "find('.queue section:nth-child(2) .case').click()", ".who .plate", "T-261")
+    browser.step("pair", "find('aside .primary').click()", ".waiting", "297")
+    browser.step("decisions", screen(4), ".decisions strong", "Paired ticket 15689 with exit 15747")
+    browser.step("ticket", "find('.decisions .link').click()", ".slip h2", "Ticket 15689")
+    browser.step("form", amend, "form .note", "Nothing is changed yet. Enter a new weight.")
+    frees = "This frees exit 15747, 30,000 lb at 08:20, for other tickets."
+    browser.step("tick", "find('form [type=checkbox]').click()", ".frees", frees)
+    browser.step("note", enter("input.why", "Entered twice"), "form .note", None)
+    browser.step("free", "find('aside .primary').click()", ".waiting", "299")
+    browser.step("decisions", screen(4), ".decisions .badge", "Set aside")
+    browser.step("take back", "find('.decisions li > button').click()", ".waiting", "297")
 
 
 def main():
