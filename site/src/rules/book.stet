@@ -10,7 +10,7 @@ import ./evidence { reopened_by }
 import ./history { Visit, history_of }
 import ./ledger { DatedWeight, Ledger, could_follow }
 import ./month { Month, is_own_exit }
-import ./tickets { Pounds, Ticket, Truck }
+import ./tickets { Pounds, StrayExit, Ticket, Truck }
 
 part proofs/book
 
@@ -236,6 +236,11 @@ pub fn Book.new(take month: Frozen<Month>, saved: [Decision]) -> Book {
       latest(month.value, decisions, number) == latest(month.value, saved[..at], number)
     }
 
+    invariant every number: Text {
+      has_void(decisions, number)
+        == (has_void(saved[..at], number) and month.ticket(number) is not none)
+    }
+
     _ = enter(decision, month.value, edit decisions, edit ledger, edit accepted)
   }
 
@@ -286,6 +291,33 @@ pub proof fn a_weighing_serves_one_visit(book: Book) {
         or has_void(book.decisions, other_ticket)
         or (exit.date, exit.time, exit.weight) != (other.date, other.time, other.weight)
     }
+  }
+}
+
+// A pairing that's set aside makes no difference to what any ticket can be paired with, and so to
+// what it's offered.
+pub proof fn a_void_ticket_holds_no_exit(book: Book, index: Size, ticket: Ticket, exit: StrayExit) {
+  require index < book.decisions.size
+  require book.decisions[index] is :pair(it) and has_void(book.decisions, it.ticket)
+  claim if book.decisions_without(index) returns saved
+      and Book(book.month, saved) returns unpaired {
+    unpaired.ledger.can_pair(ticket, exit) == book.ledger.can_pair(ticket, exit)
+  }
+
+  taking_back_leaves_the_rest(book, index, ticket)
+  if book.decisions_without(index) returns saved and Book(book.month, saved) returns unpaired {
+    prove every number: Text {
+      unpaired.ledger.voids.has(number) == book.ledger.voids.has(number)
+    }
+
+    prove every number: Text {
+      unpaired.ledger.amendments.get(number) == book.ledger.amendments.get(number)
+    } by {
+      others_amend_the_same(book.month.value, book.decisions, index, number)
+    }
+
+    pairs_in_use_are_kept(book, unpaired)
+    pairs_in_use_are_kept(unpaired, book)
   }
 }
 
@@ -569,6 +601,15 @@ pub fn Book.decisions_without(self, index: Size) -> List<Decision> {
   }
 
   prove all_stand(@month.value, @ledger.amendments, @ledger.voids, rest)
+  prove every voids: Voids {
+    if are_voided(voids, @month.value, rest) {
+      none_clash(@month.value, voids, rest)
+        == not (@decisions[index] is :void(it) and @rival_of(it.ticket) is not none)
+    }
+  } by {
+    if are_voided(voids, @month.value, rest) { only_a_rival_clashes(self, index, voids) }
+  }
+
   var others = copy @decisions
   found = match others.remove(index) {
     :amend(_) => @obstacle_under(latest_amendments(@month.value, others), @ledger.voids)
@@ -611,6 +652,30 @@ pub proof fn taking_back_leaves_the_rest(book: Book, index: Size, ticket: Ticket
     if not may_reprice(book.decisions[index], ticket) {
       same_decisions_same_bill(after, book, ticket)
     }
+  }
+}
+
+// A void can always be taken straight back, and then every ticket is paired and billed as it was.
+pub proof fn a_void_comes_straight_back(
+  before: Book,
+  after: Book,
+  voiding: Voiding,
+  ticket: Ticket,
+) {
+  require identical(before.month, after.month)
+    and after.decisions == before.decisions + [:void(voiding)]
+  claim not (after.decisions_without(before.decisions.size) fails)
+  claim if after.decisions_without(before.decisions.size) returns saved
+      and Book(after.month, saved) returns again {
+    again.ledger.pairs.get(ticket.number) == before.ledger.pairs.get(ticket.number)
+      and again.ledger.bill(ticket) == before.ledger.bill(ticket)
+  }
+
+  saved_work_comes_back(before, ticket)
+  if after.decisions_without(before.decisions.size) returns saved
+      and Book(after.month, saved) returns again {
+    prove again.decisions == before.decisions
+    same_decisions_same_pairing(again, before, ticket)
   }
 }
 

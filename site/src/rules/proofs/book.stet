@@ -20,6 +20,12 @@ proof fn others_still_fit(month: Month, decisions: [Decision], index: Size) {
   claim all_fit(month, decisions[..index] + decisions[index + 1..])
 }
 
+proof fn others_amend_the_same(month: Month, decisions: [Decision], index: Size, number: Text) {
+  require index < decisions.size and decisions[index] is not :amend(_)
+  claim latest(month, decisions[..index] + decisions[index + 1..], number)
+    == latest(month, decisions, number)
+}
+
 proof fn same_decisions_same_bill(a: Book, b: Book, ticket: Ticket) {
   require identical(a.month, b.month)
   require a.decisions.filter(it => may_reprice(it, ticket))
@@ -34,6 +40,77 @@ proof fn same_decisions_same_bill(a: Book, b: Book, ticket: Ticket) {
   own_decisions(b.month.value, b.decisions, ticket)
   prove a.ledger.amendments.get(ticket.number) == b.ledger.amendments.get(ticket.number)
   prove a.ledger.is_void(ticket) == b.ledger.is_void(ticket)
+}
+
+proof fn same_decisions_same_pairing(a: Book, b: Book, ticket: Ticket) {
+  require identical(a.month, b.month) and a.decisions == b.decisions
+  claim a.ledger.pairs.get(ticket.number) == b.ledger.pairs.get(ticket.number)
+}
+
+proof fn pairs_in_use_are_kept(a: Book, b: Book) {
+  require identical(a.month, b.month)
+  require every decision in a.decisions { a.is_set_aside(decision) or b.decisions.has(decision) }
+  claim every number, exit in a.ledger.pairs {
+    a.ledger.voids.has(number) or b.ledger.pairs.get(number) == exit
+  }
+}
+
+proof fn only_a_rival_clashes(book: Book, index: Size, voids: Voids) {
+  require index < book.decisions.size
+
+  spec rest = book.decisions[..index] + book.decisions[index + 1..]
+
+  require are_voided(voids, book.month.value, rest)
+
+  claim none_clash(book.month.value, voids, rest)
+    == not (book.decisions[index] is :void(it) and book.rival_of(it.ticket) is not none)
+
+  prove every decision in rest { book.decisions.has(decision) }
+  if book.decisions[index] is :void(it) {
+    prove every number: Text {
+      voids.has(number) == (book.ledger.voids.has(number) and number != it.ticket)
+    }
+
+    if book.rival_of(it.ticket) is none {
+      nothing_else_clashes(book, it.ticket, voids)
+    } else {
+      a_rival_clashes(book, it.ticket, voids, rest)
+    }
+  } else {
+    prove every number: Text { voids.has(number) == book.ledger.voids.has(number) }
+  }
+}
+
+proof fn nothing_else_clashes(book: Book, number: Text, voids: Voids) {
+  require book.rival_of(number) is none
+  require every it: Text {
+    voids.has(it) == (book.ledger.voids.has(it) and it != number)
+  }
+
+  claim none_clash(book.month.value, voids, book.decisions)
+
+  prove every decision in book.decisions {
+    if decision is :pair(it) {
+      book.month.stray(it.exit) is some(exit) and book.ledger.pairs.get(it.ticket) == exit
+    }
+  }
+}
+
+// Once a ticket is no longer void, its own pairing clashes with the one that took its exit.
+proof fn a_rival_clashes(book: Book, number: Text, voids: Voids, rest: [Decision]) {
+  require book.ledger.voids.has(number) and book.rival_of(number) is not none
+  require every it: Text {
+    voids.has(it) == (book.ledger.voids.has(it) and it != number)
+  }
+
+  require every decision in book.decisions { decision is :void(_) or rest.has(decision) }
+  claim not none_clash(book.month.value, voids, rest)
+
+  if book.ledger.pairs.get(number) is some(exit) and book.rival_of(number) is some(rival) {
+    own = Decision.pair(Pairing { ticket: number, exit: exit.number })
+    prove rest.has(own) and rest.has(:pair(rival.pairing))
+    prove clash(book.month.value, voids, own, :pair(rival.pairing))
+  }
 }
 
 proof fn weights_that_cover(decisions: [Decision], ticket: Ticket) {
@@ -82,11 +159,51 @@ proof fn survivors_stand(
     amendments_kept(book.month.value, next, book.decisions, reopened, number)
   }
 
+  prove every decision in kept {
+    book.decisions.has(decision) and is_paired_alike(decision, book, next, voids)
+  } by {
+    survivor_is_paired_alike(book, next, reopened, voids, decision)
+  }
+
   prove every decision in kept { stands(next, amendments, voids, decision) } by {
     survivor_stands(
       book.month.value, next, book.ledger.amendments, amendments, book.ledger.voids, voids,
       decision,
     )
+  }
+}
+
+spec fn is_paired_alike(decision: Decision, book: Book, next: Month, voids: Voids) -> Bool {
+  :pair(it) = decision else return true
+  voids.has(it.ticket) == book.ledger.voids.has(it.ticket)
+    and next.stray(it.exit) == book.month.stray(it.exit)
+}
+
+proof fn survivor_is_paired_alike(
+  book: Book,
+  next: Month,
+  reopened: Set<Text>,
+  voids: Voids,
+  decision: Decision,
+) {
+  spec kept = carried(book.month.value, next, book.decisions, reopened)
+
+  require are_voided(voids, next, kept) and kept.has(decision)
+
+  claim book.decisions.has(decision) and is_paired_alike(decision, book, next, voids)
+
+  prove book.decisions.has(decision) and survives(decision, book.month.value, next)
+  prove fits(book.month.value, [], decision)
+  if decision is :pair(it) {
+    prove next.ticket(it.ticket) == book.month.ticket(it.ticket)
+      and next.stray(it.exit) == book.month.stray(it.exit)
+    prove every made in book.decisions {
+      if made is :void(voiding) and voiding.ticket == it.ticket {
+        survives(made, book.month.value, next) and kept.has(made)
+      }
+    }
+
+    prove has_void(kept, it.ticket) == has_void(book.decisions, it.ticket)
   }
 }
 
