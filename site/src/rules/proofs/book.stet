@@ -65,12 +65,7 @@ proof fn only_a_rival_clashes(book: Book, index: Size, voids: Voids) {
   claim none_clash(book.month.value, voids, rest)
     == not (book.decisions[index] is :void(it) and book.rival_of(it.ticket) is not none)
 
-  prove every decision in rest { book.decisions.has(decision) }
   if book.decisions[index] is :void(it) {
-    prove every number: Text {
-      voids.has(number) == (book.ledger.voids.has(number) and number != it.ticket)
-    }
-
     if book.rival_of(it.ticket) is none {
       nothing_else_clashes(book, it.ticket, voids)
     } else {
