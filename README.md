@@ -36,14 +36,15 @@ These are proved for every input, of the code in site/src/rules.
 - A measured exit, the ticket's own or a paired one, beats a stored figure, a new empty weight and an estimate. With no exit, the stored figure stands unless new empty weights cover the ticket, and then the newest does. With no stored figure either, the ticket's estimate does, if it has one.
 - A new empty weight that you date changes only that hauler's truck's tickets that relied on the stored figure, from its start through its end, and it reaches all of those that aren't void. It never ends before it starts.
 - Accepting a ticket changes no bill.
-- Amending or voiding a ticket changes no other ticket's bill, no pairing, and none of the records that the first bills come from. It loses no other decision. No amendment adds or removes an exit.
+- Amending or voiding a ticket changes no other ticket's bill, and none of the records that the first bills come from. It pairs nothing, and loses no other decision. No amendment adds or removes an exit.
 - There's a correction for each ticket whose billed weight changed, and for no other. They add up to the change in the month's charges, and each is on its own hauler's statement and no other.
 
 **Exits**
 
 - No two of a month's tickets share a number, nor two of its stray exits, and a number finds just the record that has it.
-- A measured exit serves only one visit, whatever is decided. Stray exits with the same date, time and weight are one weighing, which is never paired twice, whatever you decide or load. A ticket's own exit is never a stray, and a stray that you've retyped it as is never paired.
+- A measured exit serves only one visit, whatever is decided. Stray exits with the same date, time and weight are one weighing, which is never paired with two tickets that aren't void, whatever you decide or load. A ticket's own exit is never a stray, and a stray that you've retyped it as is never paired with a ticket that isn't void.
 - You're offered just the stray exits that you can pair with the ticket. Pairing one changes no other ticket's bill, and leaves its own ticket a load above zero. The exit stays lighter than the loaded truck, whatever you amend or take back.
+- A void ticket holds no exit. Every ticket is offered the same exits with that ticket's pairing as without it.
 - A stored figure is found wrong if it's over 600 lb from both of two agreeing exits, one on each side of its ticket, and from every exit between them. Before a truck's first exit, it's found wrong just when it's over 600 lb from that exit.
 
 **Decisions**
@@ -51,7 +52,8 @@ These are proved for every input, of the code in site/src/rules.
 - The bills are worked out from every pairing, new empty weight and void among the decisions, and each ticket's latest amendment, and no others.
 - Nothing accepts, amends or pairs a void ticket.
 - Replaying saved decisions keeps just those that fit the month, in their order. Replaying the ones that you made loses none and changes no bill.
-- Taking back a decision loses no other, and changes no bill but those of its own tickets. It's refused only for an amendment, and just when the weights that it would restore don't allow a pairing.
+- Taking back a decision loses no other, and changes no bill but those of its own tickets. It's refused only for an amendment or a void: just when the weights that would be in force don't allow a pairing, or one weighing would serve two visits.
+- A void can always be taken straight back, and then every ticket is paired and billed as it was.
 - Loading another file keeps a decision just when it's about some ticket, and all of its tickets, as recorded, and any exit that it paired are unchanged there. A new empty weight's tickets are all of that truck's during its dates, void ones too. It's also lost if it would cover a new combination of stored figure, hauler and calendar month, among tickets with no exit of their own. An acceptance is also lost if new evidence is found against one of its tickets. Finding that is only tested. Every decision that's kept fits the new file.
 - So a kept weight bills a ticket only if the old file had one with the same truck, hauler, stored figure and month.
 
@@ -65,15 +67,15 @@ These are proved for every input, of the code in site/src/rules.
 
 ### What's only tested
 
-Besides those: which tickets are queued, that an estimate or a void ticket is no evidence, reading the Amend form, the notes, the notice of a dropped pairing, the order of the offered exits and which seem to fit, the proposed weights and dates, the reason given for a correction, undo, the downloads, and all that the page draws. The tests have cases worked out by hand, and they also:
+Besides those: which tickets are queued, that an estimate or a void ticket is no evidence, reading the Amend form, the exit that it says a void frees, the notes, the notice of a dropped pairing, which pairing a refused take-back names, the order of the offered exits and which seem to fit, the proposed weights and dates, the reason given for a correction, undo, the downloads, and all that the page draws. The tests have cases worked out by hand, and they also:
 
 - compare the whole queue with a plain model on 10,000 made-up months, before and after tickets are amended and voided, including the tickets that stay out and each proposed weight and date.
 - generate trucks whose true weights are known. A sound one is never queued, and the proposal for a swapped container bills each load at its true weight, at whatever hour it was swapped.
 - take the other haulers out of generated months, which changes none of a hauler's cases or drafts.
 - look in generated histories for a contradicted figure that isn't queued as a changed container.
-- judge generated months with amendments and voids, which come out as if the scale house had recorded those weights and left those tickets out.
+- judge generated months with amendments and voids, which come out as if the scale house had recorded those weights and left those tickets out, whether or not the void ones were paired.
 - accept the tickets of thinned-out months, and load the whole months over them.
-- compare generated runs of decisions with a plain model, and follow two tabs through one long run of deciding, taking back, loading, undoing and reloading.
+- compare generated runs of decisions with a plain model, including tickets that vie for one exit as they're voided and brought back, and follow two tabs through one long run of deciding, taking back, loading, undoing and reloading.
 - read files with every mix of good and stray quotes, and with a ticket's line spoiled in each cell.
 - run 60,000 tickets through the built site, and judge as many under one vehicle's name.
 
@@ -131,7 +133,7 @@ What's proved of these is under The rules, and the rest is only tested.
 - A negative load keeps its weight, and is charged $0.00 and not a credit.
 - An exit can be paired if it's lighter than the loaded truck and comes within four hours after it. Its vehicle needn't match, since a mistyped one is why most exits stray.
 - An exit under the number of a ticket from those four hours seems to fit that ticket and no other, unless it names another of the month's trucks. A repeat of that weighing fits no other ticket either. It still has to be paired.
-- Saved work that paired one weighing twice keeps only its first pairing. The page says which it dropped, until your next change.
+- Saved work that paired one weighing with two tickets, neither of them void, keeps only its first pairing. The page says which it dropped, until your next change.
 - A new empty weight includes its first and last days. Each may have a time, whose whole minute is included, and without one the whole day counts. Where two weights overlap, the later decision wins. Dragging an edge on the chart moves it by whole days, and clears its time.
 - A proposed weight runs from its case's first ticket to its last. It uses either one's time only where the whole day would reprice an earlier or later ticket. It still reprices the truck's other unweighed tickets in between, or in the same minute, and the form warns you of those. It has no last day if every later visit has an exit that agrees with it.
 - A new empty weight doesn't reach a ticket that had no stored figure. With no exit either, that load goes unbilled unless it's paired or estimated, or the file is loaded again with a figure for it.
