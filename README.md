@@ -28,41 +28,47 @@ The **Queue** shows each case beside the vehicle's history. A bar runs from the 
 
 ## The rules
 
-These are proved for every input, of the code in site/src/rules.
+These are proved for every input, of the code in site/src/rules, except where a rule or "Where the proofs stop" says otherwise.
 
 **Bills**
 
-- Billed weight equals the loaded weight minus the empty weight used, as the ticket's latest amendment has them. A void ticket has no billed weight, and is charged nothing. The charge is that weight at the ticket's rate, to the nearest cent, and is never negative.
-- A measured exit, the ticket's own or a paired one, beats a stored figure, a new empty weight and an estimate. With no exit, the stored figure stands unless new empty weights cover the ticket, and then the newest does. With no stored figure either, the ticket's estimate does, if it has one.
+- Billed weight equals the loaded weight minus the empty weight used, as the ticket's latest amendment has them. The charge is that weight at the ticket's rate, to the nearest cent, and is never negative. A void ticket has no billed weight, and is charged nothing.
+- The empty weight used is the first of these that the ticket has: a measured exit, its own or a paired one; the newest new empty weight that reaches it; its stored figure; your estimate.
 - A new empty weight that you date changes only that hauler's truck's tickets that relied on the stored figure, from its start through its end, and it reaches all of those that aren't void. It never ends before it starts.
 - Accepting a ticket changes no bill.
-- Amending or voiding a ticket changes no other ticket's bill, and none of the records that the first bills come from. It pairs nothing, and loses no other decision. No amendment adds or removes an exit.
+- Amending or voiding a ticket changes no other ticket's bill, and nothing that the scale house recorded. It pairs nothing, and loses no other decision. No amendment adds or removes an exit.
 - There's a correction for each ticket whose billed weight changed, and for no other. They add up to the change in the month's charges, and each is on its own hauler's statement and no other.
 
 **Exits**
 
 - No two of a month's tickets share a number, nor two of its stray exits, and a number finds just the record that has it.
-- A measured exit serves only one visit, whatever is decided. Stray exits with the same date, time and weight are one weighing, which is never paired with two tickets that aren't void, whatever you decide or load. A ticket's own exit is never a stray, and a stray that you've retyped it as is never paired with a ticket that isn't void.
-- You're offered just the stray exits that you can pair with the ticket. Pairing one changes no other ticket's bill, and leaves its own ticket a load above zero. The exit stays lighter than the loaded truck, whatever you amend or take back.
-- A void ticket holds no exit. Every ticket is offered the same exits with that ticket's pairing as without it.
-- A stored figure is found wrong if it's over 600 lb from both of two agreeing exits, one on each side of its ticket, and from every exit between them. Before a truck's first exit, it's found wrong just when it's over 600 lb from that exit.
+- A measured exit serves only one visit. Two parts of that are proved, whatever you decide or load:
+  - Stray exits with the same date, time and weight are one weighing, which is never paired with two tickets that aren't void.
+  - A line with a ticket's number and the weight of its own exit, as recorded or retyped, is never paired with a ticket that isn't void. A repeat of that exit under another number can be (see Limits).
+- You're offered just the stray exits that you can pair with the ticket. Pairing one changes no other ticket's bill. The exit is lighter than the loaded truck, and stays so whatever you amend or take back.
+- An exit that's paired with a void ticket is free. Every ticket is offered the same exits with that pairing as without it.
+- A stored figure is found wrong if it's over 600 lb from both of two agreeing exits, one on each side of its ticket, and from every exit between them. Before a truck's first exit, it's found wrong just when it's over 600 lb from that exit. Only that comparison is proved. Gathering the truck's exits, and queuing the ticket, are only tested.
 
 **Decisions**
 
-- The bills are worked out from every pairing, new empty weight and void among the decisions, and each ticket's latest amendment, and no others.
+- The bills follow every pairing, new empty weight and void under Decisions, and each ticket's latest amendment. No other decision affects them.
 - Nothing accepts, amends or pairs a void ticket.
-- Replaying saved decisions keeps just those that fit the month, in their order. Replaying the ones that you made loses none and changes no bill.
-- Taking back a decision loses no other, and changes no bill but those of its own tickets. It's refused only for an amendment or a void: just when the weights that would be in force don't allow a pairing, or one weighing would serve two visits.
+- Opening your saved work again loses no decision and changes no bill. A saved decision is left out only if it doesn't fit the month or the other decisions.
+- Taking back a decision loses no other, and changes no bill but those of its own tickets. Only an amendment or a void can't always be taken back. That's refused just when it would leave a paired exit no lighter than its loaded truck, or serving two visits.
 - A void can always be taken straight back, and then every ticket is paired and billed as it was.
-- Loading another file keeps a decision just when it's about some ticket, and all of its tickets, as recorded, and any exit that it paired are unchanged there. A new empty weight's tickets are all of that truck's during its dates, void ones too. It's also lost if it would cover a new combination of stored figure, hauler and calendar month, among tickets with no exit of their own. An acceptance is also lost if new evidence is found against one of its tickets. Finding that is only tested. Every decision that's kept fits the new file.
-- So a kept weight bills a ticket only if the old file had one with the same truck, hauler, stored figure and month.
+
+**Loading another file**
+
+- A decision is kept if all of its tickets, as recorded, and any exit that it paired are unchanged in the new file. Otherwise it's lost, as is one that's about no ticket. A new empty weight's tickets are all of that truck's during its dates, void ones too. There are two exceptions:
+  - A new empty weight is also lost if it would reach a ticket unlike any that it covered before, in stored figure, hauler or calendar month. Only tickets with no exit of their own count.
+  - An acceptance is also lost if new evidence is found against one of its tickets. Finding that is only tested.
+- Every decision that's kept applies in the new file.
 
 ### Where the proofs stop
 
-- They start from the tickets and exits as they were read. The reader is proved to repeat no number, but not to read a cell correctly.
-- A ticket's own exit is known by that ticket's number and the same weight, so a repeat under another number is only warned of (see Limits). That an exit is left out along with its ticket is only tested.
-- The search among a truck's exits is proved. Gathering those exits, queuing the ticket, and following its figure past the last exit are only tested.
-- They end at lists of decisions and bills. Keeping those in the browser, and passing the right ones from each button, are only tested.
+- They start from the tickets and exits as they were read. These are only tested: that each cell is read correctly, that a line which is left out is listed, that an exit is left out along with its ticket, and which spellings are one hauler.
+- They know a ticket's own exit by its number and weight alone. So a stray from another day or truck that happens to have both is taken for that exit, and is dropped without a warning. REVIEWS.md lists that as a bug.
+- They end at lists of decisions and bills. Keeping those in the browser, passing the right ones from each button, and showing them are only tested.
 - They don't rule out a panic. Indexes, sums and the position of a decision that's taken back are checked as the page runs.
 
 ### What's only tested
