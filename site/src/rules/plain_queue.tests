@@ -29,8 +29,16 @@ pub data Entry {
   minutes: (Int?, Int?),
 }
 
-// `ticket` has its amended weights written over the recorded ones.
-type Row { ticket: Ticket, exit: Int?, figure: Int?, is_dated: Bool, estimate: Int? }
+// `ticket` has its amended weights written over the recorded ones. `exit` bills it, and `shown` is
+// the same weight if that counts as what the truck weighs.
+type Row {
+  ticket: Ticket,
+  exit: Int?,
+  shown: Int? = none,
+  figure: Int?,
+  is_dated: Bool,
+  estimate: Int?,
+}
 
 // `evidence` is the first ticket among the exits that the doubt rests on, and `is_first` says that
 // no exit which the doubt counts came before it.
@@ -43,9 +51,7 @@ fn is_far(a: Int, b: Int) -> Bool { a > b + 600 or b > a + 600 }
 fn quartile(values: [Int], n: Int) -> Int { values.sorted()[(values.size - 1) * n / 4] }
 
 pub fn plain_queue(book: Book, vehicle: Str, hauler: Str) -> List<Entry> {
-  rows = tickets_of(book)
-    .filter(it => it.vehicle == vehicle and it.hauler == hauler)
-    .map(it => row_of(book, it))
+  rows = rows_of(book, vehicle, hauler)
   var cases = List<(Finding, List<Row>)>()
   for at, row in rows {
     found = finding(book, rows, at) else continue
@@ -59,6 +65,17 @@ pub fn plain_queue(book: Book, vehicle: Str, hauler: Str) -> List<Entry> {
   }
 
   cases.map(((found, members)) => entry(found, members, rows)).sorted_by(it => it.reason.kind)
+}
+
+fn rows_of(book: Book, vehicle: Str, hauler: Str) -> List<Row> {
+  rows = tickets_of(book)
+    .filter(it => it.vehicle == vehicle and it.hauler == hauler)
+    .map(it => row_of(book, it))
+  rows.map(row => match impossible(rows, row)?.reason {
+    some(:no_load) => row
+    some(_) if not is_accepted(book, row) => row
+    else => Row { ..row, shown: row.exit }
+  })
 }
 
 fn amended(book: Book, number: Str) -> TicketWeights? {
@@ -142,7 +159,7 @@ fn entry(found: Finding, members: [Row], rows: [Row]) -> Entry {
   if found.reason.kind == 0 and found.weight is some(weight) {
     last = members[members.size - 1].ticket
     later = rows.filter(row => row.ticket.moment() > last.moment())
-    has_end = later.any(row => is_far(row.exit else return true, weight))
+    has_end = later.any(row => is_far(row.shown else return true, weight))
     days = (Int(members[0].ticket.date.day), if has_end { some(Int(last.date.day)) } else { none })
 
     first = members[0].ticket
@@ -182,7 +199,16 @@ fn first_finding(book: Book, rows: [Row], at: Size) -> Finding? {
     return Finding { reason: :stray_fits, weight }
   }
 
-  load = row.load() else return Finding { reason: :no_empty }
+  if row.load() is none { return Finding { reason: :no_empty } }
+  if impossible(rows, row) is some(found) { return found }
+  if row.exit is not none or row.estimate is not none { return none }
+  if by_exits_of_that_time(rows, at) is some(found) { return found }
+  if 4 * rows.count(it => it.exit is none) > rows.size { return none }
+  Finding { reason: :skipped_exit }
+}
+
+fn impossible(rows: [Row], row: Row) -> Finding? {
+  load = try row.load()
   if load <= 0 { return Finding { reason: :no_load } }
 
   loads = rows
@@ -194,10 +220,7 @@ fn first_finding(book: Book, rows: [Row], at: Size) -> Finding? {
     return Finding { reason: :overload }
   }
 
-  if row.exit is not none or row.estimate is not none { return none }
-  if by_exits_of_that_time(rows, at) is some(found) { return found }
-  if 4 * rows.count(it => it.exit is none) > rows.size { return none }
-  Finding { reason: :skipped_exit }
+  none
 }
 
 fn by_exits_of_that_time(rows: [Row], at: Size) -> Finding? {
@@ -233,7 +256,7 @@ fn fitting_stray(book: Book, rows: [Row], row: Row) -> Int? {
     has_returned = rows.any(it => entered < it.ticket.moment() <= exit.moment())
     if owner != row.ticket and (owner is not none or has_returned) { continue }
 
-    empties = rows.filter_map(it => it.empty())
+    empties = rows.filter_map(it => if it.exit is none { it.figure } else { it.shown })
     fits = empties.any(empty => not is_far(empty, exit.weight))
     is_slip =
       near_names.has(exit.vehicle) and tickets_of(book).all(it => it.vehicle != exit.vehicle)
@@ -267,13 +290,13 @@ fn owner_of(book: Book, exit: StrayExit) -> Ticket? {
   )
 }
 
-fn middle_exit(rows: [Row]) -> Int { quartile(rows.filter_map(row => row.exit), 2) }
+fn middle_exit(rows: [Row]) -> Int { quartile(rows.filter_map(row => row.shown), 2) }
 
 // The run of agreeing exits that had begun by this visit, or else the first run.
 fn exits_of_that_time(rows: [Row], at: Size) -> List<Row> {
   var spell = List<Row>()
   for index, row in rows {
-    exit = row.exit else continue
+    exit = row.shown else continue
     if not spell.is_empty() and is_far(exit, middle_exit(spell)) {
       if index > at { break }
       spell.clear()
@@ -288,7 +311,7 @@ fn exits_of_that_time(rows: [Row], at: Size) -> List<Row> {
 fn against(rows: [Row], spell: [Row], row: Row, weight: Int) -> Finding {
   first = spell[0].ticket
   reason: Reason = if row.ticket.date < first.date { :before_exit } else { :against_exits }
-  is_first = rows.first_where(it => it.exit is not none) == spell[0]
+  is_first = rows.first_where(it => it.shown is not none) == spell[0]
   Finding { reason, weight, evidence: first.number, is_first }
 }
 
@@ -296,8 +319,8 @@ fn by_exits_around(own: [Row], at: Size) -> Finding? {
   row = own[at]
   figure = try row.figure
   if row.exit is not none or figure != try row.ticket.stored { return none }
-  before = own[..at].filter_map(it => it.exit)
-  after = own[at..].filter_map(it => it.exit)
+  before = own[..at].filter_map(it => it.shown)
+  after = own[at..].filter_map(it => it.shown)
   near = after.first() else try before.last()
   if after.is_empty() and not was_shown_wrong(own, figure) { return none }
 
@@ -320,8 +343,8 @@ fn by_exits_around(own: [Row], at: Size) -> Finding? {
 // The weight shown by each two agreeing exits around a visit, with none between that bears the
 // figure out.
 fn agreeing_around(rows: [Row], at: Size, figure: Int) -> List<Int> {
-  before = rows[..at].filter_map(it => it.exit).reversed()
-  after = rows[at + 1..].filter_map(it => it.exit)
+  before = rows[..at].filter_map(it => it.shown).reversed()
+  after = rows[at + 1..].filter_map(it => it.shown)
   var shown = List<Int>()
   for i, earlier in before {
     for j, later in after {
@@ -336,7 +359,7 @@ fn agreeing_around(rows: [Row], at: Size, figure: Int) -> List<Int> {
 
 fn was_shown_wrong(rows: [Row], figure: Int) -> Bool {
   for at, row in rows {
-    if row.ticket.stored != figure or (row.exit is some(exit) and not is_far(exit, figure)) {
+    if row.ticket.stored != figure or (row.shown is some(exit) and not is_far(exit, figure)) {
       continue
     }
 
@@ -361,7 +384,7 @@ fn by_step(book: Book, rows: [Row], at: Size) -> Finding? {
   }
 
   (_, start, usual) = try steps.first_where(it => steps.all(other => other.0 <= it.0))
-  if at < start or rows[start..].any(row => row.exit is not none) { return none }
+  if at < start or rows[start..].any(row => row.shown is not none) { return none }
   figure = try rows[at].figure
   alike = clear.filter(i => i >= start and not is_far(rows[i].figure else return false, figure))
   off = mean(alike.filter_map(i => rows[i].load())) - usual
