@@ -47,6 +47,7 @@ These are proved for every input, of the code in site/src/rules, except where a 
   - A line with a ticket's number and the weight of its own exit, as recorded or retyped, is never paired with a ticket that isn't void. A repeat of that exit under another number can be (see Limits).
 - You're offered just the stray exits that you can pair with the ticket. Pairing one changes no other ticket's bill. The exit is lighter than the loaded truck, and stays so whatever you amend or take back.
 - An exit that's paired with a void ticket is free. Every ticket is offered the same exits with that pairing as without it.
+- An exit counts as what its truck weighs just when it's lighter than the loaded truck, and its load is either not found impossible or accepted. That the cases and proposals use no other exit is only tested.
 - A stored figure is found wrong if it's over 600 lb from both of two agreeing exits, one on each side of its ticket, and from every exit between them. Before a truck's first exit, it's found wrong just when it's over 600 lb from that exit. Only that comparison is proved. Gathering the truck's exits, and queuing the ticket, are only tested.
 
 **Decisions**
@@ -77,6 +78,7 @@ Besides those: which tickets are queued, that an estimate or a void ticket is no
 
 - compare the whole queue with a plain model on 10,000 made-up months, before and after tickets are amended and voided, including the tickets that stay out and each proposed weight and date.
 - generate trucks whose true weights are known. A sound one is never queued, and the proposal for a swapped container bills each load at its true weight, at whatever hour it was swapped.
+- hold every proposed weight and estimate in generated months to the exits that count, and give each impossible load another exit, which changes no case, proposal or offer.
 - take the other haulers out of generated months, which changes none of a hauler's cases or drafts.
 - look in generated histories for a contradicted figure that isn't queued as a changed container.
 - judge generated months with amendments and voids, which come out as if the scale house had recorded those weights and left those tickets out, whether or not the void ones were paired.
@@ -101,7 +103,9 @@ Printing has no test, and has only been looked at in Chromium's PDFs.
 
 These limits are judgments, and haven't been tuned on a real landfill's tickets. A doubt never changes a bill by itself. Only one step is looked for in a truck's loads, so one that steps back again, as when the figure is mended, can go unnoticed.
 
-Paired exits count. Two exits agree if they're within 600 lb, and the weight that they show is the lighter one. The first three rows use every exit of the truck, whatever figure its ticket shows. So a ticket whose stored figure is contradicted by agreeing exits on both sides, from its own truck and hauler, never shows as Sound.
+While a ticket is queued as impossible, its exit says nothing of what the truck weighs. It raises or clears no changed container, is never proposed, and makes no stray's weight fit. It still bills its own ticket, and the truck still weighed out on that visit. It counts once you accept the load, or amend it into a possible one. An exit that's no lighter than its loaded truck never counts. Everywhere in this section, the truck's exits are those that count.
+
+Paired exits count as a ticket's own do. Two exits agree if they're within 600 lb, and the weight that they show is the lighter one. The first three rows use every exit of the truck, whatever figure its ticket shows. So a ticket whose stored figure is contradicted by agreeing exits on both sides, from its own truck and hauler, never shows as Sound.
 
 Those three rows have these exceptions, where only the other rows can queue a ticket:
 
@@ -122,7 +126,7 @@ What's proved of these is under The rules, and the rest is only tested.
 - The form starts from the weights in force. A ticket's latest amendment counts whole, with its note, and taking it back restores the one before.
 - Amending, or taking an amendment back, is refused if it would leave a paired exit no lighter than the loaded truck, even where the pairing is set aside. The page names the pairing to take back first.
 - A stray under a ticket's number that weighs just what you retyped its exit as is that ticket's own exit, and is offered to no other. If it's paired already with a ticket that isn't void, the amendment is refused in the same way.
-- You can estimate the empty weight of a ticket that has no exit and no stored figure. The page proposes the truck's measured exit whose ticket is nearest in time, the earlier on a tie, with a note that names that ticket.
+- You can estimate the empty weight of a ticket that has no exit and no stored figure. Of the truck's exits that count, the page proposes the one whose ticket is nearest in time, the earlier on a tie, with a note that names that ticket.
 - An estimate is for its ticket alone. It's no evidence of what the truck weighs or usually carries. A paired exit beats it, and a new empty weight doesn't reach it. Only a stray that seems to fit, or an impossible load, queues the ticket again. While the ticket is paired, amending it leaves its estimate as it was.
 - A void ticket has no billed weight, so its first charge is credited. It stays in the lists as Void, but is off the charts and is never queued. Nothing can accept, amend, pair or reprice it. Your other decisions apply to it again once you take the void back.
 - The other tickets are judged as if a void one weren't in the file, though its own exit doesn't become a stray.

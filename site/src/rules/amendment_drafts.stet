@@ -18,7 +18,7 @@ pub data AmendmentDraft {
 
 pub type Problem = not_pounds | no_change | blocked(Obstacle)
 
-// Starts from the weights in force. A ticket with no empty weight is given the nearest measured
+// Starts from the weights in force. A ticket with no empty weight is given the nearest trusted
 // exit.
 pub fn AmendmentDraft.new(ticket: Ticket, book: Book) -> AmendmentDraft {
   weights = book.ledger.in_force(ticket)
@@ -30,7 +30,7 @@ pub fn AmendmentDraft.new(ticket: Ticket, book: Book) -> AmendmentDraft {
 
   if book.ledger.bill(ticket) is none
       and nearest_weighed(ticket, book.history(ticket.truck())) is some(nearest) {
-    draft.estimate = typed(nearest.measured)
+    draft.estimate = typed(nearest.trusted_exit)
     draft.note = "Estimated from the exit of ticket {nearest.ticket.number}"
   }
 

@@ -495,7 +495,7 @@ pub fn Book.has_visits(self, truck: Truck) -> Bool {
 }
 
 pub fn Book.history(self, truck: Truck) -> List<Visit> {
-  history_of(@month.tickets_of(truck), @ledger)
+  history_of(@month.tickets_of(truck), self)
 }
 
 pub fn Book.acceptance(self, ticket: Ticket) -> Acceptance {

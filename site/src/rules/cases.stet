@@ -85,7 +85,7 @@ pub fn Case.proposal(self, history: [Visit]) -> DatedWeight? {
   (first, last) = (@ticket(), @last_ticket())
   still_holds = history.all(
     visit => visit.ticket.moment() <= last.moment()
-      or (visit.measured is some(exit) and agree(exit, weight))
+      or (visit.trusted_exit is some(exit) and agree(exit, weight))
   )
   exposed = history.filter(visit => visit.is_repriced_by(weight)).map(visit => visit.ticket)
   has_earlier = exposed.any(it => it.date == first.date and it.minute() < first.minute())

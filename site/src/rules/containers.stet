@@ -30,7 +30,7 @@ pub fn spells(visits: [Visit]) -> List<Spell> {
   var found = List<Spell>(), weights = List<Pounds>()
   var last_weighed: time.Date? = none
   for index, visit in visits {
-    weight = visit.measured else continue
+    weight = visit.trusted_exit else continue
     if edit found.last() is some(spell) and agree(weight, spell.weight) {
       // These are kept in order, so that the median needs no sort.
       weights.insert(weights.partition_point(it => it <= weight), weight)
@@ -60,7 +60,7 @@ pub fn Spell.contradicted(self, visits: [Visit]) -> List<Size> {
   var found = List<Size>(), tested = Map<Empty, Bool>()
   for index in @start..@end {
     figure = visits[index].on_file else continue
-    if visits[index].measured is not none or agree(@weight, figure.weight) { continue }
+    if visits[index].has_exit() or agree(@weight, figure.weight) { continue }
     is_tested = tested.get(figure) else visits[@start..@end].any(it => tests_figure(it, figure))
     tested[figure] = is_tested
     if is_tested { found.push(index) }
@@ -71,7 +71,7 @@ pub fn Spell.contradicted(self, visits: [Visit]) -> List<Size> {
 
 // By itself, an exit says nothing about a figure that was only on file at some other time.
 fn tests_figure(visit: Visit, figure: Empty) -> Bool {
-  if visit.measured is none { return false }
+  if visit.trusted_exit is none { return false }
   if figure.source == :dated { return visit.on_file == figure }
   (visit.ticket.stored else figure.weight) == figure.weight
 }
@@ -92,13 +92,13 @@ pub fn Contradiction.weight_in(self, spell: Spell) -> Pounds {
 
 // Finds the visits whose stored figure the exits contradict, and keys them by index.
 pub fn contradictions(visits: [Visit]) -> Map<Size, Contradiction> {
-  exits = visits.filter_map(visit => visit.measured)
+  exits = visits.filter_map(visit => visit.trusted_exit)
   var found = Map<Size, Contradiction>(), next = 0
 
   // A search can be long, so the visits between two exits share one for each figure.
   var searched = Map<(Int, Pounds), Pounds?>()
   for index, visit in visits {
-    if visit.measured is not none { next += 1 }
+    if visit.trusted_exit is not none { next += 1 }
     near_exit = exits.get(next) else break
     figure = visit.stored_in_use() else continue
     answer = searched.get((next, figure)) else weight_against(figure, exits[..next], exits[next..])
@@ -108,7 +108,7 @@ pub fn contradictions(visits: [Visit]) -> Map<Size, Contradiction> {
     found[index] = Contradiction { figure, shown, near_exit, position }
   }
 
-  last = visits.find_last_where(visit => visit.measured is not none) else return found
+  last = visits.find_last_where(visit => visit.trusted_exit is not none) else return found
   shown = exits[exits.size - 1]
   suspects = visits[last..].filter_map(it => it.stored_in_use()).filter(it => not agree(it, shown))
   wrong = shown_wrong(Set.of(suspects), visits[..last], exits)
@@ -127,10 +127,10 @@ fn shown_wrong(figures: Set<Pounds>, visits: [Visit], exits: [Pounds]) -> Set<Po
   var wrong = Set<Pounds>(), searched = Set<(Int, Int, Pounds)>(), next = 0
   for visit in visits {
     passed = copy next
-    if visit.measured is not none { next += 1 }
+    if visit.trusted_exit is not none { next += 1 }
     figure = visit.ticket.stored else continue
     if passed == 0 or not figures.has(figure) or wrong.has(figure) { continue }
-    if visit.measured is some(exit) and agree(exit, figure) { continue }
+    if visit.trusted_exit is some(exit) and agree(exit, figure) { continue }
     if searched.has((passed, next, figure)) { continue }
     searched.add((passed, next, figure))
     if weight_against(figure, exits[..passed], exits[next..]) is not none { wrong.add(figure) }

@@ -1,6 +1,4 @@
-import ./fixtures { march, visit }
-import ./history { history_of }
-import ./ledger { Ledger }
+import ./fixtures { book_of, march, t_10, visit }
 
 test "a spell lasts until an exit disagrees with it" {
   tickets = [
@@ -12,7 +10,7 @@ test "a spell lasts until an exit disagrees with it" {
     visit(6, exit: 33_000),
     visit(7),
   ]
-  expect spells(history_of(tickets, Ledger())) == [
+  expect spells(book_of(tickets).history(t_10)) == [
     Spell {
       start: 0,
       end: 3,

@@ -34,12 +34,7 @@ pub table Doubt                         | kind: Kind {
 // Returns the doubt about each of a truck's visits, if there is one. A doubt about a single
 // ticket mostly comes before one about a container, so that it can't be accepted unseen among many.
 pub fn judge(book: Book, visits: [Visit]) -> List<Doubt?> {
-  habits = Habits {
-    loads: real_loads(visits),
-    exits: visits.count(it => it.measured is not none),
-    sightings: Sightings(visits),
-  }
-
+  habits = Habits { exits: visits.count(it => it.has_exit()), sightings: Sightings(visits) }
   var doubts = visits.map(visit => ticket_doubt(book, visit, visits, habits))
   mark_contradicted(visits, edit doubts)
   mark_shifted(visits, edit doubts)
@@ -64,14 +59,17 @@ pub fn contradicted_figures(visits: [Visit]) -> Map<Text, Pounds> {
   found
 }
 
-type Habits { loads: List<Load>, exits: Size, sightings: Sightings }
+type Habits { exits: Size, sightings: Sightings }
 
-// Returns the lightest first.
-fn real_loads(visits: [Visit]) -> List<Load> {
-  visits.filter_map(visit => visit.evidence()?.weight).filter(load => load > 0).sorted()
+// Returns the lightest first. An estimate is no evidence of what a truck carries.
+pub fn real_loads(bills: [Bill?]) -> List<Load> {
+  bills
+    .filter_map(bill => if bill?.empty.source == :estimate { none } else { bill?.weight })
+    .filter(load => load > 0)
+    .sorted()
 }
 
-pub fn usual_load(visits: [Visit]) -> Int? { usual_among(real_loads(visits)) }
+pub fn usual_load(visits: [Visit]) -> Int? { usual_among(real_loads(visits.map(it => it.bill))) }
 
 fn usual_among(loads: [Load]) -> Int? {
   if loads.size < fewest_visits { none } else { quartile(loads, 2) }
@@ -94,6 +92,16 @@ fn overload_doubt(load: Load, loads: [Load]) -> Doubt? {
   if load > greatest_load { some(:overload(none)) } else { none }
 }
 
+// `loads` are the truck's real ones.
+pub fn impossibility(bill: Bill?, loads: [Load]) -> Doubt? {
+  load = (try bill).weight
+  if load <= 0 { return :no_load }
+
+  // An estimated load counts among the truck's only when it's judged itself.
+  if bill?.empty.source == :estimate { return overload_doubt(load, (loads + [load]).sorted()) }
+  overload_doubt(load, loads)
+}
+
 fn ticket_doubt(book: Book, visit: Visit, visits: [Visit], habits: Habits) -> Doubt? {
   // A ticket that can't be billed, or is billed for nothing, never passes as sound.
   claim if (visit.bill?.weight else 0) <= 0 { result is not none }
@@ -102,18 +110,11 @@ fn ticket_doubt(book: Book, visit: Visit, visits: [Visit], habits: Habits) -> Do
     return :stray_fits(best)
   }
 
-  load = visit.bill?.weight else return :no_empty_weight
-  if load <= 0 { return :no_load }
-
-  // An estimated load counts among the truck's only when it's judged itself.
-  if visit.is_estimated() {
-    return overload_doubt(load, (habits.loads + [load]).sorted())
-  }
-
-  if overload_doubt(load, habits.loads) is some(doubt) { return doubt }
+  if visit.bill is none { return :no_empty_weight }
+  if visit.impossible is some(doubt) { return doubt }
 
   usually_weighs_out = visits.size >= fewest_visits and habits.exits * 4 >= visits.size * 3
-  if visit.measured is none and usually_weighs_out {
+  if usually_weighs_out and not visit.has_exit() and not visit.is_estimated() {
     return :skipped_exit(habits.exits, visits.size)
   }
 
@@ -168,7 +169,7 @@ fn mark_shifted(visits: [Visit], edit doubts: [Doubt?]) {
   start = find_shift(loads_of(billed)) else return
 
   // An exit since the step is better evidence than the loads are, and has been heard already.
-  if visits[indexes[start]..].any(visit => visit.measured is not none) { return }
+  if visits[indexes[start]..].any(visit => visit.trusted_exit is not none) { return }
 
   // The figure may have been mended since, so each one answers only for its own loads.
   (before, after) = (loads_of(billed[..start]), billed[start..])

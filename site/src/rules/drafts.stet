@@ -15,12 +15,12 @@ pub data Draft {
 }
 
 // Starts from the case's proposal. Without one, it's for the ticket's own day, at the weight of the
-// nearest measured exit.
+// nearest trusted exit.
 pub fn Draft.new(ticket: Ticket, case: Case?, visits: [Visit]) -> Draft {
   if case?.proposal(visits) is some(proposal) { return Draft.of(ticket.truck(), proposal) }
   Draft {
     truck: ticket.truck(),
-    weight: nearest_weighed(ticket, visits)?.measured,
+    weight: nearest_weighed(ticket, visits)?.trusted_exit,
     from: ticket.date,
     through: ticket.date,
   }

@@ -29,8 +29,11 @@ test "a fuller export reopens the accepted tickets that it has new evidence abou
     next.tickets.filter(it => it.exit is none or rng.chance(0.5)),
     strays: next.strays.filter(_ => rng.chance(0.5)),
   )
-  fresh = Book(next, [])
   after = Book(next, with_all_accepted(earlier).decisions_for(next.value))
+
+  // Accepting an impossible load makes its exit count, so all three books have to have done that.
+  weighed = earlier.month.tickets.filter(it => it.exit is not none).map(it => accept(earlier, [it]))
+  (before, fresh) = (Book(earlier.month, weighed), Book(next, weighed))
 
   for ticket in earlier.month.tickets {
     doubt = doubt_about(fresh, ticket)
@@ -38,7 +41,7 @@ test "a fuller export reopens the accepted tickets that it has new evidence abou
     is_new = match doubt else continue {
       :stray_fits(best) => earlier.month.strays.all(it => it.weighing() != best.exit.weighing())
       :weighs_differently(_) | :weighed_later(_) | :weighed_around(_) | :figure_recurs(_) =>
-        has_no_evidence(doubt_about(earlier, ticket))
+        has_no_evidence(doubt_about(before, ticket))
       else => false
     }
 

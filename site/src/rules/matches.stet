@@ -62,7 +62,7 @@ pub type Sightings { entries: List<Moment>, empties: List<Pounds> }
 pub fn Sightings.new(visits: [Visit]) -> Sightings {
   Sightings {
     entries: visits.map(it => it.ticket.moment()),
-    empties: Set.of(visits.filter_map(it => it.evidence()?.empty.weight)).keys(),
+    empties: Set.of(visits.filter_map(it => it.known_empty())).keys(),
   }
 }
 

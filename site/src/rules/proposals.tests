@@ -102,7 +102,7 @@ test "a proposal reprices all of its case, and no ticket from before or after it
     )
 
     // Only a step in the loads gives a weight that no scale showed.
-    expect case.doubt is :loads_shifted(_) or history.any(it => it.measured == proposal.weight)
+    expect case.doubt is :loads_shifted(_) or history.any(it => it.trusted_exit == proposal.weight)
   }
 }
 

@@ -55,15 +55,16 @@ test "a retyped exit clears the doubts that it raised, and stays a measured exit
   tab = open_lines(
     List.filled_by(9, i => line(i + 1, loaded: "40000", exit: ["30000", "3000"].get(i) else ""))
   )
-  expect entries(tab) == ["Mar 3–9 · 7 tickets · Acme", "Mar 2 · Acme"]
-  tab.click(css(".case small", text: "Mar 2 · Acme"))
+  for step in ["Accept", "Accept the ticket"] { tab.click(step) }
+  expect entries(tab) == ["Mar 3–9 · 7 tickets · Acme"]
+  for step in ["Open ticket 2", "Amend"] { tab.click(step) }
   tab.type("Note of why", "Dropped a zero")
   tab.type("Exit weight, lb", "")
   expect tab.is_disabled("Amend ticket 2")
   tab.type("Exit weight, lb", "30000")
   expect outcome(tab) == ["Bills 10,000 lb", "Credit $675.00"]
   tab.click("Amend ticket 2")
-  expect tab.is_visible("The queue is clear")
+  expect entries(tab) == []
   expect charges(tab).filter(it => not it.ends_with("$250.00 Sound")) == ["2 $250.00 Repriced"]
 
   open_ticket(tab, 1)
@@ -162,9 +163,9 @@ test "voiding a ticket that was entered twice leaves its exit to the other" {
   expect tab.texts(css(".visits .badge")) == ["Repriced", "Void"]
 }
 
-test "voiding a truck that left without tipping clears the doubts that its exit raised" {
+test "voiding a truck that left without tipping clears its case, and changes no charge" {
   tab = open_lines([line(1, exit: "30000"), line(2, exit: "42000"), line(3), line(4)])
-  queue: List<Text> = ["Mar 3–4 · 2 tickets · Acme", "Mar 2 · Acme"]
+  queue: List<Text> = ["Mar 2 · Acme"]
   expect entries(tab) == queue and totals(tab)[3] == "$900.00"
   void(tab, 2)
   expect tab.is_visible("The queue is clear") and totals(tab)[3] == "$900.00"

@@ -39,8 +39,8 @@ pub view WeightForm(
 
 // `covered` are the vehicle's visits during the dates.
 view Effects(changes: List<Correction>, covered: List<Visit>) {
-  live measured = covered.count(visit => visit.measured is not none)
-  live bare = covered.count(visit => visit.measured is none and visit.on_file is none)
+  live measured = covered.count(visit => visit.has_exit())
+  live bare = covered.count(visit => not visit.has_exit() and visit.on_file is none)
   live emptied = changes.count(change => (change.after?.weight else 0) <= 0)
 
   if changes.is_empty() {
