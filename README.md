@@ -36,6 +36,7 @@ These are proved for every input, of the code in site/src/rules, except where a 
 - The empty weight used is the first of these that the ticket has: a measured exit, its own or a paired one; the newest new empty weight that reaches it; its stored figure; your estimate.
 - A new empty weight that you date changes only that hauler's truck's tickets that relied on the stored figure, from its start through its end, and it reaches all of those that aren't void. It never ends before it starts.
 - Accepting a ticket changes no bill.
+- Turning down a stray never settles a load that's found impossible, or a figure that's found contradicted. That Accept records it as turning down a stray is only tested.
 - Amending or voiding a ticket changes no other ticket's bill, and nothing that the scale house recorded. It pairs nothing, and loses no other decision. No amendment adds or removes an exit.
 - There's a correction for each ticket whose billed weight changed, and for no other. They add up to the change in the month's charges, and each is on its own hauler's statement and no other.
 
@@ -82,6 +83,7 @@ Besides those: which tickets are queued, that an estimate or a void ticket is no
 - take the other haulers out of generated months, which changes none of a hauler's cases or drafts.
 - look in generated histories for a contradicted figure that isn't queued as a changed container.
 - judge generated months with amendments and voids, which come out as if the scale house had recorded those weights and left those tickets out, whether or not the void ones were paired.
+- turn down every stray in generated months, and go on deciding, which hides no impossible load or contradicted figure.
 - accept the tickets of thinned-out months, and load the whole months over them.
 - compare generated runs of decisions with a plain model, including tickets that vie for one exit as they're voided and brought back, and follow two tabs through one long run of deciding, taking back, loading, undoing and reloading.
 - read files with every mix of good and stray quotes, and with a ticket's line spoiled in each cell.
@@ -116,6 +118,8 @@ Those three rows have these exceptions, where only the other rows can queue a ti
 
 A ticket shows one doubt. A stray that seems to fit comes first, and then no empty weight or an impossible load. A figure that exits contradict comes before a truck that usually weighs out, so such a ticket may come back as a missing exit once it's repriced. A ticket that the fourth or fifth row also fits keeps that row's case.
 
+Accepting a ticket that's queued for a stray only turns down the stray, which settles its missing exit. If its load is impossible, or exits contradict its figure, it's then queued for that until you settle it, whatever becomes of the stray. It isn't queued for having no empty weight, for a truck that usually weighs out, or for a step in the loads.
+
 ## Amending and voiding
 
 What's proved of these is under The rules, and the rest is only tested.
@@ -147,7 +151,8 @@ What's proved of these is under The rules, and the rest is only tested.
 - A new empty weight includes its first and last days. Each may have a time, whose whole minute is included, and without one the whole day counts. Where two weights overlap, the later decision wins. Dragging an edge on the chart moves it by whole days, and clears its time.
 - A proposed weight runs from its case's first ticket to its last. It uses either one's time only where the whole day would reprice an earlier or later ticket. It still reprices the truck's other unweighed tickets in between, or in the same minute, and the form warns you of those. It has no last day if every later visit has an exit that agrees with it.
 - A new empty weight doesn't reach a ticket that had no stored figure. With no exit either, that load goes unbilled unless it's paired or estimated, or the file is loaded again with a figure for it.
-- A ticket is accepted at one weight, and is judged afresh if it's repriced or amended.
+- A ticket is accepted at one weight, and is judged afresh if it's repriced or amended. So a stray that you turned down is proposed again then.
+- Older saved work doesn't say what an acceptance was for. If a stray in the file could ever have seemed to fit the ticket, it counts as only turning one down, so the ticket may be queued once more.
 - Loading a file loses an acceptance if the file adds a stray that seems to fit one of its tickets, or if its exits newly contradict the figure that one of them is billed with. Evidence that the old file already had reopens nothing. So a weighing isn't new under another number, unless only its new line seems to fit, as when its vehicle has been filled in.
 - A truck is its name and its hauler together, so one that hauls for several accounts is judged separately for each. A stray exit has no hauler. It can be paired with any hauler's ticket, and is offered to every truck of its name, with a warning if there are several. Where haulers share the name, it seems to fit by that name only if its weight fits the truck too, or the truck has no known empty weight. An exit under the ticket's number fits at any weight.
 - A weight that was saved before weights had haulers still reaches every truck of its name. Where haulers share the name, Decisions lists it as every hauler's.

@@ -38,7 +38,7 @@ fn doubts_in(book: Book) -> Map<Text, Doubt> {
 }
 
 fn accept(edit book: Book, ticket: Ticket) {
-  expect book.decide(:accept([book.acceptance(ticket)]))
+  expect book.decide(:accept(book.acceptances([ticket])))
 }
 
 table is_impossible_or_contradicted(doubt: Doubt) -> Bool {

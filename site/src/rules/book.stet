@@ -9,14 +9,29 @@ import ./bills { charge_of }
 import ./evidence { reopened_by }
 import ./history { Visit, history_of }
 import ./ledger { DatedWeight, Ledger, could_follow }
+import ./matches { Sightings, open_strays }
 import ./month { Month, is_own_exit }
 import ./tickets { Pounds, StrayExit, Ticket, Truck }
 
 part proofs/book
 
 // `weight` is the billed weight that the clerk saw, if the ticket had one, and `amended` are the
-// weights that she had given it, if any.
-pub data Acceptance is Json { ticket: Text, weight: Int?, amended: TicketWeights? = none }
+// weights that she had given it, if any. `only_stray` says that the ticket was queued for a stray
+// exit, which is all that she turned down. Older saved work doesn't say.
+pub data Acceptance is Json {
+  ticket: Text,
+  weight: Int?,
+  amended: TicketWeights? = none,
+  only_stray: Bool? = none,
+}
+
+// Each ticket's acceptances, by its number.
+type Accepted = Map<Text, List<Acceptance>>
+
+fn includes(accepted: Accepted, acceptance: Acceptance) -> Bool {
+  accepted.get(acceptance.ticket) is some(own) and own.has(acceptance)
+}
+
 pub data Pairing is Json { ticket: Text, exit: Text }
 
 pub type Decision =
@@ -190,7 +205,7 @@ spec fn are_in_step(
   month: Month,
   decisions: [Decision],
   ledger: Ledger,
-  accepted: Set<Acceptance>,
+  accepted: Accepted,
 ) -> Bool {
   all_fit(month, decisions)
     and all_stand(month, ledger.amendments, ledger.voids, decisions)
@@ -206,14 +221,14 @@ spec fn are_in_step(
     })
     // It has every void, and nothing is accepted but by a decision.
     and (every number: Text { ledger.voids.has(number) or not has_void(decisions, number) })
-    and (every it: Acceptance { accepted.has(it) == has_acceptance(decisions, it) })
+    and (every it: Acceptance { includes(accepted, it) == has_acceptance(decisions, it) })
 }
 
 pub type Book {
   pub readonly month: Frozen<Month>,
   pub readonly decisions: List<Decision>,
   pub readonly ledger: Ledger,
-  accepted: Set<Acceptance>,
+  accepted: Accepted,
 }
   claim are_in_step(@month.value, @decisions, @ledger, @accepted)
   claim are_latest(@ledger.amendments, @month.value, @decisions)
@@ -230,7 +245,7 @@ pub fn Book.new(take month: Frozen<Month>, saved: [Decision]) -> Book {
   // The amendments and voids go in first, since a pairing may rest on a later one.
   var ledger =
     Ledger(amendments: latest_amendments(month.value, saved), voids: voids_in(month.value, saved))
-  var decisions = List<Decision>(), accepted = Set<Acceptance>()
+  var decisions = List<Decision>(), accepted = Accepted()
   for at, decision in saved {
     invariant every number: Text {
       latest(month.value, decisions, number) == latest(month.value, saved[..at], number)
@@ -253,6 +268,7 @@ pub proof fn saved_work_comes_back(book: Book, ticket: Ticket) {
     again.decisions == book.decisions
       and again.ledger.bill(ticket) == book.ledger.bill(ticket)
       and again.is_accepted(ticket) == book.is_accepted(ticket)
+      and again.is_load_accepted(ticket) == book.is_load_accepted(ticket)
   }
 
   if Book(book.month, book.decisions) returns again {
@@ -415,7 +431,7 @@ fn enter(
   month: Month,
   edit decisions: List<Decision>,
   edit ledger: Ledger,
-  edit accepted: Set<Acceptance>,
+  edit accepted: Accepted,
 ) -> Bool {
   proved require are_in_step(month, decisions, ledger, accepted)
   proved require if decision is :void(it) and month.ticket(it.ticket) is not none {
@@ -438,7 +454,7 @@ fn enter(
         return false
       }
 
-      if acceptances.all(it => accepted.has(it)) { return false }
+      if acceptances.all(it => includes(accepted, it)) { return false }
       add_all(edit accepted, acceptances)
     }
     :pair(pairing) => {
@@ -481,12 +497,14 @@ fn is_void_yet(number: Str, earlier: [Decision], ledger: Ledger) -> Bool {
     and earlier.any(decision => decision is :void(it) and it.ticket == number)
 }
 
-fn add_all(edit accepted: Set<Acceptance>, added: [Acceptance]) {
+fn add_all(edit accepted: Accepted, added: [Acceptance]) {
   claim every it: Acceptance {
-    accepted.has(it) == ((old accepted).has(it) or added.has(it))
+    includes(accepted, it) == (includes(old accepted, it) or added.has(it))
   }
 
-  for acceptance in added { accepted.add(acceptance) }
+  for acceptance in added {
+    accepted.get_or_insert(acceptance.ticket, []).push(acceptance)
+  }
 }
 
 // Whether the truck would still be in the file without its void tickets.
@@ -498,16 +516,43 @@ pub fn Book.history(self, truck: Truck) -> List<Visit> {
   history_of(@month.tickets_of(truck), self)
 }
 
-pub fn Book.acceptance(self, ticket: Ticket) -> Acceptance {
-  Acceptance {
-    ticket: ticket.number,
-    weight: @ledger.bill(ticket)?.weight,
-    amended: @ledger.amendments.get(ticket.number)?.weights,
-  }
+// What the clerk would settle by accepting these tickets now.
+pub fn Book.acceptances(self, tickets: [Ticket]) -> List<Acceptance> {
+  trucks = Set.of(tickets.map(it => it.truck())).keys()
+  sightings = Map.of(trucks, truck => (truck, Sightings(@history(truck))))
+  tickets.map(ticket => {
+    seen = sightings.get(ticket.truck()) else panic("each ticket's truck was looked up")
+    Acceptance {
+      ticket: ticket.number,
+      weight: @ledger.bill(ticket)?.weight,
+      amended: @ledger.amendments.get(ticket.number)?.weights,
+      only_stray: not open_strays(self, ticket, seen).is_empty(),
+    }
+  })
 }
 
 // A ticket is accepted at one weight. If it's repriced or amended later, it's judged afresh.
-pub fn Book.is_accepted(self, ticket: Ticket) -> Bool { @accepted.has(@acceptance(ticket)) }
+fn Book.holds(self, acceptance: Acceptance, ticket: Ticket) -> Bool {
+  acceptance.ticket == ticket.number
+    and acceptance.weight == @ledger.bill(ticket)?.weight
+    and acceptance.amended == @ledger.amendments.get(ticket.number)?.weights
+}
+
+pub fn Book.is_accepted(self, ticket: Ticket) -> Bool {
+  claim result == any it: Acceptance { has_acceptance(@decisions, it) and @holds(it, ticket) }
+
+  @accepted.get(ticket.number) is some(own) and own.any(it => @holds(it, ticket))
+}
+
+// Whether she accepted the ticket itself, and didn't just turn down a stray.
+pub fn Book.is_load_accepted(self, ticket: Ticket) -> Bool {
+  claim result == any it: Acceptance {
+    has_acceptance(@decisions, it) and @holds(it, ticket) and it.only_stray == false
+  }
+
+  @accepted.get(ticket.number) is some(own)
+    and own.any(it => @holds(it, ticket) and it.only_stray == false)
+}
 
 pub fn Book.is_set_aside(self, decision: Decision) -> Bool {
   decision is :pair(it) and @ledger.voids.has(it.ticket)

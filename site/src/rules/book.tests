@@ -21,7 +21,7 @@ test "decisions that don't fit the month are left out" {
 
 test "a ticket is accepted once, and only until it's repriced" {
   var book = book_of([visit(1), visit(2)])
-  accept_both = Decision.accept([book.acceptance(visit(1)), book.acceptance(visit(2))])
+  accept_both = Decision.accept(book.acceptances([visit(1), visit(2)]))
   expect book.decide(accept_both)
   expect not book.decide(accept_both)
   expect book.decide(:date_weight(weight_from(2, none, 31_000)))

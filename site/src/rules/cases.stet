@@ -27,7 +27,6 @@ fn truck_cases(book: Book, truck: Truck) -> List<Case> {
   for index, verdict in judge(book, visits) {
     doubt = verdict else continue
     visit = visits[index]
-    if book.is_accepted(visit.ticket) { continue }
     story = (story_of(doubt), visit.on_file)
     var at = found.size
     if growing.get(story) is some(open) and can_follow(doubt, visits[open.end..index]) {

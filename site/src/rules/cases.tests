@@ -193,7 +193,7 @@ test "a step in the loads isn't held against a figure that has since been mended
 test "an impossible load stays apart from the container case around it" {
   var book = book_of([visit(1, exit: 27_000), visit(2), visit(3, loaded: 29_000), visit(4)])
   expect queue(book) == ["container 2,4", "impossible 3"]
-  expect book.decide(:accept([book.acceptance(visit(2)), book.acceptance(visit(4))]))
+  expect book.decide(:accept(book.acceptances([visit(2), visit(4)])))
   expect queue(book) == ["impossible 3"]
 }
 

@@ -31,9 +31,34 @@ pub table Doubt                         | kind: Kind {
   overload(usual: Int?)                 | :impossible
 }
 
-// Returns the doubt about each of a truck's visits, if there is one. A doubt about a single
-// ticket mostly comes before one about a container, so that it can't be accepted unseen among many.
+// Returns the doubt that's still open about each of a truck's visits, if there is one.
 pub fn judge(book: Book, visits: [Visit]) -> List<Doubt?> {
+  // Turning down a stray never settles an impossible load or a contradicted figure.
+  claim if figure_doubts(visits) returns against {
+    every index, visit in visits {
+      if book.is_accepted(visit.ticket)
+          and not book.is_load_accepted(visit.ticket)
+          and (visit.impossible is not none or against[index] is not none) {
+        result[index] is not none
+      }
+    }
+  }
+
+  doubts = first_doubts(book, visits)
+  has_turned_down =
+    visits.any(it => book.is_accepted(it.ticket) and not book.is_load_accepted(it.ticket))
+  against: List<Doubt?> = if has_turned_down { figure_doubts(visits) } else { [] }
+  List.filled_by(visits.size, index => {
+    visit = visits[index]
+    if not book.is_accepted(visit.ticket) { return doubts[index] }
+    if book.is_load_accepted(visit.ticket) { return none }
+    visit.impossible else try against[index]
+  })
+}
+
+// What each visit would show if it weren't accepted. A doubt about a single ticket mostly comes
+// before one about a container, so that it can't be accepted unseen among many.
+fn first_doubts(book: Book, visits: [Visit]) -> List<Doubt?> {
   habits = Habits { exits: visits.count(it => it.has_exit()), sightings: Sightings(visits) }
   var doubts = visits.map(visit => ticket_doubt(book, visit, visits, habits))
   mark_contradicted(visits, edit doubts)
@@ -44,12 +69,18 @@ pub fn judge(book: Book, visits: [Visit]) -> List<Doubt?> {
   doubts
 }
 
-// The figures that a truck's exits contradict, by ticket number, even where another doubt comes
-// first.
-pub fn contradicted_figures(visits: [Visit]) -> Map<Text, Pounds> {
-  var doubts = List<Doubt?>.filled(visits.size, none), found = Map<Text, Pounds>()
+// What a truck's exits have against each visit's figure, even where another doubt comes first.
+fn figure_doubts(visits: [Visit]) -> List<Doubt?> {
+  var doubts = List<Doubt?>.filled(visits.size, none)
   mark_contradicted(visits, edit doubts)
   mark_stored(visits, edit doubts)
+  doubts
+}
+
+// The figures that a truck's exits contradict, by ticket number.
+pub fn contradicted_figures(visits: [Visit]) -> Map<Text, Pounds> {
+  doubts = figure_doubts(visits)
+  var found = Map<Text, Pounds>()
   for index, visit in visits {
     if doubts[index] is not none and visit.on_file is some(figure) {
       found[visit.ticket.number] = figure.weight

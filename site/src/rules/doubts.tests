@@ -112,7 +112,7 @@ test "a figure that was shown wrong is queued after the last exit, however that 
   var book = book_of(exits + [earlier, later], strays: [stray(2, pounds(around))])
   match settling {
     :untouched => {}
-    :accepted => expect book.decide(:accept([book.acceptance(earlier)]))
+    :accepted => expect book.decide(:accept(book.acceptances([earlier])))
     :redated => expect book.decide(:date_weight(weight_from(2, 2, pounds(around))))
     :paired => expect book.decide(:pair(Pairing { ticket: "2", exit: "X2" }))
   }

@@ -17,7 +17,7 @@ fn has_no_evidence(doubt: Doubt?) -> Bool {
 }
 
 fn with_all_accepted(take book: Book) -> Book {
-  for ticket in copy book.month.tickets { _ = book.decide(:accept([book.acceptance(ticket)])) }
+  for ticket in copy book.month.tickets { _ = book.decide(:accept(book.acceptances([ticket]))) }
   book
 }
 
@@ -56,9 +56,7 @@ test "the same evidence reopens nothing, even if the strays are repeated under n
   expect kept.filter(it => it is :accept(_)) == book.decisions.filter(it => it is :accept(_))
 }
 
-fn accept(book: Book, tickets: [Ticket]) -> Decision {
-  :accept(tickets.map(it => book.acceptance(it)))
-}
+fn accept(book: Book, tickets: [Ticket]) -> Decision { :accept(book.acceptances(tickets)) }
 
 test "an added stray loses the whole acceptance, if it fits one of its tickets and is new" {
   tickets = [visit(1, stored: none), visit(2, stored: none)]

@@ -123,7 +123,7 @@ fn made_up_decision(edit rng: Rng, book: Book) -> Decision {
   }
 
   ticket = one_of(edit rng, book.month.tickets)
-  if rng.chance(0.6) { return :accept([book.acceptance(ticket)]) }
+  if rng.chance(0.6) { return :accept(book.acceptances([ticket])) }
   through = if rng.chance(0.3) { none } else { ticket.date.plus_days(rng.below(4)) }
   end = one_of(edit rng, book.month.tickets).minute()
   :date_weight(DatedWeight {

@@ -52,7 +52,7 @@ pub fn history_of(tickets: [Ticket], book: Book) -> List<Visit> {
     visit.trusted_exit
       == if book.ledger.measured(visit.ticket) is some(exit)
           and exit.weight < book.ledger.loaded(visit.ticket)
-          and (visit.impossible is none or book.is_accepted(visit.ticket)) {
+          and (visit.impossible is none or book.is_load_accepted(visit.ticket)) {
             some(exit.weight)
           } else {
             none
@@ -66,7 +66,7 @@ pub fn history_of(tickets: [Ticket], book: Book) -> List<Visit> {
     bill = bills[index]
     if bill is none and book.ledger.is_void(ticket) { continue }
     impossible = impossibility(bill, loads)
-    is_settled = impossible is none or book.is_accepted(ticket)
+    is_settled = impossible is none or book.is_load_accepted(ticket)
     visits.push(Visit {
       ticket,
       loaded: bill?.loaded else book.ledger.loaded(ticket),

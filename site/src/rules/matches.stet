@@ -1,7 +1,7 @@
 // Ranks the stray exits that a ticket could be paired with.
 import ./book { Book }
 import ./history { Visit, agree }
-import ./ledger { is_numbered_for, longest_stay }
+import ./ledger { could_follow, is_numbered_for, longest_stay }
 import ./tickets { Pounds, StrayExit, Ticket }
 
 // An exit that doesn't name the truck has to come this soon to be a likely match.
@@ -94,6 +94,21 @@ pub fn matches_for(book: Book, ticket: Ticket, sightings: Sightings) -> List<Mat
   }
 
   found.sorted_by(it => (not it.is_likely(), Int(it.likeness), not it.weight_fits(), it.stay))
+}
+
+// The strays that seem to fit the ticket and that she has yet to turn down, with the best first.
+pub fn open_strays(book: Book, ticket: Ticket, sightings: Sightings) -> List<Match> {
+  if book.is_accepted(ticket) { return [] }
+  matches_for(book, ticket, sightings).filter(it => it.is_likely())
+}
+
+// Whether the exit could seem to fit the ticket, under any decisions at all.
+pub fn might_fit(exit: StrayExit, ticket: Ticket) -> Bool {
+  is_near = exit.vehicle.is_empty() or is_one_slip(exit.vehicle.bytes, ticket.vehicle.bytes)
+  could_follow(exit, ticket)
+    and (exit.number == ticket.number
+      or exit.vehicle == ticket.vehicle
+      or (is_near and exit.moment() - ticket.moment() <= usual_stay))
 }
 
 // The tickets whose own exits this stray may only repeat. A ticket doesn't say when it left, so

@@ -2,7 +2,7 @@
 // none of the code that it checks, and has its own copy of every limit.
 import time
 import ./amendments { TicketWeights }
-import ./book { Book }
+import ./book { Acceptance, Book }
 import ./histories { near_names }
 import ./ledger { DatedWeight }
 import ./tickets { StrayExit, Ticket }
@@ -54,8 +54,7 @@ pub fn plain_queue(book: Book, vehicle: Str, hauler: Str) -> List<Entry> {
   rows = rows_of(book, vehicle, hauler)
   var cases = List<(Finding, List<Row>)>()
   for at, row in rows {
-    found = finding(book, rows, at) else continue
-    if is_accepted(book, row) { continue }
+    found = open_finding(book, rows, at) else continue
     same = cases.find_last_where(((other, members)) => joins(found, row, other, members, rows))
     if same is some(position) {
       cases[position] = (found, cases[position].1 + [row])
@@ -73,7 +72,7 @@ fn rows_of(book: Book, vehicle: Str, hauler: Str) -> List<Row> {
     .map(it => row_of(book, it))
   rows.map(row => match impossible(rows, row)?.reason {
     some(:no_load) => row
-    some(_) if not is_accepted(book, row) => row
+    some(_) if acceptances_of(book, row).all(it => it.only_stray == true) => row
     else => Row { ..row, shown: row.exit }
   })
 }
@@ -142,15 +141,23 @@ fn reaches(dated: DatedWeight, ticket: Ticket) -> Bool {
     and entered <= end
 }
 
-fn is_accepted(book: Book, row: Row) -> Bool {
-  book.decisions.any(
-    decision => decision is :accept(all)
-      and all.any(
-        it => it.ticket == row.ticket.number
-          and it.weight == row.load()
-          and it.amended == amended(book, it.ticket)
-      )
-  )
+fn acceptances_of(book: Book, row: Row) -> List<Acceptance> {
+  book.decisions
+    .flat_map(decision => if decision is :accept(all) { all } else { [] })
+    .filter(
+      it => it.ticket == row.ticket.number
+        and it.weight == row.load()
+        and it.amended == amended(book, it.ticket)
+    )
+}
+
+fn open_finding(book: Book, rows: [Row], at: Size) -> Finding? {
+  accepted = acceptances_of(book, rows[at])
+  if accepted.is_empty() { return finding(book, rows, at) }
+  if accepted.any(it => it.only_stray == false) { return none }
+  if impossible(rows, rows[at]) is some(found) { return found }
+  if rows[at].exit is not none { return none }
+  by_exits_of_that_time(rows, at) else try by_exits_around(rows, at)
 }
 
 fn entry(found: Finding, members: [Row], rows: [Row]) -> Entry {

@@ -39,6 +39,9 @@ view Entry(index: Size, decision: Decision) {
     <div>
       <strong>{@summary}</strong>
       if work.current.is_set_aside(decision) { " " <span class="badge warning">"Set aside"</span> }
+      if decision is :accept([only]) and only.only_stray == true {
+        <p class="muted">"It settled only the missing exit."</p>
+      }
       if decision.note() is some(note) { <p class="why">{note}</p> }
       if work.current.first_ticket_of(decision) is some(ticket) {
         <small>

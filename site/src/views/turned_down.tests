@@ -24,6 +24,9 @@ test "an impossible load is queued once its stray is turned down, until it's acc
   expect headlines(tab) == ["More than this truck carries"]
   accept(tab)
   expect tab.is_visible("The queue is clear") and charges(tab) == ["1 $9,750.00 Accepted"]
+  tab.click("Decisions")
+  expect tab.texts(css(".decisions :is(strong, p)"))
+    == ["Accepted ticket 1", "Accepted ticket 1", "It settled only the missing exit."]
   take_back(tab, newest: 1)
   expect charges(tab) == ["1 $9,750.00 Doubtful"]
 }

@@ -20,17 +20,20 @@ pub view AcceptForm(ticket: Ticket, case: Case) {
       </button>
       <button on.click={accept([ticket])}>"Accept only ticket {ticket.number}"</button>
     } else {
+      charged = words.dollars(charge_of(case.visits[0].bill))
       <p>
-        "The ticket leaves the queue, and its charge stays at {words.dollars(charge_of(case.visits[0].bill))}."
+        if case.doubt is :stray_fits(_) {
+          "This turns down the stray exit, and the charge stays at {charged}. If the load is impossible, or exits contradict its figure, the ticket is then queued for that."
+        } else {
+          "The ticket leaves the queue, and its charge stays at {charged}."
+        }
       </p>
       <button class="primary" on.click={accept([ticket])}>"Accept the ticket"</button>
     }
   </div>
 }
 
-fn accept(accepted: [Ticket]) {
-  place.decide(:accept(accepted.map(ticket => work.current.acceptance(ticket))))
-}
+fn accept(accepted: [Ticket]) { place.decide(:accept(work.current.acceptances(accepted))) }
 
 pub view PairForm(ticket: Ticket, offered: List<Match>, chosen: Match?, on.choose: Text) {
   <div class="stack">

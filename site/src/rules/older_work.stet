@@ -1,0 +1,30 @@
+// Makes up for what work that was saved by an earlier version of the page doesn't say.
+import ./book { Acceptance, Decision }
+import ./ledger { longest_stay }
+import ./matches { might_fit }
+import ./month { Month }
+import ./tickets { StrayExit, Ticket }
+
+// An older acceptance doesn't say whether it only turned down a stray, and the decisions that made
+// one fit may have been taken back since. So it's taken to have if it could have.
+pub fn brought_up_to_date(saved: [Decision], month: Month) -> List<Decision> {
+  saved.map(decision => {
+    :accept(acceptances) = decision else return decision
+    :accept(acceptances.map(it => {
+      if it.only_stray is not none { return it }
+
+      // Only a changed container's tickets are ever accepted together.
+      only_stray = acceptances.size == 1
+        and month.ticket(it.ticket) is some(ticket)
+        and had_stray(ticket, month.strays)
+      Acceptance { ..it, only_stray }
+    }))
+  })
+}
+
+// `exits` are in order of time.
+fn had_stray(ticket: Ticket, exits: [StrayExit]) -> Bool {
+  first = exits.partition_point(it => it.moment() < ticket.moment())
+  end = exits.partition_point(it => it.moment() - ticket.moment() <= longest_stay)
+  exits[first..end].any(exit => might_fit(exit, ticket))
+}
