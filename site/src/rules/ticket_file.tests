@@ -200,3 +200,39 @@ test "a ticket whose line is repeated keeps its exit" {
   reading = read_tickets("{header}\n{line}\n{line}\n1,2026-03-01,09:20,T-10,,,,31000,,")
   expect reading.month.strays.size == 1 and reading.skipped.map(it => it.line) == [3]
 }
+
+// What may be wrong with a ticket's line. `cells` are those from its time through its rate.
+table Flaw    | cells: Str                            | is_read: Bool | has_time: Bool {
+  nothing     | "?,T-1,Acme,Trash,42000,,30000,50"    | true          | true
+  other_truck | "?,T-2,Birch,Trash,20000,,12000,50"   | true          | true
+  zero        | "?,T-1,Acme,Trash,0,0,30000,50"       | false         | true
+  blank       | "?,T-1,Acme,Trash,,,30000,50"         | false         | true
+  no_rate     | "?,T-1,Acme,Trash,42000,,30000,"      | false         | true
+  shifted     | "?,T-1,Acme,Trash,42,000,,30000,50"   | false         | true
+  no_time     | "soon,T-1,Acme,Trash,42000,,30000,50" | false         | false
+  no_anything | ",T-1,Acme,Trash,,,30000,50"          | false         | false
+}
+
+// When a ticket came in, and whether that's in the four hours before an exit at 13:00.
+table Arrival | clock: Str | is_near: Bool {
+  too_early   | "08:59"    | false
+  earliest    | "09:00"    | true
+  latest      | "13:00"    | true
+  too_late    | "13:01"    | false
+}
+
+test "an exit is left out and listed just when it may be a left-out ticket's" {
+  tickets = List.filled_by(each(1..=3), _ => (each(Flaw.all), each(Arrival.all)))
+  var lines = tickets.map(((flaw, arrival)) => "5,3/1/26,{flaw.cells.replace("?", arrival.clock)}")
+  position = lines.size % 2 * lines.size
+  lines.insert(position, "5,3/1/26,13:00,T-1,,,,30100,,")
+  reading = read_tickets("{header}\n{lines.join("\n")}")
+
+  is_left_out = match tickets.first_where(((flaw, _)) => flaw.is_read) {
+    some(kept) => tickets.any(it => it != kept and (it.1.is_near or not it.0.has_time))
+    none => true
+  }
+
+  expect reading.month.strays.is_empty() == is_left_out
+  expect reading.skipped.any(it => it.line == position + 2) == is_left_out
+}
