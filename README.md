@@ -86,7 +86,7 @@ Besides those: which tickets are queued, that an estimate or a void ticket is no
 - turn down every stray in generated months, and go on deciding, which hides no impossible load or contradicted figure.
 - accept the tickets of thinned-out months, and load the whole months over them.
 - compare generated runs of decisions with a plain model, including tickets that vie for one exit as they're voided and brought back, and follow two tabs through one long run of deciding, taking back, loading, undoing and reloading.
-- read files with every mix of good and stray quotes, and with a ticket's line spoiled in each cell.
+- read files with every mix of good and stray quotes, with a ticket's line spoiled in each cell, and with up to three tickets under an exit's number.
 - run 60,000 tickets through the built site, and judge as many under one vehicle's name.
 
 Printing has no test, and has only been looked at in Chromium's PDFs.
@@ -156,7 +156,10 @@ What's proved of these is under The rules, and the rest is only tested.
 - Loading a file loses an acceptance if the file adds a stray that seems to fit one of its tickets, or if its exits newly contradict the figure that one of them is billed with. Evidence that the old file already had reopens nothing. So a weighing isn't new under another number, unless only its new line seems to fit, as when its vehicle has been filled in.
 - A truck is its name and its hauler together, so one that hauls for several accounts is judged separately for each. A stray exit has no hauler. It can be paired with any hauler's ticket, and is offered to every truck of its name, with a warning if there are several. Where haulers share the name, it seems to fit by that name only if its weight fits the truck too, or the truck has no known empty weight. An exit under the ticket's number fits at any weight.
 - A weight that was saved before weights had haulers still reaches every truck of its name. Where haulers share the name, Decisions lists it as every hauler's.
-- A line that can't be read, or that repeats a ticket's number, is left out and listed, and so is an exit under that ticket's number. A line that only repeats a ticket's own exit, under its number, is ignored.
+- A line that can't be read, has no weight in or out, or repeats a ticket's number, is left out and listed. An exit under that ticket's number is left out with it, and listed too.
+- Where a ticket that's kept has that number as well, the exit is left out only if a left-out ticket came within the four hours before it, or its time can't be read. An exact copy of the kept ticket costs it no exit.
+- A saved pairing whose exit is now left out is dropped. The page says so, until your next change.
+- A line that only repeats a ticket's own exit, under its number, is ignored.
 - A cell that opens with a stray quotation mark costs its own line, or else the file is refused. A quoted cell may have line breaks, unless they divide its row into lines that each look like a whole ticket.
 - The browser keeps one file of up to 4 MB, so a vehicle's history is what that file holds. Loading another keeps only the decisions whose tickets are unchanged in it, so a new empty weight doesn't carry into next month's file. A weight that's kept also reaches the tickets that the file adds to its dates. If it would reach one with another month, hauler or stored figure, it's lost instead. One changed ticket loses a whole decision, and the page first lists the decisions that you'd lose. Losing one is like taking it back, so an older weight that it overrode applies again.
 

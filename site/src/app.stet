@@ -109,6 +109,14 @@ view Notice() {
       }
     </p>
   }
+  if not work.orphaned.is_empty() {
+    <p class="notice danger" role="alert">
+      "Your saved work paired an exit that's now left out along with its ticket, so that pairing is dropped."
+      for index, pairing in work.orphaned key index {
+        " Ticket {pairing.ticket} is no longer paired with exit {pairing.exit}."
+      }
+    </p>
+  }
   if work.is_unsaved {
     <p class="notice danger" role="alert">
       "This browser couldn't save your work. Download your corrections before you leave."

@@ -1,13 +1,14 @@
 // Makes up for what work that was saved by an earlier version of the page doesn't say.
-import ./book { Acceptance, Decision }
+import ./book { Acceptance, Decision, Pairing }
 import ./ledger { longest_stay }
 import ./matches { might_fit }
-import ./month { Month }
+import ./ticket_file { Reading }
 import ./tickets { StrayExit, Ticket }
 
 // An older acceptance doesn't say whether it only turned down a stray, and the decisions that made
 // one fit may have been taken back since. So it's taken to have if it could have.
-pub fn brought_up_to_date(saved: [Decision], month: Month) -> List<Decision> {
+pub fn brought_up_to_date(saved: [Decision], reading: Reading) -> List<Decision> {
+  exits = (reading.month.strays + reading.orphans).sorted_by(it => it.moment())
   saved.map(decision => {
     :accept(acceptances) = decision else return decision
     :accept(acceptances.map(it => {
@@ -15,8 +16,8 @@ pub fn brought_up_to_date(saved: [Decision], month: Month) -> List<Decision> {
 
       // Only a changed container's tickets are ever accepted together.
       only_stray = acceptances.size == 1
-        and month.ticket(it.ticket) is some(ticket)
-        and had_stray(ticket, month.strays)
+        and reading.month.ticket(it.ticket) is some(ticket)
+        and had_stray(ticket, exits)
       Acceptance { ..it, only_stray }
     }))
   })
@@ -27,4 +28,10 @@ fn had_stray(ticket: Ticket, exits: [StrayExit]) -> Bool {
   first = exits.partition_point(it => it.moment() < ticket.moment())
   end = exits.partition_point(it => it.moment() - ticket.moment() <= longest_stay)
   exits[first..end].any(exit => might_fit(exit, ticket))
+}
+
+// The pairings with an exit that's now left out along with its ticket. A book drops those.
+pub fn orphaned_pairings(saved: [Decision], reading: Reading) -> List<Pairing> {
+  numbers = Set.of(reading.orphans.map(it => it.number))
+  saved.filter_map(it => if it is :pair(pairing) and numbers.has(pairing.exit) { some(pairing) } else { none })
 }

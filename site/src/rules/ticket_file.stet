@@ -2,7 +2,7 @@
 import csv
 import unicode
 import ./cells
-import ./ledger { is_numbered_for }
+import ./ledger { longest_stay }
 import ./month { Month }
 import ./tickets { Pounds, StrayExit, Ticket }
 
@@ -21,7 +21,9 @@ pub table Column | is_required: Bool | other_names: Str          | holds: Str {
 }
 
 pub data SkippedLine { key line: Int, reason: Text }
-pub data Reading { month: Month, skipped: List<SkippedLine> }
+
+// `orphans` are the exits that were left out along with their tickets, and are among the `skipped`.
+pub data Reading { month: Month, skipped: List<SkippedLine>, orphans: List<StrayExit> = [] }
 pub data Unreadable { reason: Text }
 
 // A row of the file, and the number of the line that it starts on.
@@ -31,6 +33,9 @@ type Line { number: Int, cells: List<Text>, has_stray_quote: Bool = false }
 type Row { line: read Line, positions: read Map<Column, Int>, width: Int }
 
 type ExitLine { line: Int, exit: StrayExit }
+
+// When each ticket that's left out came in, if that can be read, under its number.
+type LeftOut = Map<Text, List<Moment?>>
 
 pub fn read_tickets(text: Str) -> Reading fails Unreadable {
   read_rows(text) catch csv.ParseError(error) {
@@ -44,7 +49,7 @@ fn read_rows(text: Str) -> Reading {
   (positions, width) = (find_columns(headings.cells), headings.cells.size)
 
   var tickets = Map<Text, Ticket>(), strays = Map<Text, ExitLine>(), skipped = List<SkippedLine>()
-  var left_out = Set<Text>()
+  var left_out = LeftOut()
   for line in lines[1..] {
     invariant every number, ticket in tickets { ticket.number == number }
     invariant every number, stray in strays { stray.exit.number == number }
@@ -53,13 +58,18 @@ fn read_rows(text: Str) -> Reading {
     row = Row { line, positions, width }
     add_row(row, edit tickets, edit strays) catch problem {
       skipped.push(SkippedLine { line: line.number, reason: problem.reason })
-      for number in row.possible_tickets() { left_out.add(number) }
+      if row.is_copy_of_one(tickets) { continue }
+      for number in row.possible_tickets() {
+        left_out.get_or_insert(number, []).push(row.entered())
+      }
     }
   }
 
   // An exit goes with its ticket, or it would be offered to another visit.
+  var orphans = List<StrayExit>()
   for number, stray in strays {
     if not is_orphan(stray.exit, left_out, tickets) { continue }
+    orphans.push(stray.exit)
     reason = "It's the exit for ticket {number}, which is left out."
     skipped.push(SkippedLine { line: stray.line, reason })
   }
@@ -68,13 +78,15 @@ fn read_rows(text: Str) -> Reading {
   Reading {
     month: Month(with_one_spelling(tickets.values()), exits),
     skipped: skipped.sorted_by(it => it.line),
+    orphans,
   }
 }
 
-// Where two tickets share a number, the one that's kept still gets its exit.
-fn is_orphan(exit: StrayExit, left_out: Set<Text>, tickets: Map<Text, Ticket>) -> Bool {
-  left_out.has(exit.number)
-    and not (tickets.get(exit.number) is some(kept) and is_numbered_for(exit, kept))
+// Where a ticket that's kept has the number too, the times tell whose exit it may be.
+fn is_orphan(exit: StrayExit, left_out: LeftOut, tickets: Map<Text, Ticket>) -> Bool {
+  entries = left_out.get(exit.number) else return false
+  not tickets.has(exit.number)
+    or entries.any(entered => 0s <= exit.moment() - (entered else return true) <= longest_stay)
 }
 
 const bare_quotes = csv.Leniency { quotes: :allow_bare }
@@ -209,13 +221,32 @@ fn add_row(row: Row, edit tickets: Map<Text, Ticket>, edit strays: Map<Text, Exi
   }
 }
 
-// The ticket that a row which can't be read was for. If it has too many cells or too few, its
-// number may be in place as counted from either end.
+fn Row.is_copy_of_one(self, tickets: Map<Text, Ticket>) -> Bool {
+  if @line.has_stray_quote or @line.cells.size != @width { return false }
+  ticket = @ticket(@value(:loaded_lb, cells.pounds)) catch _ { return false }
+  tickets.get(ticket.number) == ticket
+}
+
+// The ticket that a row which is left out was for, unless it was an exit's.
 fn Row.possible_tickets(self) -> List<Text> {
-  shift = @line.cells.size - @width
-  if shift == 0 and @is_unweighed(:loaded_lb) { return [] }
-  position = @positions.get(:ticket) else panic("the ticket's column is required")
-  [position, position + shift].filter_map(at => unicode.trim(try @line.cells.get(at)))
+  is_exit = @line.cells.size == @width and @is_unweighed(:loaded_lb) and not @is_unweighed(:exit_lb)
+  if is_exit { [] } else { @shifts().filter_map(shift => @shifted_cell(:ticket, shift)) }
+}
+
+fn Row.entered(self) -> Moment? {
+  @shifts()
+    .filter_map(shift => {
+      date = try cells.date(try @shifted_cell(:date, shift))
+      date.at(try cells.time_of_day(try @shifted_cell(:time, shift)))
+    })
+    .first()
+}
+
+// If a row has too many cells or too few, each may be in place as counted from either end.
+fn Row.shifts(self) -> List<Int> { [0, @line.cells.size - @width] }
+
+fn Row.shifted_cell(self, column: Column, shift: Int) -> Text? {
+  unicode.trim(try @line.cells.get(try @positions.get(column) + shift))
 }
 
 fn Row.ticket(self, loaded: Pounds) -> Ticket {

@@ -59,3 +59,11 @@ test "a saved pairing with such an exit is dropped, and the page says so until t
   expect tab.count(css(".notice")) == 0
   expect charges(tab) == ["5 $300.00 Sound", "6 $9,750.00 Accepted"]
 }
+
+test "a saved acceptance that only turned such an exit down doesn't settle an impossible load" {
+  tab = open_month(
+    text: file_of([line(5, day: 1, loaded: "420000")] + with_shared_number()[1..]),
+    decisions: [`{"accept":[{"ticket":"5","weight":390000}]}`],
+  )
+  expect charges(tab) == ["5 $9,750.00 Doubtful"]
+}
