@@ -1,7 +1,8 @@
 // What accepting a ticket does and doesn't settle, where a stray exit seems to fit it.
 import test_tabs { BrowserTab, css }
 import ../pages {
-  charges, entries, file_of, line, open_lines, open_month, open_ticket, stray_line, take_back,
+  charges, entries, file_of, line, offer, open_lines, open_month, open_ticket, stray_line,
+  take_back, void, voided,
 }
 
 with test_tabs
@@ -61,4 +62,88 @@ test "older saved work doesn't settle a load that a stray may have hidden" {
     decisions: [`{"accept":[{"ticket":"1","weight":390000}]}`],
   )
   expect charges(tab) == ["1 $9,750.00 {status}"]
+}
+
+// Neither ticket has an empty weight, and exit 9 seems to fit only the second.
+fn entered_twice() -> List<Text> {
+  [
+    line(1, stored: ""),
+    line(2, day: 1, at: "09:05", stored: ""),
+    stray_line(9, "30100", vehicle: "T-1"),
+  ]
+}
+
+fn accept_first_and_void_second(is_paired: Bool) -> BrowserTab {
+  tab = open_lines(entered_twice())
+  accept(tab)
+  if is_paired { tab.click("Pair with exit 9") }
+  void(tab, 2)
+  tab
+}
+
+test "an accepted ticket is queued again once a void makes a stray seem to fit it" {
+  set_time_limit(120s)
+  tab = accept_first_and_void_second(each(true, false))
+  expect headlines(tab) == ["A stray exit seems to fit"]
+  tab.reload()
+  tab.click("Pair with exit 9")
+  expect charges(tab) == ["1 $297.50 Repriced", "2 $0.00 Void"]
+}
+
+test "accepting it again settles that, and so does taking the void straight back" {
+  set_time_limit(120s)
+  tab = accept_first_and_void_second(true)
+  expect entries(tab) == ["Mar 1 · Acme"]
+  if each(true, false) { accept(tab) } else { take_back(tab, newest: 1) }
+  tab.reload()
+  expect tab.is_visible("The queue is clear") and charges(tab)[0] == "1 $0.00 Accepted"
+}
+
+test "taking back a pairing queues it for that stray, and not for one that she turned down" {
+  set_time_limit(120s)
+  tab = open_month(
+    text: file_of([
+      line(1, stored: ""),
+      line(2, day: 1, vehicle: "T-2"),
+      stray_line(8, "31000", at: "09:15", vehicle: "T-1"),
+      stray_line(9, "30100", vehicle: "T-1"),
+    ]),
+    decisions: [`{"pair":{"ticket":"2","exit":"9"}}`],
+  )
+  accept(tab)
+  take_back(tab, newest: 2)
+  expect charges(tab) == ["1 $0.00 Doubtful", "2 $300.00 Sound"]
+  for step in ["Open ticket 1", "Pair with exit 9"] { tab.click(step) }
+  expect charges(tab)[0] == "1 $297.50 Repriced"
+}
+
+test "loading the same file leaves it queued" {
+  set_time_limit(120s)
+  tab = accept_first_and_void_second(true)
+  offer(tab, file_of(entered_twice()))
+  expect tab.has_text(css(".replacing"), "You keep 3 decisions")
+  tab.click("Load 2 tickets")
+  expect headlines(tab) == ["A stray exit seems to fit"]
+}
+
+test "a file that only drops the double reopens nothing, since the old file had the stray" {
+  set_time_limit(120s)
+  tab = open_lines(entered_twice())
+  accept(tab)
+  offer(tab, file_of([entered_twice()[0], entered_twice()[2]]))
+  expect tab.has_text(css(".replacing"), "You keep 1 decision") and tab.count(css(".lost")) == 0
+  tab.click("Load 1 ticket")
+  tab.reload()
+  expect charges(tab) == ["1 $0.00 Accepted"]
+}
+
+test "older saved work queues an accepted ticket once more if a stray seems to fit it" {
+  tab = open_month(text: file_of(entered_twice()), decisions: [
+    `{"accept":[{"ticket":"1"}]}`,
+    voided(2),
+  ])
+  expect headlines(tab) == ["A stray exit seems to fit"]
+  accept(tab)
+  tab.reload()
+  expect charges(tab) == ["1 $0.00 Accepted", "2 $0.00 Void"]
 }
