@@ -1,12 +1,13 @@
 // An acceptance settles what the clerk had before her, and no more.
 import random { Rng }
 import time
-import ./book { Book }
+import ./book { Book, Decision, Pairing }
 import ./cases { open_cases }
 import ./doubts { Doubt }
-import ./fixtures { book_of }
+import ./fixtures { book_of, void }
 import ./histories { any_decision, made_up_book, near_names }
-import ./tickets { StrayExit, Ticket }
+import ./matches { Sightings, matches_for }
+import ./tickets { StrayExit, Ticket, Weighing }
 
 // A made-up month with no decisions, in which many tickets are followed by a stray.
 fn with_many_strays(edit rng: Rng) -> Book {
@@ -84,5 +85,62 @@ test "accepting every case clears the queue, and takes at most two turns for a t
     accept(edit book, case.ticket())
     turns.get_or_insert(case.ticket().number, 0) += 1
     expect turns.all((_, count) => count <= 2)
+  }
+}
+
+fn fitting(book: Book, ticket: Ticket) -> List<Weighing> {
+  matches_for(book, ticket, Sightings(book.history(ticket.truck())))
+    .filter(it => it.is_likely())
+    .map(it => it.exit.weighing())
+}
+
+// Half of these are acceptances, and the rest mostly move strays about.
+fn next_decision(edit rng: Rng, book: Book) -> Decision {
+  ticket = book.month.tickets[rng.below(book.month.tickets.size)]
+  if rng.chance(0.5) { return :accept(book.acceptances([ticket])) }
+  if rng.chance(0.3) { return void(ticket.number) }
+  offers = matches_for(book, ticket, Sightings(book.history(ticket.truck())))
+  offer = offers.last() else return any_decision(edit rng, book)
+  :pair(Pairing { ticket: ticket.number, exit: offer.exit.number })
+}
+
+// The strays that seem to fit, less those that were before the clerk when she made an acceptance
+// that still holds. `shown` has those for each of the book's decisions.
+fn unanswered(book: Book, ticket: Ticket, shown: [List<Weighing>]) -> List<Weighing> {
+  var left = fitting(book, ticket)
+  for at, decision in book.decisions {
+    if decision is :accept([it])
+        and it.ticket == ticket.number
+        and it.weight == book.ledger.bill(ticket)?.weight
+        and it.amended == book.ledger.amendments.get(ticket.number)?.weights {
+      left.retain(weighing => not shown[at].has(weighing))
+    }
+  }
+
+  left
+}
+
+fn queued_stray(doubts: Map<Text, Doubt>, ticket: Ticket) -> Weighing? {
+  if doubts.get(ticket.number) is some(:stray_fits(best)) { best.exit.weighing() } else { none }
+}
+
+test "whatever she decides or takes back, a ticket is queued for just the strays she hasn't seen" {
+  var rng = random.new(each(0..1000)), shown = List<List<Weighing>>()
+  var book = with_many_strays(edit rng)
+  for _ in 0..25 {
+    if rng.chance(0.25) and not shown.is_empty() {
+      index = rng.below(shown.size)
+      book = Book(book.month, book.decisions_without(index) catch _ { continue })
+      _ = shown.remove(index)
+    } else {
+      decision = next_decision(edit rng, book)
+      before = book.first_ticket_of(decision).map(it => unanswered(book, it, shown)) else []
+      if book.decide(decision) { shown.push(before) }
+    }
+
+    doubts = doubts_in(book)
+    for ticket in book.month.tickets {
+      expect queued_stray(doubts, ticket) == unanswered(book, ticket, shown).first()
+    }
   }
 }
