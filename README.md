@@ -36,7 +36,6 @@ These are proved for every input, of the code in site/src/rules, except where a 
 - The empty weight used is the first of these that the ticket has: a measured exit, its own or a paired one; the newest new empty weight that reaches it; its stored figure; your estimate.
 - A new empty weight that you date changes only that hauler's truck's tickets that relied on the stored figure, from its start through its end, and it reaches all of those that aren't void. It never ends before it starts.
 - Accepting a ticket changes no bill.
-- Turning down a stray never settles a load that's found impossible, or a figure that's found contradicted. That Accept records it as turning down a stray is only tested.
 - Amending or voiding a ticket changes no other ticket's bill, and nothing that the scale house recorded. It pairs nothing, and loses no other decision. No amendment adds or removes an exit.
 - There's a correction for each ticket whose billed weight changed, and for no other. They add up to the change in the month's charges, and each is on its own hauler's statement and no other.
 
@@ -54,6 +53,7 @@ These are proved for every input, of the code in site/src/rules, except where a 
 **Decisions**
 
 - The bills follow every pairing, new empty weight and void under Decisions, and each ticket's latest amendment. No other decision affects them.
+- An acceptance that only turned down a stray never settles a load that's found impossible, or a figure that's found contradicted. No acceptance settles a stray that seems to fit and that it doesn't name. What Accept records, and gathering the doubts into the queue, are only tested.
 - Nothing accepts, amends or pairs a void ticket.
 - Opening your saved work again loses no decision and changes no bill. A saved decision is left out only if it doesn't fit the month or the other decisions.
 - Taking back a decision loses no other, and changes no bill but those of its own tickets. Only an amendment or a void can't always be taken back. That's refused just when it would leave a paired exit no lighter than its loaded truck, or serving two visits.
@@ -64,7 +64,7 @@ These are proved for every input, of the code in site/src/rules, except where a 
 - A decision is kept if all of its tickets, as recorded, and any exit that it paired are unchanged in the new file. Otherwise it's lost, as is one that's about no ticket. A new empty weight's tickets are all of that truck's during its dates, void ones too. There are two exceptions:
   - A new empty weight is also lost if it would reach a ticket unlike any that it covered before, in stored figure, hauler or calendar month. Only tickets with no exit of their own count.
   - An acceptance is also lost if new evidence is found against one of its tickets. Finding that is only tested.
-- Every decision that's kept applies in the new file.
+- Every decision that's kept applies in the new file. For an acceptance that's only tested, since it's then marked with the old strays that aren't to reopen it.
 
 ### Where the proofs stop
 
@@ -84,6 +84,7 @@ Besides those: which tickets are queued, that an estimate or a void ticket is no
 - look in generated histories for a contradicted figure that isn't queued as a changed container.
 - judge generated months with amendments and voids, which come out as if the scale house had recorded those weights and left those tickets out, whether or not the void ones were paired.
 - turn down every stray in generated months, and go on deciding, which hides no impossible load or contradicted figure.
+- note which strays were shown at each acceptance in generated runs of deciding and taking back. A ticket is queued for just the others, and loading a file adds none.
 - accept the tickets of thinned-out months, and load the whole months over them.
 - compare generated runs of decisions with a plain model, including tickets that vie for one exit as they're voided and brought back, and follow two tabs through one long run of deciding, taking back, loading, undoing and reloading.
 - read files with every mix of good and stray quotes, with a ticket's line spoiled in each cell, and with up to three tickets under an exit's number.
@@ -120,6 +121,8 @@ A ticket shows one doubt. A stray that seems to fit comes first, and then no emp
 
 Accepting a ticket that's queued for a stray only turns down the stray, which settles its missing exit. If its load is impossible, or exits contradict its figure, it's then queued for that until you settle it, whatever becomes of the stray. It isn't queued for having no empty weight, for a truck that usually weighs out, or for a step in the loads.
 
+An accepted ticket is queued again while something that you did later, such as a void or taking back a pairing, makes a stray seem to fit that didn't when you accepted it. Accepting it again settles that. Taking back an acceptance brings back the strays that it turned down.
+
 ## Amending and voiding
 
 What's proved of these is under The rules, and the rest is only tested.
@@ -152,8 +155,8 @@ What's proved of these is under The rules, and the rest is only tested.
 - A proposed weight runs from its case's first ticket to its last. It uses either one's time only where the whole day would reprice an earlier or later ticket. It still reprices the truck's other unweighed tickets in between, or in the same minute, and the form warns you of those. It has no last day if every later visit has an exit that agrees with it.
 - A new empty weight doesn't reach a ticket that had no stored figure. With no exit either, that load goes unbilled unless it's paired or estimated, or the file is loaded again with a figure for it.
 - A ticket is accepted at one weight, and is judged afresh if it's repriced or amended. So a stray that you turned down is proposed again then.
-- Older saved work doesn't say what an acceptance was for. If a stray in the file could ever have seemed to fit the ticket, it counts as only turning one down, so the ticket may be queued once more.
-- Loading a file loses an acceptance if the file adds a stray that seems to fit one of its tickets, or if its exits newly contradict the figure that one of them is billed with. Evidence that the old file already had reopens nothing. So a weighing isn't new under another number, unless only its new line seems to fit, as when its vehicle has been filled in.
+- Older saved work doesn't say what an acceptance was for. If a stray in the file could ever have seemed to fit the ticket, it counts as settling only a missing exit, and no particular stray. So the ticket is queued once more if a stray seems to fit, its load is impossible, or exits contradict its figure.
+- Loading a file loses an acceptance if the file adds a stray that seems to fit one of its tickets, or if its exits newly contradict the figure that one of them is billed with. Evidence that the old file already had reopens nothing, even a stray that seems to fit only now that another ticket has gone. So a weighing isn't new under another number, unless only its new line seems to fit, as when its vehicle has been filled in.
 - A truck is its name and its hauler together, so one that hauls for several accounts is judged separately for each. A stray exit has no hauler. It can be paired with any hauler's ticket, and is offered to every truck of its name, with a warning if there are several. Where haulers share the name, it seems to fit by that name only if its weight fits the truck too, or the truck has no known empty weight. An exit under the ticket's number fits at any weight.
 - A weight that was saved before weights had haulers still reaches every truck of its name. Where haulers share the name, Decisions lists it as every hauler's.
 - A line that can't be read, has no weight in or out, or repeats a ticket's number, is left out and listed. An exit under that ticket's number is left out with it, and listed too.

@@ -4,9 +4,11 @@ import time
 import ./book { Book, Decision, Pairing }
 import ./cases { open_cases }
 import ./doubts { Doubt }
+import ./evidence { with_old_strays_passed_over }
 import ./fixtures { book_of, void }
 import ./histories { any_decision, made_up_book, near_names }
 import ./matches { Sightings, matches_for }
+import ./month { Month }
 import ./tickets { StrayExit, Ticket, Weighing }
 
 // A made-up month with no decisions, in which many tickets are followed by a stray.
@@ -141,6 +143,30 @@ test "whatever she decides or takes back, a ticket is queued for just the strays
     doubts = doubts_in(book)
     for ticket in book.month.tickets {
       expect queued_stray(doubts, ticket) == unanswered(book, ticket, shown).first()
+    }
+  }
+}
+
+test "loading a file queues no kept acceptance for a stray, and leaves those that were waiting" {
+  var rng = random.new(each(0..2000))
+  var book = with_many_strays(edit rng)
+  for _ in 0..20 { _ = book.decide(next_decision(edit rng, book)) }
+  next = Month(
+    book.month.tickets.filter(_ => rng.chance(0.7)),
+    book.month.strays.filter(_ => rng.chance(0.9)),
+  )
+  kept = book.decisions_for(next)
+  plain = Book(Frozen.of(next), kept)
+  after = Book(plain.month, with_old_strays_passed_over(kept, book, next))
+  expect after.decisions.size == kept.size and after.ledger == plain.ledger
+
+  (was, now) = (doubts_in(book), doubts_in(after))
+  for ticket in next.tickets.filter(it => book.is_accepted(it) and after.is_accepted(it)) {
+    match queued_stray(was, ticket) {
+      none => expect queued_stray(now, ticket) is none
+      some(stray) => if fitting(after, ticket).has(stray) {
+        expect queued_stray(now, ticket) is not none
+      }
     }
   }
 }

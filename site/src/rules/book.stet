@@ -11,18 +11,20 @@ import ./history { Visit, history_of }
 import ./ledger { DatedWeight, Ledger, could_follow }
 import ./matches { Sightings, open_strays }
 import ./month { Month, is_own_exit }
-import ./tickets { Pounds, StrayExit, Ticket, Truck }
+import ./tickets { Pounds, StrayExit, Ticket, Truck, Weighing }
 
 part proofs/book
 
 // `weight` is the billed weight that the clerk saw, if the ticket had one, and `amended` are the
 // weights that she had given it, if any. `only_stray` says that the ticket was queued for a stray
-// exit, which is all that she turned down. Older saved work doesn't say.
+// exit, which is all that she turned down. Older saved work doesn't say. Any stray that seems to
+// fit queues the ticket again, apart from `strays`.
 pub data Acceptance is Json {
   ticket: Text,
   weight: Int?,
   amended: TicketWeights? = none,
   only_stray: Bool? = none,
+  strays: List<Weighing> = [],
 }
 
 // Each ticket's acceptances, by its number.
@@ -522,11 +524,13 @@ pub fn Book.acceptances(self, tickets: [Ticket]) -> List<Acceptance> {
   sightings = Map.of(trucks, truck => (truck, Sightings(@history(truck))))
   tickets.map(ticket => {
     seen = sightings.get(ticket.truck()) else panic("each ticket's truck was looked up")
+    strays = open_strays(self, ticket, seen).map(it => it.exit.weighing())
     Acceptance {
       ticket: ticket.number,
       weight: @ledger.bill(ticket)?.weight,
       amended: @ledger.amendments.get(ticket.number)?.weights,
-      only_stray: not open_strays(self, ticket, seen).is_empty(),
+      only_stray: not strays.is_empty(),
+      strays,
     }
   })
 }
@@ -552,6 +556,15 @@ pub fn Book.is_load_accepted(self, ticket: Ticket) -> Bool {
 
   @accepted.get(ticket.number) is some(own)
     and own.any(it => @holds(it, ticket) and it.only_stray == false)
+}
+
+pub fn Book.has_turned_down(self, ticket: Ticket, weighing: Weighing) -> Bool {
+  claim result == any it: Acceptance {
+    has_acceptance(@decisions, it) and @holds(it, ticket) and it.strays.has(weighing)
+  }
+
+  @accepted.get(ticket.number) is some(own)
+    and own.any(it => @holds(it, ticket) and it.strays.has(weighing))
 }
 
 pub fn Book.is_set_aside(self, decision: Decision) -> Bool {

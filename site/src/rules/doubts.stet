@@ -3,7 +3,7 @@ import ./bills { Bill, Load }
 import ./book { Book }
 import ./containers { Spell, contradictions, find_shift, shift_between, spells }
 import ./history { Visit, agree }
-import ./matches { Match, Sightings, matches_for }
+import ./matches { Match, Sightings, matches_for, open_strays }
 import ./tickets { Pounds }
 
 // A truck has no habits until it has made this many visits.
@@ -44,13 +44,25 @@ pub fn judge(book: Book, visits: [Visit]) -> List<Doubt?> {
     }
   }
 
-  doubts = first_doubts(book, visits)
+  // No acceptance keeps a ticket out of the queue while a stray that it didn't cover seems to fit.
+  claim every index, visit in visits {
+    if book.is_accepted(visit.ticket)
+        and Sightings(visits) returns seen
+        and open_strays(book, visit.ticket, seen) returns strays
+        and strays.first() is some(best) {
+      result[index] == some(:stray_fits(best))
+    }
+  }
+
+  sightings = Sightings(visits)
+  doubts = first_doubts(book, visits, sightings)
   has_turned_down =
     visits.any(it => book.is_accepted(it.ticket) and not book.is_load_accepted(it.ticket))
   against: List<Doubt?> = if has_turned_down { figure_doubts(visits) } else { [] }
   List.filled_by(visits.size, index => {
     visit = visits[index]
     if not book.is_accepted(visit.ticket) { return doubts[index] }
+    if open_strays(book, visit.ticket, sightings).first() is some(best) { return :stray_fits(best) }
     if book.is_load_accepted(visit.ticket) { return none }
     visit.impossible else try against[index]
   })
@@ -58,8 +70,8 @@ pub fn judge(book: Book, visits: [Visit]) -> List<Doubt?> {
 
 // What each visit would show if it weren't accepted. A doubt about a single ticket mostly comes
 // before one about a container, so that it can't be accepted unseen among many.
-fn first_doubts(book: Book, visits: [Visit]) -> List<Doubt?> {
-  habits = Habits { exits: visits.count(it => it.has_exit()), sightings: Sightings(visits) }
+fn first_doubts(book: Book, visits: [Visit], sightings: Sightings) -> List<Doubt?> {
+  habits = Habits { exits: visits.count(it => it.has_exit()), sightings }
   var doubts = visits.map(visit => ticket_doubt(book, visit, visits, habits))
   mark_contradicted(visits, edit doubts)
   mark_shifted(visits, edit doubts)

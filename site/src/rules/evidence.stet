@@ -1,9 +1,9 @@
 // Finds what another file has against the accepted tickets, that the clerk's own file didn't.
-import ./book { Book, Decision }
+import ./book { Acceptance, Book, Decision }
 import ./doubts { contradicted_figures }
-import ./matches { Match, Sightings, matches_for }
+import ./matches { Match, Sightings, matches_for, open_strays }
 import ./month { Month }
-import ./tickets { Ticket }
+import ./tickets { Ticket, Weighing }
 
 // Returns the numbers of the tickets to reopen. `unchanged` are the book's decisions whose records
 // are all in `next`.
@@ -25,6 +25,36 @@ pub fn reopened_by(next: Month, book: Book, unchanged: [Decision]) -> Set<Text> 
   }
 
   reopened
+}
+
+// Returns the `kept` decisions as they're saved with `next`. A stray that the clerk's file had may
+// seem to fit only in that one, as when it drops a ticket. That's no new evidence, and none of her
+// doing, so it mustn't queue an accepted ticket.
+pub fn with_old_strays_passed_over(kept: [Decision], book: Book, next: Month) -> List<Decision> {
+  claim result.size == kept.size
+  claim every at, decision in kept {
+    if decision is :accept(_) { result[at] is :accept(_) } else { result[at] == decision }
+  }
+
+  after = Book(Frozen.of(next), kept)
+  var passed = Map<Text, List<Weighing>>()
+  for truck, tickets in accepted_in(after).group_by(ticket => ticket.truck()) {
+    (old_sightings, sightings) = (Sightings(book.history(truck)), Sightings(after.history(truck)))
+    for ticket in tickets {
+      waiting = open_strays(book, ticket, old_sightings).map(it => it.exit.weighing())
+      passed[ticket.number] = open_strays(after, ticket, sightings)
+        .map(it => it.exit.weighing())
+        .filter(it => not waiting.has(it))
+    }
+  }
+
+  kept.map(decision => {
+    :accept(acceptances) = decision else return decision
+    :accept(acceptances.map(it => Acceptance {
+      ..it,
+      strays: it.strays + (passed.get(it.ticket) else []),
+    }))
+  })
 }
 
 fn accepted_in(book: Book) -> List<Ticket> {

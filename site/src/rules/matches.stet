@@ -98,8 +98,15 @@ pub fn matches_for(book: Book, ticket: Ticket, sightings: Sightings) -> List<Mat
 
 // The strays that seem to fit the ticket and that she has yet to turn down, with the best first.
 pub fn open_strays(book: Book, ticket: Ticket, sightings: Sightings) -> List<Match> {
-  if book.is_accepted(ticket) { return [] }
-  matches_for(book, ticket, sightings).filter(it => it.is_likely())
+  claim if matches_for(book, ticket, sightings) returns offers {
+    every offer in offers {
+      result.has(offer)
+        == (offer.is_likely() and not book.has_turned_down(ticket, offer.exit.weighing()))
+    }
+  }
+
+  matches_for(book, ticket, sightings)
+    .filter(it => it.is_likely() and not book.has_turned_down(ticket, it.exit.weighing()))
 }
 
 // Whether the exit could seem to fit the ticket, under any decisions at all.

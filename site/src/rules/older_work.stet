@@ -33,5 +33,9 @@ fn had_stray(ticket: Ticket, exits: [StrayExit]) -> Bool {
 // The pairings with an exit that's now left out along with its ticket. A book drops those.
 pub fn orphaned_pairings(saved: [Decision], reading: Reading) -> List<Pairing> {
   numbers = Set.of(reading.orphans.map(it => it.number))
-  saved.filter_map(it => if it is :pair(pairing) and numbers.has(pairing.exit) { some(pairing) } else { none })
+  saved.filter_map(it => if it is :pair(pairing) and numbers.has(pairing.exit) {
+    some(pairing)
+  } else {
+    none
+  })
 }

@@ -5,7 +5,7 @@ import ./amendments { TicketWeights }
 import ./book { Acceptance, Book }
 import ./histories { near_names }
 import ./ledger { DatedWeight }
-import ./tickets { StrayExit, Ticket }
+import ./tickets { StrayExit, Ticket, Weighing }
 
 pub table Reason | kind: Int {
   between_exits  | 0
@@ -154,6 +154,10 @@ fn acceptances_of(book: Book, row: Row) -> List<Acceptance> {
 fn open_finding(book: Book, rows: [Row], at: Size) -> Finding? {
   accepted = acceptances_of(book, rows[at])
   if accepted.is_empty() { return finding(book, rows, at) }
+  if fitting_stray(book, rows, rows[at], accepted.flat_map(it => it.strays)) is some(weight) {
+    return Finding { reason: :stray_fits, weight }
+  }
+
   if accepted.any(it => it.only_stray == false) { return none }
   if impossible(rows, rows[at]) is some(found) { return found }
   if rows[at].exit is not none { return none }
@@ -202,7 +206,7 @@ fn finding(book: Book, rows: [Row], at: Size) -> Finding? {
 
 fn first_finding(book: Book, rows: [Row], at: Size) -> Finding? {
   row = rows[at]
-  if fitting_stray(book, rows, row) is some(weight) {
+  if fitting_stray(book, rows, row, []) is some(weight) {
     return Finding { reason: :stray_fits, weight }
   }
 
@@ -243,14 +247,15 @@ fn by_exits_of_that_time(rows: [Row], at: Size) -> Finding? {
   against(rows, spell, row, middle_exit(spell))
 }
 
-// The weight of the best stray exit that seems to fit.
-fn fitting_stray(book: Book, rows: [Row], row: Row) -> Int? {
+// The weight of the best stray exit that seems to fit, of those that she hasn't `seen`.
+fn fitting_stray(book: Book, rows: [Row], row: Row, seen: [Weighing]) -> Int? {
   if row.exit is not none { return none }
   entered = row.ticket.moment()
   var ranked = List<((Int, Bool, Duration), Int)>()
   for exit in book.month.strays {
     stay = exit.moment() - entered
     if stay < 0s or stay > 4h or exit.weight >= row.ticket.loaded { continue }
+    if seen.has(Weighing { weight: exit.weight, date: exit.date, time: exit.time }) { continue }
     if amended(book, exit.number)?.exit == exit.weight { continue }
     same = book.month.strays.filter(it => it.moment() == exit.moment() and it.weight == exit.weight)
     if tickets_of(book).any(it => same.has(book.ledger.pairs.get(it.number) else return false)) {

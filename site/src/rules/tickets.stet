@@ -1,4 +1,5 @@
 // What the scale house recorded. Nothing that the clerk decides ever changes these.
+import json { Json }
 import time
 
 pub const max_pounds = 999_999  // A truck scale's display has six digits.
@@ -34,7 +35,7 @@ pub data StrayExit {
 }
 
 // A file may repeat one weighing under several numbers, and even under several vehicles.
-pub data Weighing { weight: Pounds, date: time.Date, time: time.TimeOfDay }
+pub data Weighing is Json { weight: Pounds, date: time.Date, time: time.TimeOfDay }
 
 pub fn StrayExit.weighing(self) -> Weighing {
   Weighing { weight: @weight, date: @date, time: @time }

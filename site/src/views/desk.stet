@@ -69,7 +69,12 @@ view Review(ticket: Ticket, case: Case?) {
   live tickets: List<Ticket> = work.records.tickets_of(ticket.truck())
   live offered = matches_for(work.current, ticket, Sightings(@visits))
   var verdict = likely_verdict(case)
-  var exit_number: Text? = none
+  var exit_number: Text? = if case?.doubt is some(:stray_fits(best)) {
+    some(best.exit.number)
+  } else {
+    none
+  }
+
   var draft = Draft(ticket, case, @visits)
   live dated: DatedWeight? = if @verdict == :reweigh { @draft.finished() } else { none }
   live changes = @dated.map(it => preview(work.current.ledger, it, @tickets)) else []

@@ -4,6 +4,7 @@ import uploads
 import widgets/dialog
 import ../explain
 import ../place
+import ../rules/evidence { with_old_strays_passed_over }
 import ../rules/ticket_file { Column, Reading, SkippedLine, read_tickets }
 import ../sample
 import ../words
@@ -106,7 +107,7 @@ view Preview(name: Str, text: Str, reading: Reading) {
   live lost = work.current.decisions.filter(decision => not @staying.has(decision))
 
   fn load() {
-    work.load(name, text, @kept)
+    work.load(name, text, with_old_strays_passed_over(@kept, work.current, reading.month))
     place.return_to_queue()
     close()
   }

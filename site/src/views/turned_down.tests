@@ -94,6 +94,7 @@ test "accepting it again settles that, and so does taking the void straight back
   set_time_limit(120s)
   tab = accept_first_and_void_second(true)
   expect entries(tab) == ["Mar 1 · Acme"]
+  tab.click(css(".case"))
   if each(true, false) { accept(tab) } else { take_back(tab, newest: 1) }
   tab.reload()
   expect tab.is_visible("The queue is clear") and charges(tab)[0] == "1 $0.00 Accepted"
