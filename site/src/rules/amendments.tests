@@ -3,7 +3,7 @@ import random
 import ./book { Book, Decision, Obstacle, Pairing }
 import ./cases { open_cases }
 import ./doubts { Doubt }
-import ./fixtures { amend, book_of, stray, void, visit, weight_from }
+import ./fixtures { amend, at, book_of, stray, void, visit, weight_from }
 import ./histories { amended_book, any_decision, made_up_book }
 import ./ledger { DatedWeight }
 import ./matches { Match, Sightings, matches_for, may_repeat }
@@ -148,6 +148,30 @@ test "a stray that a ticket's exit is retyped as serves no second visit" {
   expect book.decide(amend("X1", exit: 30_020)) and book.decide(pair_first)
   expect not book.decide(amend("X1", exit: 30_000))
   expect without(book, 1) fails Obstacle { harm: :own_exit, .. }
+}
+
+test "a line is a ticket's own exit, recorded or retyped, just within 24 hours on either side" {
+  (day, clock, is_own) = each(
+    (1, at(9), false),
+    (9, at(9).plus(-1s), false),
+    (9, at(9), true),
+    (10, at(9), true),
+    (11, at(9), true),
+    (11, at(9).plus(1s), false),
+  )
+  exit = StrayExit { ..stray(day, 30_000), number: "10", time: clock }
+  other = Ticket { ..visit(day), number: "other", time: at(8) }
+  pairing = Decision.pair(Pairing { ticket: "other", exit: "10" })
+  expect book_of([visit(10, exit: 30_000), other], strays: [exit], decisions: [pairing]).decisions
+      .is_empty()
+    == is_own
+
+  // Whichever comes second is refused, and only then.
+  retyping = amend("10", exit: 30_000)
+  (first, second) = each((pairing, retyping), (retyping, pairing))
+  var book = book_of([visit(10, exit: 3000), other], strays: [exit])
+  expect book.decide(first) and book.decide(second) != is_own
+  expect Book(book.month, book.decisions).decisions == book.decisions
 }
 
 test "only a ticket with no exit and no stored figure takes an estimate" {

@@ -2,9 +2,12 @@
 import time
 import ./tickets { StrayExit, Ticket, Truck, Weighing }
 
-// Some software repeats a ticket's exit on a line of its own, under the ticket's number.
+// Some software repeats a ticket's exit on a line of its own, under the ticket's number. One that's
+// over 24 hours from the ticket has that number and weight by chance.
 pub spec fn is_own_exit(exit: StrayExit, ticket: Ticket) -> Bool {
-  exit.number == ticket.number and ticket.exit == exit.weight
+  days = exit.date.day_number() - ticket.date.day_number()
+  ms = days * 86_400_000 + exit.time.ms_since_midnight() - ticket.time.ms_since_midnight()
+  exit.number == ticket.number and ticket.exit == exit.weight and -86_400_000 <= ms <= 86_400_000
 }
 
 pub type Month {

@@ -256,7 +256,11 @@ fn fitting_stray(book: Book, rows: [Row], row: Row, seen: [Weighing]) -> Int? {
     stay = exit.moment() - entered
     if stay < 0s or stay > 4h or exit.weight >= row.ticket.loaded { continue }
     if seen.has(Weighing { weight: exit.weight, date: exit.date, time: exit.time }) { continue }
-    if amended(book, exit.number)?.exit == exit.weight { continue }
+    if book.month.tickets.any(
+      it => it.number == exit.number
+        and amended(book, it.number)?.exit == exit.weight
+        and it.moment() - 24h <= exit.moment() <= it.moment() + 24h
+    ) { continue }
     same = book.month.strays.filter(it => it.moment() == exit.moment() and it.weight == exit.weight)
     if tickets_of(book).any(it => same.has(book.ledger.pairs.get(it.number) else return false)) {
       continue

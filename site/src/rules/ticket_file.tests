@@ -1,4 +1,4 @@
-import ./fixtures { stray, visit }
+import ./fixtures { at, march, stray, visit }
 
 const header = "ticket,date,time,vehicle,hauler,material,loaded_lb,exit_lb,stored_lb,rate"
 
@@ -235,4 +235,39 @@ test "an exit is left out and listed just when it may be a left-out ticket's" {
 
   expect reading.month.strays.is_empty() == is_left_out
   expect reading.skipped.any(it => it.line == position + 2) == is_left_out
+}
+
+// A line of a crowded file, in which numbers, weights and times often coincide.
+type Crowded { is_exit: Bool, is_first_number: Bool, is_heavy: Bool, hours: Hours, flaw: Flaw? }
+type Hours = Int where 0 <= it < 72
+
+fn Crowded.number(self) -> Text {
+  if @is_first_number { "1" } else { "2" }
+}
+
+fn Crowded.weight(self) -> Pounds {
+  if @is_heavy { 33_000 } else { 30_000 }
+}
+
+test "every exit is loaded, is listed, or repeats a ticket's own within 24 hours" (
+  crowd: [Crowded; 6],
+) {
+  lines = crowd.map(it => {
+    (start, clock) = ("{it.number()},3/{it.hours / 24 + 1}/26", "{it.hours % 24}:00")
+    if it.is_exit { return "{start},{clock},T-1,,,,{it.weight()},," }
+    flaw = it.flaw else return "{start},{clock},T-1,Acme,Trash,42000,{it.weight()},30000,50"
+    "{start},{flaw.cells.replace("?", clock)}"
+  })
+
+  reading = read_tickets("{header}\n{lines.join("\n")}")
+  for index, line in crowd {
+    if not line.is_exit { continue }
+    moment = march(line.hours / 24 + 1).at(at(line.hours % 24))
+    is_loaded = reading.month.stray(line.number()) is some(exit)
+      and (exit.moment(), exit.weight) == (moment, line.weight())
+    is_repeat = reading.month.ticket(line.number()) is some(ticket)
+      and ticket.exit == line.weight()
+      and -24h <= moment - ticket.moment() <= 24h
+    expect is_loaded or is_repeat or reading.skipped.any(it => it.line == index + 2)
+  }
 }
