@@ -44,7 +44,8 @@ These are proved for every input, of the code in site/src/rules, except where a 
 - No two of a month's tickets share a number, nor two of its stray exits, and a number finds just the record that has it.
 - A measured exit serves only one visit. Two parts of that are proved, whatever you decide or load:
   - Stray exits with the same date, time and weight are one weighing, which is never paired with two tickets that aren't void.
-  - A line with a ticket's number and the weight of its own exit, as recorded or retyped, is never paired with a ticket that isn't void. A repeat of that exit under another number can be (see Limits).
+  - A line with a ticket's number and the weight of its own exit, as recorded or retyped, and within 24 hours of it on either side, is never paired with a ticket that isn't void. A repeat of that exit under another number can be (see Limits).
+- Every exit that's read, and isn't left out with its ticket, is a stray unless it repeats a ticket's recorded exit in that way.
 - You're offered just the stray exits that you can pair with the ticket. Pairing one changes no other ticket's bill. The exit is lighter than the loaded truck, and stays so whatever you amend or take back.
 - An exit that's paired with a void ticket is free. Every ticket is offered the same exits with that pairing as without it.
 - An exit counts as what its truck weighs just when it's lighter than the loaded truck, and its load is either not found impossible or accepted. That the cases and proposals use no other exit is only tested.
@@ -69,7 +70,6 @@ These are proved for every input, of the code in site/src/rules, except where a 
 ### Where the proofs stop
 
 - They start from the tickets and exits as they were read. These are only tested: that each cell is read correctly, that a line which is left out is listed, that an exit is left out along with its ticket, and which spellings are one hauler.
-- They know a ticket's own exit by its number and weight alone. So a stray from another day or truck that happens to have both is taken for that exit, and is dropped without a warning. REVIEWS.md lists that as a bug.
 - They end at lists of decisions and bills. Keeping those in the browser, passing the right ones from each button, and showing them are only tested.
 - They don't rule out a panic. Indexes, sums and the position of a decision that's taken back are checked as the page runs.
 
@@ -87,7 +87,7 @@ Besides those: which tickets are queued, that an estimate or a void ticket is no
 - note which strays were shown at each acceptance in generated runs of deciding and taking back. A ticket is queued for just the others, and loading a file adds none.
 - accept the tickets of thinned-out months, and load the whole months over them.
 - compare generated runs of decisions with a plain model, including tickets that vie for one exit as they're voided and brought back, and follow two tabs through one long run of deciding, taking back, loading, undoing and reloading.
-- read files with every mix of good and stray quotes, with a ticket's line spoiled in each cell, and with up to three tickets under an exit's number.
+- read files with every mix of good and stray quotes, with a ticket's line spoiled in each cell, and with up to three tickets under an exit's number. In crowded files, every exit is loaded, listed, or a repeat of a ticket's own within 24 hours.
 - run 60,000 tickets through the built site, and judge as many under one vehicle's name.
 
 Printing has no test, and has only been looked at in Chromium's PDFs.
@@ -132,7 +132,7 @@ What's proved of these is under The rules, and the rest is only tested.
 - Amended weights are used everywhere but in what was first billed. The ticket is judged afresh, even if you'd accepted it and its billed weight is the same.
 - The form starts from the weights in force. A ticket's latest amendment counts whole, with its note, and taking it back restores the one before.
 - Amending, or taking an amendment back, is refused if it would leave a paired exit no lighter than the loaded truck, even where the pairing is set aside. The page names the pairing to take back first.
-- A stray under a ticket's number that weighs just what you retyped its exit as is that ticket's own exit, and is offered to no other. If it's paired already with a ticket that isn't void, the amendment is refused in the same way.
+- A stray under a ticket's number, and within 24 hours of it, that weighs just what you retyped its exit as is that ticket's own exit, and is offered to no other. If it's paired already with a ticket that isn't void, the amendment is refused in the same way.
 - You can estimate the empty weight of a ticket that has no exit and no stored figure. Of the truck's exits that count, the page proposes the one whose ticket is nearest in time, the earlier on a tie, with a note that names that ticket.
 - An estimate is for its ticket alone. It's no evidence of what the truck weighs or usually carries. A paired exit beats it, and a new empty weight doesn't reach it. Only a stray that seems to fit, or an impossible load, queues the ticket again. While the ticket is paired, amending it leaves its estimate as it was.
 - A void ticket has no billed weight, so its first charge is credited. It stays in the lists as Void, but is off the charts and is never queued. Nothing can accept, amend, pair or reprice it. Your other decisions apply to it again once you take the void back.
@@ -162,7 +162,7 @@ What's proved of these is under The rules, and the rest is only tested.
 - A line that can't be read, has no weight in or out, or repeats a ticket's number, is left out and listed. An exit under that ticket's number is left out with it, and listed too.
 - Where a ticket that's kept has that number as well, the exit is left out only if a left-out ticket came within the four hours before it, or its time can't be read. An exact copy of the kept ticket costs it no exit.
 - A saved pairing whose exit is now left out is dropped. The page says so, until your next change.
-- A line that only repeats a ticket's own exit, under its number, is ignored.
+- A line under a ticket's number is ignored if it has the weight of that ticket's own exit and is within 24 hours of the ticket, whatever vehicle it names. Otherwise it's a stray like any other.
 - A cell that opens with a stray quotation mark costs its own line, or else the file is refused. A quoted cell may have line breaks, unless they divide its row into lines that each look like a whole ticket.
 - The browser keeps one file of up to 4 MB, so a vehicle's history is what that file holds. Loading another keeps only the decisions whose tickets are unchanged in it, so a new empty weight doesn't carry into next month's file. A weight that's kept also reaches the tickets that the file adds to its dates. If it would reach one with another month, hauler or stored figure, it's lost instead. One changed ticket loses a whole decision, and the page first lists the decisions that you'd lose. Losing one is like taking it back, so an older weight that it overrode applies again.
 

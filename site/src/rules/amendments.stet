@@ -1,5 +1,6 @@
 // What the clerk says of a ticket that's wrong in itself. The ticket stays as it was recorded.
 import json { Json }
+import ./month { Month, could_repeat }
 import ./tickets { Pounds, StrayExit, Ticket }
 
 // Says why, and goes on the hauler's statement.
@@ -44,12 +45,10 @@ pub fn loaded_under(amendments: Amendments, ticket: Ticket) -> Pounds {
   amendments.get(ticket.number)?.weights.loaded else ticket.loaded
 }
 
-// A stray under a ticket's number is that ticket's own exit, once that's retyped as its weight.
-pub fn is_retyped_exit(exit: StrayExit, amendments: Amendments) -> Bool {
+// A stray under a ticket's number, and within 24 hours of it, is that ticket's own exit once that's
+// retyped as its weight.
+pub fn is_retyped_exit(exit: StrayExit, month: Month, amendments: Amendments) -> Bool {
   amendments.get(exit.number)?.weights.exit == exit.weight
-}
-
-// Whether the weights in force let the two be paired.
-pub fn weights_allow(amendments: Amendments, exit: StrayExit, ticket: Ticket) -> Bool {
-  exit.weight < loaded_under(amendments, ticket) and not is_retyped_exit(exit, amendments)
+    and month.ticket(exit.number) is some(ticket)
+    and could_repeat(exit, ticket)
 }

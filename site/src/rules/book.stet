@@ -10,7 +10,7 @@ import ./evidence { reopened_by }
 import ./history { Visit, history_of }
 import ./ledger { DatedWeight, Ledger, could_follow }
 import ./matches { Sightings, open_strays }
-import ./month { Month, is_own_exit }
+import ./month { Month, could_repeat, is_own_exit }
 import ./tickets { Pounds, StrayExit, Ticket, Truck, Weighing }
 
 part proofs/book
@@ -97,7 +97,7 @@ fn stands(month: Month, amendments: Amendments, voids: Voids, decision: Decision
   :pair(it) = decision else return true
   (some(ticket), some(exit)) = (month.ticket(it.ticket), month.stray(it.exit)) else return true
   exit.weight < loaded_under(amendments, ticket)
-    and (voids.has(it.ticket) or not is_retyped_exit(exit, amendments))
+    and (voids.has(it.ticket) or not is_retyped_exit(exit, month, amendments))
 }
 
 spec fn all_stand(
@@ -319,7 +319,7 @@ pub proof fn a_void_ticket_holds_no_exit(book: Book, index: Size, ticket: Ticket
   require book.decisions[index] is :pair(it) and has_void(book.decisions, it.ticket)
   claim if book.decisions_without(index) returns saved
       and Book(book.month, saved) returns unpaired {
-    unpaired.ledger.can_pair(ticket, exit) == book.ledger.can_pair(ticket, exit)
+    unpaired.can_pair(ticket, exit) == book.can_pair(ticket, exit)
   }
 
   taking_back_leaves_the_rest(book, index, ticket)
@@ -393,7 +393,7 @@ pub fn Book.decide(edit self, decision: Decision) -> Bool {
   claim if decision is :pair(it)
       and @month.ticket(it.ticket) is some(ticket)
       and @month.stray(it.exit) is some(exit) {
-    result == (old @ledger).can_pair(ticket, exit)
+    result == old @can_pair(ticket, exit)
       and (not result or @ledger.pairs.get(ticket.number) == exit)
   }
 
@@ -416,6 +416,16 @@ pub fn Book.decide(edit self, decision: Decision) -> Bool {
 
   @decisions.push(decision)
   true
+}
+
+pub fn Book.can_pair(self, ticket: Ticket, exit: StrayExit) -> Bool {
+  spec is_retyped = any other in @month.tickets {
+    is_own_exit(exit, Ticket { ..other, exit: @ledger.amendments.get(other.number)?.weights.exit })
+  }
+
+  claim result == (@ledger.can_pair(ticket, exit) and not is_retyped)
+
+  @ledger.can_pair(ticket, exit) and not is_retyped_exit(exit, @month.value, @ledger.amendments)
 }
 
 // A replay doesn't ask this, since taking one amendment back may leave another changing nothing.
@@ -466,7 +476,7 @@ fn enter(
       is_kept = if ledger.is_void(ticket) {
         ledger.set_aside(ticket, exit)
       } else {
-        ledger.pair(ticket, exit)
+        not is_retyped_exit(exit, month, ledger.amendments) and ledger.pair(ticket, exit)
       }
 
       if not is_kept { return false }
@@ -613,7 +623,7 @@ fn Book.obstacle_under(self, amendments: Amendments, voids: Voids) -> Obstacle? 
   fallen = try @decisions.first_where(it => not stands(@month.value, amendments, voids, it))
   :pair(pairing) = fallen else panic("only a pairing can fall")
   exit = @month.stray(pairing.exit) else panic("a paired exit is in the month")
-  is_own = is_retyped_exit(exit, amendments) and not voids.has(pairing.ticket)
+  is_own = is_retyped_exit(exit, @month.value, amendments) and not voids.has(pairing.ticket)
   Obstacle { pairing, harm: if is_own { :own_exit } else { :too_heavy } }
 }
 
@@ -622,11 +632,18 @@ pub fn Book.obstacle_to(self, amendment: Amendment) -> Obstacle? {
     (ticket != amendment.ticket or exit.weight < amendment.weights.loaded)
       and (@ledger.voids.has(ticket)
         or exit.number != amendment.ticket
-        or amendment.weights.exit != exit.weight)
+        or amendment.weights.exit != exit.weight
+        or not (@month.ticket(exit.number) is some(namesake) and could_repeat(exit, namesake)))
   }
 
   var amendments = copy @ledger.amendments
   amendments[amendment.ticket] = amendment
+  prove every decision in @decisions {
+    if decision is :pair(it) {
+      @month.stray(it.exit) is some(exit) and @ledger.pairs.get(it.ticket) == exit
+    }
+  }
+
   @obstacle_under(amendments, @ledger.voids)
 }
 

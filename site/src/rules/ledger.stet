@@ -2,7 +2,7 @@
 import json { Json }
 import time
 import ./amendments {
-  Amendment, Amendments, Note, TicketWeights, Voiding, Voids, loaded_under, recorded, weights_allow,
+  Amendment, Amendments, Note, TicketWeights, Voiding, Voids, loaded_under, recorded,
 }
 import ./bills { Bill, Empty, price }
 import ./tickets { Minute, Pounds, StrayExit, Ticket, Weighing }
@@ -200,6 +200,7 @@ pub fn Ledger.paired_as(self, weighing: Weighing) -> (Text, Text)? {
   (ticket, (try @pairs.get(ticket)).number)
 }
 
+// It takes the month to know whether the exit is another ticket's own, so Book.can_pair adds that.
 pub fn Ledger.can_pair(self, ticket: Ticket, exit: StrayExit) -> Bool {
   spec is_free = every number, taken in @pairs {
     number != ticket.number and (@voids.has(number) or taken.weighing() != exit.weighing())
@@ -209,11 +210,10 @@ pub fn Ledger.can_pair(self, ticket: Ticket, exit: StrayExit) -> Bool {
     == (is_free
       and could_follow(exit, ticket)
       and exit.weight < @loaded(ticket)
-      and @amendments.get(exit.number)?.weights.exit != exit.weight
       and not @voids.has(ticket.number))
 
   could_follow(exit, ticket)
-    and weights_allow(@amendments, exit, ticket)
+    and exit.weight < @loaded(ticket)
     and not @is_void(ticket)
     and not @pairs.has(ticket.number)
     and not @served.has(exit.weighing())

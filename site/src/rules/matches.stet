@@ -74,11 +74,11 @@ fn Sightings.entry_after(self, moment: Moment) -> Moment? {
 pub fn matches_for(book: Book, ticket: Ticket, sightings: Sightings) -> List<Match> {
   // The clerk is offered every stray exit that she could pair, and nothing else.
   claim every offer in result {
-    book.month.strays.has(offer.exit) and book.ledger.can_pair(ticket, offer.exit)
+    book.month.strays.has(offer.exit) and book.can_pair(ticket, offer.exit)
   }
 
   claim every exit in book.month.strays {
-    if book.ledger.can_pair(ticket, exit) {
+    if book.can_pair(ticket, exit) {
       any offer in result { offer.exit == exit }
     }
   }
@@ -87,9 +87,16 @@ pub fn matches_for(book: Book, ticket: Ticket, sightings: Sightings) -> List<Mat
   if ticket.exit is not none { return found }
   entered = ticket.moment()
   first = book.month.strays.partition_point(exit => exit.moment() < entered)
-  for exit in book.month.strays[first..] {
+  for at in first..book.month.strays.size {
+    invariant every earlier in 0..at {
+      if book.can_pair(ticket, book.month.strays[earlier]) {
+        any offer in found { offer.exit == book.month.strays[earlier] }
+      }
+    }
+
+    exit = book.month.strays[at]
     if exit.moment() - entered > longest_stay { break }
-    if not book.ledger.can_pair(ticket, exit) { continue }
+    if not book.can_pair(ticket, exit) { continue }
     found.push(Match(exit, ticket, book, sightings))
   }
 

@@ -10,6 +10,11 @@ pub spec fn is_own_exit(exit: StrayExit, ticket: Ticket) -> Bool {
   exit.number == ticket.number and ticket.exit == exit.weight and -86_400_000 <= ms <= 86_400_000
 }
 
+// Whether the exit is close enough in time to be a repeat of the ticket's own.
+pub fn could_repeat(exit: StrayExit, ticket: Ticket) -> Bool {
+  -24h <= exit.moment() - ticket.moment() <= 24h
+}
+
 pub type Month {
   pub readonly tickets: List<Ticket>,
   pub readonly strays: List<StrayExit>,
@@ -56,7 +61,11 @@ pub fn Month.new(take tickets: List<Ticket>, take strays: List<StrayExit>) -> Mo
   visits = tickets.group_by(ticket => ticket.truck())
   namesakes = visits.keys().group_by(truck => truck.vehicle)
   by_number = Map.of(tickets, ticket => (ticket.number, ticket))
-  strays.retain(exit => by_number.get(exit.number)?.exit != exit.weight)
+  strays.retain(exit => {
+    ticket = by_number.get(exit.number) else return true
+    not (ticket.exit == exit.weight and could_repeat(exit, ticket))
+  })
+
   strays.sort_by(exit => exit.moment())
   by_weighing = strays.group_by(exit => exit.weighing())
   Month { tickets, strays, visits, namesakes, by_number, by_weighing }

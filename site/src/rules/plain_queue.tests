@@ -260,7 +260,10 @@ fn fitting_stray(book: Book, rows: [Row], row: Row, seen: [Weighing]) -> Int? {
       it => it.number == exit.number
         and amended(book, it.number)?.exit == exit.weight
         and it.moment() - 24h <= exit.moment() <= it.moment() + 24h
-    ) { continue }
+    ) {
+      continue
+    }
+
     same = book.month.strays.filter(it => it.moment() == exit.moment() and it.weight == exit.weight)
     if tickets_of(book).any(it => same.has(book.ledger.pairs.get(it.number) else return false)) {
       continue

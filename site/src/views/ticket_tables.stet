@@ -152,7 +152,7 @@ view Strays() {
     ticket: match work.current.ledger.paired_as(exit.weighing()) {
       some((ticket, number)) if number == exit.number => ticket
       some((ticket, number)) => "{ticket}, as exit {number}"
-      none if is_retyped_exit(exit, work.current.ledger.amendments) =>
+      none if is_retyped_exit(exit, work.records.value, work.current.ledger.amendments) =>
         "{exit.number}, as its amended exit"
       none => "Not paired"
     },
