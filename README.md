@@ -9,10 +9,6 @@ It's written in Stet, whose pages are experimental. It has only been tried in Ch
     stet test --scripts   # runs the tests, and needs Chromium and Python
     stet release          # writes the site to site/dist
 
-## Questions for the owner
-
-- What should taking a void back do once its freed exit serves another ticket? It's refused now, until you take back one of the two pairings, since an exit serves only one visit and taking a decision back loses no other. The other way would be to drop the pairing that was set aside.
-
 ## Using it
 
 The page opens on a made-up month. **Load tickets** takes your own CSV file, lists its columns, and offers the sample as a pattern.
@@ -145,7 +141,7 @@ What's proved of these is under The rules, and the rest is only tested.
 
 ## Other rules that you'd notice
 
-- Weights are whole pounds, rates are dollars for a short ton, and 3/4/2026 is in March.
+- Weights are whole pounds, rates are dollars for a short ton, and 3/4/2026 is in March. A Price column is read as the rate.
 - The first bill is the loaded weight minus the ticket's own exit, or else its stored figure, at the ticket's rate. It has no fees or taxes.
 - A negative load keeps its weight, and is charged $0.00 and not a credit.
 - An exit can be paired if it's lighter than the loaded truck and comes within four hours after it. Its vehicle needn't match, since a mistyped one is why most exits stray.
@@ -168,8 +164,25 @@ What's proved of these is under The rules, and the rest is only tested.
 
 ## Limits
 
-- A ticket doesn't say when it left, so a repeat of its own exit under another number can't be told for sure, and can still serve a second visit. When an offered stray weighs exactly what a ticket's own exit does, and comes within four hours after that ticket, the page says that it may be a repeat, and names the ticket.
+These can leave a wrong bill with a clear queue:
+
+- A ticket doesn't say when it left, so a repeat of its own exit under another number can't be told for sure, and can still serve a second visit. That's so even where a line under the ticket's own number has the same time. When an offered stray weighs exactly what a ticket's own exit does, and comes within four hours after that ticket, the page says that it may be a repeat, and names the ticket.
 - A stray exit under a name that haulers share has to fit the truck's weight too, so the queue can miss a swapped container. That exit is still offered under Pair an exit.
+- Loads that step up and then back again, with no exit among them, may not be queued.
+- A stored figure isn't queued between exits that disagree, or when it's first stored after the truck's last exit, however far it is from them.
+- A ticket isn't queued for an exit under its own number that can't be paired, because it's no lighter than the loaded truck or over four hours later. So a truck that left without tipping can show as Sound.
+- Mending an exit doesn't reopen an estimate or a new empty weight that was proposed from it.
+- Loading a file gives no warning when it undercuts a decision whose own tickets are unchanged:
+  - If you voided one of a double and the file drops the other, the load is billed nothing.
+  - A figure that you accepted against a later exit stays accepted when the file adds an earlier exit against it.
+  - A pairing stays when the file adds a ticket that its exit fits better.
+- If the stored figure is blank on the tickets with exits, a figure that was rightly updated between two exits can be called wrong.
+- A ticket's line with an exit and a loaded weight of 0, or a blank one, is read as a stray exit, and isn't listed as left out. Its load goes unbilled, and its exit can be proposed for another visit.
+- A Price column that holds a load's whole charge is still read as the rate, so a $300.00 load of six tons is billed $1,800.00.
+- A file that's cut off inside its last cell is read as it stands, so a rate of 50 can be read as 5.
+
+And these are limits of the page:
+
 - A file near 4 MB with every cell in quotes may load and then be too large to save. The page says so.
 - A chart draws every visit. With 15,000 under one name, such as CASH, each of its cases takes 2 to 4 seconds to open.
 - Every chart spans the file's dates, so one ticket in the wrong year squeezes them all.

@@ -1,5 +1,7 @@
 # Reviews
 
+All that's below has been dealt with. The three bugs are fixed, and so are the first review's first two questions. The owner left the other questions as built, and README.md has them under Limits.
+
 ## 2027-01-08, of 975fcce
 
 One bug, and four questions for the owner. Each example goes under this first line:
