@@ -1,6 +1,6 @@
 #!/usr/bin/env python3
 """Loads a file of nearly the largest size into the built site, corrects it, reloads, loads it
-again with new evidence, amends and voids a ticket, and frees a paired exit."""
+again with new evidence, amends and voids a ticket, frees a paired exit, and turns down a stray."""
 import functools
 import http.server
 import json
@@ -142,6 +142,16 @@ def check(browser, address):
     browser.step("free", "find('aside .primary').click()", ".waiting", "299")
     browser.step("decisions", screen(4), ".decisions .badge", "Set aside")
     browser.step("take back", "find('.decisions li > button').click()", ".waiting", "297")
+
+    # The next stray is turned down, and stays so through a reload of the page.
+    browser.step("queue", screen(1), ".queue h2 span", "199")
+    browser.step("stray", "find('.queue section:nth-child(2) .case').click()", "h1", "A stray exit seems to fit")
+    browser.step("verdict", "find('aside [role=tab]').click()", "aside .primary", "Accept the ticket")
+    browser.step("turn down", "find('aside .primary').click()", ".waiting", "296")
+    browser.call("Page.navigate", url="about:blank")
+    browser.step("leave", "", "body", "")
+    browser.call("Page.navigate", url=address)
+    browser.step("return", "", ".waiting", "296")
 
 
 def main():

@@ -45,6 +45,13 @@ test "so is a figure that exits contradict" {
   expect tab.texts(css(".outcome strong")) == ["Charge $150.00 more"]
 }
 
+test "a double click doesn't accept that figure too, though its case opens on Accept" {
+  tab = open_lines([line(1), line(2, exit: "33000"), stray_line(9, "30100", vehicle: "T-1")])
+  tab.click("Accept")
+  tab.double_click("Accept the ticket")
+  expect headlines(tab) == ["May have been 3,000 lb heavier all along"]
+}
+
 test "the load stays queued when the stray goes to another ticket" {
   tab = open_lines(with_extra_zero() + [line(2, day: 1, vehicle: "T-2")])
   accept(tab)
