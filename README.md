@@ -15,7 +15,7 @@ The page opens on a made-up month. **Load tickets** takes your own CSV file, lis
 
 The **Queue** shows each case beside the vehicle's history. A bar runs from the empty weight that was used up to the loaded weight, so its length is what's billed. You can:
 
-- **Accept** the ticket as it is.
+- **Accept** the ticket as it is, or turn down the stray exit that it's queued for.
 - **Pair an exit** that closed no ticket.
 - Date a **New empty weight**, by typing it or by dragging it on the chart. You see what it would reprice first.
 - **Amend** a ticket that's wrong in itself: retype its weights, estimate its empty weight, or void it. You see what that would charge or credit first.
@@ -41,7 +41,7 @@ These are proved for every input, of the code in site/src/rules, except where a 
 - A measured exit serves only one visit. Two parts of that are proved, whatever you decide or load:
   - Stray exits with the same date, time and weight are one weighing, which is never paired with two tickets that aren't void.
   - A line with a ticket's number and the weight of its own exit, as recorded or retyped, and within 24 hours of it on either side, is never paired with a ticket that isn't void. A repeat of that exit under another number can be (see Limits).
-- Every exit that's read, and isn't left out with its ticket, is a stray unless it repeats a ticket's recorded exit in that way.
+- An exit on a line of its own that isn't left out is a stray, unless it repeats a ticket's recorded exit in that way.
 - You're offered just the stray exits that you can pair with the ticket. Pairing one changes no other ticket's bill. The exit is lighter than the loaded truck, and stays so whatever you amend or take back.
 - An exit that's paired with a void ticket is free. Every ticket is offered the same exits with that pairing as without it.
 - An exit counts as what its truck weighs just when it's lighter than the loaded truck, and its load is either not found impossible or accepted. That the cases and proposals use no other exit is only tested.
@@ -67,11 +67,12 @@ These are proved for every input, of the code in site/src/rules, except where a 
 
 - They start from the tickets and exits as they were read. These are only tested: that each cell is read correctly, that a line which is left out is listed, that an exit is left out along with its ticket, and which spellings are one hauler.
 - They end at lists of decisions and bills. Keeping those in the browser, passing the right ones from each button, and showing them are only tested.
+- Bringing older saved work up to date, which marks what each acceptance may have settled, is only tested.
 - They don't rule out a panic. Indexes, sums and the position of a decision that's taken back are checked as the page runs.
 
 ### What's only tested
 
-Besides those: which tickets are queued, that an estimate or a void ticket is no evidence, reading the Amend form, the exit that it says a void frees, the notes, the notice of a dropped pairing, which pairing a refused take-back names, the order of the offered exits and which seem to fit, the proposed weights and dates, the reason given for a correction, undo, the downloads, and all that the page draws. The tests have cases worked out by hand, and they also:
+Besides those: which tickets are queued, that an estimate or a void ticket is no evidence, reading the Amend form, the exit that it says a void frees, the notes, the notices of dropped pairings, which pairing a refused take-back names, the order of the offered exits and which seem to fit, the proposed weights and dates, the reason given for a correction, undo, the downloads, and all that the page draws. The tests have cases worked out by hand, and they also:
 
 - compare the whole queue with a plain model on 10,000 made-up months, before and after tickets are amended and voided, including the tickets that stay out and each proposed weight and date.
 - generate trucks whose true weights are known. A sound one is never queued, and the proposal for a swapped container bills each load at its true weight, at whatever hour it was swapped.
@@ -191,7 +192,7 @@ And these are limits of the page:
 
 ## The code
 
-In site/src, rules/ has the billing and the judging, with no vars or views. Start at ledger.stet, and then book.stet for the decisions. A Ticket is always as it was recorded, so ask the ledger or a Visit for the weights in force. If you change what's doubted, change its model in plain_queue.tests too, and keep the two apart. work.stet has what's saved, place.stet has where the clerk is, and views/ has the screens.
+In site/src, rules/ has the billing and the judging, with no vars or views. Start at ledger.stet, and then book.stet for the decisions. A Ticket is always as it was recorded, so ask the ledger or a Visit for the weights in force. If you change what's doubted, change its model in plain_queue.tests too, and keep the two apart. Judge a truck only by a Visit's trusted_exit, and not by its bill. older_work.stet fills in what older saved work lacks. work.stet has what's saved, place.stet has where the clerk is, and views/ has the screens.
 
 The page uses Stet's look, data tables, tabs, dialogs, toasts, tooltips, shortcuts, uploads, icons and undo. Stet has no part for charts, so those are plain SVG. Three parts that might have fitted were left out:
 
