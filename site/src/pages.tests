@@ -1,4 +1,5 @@
-// A small month for the page tests, whose figures are easy to work out by hand.
+// What the page tests share: small months, whose figures are easy to work out by hand, and the
+// steps for working the page and reading it back.
 import json
 import test_tabs { BrowserTab, css, open_tab }
 
@@ -24,7 +25,11 @@ pub fn open_month(text: Str = march, decisions: List<Text> = []) -> BrowserTab {
   tab
 }
 
-// These two are decisions for open_month.
+// These three are decisions for open_month.
+pub fn paired(ticket: Int, exit: Int) -> Text {
+  "\{\"pair\":\{\"ticket\":\"{ticket}\",\"exit\":\"{exit}\"}}"
+}
+
 pub fn amended(number: Int, weights: Str, note: Str = "Mistyped") -> Text {
   "\{\"amend\":\{\"ticket\":\"{number}\",\"weights\":\{{weights}},\"note\":{json.encode(note)}}}"
 }
@@ -74,10 +79,40 @@ pub fn open_noon_swap() -> BrowserTab {
   ])
 }
 
+// One visit has two tickets, and its stray exit seems to fit only the second.
+pub fn entered_twice(stored: Str = "30000") -> List<Text> {
+  [
+    line(1, stored: stored),
+    line(2, day: 1, at: "09:05", stored: stored),
+    stray_line(9, "30100", vehicle: "T-1"),
+  ]
+}
+
+// Chooses a file, and stops at the dialog that describes it.
 pub fn offer(tab: BrowserTab, contents: [u8]) {
   tab.click("Load tickets")
   tab.add_file("new.csv", "text/csv", contents)
   tab.drop_files(css(".drop-zone"), ["new.csv"])
+}
+
+// What the dialog said of a file: how many stray exits it has, and which lines are left out.
+pub data Description { strays: Text, left_out: List<Text> }
+
+// `tickets` is how many the dialog should offer to load.
+pub fn load(tab: BrowserTab, lines: [Text], tickets: Int) -> Description {
+  offer(tab, file_of(lines))
+  description = Description {
+    strays: tab.texts(css("dialog .stats dd"))[2],
+    left_out: tab.texts(css("dialog .skipped li")),
+  }
+
+  tab.click("Load {tickets.with_noun("ticket", "tickets")}")
+  description
+}
+
+// Accepts the ticket that's on the desk.
+pub fn accept_ticket(tab: BrowserTab) {
+  for step in ["Accept", "Accept the ticket"] { tab.click(step) }
 }
 
 pub fn open_ticket(tab: BrowserTab, number: Int) {
@@ -110,6 +145,7 @@ pub fn queued(tab: BrowserTab) -> List<Text> { tab.texts(css(".case strong")) }
 pub fn slip(tab: BrowserTab) -> List<Text> { tab.texts(css(".slip dd")) }
 
 pub fn entries(tab: BrowserTab) -> List<Text> { tab.texts(css(".case small")) }
+pub fn headlines(tab: BrowserTab) -> List<Text> { tab.texts(css(".case .headline")) }
 pub fn verdict(tab: BrowserTab) -> List<Text> { tab.texts(css("aside [aria-selected=true]")) }
 
 // Goes to Tickets, and reads each one's number, charge and status.

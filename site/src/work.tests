@@ -2,7 +2,7 @@
 import random
 import test_tabs { BrowserTab, css, open_tab }
 import ./pages {
-  amend, charges, file_of, line, march, open_case, open_month, queued, stray_line, void,
+  amend, charges, file_of, line, march, open_case, open_month, paired, queued, stray_line, void,
 }
 
 with test_tabs
@@ -133,8 +133,8 @@ test "a weight that was saved without a hauler still reaches every truck of its 
 test "saved work that paired one weighing twice keeps the first pairing, and says so" {
   lines = [line(1), line(2, day: 1, vehicle: "T-2"), stray_line(8, "30100"), stray_line(9, "30100")]
   tab = open_month(text: file_of(lines), decisions: [
-    `{"pair":{"ticket":"2","exit":"9"}}`,
-    `{"pair":{"ticket":"1","exit":"8"}}`,
+    paired(2, 9),
+    paired(1, 8),
   ])
   expect charges(tab) == ["1 $300.00 Sound", "2 $297.50 Repriced"]
   expect tab.texts(css(".notice")) == [

@@ -1,7 +1,7 @@
 import test_tabs { BrowserTab, css }
 import ../pages {
-  amend, charges, entries, file_of, line, offer, open_lines, open_ticket, stray_line, take_back,
-  totals, verdict, void,
+  accept_ticket, amend, charges, entered_twice, entries, file_of, line, offer, open_lines,
+  open_ticket, stray_line, take_back, totals, verdict, void,
 }
 
 with test_tabs
@@ -55,7 +55,7 @@ test "a retyped exit clears the doubts that it raised, and stays a measured exit
   tab = open_lines(
     List.filled_by(9, i => line(i + 1, loaded: "40000", exit: ["30000", "3000"].get(i) else ""))
   )
-  for step in ["Accept", "Accept the ticket"] { tab.click(step) }
+  accept_ticket(tab)
   expect entries(tab) == ["Mar 3–9 · 7 tickets · Acme"]
   for step in ["Open ticket 2", "Amend"] { tab.click(step) }
   tab.type("Note of why", "Dropped a zero")
@@ -142,12 +142,8 @@ test "the form is for the ticket on the desk, even among those of one case" {
   expect tab.value("Loaded weight, lb") == "43000"
 }
 
-fn open_entered_twice() -> BrowserTab {
-  open_lines([line(1), line(2, day: 1, at: "09:05"), stray_line(9, "30100", vehicle: "T-1")])
-}
-
 test "voiding a ticket that was entered twice leaves its exit to the other" {
-  tab = open_entered_twice()
+  tab = open_lines(entered_twice())
   expect charges(tab) == ["1 $300.00 Sound", "2 $300.00 Doubtful"]
   for step in ["Open ticket 2", "Amend", "Void this ticket"] { tab.click(step) }
   expect outcome(tab) == ["Bills nothing", "Credit $300.00"]

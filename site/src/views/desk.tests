@@ -1,6 +1,7 @@
 import test_tabs { css, open_tab }
 import ../pages {
-  amended, file_of, line, march, open_case, open_month, open_ticket, queued, slip, voided,
+  amended, file_of, headlines, line, march, open_case, open_month, open_ticket, queued, slip,
+  voided,
 }
 
 with test_tabs
@@ -15,7 +16,7 @@ test "the queue says what's wrong with each case, and what's at stake" {
   tab = open_month()
   expect tab.texts(css(".period")) == ["Mar 1–10, 2026 · 7 tickets"]
   expect queued(tab) == ["T-10", "P-7", "Z-1"]
-  expect tab.texts(css(".case .headline")) == [
+  expect headlines(tab) == [
     "Weighs 3,000 lb heavier than on file",
     "A stray exit seems to fit",
     "No heavier loaded than empty",

@@ -1,25 +1,16 @@
 // What the page does with an exit whose ticket is voided.
 import test_tabs { BrowserTab, css, open_tab }
 import ../pages {
-  charges, file_of, line, offer, open_lines, open_month, open_ticket, stray_line, take_back, totals,
-  void, voided,
+  charges, entered_twice, file_of, line, offer, open_lines, open_month, open_ticket, paired,
+  stray_line, take_back, totals, void, voided,
 }
 
 with test_tabs
 
-fn entered_twice() -> List<Text> {
-  [line(1), line(2, day: 1, at: "09:05"), stray_line(9, "30100", vehicle: "T-1")]
-}
-
 // The work as it's saved once ticket 2 is paired with exit 9 and voided, and then `later`.
 fn open_freed(later: List<Text> = []) -> BrowserTab {
-  open_month(
-    text: file_of(entered_twice()),
-    decisions: [`{"pair":{"ticket":"2","exit":"9"}}`, voided(2)] + later,
-  )
+  open_month(text: file_of(entered_twice()), decisions: [paired(2, 9), voided(2)] + later)
 }
-
-const pair_first = `{"pair":{"ticket":"1","exit":"9"}}`
 
 fn decisions(tab: BrowserTab) -> List<Text> {
   tab.click("Decisions")
@@ -74,7 +65,7 @@ test "a void that's taken straight back, or undone, leaves the ticket paired as 
 
 test "both pairings outlast loading the same file, and each can be taken back" {
   set_time_limit(120s)
-  tab = open_freed(later: [pair_first])
+  tab = open_freed(later: [paired(1, 9)])
   offer(tab, file_of(entered_twice()))
   expect tab.has_text(css(".replacing"), "You keep 3 decisions") and tab.count(css(".lost")) == 0
   tab.click("Load 2 tickets")
@@ -146,7 +137,7 @@ test "work that was saved while such an exit stayed used has the same bills, and
 
 test "taking the void back is refused while its exit serves the other ticket" {
   set_time_limit(120s)
-  tab = open_freed(later: [pair_first])
+  tab = open_freed(later: [paired(1, 9)])
   take_back(tab, newest: 2)
   expect tab.has_text(
     css(".toasts"),

@@ -1,16 +1,14 @@
 // What the page makes of the exit of an impossible load.
 import test_tabs { BrowserTab, css }
-import ../pages { charges, entries, line, open_lines, open_ticket, stray_line, take_back }
+import ../pages {
+  accept_ticket, charges, entries, line, open_lines, open_ticket, stray_line, take_back,
+}
 
 with test_tabs
 
 // Only the first two of nine tickets have exits.
 fn open_with_second_exit(exit: Str) -> BrowserTab {
   open_lines(List.filled_by(9, i => line(i + 1, exit: ["30000", exit].get(i) else "")))
-}
-
-fn accept(tab: BrowserTab) {
-  for step in ["Accept", "Accept the ticket"] { tab.click(step) }
 }
 
 test "a mistyped exit queues only its own ticket, and retyping it clears the queue" {
@@ -29,7 +27,7 @@ test "a mistyped exit queues only its own ticket, and retyping it clears the que
 test "it counts for as long as its load is accepted" {
   tab = open_with_second_exit("3000")
   expect entries(tab) == ["Mar 2 · Acme"]
-  accept(tab)
+  accept_ticket(tab)
   expect entries(tab) == ["Mar 3–9 · 7 tickets · Acme"]
   expect tab.value("Empty weight in pounds") == "3000"
   take_back(tab, newest: 1)
@@ -40,7 +38,7 @@ test "it counts for as long as its load is accepted" {
 test "the exit of a truck that left without tipping never counts" {
   tab = open_with_second_exit("42000")
   expect entries(tab) == ["Mar 2 · Acme"]
-  accept(tab)
+  accept_ticket(tab)
   expect tab.is_visible("Every ticket stands as the scale house billed it.")
 }
 

@@ -1,16 +1,8 @@
 // What the page does with an exit whose ticket is left out of the month.
 import test_tabs { BrowserTab, css, open_tab }
-import ../pages { charges, file_of, line, offer, open_month, stray_line }
+import ../pages { accept_ticket, charges, file_of, line, load, open_month, paired, stray_line }
 
 with test_tabs
-
-// Loads the lines, and returns what the page listed as left out.
-fn load(tab: BrowserTab, lines: [Text]) -> List<Text> {
-  offer(tab, file_of(lines))
-  listed = tab.texts(css("dialog .skipped li"))
-  tab.click("Load 1 ticket")
-  listed
-}
 
 fn birch(day: Int) -> Text {
   line(5, day: day, at: "09:10", vehicle: "T-2", hauler: "Birch", loaded: "20000", stored: "12000")
@@ -22,7 +14,7 @@ fn with_shared_number() -> List<Text> {
 
 test "where two tickets share a number, the exit that follows the left-out one goes with it" {
   tab = open_tab("/")
-  expect load(tab, with_shared_number()) == [
+  expect load(tab, with_shared_number(), tickets: 1).left_out == [
     "Line 3: Ticket 5 is already in the file.",
     "Line 4: It's the exit for ticket 5, which is left out.",
   ]
@@ -32,8 +24,8 @@ test "where two tickets share a number, the exit that follows the left-out one g
 test "the kept ticket has its exit if the other is another day's, or an exact copy" {
   tab = open_tab("/")
   second = each(birch(2), line(5, day: 1))
-  expect load(tab, [line(5, day: 1), second, stray_line(5, "30100", at: "09:30", vehicle: "T-1")])
-    == ["Line 3: Ticket 5 is already in the file."]
+  lines = [line(5, day: 1), second, stray_line(5, "30100", at: "09:30", vehicle: "T-1")]
+  expect load(tab, lines, tickets: 1).left_out == ["Line 3: Ticket 5 is already in the file."]
   tab.click("Pair with exit 5")
   expect charges(tab) == ["5 $297.50 Repriced"]
 }
@@ -41,7 +33,8 @@ test "the kept ticket has its exit if the other is another day's, or an exact co
 test "a ticket with no weight takes its exit with it" {
   tab = open_tab("/")
   unweighed = line(2, day: 1, at: "11:00", loaded: each("0", ""))
-  expect load(tab, [line(1), unweighed, stray_line(2, "33000", at: "11:20", vehicle: "T-1")]) == [
+  lines = [line(1), unweighed, stray_line(2, "33000", at: "11:20", vehicle: "T-1")]
+  expect load(tab, lines, tickets: 1).left_out == [
     "Line 3: It has no weight, in or out.",
     "Line 4: It's the exit for ticket 2, which is left out.",
   ]
@@ -50,12 +43,12 @@ test "a ticket with no weight takes its exit with it" {
 
 test "a saved pairing with such an exit is dropped, and the page says so until the next change" {
   tab = open_month(text: file_of(with_shared_number() + [line(6, loaded: "420000")]), decisions: [
-    `{"pair":{"ticket":"5","exit":"5"}}`,
+    paired(5, 5),
   ])
   expect tab.texts(css(".notice")) == [
     "Your saved work paired an exit that's now left out along with its ticket, so that pairing is dropped. Ticket 5 is no longer paired with exit 5.",
   ]
-  for step in ["Accept", "Accept the ticket"] { tab.click(step) }
+  accept_ticket(tab)
   expect tab.count(css(".notice")) == 0
   expect charges(tab) == ["5 $300.00 Sound", "6 $9,750.00 Accepted"]
 }

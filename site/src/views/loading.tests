@@ -1,6 +1,7 @@
 import test_tabs { css, open_tab }
 import ../pages {
-  charges, entries, file_of, line, march, offer, open_lines, open_month, queued, stray_line,
+  accept_ticket, charges, entries, file_of, line, march, offer, open_lines, open_month, queued,
+  stray_line,
 }
 
 with test_tabs
@@ -81,7 +82,7 @@ test "saved work that can't be read is reported" {
 
 test "an accepted load is queued again when a file adds its exit" {
   tab = open_lines([line(1, stored: "")])
-  for step in ["Accept", "Accept the ticket"] { tab.click(step) }
+  accept_ticket(tab)
   offer(tab, file_of([line(1, stored: ""), stray_line(9, "30000", vehicle: "T-1")]))
   expect tab.texts(css(".lost li")) == ["Accepted ticket 1"]
   tab.click("Load 1 ticket")
@@ -93,7 +94,7 @@ test "an accepted load is queued again when a file adds its exit" {
 test "it stays accepted if the old file had that exit too" {
   lines = [line(1, stored: ""), stray_line(9, "30000", vehicle: "T-1")]
   tab = open_lines(lines)
-  for step in ["Accept", "Accept the ticket"] { tab.click(step) }
+  accept_ticket(tab)
   offer(tab, file_of(lines))
   expect tab.has_text(css(".replacing"), "You keep 1 decision") and tab.count(css(".lost")) == 0
   tab.click("Load 1 ticket")

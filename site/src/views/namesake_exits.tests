@@ -1,6 +1,6 @@
 // What the page does with an exit that has the number and the exit weight of some ticket.
 import test_tabs { BrowserTab, css, open_tab }
-import ../pages { charges, file_of, line, offer, open_lines, open_ticket, rows, stray_line }
+import ../pages { charges, line, load, open_lines, open_ticket, rows, stray_line }
 
 with test_tabs
 
@@ -10,14 +10,6 @@ fn nineteen_days_apart(first_exit: Str) -> List<Text> {
     line(6, day: 20, vehicle: "T-2", stored: ""),
     stray_line(5, "30000", vehicle: "T-2", day: 20),
   ]
-}
-
-// Loads the lines, and returns how many stray exits the page counted.
-fn load(tab: BrowserTab, lines: [Text]) -> Text {
-  offer(tab, file_of(lines))
-  counted = tab.texts(css("dialog .stats dd"))[2]
-  tab.click(css("dialog .primary"))
-  counted
 }
 
 fn retype_exit(tab: BrowserTab) {
@@ -30,7 +22,7 @@ fn retype_exit(tab: BrowserTab) {
 
 test "one from weeks later is a stray like any other" {
   tab = open_tab("/")
-  expect load(tab, nineteen_days_apart("30000")) == "1"
+  expect load(tab, nineteen_days_apart("30000"), tickets: 2).strays == "1"
   expect tab.texts(css("h1")) == ["A stray exit seems to fit"]
   tab.click("Pair with exit 5")
   expect charges(tab) == ["5 $300.00 Sound", "6 $300.00 Repriced"]
@@ -55,5 +47,5 @@ test "it still is when that ticket's exit is retyped as its weight, before or af
 test "it repeats the ticket's own exit for 24 hours, and no longer" {
   (clock, strays) = each(("09:00", "0"), ("09:01", "1"))
   lines = nineteen_days_apart("30000")[..2] + [stray_line(5, "30000", at: clock, day: 2)]
-  expect load(open_tab("/"), lines) == strays
+  expect load(open_tab("/"), lines, tickets: 2).strays == strays
 }

@@ -1,7 +1,8 @@
 import csv
 import test_tabs { BrowserTab, css, open_tab }
 import ../pages {
-  amend, amended, file_of, line, march, open_lines, open_month, rows, stray_line, voided,
+  accept_ticket, amend, amended, file_of, line, march, open_lines, open_month, paired, rows,
+  stray_line, voided,
 }
 
 with test_tabs
@@ -87,7 +88,7 @@ test "a hauler's name can't run as a formula in the download" {
 
 test "clearing the queue leads to the corrections" {
   tab = correct(march)
-  for step in ["Accept", "Accept the ticket"] { tab.click(step) }
+  accept_ticket(tab)
   expect tab.texts(css("h1")) == ["The queue is clear"]
   tab.click("See the corrections for 2 haulers")
   expect tab.count(css(".statement")) == 2 and tab.count(css(".alert")) == 0
@@ -114,7 +115,7 @@ test "a statement says what was amended or that the ticket is void, with the not
   ]
   tab = open_month(text: file_of(lines), decisions: [
     amended(1, `"loaded":42000,"estimate":30000`, note: "As usual"),
-    `{"pair":{"ticket":"1","exit":"9"}}`,
+    paired(1, 9),
     amended(2, `"loaded":44000,"exit":3000`, note: "Replaced"),
     amended(2, `"loaded":41000,"exit":30000`),
     amended(3, `"loaded":42000,"estimate":31000`, note: "=1+1"),

@@ -1,17 +1,11 @@
 // What accepting a ticket does and doesn't settle, where a stray exit seems to fit it.
 import test_tabs { BrowserTab, css }
 import ../pages {
-  charges, entries, file_of, line, offer, open_lines, open_month, open_ticket, stray_line,
-  take_back, void, voided,
+  accept_ticket, charges, entered_twice, entries, file_of, headlines, line, offer, open_lines,
+  open_month, open_ticket, paired, stray_line, take_back, void, voided,
 }
 
 with test_tabs
-
-fn accept(tab: BrowserTab) {
-  for step in ["Accept", "Accept the ticket"] { tab.click(step) }
-}
-
-fn headlines(tab: BrowserTab) -> List<Text> { tab.texts(css(".case .headline")) }
 
 fn with_extra_zero() -> List<Text> {
   [line(1, loaded: "420000"), stray_line(9, "30100", vehicle: "T-1")]
@@ -19,11 +13,11 @@ fn with_extra_zero() -> List<Text> {
 
 test "an impossible load is queued once its stray is turned down, until it's accepted too" {
   tab = open_lines(with_extra_zero())
-  accept(tab)
+  accept_ticket(tab)
   expect headlines(tab) == ["More than this truck carries"]
   tab.reload()
   expect headlines(tab) == ["More than this truck carries"]
-  accept(tab)
+  accept_ticket(tab)
   expect tab.is_visible("The queue is clear") and charges(tab) == ["1 $9,750.00 Accepted"]
   tab.click("Decisions")
   expect tab.texts(css(".decisions :is(strong, p)"))
@@ -39,7 +33,7 @@ test "so is a figure that exits contradict" {
     line(3, exit: "30000"),
     stray_line(9, "30100", vehicle: "T-1", day: 2),
   ])
-  accept(tab)
+  accept_ticket(tab)
   expect entries(tab) == ["Mar 2 · Acme"] and tab.has_text(css(".queue h2"), "Changed containers")
   expect tab.value("Empty weight in pounds") == "30000"
   expect tab.texts(css(".outcome strong")) == ["Charge $150.00 more"]
@@ -54,7 +48,7 @@ test "a double click doesn't accept that figure too, though its case opens on Ac
 
 test "the load stays queued when the stray goes to another ticket" {
   tab = open_lines(with_extra_zero() + [line(2, day: 1, vehicle: "T-2")])
-  accept(tab)
+  accept_ticket(tab)
   open_ticket(tab, 2)
   tab.click("Pair an exit")
   tab.click(css(".offer input"))
@@ -71,18 +65,10 @@ test "older saved work doesn't settle a load that a stray may have hidden" {
   expect charges(tab) == ["1 $9,750.00 {status}"]
 }
 
-// Neither ticket has an empty weight, and exit 9 seems to fit only the second.
-fn entered_twice() -> List<Text> {
-  [
-    line(1, stored: ""),
-    line(2, day: 1, at: "09:05", stored: ""),
-    stray_line(9, "30100", vehicle: "T-1"),
-  ]
-}
-
+// Neither ticket has an empty weight.
 fn accept_first_and_void_second(is_paired: Bool) -> BrowserTab {
-  tab = open_lines(entered_twice())
-  accept(tab)
+  tab = open_lines(entered_twice(stored: ""))
+  accept_ticket(tab)
   if is_paired { tab.click("Pair with exit 9") }
   void(tab, 2)
   tab
@@ -102,7 +88,7 @@ test "accepting it again settles that, and so does taking the void straight back
   tab = accept_first_and_void_second(true)
   expect entries(tab) == ["Mar 1 · Acme"]
   tab.click(css(".case"))
-  if each(true, false) { accept(tab) } else { take_back(tab, newest: 1) }
+  if each(true, false) { accept_ticket(tab) } else { take_back(tab, newest: 1) }
   tab.reload()
   expect tab.is_visible("The queue is clear") and charges(tab)[0] == "1 $0.00 Accepted"
 }
@@ -116,9 +102,9 @@ test "taking back a pairing queues it for that stray, and not for one that she t
       stray_line(8, "31000", at: "09:15", vehicle: "T-1"),
       stray_line(9, "30100", vehicle: "T-1"),
     ]),
-    decisions: [`{"pair":{"ticket":"2","exit":"9"}}`],
+    decisions: [paired(2, 9)],
   )
-  accept(tab)
+  accept_ticket(tab)
   take_back(tab, newest: 2)
   expect charges(tab) == ["1 $0.00 Doubtful", "2 $300.00 Sound"]
   for step in ["Open ticket 1", "Pair with exit 9"] { tab.click(step) }
@@ -128,7 +114,7 @@ test "taking back a pairing queues it for that stray, and not for one that she t
 test "loading the same file leaves it queued" {
   set_time_limit(120s)
   tab = accept_first_and_void_second(true)
-  offer(tab, file_of(entered_twice()))
+  offer(tab, file_of(entered_twice(stored: "")))
   expect tab.has_text(css(".replacing"), "You keep 3 decisions")
   tab.click("Load 2 tickets")
   expect headlines(tab) == ["A stray exit seems to fit"]
@@ -136,9 +122,9 @@ test "loading the same file leaves it queued" {
 
 test "a file that only drops the double reopens nothing, since the old file had the stray" {
   set_time_limit(120s)
-  tab = open_lines(entered_twice())
-  accept(tab)
-  offer(tab, file_of([entered_twice()[0], entered_twice()[2]]))
+  tab = open_lines(entered_twice(stored: ""))
+  accept_ticket(tab)
+  offer(tab, file_of([entered_twice(stored: "")[0], entered_twice(stored: "")[2]]))
   expect tab.has_text(css(".replacing"), "You keep 1 decision") and tab.count(css(".lost")) == 0
   tab.click("Load 1 ticket")
   tab.reload()
@@ -146,12 +132,12 @@ test "a file that only drops the double reopens nothing, since the old file had 
 }
 
 test "older saved work queues an accepted ticket once more if a stray seems to fit it" {
-  tab = open_month(text: file_of(entered_twice()), decisions: [
+  tab = open_month(text: file_of(entered_twice(stored: "")), decisions: [
     `{"accept":[{"ticket":"1"}]}`,
     voided(2),
   ])
   expect headlines(tab) == ["A stray exit seems to fit"]
-  accept(tab)
+  accept_ticket(tab)
   tab.reload()
   expect charges(tab) == ["1 $0.00 Accepted", "2 $0.00 Void"]
 }

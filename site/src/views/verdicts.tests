@@ -1,6 +1,7 @@
 import test_tabs { BrowserTab, css, open_tab }
 import ../pages {
-  charges, line, march, open_case, open_lines, open_month, percents, queued, rows, slip, stray_line,
+  accept_ticket, charges, line, march, open_case, open_lines, open_month, percents, queued, rows,
+  slip, stray_line,
 }
 
 with test_tabs
@@ -75,7 +76,7 @@ test "two tabs share their decisions, and neither can undo the other's" {
   open_case(second, "Z-1")
   open_case(first, "P-7")
   first.click("Pair with exit 7")
-  for step in ["Accept", "Accept the ticket"] { second.click(step) }
+  accept_ticket(second)
   expect queued(first) == ["T-10"] and queued(second) == ["T-10"]
   expect first.is_disabled("Undo") and second.is_enabled("Undo")
 }
