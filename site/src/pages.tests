@@ -88,6 +88,21 @@ pub fn entered_twice(stored: Str = "30000") -> List<Text> {
   ]
 }
 
+// The work as it's saved once ticket 2 is paired with exit 9 and voided, and then `later`.
+pub fn open_freed(later: List<Text> = []) -> BrowserTab {
+  open_month(text: file_of(entered_twice()), decisions: [paired(2, 9), voided(2)] + later)
+}
+
+pub fn birchs_ticket_5(day: Int) -> Text {
+  line(5, day: day, at: "09:10", vehicle: "T-2", hauler: "Birch", loaded: "20000", stored: "12000")
+}
+
+// Acme and Birch each have a ticket 5, so Birch's is left out, and its exit with it.
+pub fn with_shared_number(day: Int) -> List<Text> {
+  exit = stray_line(5, "12000", at: "09:30", vehicle: "T-2", day: day)
+  [line(5, day: day), birchs_ticket_5(day), exit]
+}
+
 // Chooses a file, and stops at the dialog that describes it.
 pub fn offer(tab: BrowserTab, contents: [u8]) {
   tab.click("Load tickets")
@@ -134,6 +149,23 @@ pub fn void(tab: BrowserTab, number: Int) {
   tab.click("Void ticket {number}")
 }
 
+// Neither ticket has an empty weight. `is_paired` has the second take the exit before it's voided.
+pub fn accept_first_and_void_second(is_paired: Bool) -> BrowserTab {
+  tab = open_lines(entered_twice(stored: ""))
+  accept_ticket(tab)
+  if is_paired { tab.click("Pair with exit 9") }
+  void(tab, 2)
+  tab
+}
+
+// Enters a new empty weight of 33,000 lb from March 1 on, and stops short of repricing.
+pub fn date_from_the_first(tab: BrowserTab) {
+  tab.click("New empty weight")
+  tab.type("Empty weight in pounds", "33000")
+  tab.type("First day", "2026-03-01")
+  tab.type("Last day, if any", "")
+}
+
 // Decisions are counted from 1, as they're listed.
 pub fn take_back(tab: BrowserTab, newest: Int) {
   tab.click("Decisions")
@@ -147,6 +179,12 @@ pub fn slip(tab: BrowserTab) -> List<Text> { tab.texts(css(".slip dd")) }
 pub fn entries(tab: BrowserTab) -> List<Text> { tab.texts(css(".case small")) }
 pub fn headlines(tab: BrowserTab) -> List<Text> { tab.texts(css(".case .headline")) }
 pub fn verdict(tab: BrowserTab) -> List<Text> { tab.texts(css("aside [aria-selected=true]")) }
+
+// Goes to Decisions, and reads each one and its badge.
+pub fn decided(tab: BrowserTab) -> List<Text> {
+  tab.click("Decisions")
+  tab.texts(css(".decisions :is(strong, .badge)"))
+}
 
 // Goes to Tickets, and reads each one's number, charge and status.
 pub fn charges(tab: BrowserTab) -> List<Text> {

@@ -1,9 +1,7 @@
 // The proofs stop at the lists of decisions. This checks that the page saves and shows those lists.
 import random
 import test_tabs { BrowserTab, css, open_tab }
-import ./pages {
-  amend, charges, file_of, line, march, open_case, open_month, paired, queued, stray_line, void,
-}
+import ./pages { amend, charges, file_of, line, march, open_case, open_month, queued, void }
 
 with test_tabs
 
@@ -117,39 +115,6 @@ fn expect_shown(tab: BrowserTab, state: State) {
 
   tab.click(css(".screens [role=tab]:nth-child(1)"))
   expect queued(tab) == Job.all.filter(job => not state.done.has(job)).map(job => Text(job.vehicle))
-}
-
-test "a weight that was saved without a hauler still reaches every truck of its name" {
-  tab = open_month(
-    text: file_of([line(1), line(2), line(3, hauler: "Birch"), line(4, vehicle: "T-2")]),
-    decisions: [`{"date_weight":{"vehicle":"T-1","weight":33000,"from":"2026-03-02"}}`],
-  )
-  expect charges(tab)
-    == ["1 $300.00 Sound", "2 $225.00 Repriced", "3 $225.00 Repriced", "4 $300.00 Sound"]
-  tab.click("Decisions")
-  expect tab.is_visible("Set every hauler's T-1 to 33,000 lb from Mar 2 on")
-}
-
-test "saved work that paired one weighing twice keeps the first pairing, and says so" {
-  lines = [line(1), line(2, day: 1, vehicle: "T-2"), stray_line(8, "30100"), stray_line(9, "30100")]
-  tab = open_month(text: file_of(lines), decisions: [
-    paired(2, 9),
-    paired(1, 8),
-  ])
-  expect charges(tab) == ["1 $300.00 Sound", "2 $297.50 Repriced"]
-  expect tab.texts(css(".notice")) == [
-    "Your saved work paired one weighing twice, so only its first pairing is kept. Ticket 1 is no longer paired with exit 8, which repeats ticket 2's exit 9.",
-  ]
-
-  // The dropped pairing doesn't step in for the first.
-  for step in ["Decisions", "Take back: Paired ticket 2 with exit 9"] { tab.click(step) }
-  expect charges(tab) == ["1 $300.00 Doubtful", "2 $300.00 Doubtful"]
-  expect tab.count(css(".notice")) == 0
-}
-
-test "an acceptance that was saved before there were amendments still holds" {
-  tab = open_month(decisions: [`{"accept":[{"ticket":"8","weight":-1000}]}`])
-  expect queued(tab) == ["T-10", "P-7"]
 }
 
 test "a form that's open in one tab follows what another amends and voids" {

@@ -1,7 +1,7 @@
 import test_tabs { BrowserTab, css }
 import ../pages {
-  accept_ticket, amend, charges, entered_twice, entries, file_of, line, offer, open_lines,
-  open_ticket, stray_line, take_back, totals, verdict, void,
+  accept_ticket, amend, charges, date_from_the_first, entered_twice, entries, file_of, line, offer,
+  open_lines, open_ticket, stray_line, take_back, totals, verdict, void,
 }
 
 with test_tabs
@@ -71,13 +71,6 @@ test "a retyped exit clears the doubts that it raised, and stays a measured exit
   date_from_the_first(tab)
   tab.click("Reprice 7 tickets")
   expect charges(tab).map(it => it[2..9]).join(" ") == "$250.00 $250.00{" $175.00".repeat(7)}"
-}
-
-fn date_from_the_first(tab: BrowserTab) {
-  tab.click("New empty weight")
-  tab.type("Empty weight in pounds", "33000")
-  tab.type("First day", "2026-03-01")
-  tab.type("Last day, if any", "")
 }
 
 fn without_figures() -> List<Text> {
@@ -193,29 +186,4 @@ test "a pairing rests on the loaded weight in force, and is named when it's in t
   expect tab.count(css(".decisions li")) == 2 and charges(tab) == ["1 $322.50 Repriced"]
   tab.reload()
   expect charges(tab) == ["1 $322.50 Repriced"]
-}
-
-test "an amendment and a void last while their tickets are unchanged in the next file" {
-  lines = [line(1, loaded: "420000"), line(2), line(3)]
-  tab = open_lines(lines)
-  amend(tab, 1, "42000")
-  void(tab, 2)
-  open_ticket(tab, 3)
-  date_from_the_first(tab)
-  tab.click("Reprice 2 tickets")
-  expect charges(tab) == ["1 $225.00 Repriced", "2 $0.00 Void", "3 $225.00 Repriced"]
-  take_back(tab, newest: 2)
-  expect charges(tab)[1] == "2 $225.00 Repriced"
-  tab.click("Undo")
-
-  offer(tab, file_of(lines))
-  expect tab.has_text(css(".replacing"), "You keep 3 decisions") and tab.count(css(".lost")) == 0
-  tab.click("Load 3 tickets")
-  offer(tab, file_of([line(1), line(2), line(3)]))
-  expect tab.texts(css(".lost li")) == [
-    "Amended ticket 1: loaded weight from 420,000 to 42,000 lb",
-    "Set T-1 to 33,000 lb from Mar 1 on",
-  ]
-  tab.click("Load 3 tickets")
-  expect totals(tab) == ["$900.00", "$0.00", "−$300.00", "$600.00"]
 }

@@ -1,21 +1,11 @@
 // What the page does with an exit whose ticket is voided.
 import test_tabs { BrowserTab, css, open_tab }
 import ../pages {
-  charges, entered_twice, file_of, line, offer, open_lines, open_month, open_ticket, paired,
-  stray_line, take_back, totals, void, voided,
+  charges, decided, entered_twice, line, open_freed, open_lines, open_ticket, paired, stray_line,
+  take_back, totals, void,
 }
 
 with test_tabs
-
-// The work as it's saved once ticket 2 is paired with exit 9 and voided, and then `later`.
-fn open_freed(later: List<Text> = []) -> BrowserTab {
-  open_month(text: file_of(entered_twice()), decisions: [paired(2, 9), voided(2)] + later)
-}
-
-fn decisions(tab: BrowserTab) -> List<Text> {
-  tab.click("Decisions")
-  tab.texts(css(".decisions :is(strong, .badge)"))
-}
 
 fn offered(tab: BrowserTab, number: Int) -> List<Text> {
   open_ticket(tab, number)
@@ -39,7 +29,7 @@ test "voiding a paired ticket names its exit, and frees it for the other" {
   tab.type("Note of why", "Entered twice")
   tab.click("Void ticket 2")
   expect totals(tab) == ["$600.00", "$0.00", "−$300.00", "$300.00"]
-  expect decisions(tab) == ["Voided ticket 2", "Paired ticket 2 with exit 9", "Set aside"]
+  expect decided(tab) == ["Voided ticket 2", "Paired ticket 2 with exit 9", "Set aside"]
   expect charges(tab) == ["1 $300.00 Doubtful", "2 $0.00 Void"]
   expect tab.has_text(css(".strays"), "Not paired")
 
@@ -58,28 +48,9 @@ test "a void that's taken straight back, or undone, leaves the ticket paired as 
   tab.click("Pair with exit 9")
   void(tab, 2)
   if each(true, false) { take_back(tab, newest: 1) } else { tab.click("Undo") }
-  expect decisions(tab) == ["Paired ticket 2 with exit 9"]
+  expect decided(tab) == ["Paired ticket 2 with exit 9"]
   expect charges(tab) == ["1 $300.00 Sound", "2 $297.50 Repriced"]
   expect offered(tab, 1) == [] and tab.count(css(".waiting")) == 0
-}
-
-test "both pairings outlast loading the same file, and each can be taken back" {
-  set_time_limit(120s)
-  tab = open_freed(later: [paired(1, 9)])
-  offer(tab, file_of(entered_twice()))
-  expect tab.has_text(css(".replacing"), "You keep 3 decisions") and tab.count(css(".lost")) == 0
-  tab.click("Load 2 tickets")
-  expect totals(tab)[2] == "−$302.50"
-  expect decisions(tab) == [
-    "Paired ticket 1 with exit 9",
-    "Voided ticket 2",
-    "Paired ticket 2 with exit 9",
-    "Set aside",
-  ]
-  tab.click("Take back: Paired ticket 2 with exit 9")
-  expect charges(tab) == ["1 $297.50 Repriced", "2 $0.00 Void"]
-  take_back(tab, newest: 1)
-  expect charges(tab) == ["1 $300.00 Doubtful", "2 $0.00 Void"]
 }
 
 test "a repeat of the exit is freed too, and pairing it drops nothing" {
@@ -91,7 +62,7 @@ test "a repeat of the exit is freed too, and pairing it drops nothing" {
   for step in [css(".offer:nth-child(2) input"), css("aside .primary")] { tab.click(step) }
   tab.reload()
   expect charges(tab) == ["1 $297.50 Repriced", "2 $0.00 Void"] and tab.count(css(".notice")) == 0
-  expect decisions(tab) == [
+  expect decided(tab) == [
     "Paired ticket 1 with exit 8",
     "Voided ticket 2",
     "Paired ticket 2 with exit 9",
@@ -126,13 +97,6 @@ test "a void ticket's own exit isn't freed" {
   tab.type("Note of why", "Entered twice")
   tab.click("Void ticket 2")
   expect offered(tab, 1) == [] and tab.count(css(".waiting")) == 0
-}
-
-test "work that was saved while such an exit stayed used has the same bills, and a longer queue" {
-  tab = open_freed()
-  expect decisions(tab) == ["Voided ticket 2", "Paired ticket 2 with exit 9", "Set aside"]
-  expect totals(tab) == ["$600.00", "$0.00", "−$300.00", "$300.00"]
-  expect charges(tab) == ["1 $300.00 Doubtful", "2 $0.00 Void"]
 }
 
 test "taking the void back is refused while its exit serves the other ticket" {

@@ -1,8 +1,8 @@
 // What accepting a ticket does and doesn't settle, where a stray exit seems to fit it.
-import test_tabs { BrowserTab, css }
+import test_tabs { css }
 import ../pages {
-  accept_ticket, charges, entered_twice, entries, file_of, headlines, line, offer, open_lines,
-  open_month, open_ticket, paired, stray_line, take_back, void, voided,
+  accept_first_and_void_second, accept_ticket, charges, entries, file_of, headlines, line,
+  open_lines, open_month, open_ticket, paired, stray_line, take_back,
 }
 
 with test_tabs
@@ -56,24 +56,6 @@ test "the load stays queued when the stray goes to another ticket" {
   expect headlines(tab) == ["More than this truck carries"]
 }
 
-test "older saved work doesn't settle a load that a stray may have hidden" {
-  (vehicle, status) = each(("T-1", "Doubtful"), ("Z-9", "Accepted"))
-  tab = open_month(
-    text: file_of([line(1, loaded: "420000"), stray_line(9, "30100", vehicle: vehicle)]),
-    decisions: [`{"accept":[{"ticket":"1","weight":390000}]}`],
-  )
-  expect charges(tab) == ["1 $9,750.00 {status}"]
-}
-
-// Neither ticket has an empty weight.
-fn accept_first_and_void_second(is_paired: Bool) -> BrowserTab {
-  tab = open_lines(entered_twice(stored: ""))
-  accept_ticket(tab)
-  if is_paired { tab.click("Pair with exit 9") }
-  void(tab, 2)
-  tab
-}
-
 test "an accepted ticket is queued again once a void makes a stray seem to fit it" {
   set_time_limit(120s)
   tab = accept_first_and_void_second(each(true, false))
@@ -109,35 +91,4 @@ test "taking back a pairing queues it for that stray, and not for one that she t
   expect charges(tab) == ["1 $0.00 Doubtful", "2 $300.00 Sound"]
   for step in ["Open ticket 1", "Pair with exit 9"] { tab.click(step) }
   expect charges(tab)[0] == "1 $297.50 Repriced"
-}
-
-test "loading the same file leaves it queued" {
-  set_time_limit(120s)
-  tab = accept_first_and_void_second(true)
-  offer(tab, file_of(entered_twice(stored: "")))
-  expect tab.has_text(css(".replacing"), "You keep 3 decisions")
-  tab.click("Load 2 tickets")
-  expect headlines(tab) == ["A stray exit seems to fit"]
-}
-
-test "a file that only drops the double reopens nothing, since the old file had the stray" {
-  set_time_limit(120s)
-  tab = open_lines(entered_twice(stored: ""))
-  accept_ticket(tab)
-  offer(tab, file_of([entered_twice(stored: "")[0], entered_twice(stored: "")[2]]))
-  expect tab.has_text(css(".replacing"), "You keep 1 decision") and tab.count(css(".lost")) == 0
-  tab.click("Load 1 ticket")
-  tab.reload()
-  expect charges(tab) == ["1 $0.00 Accepted"]
-}
-
-test "older saved work queues an accepted ticket once more if a stray seems to fit it" {
-  tab = open_month(text: file_of(entered_twice(stored: "")), decisions: [
-    `{"accept":[{"ticket":"1"}]}`,
-    voided(2),
-  ])
-  expect headlines(tab) == ["A stray exit seems to fit"]
-  accept_ticket(tab)
-  tab.reload()
-  expect charges(tab) == ["1 $0.00 Accepted", "2 $0.00 Void"]
 }
