@@ -178,6 +178,7 @@ pub fn slip(tab: BrowserTab) -> List<Text> { tab.texts(css(".slip dd")) }
 
 pub fn entries(tab: BrowserTab) -> List<Text> { tab.texts(css(".case small")) }
 pub fn headlines(tab: BrowserTab) -> List<Text> { tab.texts(css(".case .headline")) }
+pub fn outcome(tab: BrowserTab) -> List<Text> { tab.texts(css("form .outcome > *")) }
 pub fn verdict(tab: BrowserTab) -> List<Text> { tab.texts(css("aside [aria-selected=true]")) }
 
 // Goes to Decisions, and reads each one and its badge.

@@ -1,7 +1,9 @@
 // The proofs stop at the lists of decisions. This checks that the page saves and shows those lists.
 import random
 import test_tabs { BrowserTab, css, open_tab }
-import ./pages { amend, charges, file_of, line, march, open_case, open_month, queued, void }
+import ./pages {
+  accept_ticket, amend, charges, file_of, line, march, open_case, open_month, queued, void,
+}
 
 with test_tabs
 
@@ -125,4 +127,15 @@ test "a form that's open in one tab follows what another amends and voids" {
   expect tab.value("Loaded weight, lb") == "240000"
   void(other, 1)
   expect tab.count(css("form")) == 0 and charges(tab) == ["1 $0.00 Void"]
+}
+
+test "two tabs share their decisions, and neither can undo the other's" {
+  first = open_month()
+  second = open_tab("/")
+  open_case(second, "Z-1")
+  open_case(first, "P-7")
+  first.click("Pair with exit 7")
+  accept_ticket(second)
+  expect queued(first) == ["T-10"] and queued(second) == ["T-10"]
+  expect first.is_disabled("Undo") and second.is_enabled("Undo")
 }

@@ -1,12 +1,11 @@
 import test_tabs { BrowserTab, css }
 import ../pages {
-  accept_ticket, amend, charges, date_from_the_first, entered_twice, entries, file_of, line, offer,
-  open_lines, open_ticket, stray_line, take_back, totals, verdict, void,
+  accept_ticket, amend, charges, date_from_the_first, entries, file_of, line, offer, open_lines,
+  open_ticket, outcome, stray_line, take_back, totals, verdict,
 }
 
 with test_tabs
 
-fn outcome(tab: BrowserTab) -> List<Text> { tab.texts(css("form .outcome > *")) }
 fn notes(tab: BrowserTab) -> List<Text> { tab.texts(css("form .note")) }
 
 test "a weight that isn't whole pounds, no change and a blank note are refused" {
@@ -133,34 +132,6 @@ test "the form is for the ticket on the desk, even among those of one case" {
   expect tab.count(css(".weights input")) == 1
   tab.click("Open ticket 3")
   expect tab.value("Loaded weight, lb") == "43000"
-}
-
-test "voiding a ticket that was entered twice leaves its exit to the other" {
-  tab = open_lines(entered_twice())
-  expect charges(tab) == ["1 $300.00 Sound", "2 $300.00 Doubtful"]
-  for step in ["Open ticket 2", "Amend", "Void this ticket"] { tab.click(step) }
-  expect outcome(tab) == ["Bills nothing", "Credit $300.00"]
-  tab.type("Note of why", "Entered twice")
-  tab.click("Void ticket 2")
-  expect tab.texts(css("h1")) == ["A stray exit seems to fit"] and tab.is_visible("Ticket 1")
-  tab.click("Pair with exit 9")
-  expect totals(tab) == ["$600.00", "$0.00", "−$302.50", "$297.50"]
-
-  expect charges(tab) == ["1 $297.50 Repriced", "2 $0.00 Void"]
-  tab.click("Open ticket 2")
-  expect tab.texts(css("h1")) == ["You voided this ticket"] and verdict(tab) == []
-  expect tab.texts(css(".visits .badge")) == ["Repriced", "Void"]
-}
-
-test "voiding a truck that left without tipping clears its case, and changes no charge" {
-  tab = open_lines([line(1, exit: "30000"), line(2, exit: "42000"), line(3), line(4)])
-  queue: List<Text> = ["Mar 2 · Acme"]
-  expect entries(tab) == queue and totals(tab)[3] == "$900.00"
-  void(tab, 2)
-  expect tab.is_visible("The queue is clear") and totals(tab)[3] == "$900.00"
-  take_back(tab, newest: 1)
-  tab.click(css(".waiting"))
-  expect entries(tab) == queue
 }
 
 test "a pairing rests on the loaded weight in force, and is named when it's in the way" {

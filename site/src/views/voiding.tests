@@ -1,11 +1,39 @@
-// What the page does with an exit whose ticket is voided.
+// What voiding a ticket does on the page, and what becomes of its exit.
 import test_tabs { BrowserTab, css, open_tab }
 import ../pages {
-  charges, decided, entered_twice, line, open_freed, open_lines, open_ticket, paired, stray_line,
-  take_back, totals, void,
+  charges, decided, entered_twice, entries, line, open_freed, open_lines, open_ticket, outcome,
+  paired, stray_line, take_back, totals, verdict, void,
 }
 
 with test_tabs
+
+test "voiding a ticket that was entered twice leaves its exit to the other" {
+  tab = open_lines(entered_twice())
+  expect charges(tab) == ["1 $300.00 Sound", "2 $300.00 Doubtful"]
+  for step in ["Open ticket 2", "Amend", "Void this ticket"] { tab.click(step) }
+  expect outcome(tab) == ["Bills nothing", "Credit $300.00"]
+  tab.type("Note of why", "Entered twice")
+  tab.click("Void ticket 2")
+  expect tab.texts(css("h1")) == ["A stray exit seems to fit"] and tab.is_visible("Ticket 1")
+  tab.click("Pair with exit 9")
+  expect totals(tab) == ["$600.00", "$0.00", "−$302.50", "$297.50"]
+
+  expect charges(tab) == ["1 $297.50 Repriced", "2 $0.00 Void"]
+  tab.click("Open ticket 2")
+  expect tab.texts(css("h1")) == ["You voided this ticket"] and verdict(tab) == []
+  expect tab.texts(css(".visits .badge")) == ["Repriced", "Void"]
+}
+
+test "voiding a truck that left without tipping clears its case, and changes no charge" {
+  tab = open_lines([line(1, exit: "30000"), line(2, exit: "42000"), line(3), line(4)])
+  queue: List<Text> = ["Mar 2 · Acme"]
+  expect entries(tab) == queue and totals(tab)[3] == "$900.00"
+  void(tab, 2)
+  expect tab.is_visible("The queue is clear") and totals(tab)[3] == "$900.00"
+  take_back(tab, newest: 1)
+  tab.click(css(".waiting"))
+  expect entries(tab) == queue
+}
 
 fn offered(tab: BrowserTab, number: Int) -> List<Text> {
   open_ticket(tab, number)
@@ -53,7 +81,7 @@ test "a void that's taken straight back, or undone, leaves the ticket paired as 
   expect offered(tab, 1) == [] and tab.count(css(".waiting")) == 0
 }
 
-test "a repeat of the exit is freed too, and pairing it drops nothing" {
+test "a void frees the repeats of its ticket's paired exit, and pairing one drops nothing" {
   set_time_limit(120s)
   tab = open_lines(entered_twice() + [stray_line(8, "30100", vehicle: "T-1")])
   tab.click("Pair with exit 9")
@@ -99,7 +127,7 @@ test "a void ticket's own exit isn't freed" {
   expect offered(tab, 1) == [] and tab.count(css(".waiting")) == 0
 }
 
-test "taking the void back is refused while its exit serves the other ticket" {
+test "taking a void back is refused while its freed exit serves another ticket" {
   set_time_limit(120s)
   tab = open_freed(later: [paired(1, 9)])
   take_back(tab, newest: 2)

@@ -1,38 +1,11 @@
+// Which stray exits the page offers a ticket, and what pairing one does.
 import test_tabs { BrowserTab, css, open_tab }
 import ../pages {
-  accept_ticket, charges, line, march, open_case, open_lines, open_month, percents, queued, rows,
-  slip, stray_line,
+  charges, line, load, march, open_case, open_lines, open_month, open_ticket, percents, queued,
+  rows, slip, stray_line,
 }
 
 with test_tabs
-
-test "accepting a case moves on to the next, and Undo brings it back" {
-  tab = open_month()
-  tab.click("Accept")
-  expect tab.is_visible("The figure on file stands, and these 2 tickets stay at $775.00 in all.")
-  tab.click("Accept all 2 tickets")
-  expect queued(tab) == ["P-7", "Z-1"] and tab.texts(css(".plate")) == ["P-7"]
-  tab.click("Undo")
-  expect queued(tab) == ["T-10", "P-7", "Z-1"] and tab.texts(css(".plate")) == ["T-10"]
-  tab.click("Redo")
-  tab.reload()
-  expect queued(tab) == ["P-7", "Z-1"]
-}
-
-test "accepting one ticket of a case leaves the rest, even on a double click" {
-  tab = open_month()
-  tab.click("Accept")
-  tab.double_click("Accept only ticket 4")
-  expect tab.texts(css(".case small"))[0] == "Mar 5 · Acme"
-}
-
-test "a double click doesn't accept the next ticket too" {
-  tab = open_month(text: "{march}\n9,2026-03-10,13:00,Z-2,Acme,Trash,19000,,20000,50")
-  open_case(tab, "Z-1")
-  tab.click("Accept")
-  tab.double_click("Accept the ticket")
-  expect queued(tab) == ["T-10", "P-7", "Z-2"]
-}
 
 test "a paired exit bills its ticket, and is offered to no other" {
   tab = open_month()
@@ -68,24 +41,6 @@ test "an exit under a ticket's number is proposed for that ticket, and not for a
   expect tab.texts(css(".clues .badge")) == ["This ticket's number", "3,100 lb off"]
   for step in ["Tickets", "Open ticket 1", "Pair an exit"] { tab.click(step) }
   expect tab.texts(css(".clues .warning")) == ["Another ticket's number"]
-}
-
-test "two tabs share their decisions, and neither can undo the other's" {
-  first = open_month()
-  second = open_tab("/")
-  open_case(second, "Z-1")
-  open_case(first, "P-7")
-  first.click("Pair with exit 7")
-  accept_ticket(second)
-  expect queued(first) == ["T-10"] and queued(second) == ["T-10"]
-  expect first.is_disabled("Undo") and second.is_enabled("Undo")
-}
-
-test "an accepted ticket is stamped" {
-  tab = open_month()
-  open_case(tab, "Z-1")
-  for step in ["Accept", "Accept the ticket", "Tickets", "Open ticket 8"] { tab.click(step) }
-  expect tab.texts(css(".stamp")) == ["Accepted"] and tab.is_visible("You accepted this ticket")
 }
 
 test "a stray exit can be paired with either hauler's truck of its name" {
@@ -153,4 +108,51 @@ test "a stray under a shared name queues only the truck whose weight it fits" {
   open_case(tab, "T-1")
   tab.click("Pair with exit 9")
   expect charges(tab) == ["1 $300.00 Sound", "2 $199.00 Repriced"]
+}
+
+// The stray has ticket 5's number, and follows ticket 6.
+fn nineteen_days_apart(first_exit: Str) -> List<Text> {
+  [
+    line(5, day: 1, exit: first_exit),
+    line(6, day: 20, vehicle: "T-2", stored: ""),
+    stray_line(5, "30000", vehicle: "T-2", day: 20),
+  ]
+}
+
+fn retype_exit(tab: BrowserTab) {
+  open_ticket(tab, 5)
+  tab.click("Amend")
+  tab.type("Exit weight, lb", "30000")
+  tab.type("Note of why", "Dropped a zero")
+  tab.click("Amend ticket 5")
+}
+
+test "a line with a ticket's number and exit weight, but from weeks later, is a stray" {
+  tab = open_tab("/")
+  expect load(tab, nineteen_days_apart("30000"), tickets: 2).strays == "1"
+  expect tab.texts(css("h1")) == ["A stray exit seems to fit"]
+  tab.click("Pair with exit 5")
+  expect charges(tab) == ["5 $300.00 Sound", "6 $300.00 Repriced"]
+}
+
+test "a stray from weeks later can be paired though its number's exit is retyped as its weight" {
+  set_time_limit(120s)
+  tab = open_lines(nineteen_days_apart("3000"))
+  is_paired_first = each(true, false)
+  if is_paired_first { tab.click("Pair with exit 5") }
+  retype_exit(tab)
+  if not is_paired_first {
+    expect charges(tab)[1] == "6 $0.00 Doubtful"
+    expect rows(tab, ".strays") == ["5 | Mar 20, 2026 | 09:20 | T-2 | Not paired | 30,000"]
+    for step in ["Open ticket 6", "Pair with exit 5"] { tab.click(step) }
+  }
+
+  tab.reload()
+  expect charges(tab) == ["5 $300.00 Repriced", "6 $300.00 Repriced"]
+}
+
+test "a line with a ticket's number and exit weight is its own exit for 24 hours, and no longer" {
+  (clock, strays) = each(("09:00", "0"), ("09:01", "1"))
+  lines = nineteen_days_apart("30000")[..2] + [stray_line(5, "30000", at: clock, day: 2)]
+  expect load(open_tab("/"), lines, tickets: 2).strays == strays
 }

@@ -1,11 +1,46 @@
-// What accepting a ticket does and doesn't settle, where a stray exit seems to fit it.
+// What accepting a ticket does on the page, and what it does and doesn't settle.
 import test_tabs { css }
 import ../pages {
-  accept_first_and_void_second, accept_ticket, charges, entries, file_of, headlines, line,
-  open_lines, open_month, open_ticket, paired, stray_line, take_back,
+  accept_first_and_void_second, accept_ticket, charges, entries, file_of, headlines, line, march,
+  open_case, open_lines, open_month, open_ticket, paired, queued, stray_line, take_back,
 }
 
 with test_tabs
+
+test "accepting a case moves on to the next, and Undo brings it back" {
+  tab = open_month()
+  tab.click("Accept")
+  expect tab.is_visible("The figure on file stands, and these 2 tickets stay at $775.00 in all.")
+  tab.click("Accept all 2 tickets")
+  expect queued(tab) == ["P-7", "Z-1"] and tab.texts(css(".plate")) == ["P-7"]
+  tab.click("Undo")
+  expect queued(tab) == ["T-10", "P-7", "Z-1"] and tab.texts(css(".plate")) == ["T-10"]
+  tab.click("Redo")
+  tab.reload()
+  expect queued(tab) == ["P-7", "Z-1"]
+}
+
+test "accepting one ticket of a case leaves the rest, even on a double click" {
+  tab = open_month()
+  tab.click("Accept")
+  tab.double_click("Accept only ticket 4")
+  expect tab.texts(css(".case small"))[0] == "Mar 5 · Acme"
+}
+
+test "a double click doesn't accept the next ticket too" {
+  tab = open_month(text: "{march}\n9,2026-03-10,13:00,Z-2,Acme,Trash,19000,,20000,50")
+  open_case(tab, "Z-1")
+  tab.click("Accept")
+  tab.double_click("Accept the ticket")
+  expect queued(tab) == ["T-10", "P-7", "Z-2"]
+}
+
+test "an accepted ticket is stamped" {
+  tab = open_month()
+  open_case(tab, "Z-1")
+  for step in ["Accept", "Accept the ticket", "Tickets", "Open ticket 8"] { tab.click(step) }
+  expect tab.texts(css(".stamp")) == ["Accepted"] and tab.is_visible("You accepted this ticket")
+}
 
 fn with_extra_zero() -> List<Text> {
   [line(1, loaded: "420000"), stray_line(9, "30100", vehicle: "T-1")]
@@ -26,7 +61,7 @@ test "an impossible load is queued once its stray is turned down, until it's acc
   expect charges(tab) == ["1 $9,750.00 Doubtful"]
 }
 
-test "so is a figure that exits contradict" {
+test "a figure that exits contradict is queued once its stray is turned down" {
   tab = open_lines([
     line(1, exit: "30000"),
     line(2, stored: "36000"),
@@ -39,14 +74,14 @@ test "so is a figure that exits contradict" {
   expect tab.texts(css(".outcome strong")) == ["Charge $150.00 more"]
 }
 
-test "a double click doesn't accept that figure too, though its case opens on Accept" {
+test "a double click that turns down a stray doesn't also accept a contradicted figure" {
   tab = open_lines([line(1), line(2, exit: "33000"), stray_line(9, "30100", vehicle: "T-1")])
   tab.click("Accept")
   tab.double_click("Accept the ticket")
   expect headlines(tab) == ["May have been 3,000 lb heavier all along"]
 }
 
-test "the load stays queued when the stray goes to another ticket" {
+test "an impossible load stays queued when its turned-down stray goes to another ticket" {
   tab = open_lines(with_extra_zero() + [line(2, day: 1, vehicle: "T-2")])
   accept_ticket(tab)
   open_ticket(tab, 2)
@@ -65,7 +100,7 @@ test "an accepted ticket is queued again once a void makes a stray seem to fit i
   expect charges(tab) == ["1 $297.50 Repriced", "2 $0.00 Void"]
 }
 
-test "accepting it again settles that, and so does taking the void straight back" {
+test "a ticket that a void queued again is settled by accepting it, or taking the void back" {
   set_time_limit(120s)
   tab = accept_first_and_void_second(true)
   expect entries(tab) == ["Mar 1 · Acme"]
@@ -75,7 +110,7 @@ test "accepting it again settles that, and so does taking the void straight back
   expect tab.is_visible("The queue is clear") and charges(tab)[0] == "1 $0.00 Accepted"
 }
 
-test "taking back a pairing queues it for that stray, and not for one that she turned down" {
+test "taking back a pairing queues an accepted ticket for that stray, and no turned-down one" {
   set_time_limit(120s)
   tab = open_month(
     text: file_of([
