@@ -79,6 +79,11 @@ pub fn open_noon_swap() -> BrowserTab {
   ])
 }
 
+// Only the first two of nine tickets have exits.
+pub fn open_with_second_exit(exit: Str) -> BrowserTab {
+  open_lines(List.filled_by(9, i => line(i + 1, exit: ["30000", exit].get(i) else "")))
+}
+
 // One visit has two tickets, and its stray exit seems to fit only the second.
 pub fn entered_twice(stored: Str = "30000") -> List<Text> {
   [
@@ -180,6 +185,13 @@ pub fn entries(tab: BrowserTab) -> List<Text> { tab.texts(css(".case small")) }
 pub fn headlines(tab: BrowserTab) -> List<Text> { tab.texts(css(".case .headline")) }
 pub fn outcome(tab: BrowserTab) -> List<Text> { tab.texts(css("form .outcome > *")) }
 pub fn verdict(tab: BrowserTab) -> List<Text> { tab.texts(css("aside [aria-selected=true]")) }
+
+// Opens the ticket, and reads the exits under Pair an exit.
+pub fn offered(tab: BrowserTab, number: Int) -> List<Text> {
+  open_ticket(tab, number)
+  tab.click("Pair an exit")
+  tab.texts(css(".offer small"))
+}
 
 // Goes to Decisions, and reads each one and its badge.
 pub fn decided(tab: BrowserTab) -> List<Text> {

@@ -1,8 +1,9 @@
 // What accepting a ticket does on the page, and what it does and doesn't settle.
 import test_tabs { css }
 import ../pages {
-  accept_first_and_void_second, accept_ticket, charges, entries, file_of, headlines, line, march,
-  open_case, open_lines, open_month, open_ticket, paired, queued, stray_line, take_back,
+  accept_first_and_void_second, accept_ticket, amend, charges, date_from_the_first, entries,
+  file_of, headlines, line, march, open_case, open_lines, open_month, open_ticket,
+  open_with_second_exit, outcome, paired, queued, stray_line, take_back,
 }
 
 with test_tabs
@@ -126,4 +127,43 @@ test "taking back a pairing queues an accepted ticket for that stray, and no tur
   expect charges(tab) == ["1 $0.00 Doubtful", "2 $300.00 Sound"]
   for step in ["Open ticket 1", "Pair with exit 9"] { tab.click(step) }
   expect charges(tab)[0] == "1 $297.50 Repriced"
+}
+
+test "amending an accepted load queues it afresh, and its exit stops counting until that's undone" {
+  set_time_limit(120s)
+  tab = open_with_second_exit("3000")
+  accept_ticket(tab)
+  later = [3, 4, 5, 6, 7, 8, 9].map(number => "{number} $300.00 Doubtful")
+  expect charges(tab)[1..] == ["2 $975.00 Accepted"] + later
+  amend(tab, 2, "43000")
+  expect headlines(tab) == ["More than this truck carries"]
+  expect charges(tab).filter(it => not it.ends_with("Sound")) == ["2 $1,000.00 Doubtful"]
+  take_back(tab, newest: 1)
+  expect charges(tab)[1..] == ["2 $975.00 Accepted"] + later
+}
+
+test "repricing a ticket proposes its turned-down stray again, until the weight is taken back" {
+  set_time_limit(120s)
+  tab = open_lines([line(1), stray_line(9, "30100", vehicle: "T-1")])
+  accept_ticket(tab)
+  expect tab.is_visible("The queue is clear")
+  open_ticket(tab, 1)
+  date_from_the_first(tab)
+  tab.click("Reprice 1 ticket")
+  expect headlines(tab) == ["A stray exit seems to fit"] and charges(tab) == ["1 $225.00 Doubtful"]
+  take_back(tab, newest: 1)
+  expect charges(tab) == ["1 $300.00 Accepted"]
+}
+
+test "a turned-down stray can be paired after all, and counts once its load is accepted" {
+  set_time_limit(120s)
+  tab = open_lines([line(1, loaded: "420000"), line(2), stray_line(9, "33000", vehicle: "T-1")])
+  accept_ticket(tab)
+  for step in ["Pair an exit", "Pair with exit 9"] { tab.click(step) }
+  expect headlines(tab) == ["More than this truck carries"]
+  expect charges(tab) == ["1 $9,675.00 Doubtful", "2 $300.00 Sound"]
+  tab.click("Open ticket 1")
+  accept_ticket(tab)
+  expect entries(tab) == ["Mar 2 · Acme"] and tab.has_text(css(".queue h2"), "Changed containers")
+  expect tab.value("Empty weight in pounds") == "33000" and outcome(tab)[1] == "Credit $75.00"
 }

@@ -2,7 +2,7 @@
 import test_tabs { css }
 import ../pages {
   accept_first_and_void_second, accept_ticket, amend, charges, date_from_the_first, decided,
-  entered_twice, entries, file_of, headlines, line, march, offer, open_freed, open_lines,
+  entered_twice, entries, file_of, headlines, line, load, march, offer, open_freed, open_lines,
   open_month, open_ticket, paired, queued, stray_line, take_back, totals, void,
 }
 
@@ -131,4 +131,21 @@ test "a file that only drops the double reopens nothing, since the old file had 
   tab.click("Load 1 ticket")
   tab.reload()
   expect charges(tab) == ["1 $0.00 Accepted"]
+}
+
+test "an acceptance outlasts two loads without the double, and taking it back brings the stray" {
+  set_time_limit(120s)
+  lines = entered_twice(stored: "")
+  tab = open_lines(lines)
+  accept_ticket(tab)
+  for _ in 0..2 {
+    _ = load(tab, [lines[0], lines[2]], tickets: 1)
+    expect charges(tab) == ["1 $0.00 Accepted"]
+  }
+
+  take_back(tab, newest: 1)
+  open_ticket(tab, 1)
+  expect headlines(tab) == ["A stray exit seems to fit"]
+  tab.click("Pair with exit 9")
+  expect charges(tab) == ["1 $297.50 Repriced"]
 }

@@ -2,7 +2,7 @@
 import test_tabs { css }
 import ../pages {
   accept_ticket, charges, decided, entered_twice, file_of, headlines, line, open_freed, open_month,
-  paired, queued, stray_line, totals, voided, with_shared_number,
+  paired, queued, stray_line, take_back, totals, voided, with_shared_number,
 }
 
 with test_tabs
@@ -85,4 +85,24 @@ test "work from when a void freed no exit has the same bills, and a longer queue
   expect decided(tab) == ["Voided ticket 2", "Paired ticket 2 with exit 9", "Set aside"]
   expect totals(tab) == ["$600.00", "$0.00", "−$300.00", "$300.00"]
   expect charges(tab) == ["1 $300.00 Doubtful", "2 $0.00 Void"]
+}
+
+test "each dropped pairing is named with its own reason, through a reload and until a change" {
+  set_time_limit(120s)
+  lines = [line(1), line(2, day: 1, vehicle: "T-2"), stray_line(8, "30100"), stray_line(9, "30100")]
+  tab = open_month(text: file_of(lines + with_shared_number(5)), decisions: [
+    paired(1, 9), paired(2, 8), paired(5, 5),
+  ])
+  for _ in 0..2 {
+    expect charges(tab) == ["1 $297.50 Repriced", "2 $300.00 Sound", "5 $300.00 Sound"]
+    expect tab.texts(css(".notice")) == [
+      "Your saved work paired one weighing twice, so only its first pairing is kept. Ticket 2 is no longer paired with exit 8, which repeats ticket 1's exit 9.",
+      "Your saved work paired an exit that's now left out along with its ticket, so that pairing is dropped. Ticket 5 is no longer paired with exit 5.",
+    ]
+    tab.reload()
+  }
+
+  take_back(tab, newest: 1)
+  expect tab.count(css(".notice")) == 0
+  expect charges(tab) == ["1 $300.00 Doubtful", "2 $300.00 Doubtful", "5 $300.00 Sound"]
 }

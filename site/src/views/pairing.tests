@@ -1,8 +1,8 @@
 // Which stray exits the page offers a ticket, and what pairing one does.
 import test_tabs { BrowserTab, css, open_tab }
 import ../pages {
-  charges, line, load, march, open_case, open_lines, open_month, open_ticket, percents, queued,
-  rows, slip, stray_line,
+  amend, charges, headlines, line, load, march, offered, open_case, open_lines, open_month,
+  open_ticket, percents, queued, rows, slip, stray_line,
 }
 
 with test_tabs
@@ -155,4 +155,42 @@ test "a line with a ticket's number and exit weight is its own exit for 24 hours
   (clock, strays) = each(("09:00", "0"), ("09:01", "1"))
   lines = nineteen_days_apart("30000")[..2] + [stray_line(5, "30000", at: clock, day: 2)]
   expect load(open_tab("/"), lines, tickets: 2).strays == strays
+}
+
+fn open_overnight(left_at: Str) -> BrowserTab {
+  open_lines([line(1, day: 31, at: "23:50"), "9,2026-04-01,{left_at},T-1,,,,30100,,"])
+}
+
+test "a stray can be paired four hours after its ticket, even in the next month" {
+  tab = open_overnight("03:50")
+  expect headlines(tab) == ["A stray exit seems to fit"]
+  tab.click("Pair with exit 9")
+  expect charges(tab) == ["1 $297.50 Repriced"]
+}
+
+test "a stray isn't offered four hours and a minute after its ticket" {
+  tab = open_overnight("03:51")
+  expect offered(tab, 1) == [] and charges(tab) == ["1 $300.00 Sound"]
+}
+
+test "the warning that a stray may repeat a ticket's own exit stops four hours after that ticket" {
+  (left_at, warning) = each(("13:00", "It may be a repeat of ticket 1's exit."), ("13:01", ""))
+  tab = open_lines([
+    line(1, exit: "30100"),
+    line(2, day: 1, at: "12:50", vehicle: "T-2"),
+    stray_line(9, "30100", at: left_at, vehicle: "T-2"),
+  ])
+  expect queued(tab) == ["T-2"] and headlines(tab) == ["A stray exit seems to fit"]
+  expect tab.texts(css(".offer .danger")).join(" ") == warning
+}
+
+test "an exit under a ticket's number seems to fit once the loaded weight is amended above it" {
+  set_time_limit(120s)
+  tab = open_lines([line(1), stray_line(1, "42000", vehicle: "T-1")])
+  expect charges(tab) == ["1 $300.00 Sound"]
+  amend(tab, 1, "52000")
+  expect headlines(tab) == ["A stray exit seems to fit"]
+  expect tab.texts(css(".clues .badge")) == ["This ticket's number", "12,000 lb off"]
+  tab.click("Pair with exit 1")
+  expect charges(tab) == ["1 $250.00 Repriced"]
 }

@@ -1,7 +1,7 @@
 import test_tabs { BrowserTab, css }
 import ../pages {
-  accept_ticket, charges, entries, line, open_lines, open_ticket, rows, slip, stray_line, take_back,
-  verdict,
+  accept_ticket, charges, entries, line, open_lines, open_ticket, open_with_second_exit, rows, slip,
+  stray_line, take_back, verdict,
 }
 
 with test_tabs
@@ -153,11 +153,6 @@ test "tickets after the last exit stay queued when an earlier one with their fig
     "Its exits on both sides of a ticket showed that a stored 36,000 lb was wrong. It last weighed out at about 30,000 lb, and that figure has been used since.",
   ]
   expect tab.texts(css(".outcome strong")) == ["Charge $300.00 more"]
-}
-
-// Only the first two of nine tickets have exits.
-fn open_with_second_exit(exit: Str) -> BrowserTab {
-  open_lines(List.filled_by(9, i => line(i + 1, exit: ["30000", exit].get(i) else "")))
 }
 
 test "a mistyped exit queues only its own ticket, and retyping it clears the queue" {

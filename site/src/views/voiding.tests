@@ -1,8 +1,8 @@
 // What voiding a ticket does on the page, and what becomes of its exit.
 import test_tabs { BrowserTab, css, open_tab }
 import ../pages {
-  charges, decided, entered_twice, entries, line, open_freed, open_lines, open_ticket, outcome,
-  paired, stray_line, take_back, totals, verdict, void,
+  charges, decided, entered_twice, entries, line, offered, open_freed, open_lines, open_ticket,
+  outcome, paired, stray_line, take_back, totals, verdict, void,
 }
 
 with test_tabs
@@ -33,12 +33,6 @@ test "voiding a truck that left without tipping clears its case, and changes no 
   take_back(tab, newest: 1)
   tab.click(css(".waiting"))
   expect entries(tab) == queue
-}
-
-fn offered(tab: BrowserTab, number: Int) -> List<Text> {
-  open_ticket(tab, number)
-  tab.click("Pair an exit")
-  tab.texts(css(".offer small"))
 }
 
 fn form_says(tab: BrowserTab) -> List<Text> { tab.texts(css("form :is(.outcome strong, .frees)")) }
