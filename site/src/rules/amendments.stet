@@ -1,7 +1,6 @@
 // What the clerk says of a ticket that's wrong in itself. The ticket stays as it was recorded.
 import json { Json }
-import ./month { Month, could_repeat }
-import ./tickets { Pounds, StrayExit, Ticket }
+import ./tickets { Pounds, Ticket }
 
 // Says why, and goes on the hauler's statement.
 pub type Note = Text where not it.is_blank()
@@ -43,12 +42,4 @@ pub type Amendments = Map<Text, Amendment>
 
 pub fn loaded_under(amendments: Amendments, ticket: Ticket) -> Pounds {
   amendments.get(ticket.number)?.weights.loaded else ticket.loaded
-}
-
-// A stray under a ticket's number, and within 24 hours of it, is that ticket's own exit once that's
-// retyped as its weight.
-pub fn is_retyped_exit(exit: StrayExit, month: Month, amendments: Amendments) -> Bool {
-  amendments.get(exit.number)?.weights.exit == exit.weight
-    and month.ticket(exit.number) is some(ticket)
-    and could_repeat(exit, ticket)
 }

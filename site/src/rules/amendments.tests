@@ -3,10 +3,11 @@ import random
 import ./book { Book, Decision, Obstacle, Pairing }
 import ./cases { open_cases }
 import ./doubts { Doubt }
+import ./exits { tickets_with_like_exit }
 import ./fixtures { amend, at, book_of, stray, void, visit, weight_from }
 import ./histories { amended_book, any_decision, made_up_book }
 import ./ledger { DatedWeight }
-import ./matches { Match, Sightings, matches_for, may_repeat }
+import ./matches { Match, Sightings, matches_for }
 import ./month { Month }
 import ./tickets { Pounds, StrayExit, Ticket, Usd }
 
@@ -212,8 +213,10 @@ test "another file keeps an amendment or a void just when its ticket, as recorde
 
 // Each offer, with the tickets whose exits it may repeat.
 fn offers(book: Book, ticket: Ticket) -> List<(Match, List<Text>)> {
-  matches_for(book, ticket, Sightings(book.history(ticket.truck())))
-    .map(offer => (offer, may_repeat(offer.exit, book).map(it => it.number)))
+  matches_for(book, ticket, Sightings(book.history(ticket.truck()))).map(offer => {
+    alike = tickets_with_like_exit(offer.exit, book.month.value, book.ledger)
+    (offer, alike.map(it => it.number))
+  })
 }
 
 test "the other tickets are judged as if the void ones weren't in the file, paired or not" {

@@ -2,15 +2,15 @@
 // is worked out again from them, so any one of them can be taken back.
 import json { Json }
 import ./amendments {
-  Amendment, Amendments, Note, TicketWeights, Voiding, Voids, is_retyped_exit, loaded_under,
-  recorded,
+  Amendment, Amendments, Note, TicketWeights, Voiding, Voids, loaded_under, recorded,
 }
 import ./bills { charge_of }
 import ./evidence { reopened_by }
+import ./exits { could_follow, is_own_exit, is_retyped_exit, is_within_a_day }
 import ./history { Visit, history_of }
-import ./ledger { DatedWeight, Ledger, could_follow }
+import ./ledger { DatedWeight, Ledger }
 import ./matches { Sightings, open_strays }
-import ./month { Month, could_repeat, is_own_exit }
+import ./month { Month }
 import ./tickets { Pounds, StrayExit, Ticket, Truck, Weighing }
 
 part proofs/book
@@ -419,13 +419,7 @@ pub fn Book.decide(edit self, decision: Decision) -> Bool {
 }
 
 pub fn Book.can_pair(self, ticket: Ticket, exit: StrayExit) -> Bool {
-  spec is_retyped = any other in @month.tickets {
-    is_own_exit(exit, Ticket { ..other, exit: @ledger.amendments.get(other.number)?.weights.exit })
-  }
-
-  claim result == (@ledger.can_pair(ticket, exit) and not is_retyped)
-
-  @ledger.can_pair(ticket, exit) and not is_retyped_exit(exit, @month.value, @ledger.amendments)
+  @ledger.can_pair(ticket, exit, @month.value)
 }
 
 // A replay doesn't ask this, since taking one amendment back may leave another changing nothing.
@@ -476,7 +470,7 @@ fn enter(
       is_kept = if ledger.is_void(ticket) {
         ledger.set_aside(ticket, exit)
       } else {
-        not is_retyped_exit(exit, month, ledger.amendments) and ledger.pair(ticket, exit)
+        ledger.pair(ticket, exit, month)
       }
 
       if not is_kept { return false }
@@ -633,7 +627,7 @@ pub fn Book.obstacle_to(self, amendment: Amendment) -> Obstacle? {
       and (@ledger.voids.has(ticket)
         or exit.number != amendment.ticket
         or amendment.weights.exit != exit.weight
-        or not (@month.ticket(exit.number) is some(namesake) and could_repeat(exit, namesake)))
+        or not (@month.ticket(exit.number) is some(namesake) and is_within_a_day(exit, namesake)))
   }
 
   var amendments = copy @ledger.amendments

@@ -1,5 +1,5 @@
 import ./book { Pairing }
-import ./fixtures { book_of, stray, visit, weight_from }
+import ./fixtures { book_of, empty_month, stray, visit, weight_from }
 
 test "corrections are added up for each hauler" {
   tickets = [
@@ -10,8 +10,8 @@ test "corrections are added up for each hauler" {
     visit(5),
   ]
   var ledger = Ledger()
-  expect ledger.pair(tickets[0], stray(1, 32_000))
-  expect ledger.pair(tickets[4], stray(5, 30_000))  // This one leaves the weight as it was.
+  expect ledger.pair(tickets[0], stray(1, 32_000), empty_month)
+  expect ledger.pair(tickets[4], stray(5, 30_000), empty_month)  // This changes no weight.
   ledger.date_weight(weight_from(1, none, 32_000))
   statements = by_hauler(between(Ledger(), ledger, tickets))
   expect statements.map(it => "{it.hauler} {it.lines.size} {total(it.lines)}")

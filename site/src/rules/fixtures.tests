@@ -65,6 +65,9 @@ pub fn amend(
 
 pub fn void(number: Str) -> Decision { :void(Voiding { ticket: number, note: "Entered twice" }) }
 
+// A ledger asks its month only about retyped exits, so this does where there are none.
+pub const empty_month = Month([], [])
+
 pub fn book_of(tickets: [Ticket], strays: [StrayExit] = [], decisions: [Decision] = []) -> Book {
   Book(Frozen.of(Month(tickets, strays)), decisions)
 }

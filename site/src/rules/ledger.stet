@@ -5,10 +5,9 @@ import ./amendments {
   Amendment, Amendments, Note, TicketWeights, Voiding, Voids, loaded_under, recorded,
 }
 import ./bills { Bill, Empty, price }
+import ./exits { could_follow, is_own_exit, is_retyped_exit }
+import ./month { Month }
 import ./tickets { Minute, Pounds, StrayExit, Ticket, Weighing }
-
-// No truck stays on the site for longer than this, so a later exit belongs to another visit.
-pub const longest_stay = 4h
 
 // An empty weight that the clerk has given a truck, from one day through another. With no last day,
 // it holds from then on. A day counts whole unless it has a time. Older saved work has no hauler,
@@ -55,23 +54,6 @@ pub fn DatedWeight.covers(self, ticket: Ticket) -> Bool {
   claim result == (@is_for(ticket) and is_during(self, ticket))
 
   @is_for(ticket) and not @starts_after(ticket) and not @ends_before(ticket)
-}
-
-// Whether this could be the same truck leaving, if the weights allow it. The vehicles needn't
-// match, since a mistyped vehicle is the usual reason that an exit strays.
-pub fn could_follow(exit: StrayExit, ticket: Ticket) -> Bool {
-  spec days = exit.date.day_number() - ticket.date.day_number()
-  spec ms = days * 86_400_000 + exit.time.ms_since_midnight() - ticket.time.ms_since_midnight()
-  claim result == (ticket.exit is none and 0 <= ms <= 4 * 3_600_000)
-
-  stay = exit.moment() - ticket.moment()
-  ticket.exit is none and 0s <= stay <= longest_stay
-}
-
-// Whether the scale house wrote the exit under this ticket's number. The time has to fit too, since
-// exits may be numbered in a series of their own.
-pub fn is_numbered_for(exit: StrayExit, ticket: Ticket) -> Bool {
-  exit.number == ticket.number and 0s <= exit.moment() - ticket.moment() <= longest_stay
 }
 
 // The clerk's corrections. `weights` is oldest first, and the others are keyed by ticket number. An
@@ -200,28 +182,37 @@ pub fn Ledger.paired_as(self, weighing: Weighing) -> (Text, Text)? {
   (ticket, (try @pairs.get(ticket)).number)
 }
 
-// It takes the month to know whether the exit is another ticket's own, so Book.can_pair adds that.
-pub fn Ledger.can_pair(self, ticket: Ticket, exit: StrayExit) -> Bool {
+// It takes the month to know whether the exit is another ticket's own.
+pub fn Ledger.can_pair(self, ticket: Ticket, exit: StrayExit, month: Month) -> Bool {
   spec is_free = every number, taken in @pairs {
     number != ticket.number and (@voids.has(number) or taken.weighing() != exit.weighing())
   }
 
+  spec is_retyped = any other in month.tickets {
+    is_own_exit(exit, Ticket { ..other, exit: @amendments.get(other.number)?.weights.exit })
+  }
+
   claim result
     == (is_free
+      and not is_retyped
       and could_follow(exit, ticket)
       and exit.weight < @loaded(ticket)
       and not @voids.has(ticket.number))
 
-  could_follow(exit, ticket)
-    and exit.weight < @loaded(ticket)
+  @could_take(ticket, exit)
     and not @is_void(ticket)
-    and not @pairs.has(ticket.number)
     and not @served.has(exit.weighing())
+    and not is_retyped_exit(exit, month, @amendments)
+}
+
+// What every pairing needs, even one that's set aside.
+fn Ledger.could_take(self, ticket: Ticket, exit: StrayExit) -> Bool {
+  could_follow(exit, ticket) and exit.weight < @loaded(ticket) and not @pairs.has(ticket.number)
 }
 
 // Returns false, and changes nothing, if the two can't be paired.
-pub fn Ledger.pair(edit self, ticket: Ticket, exit: StrayExit) -> Bool {
-  claim result == old @can_pair(ticket, exit)
+pub fn Ledger.pair(edit self, ticket: Ticket, exit: StrayExit, month: Month) -> Bool {
+  claim result == old @can_pair(ticket, exit, month)
   claim if result {
     @bill(ticket)?.weight == @loaded(ticket) - exit.weight
   } else {
@@ -237,7 +228,7 @@ pub fn Ledger.pair(edit self, ticket: Ticket, exit: StrayExit) -> Bool {
     ticket.moment() <= exit.moment() and (@bill(ticket)?.weight else 0) > 0
   }
 
-  if not @can_pair(ticket, exit) { return false }
+  if not @can_pair(ticket, exit, month) { return false }
   @pairs[ticket.number] = exit
   @served[exit.weighing()] = ticket.number
   true
@@ -248,10 +239,7 @@ pub fn Ledger.pair(edit self, ticket: Ticket, exit: StrayExit) -> Bool {
 pub fn Ledger.set_aside(edit self, ticket: Ticket, exit: StrayExit) -> Bool {
   proved require @is_void(ticket)
 
-  if not could_follow(exit, ticket) or exit.weight >= @loaded(ticket) or @pairs.has(ticket.number) {
-    return false
-  }
-
+  if not @could_take(ticket, exit) { return false }
   @pairs[ticket.number] = exit
   true
 }

@@ -1,4 +1,4 @@
-import ./fixtures { at, march, stray, visit, weight_from }
+import ./fixtures { at, empty_month, stray, visit, weight_from }
 
 test "a new empty weight reaches both of its end days, and no further" {
   var ledger = Ledger()
@@ -29,7 +29,7 @@ test "its times take in all of their minutes, and limit only their own days" {
 
 test "a new empty weight leaves measured exits, other trucks and tickets with no figure alone" {
   var ledger = Ledger()
-  expect ledger.pair(visit(3), stray(3, 31_000))
+  expect ledger.pair(visit(3), stray(3, 31_000), empty_month)
   ledger.date_weight(weight_from(1, none, 32_000))
   expect ledger.bill(visit(2, exit: 29_000))?.weight == 11_000
   expect ledger.bill(visit(3))?.weight == 9000
@@ -48,25 +48,30 @@ test "where dates overlap, the newer decision wins" {
 
 test "an exit closes one visit, and a visit takes one exit" {
   var ledger = Ledger()
-  expect ledger.pair(visit(1), stray(1, 31_000))
-  expect not ledger.pair(Ticket { ..visit(1), number: "1b" }, stray(1, 31_000))
+  expect ledger.pair(visit(1), stray(1, 31_000), empty_month)
+  expect not ledger.pair(Ticket { ..visit(1), number: "1b" }, stray(1, 31_000), empty_month)
   repeat = StrayExit { ..stray(1, 31_000, vehicle: "T-11"), number: "Y" }
-  expect not ledger.pair(Ticket { ..visit(1), number: "1b" }, repeat)
-  expect ledger.pair(Ticket { ..visit(1), number: "1b" }, StrayExit { ..repeat, weight: 31_020 })
-  expect not ledger.pair(visit(1), StrayExit { ..stray(1, 29_000), number: "Z" })
-  expect not ledger.pair(visit(2, exit: 30_000), stray(2, 31_000))
+  expect not ledger.pair(Ticket { ..visit(1), number: "1b" }, repeat, empty_month)
+  expect ledger.pair(
+    Ticket { ..visit(1), number: "1b" },
+    StrayExit { ..repeat, weight: 31_020 },
+    empty_month,
+  )
+  expect not ledger.pair(visit(1), StrayExit { ..stray(1, 29_000), number: "Z" }, empty_month)
+  expect not ledger.pair(visit(2, exit: 30_000), stray(2, 31_000), empty_month)
 }
 
 test "an exit has to be lighter than the entry, and within four hours after it" {
   (ledger, exit) = (Ledger(), stray(1, 39_999))
-  expect ledger.can_pair(visit(1), exit)
-  expect not ledger.can_pair(visit(1), stray(1, 40_000))
-  expect not ledger.can_pair(visit(1), StrayExit { ..exit, time: at(8, minute: 59) })
-  expect ledger.can_pair(visit(1), StrayExit { ..exit, time: at(13) })
-  expect not ledger.can_pair(visit(1), StrayExit { ..exit, time: at(13, minute: 1) })
-  expect not ledger.can_pair(visit(1), stray(2, 31_000))
+  expect ledger.can_pair(visit(1), exit, empty_month)
+  expect not ledger.can_pair(visit(1), stray(1, 40_000), empty_month)
+  expect not ledger.can_pair(visit(1), StrayExit { ..exit, time: at(8, minute: 59) }, empty_month)
+  expect ledger.can_pair(visit(1), StrayExit { ..exit, time: at(13) }, empty_month)
+  expect not ledger.can_pair(visit(1), StrayExit { ..exit, time: at(13, minute: 1) }, empty_month)
+  expect not ledger.can_pair(visit(1), stray(2, 31_000), empty_month)
   expect ledger.can_pair(
     Ticket { ..visit(1), time: at(23) },
     StrayExit { ..stray(2, 31_000), time: at(0) },
+    empty_month,
   )
 }

@@ -1,7 +1,7 @@
 // Ranks the stray exits that a ticket could be paired with.
 import ./book { Book }
+import ./exits { could_follow, is_numbered_for, is_too_late }
 import ./history { Visit, agree }
-import ./ledger { could_follow, is_numbered_for, longest_stay }
 import ./tickets { Pounds, StrayExit, Ticket }
 
 // An exit that doesn't name the truck has to come this soon to be a likely match.
@@ -95,7 +95,7 @@ pub fn matches_for(book: Book, ticket: Ticket, sightings: Sightings) -> List<Mat
     }
 
     exit = book.month.strays[at]
-    if exit.moment() - entered > longest_stay { break }
+    if is_too_late(exit, entered) { break }
     if not book.can_pair(ticket, exit) { continue }
     found.push(Match(exit, ticket, book, sightings))
   }
@@ -123,24 +123,6 @@ pub fn might_fit(exit: StrayExit, ticket: Ticket) -> Bool {
     and (exit.number == ticket.number
       or exit.vehicle == ticket.vehicle
       or (is_near and exit.moment() - ticket.moment() <= usual_stay))
-}
-
-// The tickets whose own exits this stray may only repeat. A ticket doesn't say when it left, so
-// there's no telling for sure.
-pub fn may_repeat(exit: StrayExit, book: Book) -> List<Ticket> {
-  claim every ticket: Ticket {
-    result.has(ticket)
-      == (book.month.tickets.has(ticket)
-        and not book.ledger.is_void(ticket)
-        and book.ledger.own_exit(ticket) == exit.weight
-        and 0s <= exit.moment() - ticket.moment() <= 4h)
-  }
-
-  book.month.tickets.filter(
-    it => book.ledger.own_exit(it) == exit.weight
-      and 0s <= exit.moment() - it.moment() <= longest_stay
-      and not book.ledger.is_void(it)
-  )
 }
 
 fn likeness(exit: StrayExit, ticket: Ticket, book: Book) -> Likeness {

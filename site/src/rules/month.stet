@@ -1,19 +1,7 @@
 // A month of the scale house's records, arranged for looking up.
 import time
+import ./exits { is_own_exit, is_recorded_exit }
 import ./tickets { StrayExit, Ticket, Truck, Weighing }
-
-// Some software repeats a ticket's exit on a line of its own, under the ticket's number. One that's
-// over 24 hours from the ticket has that number and weight by chance.
-pub spec fn is_own_exit(exit: StrayExit, ticket: Ticket) -> Bool {
-  days = exit.date.day_number() - ticket.date.day_number()
-  ms = days * 86_400_000 + exit.time.ms_since_midnight() - ticket.time.ms_since_midnight()
-  exit.number == ticket.number and ticket.exit == exit.weight and -86_400_000 <= ms <= 86_400_000
-}
-
-// Whether the exit is close enough in time to be a repeat of the ticket's own.
-pub fn could_repeat(exit: StrayExit, ticket: Ticket) -> Bool {
-  -24h <= exit.moment() - ticket.moment() <= 24h
-}
 
 pub type Month {
   pub readonly tickets: List<Ticket>,
@@ -50,7 +38,7 @@ pub fn Month.new(take tickets: List<Ticket>, take strays: List<StrayExit>) -> Mo
   proved require tickets.all_distinct(ticket => ticket.number)
   proved require strays.all_distinct(exit => exit.number)
 
-  // No record is changed or made up, and only a repeated exit is left out.
+  // No record is changed or made up, and only a ticket's own exit is left out.
   claim is_permutation(result.tickets, old tickets)
   claim every exit in result.strays { (old strays).has(exit) }
   claim every exit in old strays {
@@ -63,7 +51,7 @@ pub fn Month.new(take tickets: List<Ticket>, take strays: List<StrayExit>) -> Mo
   by_number = Map.of(tickets, ticket => (ticket.number, ticket))
   strays.retain(exit => {
     ticket = by_number.get(exit.number) else return true
-    not (ticket.exit == exit.weight and could_repeat(exit, ticket))
+    not is_recorded_exit(exit, ticket)
   })
 
   strays.sort_by(exit => exit.moment())

@@ -1,6 +1,6 @@
 // Makes up for what work that was saved by an earlier version of the page doesn't say.
 import ./book { Acceptance, Decision, Pairing }
-import ./ledger { longest_stay }
+import ./exits { is_too_late }
 import ./matches { might_fit }
 import ./ticket_file { Reading }
 import ./tickets { StrayExit, Ticket }
@@ -26,7 +26,7 @@ pub fn brought_up_to_date(saved: [Decision], reading: Reading) -> List<Decision>
 // `exits` are in order of time.
 fn had_stray(ticket: Ticket, exits: [StrayExit]) -> Bool {
   first = exits.partition_point(it => it.moment() < ticket.moment())
-  end = exits.partition_point(it => it.moment() - ticket.moment() <= longest_stay)
+  end = exits.partition_point(it => not is_too_late(it, ticket.moment()))
   exits[first..end].any(exit => might_fit(exit, ticket))
 }
 

@@ -2,7 +2,7 @@
 import csv
 import unicode
 import ./cells
-import ./ledger { longest_stay }
+import ./exits { is_within_stay }
 import ./month { Month }
 import ./tickets { Pounds, StrayExit, Ticket }
 
@@ -86,7 +86,7 @@ fn read_rows(text: Str) -> Reading {
 fn is_orphan(exit: StrayExit, left_out: LeftOut, tickets: Map<Text, Ticket>) -> Bool {
   entries = left_out.get(exit.number) else return false
   not tickets.has(exit.number)
-    or entries.any(entered => 0s <= exit.moment() - (entered else return true) <= longest_stay)
+    or entries.any(entered => is_within_stay(exit, entered else return true))
 }
 
 const bare_quotes = csv.Leniency { quotes: :allow_bare }

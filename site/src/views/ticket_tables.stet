@@ -3,9 +3,9 @@ import fields
 import time
 import extra/data_table { Column, DataTable, column }
 import ../place
-import ../rules/amendments { is_retyped_exit }
 import ../rules/bills { charge_of }
 import ../rules/corrections { Correction }
+import ../rules/exits { is_retyped_exit }
 import ../rules/tickets { Ticket, Usd }
 import ../standing { standing_of }
 import ../words

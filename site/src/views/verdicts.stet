@@ -3,7 +3,8 @@ import ../place
 import ../rules/bills { charge_of, price }
 import ../rules/book { Pairing }
 import ../rules/cases { Case }
-import ../rules/matches { Match, may_repeat }
+import ../rules/exits { tickets_with_like_exit }
+import ../rules/matches { Match }
 import ../rules/tickets { Ticket, Usd }
 import ../words
 import ../work
@@ -76,7 +77,8 @@ pub view PairForm(ticket: Ticket, offered: List<Match>, chosen: Match?, on.choos
 view Offer(offer: Match, is_chosen: Bool, on.choose) {
   live namesakes =
     work.records.trucks_named(offer.exit.vehicle).count(it => work.current.has_visits(it))
-  live repeated = may_repeat(offer.exit, work.current).map(it => "ticket {it.number}'s")
+  live repeated = tickets_with_like_exit(offer.exit, work.records.value, work.current.ledger)
+    .map(it => "ticket {it.number}'s")
 
   <label class="offer">
     <input type="radio" name="exit" checked={is_chosen} on.change={on.choose()}/>
