@@ -3,7 +3,7 @@ import ./rules/amendment_drafts { Problem }
 import ./rules/amendments { Amendment }
 import ./rules/book { Decision, Obstacle, Pairing }
 import ./rules/cases { Case }
-import ./rules/containers { Spell }
+import ./rules/containers { Discrepancy, Spell }
 import ./rules/doubts { greatest_load }
 import ./rules/ledger { DatedWeight }
 import ./rules/matches { Match }
@@ -12,9 +12,10 @@ import ./words { count, dates_of, day, pounds }
 
 pub fn headline(case: Case) -> Text {
   match case.doubt {
-    :weighs_differently(spell) | :weighed_around(spell) | :figure_recurs(spell) =>
-      "Weighs {difference(spell.weight - figure(case))} than on file"
-    :weighed_later(spell) => "May have been {difference(spell.weight - figure(case))} all along"
+    :weighs_differently(found) | :weighed_around(found) | :figure_recurs(found) =>
+      "Weighs {difference(found.likely_weight - figure(case))} than on file"
+    :weighed_later(found) =>
+      "May have been {difference(found.likely_weight - figure(case))} all along"
     :loads_shifted(shift) => "Loads suddenly {difference(shift)}"
     :stray_fits(_) => "A stray exit seems to fit"
     :no_empty_weight => "No exit, and nothing on file"
@@ -28,10 +29,10 @@ pub fn reasons(case: Case) -> Text {
   visit = case.visits[0]
   load = visit.bill?.weight else 0
   match case.doubt {
-    :weighs_differently(spell) => "{evidence(spell)}, but {count(case.visits.size, "ticket")} took it to weigh {pounds(figure(case))}. {onset(spell)}"
-    :weighed_later(spell) => "{evidence(spell)}. Before that, {count(case.visits.size, "ticket")} took it to weigh {pounds(figure(case))}, and no exit shows whether it did. Reprice only from a day when you know that it had changed."
-    :weighed_around(spell) => "It weighed out at about {pounds(spell.weight)} both before and after {count(case.visits.size, "ticket")} that took it to weigh {pounds(figure(case))}."
-    :figure_recurs(spell) => "Its exits on both sides of a ticket showed that a stored {pounds(figure(case))} was wrong. It last weighed out at about {pounds(spell.weight)}, and that figure has been used since."
+    :weighs_differently(found) => "{evidence(found)}, but {count(case.visits.size, "ticket")} took it to weigh {pounds(figure(case))}. {onset(found.spell)}"
+    :weighed_later(found) => "{evidence(found)}. Before that, {count(case.visits.size, "ticket")} took it to weigh {pounds(figure(case))}, and no exit shows whether it did. Reprice only from a day when you know that it had changed."
+    :weighed_around(found) => "It weighed out at about {pounds(found.likely_weight)} both before and after {count(case.visits.size, "ticket")} that took it to weigh {pounds(figure(case))}."
+    :figure_recurs(found) => "Its exits on both sides of a ticket showed that a stored {pounds(figure(case))} was wrong. It last weighed out at about {pounds(found.likely_weight)}, and that figure has been used since."
     :loads_shifted(shift) => "From {day(visit.ticket.date)} on, its loads average {difference(shift)} than before, and it hasn't weighed out since. That may be a new container or a new route. The new weight offered here is only an estimate, so weigh it empty if you can."
     :stray_fits(best) => "This ticket has no exit of its own. {sighting(best)}"
     :no_empty_weight => "The truck never weighed out and has no stored empty weight, so nothing has been billed for this load."
@@ -96,12 +97,13 @@ fn difference(change: Int) -> Text {
   "{pounds(change.abs())} {if change > 0 { "heavier" } else { "lighter" }}"
 }
 
-fn evidence(spell: Spell) -> Text {
+fn evidence(found: Discrepancy) -> Text {
+  (weight, spell) = (pounds(found.likely_weight), found.spell)
   if spell.exits == 1 {
-    return "It weighed out once at {pounds(spell.weight)}, on {day(spell.first_weighed)}"
+    return "It weighed out once at {weight}, on {day(spell.first_weighed)}"
   }
 
-  "It weighed out {spell.exits} times at about {pounds(spell.weight)}, starting {day(spell.first_weighed)}"
+  "It weighed out {spell.exits} times at about {weight}, starting {day(spell.first_weighed)}"
 }
 
 fn onset(spell: Spell) -> Text {

@@ -48,22 +48,22 @@ type Growing { at: Size, end: Size }
 
 // A figure that comes back after the last exit goes with the tickets that showed it wrong.
 fn story_of(doubt: Doubt) -> Doubt {
-  if doubt is :figure_recurs(spell) { :weighed_around(spell) } else { doubt }
+  if doubt is :figure_recurs(found) { :weighed_around(found) } else { doubt }
 }
 
 // No exit vouches for the tickets since the last one, so such a case's proposal mustn't span any
 // that it would reprice.
 fn can_follow(doubt: Doubt, between: [Visit]) -> Bool {
-  not (doubt is :figure_recurs(spell) and between.any(it => it.is_repriced_by(spell.weight)))
+  not (doubt is :figure_recurs(found) and between.any(it => it.is_repriced_by(found.likely_weight)))
 }
 
 // The empty weight that the evidence points to, if it points to one.
 pub fn Case.likely_weight(self) -> Pounds? {
   match @doubt {
-    :weighs_differently(spell)
-      | :weighed_later(spell)
-      | :weighed_around(spell)
-      | :figure_recurs(spell) => spell.weight
+    :weighs_differently(found)
+      | :weighed_later(found)
+      | :weighed_around(found)
+      | :figure_recurs(found) => found.likely_weight
     :loads_shifted(pounds) => Pounds.of((try @visits[0].on_file).weight + pounds)
     :stray_fits(best) => best.exit.weight
     :no_empty_weight | :skipped_exit(_, _) | :no_load | :overload(_) => none

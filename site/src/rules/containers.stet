@@ -26,6 +26,10 @@ pub data Spell {
   weighed_before: time.Date?,
 }
 
+// What a truck's exits have against a figure that was used during a `spell`. They show that the
+// truck weighed `likely_weight`, which is the spell's own unless the nearest exits say otherwise.
+pub data Discrepancy { spell: Spell, likely_weight: Pounds }
+
 pub fn spells(visits: [Visit]) -> List<Spell> {
   var found = List<Spell>(), weights = List<Pounds>()
   var last_weighed: time.Date? = none

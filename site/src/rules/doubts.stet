@@ -1,7 +1,7 @@
 // Judges each ticket against its truck's history. This only raises doubts, and changes no bill.
 import ./bills { Bill, Load }
 import ./book { Book }
-import ./containers { Spell, contradictions, find_shift, shift_between, spells }
+import ./containers { Discrepancy, contradictions, find_shift, shift_between, spells }
 import ./history { Visit, agree }
 import ./matches { Match, Sightings, matches_for, open_strays }
 import ./tickets { Pounds }
@@ -19,10 +19,10 @@ pub table Kind | label: Str          | plural: Str {
 }
 
 pub table Doubt                         | kind: Kind {
-  weighs_differently(Spell)             | :container
-  weighed_later(Spell)                  | :container
-  weighed_around(Spell)                 | :container
-  figure_recurs(Spell)                  | :container
+  weighs_differently(Discrepancy)       | :container
+  weighed_later(Discrepancy)            | :container
+  weighed_around(Discrepancy)           | :container
+  figure_recurs(Discrepancy)            | :container
   loads_shifted(pounds: Int)            | :container
   stray_fits(Match)                     | :missing_exit
   no_empty_weight                       | :missing_exit
@@ -169,16 +169,17 @@ fn gives_way(doubt: Doubt?) -> Bool { doubt is none or doubt is some(:skipped_ex
 
 fn mark_contradicted(visits: [Visit], edit doubts: [Doubt?]) {
   for spell in spells(visits) {
+    discrepancy = Discrepancy { spell, likely_weight: spell.weight }
     for index in spell.contradicted(visits) {
-      if gives_way(doubts[index]) { doubts[index] = spell_doubt(spell, visits[index]) }
+      if gives_way(doubts[index]) { doubts[index] = spell_doubt(discrepancy, visits[index]) }
     }
   }
 }
 
 // An exit is weaker evidence about the days before it, so those are a doubt of their own.
-fn spell_doubt(spell: Spell, visit: Visit) -> Doubt {
-  if visit.ticket.date < spell.first_weighed { return :weighed_later(spell) }
-  :weighs_differently(spell)
+fn spell_doubt(discrepancy: Discrepancy, visit: Visit) -> Doubt {
+  if visit.ticket.date < discrepancy.spell.first_weighed { return :weighed_later(discrepancy) }
+  :weighs_differently(discrepancy)
 }
 
 // Holds the stored figure of each visit against the exits around it, whatever figure the tickets
@@ -190,11 +191,11 @@ fn mark_stored(visits: [Visit], edit doubts: [Doubt?]) {
     for index in spell.start..spell.end {
       if not gives_way(doubts[index]) { continue }
       against = found.get(index) else continue
-      evidence = Spell { ..spell, weight: against.weight_in(spell) }
+      discrepancy = Discrepancy { spell, likely_weight: against.weight_in(spell) }
       doubts[index] = match against.position {
-        :before_first => spell_doubt(evidence, visits[index])
-        :between => :weighed_around(evidence)
-        :after_last => :figure_recurs(evidence)
+        :before_first => spell_doubt(discrepancy, visits[index])
+        :between => :weighed_around(discrepancy)
+        :after_last => :figure_recurs(discrepancy)
       }
     }
   }

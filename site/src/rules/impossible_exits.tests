@@ -3,7 +3,7 @@ import ./amendment_drafts { AmendmentDraft }
 import ./book { Book }
 import ./cases { open_cases }
 import ./doubts { Doubt }
-import ./drafts { Draft }
+import ./weight_drafts { WeightDraft }
 import ./fixtures { book_of }
 import ./histories { amended_book }
 import ./matches { Match, Sightings, matches_for }
@@ -30,7 +30,7 @@ test "every proposed weight and estimate is the exit of a ticket that isn't queu
 
     // Only a step in the loads gives a weight that no scale showed.
     if case?.doubt is not some(:loads_shifted(_)) {
-      weight = Draft(ticket, case, book.history(ticket.truck())).weight
+      weight = WeightDraft(ticket, case, book.history(ticket.truck())).weight
       expect if weight is some(proposed) { exits.has(proposed) } else { exits.is_empty() }
     }
 
@@ -42,12 +42,12 @@ test "every proposed weight and estimate is the exit of a ticket that isn't queu
 }
 
 // Each ticket's doubt, the new empty weight and the estimate that it opens with, and its offers.
-fn advice(book: Book) -> List<(Doubt?, Draft, Text, List<Match>)> {
+fn advice(book: Book) -> List<(Doubt?, WeightDraft, Text, List<Match>)> {
   queue = open_cases(book)
   book.month.tickets.map(ticket => {
     (case, visits) = (queue.first_where(it => it.has(ticket.number)), book.history(ticket.truck()))
     offers = matches_for(book, ticket, Sightings(visits))
-    (case?.doubt, Draft(ticket, case, visits), AmendmentDraft(ticket, book).estimate, offers)
+    (case?.doubt, WeightDraft(ticket, case, visits), AmendmentDraft(ticket, book).estimate, offers)
   })
 }
 

@@ -56,9 +56,9 @@ pub fn DatedWeight.covers(self, ticket: Ticket) -> Bool {
   @is_for(ticket) and not @starts_after(ticket) and not @ends_before(ticket)
 }
 
-// The clerk's corrections. `weights` is oldest first, and the others are keyed by ticket number. An
-// empty ledger bills each ticket as the scale house did. A void ticket's pairing is set aside: it's
-// still in `pairs`, but its exit is free.
+// The decisions that bear on a bill, arranged for billing. `weights` is oldest first, and the
+// other public fields are keyed by ticket number. An empty ledger bills each ticket as the scale
+// house did. A void ticket's pairing is set aside: it's still in `pairs`, but its exit is free.
 pub type Ledger {
   pub readonly pairs: Map<Text, StrayExit> = Map(),
   pub readonly weights: List<DatedWeight> = [],

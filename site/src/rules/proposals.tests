@@ -1,7 +1,7 @@
 // What the queue and its proposals must and mustn't do to a hauler, however they're worked out.
 import ./cases { open_cases }
 import ./corrections { preview }
-import ./drafts { Draft }
+import ./weight_drafts { WeightDraft }
 import ./fixtures { at, book_of, march, stray, t_10, visit, weight_from }
 import ./histories { made_up_book }
 import ./tickets { Pounds, StrayExit, Ticket }
@@ -93,7 +93,7 @@ test "a proposal reprices all of its case, and no ticket from before or after it
     history = book.history(case.ticket().truck())
     expect (case.proposal(history) is not none) == (case.doubt.kind == :container)
     proposal = case.proposal(history) else continue
-    expect Draft(case.ticket(), case, history).finished() == proposal
+    expect WeightDraft(case.ticket(), case, history).finished() == proposal
 
     repriced = preview(book.ledger, proposal, book.month.tickets).map(line => line.ticket)
     expect case.visits.all(it => repriced.has(it.ticket))
@@ -161,8 +161,8 @@ test "a hauler's cases and drafts are what they'd be if no other hauler had come
 
   for ticket in alone.month.tickets {
     case = queue.first_where(it => it.has(ticket.number))
-    draft = Draft(ticket, case, book.history(ticket.truck()))
-    expect draft == Draft(ticket, case, alone.history(ticket.truck()))
+    draft = WeightDraft(ticket, case, book.history(ticket.truck()))
+    expect draft == WeightDraft(ticket, case, alone.history(ticket.truck()))
     dated = draft.finished() else continue
     expect preview(book.ledger, dated, tickets).all(line => line.ticket.hauler == hauler)
   }

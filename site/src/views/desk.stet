@@ -4,7 +4,7 @@ import ../explain
 import ../place
 import ../rules/cases { Case }
 import ../rules/corrections { preview }
-import ../rules/drafts { Draft }
+import ../rules/weight_drafts { WeightDraft }
 import ../rules/ledger { DatedWeight }
 import ../rules/matches { Match, Sightings, matches_for }
 import ../rules/tickets { Ticket }
@@ -75,7 +75,7 @@ view Review(ticket: Ticket, case: Case?) {
     none
   }
 
-  var draft = Draft(ticket, case, @visits)
+  var draft = WeightDraft(ticket, case, @visits)
   live dated: DatedWeight? = if @verdict == :reweigh { @draft.finished() } else { none }
   live changes = @dated.map(it => preview(work.current.ledger, it, @tickets)) else []
 
@@ -99,7 +99,7 @@ view Review(ticket: Ticket, case: Case?) {
         visits={@visits}
         ticket={ticket}
         pending={@pending}
-        on.adjust={@draft = Draft.of(ticket.truck(), value)}
+        on.adjust={@draft = WeightDraft.of(ticket.truck(), value)}
       />
     }
     <aside>

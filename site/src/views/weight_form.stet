@@ -2,14 +2,14 @@
 import ../place
 import ../rules/cases { Case }
 import ../rules/corrections { Correction, total }
-import ../rules/drafts { Draft }
+import ../rules/weight_drafts { WeightDraft }
 import ../rules/history { Visit }
 import ../words
 import ./verdicts { Outcome }
 
 // `changes` are the ones that the draft would make.
 pub view WeightForm(
-  edit draft: Draft,
+  edit draft: WeightDraft,
   changes: List<Correction>,
   visits: List<Visit>,
   case: Case?,

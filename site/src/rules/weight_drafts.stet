@@ -5,7 +5,7 @@ import ./history { Visit, nearest_weighed }
 import ./ledger { DatedWeight }
 import ./tickets { Minute, Pounds, Ticket, Truck }
 
-pub data Draft {
+pub data WeightDraft {
   truck: Truck,
   weight: Pounds?,
   from: time.Date?,
@@ -16,9 +16,9 @@ pub data Draft {
 
 // Starts from the case's proposal. Without one, it's for the ticket's own day, at the weight of the
 // nearest trusted exit.
-pub fn Draft.new(ticket: Ticket, case: Case?, visits: [Visit]) -> Draft {
-  if case?.proposal(visits) is some(proposal) { return Draft.of(ticket.truck(), proposal) }
-  Draft {
+pub fn WeightDraft.new(ticket: Ticket, case: Case?, visits: [Visit]) -> WeightDraft {
+  if case?.proposal(visits) is some(proposal) { return WeightDraft.of(ticket.truck(), proposal) }
+  WeightDraft {
     truck: ticket.truck(),
     weight: nearest_weighed(ticket, visits)?.trusted_exit,
     from: ticket.date,
@@ -26,8 +26,8 @@ pub fn Draft.new(ticket: Ticket, case: Case?, visits: [Visit]) -> Draft {
   }
 }
 
-pub fn Draft.of(truck: Truck, dated: DatedWeight) -> Draft {
-  Draft {
+pub fn WeightDraft.of(truck: Truck, dated: DatedWeight) -> WeightDraft {
+  WeightDraft {
     truck,
     weight: dated.weight,
     from: dated.from,
@@ -38,7 +38,7 @@ pub fn Draft.of(truck: Truck, dated: DatedWeight) -> Draft {
 }
 
 // Says what has to be mended before the draft can be used.
-pub fn Draft.problem(self) -> Text? {
+pub fn WeightDraft.problem(self) -> Text? {
   if @weight is none { return "Enter the truck's empty weight in whole pounds." }
   from = @from else return "Enter the first day that it weighed this."
   if (@through else from) < from { return "The last day can't come before the first." }
@@ -51,14 +51,14 @@ pub fn Draft.problem(self) -> Text? {
   none
 }
 
-pub fn Draft.finished(self) -> DatedWeight? {
+pub fn WeightDraft.finished(self) -> DatedWeight? {
   claim (result is none) == (@problem() is not none)
   claim if result is some(dated) {
     dated.vehicle == @truck.vehicle and dated.hauler == @truck.hauler
   }
 
   // It has just what the clerk entered, and never ends before it starts.
-  claim if result is some(dated) { Draft.of(@truck, dated) == self }
+  claim if result is some(dated) { WeightDraft.of(@truck, dated) == self }
   claim if result is some(dated) and dated.through is some(last) {
     dated.from < last
       or (dated.from == last
