@@ -1,9 +1,10 @@
 // Puts doubts and decisions into the clerk's words.
 import ./rules/amendment_drafts { Problem }
 import ./rules/amendments { Amendment }
-import ./rules/book { Decision, Obstacle, Pairing }
+import ./rules/book { Obstacle }
 import ./rules/cases { Case }
 import ./rules/containers { Discrepancy, Spell }
+import ./rules/decisions { Decision, Pairing }
 import ./rules/doubts { greatest_load }
 import ./rules/ledger { DatedWeight }
 import ./rules/matches { Match }

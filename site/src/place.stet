@@ -1,8 +1,8 @@
 // Where the clerk is on the page, and where each of her decisions takes her next.
 import widgets/toasts
 import ./explain
-import ./rules/book { Decision }
 import ./rules/cases { Case }
+import ./rules/decisions { Decision }
 import ./rules/tickets { Ticket }
 import ./work
 

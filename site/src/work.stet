@@ -3,9 +3,10 @@
 import json { Json }
 import storage
 import extra/undo { History }
-import ./rules/book { Book, Decision }
+import ./rules/book { Book }
 import ./rules/cases { open_cases }
 import ./rules/corrections { between, by_hauler }
+import ./rules/decisions { Decision }
 import ./rules/ledger { Ledger }
 import ./rules/month { Month }
 import ./rules/older_work { brought_up_to_date, orphaned_pairings }

@@ -1,8 +1,9 @@
 // An acceptance settles what the clerk had before her, and no more.
 import random { Rng }
 import time
-import ./book { Book, Decision, Pairing }
+import ./book { Book }
 import ./cases { open_cases }
+import ./decisions { Decision, Pairing }
 import ./doubts { Doubt }
 import ./evidence { with_old_strays_passed_over }
 import ./fixtures { book_of, void }

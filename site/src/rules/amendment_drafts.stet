@@ -1,9 +1,10 @@
 // An amendment or a void while the clerk is still entering it.
 import unicode
 import ./amendments { Amendment, Note, TicketWeights, Voiding, lacks_empty_weight }
-import ./book { Book, Decision, Obstacle }
-import ./cells
 import ./bills { Bill, charge_of }
+import ./book { Book, Obstacle }
+import ./cells
+import ./decisions { Decision }
 import ./history { nearest_weighed }
 import ./tickets { Pounds, Ticket, Usd }
 

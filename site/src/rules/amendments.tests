@@ -1,7 +1,8 @@
 // What amending and voiding must and mustn't do, to the ticket and to the others.
 import random
-import ./book { Book, Decision, Obstacle, Pairing }
+import ./book { Book, Obstacle }
 import ./cases { open_cases }
+import ./decisions { Decision, Pairing }
 import ./doubts { Doubt }
 import ./exits { tickets_with_like_exit }
 import ./fixtures { amend, at, book_of, stray, void, visit, weight_from }

@@ -1,12 +1,16 @@
 // A month together with the clerk's decisions about it. Only the decisions are saved, and the rest
 // is worked out again from them, so any one of them can be taken back.
-import json { Json }
-import ./amendments {
-  Amendment, Amendments, Note, TicketWeights, Voiding, Voids, loaded_under, recorded,
-}
+import ./amendments { Amendment, Amendments, Voiding, Voids, recorded }
 import ./bills { charge_of }
+import ./decisions {
+  Acceptance, Decision, Pairing, has_acceptance, has_void, is_about, may_reprice, weight_in,
+}
 import ./evidence { reopened_by }
 import ./exits { could_follow, is_own_exit, is_retyped_exit, is_within_a_day }
+import ./fitting {
+  all_fit, all_stand, amends, are_latest, are_voided, can_join, clash, fits, is_suitable, latest,
+  latest_amendments, none_clash, replay_keeps_all, replayed, stands, voids_in,
+}
 import ./history { Visit, history_of }
 import ./ledger { DatedWeight, Ledger }
 import ./matches { Sightings, open_strays }
@@ -15,191 +19,11 @@ import ./tickets { Pounds, StrayExit, Ticket, Truck, Weighing }
 
 part proofs/book
 
-// `weight` is the billed weight that the clerk saw, if the ticket had one, and `amended` are the
-// weights that she had given it, if any. `only_stray` says that the ticket was queued for a stray
-// exit, which is all that she turned down. Older saved work doesn't say. Any stray that seems to
-// fit queues the ticket again, apart from `strays`.
-pub data Acceptance is Json {
-  ticket: Text,
-  weight: Int?,
-  amended: TicketWeights? = none,
-  only_stray: Bool? = none,
-  strays: List<Weighing> = [],
-}
-
 // Each ticket's acceptances, by its number.
 type Accepted = Map<Text, List<Acceptance>>
 
 fn includes(accepted: Accepted, acceptance: Acceptance) -> Bool {
   accepted.get(acceptance.ticket) is some(own) and own.has(acceptance)
-}
-
-pub data Pairing is Json { ticket: Text, exit: Text }
-
-pub type Decision =
-  | accept(List<Acceptance>)
-  | pair(Pairing)
-  | date_weight(DatedWeight)
-  | amend(Amendment)
-  | void(Voiding)
-
-pub Decision is Json
-
-pub fn Decision.note(self) -> Note? {
-  match self {
-    :amend(amendment) => amendment.note
-    :void(voiding) => voiding.note
-    :accept(_) | :pair(_) | :date_weight(_) => none
-  }
-}
-
-spec fn has_acceptance(decisions: [Decision], acceptance: Acceptance) -> Bool {
-  any decision in decisions {
-    decision is :accept(acceptances) and acceptances.has(acceptance)
-  }
-}
-
-spec fn weight_in(decision: Decision) -> DatedWeight? {
-  if decision is :date_weight(dated) { dated } else { none }
-}
-
-spec fn has_void(decisions: [Decision], number: Text) -> Bool {
-  any decision in decisions { decision is :void(it) and it.ticket == number }
-}
-
-// Whether a decision can come after the `earlier` ones, whatever weights and voids are in force.
-spec fn fits(month: Month, earlier: [Decision], decision: Decision) -> Bool {
-  match decision {
-    :accept(acceptances) => (every it in acceptances {
-      month.ticket(it.ticket) is not none and not has_void(earlier, it.ticket)
-    }) and any it in acceptances { not has_acceptance(earlier, it) }
-    :pair(it) => month.ticket(it.ticket) is some(ticket)
-      and month.stray(it.exit) is some(exit)
-      and could_follow(exit, ticket)
-      and not has_void(earlier, it.ticket)
-      and every made in earlier {
-        if made is :pair(other) { other.ticket != it.ticket }
-      }
-    :date_weight(dated) => any ticket in month.tickets { dated.is_for(ticket) }
-    :amend(it) => is_suitable(month, it)
-    :void(it) => month.ticket(it.ticket) is not none and not has_void(earlier, it.ticket)
-  }
-}
-
-spec fn all_fit(month: Month, decisions: [Decision]) -> Bool {
-  every at, decision in decisions { fits(month, decisions[..at], decision) }
-}
-
-// A pairing answers to the weights in force, and not to those that it was made under. So it stays
-// when an amendment that let it be made is taken back, if a later one allows it too. While
-// it's set aside, its exit may be another ticket's own.
-fn stands(month: Month, amendments: Amendments, voids: Voids, decision: Decision) -> Bool {
-  :pair(it) = decision else return true
-  (some(ticket), some(exit)) = (month.ticket(it.ticket), month.stray(it.exit)) else return true
-  exit.weight < loaded_under(amendments, ticket)
-    and (voids.has(it.ticket) or not is_retyped_exit(exit, month, amendments))
-}
-
-spec fn all_stand(
-  month: Month,
-  amendments: Amendments,
-  voids: Voids,
-  decisions: [Decision],
-) -> Bool {
-  every decision in decisions { stands(month, amendments, voids, decision) }
-}
-
-// Whether two pairings would have one weighing serve two visits. This too goes by the voids that
-// are in force, whenever they were made.
-spec fn clash(month: Month, voids: Voids, first: Decision, second: Decision) -> Bool {
-  first is :pair(a)
-    and second is :pair(b)
-    and a.ticket != b.ticket
-    and not voids.has(a.ticket)
-    and not voids.has(b.ticket)
-    and month.stray(a.exit)?.weighing() == month.stray(b.exit)?.weighing()
-}
-
-spec fn none_clash(month: Month, voids: Voids, decisions: [Decision]) -> Bool {
-  every first in decisions {
-    every second in decisions { not clash(month, voids, first, second) }
-  }
-}
-
-spec fn can_join(
-  month: Month,
-  amendments: Amendments,
-  voids: Voids,
-  earlier: [Decision],
-  decision: Decision,
-) -> Bool {
-  fits(month, earlier, decision)
-    and stands(month, amendments, voids, decision)
-    and every made in earlier { not clash(month, voids, made, decision) }
-}
-
-fn is_suitable(month: Month, amendment: Amendment) -> Bool {
-  month.ticket(amendment.ticket) is some(ticket) and amendment.weights.suits(ticket)
-}
-
-spec fn amends(month: Month, decision: Decision, number: Text) -> Bool {
-  decision is :amend(it) and it.ticket == number and is_suitable(month, it)
-}
-
-spec fn latest(month: Month, decisions: [Decision], number: Text) -> Amendment? {
-  if decisions.filter(it => amends(month, it, number)).last() is some(:amend(it)) {
-    it
-  } else {
-    none
-  }
-}
-
-// Whether these are each ticket's latest amendment, and no others.
-spec fn are_latest(amendments: Amendments, month: Month, decisions: [Decision]) -> Bool {
-  every number: Text { amendments.get(number) == latest(month, decisions, number) }
-}
-
-fn latest_amendments(month: Month, decisions: [Decision]) -> Amendments {
-  claim are_latest(result, month, decisions)
-
-  var amendments = Amendments()
-  for decision in decisions {
-    if decision is :amend(it) and is_suitable(month, it) { amendments[it.ticket] = it }
-  }
-
-  amendments
-}
-
-// Whether these are the month's tickets that the decisions void, and no others.
-spec fn are_voided(voids: Voids, month: Month, decisions: [Decision]) -> Bool {
-  every number: Text {
-    voids.has(number) == (has_void(decisions, number) and month.ticket(number) is not none)
-  }
-}
-
-fn voids_in(month: Month, decisions: [Decision]) -> Voids {
-  claim are_voided(result, month, decisions)
-
-  var voids = Voids()
-  for decision in decisions {
-    if decision is :void(it) and month.ticket(it.ticket) is not none and not voids.has(it.ticket) {
-      voids[it.ticket] = it.note
-    }
-  }
-
-  voids
-}
-
-// The saved decisions that can each join those that were kept before it.
-spec fn replayed(
-  month: Month,
-  amendments: Amendments,
-  voids: Voids,
-  saved: [Decision],
-) -> [Decision] {
-  last = saved.last() else return []
-  kept = replayed(month, amendments, voids, saved[..saved.size - 1])
-  if can_join(month, amendments, voids, kept, last) { kept + [last] } else { kept }
 }
 
 // What holds of a book's parts, even partway through a replay.
@@ -689,20 +513,6 @@ pub fn Book.decisions_without(self, index: Size) -> List<Decision> {
 
   if found is some(obstacle) { fail obstacle }
   others
-}
-
-spec fn is_about(decision: Decision, ticket: Ticket) -> Bool {
-  match decision {
-    :accept(acceptances) => any it in acceptances { it.ticket == ticket.number }
-    :pair(it) => it.ticket == ticket.number
-    :amend(it) => it.ticket == ticket.number
-    :void(it) => it.ticket == ticket.number
-    :date_weight(dated) => dated.covers(ticket)
-  }
-}
-
-spec fn may_reprice(decision: Decision, ticket: Ticket) -> Bool {
-  decision is not :accept(_) and is_about(decision, ticket)
 }
 
 // Taking back one decision loses no other, and moves the bill of no ticket that it wasn't about.

@@ -1,4 +1,4 @@
-import ./book { Pairing }
+import ./decisions { Pairing }
 import ./fixtures { at, book_of, stray, t_10, visit, weight_from }
 
 fn queue(book: Book) -> List<Text> {

@@ -1,4 +1,4 @@
-import ./book { Pairing }
+import ./decisions { Pairing }
 import ./fixtures { book_of, empty_month, stray, visit, weight_from }
 
 test "corrections are added up for each hauler" {

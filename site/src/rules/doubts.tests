@@ -1,5 +1,5 @@
-import ./book { Decision, Pairing }
 import ./cases { open_cases }
+import ./decisions { Decision, Pairing }
 import ./fixtures { book_of, stray, visit, weight_from }
 import ./tickets { Pounds, StrayExit, Ticket }
 

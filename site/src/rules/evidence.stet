@@ -1,5 +1,6 @@
 // Finds what another file has against the accepted tickets, that the clerk's own file didn't.
-import ./book { Acceptance, Book, Decision }
+import ./book { Book }
+import ./decisions { Acceptance, Decision }
 import ./doubts { contradicted_figures }
 import ./matches { Match, Sightings, matches_for, open_strays }
 import ./month { Month }

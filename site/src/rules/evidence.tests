@@ -1,7 +1,7 @@
 // What loading another file must and mustn't do to the tickets that the clerk has accepted.
 import random
-import ./book { Pairing }
 import ./cases { open_cases }
+import ./decisions { Pairing }
 import ./doubts { Doubt }
 import ./fixtures { book_of, stray, visit, weight_from }
 import ./histories { made_up_book }

@@ -1,7 +1,8 @@
 // Short ways to write tickets for the tests. Every day is in March 2026.
 import time
 import ./amendments { Amendment, TicketWeights, Voiding }
-import ./book { Book, Decision }
+import ./book { Book }
+import ./decisions { Decision }
 import ./ledger { DatedWeight }
 import ./month { Month }
 import ./tickets { Pounds, StrayExit, Ticket, Truck }

@@ -2,7 +2,8 @@
 // the loads needs a long, quiet run. The numbers cluster on both sides of the limits in README.md.
 import random { Rng }
 import time
-import ./book { Book, Decision, Pairing }
+import ./book { Book }
+import ./decisions { Decision, Pairing }
 import ./fixtures { amend, at, book_of, march, visit, void }
 import ./ledger { DatedWeight }
 import ./tickets { Pounds, StrayExit, Ticket }

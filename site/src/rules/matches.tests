@@ -1,4 +1,4 @@
-import ./book { Pairing }
+import ./decisions { Pairing }
 import ./fixtures { at, book_of, stray, t_10, visit }
 import ./histories { amended_book }
 

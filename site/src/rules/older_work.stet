@@ -1,5 +1,5 @@
 // Makes up for what work that was saved by an earlier version of the page doesn't say.
-import ./book { Acceptance, Decision, Pairing }
+import ./decisions { Acceptance, Decision, Pairing }
 import ./exits { is_too_late }
 import ./matches { might_fit }
 import ./ticket_file { Reading }

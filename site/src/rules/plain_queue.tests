@@ -2,7 +2,8 @@
 // none of the code that it checks, and has its own copy of every limit.
 import time
 import ./amendments { TicketWeights }
-import ./book { Acceptance, Book }
+import ./book { Book }
+import ./decisions { Acceptance }
 import ./histories { near_names }
 import ./ledger { DatedWeight }
 import ./tickets { StrayExit, Ticket, Weighing }

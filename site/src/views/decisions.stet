@@ -2,7 +2,7 @@
 import icons { Icon }
 import ../explain
 import ../place
-import ../rules/book { Decision }
+import ../rules/decisions { Decision }
 import ../words
 import ../work
 

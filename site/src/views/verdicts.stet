@@ -1,8 +1,8 @@
 // The forms for accepting a ticket and for pairing it, and the parts that every decision shares.
 import ../place
 import ../rules/bills { charge_of, price }
-import ../rules/book { Pairing }
 import ../rules/cases { Case }
+import ../rules/decisions { Pairing }
 import ../rules/exits { tickets_with_like_exit }
 import ../rules/matches { Match }
 import ../rules/tickets { Ticket, Usd }

@@ -1,20 +1,5 @@
 part of book
 
-proof fn replay_keeps_all(
-  month: Month,
-  amendments: Amendments,
-  voids: Voids,
-  decisions: [Decision],
-) {
-  require all_fit(month, decisions) and all_stand(month, amendments, voids, decisions)
-  require none_clash(month, voids, decisions)
-  claim replayed(month, amendments, voids, decisions) == decisions
-
-  if decisions.size > 0 {
-    replay_keeps_all(month, amendments, voids, decisions[..decisions.size - 1])
-  }
-}
-
 proof fn others_still_fit(month: Month, decisions: [Decision], index: Size) {
   require all_fit(month, decisions) and index < decisions.size
   claim all_fit(month, decisions[..index] + decisions[index + 1..])
