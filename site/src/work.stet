@@ -4,6 +4,7 @@ import json { Json }
 import storage
 import extra/undo { History }
 import ./rules/book { Book }
+import ./rules/carryover { Carryover }
 import ./rules/cases { open_cases }
 import ./rules/corrections { between, by_hauler }
 import ./rules/decisions { Decision }
@@ -67,8 +68,8 @@ pub fn take_back(index: Size) {
   save(Saved { ..@store.value, decisions: @current.decisions_without(index) })
 }
 
-pub fn load(name: Str, text: Str, decisions: [Decision]) {
-  save(Saved { file_name: name, file_text: text, decisions })
+pub fn load(name: Str, text: Str, carryover: Carryover) {
+  save(Saved { file_name: name, file_text: text, decisions: carryover.decisions() })
 }
 
 pub fn step_back() {

@@ -2,10 +2,10 @@
 import random { Rng }
 import time
 import ./book { Book }
+import ./carryover { Carryover }
 import ./cases { open_cases }
 import ./decisions { Decision, Pairing }
 import ./doubts { Doubt }
-import ./evidence { with_old_strays_passed_over }
 import ./fixtures { book_of, void }
 import ./histories { any_decision, made_up_book, near_names }
 import ./matches { Sightings, matches_for }
@@ -156,9 +156,10 @@ test "loading a file queues no kept acceptance for a stray, and leaves those tha
     book.month.tickets.filter(_ => rng.chance(0.7)),
     book.month.strays.filter(_ => rng.chance(0.9)),
   )
-  kept = book.decisions_for(next)
-  plain = Book(Frozen.of(next), kept)
-  after = Book(plain.month, with_old_strays_passed_over(kept, book, next))
+  loading = Carryover(book, Frozen.of(next))
+  kept = book.decisions.filter(it => not loading.lost.has(it))
+  (plain, after) = (Book(Frozen.of(next), kept), Book(Frozen.of(next), loading.decisions()))
+  expect loading.kept_count() == kept.size
   expect after.decisions.size == kept.size and after.ledger == plain.ledger
 
   (was, now) = (doubts_in(book), doubts_in(after))

@@ -5,14 +5,12 @@ import ./cases { open_cases }
 import ./decisions { Decision, Pairing }
 import ./doubts { Doubt }
 import ./exits { tickets_with_like_exit }
-import ./fixtures { amend, at, book_of, stray, void, visit, weight_from }
+import ./fixtures { amend, at, book_of, carried_to, pair_first, stray, visit, void, weight_from }
 import ./histories { amended_book, any_decision, made_up_book }
 import ./ledger { DatedWeight }
 import ./matches { Match, Sightings, matches_for }
 import ./month { Month }
 import ./tickets { Pounds, StrayExit, Ticket, Usd }
-
-const pair_first = Decision.pair(Pairing { ticket: "1", exit: "X1" })
 
 fn billed(book: Book) -> List<Int?> {
   book.month.tickets.map(ticket => book.ledger.bill(ticket).map(bill => Int(bill.weight)))
@@ -140,7 +138,7 @@ test "a pairing outlasts the amendment that let it be made, if a later one allow
   made: List<Decision> = [amend("1"), pair_first, amend("1", loaded: 31_001)]
   book = without(book_of([visit(1, loaded: 4000)], strays: [stray(1, 31_000)], decisions: made), 0)
   expect book.decisions == made[1..] and billed(book) == [1]
-  expect book.decisions_for(book.month.value) == made[1..]
+  expect carried_to(book, book.month.value) == made[1..]
 }
 
 test "a stray that a ticket's exit is retyped as serves no second visit" {
@@ -202,14 +200,6 @@ test "an estimated ticket is queued only for a stray that seems to fit, or an im
   tickets = [1, 2, 3].map(day => visit(day, exit: 30_000)) + [visit(4, stored: none)]
   book = book_of(tickets, strays: strays, decisions: [amend("4", estimate: estimate)])
   expect open_cases(book).map(case => case.doubt.kind.name).join(" ") == expected
-}
-
-test "another file keeps an amendment or a void just when its ticket, as recorded, is unchanged" {
-  made = each(amend("1", loaded: 41_000), void("1"))
-  book = book_of([visit(1), visit(2)], decisions: [made])
-  expect book.decisions_for(Month([visit(1), visit(2, loaded: 41_000)], [])) == [made]
-  expect book.decisions_for(Month([visit(1, loaded: 41_000), visit(2)], [])) == []
-  expect book.decisions_for(Month([visit(2)], [])) == []
 }
 
 // Each offer, with the tickets whose exits it may repeat.
@@ -373,7 +363,7 @@ test "as three tickets vie for two weighings, just what would use one twice is r
     used = exits_in_use(next, month.value)
     if Set.of(used).size == used.size { made = next }
     expect book.decisions == made and Book(month, made).decisions == made
-    expect book.decisions_for(month.value) == made and book.repeats_in(made) == []
+    expect carried_to(book, month.value) == made and book.repeats_in(made) == []
     expect billed(book) == tickets.map(it => penciled(it, made, month.value))
 
     plain =

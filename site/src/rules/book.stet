@@ -5,17 +5,16 @@ import ./bills { charge_of }
 import ./decisions {
   Acceptance, Decision, Pairing, has_acceptance, has_void, is_about, may_reprice, weight_in,
 }
-import ./evidence { reopened_by }
 import ./exits { could_follow, is_own_exit, is_retyped_exit, is_within_a_day }
 import ./fitting {
-  all_fit, all_stand, amends, are_latest, are_voided, can_join, clash, fits, is_suitable, latest,
+  all_fit, all_stand, amends, are_latest, are_voided, can_join, clash, is_suitable, latest,
   latest_amendments, none_clash, replay_keeps_all, replayed, stands, voids_in,
 }
 import ./history { Visit, history_of }
-import ./ledger { DatedWeight, Ledger }
+import ./ledger { Ledger }
 import ./matches { Sightings, open_strays }
 import ./month { Month }
-import ./tickets { Pounds, StrayExit, Ticket, Truck, Weighing }
+import ./tickets { StrayExit, Ticket, Truck, Weighing }
 
 part proofs/book
 
@@ -555,155 +554,5 @@ pub proof fn a_void_comes_straight_back(
       and Book(after.month, saved) returns again {
     prove again.decisions == before.decisions
     same_decisions_same_pairing(again, before, ticket)
-  }
-}
-
-// A stored figure as one hauler was billed with it in one month. That's what a new empty weight
-// overrules.
-data Figure { weight: Pounds, hauler: Text, year: Int, month: Int }
-
-fn figure_used(ticket: Ticket) -> Figure? {
-  if ticket.exit is not none { return none }
-  Figure {
-    weight: try ticket.stored,
-    hauler: ticket.hauler,
-    year: ticket.date.year,
-    month: ticket.date.month,
-  }
-}
-
-// Whether the weight would overrule only figures in the next file that it does in this one.
-spec fn overrules_no_more(dated: DatedWeight, month: Month, next: Month) -> Bool {
-  every ticket in next.tickets {
-    if dated.covers(ticket) and figure_used(ticket) is not none {
-      any seen in month.tickets {
-        dated.covers(seen) and figure_used(seen) == figure_used(ticket)
-      }
-    }
-  }
-}
-
-// A decision survives if every record that it's about is in the next file, unchanged. It has to be
-// about some ticket, or it would pass into any file.
-spec fn survives(decision: Decision, month: Month, next: Month) -> Bool {
-  (any ticket in month.tickets { is_about(decision, ticket) })
-    and (every ticket in month.tickets {
-      if is_about(decision, ticket) { next.tickets.has(ticket) }
-    })
-    and (every exit in month.strays {
-      if decision is :pair(it) and it.exit == exit.number { next.strays.has(exit) }
-    })
-    and (if decision is :date_weight(dated) { overrules_no_more(dated, month, next) })
-}
-
-fn accepts_any(decision: Decision, numbers: Set<Text>) -> Bool {
-  decision is :accept(acceptances) and acceptances.any(it => numbers.has(it.ticket))
-}
-
-// The decisions that still apply when another file is loaded, as when the same month is exported
-// again.
-pub fn Book.decisions_for(self, next: Month) -> List<Decision> {
-  spec survivors = @decisions.filter(decision => survives(decision, @month.value, next))
-  claim if @unchanged_in(next) returns candidates
-      and reopened_by(next, self, candidates) returns numbers {
-    result == survivors.filter(it => not accepts_any(it, numbers))
-  }
-
-  // New evidence loses nothing but acceptances, so it moves no bill.
-  claim every decision in survivors { decision is :accept(_) or result.has(decision) }
-
-  // Nothing that was decided about one month touches a file that has none of its tickets.
-  claim result.is_empty() or any ticket in @month.tickets { next.tickets.has(ticket) }
-
-  unchanged = @unchanged_in(next)
-  reopened = reopened_by(next, self, unchanged)
-  unchanged.filter(decision => not accepts_any(decision, reopened))
-}
-
-fn Book.unchanged_in(self, next: Month) -> List<Decision> {
-  claim result == @decisions.filter(decision => survives(decision, @month.value, next))
-
-  prove every decision in @decisions { fits(@month.value, [], decision) }
-  @decisions.filter(decision => carries_over(decision, @month.value, next))
-}
-
-fn carries_over(decision: Decision, month: Month, next: Month) -> Bool {
-  claim if fits(month, [], decision) { result == survives(decision, month, next) }
-
-  match decision {
-    :accept(acceptances) => acceptances.all(it => next.ticket(it.ticket) == month.ticket(it.ticket))
-    :pair(it) => next.ticket(it.ticket) == month.ticket(it.ticket)
-      and next.stray(it.exit) == month.stray(it.exit)
-    :date_weight(dated) => weight_carries_over(dated, month, next)
-    :amend(it) => next.ticket(it.ticket) == month.ticket(it.ticket)
-    :void(it) => next.ticket(it.ticket) == month.ticket(it.ticket)
-  }
-}
-
-fn weight_carries_over(dated: DatedWeight, month: Month, next: Month) -> Bool {
-  claim result == survives(:date_weight(dated), month, next)
-
-  covered = covered_by(dated, month)
-  prove if covered.first() is some(first) { month.tickets.has(first) }
-  not covered.is_empty()
-    and covered.all(it => next.ticket(it.number) == it)
-    and has_no_new_figure(covered_by(dated, next), covered)
-}
-
-fn has_no_new_figure(tickets: [Ticket], earlier: [Ticket]) -> Bool {
-  claim result == every ticket in tickets {
-    figure_used(ticket) is none or any seen in earlier { figure_used(seen) == figure_used(ticket) }
-  }
-
-  figures = Set.of(earlier.map(figure_used))
-  tickets.all(it => figure_used(it) is none or figures.has(figure_used(it)))
-}
-
-fn covered_by(dated: DatedWeight, month: Month) -> List<Ticket> {
-  claim every ticket in result { month.tickets.has(ticket) and dated.covers(ticket) }
-  claim every ticket in month.tickets {
-    if dated.covers(ticket) { result.has(ticket) }
-  }
-
-  month.tickets.filter(it => dated.covers(it))
-}
-
-// Every decision that the clerk is told she'll keep is still there once the next file is loaded.
-pub proof fn kept_decisions_come_back(book: Book, next: Frozen<Month>) {
-  claim if book.decisions_for(next.value) returns kept and Book(next, kept) returns after {
-    after.decisions == kept
-  }
-
-  survivors_fit(book.month.value, next.value, book.decisions)
-  if book.unchanged_in(next.value) returns unchanged
-      and reopened_by(next.value, book, unchanged) returns reopened
-      and book.decisions_for(next.value) returns kept
-      and Book(next, kept) returns after {
-    the_rest_fit(next.value, unchanged, reopened)
-    survivors_stand(book, next.value, reopened, after.ledger.amendments, after.ledger.voids)
-    replay_keeps_all(next.value, after.ledger.amendments, after.ledger.voids, kept)
-  }
-}
-
-// Loading a file never bills a ticket with the clerk's weight unless she had one like it before
-// her: the same truck, hauler and stored figure, in the same month.
-pub proof fn kept_weights_bring_no_surprise(book: Book, next: Frozen<Month>, ticket: Ticket) {
-  require next.tickets.has(ticket)
-  claim if book.decisions_for(next.value) returns kept
-      and Book(next, kept) returns after
-      and after.ledger.bill(ticket)?.empty.source == :dated {
-    any seen in book.month.tickets {
-      (seen.vehicle, seen.hauler, seen.stored) == (ticket.vehicle, ticket.hauler, ticket.stored)
-        and (seen.date.year, seen.date.month) == (ticket.date.year, ticket.date.month)
-    }
-  }
-
-  if book.decisions_for(next.value) returns kept
-      and Book(next, kept) returns after
-      and after.ledger.weights.filter(it => it.covers(ticket)).last() is some(dated) {
-    kept_decisions_come_back(book, next)
-    prove after.ledger.weights.has(dated) and dated.covers(ticket)
-    prove kept.has(:date_weight(dated))
-    prove overrules_no_more(dated, book.month.value, next.value)
   }
 }

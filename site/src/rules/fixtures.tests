@@ -2,7 +2,8 @@
 import time
 import ./amendments { Amendment, TicketWeights, Voiding }
 import ./book { Book }
-import ./decisions { Decision }
+import ./carryover { Carryover }
+import ./decisions { Decision, Pairing }
 import ./ledger { DatedWeight }
 import ./month { Month }
 import ./tickets { Pounds, StrayExit, Ticket, Truck }
@@ -51,6 +52,8 @@ pub fn weight_from(first: Int, last: Int?, weight: Pounds) -> DatedWeight {
   }
 }
 
+pub const pair_first = Decision.pair(Pairing { ticket: "1", exit: "X1" })
+
 pub fn amend(
   number: Str,
   loaded: Pounds = 40_000,
@@ -71,4 +74,9 @@ pub const empty_month = Month([], [])
 
 pub fn book_of(tickets: [Ticket], strays: [StrayExit] = [], decisions: [Decision] = []) -> Book {
   Book(Frozen.of(Month(tickets, strays)), decisions)
+}
+
+// The decisions that the page saves when `next` is loaded over the book.
+pub fn carried_to(book: Book, next: Month) -> List<Decision> {
+  Carryover(book, Frozen.of(next)).decisions()
 }

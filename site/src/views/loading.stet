@@ -4,7 +4,7 @@ import uploads
 import widgets/dialog
 import ../explain
 import ../place
-import ../rules/evidence { with_old_strays_passed_over }
+import ../rules/carryover { Carryover }
 import ../rules/ticket_file { Column, Reading, SkippedLine, read_tickets }
 import ../sample
 import ../words
@@ -102,12 +102,12 @@ view Chooser() {
 }
 
 view Preview(name: Str, text: Str, reading: Reading) {
-  live kept = work.current.decisions_for(reading.month)
-  live staying = Set.of(@kept)
-  live lost = work.current.decisions.filter(decision => not @staying.has(decision))
+  live carryover = Carryover(work.current, Frozen.of(reading.month))
+  live kept = @carryover.kept_count()
+  live lost = @carryover.lost
 
   fn load() {
-    work.load(name, text, with_old_strays_passed_over(@kept, work.current, reading.month))
+    work.load(name, text, @carryover)
     place.return_to_queue()
     close()
   }
@@ -123,8 +123,8 @@ view Preview(name: Str, text: Str, reading: Reading) {
   <SkippedLines skipped={reading.skipped}/>
   <p class="replacing" class.danger={not @lost.is_empty()}>
     "It replaces {work.file_name}."
-    if not @kept.is_empty() {
-      " You keep {words.count(@kept.size, "decision")} about tickets that are in both."
+    if @kept > 0 {
+      " You keep {words.count(@kept, "decision")} about tickets that are in both."
     }
     if not @lost.is_empty() {
       " You lose {words.count(@lost.size, "decision")}, so download any corrections that you need first."
