@@ -1,106 +1,142 @@
+// What's proved of every book, whatever was decided, taken back or loaded.
 part of book
 
-proof fn others_still_fit(month: Month, decisions: [Decision], index: Size) {
-  require all_fit(month, decisions) and index < decisions.size
-  claim all_fit(month, decisions[..index] + decisions[index + 1..])
-}
+// A void ticket is charged nothing. Any other is billed from the weights of its latest amendment,
+// or else from the recorded ones, and an exit always comes before an estimate.
+pub proof fn bills_go_by_the_weights_in_force(book: Book, ticket: Ticket) {
+  require book.month.tickets.has(ticket)
 
-proof fn others_amend_the_same(month: Month, decisions: [Decision], index: Size, number: Text) {
-  require index < decisions.size and decisions[index] is not :amend(_)
-  claim latest(month, decisions[..index] + decisions[index + 1..], number)
-    == latest(month, decisions, number)
-}
-
-proof fn same_decisions_same_bill(a: Book, b: Book, ticket: Ticket) {
-  require identical(a.month, b.month)
-  require a.decisions.filter(it => may_reprice(it, ticket))
-    == b.decisions.filter(it => may_reprice(it, ticket))
-  claim a.ledger.bill(ticket) == b.ledger.bill(ticket)
-
-  // A bill reads only the weights that cover its ticket, and that ticket's own decisions.
-  weights_that_cover(a.decisions, ticket)
-  weights_that_cover(b.decisions, ticket)
-  prove a.ledger.pairs.get(ticket.number) == b.ledger.pairs.get(ticket.number)
-  own_decisions(a.month.value, a.decisions, ticket)
-  own_decisions(b.month.value, b.decisions, ticket)
-  prove a.ledger.amendments.get(ticket.number) == b.ledger.amendments.get(ticket.number)
-  prove a.ledger.is_void(ticket) == b.ledger.is_void(ticket)
-}
-
-proof fn same_decisions_same_pairing(a: Book, b: Book, ticket: Ticket) {
-  require identical(a.month, b.month) and a.decisions == b.decisions
-  claim a.ledger.pairs.get(ticket.number) == b.ledger.pairs.get(ticket.number)
-}
-
-proof fn pairs_in_use_are_kept(a: Book, b: Book) {
-  require identical(a.month, b.month)
-  require every decision in a.decisions { a.is_set_aside(decision) or b.decisions.has(decision) }
-  claim every number, exit in a.ledger.pairs {
-    a.ledger.voids.has(number) or b.ledger.pairs.get(number) == exit
+  spec weights =
+    latest(book.month.value, book.decisions, ticket.number)?.weights else recorded(ticket)
+  spec bill = book.ledger.bill(ticket)
+  claim (weights.exit is none) == (ticket.exit is none)
+  claim if has_void(book.decisions, ticket.number) {
+    bill is none and charge_of(bill) == 0
+  } else if weights.exit is some(exit) {
+    bill?.weight == weights.loaded - exit and bill?.empty.source == :own_exit
+  } else if book.ledger.pairs.get(ticket.number) is some(exit) {
+    bill?.weight == weights.loaded - exit.weight and exit.weight < weights.loaded
+  } else if weights.estimate is some(estimate) {
+    bill?.weight == weights.loaded - estimate and ticket.stored is none
+  } else if bill is some(it) {
+    it.weight == weights.loaded - it.empty.weight
   }
 }
 
-proof fn only_a_rival_clashes(book: Book, index: Size, voids: Voids) {
+// Whatever was decided, an exit that's paired with one of the month's tickets could be that
+// visit's. Unless the ticket is void, it's neither another ticket's own exit nor serves another.
+pub proof fn an_exit_serves_one_visit(book: Book) {
+  claim every at, ticket in book.month.tickets {
+    if book.ledger.pairs.get(ticket.number) is some(exit) {
+      could_follow(exit, ticket)
+        and exit.weight < book.ledger.loaded(ticket)
+        and every other_at, other in book.month.tickets {
+          not is_own_exit(exit, other)
+            and if not book.ledger.is_void(ticket) {
+              not is_own_exit(exit, Ticket { ..other, exit: book.ledger.own_exit(other) })
+                and (other_at == at
+                  or book.ledger.is_void(other)
+                  or book.ledger.pairs.get(other.number)?.number != exit.number)
+            }
+        }
+    }
+  }
+}
+
+// Stray exits with the same date, time and weight serve one visit between them. Every book is like
+// this, whether it was decided, loaded or read back from the browser.
+pub proof fn a_weighing_serves_one_visit(book: Book) {
+  claim every ticket, exit in book.ledger.pairs {
+    every other_ticket, other in book.ledger.pairs {
+      ticket == other_ticket
+        or has_void(book.decisions, ticket)
+        or has_void(book.decisions, other_ticket)
+        or (exit.date, exit.time, exit.weight) != (other.date, other.time, other.weight)
+    }
+  }
+}
+
+// A pairing that's set aside makes no difference to what any ticket can be paired with, and so to
+// what it's offered.
+pub proof fn a_void_ticket_holds_no_exit(book: Book, index: Size, ticket: Ticket, exit: StrayExit) {
   require index < book.decisions.size
+  require book.decisions[index] is :pair(it) and has_void(book.decisions, it.ticket)
+  claim if book.decisions_without(index) returns saved
+      and Book(book.month, saved) returns unpaired {
+    unpaired.can_pair(ticket, exit) == book.can_pair(ticket, exit)
+  }
 
-  spec rest = book.decisions[..index] + book.decisions[index + 1..]
-
-  require are_voided(voids, book.month.value, rest)
-
-  claim none_clash(book.month.value, voids, rest)
-    == not (book.decisions[index] is :void(it) and book.rival_of(it.ticket) is not none)
-
-  if book.decisions[index] is :void(it) {
-    if book.rival_of(it.ticket) is none {
-      nothing_else_clashes(book, it.ticket, voids)
-    } else {
-      a_rival_clashes(book, it.ticket, voids, rest)
+  taking_back_leaves_the_rest(book, index, ticket)
+  if book.decisions_without(index) returns saved and Book(book.month, saved) returns unpaired {
+    prove every number: Text {
+      unpaired.ledger.voids.has(number) == book.ledger.voids.has(number)
     }
-  } else {
-    prove every number: Text { voids.has(number) == book.ledger.voids.has(number) }
+
+    prove every number: Text {
+      unpaired.ledger.amendments.get(number) == book.ledger.amendments.get(number)
+    } by {
+      others_amend_the_same(book.month.value, book.decisions, index, number)
+    }
+
+    pairs_in_use_are_kept(book, unpaired)
+    pairs_in_use_are_kept(unpaired, book)
   }
 }
 
-proof fn nothing_else_clashes(book: Book, number: Text, voids: Voids) {
-  require book.rival_of(number) is none
-  require every it: Text {
-    voids.has(it) == (book.ledger.voids.has(it) and it != number)
+// Replaying a book's decisions, as the page does after every change, loses none and moves no bill.
+pub proof fn saved_work_comes_back(book: Book, ticket: Ticket) {
+  claim if Book(book.month, book.decisions) returns again {
+    again.decisions == book.decisions
+      and again.ledger.bill(ticket) == book.ledger.bill(ticket)
+      and again.is_accepted(ticket) == book.is_accepted(ticket)
+      and again.is_load_accepted(ticket) == book.is_load_accepted(ticket)
   }
 
-  claim none_clash(book.month.value, voids, book.decisions)
+  if Book(book.month, book.decisions) returns again {
+    replay_keeps_all(book.month.value, again.ledger.amendments, again.ledger.voids, book.decisions)
+    same_decisions_same_bill(again, book, ticket)
+  }
+}
 
-  prove every decision in book.decisions {
-    if decision is :pair(it) {
-      book.month.stray(it.exit) is some(exit) and book.ledger.pairs.get(it.ticket) == exit
+// Taking back one decision loses no other, and moves the bill of no ticket that it wasn't about.
+pub proof fn taking_back_leaves_the_rest(book: Book, index: Size, ticket: Ticket) {
+  require index < book.decisions.size
+  claim if book.decisions_without(index) returns saved and Book(book.month, saved) returns after {
+    after.decisions == book.decisions[..index] + book.decisions[index + 1..]
+      and (may_reprice(book.decisions[index], ticket)
+        or after.ledger.bill(ticket) == book.ledger.bill(ticket))
+  }
+
+  // The others still fit, and it's refused unless they still stand, so a replay keeps them all.
+  others_still_fit(book.month.value, book.decisions, index)
+  if book.decisions_without(index) returns saved and Book(book.month, saved) returns after {
+    replay_keeps_all(book.month.value, after.ledger.amendments, after.ledger.voids, saved)
+    if not may_reprice(book.decisions[index], ticket) {
+      same_decisions_same_bill(after, book, ticket)
     }
   }
 }
 
-// Once a ticket is no longer void, its own pairing clashes with the one that took its exit.
-proof fn a_rival_clashes(book: Book, number: Text, voids: Voids, rest: [Decision]) {
-  require book.ledger.voids.has(number) and book.rival_of(number) is not none
-  require every it: Text {
-    voids.has(it) == (book.ledger.voids.has(it) and it != number)
+// A void can always be taken straight back, and then every ticket is paired and billed as it was.
+pub proof fn a_void_comes_straight_back(
+  before: Book,
+  after: Book,
+  voiding: Voiding,
+  ticket: Ticket,
+) {
+  require identical(before.month, after.month)
+    and after.decisions == before.decisions + [:void(voiding)]
+  claim not (after.decisions_without(before.decisions.size) fails)
+  claim if after.decisions_without(before.decisions.size) returns saved
+      and Book(after.month, saved) returns again {
+    again.ledger.pairs.get(ticket.number) == before.ledger.pairs.get(ticket.number)
+      and again.ledger.bill(ticket) == before.ledger.bill(ticket)
   }
 
-  require every decision in book.decisions { decision is :void(_) or rest.has(decision) }
-  claim not none_clash(book.month.value, voids, rest)
-
-  if book.ledger.pairs.get(number) is some(exit) and book.rival_of(number) is some(rival) {
-    own = Decision.pair(Pairing { ticket: number, exit: exit.number })
-    prove rest.has(own) and rest.has(:pair(rival.pairing))
-    prove clash(book.month.value, voids, own, :pair(rival.pairing))
+  saved_work_comes_back(before, ticket)
+  if after.decisions_without(before.decisions.size) returns saved
+      and Book(after.month, saved) returns again {
+    prove again.decisions == before.decisions
+    same_decisions_same_pairing(again, before, ticket)
   }
-}
-
-proof fn weights_that_cover(decisions: [Decision], ticket: Ticket) {
-  claim decisions.filter_map(weight_in).filter(dated => dated.covers(ticket))
-    == decisions.filter(it => may_reprice(it, ticket)).filter_map(weight_in)
-}
-
-proof fn own_decisions(month: Month, decisions: [Decision], ticket: Ticket) {
-  spec own = decisions.filter(it => may_reprice(it, ticket))
-  claim decisions.filter(it => amends(month, it, ticket.number))
-    == own.filter(it => amends(month, it, ticket.number))
-  claim has_void(decisions, ticket.number) == has_void(own, ticket.number)
 }
