@@ -3,6 +3,7 @@ import icons { Icon }
 import widgets/tabs
 import widgets/toasts
 import widgets/tooltips
+import ./explain
 import ./place { Screen }
 import ./views/decisions { Decisions }
 import ./views/desk { Desk }
@@ -101,21 +102,8 @@ view Tools() {
 }
 
 view Notice() {
-  if not work.repeats.is_empty() {
-    <p class="notice danger" role="alert">
-      "Your saved work paired one weighing twice, so only its first pairing is kept."
-      for index, repeat in work.repeats key index {
-        " Ticket {repeat.pairing.ticket} is no longer paired with exit {repeat.pairing.exit}, which repeats ticket {repeat.kept.ticket}'s exit {repeat.kept.exit}."
-      }
-    </p>
-  }
-  if not work.orphaned.is_empty() {
-    <p class="notice danger" role="alert">
-      "Your saved work paired an exit that's now left out along with its ticket, so that pairing is dropped."
-      for index, pairing in work.orphaned key index {
-        " Ticket {pairing.ticket} is no longer paired with exit {pairing.exit}."
-      }
-    </p>
+  for notice in explain.dropped(work.dropped) {
+    <p class="notice danger" role="alert">{notice}</p>
   }
   if work.is_unsaved {
     <p class="notice danger" role="alert">

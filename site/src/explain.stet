@@ -9,6 +9,7 @@ import ./rules/doubts { greatest_load }
 import ./rules/ledger { DatedWeight }
 import ./rules/matches { Match }
 import ./rules/month { Month }
+import ./rules/older_work { DroppedPairing }
 import ./words { count, dates_of, day, pounds }
 
 pub fn headline(case: Case) -> Text {
@@ -82,6 +83,26 @@ pub fn obstacle(found: Obstacle) -> Text {
     :two_visits =>
       "That would leave one exit serving two visits. {advice}, or else the one that's set aside."
   }
+}
+
+// Returns a notice for each cause that dropped any of the pairings.
+pub fn dropped(pairings: [DroppedPairing]) -> List<Text> {
+  var taken = "", left_out = ""
+  for it in pairings {
+    loss = "Ticket {it.pairing.ticket} is no longer paired with exit {it.pairing.exit}"
+    match it.cause {
+      :weighing_taken(kept) =>
+        taken.add(" {loss}, which repeats ticket {kept.ticket}'s exit {kept.exit}.")
+      :exit_left_out => left_out.add(" {loss}.")
+    }
+  }
+
+  [
+    ("one weighing twice, so only its first pairing is kept", taken),
+    ("an exit that's now left out along with its ticket, so that pairing is dropped", left_out),
+  ].filter_map(((cause, losses)) => {
+    if losses.is_empty() { none } else { some("Your saved work paired {cause}.{losses}") }
+  })
 }
 
 // Says whose truck it is, where its name alone wouldn't tell.

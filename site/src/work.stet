@@ -10,7 +10,7 @@ import ./rules/corrections { between, by_hauler }
 import ./rules/decisions { Decision }
 import ./rules/ledger { Ledger }
 import ./rules/month { Month }
-import ./rules/older_work { brought_up_to_date, orphaned_pairings }
+import ./rules/older_work { brought_up_to_date, dropped_pairings }
 import ./rules/ticket_file { Reading, read_tickets }
 import ./sample
 import ./words
@@ -45,8 +45,7 @@ pub live period =
   @records.days().map(((first, last)) => words.days_with_year(first, last)) else "No dates"
 
 pub live current = Book(@records, brought_up_to_date(@store.value.decisions, @reading))
-pub live repeats = @current.repeats_in(@store.value.decisions)
-pub live orphaned = orphaned_pairings(@store.value.decisions, @reading)
+pub live dropped = dropped_pairings(@store.value.decisions, @current, @reading.orphans)
 pub live queue = open_cases(@current)
 pub live statements = by_hauler(between(Ledger(), @current.ledger, @records.tickets))
 pub live can_undo = @steps.can_undo()

@@ -135,20 +135,6 @@ pub fn Book.is_set_aside(self, decision: Decision) -> Bool {
   decision is :pair(it) and @ledger.voids.has(it.ticket)
 }
 
-// A saved `pairing` that was left out, since the weighing already serves the one that's `kept`.
-pub data Repeat { pairing: Pairing, kept: Pairing }
-
-// Older saved work could pair one weighing twice, under two numbers.
-pub fn Book.repeats_in(self, saved: [Decision]) -> List<Repeat> {
-  saved.filter_map(decision => {
-    :pair(pairing) = decision else return none
-    if @ledger.pairs.get(pairing.ticket)?.number == pairing.exit { return none }
-    (ticket, exit) = try @ledger.paired_as((try @month.stray(pairing.exit)).weighing())
-    if exit == pairing.exit { return none }
-    Repeat { pairing, kept: Pairing { ticket, exit } }
-  })
-}
-
 // The earliest ticket that a decision is about.
 pub fn Book.first_ticket_of(self, decision: Decision) -> Ticket? {
   match decision {

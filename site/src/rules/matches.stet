@@ -1,11 +1,11 @@
 // Ranks the stray exits that a ticket could be paired with.
 import ./book { Book }
-import ./exits { could_follow, is_numbered_for, is_too_late }
+import ./exits { is_numbered_for, is_too_late }
 import ./history { Visit, agree }
 import ./tickets { Pounds, StrayExit, Ticket }
 
 // An exit that doesn't name the truck has to come this soon to be a likely match.
-const usual_stay = 1h
+internal const usual_stay = 1h
 
 // How an exit's number and vehicle compare with a ticket's, from the best to the worst.
 pub table Likeness | label: Str {
@@ -116,15 +116,6 @@ pub fn open_strays(book: Book, ticket: Ticket, sightings: Sightings) -> List<Mat
     .filter(it => it.is_likely() and not book.has_turned_down(ticket, it.exit.weighing()))
 }
 
-// Whether the exit could seem to fit the ticket, under any decisions at all.
-pub fn might_fit(exit: StrayExit, ticket: Ticket) -> Bool {
-  is_near = exit.vehicle.is_empty() or is_one_slip(exit.vehicle.bytes, ticket.vehicle.bytes)
-  could_follow(exit, ticket)
-    and (exit.number == ticket.number
-      or exit.vehicle == ticket.vehicle
-      or (is_near and exit.moment() - ticket.moment() <= usual_stay))
-}
-
 fn likeness(exit: StrayExit, ticket: Ticket, book: Book) -> Likeness {
   if owner_of(exit, book) is some(owner) {
     return if owner == ticket.number { :numbered } else { :other_ticket }
@@ -159,7 +150,7 @@ fn is_real_truck(vehicle: Str, book: Book) -> Bool {
 }
 
 // Whether two different names differ by one key that was wrong, extra, missed or out of turn.
-fn is_one_slip(a: [u8], b: [u8]) -> Bool {
+internal fn is_one_slip(a: [u8], b: [u8]) -> Bool {
   var at = 0
   while at < a.size and at < b.size and a[at] == b[at] { at += 1 }
   if a.size > b.size { return a[at + 1..] == b[at..] }

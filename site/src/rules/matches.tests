@@ -1,6 +1,5 @@
 import ./decisions { Pairing }
 import ./fixtures { at, book_of, stray, t_10, visit }
-import ./histories { amended_book }
 
 expect is_one_slip(each("T-102", "T120", "T-1200", "T-12", "T-130", "R-120", "T-121"), "T-120")
 expect not is_one_slip(each("T-120", "T-201", "T-1", "R-121", ""), "T-120")
@@ -66,12 +65,4 @@ test "a name that haulers share fits only with the truck's weight, or if it has 
   book =
     book_of([visit(1, stored: stored), Ticket { ..visit(2), hauler: "Birch" }], strays: [offered])
   expect ranked(book) == [expected]
-}
-
-test "an exit that seems to fit under some decisions is one that might" {
-  book = amended_book(each(0..3000))
-  for ticket in book.month.tickets {
-    offers = matches_for(book, ticket, Sightings(book.history(ticket.truck())))
-    expect offers.all(it => might_fit(it.exit, ticket) or not it.is_likely())
-  }
 }

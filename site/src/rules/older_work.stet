@@ -1,7 +1,8 @@
 // Makes up for what work that was saved by an earlier version of the page doesn't say.
+import ./book { Book }
 import ./decisions { Acceptance, Decision, Pairing }
-import ./exits { is_too_late }
-import ./matches { might_fit }
+import ./exits { could_follow, is_too_late }
+import ./matches { is_one_slip, usual_stay }
 import ./ticket_file { Reading }
 import ./tickets { StrayExit, Ticket }
 
@@ -30,12 +31,39 @@ fn had_stray(ticket: Ticket, exits: [StrayExit]) -> Bool {
   exits[first..end].any(exit => might_fit(exit, ticket))
 }
 
-// The pairings with an exit that's now left out along with its ticket. A book drops those.
-pub fn orphaned_pairings(saved: [Decision], reading: Reading) -> List<Pairing> {
-  numbers = Set.of(reading.orphans.map(it => it.number))
-  saved.filter_map(it => if it is :pair(pairing) and numbers.has(pairing.exit) {
-    some(pairing)
-  } else {
-    none
+// Whether the exit could have seemed to fit the ticket, under any decisions at all. So this has to
+// allow all that Match.is_likely can.
+fn might_fit(exit: StrayExit, ticket: Ticket) -> Bool {
+  is_near = exit.vehicle.is_empty() or is_one_slip(exit.vehicle.bytes, ticket.vehicle.bytes)
+  could_follow(exit, ticket)
+    and (exit.number == ticket.number
+      or exit.vehicle == ticket.vehicle
+      or (is_near and exit.moment() - ticket.moment() <= usual_stay))
+}
+
+// A saved pairing that an earlier version allowed, and that a book now leaves out.
+pub data DroppedPairing { pairing: Pairing, cause: DropCause }
+
+// Its weighing already serves the `kept` pairing under another number, or its exit is now left out
+// along with its ticket.
+pub type DropCause = weighing_taken(kept: Pairing) | exit_left_out
+
+// `book` is the one that `saved` opened as, and `orphans` are the exits that its file leaves out.
+pub fn dropped_pairings(
+  saved: [Decision],
+  book: Book,
+  orphans: [StrayExit],
+) -> List<DroppedPairing> {
+  left_out = Set.of(orphans.map(it => it.number))
+  saved.filter_map(decision => {
+    :pair(pairing) = decision else return none
+    if left_out.has(pairing.exit) { return DroppedPairing { pairing, cause: :exit_left_out } }
+    DroppedPairing { pairing, cause: :weighing_taken(try kept_in_place_of(pairing, book)) }
   })
+}
+
+fn kept_in_place_of(pairing: Pairing, book: Book) -> Pairing? {
+  if book.ledger.pairs.get(pairing.ticket)?.number == pairing.exit { return none }
+  (ticket, exit) = try book.ledger.paired_as((try book.month.stray(pairing.exit)).weighing())
+  if exit == pairing.exit { none } else { some(Pairing { ticket, exit }) }
 }
