@@ -3,19 +3,19 @@
 import json { Json }
 import storage
 import extra/undo { History }
-import ./rules/book { Book }
 import ./rules/carryover { Carryover }
 import ./rules/cases { open_cases }
 import ./rules/corrections { between, by_hauler }
 import ./rules/decisions { Decision }
 import ./rules/ledger { Ledger }
 import ./rules/month { Month }
-import ./rules/older_work { brought_up_to_date, dropped_pairings }
+import ./rules/older_work { dropped_pairings }
+import ./rules/saved_work { SavedDecision, as_saved, open_saved }
 import ./rules/ticket_file { Reading, read_tickets }
 import ./sample
 import ./words
 
-data Saved is Json { file_name: Text, file_text: Text, decisions: List<Decision> = [] }
+data Saved is Json { file_name: Text, file_text: Text, decisions: List<SavedDecision> = [] }
 
 live store = storage.slot(
   "scale-tickets",
@@ -44,7 +44,7 @@ pub live records = Frozen.of(@reading.month)
 pub live period =
   @records.days().map(((first, last)) => words.days_with_year(first, last)) else "No dates"
 
-pub live current = Book(@records, brought_up_to_date(@store.value.decisions, @reading))
+pub live current = open_saved(@store.value.decisions, @records, @reading.orphans)
 pub live dropped = dropped_pairings(@store.value.decisions, @current, @reading.orphans)
 pub live queue = open_cases(@current)
 pub live statements = by_hauler(between(Ledger(), @current.ledger, @records.tickets))
@@ -58,17 +58,17 @@ pub live doubtful = Set.of(@queue.flat_map(case => case.visits.map(visit => visi
 pub fn decide(decision: Decision) -> Bool {
   var next = copy @current
   if not next.decide(decision) { return false }
-  save(Saved { ..@store.value, decisions: next.decisions })
+  save(Saved { ..@store.value, decisions: as_saved(next.decisions) })
   true
 }
 
 // Fails with an Obstacle if a pairing rests on the decision.
 pub fn take_back(index: Size) {
-  save(Saved { ..@store.value, decisions: @current.decisions_without(index) })
+  save(Saved { ..@store.value, decisions: as_saved(@current.decisions_without(index)) })
 }
 
 pub fn load(name: Str, text: Str, carryover: Carryover) {
-  save(Saved { file_name: name, file_text: text, decisions: carryover.decisions() })
+  save(Saved { file_name: name, file_text: text, decisions: as_saved(carryover.decisions()) })
 }
 
 pub fn step_back() {

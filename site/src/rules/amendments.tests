@@ -11,6 +11,7 @@ import ./ledger { DatedWeight }
 import ./matches { Match, Sightings, matches_for }
 import ./month { Month }
 import ./older_work { dropped_pairings }
+import ./saved_work { as_saved }
 import ./tickets { Pounds, StrayExit, Ticket, Usd }
 
 fn billed(book: Book) -> List<Int?> {
@@ -46,7 +47,7 @@ test "a void ticket's paired exit is free, and bills it again once the void is t
   expect book.decide(:pair(Pairing { ticket: "1b", exit: each("X1", "Y") }))
   expect billed(book) == [none, 9000] and billed(without(book, 0)) == [none, 9000]
   expect Book(book.month, book.decisions).decisions == book.decisions
-  expect dropped_pairings(book.decisions, book, []) == []
+  expect dropped_pairings(as_saved(book.decisions), book, []) == []
 }
 
 test "a void can't be taken back while its exit serves another visit" {
@@ -66,7 +67,7 @@ test "of two void tickets that were paired with one exit, either can come back, 
   // No void now comes between the two pairings, and both are kept.
   book = without(book, 1)
   expect book.decisions.size == 3 and billed(book) == [9000, none]
-  expect dropped_pairings(book.decisions, book, []) == []
+  expect dropped_pairings(as_saved(book.decisions), book, []) == []
   expect without(book, 2) fails Obstacle { pairing: Pairing { ticket: "1", exit: "X1" }, .. }
   expect book.decide(void("1")) and billed(without(book, 2)) == [none, 9000]
 }
@@ -364,7 +365,8 @@ test "as three tickets vie for two weighings, just what would use one twice is r
     used = exits_in_use(next, month.value)
     if Set.of(used).size == used.size { made = next }
     expect book.decisions == made and Book(month, made).decisions == made
-    expect carried_to(book, month.value) == made and dropped_pairings(made, book, []) == []
+    expect carried_to(book, month.value) == made
+      and dropped_pairings(as_saved(made), book, []) == []
     expect billed(book) == tickets.map(it => penciled(it, made, month.value))
 
     plain =

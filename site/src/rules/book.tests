@@ -9,7 +9,7 @@ test "decisions that don't fit the month are left out" {
       :pair(Pairing { ticket: "1", exit: "X9" }),
       pair_first,
       :pair(Pairing { ticket: "1b", exit: "X1" }),
-      :accept([Acceptance { ticket: "9", weight: 1 }]),
+      :accept([Acceptance { ticket: "9", weight: 1, settled: :load }]),
       :date_weight(DatedWeight { ..weight_from(1, none, 1), vehicle: "T-99" }),
       :date_weight(DatedWeight { ..weight_from(1, none, 1), hauler: "Birch" }),
     ],

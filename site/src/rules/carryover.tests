@@ -9,7 +9,7 @@ import ./histories { made_up_book }
 import ./tickets { StrayExit }
 
 test "a decision carries over to another file only if its records are unchanged" {
-  accept = Decision.accept([Acceptance { ticket: "2", weight: 10_000 }])
+  accept = Decision.accept([Acceptance { ticket: "2", weight: 10_000, settled: :load }])
   dated = Decision.date_weight(weight_from(3, none, 31_000))
   tickets = [visit(1), visit(2), visit(3)]
   book = book_of(tickets, strays: [stray(1, 31_000)], decisions: [pair_first, accept, dated])

@@ -4,15 +4,18 @@ import ./amendments { Amendment, Note, TicketWeights, Voiding }
 import ./ledger { DatedWeight }
 import ./tickets { Ticket, Weighing }
 
+// How much an acceptance settles. If the ticket was queued for a stray exit, the clerk only turned
+// that down, which settles its `missing_exit`. Otherwise she accepted the `load` itself.
+pub type Settled = missing_exit | load
+
 // `weight` is the billed weight that the clerk saw, if the ticket had one, and `amended` are the
-// weights that she had given it, if any. `only_stray` says that the ticket was queued for a stray
-// exit, which is all that she turned down. Older saved work doesn't say. Any stray that seems to
-// fit queues the ticket again, apart from `strays`.
-pub data Acceptance is Json {
+// weights that she had given it, if any. Whatever it settles, any stray that seems to fit queues
+// the ticket again, apart from `strays`.
+pub data Acceptance {
   ticket: Text,
   weight: Int?,
   amended: TicketWeights? = none,
-  only_stray: Bool? = none,
+  settled: Settled,
   strays: List<Weighing> = [],
 }
 
@@ -24,8 +27,6 @@ pub type Decision =
   | date_weight(DatedWeight)
   | amend(Amendment)
   | void(Voiding)
-
-pub Decision is Json
 
 pub fn Decision.note(self) -> Note? {
   match self {

@@ -1,30 +1,25 @@
-// Makes up for what work that was saved by an earlier version of the page doesn't say.
+// Makes up for work that an earlier version of the page saved: what its acceptances don't say, and
+// the pairings that are no longer allowed. An older weight has no hauler, which needs no mending.
 import ./book { Book }
-import ./decisions { Acceptance, Decision, Pairing }
+import ./decisions { Pairing, Settled }
 import ./exits { could_follow, is_too_late }
 import ./matches { is_one_slip, usual_stay }
-import ./ticket_file { Reading }
+import ./month { Month }
+import ./saved_work { SavedDecision }
 import ./tickets { StrayExit, Ticket }
 
 // An older acceptance doesn't say whether it only turned down a stray, and the decisions that made
-// one fit may have been taken back since. So it's taken to have if it could have.
-pub fn brought_up_to_date(saved: [Decision], reading: Reading) -> List<Decision> {
-  exits = (reading.month.strays + reading.orphans).sorted_by(it => it.moment())
-  saved.map(decision => {
-    :accept(acceptances) = decision else return decision
-    :accept(acceptances.map(it => {
-      if it.only_stray is not none { return it }
+// one fit may have been taken back since. So it's taken to have if it could have. `among` is how
+// many tickets were accepted at once, and `exits` are all that ever strayed, in order of time.
+pub fn presumed_settled(number: Str, among: Size, month: Month, exits: [StrayExit]) -> Settled {
+  // Only a changed container's tickets are ever accepted together.
+  if among == 1 and month.ticket(number) is some(ticket) and had_stray(ticket, exits) {
+    return :missing_exit
+  }
 
-      // Only a changed container's tickets are ever accepted together.
-      only_stray = acceptances.size == 1
-        and reading.month.ticket(it.ticket) is some(ticket)
-        and had_stray(ticket, exits)
-      Acceptance { ..it, only_stray }
-    }))
-  })
+  :load
 }
 
-// `exits` are in order of time.
 fn had_stray(ticket: Ticket, exits: [StrayExit]) -> Bool {
   first = exits.partition_point(it => it.moment() < ticket.moment())
   end = exits.partition_point(it => not is_too_late(it, ticket.moment()))
@@ -50,7 +45,7 @@ pub type DropCause = weighing_taken(kept: Pairing) | exit_left_out
 
 // `book` is the one that `saved` opened as, and `orphans` are the exits that its file leaves out.
 pub fn dropped_pairings(
-  saved: [Decision],
+  saved: [SavedDecision],
   book: Book,
   orphans: [StrayExit],
 ) -> List<DroppedPairing> {

@@ -73,7 +73,7 @@ fn rows_of(book: Book, vehicle: Str, hauler: Str) -> List<Row> {
     .map(it => row_of(book, it))
   rows.map(row => match impossible(rows, row)?.reason {
     some(:no_load) => row
-    some(_) if acceptances_of(book, row).all(it => it.only_stray == true) => row
+    some(_) if acceptances_of(book, row).all(it => it.settled == :missing_exit) => row
     else => Row { ..row, shown: row.exit }
   })
 }
@@ -159,7 +159,7 @@ fn open_finding(book: Book, rows: [Row], at: Size) -> Finding? {
     return Finding { reason: :stray_fits, weight }
   }
 
-  if accepted.any(it => it.only_stray == false) { return none }
+  if accepted.any(it => it.settled == :load) { return none }
   if impossible(rows, rows[at]) is some(found) { return found }
   if rows[at].exit is not none { return none }
   by_exits_of_that_time(rows, at) else try by_exits_around(rows, at)

@@ -39,7 +39,7 @@ view Entry(index: Size, decision: Decision) {
     <div>
       <strong>{@summary}</strong>
       if work.current.is_set_aside(decision) { " " <span class="badge warning">"Set aside"</span> }
-      if decision is :accept([only]) and only.only_stray == true {
+      if decision is :accept([only]) and only.settled == :missing_exit {
         <p class="muted">"It settled only the missing exit."</p>
       }
       if decision.note() is some(note) { <p class="why">{note}</p> }

@@ -29,7 +29,7 @@ pub fn Book.acceptances(self, tickets: [Ticket]) -> List<Acceptance> {
       ticket: ticket.number,
       weight: @ledger.bill(ticket)?.weight,
       amended: @ledger.amendments.get(ticket.number)?.weights,
-      only_stray: not strays.is_empty(),
+      settled: if strays.is_empty() { :load } else { :missing_exit },
       strays,
     }
   })
@@ -51,13 +51,14 @@ pub fn Book.is_accepted(self, ticket: Ticket) -> Bool {
 // Whether she accepted the ticket itself, and didn't just turn down a stray.
 pub fn Book.is_load_accepted(self, ticket: Ticket) -> Bool {
   claim result == any it: Acceptance {
-    has_acceptance(@decisions, it) and @holds(it, ticket) and it.only_stray == false
+    has_acceptance(@decisions, it) and @holds(it, ticket) and it.settled == :load
   }
 
   @accepted.get(ticket.number) is some(own)
-    and own.any(it => @holds(it, ticket) and it.only_stray == false)
+    and own.any(it => @holds(it, ticket) and it.settled == :load)
 }
 
+// Whether an acceptance that still holds names this stray weighing.
 pub fn Book.has_turned_down(self, ticket: Ticket, weighing: Weighing) -> Bool {
   claim result == any it: Acceptance {
     has_acceptance(@decisions, it) and @holds(it, ticket) and it.strays.has(weighing)
