@@ -3,7 +3,8 @@
 import ./amendments { Amendment, Amendments, Voiding, Voids, recorded }
 import ./bills { charge_of }
 import ./decisions {
-  Acceptance, Decision, Pairing, has_acceptance, has_void, is_about, may_reprice, weight_in,
+  Acceptance, Decision, Pairing, Settled, has_acceptance, has_void, is_about, may_reprice,
+  weight_in,
 }
 import ./exits { could_follow, is_own_exit, is_retyped_exit, is_within_a_day }
 import ./fitting {

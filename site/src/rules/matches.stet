@@ -103,7 +103,12 @@ pub fn matches_for(book: Book, ticket: Ticket, sightings: Sightings) -> List<Mat
   found.sorted_by(it => (not it.is_likely(), Int(it.likeness), not it.weight_fits(), it.stay))
 }
 
-// The strays that seem to fit the ticket and that she has yet to turn down, with the best first.
+// The strays that seem to fit the ticket, with the best first.
+pub fn fitting_strays(book: Book, ticket: Ticket, sightings: Sightings) -> List<Match> {
+  matches_for(book, ticket, sightings).filter(it => it.is_likely())
+}
+
+// Those of them that the clerk has yet to turn down.
 pub fn open_strays(book: Book, ticket: Ticket, sightings: Sightings) -> List<Match> {
   claim if matches_for(book, ticket, sightings) returns offers {
     every offer in offers {
@@ -112,8 +117,11 @@ pub fn open_strays(book: Book, ticket: Ticket, sightings: Sightings) -> List<Mat
     }
   }
 
-  matches_for(book, ticket, sightings)
-    .filter(it => it.is_likely() and not book.has_turned_down(ticket, it.exit.weighing()))
+  not_turned_down(fitting_strays(book, ticket, sightings), book, ticket)
+}
+
+pub fn not_turned_down(offers: [Match], book: Book, ticket: Ticket) -> List<Match> {
+  offers.filter(it => not book.has_turned_down(ticket, it.exit.weighing()))
 }
 
 fn likeness(exit: StrayExit, ticket: Ticket, book: Book) -> Likeness {

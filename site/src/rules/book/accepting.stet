@@ -58,6 +58,12 @@ pub fn Book.is_load_accepted(self, ticket: Ticket) -> Bool {
     and own.any(it => @holds(it, ticket) and it.settled == :load)
 }
 
+// The most that the ticket's acceptances settle, or none if it isn't accepted.
+pub fn Book.settled(self, ticket: Ticket) -> Settled? {
+  if not @is_accepted(ticket) { return none }
+  if @is_load_accepted(ticket) { :load } else { :missing_exit }
+}
+
 // Whether an acceptance that still holds names this stray weighing.
 pub fn Book.has_turned_down(self, ticket: Ticket, weighing: Weighing) -> Bool {
   claim result == any it: Acceptance {
