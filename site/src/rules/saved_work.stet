@@ -2,12 +2,12 @@
 // nothing that takes a Decision has to allow for that.
 import json { Json }
 import ./amendments { Amendment, TicketWeights, Voiding }
-import ./book { Book }
+import ./book { Book, a_replay_changes_nothing }
 import ./decisions { Acceptance, Decision, Pairing, Settled }
 import ./ledger { DatedWeight }
 import ./month { Month }
 import ./older_work { presumed_settled }
-import ./tickets { StrayExit, Weighing }
+import ./tickets { StrayExit, Ticket, Weighing }
 
 pub type SavedDecision =
   | accept(List<SavedAcceptance>)
@@ -78,4 +78,28 @@ fn acceptance_in(
   }
 
   Acceptance { ticket, weight, amended, settled, strays }
+}
+
+// Whatever today's page saves is read as just the decisions that it was, with any file. So what's
+// proved of `Book(month, decisions)` holds of the book that the page opens.
+pub proof fn todays_work_is_up_to_date(decisions: [Decision], month: Month, orphans: [StrayExit]) {
+  claim if as_saved(decisions) returns saved
+      and brought_up_to_date(saved, month, orphans) returns again {
+    again == decisions
+  }
+}
+
+// Saving a book and opening it again, as the page does after every change, loses no decision and
+// moves no bill.
+pub proof fn saved_work_comes_back(book: Book, orphans: [StrayExit], ticket: Ticket) {
+  claim if as_saved(book.decisions) returns saved
+      and open_saved(saved, book.month, orphans) returns again {
+    again.decisions == book.decisions
+      and again.ledger.bill(ticket) == book.ledger.bill(ticket)
+      and again.is_accepted(ticket) == book.is_accepted(ticket)
+      and again.is_load_accepted(ticket) == book.is_load_accepted(ticket)
+  }
+
+  todays_work_is_up_to_date(book.decisions, book.month.value, orphans)
+  a_replay_changes_nothing(book, ticket)
 }

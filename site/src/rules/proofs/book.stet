@@ -83,8 +83,8 @@ pub proof fn a_void_ticket_holds_no_exit(book: Book, index: Size, ticket: Ticket
   }
 }
 
-// Replaying a book's decisions, as the page does after every change, loses none and moves no bill.
-pub proof fn saved_work_comes_back(book: Book, ticket: Ticket) {
+// Replaying a book's decisions loses none and moves no bill.
+pub proof fn a_replay_changes_nothing(book: Book, ticket: Ticket) {
   claim if Book(book.month, book.decisions) returns again {
     again.decisions == book.decisions
       and again.ledger.bill(ticket) == book.ledger.bill(ticket)
@@ -133,7 +133,7 @@ pub proof fn a_void_comes_straight_back(
       and again.ledger.bill(ticket) == before.ledger.bill(ticket)
   }
 
-  saved_work_comes_back(before, ticket)
+  a_replay_changes_nothing(before, ticket)
   if after.decisions_without(before.decisions.size) returns saved
       and Book(after.month, saved) returns again {
     prove again.decisions == before.decisions
