@@ -5,15 +5,17 @@
 //   3. old_strays finds the strays that aren't new evidence, which the other acceptances pass over.
 import ./amendments { Amendments, Voids }
 import ./book { Book }
-import ./decisions { Acceptance, Decision, has_void, is_about }
+import ./decisions { Acceptance, Decision, has_acceptance, has_void, is_about }
 import ./doubts { contradicted_figures }
 import ./fitting {
-  all_fit, all_stand, amends, are_latest, are_voided, fits, none_clash, replay_keeps_all, stands,
+  all_fit, all_stand, amends, are_latest, are_voided, fits, latest, none_clash, replay_keeps_all,
+  stands,
 }
 import ./ledger { DatedWeight }
 import ./matches { Match, Sightings, matches_for, open_strays }
 import ./month { Month }
-import ./tickets { Pounds, Ticket, Weighing }
+import ./saved_work { as_saved, open_saved, todays_work_is_up_to_date }
+import ./tickets { Pounds, StrayExit, Ticket, Weighing }
 
 part proofs/carryover
 
@@ -27,6 +29,12 @@ pub type Carryover {
 }
 
 pub fn Carryover.new(take book: Book, take next: Frozen<Month>) -> Carryover {
+  claim identical(result.book, old book) and identical(result.next, old next)
+  claim if kept_in(old next, old book) returns staying { result.kept == staying }
+
+  // She's told of every decision that she'd lose, and of no other.
+  claim result.lost == (old book).decisions.filter(it => not result.kept.has(it))
+
   kept = kept_in(next, book)
   staying = Set.of(kept)
   lost = book.decisions.filter(decision => not staying.has(decision))
@@ -41,6 +49,8 @@ pub fn Carryover.decisions(self) -> List<Decision> {
   claim every at, decision in @kept {
     if decision is :accept(_) { result[at] is :accept(_) } else { result[at] == decision }
   }
+
+  claim if old_strays(@next, @book, @kept) returns passed { all_pass_over(passed, @kept, result) }
 
   strays = old_strays(@next, @book, @kept)
   @kept.map(decision => passing_over(strays, decision))
@@ -218,6 +228,8 @@ fn old_strays(next: Frozen<Month>, book: Book, kept: [Decision]) -> StraysByTick
 }
 
 fn passing_over(strays: StraysByTicket, decision: Decision) -> Decision {
+  claim passes_over(strays, decision, result)
+
   :accept(acceptances) = decision else return decision
   :accept(acceptances.map(it => Acceptance {
     ..it,

@@ -1,8 +1,194 @@
 // What's proved of loading another file, and then the lemmas for it.
 part of carryover
 
-// Every decision that the clerk is told she'll keep is still there once the next file is loaded.
-pub proof fn kept_decisions_come_back(book: Book, next: Frozen<Month>) {
+// Every decision that the clerk is told she'll keep is still there once the page has saved it with
+// the next file, and opened that.
+pub proof fn kept_decisions_come_back(book: Book, next: Frozen<Month>, orphans: [StrayExit]) {
+  claim if Carryover(book, next) returns carryover
+      and carryover.decisions() returns kept
+      and as_saved(kept) returns saved
+      and open_saved(saved, next, orphans) returns after {
+    after.decisions == kept and after.decisions.size == carryover.kept_count()
+  }
+
+  if Carryover(book, next) returns carryover and carryover.decisions() returns kept {
+    todays_work_is_up_to_date(kept, next.value, orphans)
+    carried_decisions_replay(book, next)
+  }
+}
+
+// Loading a file never bills a ticket with the clerk's weight unless she had one like it before
+// her: the same truck, hauler and stored figure, in the same month.
+pub proof fn kept_weights_bring_no_surprise(
+  book: Book,
+  next: Frozen<Month>,
+  orphans: [StrayExit],
+  ticket: Ticket,
+) {
+  require next.tickets.has(ticket)
+  claim if Carryover(book, next) returns carryover
+      and carryover.decisions() returns kept
+      and as_saved(kept) returns saved
+      and open_saved(saved, next, orphans) returns after
+      and after.ledger.bill(ticket)?.empty.source == :dated {
+    any seen in book.month.tickets {
+      (seen.vehicle, seen.hauler, seen.stored) == (ticket.vehicle, ticket.hauler, ticket.stored)
+        and (seen.date.year, seen.date.month) == (ticket.date.year, ticket.date.month)
+    }
+  }
+
+  if Carryover(book, next) returns carryover
+      and carryover.decisions() returns kept
+      and as_saved(kept) returns saved
+      and open_saved(saved, next, orphans) returns after
+      and after.ledger.weights.filter(it => it.covers(ticket)).last() is some(dated) {
+    kept_decisions_come_back(book, next, orphans)
+    prove after.ledger.weights.has(dated) and dated.covers(ticket)
+    prove kept.has(:date_weight(dated))
+    prove carryover.kept.has(:date_weight(dated))
+    prove overrules_no_more(dated, book.month.value, next.value)
+  }
+}
+
+// Whether `after` is `before` with its ticket's `strays` added, and nothing else changed.
+spec fn adds_strays(strays: StraysByTicket, before: Acceptance, after: Acceptance) -> Bool {
+  before == Acceptance { ..after, strays: before.strays }
+    and after.strays == before.strays + (strays.get(before.ticket) else [])
+}
+
+spec fn passes_over(strays: StraysByTicket, before: Decision, after: Decision) -> Bool {
+  :accept(plain) = before else return after == before
+  after is :accept(marked)
+    and marked.size == plain.size
+    and every at, it in plain { adds_strays(strays, it, marked[at]) }
+}
+
+spec fn all_pass_over(strays: StraysByTicket, before: [Decision], after: [Decision]) -> Bool {
+  after.size == before.size and every at, it in before { passes_over(strays, it, after[at]) }
+}
+
+proof fn carried_decisions_replay(book: Book, next: Frozen<Month>) {
+  claim if Carryover(book, next) returns carryover
+      and carryover.decisions() returns kept
+      and Book(next, kept) returns after {
+    after.decisions == kept
+  }
+
+  kept_decisions_replay(book, next)
+  if Carryover(book, next) returns carryover
+      and carryover.decisions() returns kept
+      and old_strays(next, book, carryover.kept) returns strays
+      and Book(next, carryover.kept) returns plain
+      and Book(next, kept) returns after {
+    marked_decisions_fit(next.value, strays, carryover.kept, kept)
+    marked_decisions_stand(plain, strays, kept, after.ledger.amendments, after.ledger.voids)
+    replay_keeps_all(next.value, after.ledger.amendments, after.ledger.voids, kept)
+  }
+}
+
+proof fn marked_decisions_fit(
+  month: Month,
+  strays: StraysByTicket,
+  before: [Decision],
+  after: [Decision],
+) {
+  require all_fit(month, before) and all_pass_over(strays, before, after)
+  claim all_fit(month, after)
+
+  prove every at in 0..after.size { fits(month, after[..at], after[at]) } by {
+    marked_decision_fits(month, strays, before[..at], after[..at], before[at], after[at])
+  }
+}
+
+proof fn marked_decision_fits(
+  month: Month,
+  strays: StraysByTicket,
+  before: [Decision],
+  after: [Decision],
+  plain: Decision,
+  marked: Decision,
+) {
+  require fits(month, before, plain)
+  require all_pass_over(strays, before, after) and passes_over(strays, plain, marked)
+  claim fits(month, after, marked)
+
+  voids_are_unmarked(strays, before, after)
+  if plain is :accept(olds) and marked is :accept(news) {
+    prove every at in 0..olds.size {
+      has_acceptance(before, olds[at]) or not has_acceptance(after, news[at])
+    } by {
+      marking_makes_no_twin(strays, before, after, olds[at], news[at])
+    }
+  }
+}
+
+// A replay drops an acceptance that it has had already. But all of a ticket's acceptances gain the
+// same strays, so two that differed still do.
+proof fn marking_makes_no_twin(
+  strays: StraysByTicket,
+  before: [Decision],
+  after: [Decision],
+  plain: Acceptance,
+  marked: Acceptance,
+) {
+  require all_pass_over(strays, before, after) and adds_strays(strays, plain, marked)
+  claim has_acceptance(before, plain) or not has_acceptance(after, marked)
+
+  prove every other: Acceptance { other == plain or not adds_strays(strays, other, marked) }
+}
+
+proof fn voids_are_unmarked(strays: StraysByTicket, before: [Decision], after: [Decision]) {
+  require all_pass_over(strays, before, after)
+  claim every number: Text { has_void(after, number) == has_void(before, number) }
+}
+
+proof fn amendments_are_unmarked(
+  month: Month,
+  strays: StraysByTicket,
+  before: [Decision],
+  after: [Decision],
+  number: Text,
+) {
+  require all_pass_over(strays, before, after)
+  claim latest(month, after, number) == latest(month, before, number)
+
+  if before.size > 0 {
+    amendments_are_unmarked(
+      month,
+      strays,
+      before[..before.size - 1],
+      after[..after.size - 1],
+      number,
+    )
+  }
+}
+
+proof fn marked_decisions_stand(
+  plain: Book,
+  strays: StraysByTicket,
+  marked: [Decision],
+  amendments: Amendments,
+  voids: Voids,
+) {
+  spec month = plain.month.value
+
+  require all_pass_over(strays, plain.decisions, marked)
+  require are_latest(amendments, month, marked) and are_voided(voids, month, marked)
+
+  claim all_stand(month, amendments, voids, marked) and none_clash(month, voids, marked)
+
+  voids_are_unmarked(strays, plain.decisions, marked)
+  prove every number: Text { voids.has(number) == plain.ledger.voids.has(number) }
+  prove every number: Text {
+    amendments.get(number) == plain.ledger.amendments.get(number)
+  } by {
+    amendments_are_unmarked(month, strays, plain.decisions, marked, number)
+  }
+
+  prove every decision in marked { decision is :accept(_) or plain.decisions.has(decision) }
+}
+
+proof fn kept_decisions_replay(book: Book, next: Frozen<Month>) {
   claim if kept_in(next, book) returns kept and Book(next, kept) returns after {
     after.decisions == kept
   }
@@ -15,29 +201,6 @@ pub proof fn kept_decisions_come_back(book: Book, next: Frozen<Month>) {
     the_rest_fit(next.value, unchanged, reopened)
     survivors_stand(book, next.value, reopened, after.ledger.amendments, after.ledger.voids)
     replay_keeps_all(next.value, after.ledger.amendments, after.ledger.voids, kept)
-  }
-}
-
-// Loading a file never bills a ticket with the clerk's weight unless she had one like it before
-// her: the same truck, hauler and stored figure, in the same month.
-pub proof fn kept_weights_bring_no_surprise(book: Book, next: Frozen<Month>, ticket: Ticket) {
-  require next.tickets.has(ticket)
-  claim if kept_in(next, book) returns kept
-      and Book(next, kept) returns after
-      and after.ledger.bill(ticket)?.empty.source == :dated {
-    any seen in book.month.tickets {
-      (seen.vehicle, seen.hauler, seen.stored) == (ticket.vehicle, ticket.hauler, ticket.stored)
-        and (seen.date.year, seen.date.month) == (ticket.date.year, ticket.date.month)
-    }
-  }
-
-  if kept_in(next, book) returns kept
-      and Book(next, kept) returns after
-      and after.ledger.weights.filter(it => it.covers(ticket)).last() is some(dated) {
-    kept_decisions_come_back(book, next)
-    prove after.ledger.weights.has(dated) and dated.covers(ticket)
-    prove kept.has(:date_weight(dated))
-    prove overrules_no_more(dated, book.month.value, next.value)
   }
 }
 
