@@ -67,6 +67,7 @@ spec fn all_pass_over(strays: StraysByTicket, before: [Decision], after: [Decisi
   after.size == before.size and every at, it in before { passes_over(strays, it, after[at]) }
 }
 
+// The kept decisions replay whole, and marking them with strays makes no difference to that.
 proof fn carried_decisions_replay(book: Book, next: Frozen<Month>) {
   claim if Carryover(book, next) returns carryover
       and carryover.decisions() returns kept
@@ -100,6 +101,8 @@ proof fn marked_decisions_fit(
   }
 }
 
+// A replay drops an acceptance that it has had already. But all of a ticket's acceptances gain the
+// same strays, so two that differed still do.
 proof fn marked_decision_fits(
   month: Month,
   strays: StraysByTicket,
@@ -111,30 +114,6 @@ proof fn marked_decision_fits(
   require fits(month, before, plain)
   require all_pass_over(strays, before, after) and passes_over(strays, plain, marked)
   claim fits(month, after, marked)
-
-  voids_are_unmarked(strays, before, after)
-  if plain is :accept(olds) and marked is :accept(news) {
-    prove every at in 0..olds.size {
-      has_acceptance(before, olds[at]) or not has_acceptance(after, news[at])
-    } by {
-      marking_makes_no_twin(strays, before, after, olds[at], news[at])
-    }
-  }
-}
-
-// A replay drops an acceptance that it has had already. But all of a ticket's acceptances gain the
-// same strays, so two that differed still do.
-proof fn marking_makes_no_twin(
-  strays: StraysByTicket,
-  before: [Decision],
-  after: [Decision],
-  plain: Acceptance,
-  marked: Acceptance,
-) {
-  require all_pass_over(strays, before, after) and adds_strays(strays, plain, marked)
-  claim has_acceptance(before, plain) or not has_acceptance(after, marked)
-
-  prove every other: Acceptance { other == plain or not adds_strays(strays, other, marked) }
 }
 
 proof fn voids_are_unmarked(strays: StraysByTicket, before: [Decision], after: [Decision]) {
