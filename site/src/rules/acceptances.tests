@@ -6,7 +6,7 @@ import ./carryover { Carryover }
 import ./cases { open_cases }
 import ./decisions { Decision, Pairing }
 import ./doubts { Doubt }
-import ./fixtures { book_of, void }
+import ./fixtures { accept, book_of, void }
 import ./histories { any_decision, made_up_book, near_names }
 import ./matches { Sightings, matches_for }
 import ./month { Month }
@@ -41,10 +41,6 @@ fn doubts_in(book: Book) -> Map<Text, Doubt> {
   doubts
 }
 
-fn accept(edit book: Book, ticket: Ticket) {
-  expect book.decide(:accept(book.acceptances([ticket])))
-}
-
 table is_impossible_or_contradicted(doubt: Doubt) -> Bool {
   :no_load or :overload(_)                    => true
   :weighs_differently(_) or :weighed_later(_) => true
@@ -63,7 +59,7 @@ test "turning down a stray never settles an impossible load or a contradicted fi
   var rng = random.new(each(0..3000))
   var book = with_many_strays(edit rng)
   fitted = open_cases(book).filter(it => it.doubt is :stray_fits(_)).map(it => it.ticket())
-  for ticket in fitted { accept(edit book, ticket) }
+  for ticket in fitted { expect book.decide(accept(book, [ticket])) }
 
   // It does settle the stray, and the missing exit with it.
   left = doubts_in(book)
@@ -85,7 +81,7 @@ test "accepting every case clears the queue, and takes at most two turns for a t
   var rng = random.new(each(0..1000)), turns = Map<Text, Int>()
   var book = with_many_strays(edit rng)
   while open_cases(book).first() is some(case) {
-    accept(edit book, case.ticket())
+    expect book.decide(accept(book, [case.ticket()]))
     turns.get_or_insert(case.ticket().number, 0) += 1
     expect turns.all((_, count) => count <= 2)
   }
@@ -100,7 +96,7 @@ fn fitting(book: Book, ticket: Ticket) -> List<Weighing> {
 // Half of these are acceptances, and the rest mostly move strays about.
 fn next_decision(edit rng: Rng, book: Book) -> Decision {
   ticket = book.month.tickets[rng.below(book.month.tickets.size)]
-  if rng.chance(0.5) { return :accept(book.acceptances([ticket])) }
+  if rng.chance(0.5) { return accept(book, [ticket]) }
   if rng.chance(0.3) { return void(ticket.number) }
   offers = matches_for(book, ticket, Sightings(book.history(ticket.truck())))
   offer = offers.last() else return any_decision(edit rng, book)

@@ -5,7 +5,9 @@ import ./cases { open_cases }
 import ./decisions { Decision, Pairing }
 import ./doubts { Doubt }
 import ./exits { tickets_with_like_exit }
-import ./fixtures { amend, at, book_of, carried_to, pair_first, stray, visit, void, weight_from }
+import ./fixtures {
+  accept, amend, at, book_of, carried_to, pair_first, stray, visit, void, weight_from,
+}
 import ./histories { amended_book, any_decision, made_up_book }
 import ./ledger { DatedWeight }
 import ./matches { Match, Sightings, matches_for }
@@ -23,7 +25,7 @@ fn without(book: Book, index: Size) -> Book { Book(book.month, book.decisions_wi
 test "nothing accepts, amends, pairs, reprices or voids a void ticket" {
   var book = book_of([visit(1), visit(2)], strays: [stray(1, 31_000)])
   expect book.decide(void("1"))
-  expect not book.decide(:accept(book.acceptances([visit(2), visit(1)])))
+  expect not book.decide(accept(book, [visit(2), visit(1)]))
   expect not book.decide(pair_first) and not book.decide(void("1")) and not book.decide(void("9"))
   expect not book.decide(amend("1", loaded: 41_000))
   expect book.decide(:date_weight(weight_from(1, none, 33_000)))
@@ -122,7 +124,7 @@ test "the latest amendment counts whole, and taking any back leaves the others" 
 
 test "an accepted ticket is judged afresh once it's amended, though it's billed the same" {
   var book = book_of([visit(1, exit: 40_000)])
-  expect book.decide(:accept(book.acceptances([book.month.tickets[0]]))) and open_cases(book) == []
+  expect book.decide(accept(book, [book.month.tickets[0]])) and open_cases(book) == []
   expect book.decide(amend("1", loaded: 30_000, exit: 30_000)) and open_cases(book).size == 1
   expect open_cases(without(book, 1)) == []
 }

@@ -1,4 +1,4 @@
-import ./fixtures { book_of, pair_first, stray, visit, weight_from }
+import ./fixtures { accept, book_of, pair_first, stray, visit, weight_from }
 import ./ledger { DatedWeight }
 
 test "decisions that don't fit the month are left out" {
@@ -19,7 +19,7 @@ test "decisions that don't fit the month are left out" {
 
 test "a ticket is accepted once, and only until it's repriced" {
   var book = book_of([visit(1), visit(2)])
-  accept_both = Decision.accept(book.acceptances([visit(1), visit(2)]))
+  accept_both = accept(book, [visit(1), visit(2)])
   expect book.decide(accept_both)
   expect not book.decide(accept_both)
   expect book.decide(:date_weight(weight_from(2, none, 31_000)))

@@ -4,7 +4,9 @@ import time
 import ./cases { open_cases }
 import ./decisions { Pairing }
 import ./doubts { Doubt }
-import ./fixtures { amend, book_of, carried_to, pair_first, stray, visit, void, weight_from }
+import ./fixtures {
+  accept, amend, book_of, carried_to, pair_first, stray, visit, void, weight_from,
+}
 import ./histories { made_up_book }
 import ./tickets { StrayExit }
 
@@ -82,7 +84,7 @@ fn has_no_evidence(doubt: Doubt?) -> Bool {
 }
 
 fn with_all_accepted(take book: Book) -> Book {
-  for ticket in copy book.month.tickets { _ = book.decide(:accept(book.acceptances([ticket]))) }
+  for ticket in copy book.month.tickets { _ = book.decide(accept(book, [ticket])) }
   book
 }
 
@@ -114,14 +116,12 @@ test "a fuller export reopens the accepted tickets that it has new evidence abou
   }
 }
 
-test "the same evidence reopens nothing, even if the strays are repeated under new numbers" {
+test "a file with the same evidence reopens nothing, even with strays under new numbers" {
   book = with_all_accepted(made_up_book(each(0..2000)))
   repeats = book.month.strays.map(it => StrayExit { ..it, number: "new {it.number}" })
   kept = carried_to(book, Month(book.month.tickets, book.month.strays + repeats))
   expect kept.filter(it => it is :accept(_)) == book.decisions.filter(it => it is :accept(_))
 }
-
-fn accept(book: Book, tickets: [Ticket]) -> Decision { :accept(book.acceptances(tickets)) }
 
 test "an added stray loses the whole acceptance, if it fits one of its tickets and is new" {
   tickets = [visit(1, stored: none), visit(2, stored: none)]
@@ -145,7 +145,7 @@ test "a new stray reopens a ticket though an old one fits it better" {
   expect carried_to(book, Month([visit(1)], [stray(1, 30_000), added])) == []
 }
 
-test "new exits reopen an impossible load too, but not a figure that was contradicted already" {
+test "a file's new exits reopen an impossible load, but no figure that was contradicted already" {
   heavy = visit(2, stored: 43_000)
   (first, last) = (visit(1, exit: 30_000), visit(3, exit: 30_000))
   is_known = each(true, false)

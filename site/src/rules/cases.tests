@@ -106,7 +106,7 @@ test "a figure that was contradicted earlier is doubted when it comes back after
     == ["container 2", "container 5"]
 }
 
-test "it's trusted if the last exit is within 600 lb, or only a first exit was against it" {
+test "a recurring figure is trusted within 600 lb of the last exit, or against only a first" {
   weighed = [1, 3].map(day => visit(day, exit: 30_000))
   wrong = [2, 5].map(day => visit(day, stored: 36_000))
   expect queue(book_of(weighed + wrong + [visit(4, exit: 35_400)])) == ["container 2"]

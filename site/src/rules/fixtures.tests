@@ -67,6 +67,8 @@ pub fn amend(
   })
 }
 
+pub fn accept(book: Book, tickets: [Ticket]) -> Decision { :accept(book.acceptances(tickets)) }
+
 pub fn void(number: Str) -> Decision { :void(Voiding { ticket: number, note: "Entered twice" }) }
 
 // A ledger asks its month only about retyped exits, so this does where there are none.

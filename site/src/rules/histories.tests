@@ -4,7 +4,7 @@ import random { Rng }
 import time
 import ./book { Book }
 import ./decisions { Decision, Pairing }
-import ./fixtures { amend, at, book_of, march, visit, void }
+import ./fixtures { accept, amend, at, book_of, march, visit, void }
 import ./ledger { DatedWeight }
 import ./tickets { Pounds, StrayExit, Ticket }
 
@@ -124,7 +124,7 @@ fn made_up_decision(edit rng: Rng, book: Book) -> Decision {
   }
 
   ticket = one_of(edit rng, book.month.tickets)
-  if rng.chance(0.6) { return :accept(book.acceptances([ticket])) }
+  if rng.chance(0.6) { return accept(book, [ticket]) }
   through = if rng.chance(0.3) { none } else { ticket.date.plus_days(rng.below(4)) }
   end = one_of(edit rng, book.month.tickets).minute()
   :date_weight(DatedWeight {

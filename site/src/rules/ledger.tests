@@ -7,7 +7,7 @@ test "a new empty weight reaches both of its end days, and no further" {
     == [10_000, 8000, 8000, 10_000]
 }
 
-test "its times take in all of their minutes, and limit only their own days" {
+test "a new empty weight's times take in all of their minutes, and limit only their own days" {
   var ledger = Ledger()
   ledger.date_weight(DatedWeight {
     ..weight_from(2, 4, 32_000),

@@ -40,7 +40,7 @@ test "the queue has just the model's cases, with their tickets, weights and date
   expect_model_queue(made_up_book(each(0..months)))
 }
 
-test "it still has once tickets are amended, estimated and void" {
+test "the queue has just the model's cases once tickets are amended, estimated and void" {
   expect_model_queue(amended_book(each(0..months)))
 }
 

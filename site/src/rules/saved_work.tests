@@ -1,11 +1,11 @@
-import ./fixtures { amend, book_of, pair_first, stray, visit, void, weight_from }
+import ./fixtures { accept, amend, book_of, pair_first, stray, visit, void, weight_from }
 
 // This is what the page wrote before the saved form had types of its own.
 test "each kind of decision is saved as the JSON that earlier pages wrote, and opens from it" {
   tickets = [visit(1), visit(2), visit(3), visit(4)]
   var book = book_of(tickets, strays: [stray(1, 31_000), stray(2, 30_100)])
   expect book.decide(pair_first) and book.decide(amend("3", loaded: 41_000))
-  expect book.decide(:accept(book.acceptances(tickets[1..3])))
+  expect book.decide(accept(book, tickets[1..3]))
   expect book.decide(:date_weight(weight_from(4, none, 33_000))) and book.decide(void("4"))
   written = [
     `{"pair":{"ticket":"1","exit":"X1"}}`,

@@ -37,7 +37,7 @@ test "the largest month is judged in time though it's all one vehicle's" {
   expect open_cases(book_of(tickets, strays: strays)).size == strays.size
 }
 
-test "it's judged in time though every other ticket has a wrong figure" {
+test "the largest month is judged in time though every other ticket has a wrong figure" {
   set_time_limit(30s)
   tickets = List.filled_by(visits, index => if index % 2 == 0 {
     Ticket { ..walk_in(index), stored: 33_000 }
@@ -48,7 +48,7 @@ test "it's judged in time though every other ticket has a wrong figure" {
   expect open_cases(book_of(tickets)).sum(case => case.visits.size) == visits / 2
 }
 
-test "it's judged in time though wrong figures come back after the last exit" {
+test "the largest month is judged in time though wrong figures come back after the last exit" {
   set_time_limit(30s)
   tickets = List.filled_by(visits, index => if index % 2 == 0 and index <= visits / 2 {
     Ticket { ..walk_in(index), exit: 30_000 }
