@@ -5,7 +5,7 @@
 //   3. old_strays finds the strays that aren't new evidence, which the other acceptances pass over.
 import ./amendments { Amendments, Voids }
 import ./book { Book }
-import ./decisions { Acceptance, Decision, has_acceptance, has_void, is_about }
+import ./decisions { Acceptance, Decision, has_void, is_about }
 import ./doubts { contradicted_figures }
 import ./fitting {
   all_fit, all_stand, amends, are_latest, are_voided, fits, latest, none_clash, replay_keeps_all,

@@ -41,6 +41,7 @@ pub spec fn is_own_exit(exit: StrayExit, ticket: Ticket) -> Bool {
   exit.number == ticket.number and ticket.exit == exit.weight and -86_400_000 <= ms <= 86_400_000
 }
 
+// Whether the line is close enough in time to be the ticket's own exit.
 pub fn is_within_a_day(exit: StrayExit, ticket: Ticket) -> Bool {
   -24h <= exit.moment() - ticket.moment() <= 24h
 }
